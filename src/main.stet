@@ -4,6 +4,7 @@ import io
 import system
 import ./guesser
 import ./numbers
+import ./packed
 
 const built_in_training: [u8] = embed "training.txt"
 
@@ -14,9 +15,16 @@ data Options {
 }
 
 type Command =
-  | ranks(passage: cli.FileOrDash)  // print how many guesses each character takes
-  | rebuild(ranks: cli.FileOrDash)  // print the passage that those numbers stand for
+  | pack(passage: cli.FileOrDash, PackOptions)  // compress a passage
+  | unpack(packed: cli.FileOrDash)              // print the passage that a packed file holds
+  | ranks(passage: cli.FileOrDash)              // print how many guesses each character takes
+  | rebuild(ranks: cli.FileOrDash)              // print the passage that those numbers stand for
 
+data PackOptions {
+  out: cli.FileOrDash,  // where to save the packed passage
+}
+
+PackOptions is cli.Cli { out as "-o --out FILE" }
 Options is cli.Cli { train as "-t --train FILE", command as "COMMAND" }
 
 // An input was read, but isn't what the command needs.
@@ -41,6 +49,26 @@ fn read_training(file: cli.File?) -> Text {
 
 fn print(text: Str) { io.with_stdout(add => add(text)) }
 
+fn save_packed(training: Str, input: Path?, output: Path?) {
+  passage = read_text(input)
+  result = packed.pack(training, passage)
+  io.save_or_print(output, add => add(result.file))
+  io.print_error(result.summary(passage.size))
+}
+
+fn print_unpacked(training: Str, input: Path?) {
+  file = read_bytes(input)
+  passage = packed.unpack(training, file) catch refusal { fail bad_input(input, refusal.message) }
+  print(passage)
+}
+
+// Saving over the training text would make the packed file impossible to unpack.
+fn refuse_to_replace(input: Path?, output: Path?) {
+  if input is some(from) and output is some(to) and io.is_same_file(from, to) {
+    fail bad_input(input, "this is an input, so --out can't replace it")
+  }
+}
+
 fn print_ranks(training: Str, passage: Path?) {
   print(numbers.write(guesser.to_ranks(training, read_text(passage))))
 }
@@ -54,6 +82,12 @@ fn print_rebuilt(training: Str, input: Path?) {
 fn run(options: Options) {
   training = read_training(options.train)
   match options.command {
+    :pack(passage, PackOptions { out }) => {
+      refuse_to_replace(passage.path(), out.path())
+      refuse_to_replace(options.train?.path(), out.path())
+      save_packed(training, passage.path(), out.path())
+    }
+    :unpack(file) => print_unpacked(training, file.path())
     :ranks(passage) => print_ranks(training, passage.path())
     :rebuild(ranks) => print_rebuilt(training, ranks.path())
   }

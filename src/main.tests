@@ -1,5 +1,5 @@
 // These tests run the real main on a simulated machine.
-import server/scenarios { CommandResult, run_command, write_file }
+import server/scenarios { CommandResult, check_all_or_nothing, read_file, run_command, write_file }
 
 const passage = "“The cat,” I said, “sat on the MAT!”\r\n"
 
@@ -42,4 +42,51 @@ test "input that can't be used is refused" with scenarios {
     expect run_command("rebuild -", input: "1 0")
       == refused(1, "standard input: item 2 isn't a whole number from 1 to 1,112,064")
   })
+}
+
+test "a packed file unpacks to the passage" with scenarios {
+  with_tool(() => {
+    expect run_command("pack passage -o small").exit_code == 0
+    expect run_command("unpack small") == CommandResult { stdout: passage }
+    expect run_command("pack empty -o small")
+      == CommandResult { stderr: "Packed 0 characters from 0 bytes into 13.\n" }
+
+    expect run_command("unpack small") == CommandResult {}
+  })
+}
+
+test "packing says how well the passage was guessed" with scenarios {
+  with_tool(() => {
+    expect run_command("pack - -o small -t empty", input: "abab").stderr == """
+      Packed 4 characters from 4 bytes into 18.
+      The first guess was right 25% of the time, and the ranks take 10.00 bits each.
+
+      """
+  })
+}
+
+test "unpacking needs a packed file, and its training text" with scenarios {
+  with_tool(() => {
+    expect run_command("pack passage -o small -t cats").exit_code == 0
+    expect run_command("unpack small -t cats") == CommandResult { stdout: passage }
+    expect run_command("unpack small")
+      == refused(1, "small: this needs the training text that it was packed with (see --train)")
+
+    expect run_command("unpack passage") == refused(1, "passage: this isn't a packed passage")
+  })
+}
+
+test "packing doesn't replace the passage or the training text" with scenarios {
+  with_tool(() => {
+    for name in ["passage", "cats"] {
+      expect run_command("pack passage -t cats -o ./{name}")
+        == refused(1, "{name}: this is an input, so --out can't replace it")
+    }
+
+    expect read_file("passage") == passage and read_file("cats") == "the cat sat. "
+  })
+}
+
+test "whatever fails, a packed file is saved whole or not at all" with scenarios {
+  with_tool(() => check_all_or_nothing("pack passage -t cats -o small"))
 }

@@ -4,3 +4,6 @@ set -eu
 
 printf 'It was the best of times, it was the WORST of times.\n' > passage
 "$PROGRAM" ranks passage | "$PROGRAM" rebuild - | cmp - passage
+"$PROGRAM" pack - -o - < passage | "$PROGRAM" unpack - | cmp - passage
+"$PROGRAM" pack passage -o small
+"$PROGRAM" unpack small | cmp - passage
