@@ -26,6 +26,8 @@ fn Table.guesses<bits, n>(self, hash: u64) -> [Entry] {
   @rows[row_number(hash, bits)].guesses(tag_of(hash))
 }
 
+fn Table.prefetch<bits, n>(self, hash: u64) { @rows.prefetch(row_number(hash, bits)) }
+
 fn Table.reward<bits, n>(edit self, hash: u64, symbol: Symbol) -> Bool {
   @rows[row_number(hash, bits)].reward(tag_of(hash), symbol)
 }
@@ -64,6 +66,11 @@ pub fn Guesser.reveal(edit self, char: Char) {
   for length in reverse 0..longest_context {
     @hashes[length + 1] = (@hashes[length] +% (u64(symbol) + 1)) *% hash_multiplier
   }
+
+  // Ask for the large tables' rows together, so that a miss in one doesn't wait for the next.
+  @after_six.prefetch(@hashes[6])
+  @after_four.prefetch(@hashes[4])
+  @after_three.prefetch(@hashes[3])
 }
 
 // Returns how many guesses it would take to find this character at the current position.

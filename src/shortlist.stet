@@ -6,9 +6,16 @@ pub const capacity = 126
 
 type Length = Int where 0 <= it <= capacity
 
-pub type Shortlist { slots: [Symbol; capacity], pub readonly size: Length }
+const ascii_count = 128
 
-pub fn Shortlist.new() -> Shortlist { Shortlist { slots: [0; capacity], size: 0 } }
+pub type Shortlist {
+  slots: [Symbol; capacity] = [0; capacity],
+  pub readonly size: Length = 0,
+  // This saves searching the slots for nearly every character of English.
+  has_ascii: [Bool; ascii_count] = [false; ascii_count],
+}
+
+pub fn Shortlist.new() -> Shortlist { Shortlist {} }
 
 pub fn Shortlist.symbols(self) -> [Symbol] { @slots[..@size] }
 
@@ -16,9 +23,15 @@ pub fn Shortlist.symbols(self) -> [Symbol] { @slots[..@size] }
 pub fn Shortlist.add(edit self, symbol: Symbol) {
   require @size < capacity
 
-  if @symbols().has(symbol) { return }
+  is_new = if symbol < ascii_count {
+    not replace(edit @has_ascii[symbol], true)
+  } else {
+    not @symbols().has(symbol)
+  }
+
+  // Whether a symbol is new is hard to predict, so this doesn't branch on it.
   @slots[@size] = symbol
-  @size += 1
+  @size += Int(is_new)
 }
 
 pub fn Shortlist.rank_of_unlisted(self, symbol: Symbol) -> Rank {

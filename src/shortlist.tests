@@ -6,6 +6,7 @@ fn shortlist_of(symbols: [Symbol]) -> Shortlist {
 
 test "a symbol that's offered again keeps its first place" {
   expect shortlist_of([5, 3, 5, 0, 3]).symbols() == [5, 3, 0]
+  expect shortlist_of([128, 127, 0, 128, 127, 256]).symbols() == [128, 127, 0, 256]
 }
 
 type Low = u32 where it < 12
