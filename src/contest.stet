@@ -1,0 +1,80 @@
+// A student and the program guess their way through one passage.
+import ./alphabet { Rank }
+import ./guesser { Guesser }
+import ./keys { key_for }
+import ./score { Effort, Score }
+
+// `rank` is the one that packing stores. `score` is none for a character that was out of play.
+pub data Letter { char: Char, rank: Rank, score: Score? }
+
+// The passage is private, so the screen and the report can only show what has been revealed.
+pub type Contest {
+  passage: List<Char>,
+  guesser: Guesser,
+  pub readonly revealed: List<Letter> = [],
+  follows_space: Bool = true,
+  // The keys that the student has tried for the current letter.
+  pub readonly wrong_keys: Set<Char> = Set(),
+}
+
+pub fn Contest.new(training: Str, passage: Str) -> Contest {
+  var contest = Contest { passage: passage.char_list(), guesser: Guesser.trained_on(training) }
+  contest.reveal_those_out_of_play()
+  contest
+}
+
+pub fn Contest.size(self) -> Size { @passage.size }
+
+pub fn Contest.is_over(self) -> Bool { @revealed.size >= @passage.size }
+
+// Takes the student's next guess.
+pub fn Contest.guess(edit self, char: Char) {
+  require not @is_over()
+
+  if try_guess(edit @wrong_keys, char, @answer(), @follows_space) {
+    @finish_letter(:guessed(@wrong_keys.size + 1))
+  }
+}
+
+pub fn Contest.give_up(edit self) {
+  require not @is_over()
+
+  @finish_letter(:gave_up)
+}
+
+fn Contest.answer(self) -> Char { @passage[@revealed.size] }
+
+// Returns whether the guess is right, and otherwise notes it. Both sides' guesses are judged here.
+fn try_guess(edit wrong_keys: Set<Char>, guess: Char, answer: Char, follows_space: Bool) -> Bool {
+  key = key_for(guess, follows_space) else return false
+  if key == key_for(answer, follows_space) { return true }
+  _ = wrong_keys.add(key)
+  false
+}
+
+fn Contest.program_effort(self) -> Effort {
+  var wrong_keys = Set<Char>(), rank: Rank = 1
+  while not try_guess(edit wrong_keys, @guesser.guess(rank), @answer(), @follows_space) {
+    rank += 1
+  }
+
+  :guessed(wrong_keys.size + 1)
+}
+
+fn Contest.finish_letter(edit self, student: Effort) {
+  score = Score { student, program: @program_effort() }
+  @wrong_keys.clear()
+  @follows_space = @answer().is_space()
+  @reveal_next(score)
+  @reveal_those_out_of_play()
+}
+
+fn Contest.reveal_those_out_of_play(edit self) {
+  while not @is_over() and key_for(@answer(), @follows_space) is none { @reveal_next(none) }
+}
+
+fn Contest.reveal_next(edit self, score: Score?) {
+  char = @answer()
+  @revealed.push(Letter { char, rank: @guesser.rank_of(char), score })
+  @guesser.reveal(char)
+}

@@ -1,0 +1,79 @@
+const training = "The cat sat. The Cat ran. The cow’s calf sat.\r\n"
+
+fn shown(contest: Contest) -> Text { contest.revealed.map(letter => "{letter.char}").join("") }
+
+fn after_typing(passage: Str, typed: Str) -> Contest {
+  var contest = Contest.new(training, passage)
+  for char in typed.chars { contest.guess(char) }
+  contest
+}
+
+fn efforts(contest: Contest, side: score.Side) -> List<Effort> {
+  contest.revealed.filter_map(letter => letter.score?.effort(side))
+}
+
+test "a letter stays hidden until it's guessed or given up on" {
+  var contest = after_typing("Cat", "at")
+  expect shown(contest) == "" and contest.wrong_keys.keys() == ['a', 't']
+  contest.guess('c')
+  expect shown(contest) == "C" and contest.wrong_keys.is_empty()
+  contest.give_up()
+  expect shown(contest) == "Ca" and not contest.is_over()
+  contest.guess('T')
+  expect contest.is_over()
+  expect efforts(contest, :student) == [:guessed(3), :gave_up, :guessed(1)]
+}
+
+test "repeating a wrong key, or trying one that's out of play, costs nothing" {
+  expect efforts(after_typing("a", "eEé \u{7}a"), :student) == [:guessed(2)]
+}
+
+test "characters that are out of play are revealed without being scored" {
+  contest = after_typing("\u{feff} A\r\n\r\n  e\u{301}x", "a e")
+  expect shown(contest) == "\u{feff} A\r\n\r\n  e\u{301}"
+  expect efforts(contest, :student) == [:guessed(1), :guessed(1), :guessed(1)]
+  expect Contest.new(training, each("", " \n")).is_over()
+}
+
+test "the program isn't charged for a capital either" {
+  // After "The ", it tries c and then C.
+  letter = after_typing("The Cat", "the c").revealed[4]
+  expect letter.rank == 2 and letter.score?.program == :guessed(1)
+}
+
+// These are few, and several share a key, so that the rules about keys come up often.
+table Sample | text: Str {
+  the        | "The"
+  cat        | "cat"
+  capital    | "Cat"
+  accent     | "é"
+  quote      | "’s"
+  space      | " "
+  line_break | "\r\n"
+  hidden     | "\u{200b}"
+}
+
+test "a student who copies the program's guesses ties every letter" (samples: List<Sample>) {
+  passage = samples.map(sample => sample.text).join("")
+  var contest = Contest.new(training, passage), twin = Guesser.trained_on(training)
+  for at, char in passage.char_list() {
+    var rank: Rank = 1
+    while contest.revealed.size == at {
+      contest.guess(twin.guess(rank))
+      rank += 1
+    }
+
+    twin.reveal(char)
+  }
+
+  expect efforts(contest, :student) == efforts(contest, :program)
+  expect shown(contest) == passage
+  expect contest.revealed.map(letter => letter.rank) == guesser.to_ranks(training, passage)
+}
+
+test "the student's play doesn't affect the program's" {
+  passage = "The cow sat. A cat ran."
+  var quitter = Contest.new(training, passage)
+  while not quitter.is_over() { quitter.give_up() }
+  expect efforts(quitter, :program) == efforts(after_typing(passage, passage), :program)
+}

@@ -1,0 +1,47 @@
+// What counts as the same guess in the contest. A student can't be expected to type a curly quote,
+// or to know where a line was wrapped, so characters that share a key on the keyboard are alike.
+import unicode
+
+// Returns the key that stands for the character. Returns none if the character is out of play,
+// because it's invisible or is more space after a space. Nobody has to guess one of those, and
+// nobody is charged for trying it.
+pub fn key_for(char: Char, follows_space: Bool) -> Char? {
+  if char.is_space() {
+    return if follows_space { none } else { ' ' }
+  }
+
+  match char {
+    '!'..='~' => char.lower_ascii()
+    '‘' | '’' => '\''
+    '“' | '”' | '«' | '»' => '"'
+    '‐'..='―' | '−' => '-'
+    '…' => '.'
+    else => if is_visible(char) { unicode.lower_char(without_accents(char)) } else { none }
+  }
+}
+
+fn is_visible(char: Char) -> Bool {
+  unicode.is_printable(char)
+    and unicode.char_width(char) > 0
+    and not unicode.is_default_ignorable(char)
+}
+
+fn without_accents(char: Char) -> Char {
+  if unicode.script(char) is not :latin { return char }
+  unicode.nfd("{char}").char_list()[0]
+}
+
+test "capitals, accents and typographers' marks share the plain keys" {
+  expect "Éa ñ’“—–…\nZ5Ω한".char_list().map(char => key_for(char, false))
+    == "ea n'\"--. z5ω한".char_list().map(char => some(char))
+}
+
+test "invisible characters and further spaces are out of play" {
+  expect key_for(each('\u{0}', '\u{1b}', '\u{7f}', '\u{301}', '\u{feff}', '\u{ad}'), false) is none
+  expect key_for(each(' ', '\n', '\t', '\u{a0}'), true) is none
+  expect key_for('a', true) == 'a'
+}
+
+test "typing a character's key counts as guessing it" (char: Char) {
+  if key_for(char, false) is some(key) { expect key_for(key, false) == key }
+}
