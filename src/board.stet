@@ -1,0 +1,113 @@
+// Lays out the revealed letters, with each side's guesses and surprises below them.
+import unicode
+import extra/tui { Run, Style }
+import ./contest { Letter }
+import ./score { Effort, Score, Side, unsurprising_guesses }
+
+const label_width = 10
+
+pub const legend: List<Text> = [
+  "Below each letter are the guesses it took: + is ten or more, and ? is giving up.",
+  "A surprise took over {unsurprising_guesses}: Y surprised you, P the program, and B both.",
+]
+
+table Surprise | mark: Char | style: Style {
+  nobody       | ' '        | Style {}
+  student      | 'Y'        | Style { color: :yellow, bold: true }
+  program      | 'P'        | Style { color: :cyan, bold: true }
+  both         | 'B'        | Style { color: :magenta, bold: true }
+}
+
+fn surprise_at(score: Score) -> Surprise {
+  match (score.student.is_surprise(), score.program.is_surprise()) {
+    (false, false) => :nobody
+    (true, false) => :student
+    (false, true) => :program
+    (true, true) => :both
+  }
+}
+
+fn effort_mark(effort: Effort) -> Char {
+  match effort {
+    :guessed(count) => if count < 10 { Char(u8('0' + count)) } else { '+' }
+    :gave_up => '?'
+  }
+}
+
+// A character that's out of play takes no room.
+fn width_of(letter: Letter) -> Int {
+  if letter.score is none {
+    0
+  } else if letter.char.is_space() {
+    1
+  } else {
+    unicode.char_width(letter.char)
+  }
+}
+
+// Splits the letters into lines that fit beside the labels, after a space where there is one.
+pub fn wrap(letters: [Letter], columns: Int) -> List<[Letter]> {
+  room = max(columns - label_width, 2)  // The widest letter takes two columns.
+  var lines = List<[Letter]>(), start = 0, width = 0, word_start = 0, word_width = 0
+  for at, letter in letters {
+    while width + width_of(letter) > room {
+      if word_start <= start { (word_start, word_width) = (at, 0) }
+      lines.push(letters[start..word_start])
+      (start, width) = (word_start, word_width)
+    }
+
+    width += width_of(letter)
+    word_width += width_of(letter)
+    if letter.char.is_space() { (word_start, word_width) = (at + 1, 0) }
+  }
+
+  lines.push(letters[start..])
+  lines
+}
+
+// The rows that show one line of the passage.
+pub data Rows { text: List<Run>, student: List<Run>, program: List<Run>, surprises: List<Run> }
+
+pub fn rows_for(line: [Letter]) -> Rows {
+  var rows = Rows {
+    text: labeled(""),
+    student: labeled(Side.student.label),
+    program: labeled(Side.program.label),
+    surprises: labeled("surprise"),
+  }
+
+  for letter in line {
+    score = letter.score else {
+      // An accent that's written as a character of its own joins the letter before it.
+      if unicode.is_printable(letter.char) and not letter.char.is_space() {
+        add_cell(edit rows.text, letter.char, Style {})
+      }
+
+      continue
+    }
+
+    surprise = surprise_at(score)
+    add_cell(edit rows.text, shown_as(letter.char), surprise.style)
+    width = width_of(letter)
+    add_cell(edit rows.student, effort_mark(score.student), Style {}, width)
+    add_cell(edit rows.program, effort_mark(score.program), Style {}, width)
+    add_cell(edit rows.surprises, surprise.mark, surprise.style, width)
+  }
+
+  rows
+}
+
+fn shown_as(char: Char) -> Char {
+  if char is '\n' | '\r' { '↵' } else if char.is_space() { ' ' } else { char }
+}
+
+fn labeled(label: Str) -> List<Run> {
+  [Run { text: label.pad_end(label_width), style: Style { dim: true } }]
+}
+
+fn add_cell(edit row: List<Run>, char: Char, style: Style, width: Int = 1) {
+  if row.last()?.style != style { row.push(Run { text: "", style }) }
+  edit run = row[row.size - 1]
+  run.text.push_char(char)
+  for _ in 1..width { run.text.push(' ') }
+}
