@@ -2,7 +2,7 @@
 import ./alphabet { Rank }
 import ./guesser { Guesser }
 import ./keys { key_for }
-import ./score { Effort, Score }
+import ./score { Effort, Score, Side, Tally }
 
 // `rank` is the one that packing stores. `score` is none for a character that was out of play.
 pub data Letter { char: Char, rank: Rank, score: Score? }
@@ -26,6 +26,10 @@ pub fn Contest.new(training: Str, passage: Str) -> Contest {
 pub fn Contest.size(self) -> Size { @passage.size }
 
 pub fn Contest.is_over(self) -> Bool { @revealed.size >= @passage.size }
+
+pub fn Contest.tally(self, side: Side) -> Tally {
+  score.tally(@revealed.filter_map(letter => letter.score), side)
+}
 
 // Takes the student's next guess.
 pub fn Contest.guess(edit self, char: Char) {
@@ -62,10 +66,10 @@ fn Contest.program_effort(self) -> Effort {
 }
 
 fn Contest.finish_letter(edit self, student: Effort) {
-  score = Score { student, program: @program_effort() }
+  outcome = Score { student, program: @program_effort() }
   @wrong_keys.clear()
   @follows_space = @answer().is_space()
-  @reveal_next(score)
+  @reveal_next(outcome)
   @reveal_those_out_of_play()
 }
 
@@ -73,8 +77,8 @@ fn Contest.reveal_those_out_of_play(edit self) {
   while not @is_over() and key_for(@answer(), @follows_space) is none { @reveal_next(none) }
 }
 
-fn Contest.reveal_next(edit self, score: Score?) {
+fn Contest.reveal_next(edit self, outcome: Score?) {
   char = @answer()
-  @revealed.push(Letter { char, rank: @guesser.rank_of(char), score })
+  @revealed.push(Letter { char, rank: @guesser.rank_of(char), score: outcome })
   @guesser.reveal(char)
 }

@@ -8,7 +8,7 @@ fn after_typing(passage: Str, typed: Str) -> Contest {
   contest
 }
 
-fn efforts(contest: Contest, side: score.Side) -> List<Effort> {
+fn efforts(contest: Contest, side: Side) -> List<Effort> {
   contest.revealed.filter_map(letter => letter.score?.effort(side))
 }
 

@@ -2,9 +2,12 @@
 import cli
 import io
 import system
+import terminal
+import ./contest { Contest }
 import ./guesser
 import ./numbers
 import ./packed
+import ./report
 
 const built_in_training: [u8] = embed "training.txt"
 
@@ -15,10 +18,11 @@ data Options {
 }
 
 type Command =
+  | play(passage: cli.File)  // guess against the program, from a text or a packed file
   | pack(passage: cli.FileOrDash, PackOptions)  // compress a passage
-  | unpack(packed: cli.FileOrDash)              // print the passage that a packed file holds
-  | ranks(passage: cli.FileOrDash)              // print how many guesses each character takes
-  | rebuild(ranks: cli.FileOrDash)              // print the passage that those numbers stand for
+  | unpack(packed: cli.FileOrDash)  // print the passage that a packed file holds
+  | ranks(passage: cli.FileOrDash)  // print how many guesses each character takes
+  | rebuild(ranks: cli.FileOrDash)  // print the passage that those numbers stand for
 
 data PackOptions {
   out: cli.FileOrDash,  // where to save the packed passage
@@ -38,8 +42,14 @@ fn bad_input(path: Path?, problem: Str) -> BadInput {
 // Reads standard input if there's no path.
 fn read_bytes(path: Path?) -> List<u8> { io.reader_or_stdin(path).read_all() }
 
-fn read_text(path: Path?) -> Text {
-  read_bytes(path).into_text() else fail bad_input(path, "this isn't text in UTF-8")
+fn read_text(path: Path?) -> Text { to_text(path, read_bytes(path)) }
+
+fn to_text(path: Path?, take file: List<u8>) -> Text {
+  file.into_text() else fail bad_input(path, "this isn't text in UTF-8")
+}
+
+fn unpack(training: Str, path: Path?, file: [u8]) -> Text {
+  packed.unpack(training, file) catch refusal { fail bad_input(path, refusal.message) }
 }
 
 fn read_training(file: cli.File?) -> Text {
@@ -56,11 +66,7 @@ fn save_packed(training: Str, input: Path?, output: Path?) {
   io.print_error(result.summary(passage.size))
 }
 
-fn print_unpacked(training: Str, input: Path?) {
-  file = read_bytes(input)
-  passage = packed.unpack(training, file) catch refusal { fail bad_input(input, refusal.message) }
-  print(passage)
-}
+fn print_unpacked(training: Str, input: Path?) { print(unpack(training, input, read_bytes(input))) }
 
 // Saving over the training text would make the packed file impossible to unpack.
 fn refuse_to_replace(input: Path?, output: Path?) {
@@ -79,9 +85,26 @@ fn print_rebuilt(training: Str, input: Path?) {
   print(guesser.rebuild(training, ranks))
 }
 
+// Takes each character as a guess, and a tab as giving up, until the passage or the keys run out.
+fn play_keys(edit contest: Contest, keys: Str) {
+  for key in keys.chars {
+    if contest.is_over() { break }
+    if key == '\t' { contest.give_up() } else { contest.guess(key) }
+  }
+}
+
+fn play(training: Str, path: Path) {
+  file = read_bytes(path)
+  passage = if packed.is_packed(file) { unpack(training, path, file) } else { to_text(path, file) }
+  var contest = Contest.new(training, passage)
+  play_keys(edit contest, read_text(none))
+  print(report.text(contest, training, terminal.palette(:output)))
+}
+
 fn run(options: Options) {
   training = read_training(options.train)
   match options.command {
+    :play(passage) => play(training, passage.path())
     :pack(passage, PackOptions { out }) => {
       refuse_to_replace(passage.path(), out.path())
       refuse_to_replace(options.train?.path(), out.path())

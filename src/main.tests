@@ -90,3 +90,60 @@ test "packing doesn't replace the passage or the training text" with scenarios {
 test "whatever fails, a packed file is saved whole or not at all" with scenarios {
   with_tool(() => check_all_or_nothing("pack passage -t cats -o small"))
 }
+
+test "a contest ends with the marked passage, the score and the rebuilt text" with scenarios {
+  with_tool(() => {
+    write_file("lesson", "the cat ate.")
+    expect run_command("play lesson -t cats", input: "the dbmrcat sa\te.").stdout == """
+      Below each letter are the guesses it took: + is ten or more, and ? is giving up.
+      A surprise took over 3: Y surprised you, P the program, and B both.
+
+                the cat ate.
+      you       111151112?11
+      program   431111114185
+      surprise  P   Y   PYPP
+
+                        you  program
+      Letters won         5        2
+      Right first time    9        7
+      Surprises           2        4
+
+      You win! Your first guess supplied 75% of the letters.
+
+      The program's ranks, in which capitals and accents count too:
+      5 3 1 1 1 1 1 1 5 1 8 5
+
+      They pack into 5 bytes. Rebuilt from them alone, the text is:
+      the cat ate.
+
+      """
+  })
+}
+
+test "a student who stops early isn't shown the rest" with scenarios {
+  with_tool(() => {
+    write_file("lesson", "the cat jumped")
+    report = run_command("play lesson -t cats", input: "the cat xyz").stdout
+    expect report.contains("You stopped with 6 characters still hidden.\n")
+    expect report.ends_with("the text is:\nthe cat \n") and not report.contains("j")
+    expect run_command("play lesson") == CommandResult { stdout: "No letters were played.\n" }
+  })
+}
+
+test "the side that wins more letters wins the contest" with scenarios {
+  with_tool(() => {
+    write_file("lesson", "abab")
+    expect run_command("play lesson -t empty", input: "abab").stdout.contains("You win!")
+    expect run_command("play lesson -t empty", input: "\tb").stdout.contains("It's a draw.")
+    expect run_command("play lesson -t empty", input: "\t").stdout.contains("The program wins.")
+  })
+}
+
+test "a packed passage plays as its text does" with scenarios {
+  with_tool(() => {
+    expect run_command("pack passage -o small").exit_code == 0
+    result = run_command("play small", input: passage)
+    expect result.stdout.ends_with(passage)
+      and result == run_command("play passage", input: passage)
+  })
+}

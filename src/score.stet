@@ -52,6 +52,18 @@ fn beats(effort: Effort, other: Effort) -> Bool {
   count < other_count
 }
 
+// One side's totals, each of which counts letters.
+pub data Tally { played: Size, won: Size, first_time: Size, surprises: Size }
+
+pub fn tally(scores: [Score], side: Side) -> Tally {
+  Tally {
+    played: scores.size,
+    won: scores.count(score => score.winner() == side),
+    first_time: scores.count(score => score.effort(side) == :guessed(1)),
+    surprises: scores.count(score => score.effort(side).is_surprise()),
+  }
+}
+
 test "the fourth guess is the first surprise" {
   expect not Effort.guessed(3).is_surprise()
   expect Effort.guessed(4).is_surprise() and Effort.gave_up.is_surprise()

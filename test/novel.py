@@ -33,6 +33,11 @@ novel = "\r\n".join(lines).replace("'", "’").encode()
 assert len(novel) > 3_000_000
 assert check_round_trips(novel) < len(novel) * 0.35
 
+# A student who knows the novel by heart plays all of it.
+Path("novel").write_bytes(novel)
+report = run("play", "novel", given=novel)
+assert b"You win!" in report and report.endswith(novel + b"\n")
+
 # Every character once, so that no guess from a context is ever right.
 everything = [chr(code) for code in range(0x110000) if not 0xD800 <= code <= 0xDFFF]
 rng.shuffle(everything)

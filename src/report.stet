@@ -1,0 +1,83 @@
+// What's printed when a contest ends: the marked passage, the score, and the rebuilt text.
+import colors { ColorSupport }
+import unicode
+import extra/tui
+import ./board
+import ./codes
+import ./contest { Contest, Letter }
+import ./guesser
+import ./numbers
+import ./score { Side, Tally }
+
+const columns = 80
+
+pub fn text(contest: Contest, training: Str, palette: ColorSupport) -> Text {
+  (student, program) = (contest.tally(:student), contest.tally(:program))
+  if student.played == 0 { return "No letters were played.\n" }
+
+  sections = [
+    board.legend.join("\n") + "\n",
+    marked_passage(contest.revealed, palette),
+    score_table(student, program),
+    verdict(contest, student, program),
+    rebuilt_passage(contest.revealed, training),
+  ]
+
+  sections.join("\n")
+}
+
+fn marked_passage(letters: [Letter], palette: ColorSupport) -> Text {
+  var marked = ""
+  for at, line in board.wrap(letters, columns) {
+    if at > 0 { marked.push('\n') }
+    rows = board.rows_for(line)
+    for row in [rows.text, rows.student, rows.program, rows.surprises] {
+      marked.add("{tui.format_runs(row, palette)}\n")
+    }
+  }
+
+  marked
+}
+
+fn score_table(student: Tally, program: Tally) -> Text {
+  rows: List<List<Text>> = [
+    ["", Side.student.label, Side.program.label],
+    ["Letters won", student.won.with_commas(), program.won.with_commas()],
+    ["Right first time", student.first_time.with_commas(), program.first_time.with_commas()],
+    ["Surprises", student.surprises.with_commas(), program.surprises.with_commas()],
+  ]
+
+  unicode.format_table(rows, [:left, :right, :right])
+}
+
+fn verdict(contest: Contest, student: Tally, program: Tally) -> Text {
+  outcome = if student.won > program.won {
+    "You win!"
+  } else if student.won < program.won {
+    "The program wins."
+  } else {
+    "It's a draw."
+  }
+
+  percent = 100 * student.first_time / student.played
+  var lines = "{outcome} Your first guess supplied {percent}% of the letters.\n"
+  if not contest.is_over() {
+    left = contest.size() - contest.revealed.size
+    lines.add("You stopped with {left.with_noun("character", "characters")} still hidden.\n")
+  }
+
+  lines
+}
+
+// The text that this shows has really been through the packed bits, and a guesser that hasn't seen
+// the passage.
+fn rebuilt_passage(letters: [Letter], training: Str) -> Text {
+  ranks = letters.map(letter => letter.rank)
+  bits = codes.encode(ranks)
+  decoded = codes.decode(bits, ranks.size) catch _ { panic("ranks that were just encoded decode") }
+  passage = guesser.rebuild(training, decoded)
+  "The program's ranks, in which capitals and accents count too:\n{numbers.write(ranks)}\n"
+    + "They pack into {bits.size.with_noun("byte", "bytes")}. Rebuilt from them alone, the text is:\n"
+    + passage
+    + if passage.ends_with("\n") { "" } else { "\n" }
+}
