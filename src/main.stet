@@ -1,13 +1,16 @@
 // The command line and the files. The other modules use no ports.
 import cli
 import io
+import screen_io { ScreenIo }
 import system
 import terminal
+import extra/term_ui as ui
 import ./contest { Contest }
 import ./guesser
 import ./numbers
 import ./packed
 import ./report
+import ./screen
 
 const built_in_training: [u8] = embed "training.txt"
 
@@ -93,11 +96,31 @@ fn play_keys(edit contest: Contest, keys: Str) {
   }
 }
 
+// Undo is off because it would copy the guesser's tables at every key.
+fn play_in_terminal(edit contest: Contest) {
+  options = ui.Options { uses_mouse: false }
+  (_, received) = terminal.take_over_output(() => {
+    terminal.full_screen(1s, display => with ScreenIo = display.io() {
+      ui.run_without_undo(options, (edit provider) => with ui.View = edit provider {
+        screen.show(edit contest)
+      })
+    })
+  })
+
+  // This takes effect when main returns, so the report is still printed.
+  if received is some(signal) { Signals.exit_with_signal(signal) }
+}
+
 fn play(training: Str, path: Path) {
   file = read_bytes(path)
   passage = if packed.is_packed(file) { unpack(training, path, file) } else { to_text(path, file) }
   var contest = Contest.new(training, passage)
-  play_keys(edit contest, read_text(none))
+  if not Terminal.is_terminal(:input) {
+    play_keys(edit contest, read_text(none))
+  } else if not contest.is_over() {
+    play_in_terminal(edit contest)
+  }
+
   print(report.text(contest, training, terminal.palette(:output)))
 }
 
@@ -122,6 +145,8 @@ fn main() -> u8 {
     return match failure {
       BadInput(e) => io.report(1, "nextletter: {system.unquoted_line(e.message)}")
       io.Error(e) => io.report(2, "nextletter: {system.unquoted_line(e.unquoted())}")
+      system.FsError(e) => io.report(2, "nextletter: can't use the terminal: {e}")
+      terminal.NoTerminal(e) => io.report(2, "nextletter: {e}")
     }
   }
 

@@ -1,5 +1,8 @@
 // These tests run the real main on a simulated machine.
-import server/scenarios { CommandResult, check_all_or_nothing, read_file, run_command, write_file }
+import server/scenarios {
+  CommandResult, becomes_true, check_all_or_nothing, read_file, run_command, start_command,
+  write_file,
+}
 
 const passage = "“The cat,” I said, “sat on the MAT!”\r\n"
 
@@ -145,5 +148,17 @@ test "a packed passage plays as its text does" with scenarios {
     result = run_command("play small", input: passage)
     expect result.stdout.ends_with(passage)
       and result == run_command("play passage", input: passage)
+  })
+}
+
+test "a game in a terminal ends at the last letter, at Esc or at Ctrl-C" with scenarios {
+  (keys, rebuilt) = each(("the\tcat", "the cat"), ("the c\u{1b}", "the c"), ("t\u{3}", "t"))
+  with_tool(() => {
+    write_file("lesson", "the cat")
+    game = start_command("play lesson -t cats", has_terminal: true)
+    expect becomes_true(1s, () => game.terminal_output().contains("How does the passage begin?"))
+    game.type_text(keys)
+    expect game.wait_for_exit(5s) == 0
+    expect game.terminal_output().lines().last() == rebuilt
   })
 }

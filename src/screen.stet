@@ -1,0 +1,81 @@
+// The contest in a terminal, where each key is a guess.
+import extra/term_ui as ui
+import extra/tui { Run, Style }
+import ./board
+import ./contest { Contest }
+import ./score { Effort }
+
+// A line of the passage takes four rows, and a blank one after them.
+const rows_per_line = 5
+
+// The blank stands for the letter that's being guessed, and needs a column of its own.
+const blank = Run { text: "_", style: Style { reverse: true } }
+
+pub fn show(edit contest: Contest) {
+  ui.intercept_keys(event => handle(edit contest, event))
+
+  ui.label("Guess the next letter", style: Style { bold: true })
+  ui.label(standing(contest))
+  ui.label("")
+  ui.canvas((edit frame) => draw_passage(edit frame, contest))
+  ui.label(feedback(contest), style: Style { bold: true })
+  ui.text("Type a letter, space or mark. Tab gives up on this one. Esc ends the game.")
+  for line in board.legend { ui.label(line, style: Style { dim: true }) }
+}
+
+// Returns whether the event was used.
+fn handle(edit contest: Contest, event: tui.Event) -> Bool {
+  if contest.is_over() { return false }
+  match event {
+    :key(:char(char), :plain) => contest.guess(char)
+    :key(:tab, :plain) => contest.give_up()
+    :key(:escape, _) => ui.quit()
+    else => return false
+  }
+
+  if contest.is_over() { ui.quit() }
+  true
+}
+
+fn standing(contest: Contest) -> Text {
+  "Letters won: you {contest.tally(:student).won}, program {contest.tally(:program).won}."
+    + " Revealed: {contest.revealed.size.with_commas()} of {contest.size().with_commas()}."
+}
+
+// Draws as many of the latest lines as there's room for.
+fn draw_passage(edit frame: tui.Frame, contest: Contest) {
+  lines = board.wrap(contest.revealed, frame.columns - 1)
+  visible = lines.last_items(max((frame.rows + 1) / rows_per_line, 1))
+  for at, line in visible {
+    var rows = board.rows_for(line)
+    if at == visible.size - 1 { rows.text.push(blank) }
+    for offset, row in [rows.text, rows.student, rows.program, rows.surprises] {
+      frame.put_row(0, at * rows_per_line + offset, row)
+    }
+  }
+}
+
+// Lists the student's wrong guesses, or else says how the last letter went.
+fn feedback(contest: Contest) -> Text {
+  if not contest.wrong_keys.is_empty() {
+    names = contest.wrong_keys.map(key => if key == ' ' { "space" } else { "{key}" })
+    return "Not: {names.join(" ")}"
+  }
+
+  latest = contest.revealed.last_where(letter => letter.score is not none)?.score
+  last = latest else return "How does the passage begin?"
+  outcome = match last.winner() {
+    some(:student) => "Your letter!"
+    some(:program) => "The program's letter."
+    none => "A tie."
+  }
+
+  "{outcome} You {describe(last.student)}, and it {describe(last.program)}."
+}
+
+fn describe(effort: Effort) -> Text {
+  match effort {
+    :guessed(count) => "took {count.with_noun("guess", "guesses")}"
+    :gave_up => "gave up"
+  }
+}

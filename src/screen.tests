@@ -1,0 +1,41 @@
+fn screen_after(passage: Str, keys: Str, size: (Int, Int) = (80, 24)) -> Text {
+  var contest = Contest.new("the cat sat. ", passage), session = ui.Session.new(size)
+  session.send_keys(keys)
+  session.render((edit provider) => with ui.View = edit provider { show(edit contest) }).text()
+}
+
+test "the screen shows the revealed letters, and the wrong guesses since" {
+  screen = screen_after("The cat ate.", "thex Ba ")
+  expect screen.contains("Letters won: you 2, program 1. Revealed: 4 of 12.\n")
+  expect screen.contains("          The _\nyou       1112\n")
+  expect screen.contains("Not: b a\n")
+}
+
+test "the screen says who won the last letter" {
+  expect screen_after("the cat", "").contains("How does the passage begin?")
+  expect screen_after("the cat", "t")
+    .contains("Your letter! You took 1 guess, and it took 4 guesses.")
+  expect screen_after("the cat", "the").contains("A tie.")
+  expect screen_after("the cat", "th\t")
+    .contains("The program's letter. You gave up, and it took 1")
+}
+
+test "Enter, arrows and pastes aren't guesses" {
+  expect screen_after("the cat", "t\r\u{1b}[A\u{1b}[200~he\u{1b}[201~")
+    == screen_after("the cat", "t")
+}
+
+test "what's still hidden doesn't affect the screen" {
+  expect screen_after("the cat ate it", "the cat xy")
+    == screen_after("the cat jumped", "the cat xy")
+}
+
+test "the latest line stays in view" {
+  typed = "one two three four five six seven eight nine ten"
+  screen = screen_after(typed + ".", typed, (24, 18))
+  expect screen.contains("ten_") and not screen.contains("one two")
+}
+
+test "any size of terminal and any keys are handled" (columns: u8, rows: u8, keys: Text) {
+  _ = screen_after("a b", keys, (Int(columns), Int(rows)))
+}
