@@ -1,4 +1,5 @@
 // These tests run the real main on a simulated machine.
+import codec
 import server/scenarios {
   CommandResult, becomes_true, check_all_or_nothing, read_file, run_command, start_command,
   write_file,
@@ -55,6 +56,17 @@ test "a packed file unpacks to the passage" with scenarios {
       == CommandResult { stderr: "Packed 0 characters from 0 bytes into 13.\n" }
 
     expect run_command("unpack small") == CommandResult {}
+  })
+}
+
+// If this fails, files that have been packed already no longer unpack. A change to the guesser, the
+// codes or the built-in training text needs a new format version.
+test "a file that version 1 packed still unpacks" with scenarios {
+  hex = "894e4c01cf1c5790a27c03653591282e8af4ba615444790d88419a5d9c8a19414c82f65ac0"
+  with_tool(() => {
+    write_file("small", codec.from_hex(hex) else panic("that's hex"))
+    expect run_command("unpack small").stdout
+      == "“It’s a long way to the sea,” she said — and smiled.\n"
   })
 }
 

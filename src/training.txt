@@ -37,13 +37,13 @@ I did not know what to say. It had always been my dream, and now that it was off
 "Then think it over, Tom, and give me your answer tomorrow."
 That night I lay awake, listening to the clock. I thought of everything I should have to leave behind, and of all the strange countries I had read about in books. When morning came I had made up my mind. I have often been asked whether I was ever sorry, and the truth is that I was, many times; but if I had my life to live over again, I am certain that I should do exactly the same.
 
-"I can't think why you didn't tell me," said Miss Grey, when the others had left the room.
-"Because I was ashamed, I suppose. And besides, there was nothing that you could have done."
-"That isn't the point. I thought we were friends."
-He made no reply, but went over to the window and stood there with his back to her. Outside, the snow was falling softly on the black branches. It seemed to her that he had suddenly become much older. She had known him for twenty years, and had always considered him a person of excellent character and good sense, rather proud perhaps, and too fond of his own opinion, but incapable of being unkind. Was it possible that she had been mistaken? A man may lose his money, his position and even his good name, and still deserve to be loved. It is a great deal harder to forgive him for not having trusted us.
-"What are you going to do now?" she asked gently.
-"I really have no idea. Go to London, and begin again."
-"And when will you come back?"
-"That," he said, turning towards her, "depends entirely upon you."
+“I can’t think why you didn’t tell me,” said Miss Grey, when the others had left the room.
+“Because I was ashamed, I suppose. And besides, there was nothing that you could have done.”
+“That isn’t the point. I thought we were friends.”
+He made no reply, but went over to the window and stood there with his back to her. Outside, the snow was falling softly on the black branches. It seemed to her that he had suddenly become much older. She had known him for twenty years, and had always considered him a person of excellent character and good sense — rather proud perhaps, and too fond of his own opinion — but incapable of being unkind. Was it possible that she had been mistaken? A man may lose his money, his position and even his good name, and still deserve to be loved. It is a great deal harder to forgive him for not having trusted us.
+“What are you going to do now?” she asked gently.
+“I really have no idea. Go to London, and begin again.”
+“And when will you come back?”
+“That,” he said, turning towards her, “depends entirely upon you.”
 
 The cat was asleep on the chair, the baby was playing on the floor, and the boys had gone out into the street with their ball. It was the kind of day on which nothing ever happens. After breakfast we washed the dishes and made the beds, and then we walked down to the park, where we bought some bread and fed the ducks. The sky was blue, the leaves were green, and the apples were just turning red. My little sister wanted to know why the moon was still there, and whether fish could hear, and who had thought of calling a horse a horse. I told her that she would find out when she was older. "That's what people always say when they don't know," she said. Of course she was right. We laughed about it all the way home, and I have been trying to answer her questions ever since.
