@@ -14,8 +14,6 @@ pub type Symbol = u32 where it < symbol_count
 pub type Rank = u32 where 1 <= it <= symbol_count
 
 pub fn to_symbol(char: Char) -> Symbol {
-  claim to_char(result) == char
-
   code = Int(char)
   u32(if code < first_surrogate { code } else { code - surrogate_count })
 }
@@ -23,6 +21,12 @@ pub fn to_symbol(char: Char) -> Symbol {
 pub fn to_char(symbol: Symbol) -> Char {
   code = if symbol < first_surrogate { symbol } else { symbol + surrogate_count }
   Char.of(code) else panic("every symbol stands for a character")
+}
+
+// As claims on the two functions, these would call each other, and slow every proof that uses them.
+pub proof fn conversions_undo_each_other(char: Char, symbol: Symbol) {
+  claim to_char(to_symbol(char)) == char
+  claim to_symbol(to_char(symbol)) == symbol
 }
 
 test "symbols run from the first character to the last, with no gap" {

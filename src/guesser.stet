@@ -4,9 +4,11 @@
 // context's first. Only `reveal` changes it, so a guess can't depend on what's still hidden.
 //
 // Any change to the guesses changes what a packed file means, and needs a new format version.
+part guesser_proofs
+
 import ./alphabet { Rank, Symbol, to_char, to_symbol }
 import ./row { Entry, Row, symbol_of }
-import ./shortlist { Shortlist }
+import ./shortlist { Shortlist, is_distinct, rank_behind, with_symbol }
 
 const longest_context = 6
 const level_count = 6
@@ -23,6 +25,9 @@ fn row_number(hash: u64, bits: Int) -> Int { Int(hash >> 40) >> (24 - bits) }
 fn tag_of(hash: u64) -> u16 { u16.wrap(hash >> 24) }
 
 fn Table.guesses<bits, n>(self, hash: u64) -> [Entry] {
+  claim never panics
+  claim result.size <= n
+
   @rows[row_number(hash, bits)].guesses(tag_of(hash))
 }
 
@@ -74,35 +79,77 @@ pub fn Guesser.reveal(edit self, char: Char) {
 }
 
 // Returns how many guesses it would take to find this character at the current position.
-pub fn Guesser.rank_of(self, char: Char) -> Rank {
-  tested claim @guess(result) == char
-
-  symbol = to_symbol(char)
-  var guessed = Shortlist.new()
-  for level in 0..level_count {
-    for entry in @guesses_at(level) {
-      guessed.add(symbol_of(entry))
-      if symbol_of(entry) == symbol { return u32(guessed.size) }
-    }
-  }
-
-  guessed.rank_of_unlisted(symbol)
-}
+pub fn Guesser.rank_of(self, char: Char) -> Rank { @guess_until(:symbol(to_symbol(char))).rank }
 
 // Returns the guess with this rank at the current position.
-pub fn Guesser.guess(self, rank: Rank) -> Char {
+pub fn Guesser.guess(self, rank: Rank) -> Char { to_char(@guess_until(:rank(rank)).symbol) }
+
+// Packing guesses until it finds a symbol, and unpacking until it reaches a rank.
+type Goal = symbol(Symbol) | rank(Rank)
+
+data Guess { symbol: Symbol, rank: Rank }
+
+inline fn Guesser.guess_until(self, goal: Goal) -> Guess {
+  claim never panics
+  claim terminates
+  claim meets(result, goal), is_ranked(result, @all_listed())
+
   var guessed = Shortlist.new()
   for level in 0..level_count {
-    for entry in @guesses_at(level) {
-      guessed.add(symbol_of(entry))
-      if guessed.size == rank { return to_char(symbol_of(entry)) }
+    invariant with_rows(guessed.symbols(), @rows()[level..]) == @all_listed()
+    invariant falls_short(guessed.symbols(), goal)
+
+    prove with_rows(with_entries(guessed.symbols(), @rows()[level]), @rows()[level + 1..])
+      == @all_listed()
+    if add_until(goal, @guesses_at(level), edit guessed) {
+      symbol = guessed.symbols()[guessed.size - 1]
+      proof shortlist.rank_of_last(guessed.symbols(), symbol, @all_listed())
+      return Guess { symbol, rank: u32(guessed.size) }
     }
   }
 
-  to_char(guessed.unlisted_guess(rank))
+  prove guessed.symbols() == @all_listed()
+  match goal {
+    :symbol(symbol) => Guess { symbol, rank: guessed.rank_of_unlisted(symbol) }
+    :rank(rank) => Guess { symbol: guessed.unlisted_guess(rank), rank }
+  }
 }
 
+// Adds one row's guesses to the shortlist, and returns true as soon as one reaches the goal.
+inline fn add_until(goal: Goal, entries: [Entry], edit guessed: Shortlist) -> Bool {
+  proved require falls_short(guessed.symbols(), goal)
+  proved require with_entries(guessed.symbols(), entries).size < shortlist.capacity
+  claim never panics
+  claim if result {
+    ends_at(guessed.symbols(), goal)
+      and guessed.symbols().is_prefix_of(with_entries((old guessed).symbols(), entries))
+  } else {
+    falls_short(guessed.symbols(), goal)
+      and guessed.symbols() == with_entries((old guessed).symbols(), entries)
+  }
+
+  for at, entry in entries {
+    invariant with_entries(guessed.symbols(), entries[at..])
+      == with_entries((old guessed).symbols(), entries)
+    invariant falls_short(guessed.symbols(), goal)
+
+    guessed.add(symbol_of(entry))
+    is_reached = match goal {
+      :symbol(symbol) => symbol_of(entry) == symbol
+      :rank(rank) => guessed.size == rank
+    }
+
+    if is_reached { return true }
+  }
+
+  false
+}
+
+// Level 0 is the longest context.
 inline fn Guesser.guesses_at(self, level: Int) -> [Entry] {
+  require 0 <= level < level_count
+  claim result == @rows()[level]
+
   match level {
     0 => @after_six.guesses(@hashes[6])
     1 => @after_four.guesses(@hashes[4])
