@@ -51,6 +51,9 @@ pub type Guesser {
 
 // Returns a guesser that has just read the text.
 pub fn Guesser.trained_on(text: Str) -> Guesser {
+  claim never panics
+  claim terminates
+
   var guesser = Guesser {}
   for char in text.chars { guesser.reveal(char) }
   guesser
@@ -58,6 +61,9 @@ pub fn Guesser.trained_on(text: Str) -> Guesser {
 
 // Learns the character, and moves on to the next position.
 pub fn Guesser.reveal(edit self, char: Char) {
+  claim never panics
+  claim terminates
+
   symbol = to_symbol(char)
 
   // A shorter context only learns what the longer ones missed, since that's when it's asked.
@@ -162,8 +168,13 @@ inline fn Guesser.guesses_at(self, level: Int) -> [Entry] {
 
 // Returns the number of guesses that each character of the passage takes.
 pub fn to_ranks(training: Str, passage: Str) -> List<Rank> {
+  claim result == ranks_from(Guesser.trained_on(training), passage.char_list())
+
   var guesser = Guesser.trained_on(training), ranks = List<Rank>()
+  spec whole = ranks_from(guesser, passage.char_list())
   for char in passage.chars {
+    invariant ranks + ranks_from(guesser, _rest.chars.remaining()) == whole
+
     ranks.push(guesser.rank_of(char))
     guesser.reveal(char)
   }
@@ -173,8 +184,13 @@ pub fn to_ranks(training: Str, passage: Str) -> List<Rank> {
 
 // Undoes `to_ranks`, by making the same guesses in the same order.
 pub fn rebuild(training: Str, ranks: [Rank]) -> Text {
+  claim result.char_list() == chars_from(Guesser.trained_on(training), ranks)
+
   var guesser = Guesser.trained_on(training), passage = ""
-  for rank in ranks {
+  spec whole = chars_from(guesser, ranks)
+  for at, rank in ranks {
+    invariant passage.char_list() + chars_from(guesser, ranks[at..]) == whole
+
     char = guesser.guess(rank)
     passage.push_char(char)
     guesser.reveal(char)

@@ -1,6 +1,22 @@
-// The proofs of the guesser's two rules. They hold whatever its tables contain, because guessing in
+// The proofs of the guesser's rules. They hold whatever its tables contain, because guessing in
 // either direction is proved to follow one order, in which each symbol has one rank.
 part of guesser
+
+// The ranks restore the passage exactly.
+pub proof fn ranks_restore_the_passage(training: Str, passage: Str) {
+  claim rebuild(training, to_ranks(training, passage)) == passage
+
+  chars_undo_ranks(Guesser.trained_on(training), passage.char_list())
+  utf8_back(rebuild(training, to_ranks(training, passage)), passage)
+}
+
+// The program doesn't peek: how a passage goes on makes no difference to the ranks of its start.
+pub proof fn later_letters_change_nothing(training: Str, start: Str, passage: Str) {
+  require start.char_list().is_prefix_of(passage.char_list())
+  claim to_ranks(training, start).is_prefix_of(to_ranks(training, passage))
+
+  ranks_of_start(Guesser.trained_on(training), start.char_list(), passage.char_list())
+}
 
 // The program never guesses the same character twice at one position.
 pub proof fn no_guess_is_repeated(guesser: Guesser, first: Rank, second: Rank) {
@@ -99,4 +115,43 @@ spec fn meets(guess: Guess, goal: Goal) -> Bool {
 spec fn is_ranked(guess: Guess, listed: [Symbol]) -> Bool {
   opaque
   rank_behind(listed, guess.symbol) == guess.rank
+}
+
+proof fn chars_undo_ranks(guesser: Guesser, chars: [Char]) {
+  claim chars_from(guesser, ranks_from(guesser, chars)) == chars
+
+  if not chars.is_empty() {
+    a_rank_restores_its_character(guesser, chars[0])
+    chars_undo_ranks(guesser.after(chars[0]), chars[1..])
+  }
+}
+
+proof fn ranks_of_start(guesser: Guesser, start: [Char], chars: [Char]) {
+  require start.is_prefix_of(chars)
+  claim ranks_from(guesser, start).is_prefix_of(ranks_from(guesser, chars))
+
+  if not start.is_empty() {
+    ranks_of_start(guesser.after(start[0]), start[1..], chars[1..])
+  }
+}
+
+// Only the proofs call this. It can't be a spec function, because `reveal` edits its argument.
+fn Guesser.after(self, char: Char) -> Guesser {
+  claim never panics
+  claim terminates
+
+  var next = self
+  next.reveal(char)
+  next
+}
+
+spec fn ranks_from(guesser: Guesser, chars: [Char]) -> [Rank] {
+  if chars.is_empty() { return [] }
+  [guesser.rank_of(chars[0])] + ranks_from(guesser.after(chars[0]), chars[1..])
+}
+
+spec fn chars_from(guesser: Guesser, ranks: [Rank]) -> [Char] {
+  if ranks.is_empty() { return [] }
+  char = guesser.guess(ranks[0])
+  [char] + chars_from(guesser.after(char), ranks[1..])
 }

@@ -14,6 +14,8 @@ fn hits_of(entry: Entry) -> u32 { entry % 16 }
 
 // Contexts whose hashes are alike share a row, and `tag` says which of them has it now.
 pub type Row<n> { tag: u16, size: u16, slots: [Entry; n] } where size <= n
+  // A count never spills into its symbol's bits.
+  claim every entry in @slots { hits_of(entry) < max_hits }
 
 pub fn Row.new<n>() -> Row<n> { Row { tag: 0, size: 0, slots: [0; n] } }
 
@@ -26,6 +28,9 @@ pub fn Row.guesses<n>(self, tag: u16) -> [Entry] {
 // Counts a hit for the symbol, and moves it ahead of each guess that has no more hits than it does.
 // In a full row, a new symbol replaces the last one. Returns whether the row already had it.
 pub fn Row.reward<n>(edit self, tag: u16, symbol: Symbol) -> Bool {
+  claim never panics
+  claim terminates
+
   if tag != @tag { (@tag, @size) = (tag, 0) }
 
   found = @slots[..@size].find_where(entry => symbol_of(entry) == symbol)
@@ -33,13 +38,15 @@ pub fn Row.reward<n>(edit self, tag: u16, symbol: Symbol) -> Bool {
   var at = found else Int(@size) - 1
   hits = if found is none { 1 } else { hits_of(@slots[at]) + 1 }
   while at > 0 and hits_of(@slots[at - 1]) <= hits {
+    invariant every entry in @slots { hits_of(entry) < max_hits }
+
     @slots[at] = @slots[at - 1]
     at -= 1
   }
 
   @slots[at] = symbol * 16 + hits
   if hits == max_hits {
-    for edit entry in @slots[..@size] { entry = symbol_of(entry) * 16 + hits_of(entry) / 2 }
+    for edit entry in @slots { entry = symbol_of(entry) * 16 + hits_of(entry) / 2 }
   }
 
   found is not none
