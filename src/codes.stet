@@ -45,8 +45,15 @@ pub fn encode(ranks: [Rank]) -> List<u8> {
 
 // Reads `count` ranks, which have to take up all of the input.
 pub fn decode(input: [u8], count: Size) -> List<Rank> fails Damaged {
+  claim if succeeds { result.size == count }
+
+  // A small file can't stand for a huge passage.
+  claim if succeeds { count <= 256 * input.size }
+
   var reader = bits.reader(input), ranks = List<Rank>()
   while ranks.size < count {
+    invariant ranks.size <= count and ranks.size <= 32 * reader.position
+
     run = read_number(edit reader) - 1
     if run > max_run or run > count - ranks.size { fail Damaged {} }
     ranks.grow_by(run, 1)
@@ -70,6 +77,10 @@ fn put_number(edit output: bits.Writer, number: Number) {
 }
 
 inline fn read_number(edit reader: bits.Reader) -> Number fails Damaged {
+  claim if succeeds and result <= max_run + 1 {
+    result <= 32 * (reader.position - old reader.position)
+  }
+
   ahead = reader.peek()
   zeros = ahead.leading_zeros()
   if zeros > max_zeros { fail Damaged {} }

@@ -35,6 +35,11 @@ pub fn Contest.tally(self, side: Side) -> Tally {
 pub fn Contest.guess(edit self, char: Char) {
   require not @is_over()
 
+  // A guess reveals something exactly when it's on the same key as the hidden letter.
+  claim (@revealed.size > old @revealed.size)
+    == (key_for(char, old @follows_space) is some(key)
+      and key == key_for((old self).answer(), old @follows_space))
+
   if try_guess(edit @wrong_keys, char, @answer(), @follows_space) {
     @finish_letter(:guessed(@wrong_keys.size + 1))
   }
@@ -74,6 +79,8 @@ fn Contest.finish_letter(edit self, student: Effort) {
 }
 
 fn Contest.reveal_those_out_of_play(edit self) {
+  claim @revealed.size >= old @revealed.size
+
   while not @is_over() and key_for(@answer(), @follows_space) is none { @reveal_next(none) }
 }
 
