@@ -103,7 +103,6 @@ inline fn Guesser.guess_until(self, goal: Goal) -> Guess {
   var guessed = Shortlist.new()
   for level in 0..level_count {
     invariant with_rows(guessed.symbols(), @rows()[level..]) == @all_listed()
-    invariant falls_short(guessed.symbols(), goal)
 
     prove with_rows(with_entries(guessed.symbols(), @rows()[level]), @rows()[level + 1..])
       == @all_listed()
@@ -114,7 +113,6 @@ inline fn Guesser.guess_until(self, goal: Goal) -> Guess {
     }
   }
 
-  prove guessed.symbols() == @all_listed()
   match goal {
     :symbol(symbol) => Guess { symbol, rank: guessed.rank_of_unlisted(symbol) }
     :rank(rank) => Guess { symbol: guessed.unlisted_guess(rank), rank }

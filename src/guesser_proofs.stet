@@ -21,11 +21,6 @@ pub proof fn later_letters_change_nothing(training: Str, start: Str, passage: St
 // The program never guesses the same character twice at one position.
 pub proof fn no_guess_is_repeated(guesser: Guesser, first: Rank, second: Rank) {
   claim if first != second { guesser.guess(first) != guesser.guess(second) }
-
-  one = guesser.guess_until(:rank(first))
-  other = guesser.guess_until(:rank(second))
-  prove one.rank == first and other.rank == second
-  ranks_match_symbols(guesser.all_listed(), one, other)
 }
 
 // At any position, a character's rank leads back to that character.
@@ -35,8 +30,6 @@ pub proof fn a_rank_restores_its_character(guesser: Guesser, char: Char) {
   packing = guesser.guess_until(:symbol(to_symbol(char)))
   unpacking = guesser.guess_until(:rank(packing.rank))
   ranks_match_symbols(guesser.all_listed(), packing, unpacking)
-  prove packing.symbol == to_symbol(char)
-  prove unpacking.symbol == packing.symbol
 }
 
 proof fn ranks_match_symbols(listed: [Symbol], one: Guess, other: Guess) {

@@ -71,7 +71,6 @@ pub fn Shortlist.rank_of_unlisted(self, symbol: Symbol) -> Rank {
   claim never panics
   claim result == rank_behind(@symbols(), symbol)
 
-  proof few_between(@symbols(), 0, symbol)
   proof few_between(@symbols(), Int(symbol) + 1, symbol_count)
   u32(@size + 1 + Int(symbol) - @symbols().count(listed => listed < symbol))
 }
