@@ -10,6 +10,8 @@ pub data Letter { char: Char, rank: Rank, score: Score? }
 // The passage is private, so the screen and the report can only show what has been revealed.
 pub type Contest {
   passage: List<Char>,
+  // Only whitespace comes after this position, and nobody should have to guess a last line break.
+  text_end: Size,
   guesser: Guesser,
   pub readonly revealed: List<Letter> = [],
   follows_space: Bool = true,
@@ -18,7 +20,9 @@ pub type Contest {
 }
 
 pub fn Contest.new(training: Str, passage: Str) -> Contest {
-  var contest = Contest { passage: passage.char_list(), guesser: Guesser.trained_on(training) }
+  chars = passage.char_list()
+  text_end = if chars.find_last_where(char => not char.is_space()) is some(at) { at + 1 } else { 0 }
+  var contest = Contest { passage: chars, text_end, guesser: Guesser.trained_on(training) }
   contest.reveal_those_out_of_play()
   contest
 }
@@ -81,7 +85,11 @@ fn Contest.finish_letter(edit self, student: Effort) {
 fn Contest.reveal_those_out_of_play(edit self) {
   claim @revealed.size >= old @revealed.size
 
-  while not @is_over() and key_for(@answer(), @follows_space) is none { @reveal_next(none) }
+  while not @is_over() and not @is_answer_in_play() { @reveal_next(none) }
+}
+
+fn Contest.is_answer_in_play(self) -> Bool {
+  @revealed.size < @text_end and key_for(@answer(), @follows_space) is not none
 }
 
 fn Contest.reveal_next(edit self, outcome: Score?) {

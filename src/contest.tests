@@ -35,6 +35,12 @@ test "characters that are out of play are revealed without being scored" {
   expect Contest.new(training, each("", " \n")).is_over()
 }
 
+test "the game ends without a guess at the last line break" {
+  contest = after_typing("Hi.\r\n", "hi.")
+  expect contest.is_over() and shown(contest) == "Hi.\r\n"
+  expect contest.tally(:student).played == 3
+}
+
 test "the program isn't charged for a capital either" {
   // After "The ", it tries c and then C.
   letter = after_typing("The Cat", "the c").revealed[4]
