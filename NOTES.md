@@ -13,3 +13,16 @@
 5. The contest is fair. Both sides are counted by the same rules, and giving up never wins a letter.
 6. I'm never shown a letter before I've guessed it or given up on it.
 7. A whole novel packs and unpacks in a moment.
+
+## Other rules
+- The alphabet is all of Unicode, and is never taken from the passage. A character that no context suggests is guessed after those that one does, in code point order.
+- The passage is read as if it came straight after the training text.
+- The guesser's memory is fixed, so in a long text a rare context can be forgotten.
+- Changing the guesser, the codes or the built-in training text changes what packed files mean, and needs a new format version.
+- Printed ranks have no checksum. With a changed number or another training text, `rebuild` gives a different passage and doesn't complain.
+- Damage to the four bytes that identify the training text is reported as needing another training text.
+- In the contest, any whitespace is the space key, and curly quotes, dashes and the ellipsis are their plain keys. Only Latin letters lose their accents.
+- Invisible characters, and whitespace at the start, at the end or after more whitespace, are revealed without being guessed or scored.
+- Trying the same wrong key twice counts once, for either side. On the screen, Enter and pasted text aren't guesses.
+- A game that's ended early scores, marks and rebuilds only the letters revealed so far.
+- `pack` replaces its output file whole or not at all, and refuses to replace the passage or the training text.
