@@ -12,7 +12,7 @@ import ./shortlist { Shortlist, is_distinct, rank_behind, with_symbol }
 
 const longest_context = 6
 const level_count = 6
-const hash_multiplier: u64 = 0x9e37_79b9_7f4a_7c15
+pub const hash_multiplier: u64 = 0x9e37_79b9_7f4a_7c15
 
 // The rows for the contexts of one length. There are 2^bits of them, of n guesses each.
 type Table<bits, n> { rows: List<Row<n>> } where rows.size == 1 << bits

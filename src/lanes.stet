@@ -16,6 +16,8 @@ pub const last_id = id_mask - 1
 
 pub inline fn id_of(entry: u16) -> Id { entry & id_mask }
 
+pub inline fn halved(entry: u16) -> u16 { id_of(entry) | ((entry >> 1) & (7 * one_hit)) }
+
 // Returns all ones or all zeros, to choose a value without a branch.
 pub inline fn mask_if(condition: Bool) -> u64 { u64(0) -% u64(Int(condition)) }
 
@@ -64,7 +66,9 @@ pub inline fn promote<n>(edit row: [u16; n], lane: Int) {
   }
 
   if entry >= max_hits * one_hit {
-    for k in 0..n - 1 { next[k] = id_of(next[k]) | ((next[k] >> 1) & (7 * one_hit)) }
+    for k in 0..n {
+      next[k] = if k < n - 1 { halved(next[k]) } else { next[k] }
+    }
   }
 
   row = next

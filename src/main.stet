@@ -9,6 +9,7 @@ import ./contest { Contest }
 import ./guesser
 import ./numbers
 import ./packed
+import ./ranker
 import ./report
 import ./screen
 
@@ -79,7 +80,7 @@ fn refuse_to_replace(input: Path?, output: Path?) {
 }
 
 fn print_ranks(training: Str, passage: Path?) {
-  print(numbers.write(guesser.to_ranks(training, read_text(passage))))
+  print(numbers.write(ranker.to_ranks(training, read_text(passage))))
 }
 
 fn print_rebuilt(training: Str, input: Path?) {

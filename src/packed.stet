@@ -11,6 +11,7 @@ import leb128
 import ./alphabet { Rank }
 import ./codes
 import ./guesser
+import ./ranker
 
 const magic: [u8; 3] = [0x89, 'N', 'L']
 const version: u8 = 1
@@ -31,7 +32,7 @@ pub data Packed { file: List<u8>, ranks: List<Rank>, code_size: Size }
 pub fn is_packed(file: [u8]) -> Bool { file.starts_with(magic) }
 
 pub fn pack(training: Str, passage: Str) -> Packed {
-  ranks = guesser.to_ranks(training, passage)
+  ranks = ranker.to_ranks(training, passage)
   code = codes.encode(ranks)
   var file = concat([magic, [version]])
   file.put_le32(checksum(training))

@@ -1,6 +1,6 @@
 // A row of four lanes, as in lanes.stet, that's kept in one u64. Every character needs one of these
-// rows, and ordinary registers answer sooner than vectors do. Nothing here branches.
-import ./lanes { Id, id_mask, id_of, mask_if, max_hits, one_hit }
+// rows, and ordinary registers answer sooner than vectors do.
+import ./lanes { Id, halved, id_mask, id_of, mask_if, max_hits, one_hit }
 
 pub type Triple = u64
 
@@ -13,6 +13,12 @@ const guess_bits: u64 = 0xffff * each_guess
 pub inline fn for_tag(row: Triple, tag: u16) -> Triple {
   empty = u64(tag) << tag_shift
   empty | (row & mask_if((row ^ empty) >> tag_shift == 0))
+}
+
+pub inline fn tag_of(row: Triple) -> u16 { u16(row >> tag_shift) }
+
+pub inline fn with_tag(row: Triple, tag: u16) -> Triple {
+  (row & guess_bits) | (u64(tag) << tag_shift)
 }
 
 pub type Lane = Int where 0 <= it < 3
@@ -41,14 +47,59 @@ pub inline fn insert(row: Triple, id: Id) -> Triple {
   move_forward(row, u64(id) | one_hit, guess_bits)
 }
 
-// Promotes or inserts the id. Also returns the lane that it was in, or 3 if it's new.
-pub inline fn reward(row: Triple, id: Id) -> (Triple, Int) {
-  differences = (row ^ (u64(id) * each_guess)) & (id_mask * each_guess)
-  found = ~(differences + id_mask * each_guess) & (one_hit * each_guess)
-  hits_at = (found | (1 << 60)).trailing_zeros()
-  hits = (((row & guess_bits) >> (hits_at & 63)) & 15) + 1
-  moved = move_forward(row, u64(id) + hits * one_hit, ((found << 4) -% 1) & guess_bits)
-  (halve_if(moved, hits == max_hits), hits_at >> 4)
+// Stands in for the rank of an id that a row lacks.
+pub const missed = 4
+
+// Promotes or inserts the id, and returns the rank that it had in the row.
+pub inline fn reward(edit row: Triple, id: Id) -> u16 {
+  for lane in 0..3 {
+    if id_at(row, lane) == id {
+      row = promote(row, lane)
+      return u16(lane + 1)
+    }
+  }
+
+  row = insert(row, id)
+  missed
+}
+
+pub const group_size = 16
+
+pub type Group<T> = [T; group_size]
+
+// Does what `reward` does to many rows side by side, with a vector for each of their lanes.
+pub inline fn reward_group(edit rows: Group<Triple>, ids: Group<u16>) -> Group<u16> {
+  var firsts = [u16(0); group_size], seconds = [u16(0); group_size], thirds = [u16(0); group_size]
+  for k in 0..group_size {
+    firsts[k] = u16.wrap(rows[k])
+    seconds[k] = u16.wrap(rows[k] >> 16)
+    thirds[k] = u16.wrap(rows[k] >> 32)
+  }
+
+  var ranks = [u16(0); group_size]
+  for k in 0..group_size {
+    (a, b, c) = (firsts[k], seconds[k], thirds[k])
+    (is_a, is_b, is_c) = (id_of(a) == ids[k], id_of(b) == ids[k], id_of(c) == ids[k])
+    ranks[k] = if is_a { 1 } else if is_b { 2 } else if is_c { 3 } else { missed }
+
+    entry = one_hit + (if is_a { a } else if is_b { b } else if is_c { c } else { ids[k] })
+    limit = entry | id_mask
+    new_a = if a >= limit { a } else { entry }
+    new_b = if is_a | (b >= limit) { b } else if a >= limit { entry } else { a }
+    new_c = if is_a | is_b { c } else if b >= limit { entry } else { b }
+
+    is_due = limit == 0xffff
+    firsts[k] = if is_due { halved(new_a) } else { new_a }
+    seconds[k] = if is_due { halved(new_b) } else { new_b }
+    thirds[k] = if is_due { halved(new_c) } else { new_c }
+  }
+
+  for k in 0..group_size {
+    guesses = u64(firsts[k]) | (u64(seconds[k]) << 16) | (u64(thirds[k]) << 32)
+    rows[k] = guesses | (rows[k] & ~guess_bits)
+  }
+
+  ranks
 }
 
 // Puts the entry ahead of each guess that has no more hits than it does, and moves those back. The
@@ -65,6 +116,6 @@ inline fn move_forward(row: Triple, entry: u64, span: u64) -> Triple {
 }
 
 inline fn halve_if(row: Triple, is_due: Bool) -> Triple {
-  halved = (row >> 1) & (7 * one_hit * each_guess)
-  row ^ ((row ^ halved) & (15 * one_hit * each_guess) & mask_if(is_due))
+  halves = (row >> 1) & (7 * one_hit * each_guess)
+  row ^ ((row ^ halves) & (15 * one_hit * each_guess) & mask_if(is_due))
 }

@@ -10,7 +10,8 @@ test "a triple keeps the order and the hits of a plain row" (seed: u64, spread: 
 
     id = u16(lanes.last_id - 800 * rng.below(1 + rng.below(1 + Int(spread) % 6)))
     before = for_tag(row, tag)
-    (after, lane) = reward(before, id)
+    var after = copy before
+    lane = Int(reward(edit after, id)) - 1
     expect size(before) == plain.guesses(tag).size
     expect plain.reward(tag, id) == (lane < 3)
 
@@ -28,5 +29,20 @@ test "a triple keeps the order and the hits of a plain row" (seed: u64, spread: 
     }
 
     row = after
+  }
+}
+
+test "a group of rows is rewarded as each would be alone" (seed: u64) {
+  var rng = random.new(seed), rows = [u64(0); group_size], ids = [u16(0); group_size]
+  for k in 0..group_size { rows[k] = for_tag(0, u16(rng.below(0x1_0000))) }
+  for _ in 0..100 {
+    for k in 0..group_size {
+      ids[k] = u16(lanes.last_id - 250 * rng.below(1 + rng.below(k + 1)))
+    }
+
+    var alone = copy rows
+    ranks = reward_group(edit rows, ids)
+    for k in 0..group_size { expect reward(edit alone[k], ids[k]) == ranks[k] }
+    expect rows == alone
   }
 }

@@ -1,0 +1,93 @@
+// Short numbers for the characters that have been met, so that a guess fits in 16 bits.
+//
+// An id is only a name. Hashes and the order of the guesses come from the characters themselves, so
+// no rank depends on how they were numbered.
+import ./alphabet { Symbol, to_symbol }
+import ./guesser { hash_multiplier }
+import ./lanes { Id, id_mask, last_id }
+
+// An ASCII character's id is its code plus 1. The others get theirs as they come.
+const last_ascii_id = 128
+
+pub type Numbering {
+  ids: Map<Char, Id> = Map(),
+  // What each id adds to the hash of a context that it ends.
+  hash_steps: List<u64> = List.filled_by(id_mask + 1, id => ascii_step(id)),
+} where hash_steps.size == id_mask + 1
+
+fn ascii_step(id: Int) -> u64 {
+  if 0 < id <= last_ascii_id { step_for(u32(id - 1)) } else { 0 }
+}
+
+fn step_for(symbol: Symbol) -> u64 { (u64(symbol) + 1) *% hash_multiplier }
+
+pub fn Numbering.new() -> Numbering { Numbering {} }
+
+// Returns none if the character is new, and the ids have run out.
+pub fn Numbering.add(edit self, char: Char) -> Id? {
+  if Int(char) < last_ascii_id { return u16(Int(char) + 1) }
+  if @ids.get(char) is some(id) { return id }
+
+  id = last_ascii_id + 1 + @ids.size
+  if id > last_id { return none }
+  @ids[char] = u16(id)
+  @hash_steps[id] = step_for(to_symbol(char))
+  u16(id)
+}
+
+pub inline fn Numbering.char_of(self, id: Id) -> Char {
+  if id <= last_ascii_id { Char(u8(id - 1)) } else { @ids.key_at(id - last_ascii_id - 1) }
+}
+
+// Returns false if the ids run out.
+pub fn Numbering.add_all(edit self, text: Str) -> Bool {
+  var at = ascii_end(text, 0)
+  while text.bytes.decode_char(at) is some((char, size)) {
+    if @add(char) is none { return false }
+    at = ascii_end(text, at + size)
+  }
+
+  true
+}
+
+// Returns the hash of a context that has grown by one character. Id 0 leaves an empty one empty.
+pub inline fn Numbering.extend_hash(self, hash: u64, id: Id) -> u64 {
+  hash *% hash_multiplier +% @hash_steps[id]
+}
+
+// Sets `hashes[k]` to the hash of `ids[k..k + 6]`.
+pub fn Numbering.hash_each_six(self, ids: [Id], edit hashes: [u64]) {
+  require ids.size == hashes.size + 6
+
+  var hash = @hash_of(ids[..6])
+  for at in 0..hashes.size {
+    hashes[at] = hash
+    hash = @extend_hash(hash, ids[at + 6]) -% @hash_steps[ids[at]] *% sixth_power
+  }
+}
+
+const square = hash_multiplier *% hash_multiplier
+const sixth_power = square *% square *% square
+
+pub inline fn Numbering.hash_of(self, context: [Id]) -> u64 {
+  var hash: u64 = 0
+  for id in context { hash = @extend_hash(hash, id) }
+  hash
+}
+
+// Appends the ids of a text whose characters have all been added.
+pub simd fn Numbering.append_ids(self, text: Str, edit ids: List<Id>) {
+  var at: Size = 0
+  loop {
+    end = ascii_end(text, at)
+    for byte in text.bytes[at..end] { ids.push(u16(byte) + 1) }
+    (char, size) = text.bytes.decode_char(end) else return
+    ids.push(@ids.get(char) else panic("the text's characters were added"))
+    at = end + size
+  }
+}
+
+// Returns where the run of ASCII that starts here ends.
+inline fn ascii_end(text: [u8], start: Size) -> Size {
+  start + (text[start..].find_where(byte => byte >= 0x80) else text.size - start)
+}

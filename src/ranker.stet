@@ -1,0 +1,191 @@
+// Finds the ranks that guesser.stet would, many times as fast.
+//
+// A table only hears of the characters that the longer contexts missed. So when the text is known,
+// each table can take a whole block in turn, and pass what it missed to the next.
+import hint
+import ./alphabet { Rank, to_symbol }
+import ./guesser
+import ./lanes { Id }
+import ./numbering { Numbering }
+import ./tables {
+  Search, ShortContexts, ShortHashes, Table, Tables, four_at, lead, longest_context, tag_of,
+}
+import ./triple { Triple, group_size, missed }
+
+const block_bytes = 16_384
+
+// The guesses that failed after a context of six, with their position in the block as the tag.
+type Miss = Triple
+
+inline fn position_of(miss: Miss) -> Size { Int(triple.tag_of(miss)) }
+
+// The same, once the context of four has failed too.
+data SecondMiss { miss: Miss, tried: [u16; 8] }
+
+// A stretch of text on its way through the tables.
+data Block {
+  // The context of its first character, and then the characters.
+  ids: List<Id> = [],
+  // The hash of each character's longest context, and `lead` more for fetching ahead.
+  hashes: List<u64> = [],
+  // At a miss, a later table fills this in.
+  ranks: List<Rank> = [],
+  misses: List<Miss> = [],
+  miss_count: Size = 0,
+  second_misses: List<SecondMiss> = [],
+}
+
+fn Block.load(edit self, text: Str, numbering: Numbering, edit recent: [Id; longest_context]) {
+  @ids.clear()
+  @ids.extend(recent)
+  numbering.append_ids(text, edit @ids)
+  recent.copy_from(@ids.last_items(longest_context))
+
+  size = @ids.size - longest_context
+  @ranks.grow_to(size, 1)
+  @ranks.truncate(size)
+  @misses.grow_to(size, 0)
+  @hashes.grow_to(size + lead, 0)
+  numbering.hash_each_six(@ids, edit @hashes[..size])
+}
+
+simd fn Block.try_six(edit self, edit table: Table<19, Triple>) {
+  edit ranks = @ranks[..]
+  edit misses = @misses[..ranks.size]
+  var miss_count: Size = 0
+  grouped = ranks.size - ranks.size % group_size
+  for start in 0..grouped by group_size {
+    hashes = @hashes[start..][..group_size + lead]
+    ids = @ids[start + longest_context..][..group_size]
+    edit group_ranks = ranks[start..][..group_size]
+    var stored = [u64(0); group_size], rows = [u64(0); group_size], tried = [u64(0); group_size]
+    var wanted = [u16(0); group_size]
+    for k in 0..group_size { stored[k] = table.row(hashes[k]) }
+    for k in 0..group_size { rows[k] = triple.for_tag(stored[k], tag_of(hashes[k])) }
+    for k in 0..group_size { tried[k] = triple.with_tag(rows[k], u16(start + k)) }
+    for k in 0..group_size { wanted[k] = ids[k] }
+    found = triple.reward_group(edit rows, wanted)
+    for k in 0..group_size { group_ranks[k] = found[k] }
+
+    for k in 0..group_size {
+      table.prefetch(hashes[k + lead])
+      edit row = table.row(hashes[k])
+      if row == stored[k] {
+        (row, misses[miss_count]) = (rows[k], tried[k])
+      } else {
+        // An earlier character of the group had the same row.
+        hint.cold_path()
+        (group_ranks[k], misses[miss_count]) = try_alone(edit row, hashes[k], ids[k], start + k)
+      }
+
+      miss_count += group_ranks[k] / missed
+    }
+  }
+
+  for at in grouped..ranks.size {
+    (hash, id) = (@hashes[at], @ids[at + longest_context])
+    (ranks[at], misses[miss_count]) = try_alone(edit table.row(hash), hash, id, at)
+    miss_count += ranks[at] / missed
+  }
+
+  @miss_count = miss_count
+}
+
+inline fn try_alone(edit row: Triple, hash: u64, id: Id, at: Size) -> (Rank, Miss) {
+  row = triple.for_tag(row, tag_of(hash))
+  tried = triple.with_tag(row, u16(at))
+  (triple.reward(edit row, id), tried)
+}
+
+// Returns the last `length` characters before the one that was missed.
+inline fn context_of(miss: Miss, ids: [Id], length: Int) -> [Id] {
+  ids[position_of(miss)..][longest_context - length..longest_context]
+}
+
+inline fn answer_to(miss: Miss, ids: [Id]) -> Id { ids[position_of(miss) + longest_context] }
+
+simd fn Block.try_four(edit self, edit table: Table<17, [u16; 8]>, numbering: Numbering) {
+  @second_misses.clear()
+  (misses, ids) = (@misses[..@miss_count], @ids[..])
+  var search = Search {}
+  table.each_row(
+    misses.size,
+    at => numbering.hash_of(context_of(misses[at], ids, 4)),
+    (at, hash, edit row) => {
+      miss = misses[at]
+      id = answer_to(miss, ids)
+      search.start(miss)
+      if search.try_row(edit row, hash, four_at, :id(id)) is not none {
+        @ranks[position_of(miss)] = u32(search.count)
+      } else {
+        lanes.insert(edit row, tag_of(hash), id)
+        @second_misses.push(SecondMiss { miss, tried: search.tried_after_four() })
+      }
+    },
+  )
+}
+
+simd fn Block.try_short(edit self, edit short: ShortContexts, numbering: Numbering) {
+  ids = @ids[..]
+  var search = Search {}
+  for at, SecondMiss { miss, tried } in @second_misses {
+    if @second_misses.get(at + lead / 2) is some(later) {
+      short.prefetch(short_hashes(context_of(later.miss, ids, 3), numbering))
+    }
+
+    edit rank = @ranks[position_of(miss)]
+    search.start(miss)
+    search.note(four_at, tried)
+
+    (id, hashes) = (answer_to(miss, ids), short_hashes(context_of(miss, ids, 3), numbering))
+    if short.finish(edit search, hashes, :id(id)) is not none {
+      rank = u32(search.count)
+    } else {
+      rank = search.shortlist(numbering).rank_of_unlisted(to_symbol(numbering.char_of(id)))
+      short.learn_unlisted(hashes, id)
+    }
+  }
+}
+
+inline fn short_hashes(context: [Id], numbering: Numbering) -> ShortHashes {
+  [0, numbering.hash_of(context[2..]), numbering.hash_of(context[1..]), numbering.hash_of(context)]
+}
+
+// Teaches the tables a text whose characters have all been numbered, and passes on its ranks.
+pub fn learn<E>(
+  edit tables: Tables,
+  text: Str,
+  numbering: Numbering,
+  add: nonblocking fn([Rank]) fails E,
+) {
+  var rest = text, block = Block {}
+  while not rest.is_empty() {
+    piece = rest.first_bytes(block_bytes)
+    rest = rest[piece.size..]
+    block.load(piece, numbering, edit tables.recent)
+    block.try_six(edit tables.after_six)
+    block.try_four(edit tables.after_four, numbering)
+    block.try_short(edit tables.short, numbering)
+    add(block.ranks)
+  }
+}
+
+// Passes on the passage's ranks in order, some at a time.
+pub fn each_block<E>(training: Str, passage: Str, add: nonblocking fn([Rank]) fails E) {
+  var numbering = Numbering.new()
+  if not (numbering.add_all(training) and numbering.add_all(passage)) {
+    return add(guesser.to_ranks(training, passage))
+  }
+
+  var tables = Tables {}
+  learn(edit tables, training, numbering, _ => {})
+  learn(edit tables, passage, numbering, add)
+}
+
+pub fn to_ranks(training: Str, passage: Str) -> List<Rank> {
+  tested claim same as guesser.to_ranks
+
+  var ranks = List<Rank>()
+  each_block(training, passage, block => ranks.extend(block))
+  ranks
+}
