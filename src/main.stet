@@ -6,10 +6,10 @@ import system
 import terminal
 import extra/term_ui as ui
 import ./contest { Contest }
-import ./guesser
 import ./numbers
 import ./packed
 import ./ranker
+import ./rebuilder
 import ./report
 import ./screen
 
@@ -86,7 +86,7 @@ fn print_ranks(training: Str, passage: Path?) {
 fn print_rebuilt(training: Str, input: Path?) {
   bytes = read_bytes(input)
   ranks = numbers.read(bytes) catch e { fail bad_input(input, "{e}") }
-  print(guesser.rebuild(training, ranks))
+  print(rebuilder.rebuild(training, ranks))
 }
 
 // Takes each character as a guess, and a tab as giving up, until the passage or the keys run out.

@@ -39,6 +39,10 @@ pub inline fn Numbering.char_of(self, id: Id) -> Char {
   if id <= last_ascii_id { Char(u8(id - 1)) } else { @ids.key_at(id - last_ascii_id - 1) }
 }
 
+pub inline fn Numbering.append_char(self, id: Id, edit text: Text) {
+  if 0 < id <= last_ascii_id { text.push(u8(id - 1)) } else { text.push_char(@char_of(id)) }
+}
+
 // Returns false if the ids run out.
 pub fn Numbering.add_all(edit self, text: Str) -> Bool {
   var at = ascii_end(text, 0)

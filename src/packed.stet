@@ -10,8 +10,8 @@ import crc
 import leb128
 import ./alphabet { Rank }
 import ./codes
-import ./guesser
 import ./ranker
+import ./rebuilder
 
 const magic: [u8; 3] = [0x89, 'N', 'L']
 const version: u8 = 1
@@ -56,7 +56,7 @@ pub fn unpack(training: Str, file: [u8]) -> Text fails Refusal {
   stored_count = leb128.read(file, edit at) else fail :damaged
   count = Size.of(stored_count) else fail :damaged
   ranks = codes.decode(file[at..], count) catch _ { fail :damaged }
-  passage = guesser.rebuild(training, ranks)
+  passage = rebuilder.rebuild(training, ranks)
   if file.load_le32(passage_checksum_at) != checksum(passage) { fail :damaged }
   passage
 }

@@ -8,7 +8,8 @@ import ./guesser
 import ./lanes { Id }
 import ./numbering { Numbering }
 import ./tables {
-  Search, ShortContexts, ShortHashes, Table, Tables, four_at, lead, longest_context, tag_of,
+  AfterFour, AfterSix, Search, ShortContexts, ShortHashes, Tables, four_at, lead, longest_context,
+  tag_of,
 }
 import ./triple { Triple, group_size, missed }
 
@@ -49,7 +50,7 @@ fn Block.load(edit self, text: Str, numbering: Numbering, edit recent: [Id; long
   numbering.hash_each_six(@ids, edit @hashes[..size])
 }
 
-simd fn Block.try_six(edit self, edit table: Table<19, Triple>) {
+simd fn Block.try_six(edit self, edit table: AfterSix) {
   edit ranks = @ranks[..]
   edit misses = @misses[..ranks.size]
   var miss_count: Size = 0
@@ -104,7 +105,7 @@ inline fn context_of(miss: Miss, ids: [Id], length: Int) -> [Id] {
 
 inline fn answer_to(miss: Miss, ids: [Id]) -> Id { ids[position_of(miss) + longest_context] }
 
-simd fn Block.try_four(edit self, edit table: Table<17, [u16; 8]>, numbering: Numbering) {
+simd fn Block.try_four(edit self, edit table: AfterFour, numbering: Numbering) {
   @second_misses.clear()
   (misses, ids) = (@misses[..@miss_count], @ids[..])
   var search = Search {}
@@ -177,7 +178,7 @@ pub fn each_block<E>(training: Str, passage: Str, add: nonblocking fn([Rank]) fa
     return add(guesser.to_ranks(training, passage))
   }
 
-  var tables = Tables {}
+  var tables = Box.of(Tables {})
   learn(edit tables, training, numbering, _ => {})
   learn(edit tables, passage, numbering, add)
 }

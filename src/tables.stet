@@ -10,27 +10,25 @@ import ./triple { Triple }
 pub const longest_context = 6
 
 // The rows for the contexts of one length, which are chosen as in guesser.stet.
-pub type Table<bits, R: Plain> { rows: List<R> } where rows.size == 1 << bits
+pub data Table<count, R: Plain> { rows: [R; count] }
 
-fn Table.of<bits, R: Plain>(empty: R) -> Table<bits, R> {
-  Table { rows: List.filled(1 << bits, empty) }
-}
-
-inline fn row_number(hash: u64, bits: Int) -> Int { Int(hash >> 40) >> (24 - bits) }
+inline fn row_number(hash: u64, count: Int) -> Int { Int(hash >> (64 - count.trailing_zeros())) }
 
 pub inline fn tag_of(hash: u64) -> u16 { u16.wrap(hash >> 24) }
 
-pub inline fn Table.row<bits, R: Plain>(self, hash: u64) -> edit R { @rows[row_number(hash, bits)] }
+pub inline fn Table.row<count, R: Plain>(self, hash: u64) -> edit R {
+  @rows[row_number(hash, count)]
+}
 
-pub inline fn Table.prefetch<bits, R: Plain>(self, hash: u64) {
-  @rows.prefetch(row_number(hash, bits))
+pub inline fn Table.prefetch<count, R: Plain>(self, hash: u64) {
+  @rows.prefetch(row_number(hash, count))
 }
 
 // A row is fetched this many turns before it's needed, so that the waits for memory overlap.
 pub const lead = 32
 
 // Visits the rows for `count` hashes in order.
-pub inline fn Table.each_row<bits, R: Plain>(
+pub inline fn Table.each_row<size, R: Plain>(
   edit self,
   count: Size,
   hash_at: fn(Size) -> u64,
@@ -54,20 +52,40 @@ pub inline fn Table.each_row<bits, R: Plain>(
   }
 }
 
+// Fetches a row for each step, and goes through the table in `length` steps.
+inline fn Table.sweep<count, R: Plain>(self, step: Size, length: Int) {
+  @rows.prefetch(step % length * (count / length))
+}
+
+pub type AfterSix = Table<524_288, Triple>
+pub type AfterFour = Table<131_072, [u16; 8]>
+
+// These take 7.6 MB, so keep them in a Box. As one block, they get the system's huge pages.
 pub data Tables {
-  after_six: Table<19, Triple> = Table.of(0),
-  after_four: Table<17, [u16; 8]> = Table.of([0; 8]),
+  after_six: AfterSix = Table { rows: [0; 524_288] },
+  after_four: AfterFour = Table { rows: [[0; 8]; 131_072] },
   short: ShortContexts = ShortContexts {},
   // The last characters that were learned, with the latest last. Id 0 stands in before the first.
   recent: [Id; longest_context] = [0; longest_context],
 }
 
-// One character in eight needs these.
+// About one character in eight needs these.
 pub data ShortContexts {
-  after_three: Table<16, [u16; 8]> = Table.of([0; 8]),
-  after_two: Table<14, [u16; 16]> = Table.of([0; 16]),
-  after_one: Table<10, [u16; 32]> = Table.of([0; 32]),
+  after_three: Table<65_536, [u16; 8]> = Table { rows: [[0; 8]; 65_536] },
+  after_two: Table<16_384, [u16; 16]> = Table { rows: [[0; 16]; 16_384] },
+  after_one: Table<1024, [u16; 32]> = Table { rows: [[0; 32]; 1024] },
   anywhere: [u16; 64] = [0; 64],
+}
+
+// Call this at each position, and every row of the large tables is fetched about once a
+// millisecond. On a busy machine, the cache that the cores share drops whatever has gone unused for
+// a few milliseconds, and a rare context's row would then come from memory at five times the cost.
+pub inline fn Tables.keep_cached(self, position: Size) {
+  // Each step covers at most one cache line, of 64 bytes.
+  @after_six.sweep(2 * position, 65_536)
+  @after_six.sweep(2 * position + 1, 65_536)
+  @after_four.sweep(position, 32_768)
+  @short.after_three.sweep(position, 32_768)
 }
 
 // Ranking guesses until it finds an id, and rebuilding until it reaches a rank.

@@ -1,0 +1,151 @@
+// Rebuilds the passage that guesser.stet would, several times as fast.
+//
+// Each character picks the rows for the next, so this is mostly a matter of waiting for memory.
+import ./alphabet { Rank, to_char }
+import ./guesser { Guesser }
+import ./lanes { Id, id_of }
+import ./numbering { Numbering }
+import ./ranker
+import ./tables { Search, ShortHashes, Tables, four_at, tag_of }
+import ./triple
+
+pub type Rebuilder { training: Str, method: Method, passage: Text = "" }
+
+// The plain guesser takes over if the ids run out.
+type Method = compact(Compact) | plain(Box<Guesser>)
+
+type Compact { tables: Box<Tables>, numbering: Numbering, hashes: Hashes }
+
+// The hashes of the last one to six characters. As an array, they'd be updated by vectors, which
+// take longer to multiply.
+type Hashes {
+  one: u64 = 0,
+  two: u64 = 0,
+  three: u64 = 0,
+  four: u64 = 0,
+  five: u64 = 0,
+  six: u64 = 0,
+}
+
+inline fn Hashes.after(self, id: Id, numbering: Numbering) -> Hashes {
+  Hashes {
+    one: numbering.extend_hash(0, id),
+    two: numbering.extend_hash(@one, id),
+    three: numbering.extend_hash(@two, id),
+    four: numbering.extend_hash(@three, id),
+    five: numbering.extend_hash(@four, id),
+    six: numbering.extend_hash(@five, id),
+  }
+}
+
+inline fn Hashes.short(self) -> ShortHashes { [0, @one, @two, @three] }
+
+pub fn Rebuilder.new(training: Str) -> Rebuilder {
+  var numbering = Numbering.new()
+  if not numbering.add_all(training) {
+    return Rebuilder { training, method: :plain(Box.of(Guesser.trained_on(training))) }
+  }
+
+  var tables = Box.of(Tables {}), hashes = Hashes {}
+  ranker.learn(edit tables, training, numbering, _ => {})
+  for id in tables.recent { hashes = hashes.after(id, numbering) }
+  Rebuilder { training, method: :compact(Compact { tables, numbering, hashes }) }
+}
+
+// Adds the character that each rank stands for.
+pub fn Rebuilder.add(edit self, ranks: [Rank]) {
+  match edit @method {
+    :compact(compact) => {
+      done = compact.rebuild(ranks, edit @passage)
+      if done < ranks.size {
+        @method = :plain(Box.of(Guesser.trained_on(@training + @passage)))
+        @add(ranks[done..])
+      }
+    }
+    :plain(plain) => for rank in ranks {
+      char = plain.guess(rank)
+      @passage.push_char(char)
+      plain.reveal(char)
+    }
+  }
+}
+
+pub fn Rebuilder.finish(take self) -> Text { take @passage }
+
+pub fn rebuild(training: Str, ranks: [Rank]) -> Text {
+  tested claim same as guesser.rebuild
+
+  var rebuilder = Rebuilder.new(training)
+  rebuilder.add(ranks)
+  rebuilder.finish()
+}
+
+// Returns how many ranks it got through, which is all of them unless the ids run out.
+simd fn Compact.rebuild(edit self, ranks: [Rank], edit passage: Text) -> Size {
+  var hashes = copy @hashes, search = Search {}
+  for at, rank in ranks {
+    row = triple.for_tag(@tables.after_six.row(hashes.six), tag_of(hashes.six))
+    @fetch_ahead(hashes, rank)
+    @tables.keep_cached(passage.size)
+
+    // The rank is known long before the row arrives, so it's tested first.
+    var id: Id = 0
+    if rank == 1 and triple.id_at(row, 0) != 0 {
+      id = triple.id_at(row, 0)
+      @tables.after_six.row(hashes.six) = triple.promote_first(row)
+    } else if 1 < rank <= 3 and triple.id_at(row, rank - 1) != 0 {
+      id = triple.id_at(row, rank - 1)
+      @tables.after_six.row(hashes.six) = triple.promote(row, rank - 1)
+    } else {
+      search.start(row)
+      id = @guess_after_four(edit search, hashes, rank) else return at
+      @tables.after_six.row(hashes.six) = triple.insert(row, id)
+    }
+
+    hashes = hashes.after(id, @numbering)
+    @numbering.append_char(id, edit passage)
+  }
+
+  @hashes = hashes
+  ranks.size
+}
+
+// The context of four is likelier to be cached than that of six, and often has the same guess. So
+// while that one's on its way, this asks for the rows that the next position would then need.
+inline fn Compact.fetch_ahead(self, hashes: Hashes, rank: Rank) {
+  @tables.short.prefetch(hashes.short())
+  likely = id_of(@tables.after_four.row(hashes.four)[(rank - 1) % 8])
+  next = hashes.after(likely, @numbering)
+  @tables.after_six.prefetch(next.six)
+  @tables.after_four.prefetch(next.four)
+}
+
+// Like `guess_after_three`, this learns its answer, and returns none if there's no id left for it.
+inline fn Compact.guess_after_four(
+  edit self,
+  edit search: Search,
+  hashes: Hashes,
+  rank: Rank,
+) -> Id? {
+  found =
+    search.try_row(edit @tables.after_four.row(hashes.four), hashes.four, four_at, :rank(rank))
+  if found is not none { return found }
+
+  id = try @guess_after_three(edit search, hashes.short(), rank)
+  lanes.insert(edit @tables.after_four.row(hashes.four), tag_of(hashes.four), id)
+  id
+}
+
+inline fn Compact.guess_after_three(
+  edit self,
+  edit search: Search,
+  hashes: ShortHashes,
+  rank: Rank,
+) -> Id? {
+  found = @tables.short.finish(edit search, hashes, :rank(rank))
+  if found is not none { return found }
+
+  id = try @numbering.add(to_char(search.shortlist(@numbering).unlisted_guess(rank)))
+  @tables.short.learn_unlisted(hashes, id)
+  id
+}
