@@ -12,6 +12,7 @@
 
 must not panic
 
+import masks
 import cursor/bits
 import ./alphabet { Rank, symbol_count }
 
@@ -24,23 +25,80 @@ const max_zeros = 20
 // The bits run out, hold a number that can't be there, or go on after the last rank.
 pub data Damaged {}
 
+// Takes a passage's ranks some at a time.
+pub type Encoder {
+  bytes: List<u8>,
+  // The bits that don't fill a byte yet are the lowest `pending` of `word`.
+  word: u64 = 0,
+  pending: Int where 0 <= it < 8 = 0,
+  // The right first guesses since the last run was written.
+  run: Int where 0 <= it < max_run = 0,
+}
+
+// The codes go after these bytes.
+pub fn Encoder.new(take bytes: List<u8>) -> Encoder { Encoder { bytes } }
+
+pub simd fn Encoder.add(edit self, ranks: [Rank]) {
+  for group in ranks.chunks(64) {
+    // Where a run ends is hard to predict, so this finds all of a group's misses at once.
+    var misses: u64 = 0, run_start = 0
+    if group.size == 64 {
+      misses = masks.bitmask_x64(k => group[k] > 1)
+    } else {
+      for k, rank in group { misses |= u64(Int(rank > 1)) << k }
+    }
+
+    while misses != 0 {
+      at = masks.first_set_bit(misses)
+      misses = masks.clear_first_set_bit(misses)
+      @lengthen_run(at - run_start)
+      (run, miss) = (@run + 1, group[at] - 1)
+      @put((u64(run) << code_size(miss)) | u64(miss), code_size(run) + code_size(miss))
+      (@run, run_start) = (0, at + 1)
+    }
+
+    @lengthen_run(group.size - run_start)
+  }
+}
+
+pub fn Encoder.finish(take self) -> List<u8> {
+  if @run > 0 { @put(u64(@run + 1), code_size(@run + 1)) }
+  if @pending > 0 { @put(0, 8 - @pending) }
+  take @bytes
+}
+
+inline fn Encoder.lengthen_run(edit self, hits: Int) {
+  run = @run + hits
+  if run < max_run {
+    @run = run
+  } else {
+    @put(max_run + 1, code_size(max_run + 1))
+    @run = run - max_run
+  }
+}
+
+inline fn Encoder.put(edit self, code: u64, size: Int) {
+  require 1 <= size <= 56
+
+  @word = (@word <<% size) | code
+  filled = @pending + size
+
+  // Writing all eight bytes, and dropping those that aren't finished, needs no branch.
+  kept = @bytes.size + filled / 8
+  @bytes.put_be64(@word <<% (64 - filled))
+  @bytes.truncate(kept)
+  @pending = filled % 8
+}
+
+// A number's code is the number itself, in this many bits.
+inline fn code_size(number: Number) -> Int { 2 * u64(number).bit_width() - 1 }
+
 pub fn encode(ranks: [Rank]) -> List<u8> {
   tested claim decode(result, ranks.size) == ranks
 
-  var output = bits.Writer.new(), run = 0
-  for rank in ranks {
-    if rank == 1 {
-      run += 1
-      if run < max_run { continue }
-    }
-
-    put_number(edit output, run + 1)
-    if rank > 1 { put_number(edit output, rank - 1) }
-    run = 0
-  }
-
-  if run > 0 { put_number(edit output, run + 1) }
-  output.finish()
+  var encoder = Encoder.new([])
+  encoder.add(ranks)
+  encoder.finish()
 }
 
 // Reads `count` ranks, which have to take up all of the input.
@@ -69,12 +127,6 @@ pub fn decode(input: [u8], count: Size) -> List<Rank> fails Damaged {
 }
 
 type Number = Int where 1 <= it < 2 << max_zeros
-
-fn put_number(edit output: bits.Writer, number: Number) {
-  width = u64(number).bit_width()
-  output.put(0, width - 1)
-  output.put(number, width)
-}
 
 inline fn read_number(edit reader: bits.Reader) -> Number fails Damaged {
   claim if succeeds and result <= max_run + 1 {

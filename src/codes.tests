@@ -50,6 +50,13 @@ test "the bits match a plain version's, and decode to the same ranks" (stretches
   expect decode(encoded, ranks.size) == ranks
 }
 
+test "it makes no difference how the ranks are cut up" (stretches: List<Stretch>, piece: u8) {
+  ranks = ranks_of(stretches)
+  var encoder = Encoder.new([7])
+  for part in ranks.chunks(1 + Int(piece)) { encoder.add(part) }
+  expect encoder.finish() == [7] + encode(ranks)
+}
+
 test "runs around the limit, with and without a miss after them" {
   var ranks: List<Rank> = List.filled(each(254, 255, 256, 510, 511), 1)
   if each(false, true) { ranks.push(symbol_count) }

@@ -79,8 +79,15 @@ fn refuse_to_replace(input: Path?, output: Path?) {
   }
 }
 
-fn print_ranks(training: Str, passage: Path?) {
-  print(numbers.write(ranker.to_ranks(training, read_text(passage))))
+fn print_ranks(training: Str, input: Path?) {
+  passage = read_text(input)
+  var writer = numbers.Writer.new(passage.char_count())
+
+  // `with_stdout` is here to fail if output is lost. Its own function can't be called among
+  // threads.
+  io.with_stdout(_ => {
+    ranker.each_block(training, passage, ranks => Stdout.write(writer.write(ranks)))
+  })
 }
 
 fn print_rebuilt(training: Str, input: Path?) {

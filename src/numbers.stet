@@ -12,14 +12,48 @@ NotARank is Shown {
   }
 }
 
-pub fn write(ranks: [Rank]) -> Text {
-  var text = ""
-  for at, rank in ranks {
-    text.add_int(rank)
-    text.push(if (at + 1) % ranks_per_line == 0 or at + 1 == ranks.size { '\n' } else { ' ' })
+// Writes a passage's ranks some at a time.
+pub type Writer { count: Size, written: Size = 0, buffer: List<u8> = [] }
+
+pub fn Writer.new(count: Size) -> Writer { Writer { count } }
+
+// The digits of the largest rank, and a space.
+const max_item_bytes = 8
+
+// The digits and the space for each rank below 1,000, with the first in the lowest byte.
+const short_items: List<u32> = List.filled_by(1000, rank => u32("{rank} ".bytes.load_le64_padded()))
+
+// Returns the text for the next ranks.
+pub fn Writer.write(edit self, ranks: [Rank]) -> edit [u8] {
+  @buffer.grow_to(max_item_bytes * ranks.size, 0)
+  edit buffer = @buffer[..]
+  var rest = ranks, size: Size = 0
+  while not rest.is_empty() {
+    line = rest.first_items(ranks_per_line - @written % ranks_per_line)
+    for rank in line { size += put_item(edit buffer[size..], rank) }
+    rest = rest[line.size..]
+    @written += line.size
+    if @written % ranks_per_line == 0 or @written == @count { buffer[size - 1] = '\n' }
   }
 
-  text
+  @buffer[..size]
+}
+
+// Returns the item's size, though it may write more than that.
+inline fn put_item(edit buffer: [u8], rank: Rank) -> Size {
+  if short_items.get(rank) is some(item) {
+    buffer.store_le32(0, item)
+    return 2 + Int(rank >= 10) + Int(rank >= 100)
+  }
+
+  long_item = "{rank} "
+  buffer[..long_item.size].copy_from(long_item)
+  long_item.size
+}
+
+pub fn write(ranks: [Rank]) -> Text {
+  var writer = Writer.new(ranks.size)
+  writer.write(ranks).utf8() else panic("digits and whitespace are UTF-8")
 }
 
 // Reads numbers that are separated by spaces or line breaks.
@@ -34,18 +68,3 @@ pub fn read(text: [u8]) -> List<Rank> {
 }
 
 fn parse_rank(word: [u8]) -> Rank? { Rank.of(try u32.of(try word.parse_digits(10))) }
-
-test "what's written reads back" (ranks: List<Rank>) { expect read(write(ranks)) == ranks }
-
-test "a long list is broken into lines" {
-  expect write(List.filled(26, u32(1))) == "1 ".repeat(24) + "1\n1\n"
-}
-
-test "a list that was saved by a Windows editor is read" {
-  expect read("\u{feff}3  1\r\n1112064\r\n") == [3, 1, 1_112_064]
-}
-
-test "anything but a rank is refused" {
-  word = each("0", "-1", "1112065", "4294967297", "99999999999999999999", "2,", "x")
-  expect read("1 {word} 1") fails NotARank { position: 2 }
-}

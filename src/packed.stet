@@ -8,7 +8,6 @@
 //   the rest  the ranks, as codes.stet describes
 import crc
 import leb128
-import ./alphabet { Rank }
 import ./codes
 import ./ranker
 import ./rebuilder
@@ -26,20 +25,27 @@ pub table Refusal | message: Str {
   damaged         | "this packed passage is damaged or incomplete"
 }
 
-// `ranks` are the passage's, and `code_size` is how many of the file's bytes they take.
-pub data Packed { file: List<u8>, ranks: List<Rank>, code_size: Size }
+// Of the passage's `count` ranks, `first_guesses` are 1. They take `code_size` of the file's bytes.
+pub data Packed { file: List<u8>, count: Size, first_guesses: Size, code_size: Size }
 
 pub fn is_packed(file: [u8]) -> Bool { file.starts_with(magic) }
 
 pub fn pack(training: Str, passage: Str) -> Packed {
-  ranks = ranker.to_ranks(training, passage)
-  code = codes.encode(ranks)
-  var file = concat([magic, [version]])
-  file.put_le32(checksum(training))
-  file.put_le32(checksum(passage))
-  leb128.put(edit file, u64(ranks.size))
-  file.extend(code)
-  Packed { file, ranks, code_size: code.size }
+  count = passage.char_count()
+  var header = concat([magic, [version]])
+  header.put_le32(checksum(training))
+  header.put_le32(checksum(passage))
+  leb128.put(edit header, u64(count))
+
+  var encoder = codes.Encoder.new(header), first_guesses: Size = 0
+  ranker.each_block(training, passage, ranks => {
+    encoder.add(ranks)
+    first_guesses += ranks.count(rank => rank == 1)
+  })
+
+  file = encoder.finish()
+  code_size = file.size - header.size
+  Packed { file, count, first_guesses, code_size }
 }
 
 pub fn unpack(training: Str, file: [u8]) -> Text fails Refusal {
@@ -65,13 +71,12 @@ fn checksum(text: Str) -> u32 { crc.crc32(0, text) }
 
 // Says how well the passage was guessed, and how small that made it.
 pub fn Packed.summary(self, passage_size: Size) -> Text {
-  count = @ranks.size
-  sizes = "Packed {count.with_noun("character", "characters")} from {passage_size.with_commas()}"
+  sizes = "Packed {@count.with_noun("character", "characters")} from {passage_size.with_commas()}"
     + " bytes into {@file.size.with_commas()}."
 
-  if count == 0 { return sizes }
-  percent = 100.0 * F64(@ranks.count(rank => rank == 1)) / F64(count)
-  bits_each = 8.0 * F64(@code_size) / F64(count)
+  if @count == 0 { return sizes }
+  percent = 100.0 * F64(@first_guesses) / F64(@count)
+  bits_each = 8.0 * F64(@code_size) / F64(@count)
   "{sizes}\nThe first guess was right {percent.to_fixed(0)}% of the time,"
     + " and the ranks take {bits_each.to_fixed(2)} bits each."
 }

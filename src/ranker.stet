@@ -175,7 +175,8 @@ pub fn learn<E>(
 pub fn each_block<E>(training: Str, passage: Str, add: nonblocking fn([Rank]) fails E) {
   var numbering = Numbering.new()
   if not (numbering.add_all(training) and numbering.add_all(passage)) {
-    return add(guesser.to_ranks(training, passage))
+    for ranks in guesser.to_ranks(training, passage).chunks(block_bytes) { add(ranks) }
+    return
   }
 
   var tables = Box.of(Tables {})
