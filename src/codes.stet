@@ -101,28 +101,48 @@ pub fn encode(ranks: [Rank]) -> List<u8> {
   encoder.finish()
 }
 
-// Reads `count` ranks, which have to take up all of the input.
-pub fn decode(input: [u8], count: Size) -> List<Rank> fails Damaged {
-  claim if succeeds { result.size == count }
+// Gives a passage's ranks some at a time.
+pub type Decoder { reader: bits.Reader, pub readonly left: Size }
+
+// The `count` ranks have to take up all of the input.
+pub fn Decoder.new(input: [u8], count: Size) -> Decoder {
+  Decoder { reader: bits.reader(input), left: count }
+}
+
+// Appends at least `wanted` ranks, or else all that are left.
+pub fn Decoder.read(edit self, wanted: Size, edit ranks: List<Rank>) fails Damaged {
+  claim if succeeds { ranks.size - old ranks.size == old @left - @left }
+  claim if succeeds { old @left - @left >= min(wanted, old @left) }
 
   // A small file can't stand for a huge passage.
-  claim if succeeds { count <= 256 * input.size }
+  claim if succeeds {
+    old @left - @left <= 32 * (@reader.position - old @reader.position)
+  }
 
-  var reader = bits.reader(input), ranks = List<Rank>()
-  while ranks.size < count {
-    invariant ranks.size <= count and ranks.size <= 32 * reader.position
-
+  var reader = @reader, left = @left
+  while left > 0 and @left - left < wanted {
     run = read_number(edit reader) - 1
-    if run > max_run or run > count - ranks.size { fail Damaged {} }
+    if run > max_run or run > left { fail Damaged {} }
     ranks.grow_by(run, 1)
-    if run < max_run and ranks.size < count {
+    left -= run
+    if run < max_run and left > 0 {
       miss = read_number(edit reader) + 1
       if miss > symbol_count { fail Damaged {} }
       ranks.push(u32(miss))
+      left -= 1
     }
   }
 
-  if reader.align() != 0 or reader.remaining() > 0 { fail Damaged {} }
+  if left == 0 and (reader.align() != 0 or reader.remaining() > 0) { fail Damaged {} }
+  (@reader, @left) = (reader, left)
+}
+
+pub fn decode(input: [u8], count: Size) -> List<Rank> fails Damaged {
+  claim if succeeds { result.size == count }
+  claim if succeeds { count <= 256 * input.size }
+
+  var decoder = Decoder.new(input, count), ranks = List<Rank>()
+  decoder.read(count, edit ranks)
   ranks
 }
 

@@ -54,7 +54,12 @@ test "it makes no difference how the ranks are cut up" (stretches: List<Stretch>
   ranks = ranks_of(stretches)
   var encoder = Encoder.new([7])
   for part in ranks.chunks(1 + Int(piece)) { encoder.add(part) }
-  expect encoder.finish() == [7] + encode(ranks)
+  encoded = encode(ranks)
+  expect encoder.finish() == [7] + encoded
+
+  var decoder = Decoder.new(encoded, ranks.size), decoded = List<Rank>()
+  while decoder.left > 0 { decoder.read(1 + Int(piece), edit decoded) }
+  expect decoded == ranks
 }
 
 test "runs around the limit, with and without a miss after them" {

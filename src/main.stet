@@ -1,15 +1,17 @@
 // The command line and the files. The other modules use no ports.
 import cli
 import io
+import parallel
 import screen_io { ScreenIo }
 import system
 import terminal
 import extra/term_ui as ui
+import ./alphabet { Rank }
 import ./contest { Contest }
 import ./numbers
 import ./packed
 import ./ranker
-import ./rebuilder
+import ./rebuilder { Rebuilder }
 import ./report
 import ./screen
 
@@ -44,7 +46,14 @@ fn bad_input(path: Path?, problem: Str) -> BadInput {
 }
 
 // Reads standard input if there's no path.
-fn read_bytes(path: Path?) -> List<u8> { io.reader_or_stdin(path).read_all() }
+fn read_bytes(path: Path?) -> List<u8> {
+  var file = io.reader_or_stdin(path), bytes = List<u8>()
+
+  // `read_all` would grow its list by copying, and leave the smaller ones in memory.
+  bytes.reserve_exact(file.size() else 0)
+  while file.next() is some(piece) { bytes.extend(piece) }
+  bytes
+}
 
 fn read_text(path: Path?) -> Text { to_text(path, read_bytes(path)) }
 
@@ -90,10 +99,24 @@ fn print_ranks(training: Str, input: Path?) {
   })
 }
 
+// Another core reads the numbers in each piece while this one rebuilds from the piece before.
 fn print_rebuilt(training: Str, input: Path?) {
-  bytes = read_bytes(input)
-  ranks = numbers.read(bytes) catch e { fail bad_input(input, "{e}") }
-  print(rebuilder.rebuild(training, ranks))
+  var file = io.reader_or_stdin(input), reader = numbers.Reader.new()
+  var rebuilder = Rebuilder.new(training), ready = List<Rank>(), coming = List<Rank>()
+  {
+    while file.next() is some(piece) {
+      _ = parallel.both_complete(() => rebuilder.add(ready), () => reader.read(piece, edit coming))
+      ready.clear()
+      swap(edit ready, edit coming)
+    }
+
+    reader.finish(edit ready)
+  } catch numbers.NotARank(e) {
+    fail bad_input(input, "{e}")
+  }
+
+  rebuilder.add(ready)
+  print(rebuilder.finish())
 }
 
 // Takes each character as a guess, and a tab as giving up, until the passage or the keys run out.

@@ -56,15 +56,58 @@ pub fn write(ranks: [Rank]) -> Text {
   writer.write(ranks).utf8() else panic("digits and whitespace are UTF-8")
 }
 
-// Reads numbers that are separated by spaces or line breaks.
-pub fn read(text: [u8]) -> List<Rank> {
-  var ranks = List<Rank>()
-  for word in (text.strip_prefix("\u{feff}") else text).words() {
-    rank = parse_rank(word) else fail NotARank { position: ranks.size + 1 }
-    ranks.push(rank)
+// Reads numbers that are separated by spaces or line breaks, from a text that comes in pieces.
+pub type Reader {
+  // What follows the last whitespace so far. The next piece may go on with it.
+  unfinished: List<u8> = [],
+  has_started: Bool = false,
+  count: Size = 0,
+}
+
+pub fn Reader.new() -> Reader { Reader {} }
+
+// Appends the ranks that this piece completes.
+pub fn Reader.read(edit self, piece: [u8], edit ranks: List<Rank>) {
+  last_space = piece.find_last_where(byte => byte.is_space()) else return @unfinished.extend(piece)
+  @unfinished.extend(piece[..=last_space])
+  @finish(edit ranks)
+  @unfinished.extend(piece[last_space + 1..])
+}
+
+// Appends the rank that the text ended with, if no whitespace followed it.
+pub fn Reader.finish(edit self, edit ranks: List<Rank>) {
+  text = if @has_started {
+    @unfinished[..]
+  } else {
+    @unfinished.strip_prefix("\u{feff}") else @unfinished[..]
   }
 
-  ranks
+  size_before = ranks.size
+  is_valid = append_ranks(text, edit ranks)
+  @count += ranks.size - size_before
+  if not is_valid { fail NotARank { position: @count + 1 } }
+  @unfinished.clear()
+  @has_started = true
+}
+
+// Returns false at the first word that isn't a rank.
+fn append_ranks(text: [u8], edit ranks: List<Rank>) -> Bool {
+  var at: Size = 0
+  while at < text.size {
+    // Nearly every rank is one digit.
+    if text[at] is '1'..='9' and text.get(at + 1) == ' ' {
+      ranks.push(text[at] - '0')
+      at += 2
+    } else if text[at].is_space() {
+      at += 1
+    } else {
+      size = text[at..].find_where(byte => byte.is_space()) else text.size - at
+      ranks.push(parse_rank(text[at..at + size]) else return false)
+      at += size
+    }
+  }
+
+  true
 }
 
 fn parse_rank(word: [u8]) -> Rank? { Rank.of(try u32.of(try word.parse_digits(10))) }

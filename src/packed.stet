@@ -8,15 +8,19 @@
 //   the rest  the ranks, as codes.stet describes
 import crc
 import leb128
+import ./alphabet { Rank }
 import ./codes
 import ./ranker
-import ./rebuilder
+import ./rebuilder { Rebuilder }
 
 const magic: [u8; 3] = [0x89, 'N', 'L']
 const version: u8 = 1
 const training_checksum_at = 4
 const passage_checksum_at = 8
 const count_at = 12
+
+// How many ranks are decoded at a time.
+const block_ranks = 32_768
 
 pub table Refusal | message: Str {
   not_packed      | "this isn't a packed passage"
@@ -61,10 +65,25 @@ pub fn unpack(training: Str, file: [u8]) -> Text fails Refusal {
   var at = count_at
   stored_count = leb128.read(file, edit at) else fail :damaged
   count = Size.of(stored_count) else fail :damaged
-  ranks = codes.decode(file[at..], count) catch _ { fail :damaged }
-  passage = rebuilder.rebuild(training, ranks)
+  passage = rebuild(training, codes.Decoder.new(file[at..], count)) catch _ { fail :damaged }
   if file.load_le32(passage_checksum_at) != checksum(passage) { fail :damaged }
   passage
+}
+
+// Another core decodes the next ranks while this one rebuilds.
+fn rebuild(training: Str, take decoder: codes.Decoder) -> Text fails codes.Damaged {
+  var rebuilder = Rebuilder.new(training), blocks = List.filled(2, List<Rank>())
+  _ = blocks.pipeline(
+    Int.max_value(),
+    (_, edit ranks) => {
+      ranks.clear()
+      decoder.read(block_ranks, edit ranks)
+      not ranks.is_empty()
+    },
+    (_, edit ranks) => rebuilder.add(ranks),
+  )
+
+  rebuilder.finish()
 }
 
 fn checksum(text: Str) -> u32 { crc.crc32(0, text) }
