@@ -1,8 +1,10 @@
 // Finds the ranks that guesser.stet would, many times as fast.
 //
 // A table only hears of the characters that the longer contexts missed. So when the text is known,
-// each table can take a whole block in turn, and pass what it missed to the next.
+// each table can take a whole block, and pass what it missed to the next. Three cores do that at
+// once, on three blocks.
 import hint
+import parallel
 import ./alphabet { Rank, to_symbol }
 import ./guesser
 import ./lanes { Id }
@@ -13,7 +15,8 @@ import ./tables {
 }
 import ./triple { Triple, group_size, missed }
 
-const block_bytes = 16_384
+// With larger blocks, a core that finishes early goes to sleep, and is slow to wake.
+const block_bytes = 4096
 
 // The guesses that failed after a context of six, with their position in the block as the tag.
 type Miss = Triple
@@ -35,6 +38,8 @@ data Block {
   miss_count: Size = 0,
   second_misses: List<SecondMiss> = [],
 }
+
+fn Block.size(self) -> Size { @ranks.size }
 
 fn Block.load(edit self, text: Str, numbering: Numbering, edit recent: [Id; longest_context]) {
   @ids.clear()
@@ -159,15 +164,24 @@ pub fn learn<E>(
   numbering: Numbering,
   add: nonblocking fn([Rank]) fails E,
 ) {
-  var rest = text, block = Block {}
-  while not rest.is_empty() {
+  var rest = text, first = Block {}, second = Block {}, third = Block {}
+  while rest.size + first.size() + second.size() + third.size() > 0 {
     piece = rest.first_bytes(block_bytes)
     rest = rest[piece.size..]
-    block.load(piece, numbering, edit tables.recent)
-    block.try_six(edit tables.after_six)
-    block.try_four(edit tables.after_four, numbering)
-    block.try_short(edit tables.short, numbering)
-    add(block.ranks)
+    _ = parallel.both_complete(
+      () => {
+        add(first.ranks)
+        first.load(piece, numbering, edit tables.recent)
+        first.try_six(edit tables.after_six)
+      },
+      () => parallel.both_complete(
+        () => second.try_four(edit tables.after_four, numbering),
+        () => third.try_short(edit tables.short, numbering),
+      ),
+    )
+
+    // The block that's finished comes back to the front, to hand over its ranks and be used again.
+    (first, second, third) = (third, first, second)
   }
 }
 

@@ -16,7 +16,7 @@ test "so does babble" (seed: u64, letters: u8, trained: u8, size: u8) {
 }
 
 test "so does a text of many blocks" {
-  expect_plain_ranks(babble(1, 20_000, 12), babble(2, 6 * block_bytes, 12))
+  expect_plain_ranks(babble(1, 20_000, 12), babble(2, 80_000, 12))
 }
 
 test "a character that a block would cut in two waits for the next" {
