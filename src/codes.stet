@@ -123,7 +123,7 @@ pub fn Decoder.read(edit self, wanted: Size, edit ranks: List<Rank>) fails Damag
   while left > 0 and @left - left < wanted {
     run = read_number(edit reader) - 1
     if run > max_run or run > left { fail Damaged {} }
-    ranks.grow_by(run, 1)
+    append_run(run, edit ranks)
     left -= run
     if run < max_run and left > 0 {
       miss = read_number(edit reader) + 1
@@ -144,6 +144,15 @@ pub fn decode(input: [u8], count: Size) -> List<Rank> fails Damaged {
   var decoder = Decoder.new(input, count), ranks = List<Rank>()
   decoder.read(count, edit ranks)
   ranks
+}
+
+// A short run takes the same steps whatever its length, which is hard to predict.
+inline fn append_run(run: Size, edit ranks: List<Rank>) {
+  claim ranks.size == old ranks.size + run
+
+  size = ranks.size + run
+  if run <= 16 { ranks.grow_by(16, 1) } else { ranks.grow_by(run, 1) }
+  ranks.truncate(size)
 }
 
 type Number = Int where 1 <= it < 2 << max_zeros

@@ -84,22 +84,24 @@ pub fn rebuild(training: Str, ranks: [Rank]) -> Text {
 simd fn Compact.rebuild(edit self, ranks: [Rank], edit passage: Text) -> Size {
   var hashes = copy @hashes, search = Search {}
   for at, rank in ranks {
-    row = triple.for_tag(@tables.after_six.row(hashes.six), tag_of(hashes.six))
+    row = @tables.after_six.row(hashes.six)
+    is_ours = triple.tag_of(row) == tag_of(hashes.six)
     @fetch_ahead(hashes, rank)
     @tables.keep_cached(passage.size)
 
     // The rank is known long before the row arrives, so it's tested first.
     var id: Id = 0
-    if rank == 1 and triple.id_at(row, 0) != 0 {
+    if rank == 1 and is_ours and triple.id_at(row, 0) != 0 {
       id = triple.id_at(row, 0)
       @tables.after_six.row(hashes.six) = triple.promote_first(row)
-    } else if 1 < rank <= 3 and triple.id_at(row, rank - 1) != 0 {
+    } else if 1 < rank <= 3 and is_ours and triple.id_at(row, rank - 1) != 0 {
       id = triple.id_at(row, rank - 1)
       @tables.after_six.row(hashes.six) = triple.promote(row, rank - 1)
     } else {
-      search.start(row)
+      tried = triple.for_tag(row, tag_of(hashes.six))
+      search.start(tried)
       id = @guess_after_four(edit search, hashes, rank) else return at
-      @tables.after_six.row(hashes.six) = triple.insert(row, id)
+      @tables.after_six.row(hashes.six) = triple.insert(tried, id)
     }
 
     hashes = hashes.after(id, @numbering)
