@@ -2,26 +2,33 @@
 //
 // An id is only a name. Hashes and the order of the guesses come from the characters themselves, so
 // no rank depends on how they were numbered.
-import ./alphabet { Symbol, to_symbol }
+import ./alphabet { Symbol, symbol_count, to_char, to_symbol }
 import ./guesser { hash_multiplier }
 import ./lanes { Id, id_mask, last_id }
 
 // An ASCII character's id is its code plus 1. The others get theirs as they come.
 const last_ascii_id = 128
 
+const id_count = id_mask + 1
+
 pub type Numbering {
   ids: Map<Char, Id> = Map(),
+  // An id that stands for no character has `symbol_count`, which is above every symbol.
+  symbols: List<u32> = List.filled(id_count, symbol_count),
   // What each id adds to the hash of a context that it ends.
-  hash_steps: List<u64> = List.filled_by(id_mask + 1, id => ascii_step(id)),
-} where hash_steps.size == id_mask + 1
+  hash_steps: List<u64> = List.filled(id_count, 0),
+} where symbols.size == id_count, hash_steps.size == id_count
 
-fn ascii_step(id: Int) -> u64 {
-  if 0 < id <= last_ascii_id { step_for(u32(id - 1)) } else { 0 }
+pub fn Numbering.new() -> Numbering {
+  var numbering = Numbering {}
+  for code in 0..last_ascii_id { numbering.assign(u16(code + 1), u32(code)) }
+  numbering
 }
 
-fn step_for(symbol: Symbol) -> u64 { (u64(symbol) + 1) *% hash_multiplier }
-
-pub fn Numbering.new() -> Numbering { Numbering {} }
+fn Numbering.assign(edit self, id: Id, symbol: Symbol) {
+  @symbols[id] = symbol
+  @hash_steps[id] = (u64(symbol) + 1) *% hash_multiplier
+}
 
 // Returns none if the character is new, and the ids have run out.
 pub fn Numbering.add(edit self, char: Char) -> Id? {
@@ -31,16 +38,18 @@ pub fn Numbering.add(edit self, char: Char) -> Id? {
   id = last_ascii_id + 1 + @ids.size
   if id > last_id { return none }
   @ids[char] = u16(id)
-  @hash_steps[id] = step_for(to_symbol(char))
+  @assign(u16(id), to_symbol(char))
   u16(id)
 }
 
-pub inline fn Numbering.char_of(self, id: Id) -> Char {
-  if id <= last_ascii_id { Char(u8(id - 1)) } else { @ids.key_at(id - last_ascii_id - 1) }
-}
+pub inline fn Numbering.symbol_of(self, id: Id) -> u32 { @symbols[id] }
 
 pub inline fn Numbering.append_char(self, id: Id, edit text: Text) {
-  if 0 < id <= last_ascii_id { text.push(u8(id - 1)) } else { text.push_char(@char_of(id)) }
+  if 0 < id <= last_ascii_id {
+    text.push(u8(id - 1))
+  } else {
+    text.push_char(to_char(@symbols[id]))
+  }
 }
 
 // Returns false if the ids run out.

@@ -5,13 +5,13 @@
 // once, on three blocks.
 import hint
 import parallel
-import ./alphabet { Rank, to_symbol }
+import ./alphabet { Rank }
 import ./guesser
 import ./lanes { Id }
 import ./numbering { Numbering }
+import ./search { Search, four_at }
 import ./tables {
-  AfterFour, AfterSix, Search, ShortContexts, ShortHashes, Tables, four_at, lead, longest_context,
-  tag_of,
+  AfterFour, AfterSix, ShortContexts, ShortHashes, Tables, lead, longest_context, tag_of,
 }
 import ./triple { Triple, group_size, missed }
 
@@ -24,7 +24,7 @@ type Miss = Triple
 inline fn position_of(miss: Miss) -> Size { Int(triple.tag_of(miss)) }
 
 // The same, once the context of four has failed too.
-data SecondMiss { miss: Miss, tried: [u16; 8] }
+data SecondMiss { miss: Miss, after_four: [u16; 8] }
 
 // A stretch of text on its way through the tables.
 data Block {
@@ -55,6 +55,7 @@ fn Block.load(edit self, text: Str, numbering: Numbering, edit recent: [Id; long
   numbering.hash_each_six(@ids, edit @hashes[..size])
 }
 
+// Rewards a group of rows side by side, and then stores them in order.
 simd fn Block.try_six(edit self, edit table: AfterSix) {
   edit ranks = @ranks[..]
   edit misses = @misses[..ranks.size]
@@ -84,6 +85,7 @@ simd fn Block.try_six(edit self, edit table: AfterSix) {
         (group_ranks[k], misses[miss_count]) = try_alone(edit row, hashes[k], ids[k], start + k)
       }
 
+      // Each position is written down as a miss, and only the real ones are kept.
       miss_count += group_ranks[k] / missed
     }
   }
@@ -113,19 +115,19 @@ inline fn answer_to(miss: Miss, ids: [Id]) -> Id { ids[position_of(miss) + longe
 simd fn Block.try_four(edit self, edit table: AfterFour, numbering: Numbering) {
   @second_misses.clear()
   (misses, ids) = (@misses[..@miss_count], @ids[..])
-  var search = Search {}
+  var tried = Search {}
   table.each_row(
     misses.size,
     at => numbering.hash_of(context_of(misses[at], ids, 4)),
     (at, hash, edit row) => {
       miss = misses[at]
       id = answer_to(miss, ids)
-      search.start(miss)
-      if search.try_row(edit row, hash, four_at, :id(id)) is not none {
-        @ranks[position_of(miss)] = u32(search.count)
+      tried.start(miss)
+      if tried.try_row(edit row, tag_of(hash), four_at, :id(id)) is not none {
+        @ranks[position_of(miss)] = u32(tried.count)
       } else {
         lanes.insert(edit row, tag_of(hash), id)
-        @second_misses.push(SecondMiss { miss, tried: search.tried_after_four() })
+        @second_misses.push(SecondMiss { miss, after_four: tried.tried_after_four() })
       }
     },
   )
@@ -133,21 +135,21 @@ simd fn Block.try_four(edit self, edit table: AfterFour, numbering: Numbering) {
 
 simd fn Block.try_short(edit self, edit short: ShortContexts, numbering: Numbering) {
   ids = @ids[..]
-  var search = Search {}
-  for at, SecondMiss { miss, tried } in @second_misses {
+  var tried = Search {}
+  for at, SecondMiss { miss, after_four } in @second_misses {
     if @second_misses.get(at + lead / 2) is some(later) {
       short.prefetch(short_hashes(context_of(later.miss, ids, 3), numbering))
     }
 
     edit rank = @ranks[position_of(miss)]
-    search.start(miss)
-    search.note(four_at, tried)
+    tried.start(miss)
+    tried.note(four_at, after_four)
 
     (id, hashes) = (answer_to(miss, ids), short_hashes(context_of(miss, ids, 3), numbering))
-    if short.finish(edit search, hashes, :id(id)) is not none {
-      rank = u32(search.count)
+    if short.finish(edit tried, hashes, :id(id)) is not none {
+      rank = u32(tried.count)
     } else {
-      rank = search.shortlist(numbering).rank_of_unlisted(to_symbol(numbering.char_of(id)))
+      rank = tried.rank_of_unlisted(id, numbering)
       short.learn_unlisted(hashes, id)
     }
   }
@@ -198,6 +200,7 @@ pub fn each_block<E>(training: Str, passage: Str, add: nonblocking fn([Rank]) fa
   learn(edit tables, passage, numbering, add)
 }
 
+// The commands use `each_block`, and this says what its blocks add up to.
 pub fn to_ranks(training: Str, passage: Str) -> List<Rank> {
   tested claim same as guesser.to_ranks
 

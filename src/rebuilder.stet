@@ -6,13 +6,12 @@ import ./guesser { Guesser }
 import ./lanes { Id, id_of }
 import ./numbering { Numbering }
 import ./ranker
-import ./tables { Search, ShortHashes, Tables, four_at, tag_of }
+import ./search { Search, four_at }
+import ./tables { ShortHashes, Tables, tag_of, try_table }
 import ./triple
 
-pub type Rebuilder { training: Str, method: Method, passage: Text = "" }
-
 // The plain guesser takes over if the ids run out.
-type Method = compact(Compact) | plain(Box<Guesser>)
+pub type Rebuilder { training: Str, compact: Compact?, plain: Guesser? = none, passage: Text = "" }
 
 type Compact { tables: Box<Tables>, numbering: Numbering, hashes: Hashes }
 
@@ -41,37 +40,28 @@ inline fn Hashes.after(self, id: Id, numbering: Numbering) -> Hashes {
 inline fn Hashes.short(self) -> ShortHashes { [0, @one, @two, @three] }
 
 pub fn Rebuilder.new(training: Str) -> Rebuilder {
-  var numbering = Numbering.new()
-  if not numbering.add_all(training) {
-    return Rebuilder { training, method: :plain(Box.of(Guesser.trained_on(training))) }
-  }
-
-  var tables = Box.of(Tables {}), hashes = Hashes {}
-  ranker.learn(edit tables, training, numbering, _ => {})
-  for id in tables.recent { hashes = hashes.after(id, numbering) }
-  Rebuilder { training, method: :compact(Compact { tables, numbering, hashes }) }
+  Rebuilder { training, compact: Compact.trained_on(training) }
 }
 
 // Adds the character that each rank stands for.
 pub fn Rebuilder.add(edit self, ranks: [Rank]) {
-  match edit @method {
-    :compact(compact) => {
-      done = compact.rebuild(ranks, edit @passage)
-      if done < ranks.size {
-        @method = :plain(Box.of(Guesser.trained_on(@training + @passage)))
-        @add(ranks[done..])
-      }
-    }
-    :plain(plain) => for rank in ranks {
-      char = plain.guess(rank)
-      @passage.push_char(char)
-      plain.reveal(char)
-    }
+  done = if edit @compact is some(compact) { compact.rebuild(ranks, edit @passage) } else { 0 }
+  if done == ranks.size { return }
+
+  @compact = none
+  var plain = @plain.take() else Guesser.trained_on(@training + @passage)
+  for rank in ranks[done..] {
+    char = plain.guess(rank)
+    @passage.push_char(char)
+    plain.reveal(char)
   }
+
+  @plain = plain
 }
 
 pub fn Rebuilder.finish(take self) -> Text { take @passage }
 
+// The commands add a block at a time, and this says what that comes to.
 pub fn rebuild(training: Str, ranks: [Rank]) -> Text {
   tested claim same as guesser.rebuild
 
@@ -80,9 +70,20 @@ pub fn rebuild(training: Str, ranks: [Rank]) -> Text {
   rebuilder.finish()
 }
 
+// Returns none if the ids run out.
+fn Compact.trained_on(training: Str) -> Compact? {
+  var numbering = Numbering.new()
+  if not numbering.add_all(training) { return none }
+
+  var tables = Box.of(Tables {}), hashes = Hashes {}
+  ranker.learn(edit tables, training, numbering, _ => {})
+  for id in tables.recent { hashes = hashes.after(id, numbering) }
+  Compact { tables, numbering, hashes }
+}
+
 // Returns how many ranks it got through, which is all of them unless the ids run out.
 simd fn Compact.rebuild(edit self, ranks: [Rank], edit passage: Text) -> Size {
-  var hashes = copy @hashes, search = Search {}
+  var hashes = copy @hashes, tried = Search {}
   for at, rank in ranks {
     row = @tables.after_six.row(hashes.six)
     is_ours = triple.tag_of(row) == tag_of(hashes.six)
@@ -98,10 +99,10 @@ simd fn Compact.rebuild(edit self, ranks: [Rank], edit passage: Text) -> Size {
       id = triple.id_at(row, rank - 1)
       @tables.after_six.row(hashes.six) = triple.promote(row, rank - 1)
     } else {
-      tried = triple.for_tag(row, tag_of(hashes.six))
-      search.start(tried)
-      id = @guess_after_four(edit search, hashes, rank) else return at
-      @tables.after_six.row(hashes.six) = triple.insert(tried, id)
+      own = triple.for_tag(row, tag_of(hashes.six))
+      tried.start(own)
+      id = @guess_after_four(edit tried, hashes, rank) else return at
+      @tables.after_six.row(hashes.six) = triple.insert(own, id)
     }
 
     hashes = hashes.after(id, @numbering)
@@ -125,29 +126,28 @@ inline fn Compact.fetch_ahead(self, hashes: Hashes, rank: Rank) {
 // Like `guess_after_three`, this learns its answer, and returns none if there's no id left for it.
 inline fn Compact.guess_after_four(
   edit self,
-  edit search: Search,
+  edit tried: Search,
   hashes: Hashes,
   rank: Rank,
 ) -> Id? {
-  found =
-    search.try_row(edit @tables.after_four.row(hashes.four), hashes.four, four_at, :rank(rank))
+  found = try_table(edit @tables.after_four, hashes.four, edit tried, four_at, :rank(rank))
   if found is not none { return found }
 
-  id = try @guess_after_three(edit search, hashes.short(), rank)
-  lanes.insert(edit @tables.after_four.row(hashes.four), tag_of(hashes.four), id)
+  id = try @guess_after_three(edit tried, hashes.short(), rank)
+  tables.insert(edit @tables.after_four, hashes.four, id)
   id
 }
 
 inline fn Compact.guess_after_three(
   edit self,
-  edit search: Search,
+  edit tried: Search,
   hashes: ShortHashes,
   rank: Rank,
 ) -> Id? {
-  found = @tables.short.finish(edit search, hashes, :rank(rank))
+  found = @tables.short.finish(edit tried, hashes, :rank(rank))
   if found is not none { return found }
 
-  id = try @numbering.add(to_char(search.shortlist(@numbering).unlisted_guess(rank)))
+  id = try @numbering.add(to_char(tried.unlisted_guess(rank, @numbering)))
   @tables.short.learn_unlisted(hashes, id)
   id
 }

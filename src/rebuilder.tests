@@ -28,7 +28,7 @@ test "ranks that were made up give the plain guesser's passage" (seed: u64, spre
 }
 
 test "it makes no difference how the ranks are cut up" {
-  passage = babble(3, 2000, 30)
+  passage = babble(3, 2000, 30) + distinct_chars(each(0, 4000)) + babble(3, 600, 30)
   var rebuilder = Rebuilder.new("cat")
   for piece in guesser.to_ranks("cat", passage).chunks(each(1, 7, 500)) { rebuilder.add(piece) }
   expect rebuilder.finish() == passage

@@ -5,7 +5,7 @@ import random
 import subprocess
 from pathlib import Path
 
-# Each run takes about a second, so this only catches one that has become far slower.
+# Each run takes a second or two at most, so this only catches one that has become far slower.
 TIME_LIMIT = 30
 
 
@@ -37,6 +37,10 @@ assert check_round_trips(novel) < len(novel) * 0.35
 Path("novel").write_bytes(novel)
 report = run("play", "novel", given=novel)
 assert b"You win!" in report and report.endswith(novel + b"\n")
+
+# The report's ranks come from the plain guesser. This is where the fast one meets real threads, real
+# vectors and full tables.
+assert b":\n" + run("ranks", "novel") + b"\nThey pack into" in report
 
 # Every character once, so that no guess from a context is ever right.
 everything = [chr(code) for code in range(0x110000) if not 0xD800 <= code <= 0xDFFF]
