@@ -41,14 +41,13 @@ pub fn Encoder.new(take bytes: List<u8>) -> Encoder { Encoder { bytes } }
 pub simd fn Encoder.add(edit self, ranks: [Rank]) {
   for group in ranks.chunks(64) {
     // Where a run ends is hard to predict, so this finds all of a group's misses at once.
-    var misses: u64 = 0, run_start = 0
-    if group.size == 64 {
-      misses = masks.bitmask_x64(k => group[k] > 1)
-    } else {
-      for k, rank in group { misses |= u64(Int(rank > 1)) << k }
-    }
-
+    var misses = find_misses(group), run_start = 0
     while misses != 0 {
+      invariant 0 <= run_start <= group.size
+      invariant every k in 0..64 {
+        has_bit(misses, k) == (run_start <= k < group.size and group[k] > 1)
+      }
+
       at = masks.first_set_bit(misses)
       misses = masks.clear_first_set_bit(misses)
       @lengthen_run(at - run_start)
@@ -65,6 +64,15 @@ pub fn Encoder.finish(take self) -> List<u8> {
   if @run > 0 { @put(u64(@run + 1), code_size(@run + 1)) }
   if @pending > 0 { @put(0, 8 - @pending) }
   take @bytes
+}
+
+// Returns a bit for each rank that isn't 1.
+inline fn find_misses(group: [Rank]) -> u64 {
+  claim every k in 0..64 { has_bit(result, k) == (k < group.size and group[k] > 1) }
+
+  // Only this form becomes vector code.
+  if group.size == 64 { return masks.bitmask_x64(k => group[k] > 1) }
+  masks.bitmask_x64(k => k < group.size and group[k] > 1)
 }
 
 inline fn Encoder.lengthen_run(edit self, hits: Int) {
