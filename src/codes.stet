@@ -44,6 +44,8 @@ pub simd fn Encoder.add(edit self, ranks: [Rank]) {
     var misses = find_misses(group), run_start = 0
     while misses != 0 {
       invariant 0 <= run_start <= group.size
+
+      // The bits that are left are the misses still to be written.
       invariant every k in 0..64 {
         has_bit(misses, k) == (run_start <= k < group.size and group[k] > 1)
       }

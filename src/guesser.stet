@@ -3,6 +3,9 @@
 // It keeps a row of guesses for the last 6, 4, 3, 2, 1 and 0 characters, and tries the longest
 // context's first. Only `reveal` changes it, so a guess can't depend on what's still hidden.
 //
+// This is the plain version, which the rules are proved of and the contest uses. ranker.stet and
+// rebuilder.stet make the same guesses faster, and have to change with it.
+//
 // Any change to the guesses changes what a packed file means, and needs a new format version.
 part guesser_proofs
 

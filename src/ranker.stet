@@ -3,7 +3,6 @@
 // A table only hears of the characters that the longer contexts missed. So when the text is known,
 // each table can take a whole block, and pass what it missed to the next. Three cores do that at
 // once, on three blocks.
-import hint
 import parallel
 import ./alphabet { Rank }
 import ./guesser
@@ -81,7 +80,6 @@ simd fn Block.try_six(edit self, edit table: AfterSix) {
         (row, misses[miss_count]) = (rows[k], tried[k])
       } else {
         // An earlier character of the group had the same row.
-        hint.cold_path()
         (group_ranks[k], misses[miss_count]) = try_alone(edit row, hashes[k], ids[k], start + k)
       }
 
