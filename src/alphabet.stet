@@ -29,6 +29,21 @@ pub proof fn conversions_undo_each_other(char: Char, symbol: Symbol) {
   claim to_symbol(to_char(symbol)) == symbol
 }
 
+pub spec fn symbols_of(text: Str) -> [Symbol] { text.char_list().map(char => to_symbol(char)) }
+
+pub proof fn symbols_decide_the_text(one: Str, other: Str) {
+  require symbols_of(one) == symbols_of(other)
+  claim one == other
+
+  prove every at, char in one.char_list() { char == other.char_list()[at] } by {
+    prove symbols_of(one)[at] == symbols_of(other)[at]
+  }
+
+  prove one.char_list() == other.char_list()
+
+  utf8_back(one, other)
+}
+
 test "symbols run from the first character to the last, with no gap" {
   expect to_symbol('a') == 97
   expect to_symbol('\u{d7ff}') + 1 == to_symbol('\u{e000}')

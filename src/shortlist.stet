@@ -33,6 +33,20 @@ pub spec fn with_symbol(listed: [Symbol], symbol: Symbol) -> [Symbol] {
   if listed.has(symbol) { listed } else { listed + [symbol] }
 }
 
+pub spec fn with_symbols(listed: [Symbol], symbols: [Symbol]) -> [Symbol] {
+  opaque
+
+  claim result.size <= listed.size + symbols.size
+  claim listed.is_prefix_of(result)
+  claim if is_distinct(listed) { is_distinct(result) }
+  claim every symbol: Symbol {
+    result.has(symbol) == (listed.has(symbol) or symbols.has(symbol))
+  }
+
+  if symbols.is_empty() { return listed }
+  with_symbol(with_symbols(listed, symbols[..symbols.size - 1]), symbols[symbols.size - 1])
+}
+
 // A symbol's rank, if the listed ones are guessed first and then the others in order.
 pub spec fn rank_behind(listed: [Symbol], symbol: Symbol) -> Int {
   opaque
@@ -92,6 +106,13 @@ pub fn Shortlist.unlisted_guess(self, rank: Rank) -> Symbol {
     if next == symbol { return u32(symbol) }
     symbol = next
   }
+}
+
+pub proof fn rank_is_in_range(listed: [Symbol], symbol: Symbol) {
+  require is_distinct(listed), listed.size <= capacity
+  claim 1 <= rank_behind(listed, symbol) <= symbol_count
+
+  few_between(listed, Int(symbol) + 1, symbol_count)
 }
 
 // No two symbols share a rank.
