@@ -3,24 +3,29 @@
 // It keeps a row of guesses for the last 6, 4, 3, 2, 1 and 0 characters, and tries the longest
 // context's first. Only `reveal` changes it, so a guess can't depend on what's still hidden.
 //
-// This is the plain version, which the rules are proved of and the contest uses. ranker.stet and
-// rebuilder.stet make the same guesses faster, and have to change with it.
+// This is the plain version, which the contest uses. ranker.stet and rebuilder.stet make the same
+// guesses faster. All three have to change with model.stet.
 //
 // Any change to the guesses changes what a packed file means, and needs a new format version.
-part guesser_proofs
+part proofs/guesser
 
-import ./alphabet { Rank, Symbol, to_char, to_symbol }
+import ./alphabet { Rank, Symbol, symbols_of, to_char, to_symbol }
+import ./habit { symbols_in }
+import ./model { Level, Seen, level_count }
 import ./row { Entry, Row, symbol_of }
-import ./shortlist { Shortlist, is_distinct, rank_behind, with_symbol }
+import ./shortlist { Shortlist, with_symbols }
 
 const longest_context = 6
-const level_count = 6
 pub const hash_multiplier: u64 = 0x9e37_79b9_7f4a_7c15
 
 // The rows for the contexts of one length. There are 2^bits of them, of n guesses each.
 type Table<bits, n> { rows: List<Row<n>> } where rows.size == 1 << bits
 
-fn Table.new<bits, n>() -> Table<bits, n> { Table { rows: List.filled(1 << bits, Row.new()) } }
+fn Table.new<bits, n>() -> Table<bits, n> {
+  claim result.knows([])
+
+  Table { rows: List.filled(1 << bits, Row.new()) }
+}
 
 // A hash's top bits choose the row, and bits 24 to 39 are its tag.
 fn row_number(hash: u64, bits: Int) -> Int { Int(hash >> 40) >> (24 - bits) }
@@ -36,7 +41,14 @@ fn Table.guesses<bits, n>(self, hash: u64) -> [Entry] {
 
 fn Table.prefetch<bits, n>(self, hash: u64) { @rows.prefetch(row_number(hash, bits)) }
 
-fn Table.reward<bits, n>(edit self, hash: u64, symbol: Symbol) -> Bool {
+fn Table.reward<bits, n>(edit self, hash: u64, symbol: Symbol, seen: Seen) -> Bool {
+  spec level = level_of(bits)
+  proved require @knows(seen), hash == model.context(seen, level)
+  proved require not model.listed(seen, level).has(symbol)
+  claim @knows(seen + [symbol]), result == model.listed(seen, level + 1).has(symbol)
+
+  proof model.habits_after(seen, symbol, level)
+  proof model.listed_by_level(seen, symbol)
   @rows[row_number(hash, bits)].reward(tag_of(hash), symbol)
 }
 
@@ -50,15 +62,25 @@ pub type Guesser {
   after_two: Table<14, 15> = Table.new(),
   after_one: Table<10, 31> = Table.new(),
   anywhere: Table<0, 63> = Table.new(),
+  pub readonly seen: Seen = proof_only([]),
 }
+  claim every length in 0..longest_context + 1 { @hashes[length] == model.hash_of(@seen, length) }
+  claim @after_six.knows(@seen), @after_four.knows(@seen), @after_three.knows(@seen)
+  claim @after_two.knows(@seen), @after_one.knows(@seen), @anywhere.knows(@seen)
 
 // Returns a guesser that has just read the text.
 pub fn Guesser.trained_on(text: Str) -> Guesser {
   claim never panics
   claim terminates
+  claim result.seen == symbols_of(text)
 
   var guesser = Guesser {}
-  for char in text.chars { guesser.reveal(char) }
+  for char in text.chars {
+    invariant guesser.seen + symbols_of(_rest) == symbols_of(text)
+
+    guesser.reveal(char)
+  }
+
   guesser
 }
 
@@ -66,17 +88,28 @@ pub fn Guesser.trained_on(text: Str) -> Guesser {
 pub fn Guesser.reveal(edit self, char: Char) {
   claim never panics
   claim terminates
+  claim @seen == old @seen + [to_symbol(char)]
 
   symbol = to_symbol(char)
+  proof {
+    model.listed_by_level(@seen, symbol)
+    model.hashes_after(@seen, symbol)
+    is_not_asked(@after_four, @seen, symbol)
+    is_not_asked(@after_three, @seen, symbol)
+    is_not_asked(@after_two, @seen, symbol)
+    is_not_asked(@after_one, @seen, symbol)
+    is_not_asked(@anywhere, @seen, symbol)
+  }
 
   // A shorter context only learns what the longer ones missed, since that's when it's asked.
-  _ = @after_six.reward(@hashes[6], symbol)
-    or @after_four.reward(@hashes[4], symbol)
-    or @after_three.reward(@hashes[3], symbol)
-    or @after_two.reward(@hashes[2], symbol)
-    or @after_one.reward(@hashes[1], symbol)
-    or @anywhere.reward(@hashes[0], symbol)
+  _ = @after_six.reward(@hashes[6], symbol, @seen)
+    or @after_four.reward(@hashes[4], symbol, @seen)
+    or @after_three.reward(@hashes[3], symbol, @seen)
+    or @after_two.reward(@hashes[2], symbol, @seen)
+    or @after_one.reward(@hashes[1], symbol, @seen)
+    or @anywhere.reward(@hashes[0], symbol, @seen)
 
+  @seen = proof_only(@seen + [symbol])
   for length in reverse 0..longest_context {
     @hashes[length + 1] = (@hashes[length] +% (u64(symbol) + 1)) *% hash_multiplier
   }
@@ -88,10 +121,18 @@ pub fn Guesser.reveal(edit self, char: Char) {
 }
 
 // Returns how many guesses it would take to find this character at the current position.
-pub fn Guesser.rank_of(self, char: Char) -> Rank { @guess_until(:symbol(to_symbol(char))).rank }
+pub fn Guesser.rank_of(self, char: Char) -> Rank {
+  claim result == model.rank_of(@seen, to_symbol(char))
+
+  @guess_until(:symbol(to_symbol(char))).rank
+}
 
 // Returns the guess with this rank at the current position.
-pub fn Guesser.guess(self, rank: Rank) -> Char { to_char(@guess_until(:rank(rank)).symbol) }
+pub fn Guesser.guess(self, rank: Rank) -> Char {
+  claim model.rank_of(@seen, to_symbol(result)) == rank
+
+  to_char(@guess_until(:rank(rank)).symbol)
+}
 
 // Packing guesses until it finds a symbol, and unpacking until it reaches a rank.
 type Goal = symbol(Symbol) | rank(Rank)
@@ -101,17 +142,18 @@ data Guess { symbol: Symbol, rank: Rank }
 inline fn Guesser.guess_until(self, goal: Goal) -> Guess {
   claim never panics
   claim terminates
-  claim meets(result, goal), is_ranked(result, @all_listed())
+  claim meets(result, goal), model.rank_of(@seen, result.symbol) == result.rank
 
   var guessed = Shortlist.new()
   for level in 0..level_count {
-    invariant with_rows(guessed.symbols(), @rows()[level..]) == @all_listed()
+    invariant guessed.symbols() == model.listed(@seen, level)
+    invariant falls_short(guessed.symbols(), goal)
 
-    prove with_rows(with_entries(guessed.symbols(), @rows()[level]), @rows()[level + 1..])
-      == @all_listed()
+    prove with_symbols(guessed.symbols(), offered(@guesses_at(level)))
+      == model.listed(@seen, level + 1)
     if add_until(goal, @guesses_at(level), edit guessed) {
       symbol = guessed.symbols()[guessed.size - 1]
-      proof shortlist.rank_of_last(guessed.symbols(), symbol, @all_listed())
+      proof model.rank_of_listed(@seen, level + 1, guessed.size - 1)
       return Guess { symbol, rank: u32(guessed.size) }
     }
   }
@@ -124,22 +166,21 @@ inline fn Guesser.guess_until(self, goal: Goal) -> Guess {
 
 // Adds one row's guesses to the shortlist, and returns true as soon as one reaches the goal.
 inline fn add_until(goal: Goal, entries: [Entry], edit guessed: Shortlist) -> Bool {
-  proved require falls_short(guessed.symbols(), goal)
-  proved require with_entries(guessed.symbols(), entries).size < shortlist.capacity
+  spec whole = with_symbols((old guessed).symbols(), offered(entries))
+  proved require falls_short(guessed.symbols(), goal), whole.size < shortlist.capacity
   claim never panics
   claim if result {
-    ends_at(guessed.symbols(), goal)
-      and guessed.symbols().is_prefix_of(with_entries((old guessed).symbols(), entries))
+    ends_at(guessed.symbols(), goal) and guessed.symbols().is_prefix_of(whole)
   } else {
-    falls_short(guessed.symbols(), goal)
-      and guessed.symbols() == with_entries((old guessed).symbols(), entries)
+    falls_short(guessed.symbols(), goal) and guessed.symbols() == whole
   }
 
   for at, entry in entries {
-    invariant with_entries(guessed.symbols(), entries[at..])
-      == with_entries((old guessed).symbols(), entries)
+    invariant guessed.symbols() == with_symbols((old guessed).symbols(), offered(entries)[..at])
     invariant falls_short(guessed.symbols(), goal)
 
+    proof shortlist.one_more_offer((old guessed).symbols(), offered(entries), at)
+    proof shortlist.offering_more_only_adds((old guessed).symbols(), offered(entries), at + 1)
     guessed.add(symbol_of(entry))
     is_reached = match goal {
       :symbol(symbol) => symbol_of(entry) == symbol
@@ -155,7 +196,7 @@ inline fn add_until(goal: Goal, entries: [Entry], edit guessed: Shortlist) -> Bo
 // Level 0 is the longest context.
 inline fn Guesser.guesses_at(self, level: Int) -> [Entry] {
   require 0 <= level < level_count
-  claim result == @rows()[level]
+  claim offered(result) == symbols_in(model.current_habits(@seen, level))
 
   match level {
     0 => @after_six.guesses(@hashes[6])
@@ -169,13 +210,17 @@ inline fn Guesser.guesses_at(self, level: Int) -> [Entry] {
 
 // Returns the number of guesses that each character of the passage takes.
 pub fn to_ranks(training: Str, passage: Str) -> List<Rank> {
-  claim result == ranks_from(Guesser.trained_on(training), passage.char_list())
+  claim result == model.ranks(training, passage)
 
   var guesser = Guesser.trained_on(training), ranks = List<Rank>()
-  spec whole = ranks_from(guesser, passage.char_list())
+  spec var done: List<Symbol> = []
   for char in passage.chars {
-    invariant ranks + ranks_from(guesser, _rest.chars.remaining()) == whole
+    invariant done + symbols_of(_rest) == symbols_of(passage)
+    invariant guesser.seen == symbols_of(training) + done
+    invariant ranks == model.ranks_after(symbols_of(training), done)
 
+    proof model.one_more_rank(symbols_of(training), done, to_symbol(char))
+    spec done += [to_symbol(char)]
     ranks.push(guesser.rank_of(char))
     guesser.reveal(char)
   }
@@ -185,17 +230,31 @@ pub fn to_ranks(training: Str, passage: Str) -> List<Rank> {
 
 // Undoes `to_ranks`, by making the same guesses in the same order.
 pub fn rebuild(training: Str, ranks: [Rank]) -> Text {
-  claim result.char_list() == chars_from(Guesser.trained_on(training), ranks)
+  claim model.ranks(training, result) == ranks
 
   var guesser = Guesser.trained_on(training), passage = ""
-  spec whole = chars_from(guesser, ranks)
-  for at, rank in ranks {
-    invariant passage.char_list() + chars_from(guesser, ranks[at..]) == whole
-
-    char = guesser.guess(rank)
-    passage.push_char(char)
-    guesser.reveal(char)
-  }
-
+  guesser.rebuild(ranks, edit passage, proof_only(symbols_of(training)))
   passage
+}
+
+// Adds the character that each rank stands for, to a passage that the guesser has read.
+pub fn Guesser.rebuild(edit self, ranks: [Rank], edit passage: Text, training: Seen) {
+  spec earlier = model.ranks_after(training, symbols_of(old passage))
+  proved require @seen == training + symbols_of(passage)
+  claim never panics
+  claim terminates
+  claim @seen == training + symbols_of(passage)
+  claim model.ranks_after(training, symbols_of(passage)) == earlier + ranks
+
+  for at, rank in ranks {
+    invariant @seen == training + symbols_of(passage)
+    invariant model.ranks_after(training, symbols_of(passage)) == earlier + ranks[..at]
+
+    char = @guess(rank)
+    spec before = symbols_of(passage)
+    proof model.one_more_rank(training, before, to_symbol(char))
+    passage.push_char(char)
+    prove symbols_of(passage) == before + [to_symbol(char)]
+    @reveal(char)
+  }
 }

@@ -10,6 +10,9 @@ pub const level_count = 6
 
 pub type Level = Int where 0 <= it < level_count
 
+// The symbols so far, which code passes along for its proofs and never works out.
+pub type Seen = ProofOnly<List<Symbol>>
+
 pub spec fn context_length(level: Level) -> Int { [6, 4, 3, 2, 1, 0][level] }
 
 // How many guesses a context can have.
@@ -181,6 +184,13 @@ proof fn alike_hashes_share_habits(seen: [Symbol], level: Level, one: u64, other
   if not seen.is_empty() {
     alike_hashes_share_habits(seen[..seen.size - 1], level, one, other)
   }
+}
+
+pub proof fn one_more_rank(seen: [Symbol], symbols: [Symbol], symbol: Symbol) {
+  claim ranks_after(seen, symbols + [symbol])
+    == ranks_after(seen, symbols) + [rank_of(seen + symbols, symbol)]
+
+  prove (symbols + [symbol])[..symbols.size] == symbols
 }
 
 pub proof fn hashes_after(seen: [Symbol], symbol: Symbol) {

@@ -108,6 +108,23 @@ pub fn Shortlist.unlisted_guess(self, rank: Rank) -> Symbol {
   }
 }
 
+pub proof fn offering_more_only_adds(listed: [Symbol], symbols: [Symbol], count: Int) {
+  require 0 <= count <= symbols.size
+  decreases symbols.size - count
+  claim with_symbols(listed, symbols[..count]).is_prefix_of(with_symbols(listed, symbols))
+
+  if count < symbols.size {
+    offering_more_only_adds(listed, symbols, count + 1)
+    one_more_offer(listed, symbols, count)
+  }
+}
+
+pub proof fn one_more_offer(listed: [Symbol], symbols: [Symbol], at: Int) {
+  require 0 <= at < symbols.size
+  claim with_symbols(listed, symbols[..at + 1])
+    == with_symbol(with_symbols(listed, symbols[..at]), symbols[at])
+}
+
 pub proof fn rank_is_in_range(listed: [Symbol], symbol: Symbol) {
   require is_distinct(listed), listed.size <= capacity
   claim 1 <= rank_behind(listed, symbol) <= symbol_count
