@@ -65,7 +65,7 @@ simd fn Block.try_six(edit self, edit table: AfterSix) {
     ids = @ids[start + longest_context..][..group_size]
     edit group_ranks = ranks[start..][..group_size]
     var stored = [u64(0); group_size], rows = [u64(0); group_size], tried = [u64(0); group_size]
-    var wanted = [u16(0); group_size]
+    var wanted: triple.Group<Id> = [0; group_size]
     for k in 0..group_size { stored[k] = table.row(hashes[k]) }
     for k in 0..group_size { rows[k] = triple.for_tag(stored[k], tag_of(hashes[k])) }
     for k in 0..group_size { tried[k] = triple.with_tag(rows[k], u16(start + k)) }

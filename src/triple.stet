@@ -1,5 +1,7 @@
 // A row of four lanes, as in lanes.stet, that's kept in one u64. Every character needs one of these
 // rows, and ordinary registers answer sooner than vectors do.
+part proofs/triple
+
 import ./lanes { Id, halved, id_mask, id_of, mask_if, max_hits, one_hit }
 
 pub type Triple = u64
@@ -11,6 +13,8 @@ const guess_bits: u64 = 0xffff * each_guess
 
 // Returns the row if it belongs to the context with this tag, and otherwise an empty one that does.
 pub inline fn for_tag(row: Triple, tag: u16) -> Triple {
+  claim result == if tag_of(row) == tag { row } else { u64(tag) << tag_shift }
+
   empty = u64(tag) << tag_shift
   empty | (row & mask_if((row ^ empty) >> tag_shift == 0))
 }
@@ -18,6 +22,8 @@ pub inline fn for_tag(row: Triple, tag: u16) -> Triple {
 pub inline fn tag_of(row: Triple) -> u16 { u16(row >> tag_shift) }
 
 pub inline fn with_tag(row: Triple, tag: u16) -> Triple {
+  claim tag_of(result) == tag, every lane in 0..3 { id_at(result, lane) == id_at(row, lane) }
+
   (row & guess_bits) | (u64(tag) << tag_shift)
 }
 
@@ -26,11 +32,15 @@ pub type Lane = Int where 0 <= it < 3
 pub inline fn id_at(row: Triple, lane: Lane) -> Id { id_of(u16.wrap(row >> (16 * lane))) }
 
 pub inline fn size(row: Triple) -> Int {
+  claim result == Int(id_at(row, 0) != 0) + Int(id_at(row, 1) != 0) + Int(id_at(row, 2) != 0)
+
   (((row & (id_mask * each_guess)) + id_mask * each_guess) & (one_hit * each_guess)).count_ones()
 }
 
 // Counts a hit for the guess in this lane, as `Row.reward` does.
 pub inline fn promote(row: Triple, lane: Lane) -> Triple {
+  claim if is_sound(row) { result == promoted(row, lane) } by bits
+
   entry = ((row >> (16 * lane)) & 0xffff) + one_hit
   moved = move_forward(row, entry, (u64(0x1_0000) << (16 * lane)) - 1)
   halve_if(moved, entry >= max_hits * one_hit)
@@ -38,12 +48,16 @@ pub inline fn promote(row: Triple, lane: Lane) -> Triple {
 
 // The same as `promote(row, 0)`, in half the steps.
 pub inline fn promote_first(row: Triple) -> Triple {
+  claim if is_sound(row) { result == promoted(row, 0) }
+
   counted = row + one_hit
   halve_if(counted, u16.wrap(counted) >= max_hits * one_hit)
 }
 
 // Adds a guess that the row lacks, in place of its last one.
 pub inline fn insert(row: Triple, id: Id) -> Triple {
+  claim if is_sound(row) { result == inserted(row, id) } by bits
+
   move_forward(row, u64(id) | one_hit, guess_bits)
 }
 
@@ -52,6 +66,9 @@ pub const missed = 4
 
 // Promotes or inserts the id, and returns the rank that it had in the row.
 pub inline fn reward(edit row: Triple, id: Id) -> u16 {
+  claim result == rank_in(old row, id)
+  claim if is_sound(old row) { row == rewarded(old row, id) }
+
   for lane in 0..3 {
     if id_at(row, lane) == id {
       row = promote(row, lane)
@@ -68,7 +85,12 @@ pub const group_size = 16
 pub type Group<T> = [T; group_size]
 
 // Does what `reward` does to many rows side by side, with a vector for each of their lanes.
-pub inline fn reward_group(edit rows: Group<Triple>, ids: Group<u16>) -> Group<u16> {
+pub inline fn reward_group(edit rows: Group<Triple>, ids: Group<Id>) -> Group<u16> {
+  proved require every row in rows { is_sound(row) }
+  claim never panics
+  claim every k in 0..group_size { result[k] == rank_in((old rows)[k], ids[k]) }
+  claim every k in 0..group_size { rows[k] == rewarded((old rows)[k], ids[k]) }
+
   var firsts = [u16(0); group_size], seconds = [u16(0); group_size], thirds = [u16(0); group_size]
   for k in 0..group_size {
     firsts[k] = u16.wrap(rows[k])
@@ -78,20 +100,30 @@ pub inline fn reward_group(edit rows: Group<Triple>, ids: Group<u16>) -> Group<u
 
   var ranks = [u16(0); group_size]
   for k in 0..group_size {
+    invariant every j in 0..k {
+      are_rewarded(rows[j], ids[j], firsts[j], seconds[j], thirds[j])
+    }
+
+    invariant every j in k..group_size {
+      firsts[j] == u16.wrap(rows[j])
+        and seconds[j] == u16.wrap(rows[j] >> 16)
+        and thirds[j] == u16.wrap(rows[j] >> 32)
+    }
+
     (a, b, c) = (firsts[k], seconds[k], thirds[k])
-    (is_a, is_b, is_c) = (id_of(a) == ids[k], id_of(b) == ids[k], id_of(c) == ids[k])
-    ranks[k] = if is_a { 1 } else if is_b { 2 } else if is_c { 3 } else { missed }
+    id = ids[k]
+    ranks[k] = if id_of(a) == id {
+      1
+    } else if id_of(b) == id {
+      2
+    } else if id_of(c) == id {
+      3
+    } else {
+      missed
+    }
 
-    entry = one_hit + (if is_a { a } else if is_b { b } else if is_c { c } else { ids[k] })
-    limit = entry | id_mask
-    new_a = if a >= limit { a } else { entry }
-    new_b = if is_a | (b >= limit) { b } else if a >= limit { entry } else { a }
-    new_c = if is_a | is_b { c } else if b >= limit { entry } else { b }
-
-    is_due = limit == 0xffff
-    firsts[k] = if is_due { halved(new_a) } else { new_a }
-    seconds[k] = if is_due { halved(new_b) } else { new_b }
-    thirds[k] = if is_due { halved(new_c) } else { new_c }
+    proof lanes_are_rewarded(rows[k], id)
+    (firsts[k], seconds[k], thirds[k]) = reward_lanes(a, b, c, id)
   }
 
   for k in 0..group_size {
@@ -111,11 +143,28 @@ inline fn move_forward(row: Triple, entry: u64, span: u64) -> Triple {
   room = ~(entry >> 12) & 15
   carries = (((row >> 12) & 0xf_000f) + room * 0x1_0001) & 0x10_0010
   ahead = (carries >> 4) * 0xffff
-  behind = ((row & ~ahead) <<% 16) | (entry * (ahead + 1))
+  behind = ((row & ~ahead) <<% 16) | ((entry * each_guess) & ((ahead << 16) | 0xffff))
   row ^ ((row ^ behind) & span & ~ahead)
 }
 
 inline fn halve_if(row: Triple, is_due: Bool) -> Triple {
   halves = (row >> 1) & (7 * one_hit * each_guess)
   row ^ ((row ^ halves) & (15 * one_hit * each_guess) & mask_if(is_due))
+}
+
+// Rewards one row of a group. This has no branches, so that the loop around it becomes vector code.
+inline fn reward_lanes(a: u16, b: u16, c: u16, id: Id) -> (u16, u16, u16) {
+  (is_a, is_b, is_c) = (id_of(a) == id, id_of(b) == id, id_of(c) == id)
+  entry = one_hit + (if is_a { a } else if is_b { b } else if is_c { c } else { id })
+  limit = entry | id_mask
+  new_a = if a >= limit { a } else { entry }
+  new_b = if is_a | (b >= limit) { b } else if a >= limit { entry } else { a }
+  new_c = if is_a | is_b { c } else if b >= limit { entry } else { b }
+
+  is_due = limit == 0xffff
+  (
+    if is_due { halved(new_a) } else { new_a },
+    if is_due { halved(new_b) } else { new_b },
+    if is_due { halved(new_c) } else { new_c },
+  )
 }

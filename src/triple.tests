@@ -33,7 +33,7 @@ test "a triple keeps the order and the hits of a plain row" (seed: u64, spread: 
 }
 
 test "a group of rows is rewarded as each would be alone" (seed: u64) {
-  var rng = random.new(seed), rows = [u64(0); group_size], ids = [u16(0); group_size]
+  var rng = random.new(seed), rows = [u64(0); group_size], ids: Group<Id> = [0; group_size]
   for k in 0..group_size { rows[k] = for_tag(0, u16(rng.below(0x1_0000))) }
   for _ in 0..100 {
     for k in 0..group_size {
