@@ -36,14 +36,15 @@ inline fn entries<n>(row: [u16; n], tag: u16) -> [u16; n] {
 }
 
 // Returns the ids of the row's guesses, with 0 in place of each one that has been tried.
-pub inline fn untried<n>(row: [u16; n], tag: u16, tried: [u16]) -> [u16; n] {
+pub inline fn untried<n>(row: [u16; n], tag: u16, tried: [Id]) -> [Id; n] {
   claim every k in 0..n {
     id = id_of(guess_at(row, tag, k))
     result[k] == if tried.has(id) { 0 } else { id }
   }
 
-  var ids = entries(row, tag)
-  for k in 0..n { ids[k] = id_of(ids[k]) }
+  guesses = entries(row, tag)
+  var ids: [Id; n] = [0; n]
+  for k in 0..n { ids[k] = id_of(guesses[k]) }
   for id in tried {
     for k in 0..n {
       ids[k] = if ids[k] == id { 0 } else { ids[k] }
@@ -54,7 +55,7 @@ pub inline fn untried<n>(row: [u16; n], tag: u16, tried: [u16]) -> [u16; n] {
 }
 
 // Returns a bit for each lane that passes the test.
-pub inline fn mask_where<n>(ids: [u16; n], test: fn(u16) -> Bool) -> u64 {
+pub inline fn mask_where<n>(ids: [Id; n], test: fn(Id) -> Bool) -> u64 {
   claim every k in 0..64 { has_bit(result, k) == (k < n and test(ids[k])) }
 
   var mask: u64 = 0

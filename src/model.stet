@@ -155,6 +155,12 @@ pub proof fn rank_of_listed(seen: [Symbol], levels: Int, at: Int) {
   }
 }
 
+pub proof fn rank_of_unlisted(seen: [Symbol], symbol: Symbol) {
+  all = listed(seen, level_count)
+  claim all.has(symbol)
+    or rank_of(seen, symbol) == all.size + 1 + symbol - shortlist.count_below(all, symbol)
+}
+
 // This is `habits`, read forward.
 pub proof fn habits_after(seen: [Symbol], symbol: Symbol, level: Level) {
   claim every hash: u64 {

@@ -4,13 +4,16 @@
 // each table can take a whole block, and pass what it missed to the next. Three cores do that at
 // once, on three blocks.
 import parallel
-import ./alphabet { Rank }
+import ./alphabet { Rank, symbols_of }
 import ./guesser
 import ./lanes { Id }
+import ./model { Seen }
 import ./numbering { Numbering }
 import ./search { Search, four_at }
+import ./stretch { Stretch }
 import ./tables {
-  AfterFour, AfterSix, ShortContexts, ShortHashes, Tables, lead, longest_context, tag_of,
+  AfterFour, AfterSix, ShortContexts, ShortHashes, Tables, insert, lead, longest_context, tag_of,
+  try_table,
 }
 import ./triple { Triple, group_size, missed }
 
@@ -23,7 +26,7 @@ type Miss = Triple
 inline fn position_of(miss: Miss) -> Size { Int(triple.tag_of(miss)) }
 
 // The same, once the context of four has failed too.
-data SecondMiss { miss: Miss, after_four: [u16; 8] }
+data SecondMiss { miss: Miss, after_four: [Id; 8] }
 
 // A stretch of text on its way through the tables.
 data Block {
@@ -36,11 +39,19 @@ data Block {
   misses: List<Miss> = [],
   miss_count: Size = 0,
   second_misses: List<SecondMiss> = [],
+  stretch: ProofOnly<Stretch>,
 }
 
 fn Block.size(self) -> Size { @ranks.size }
 
-fn Block.load(edit self, text: Str, numbering: Numbering, edit recent: [Id; longest_context]) {
+fn Block.load(
+  edit self,
+  text: Str,
+  numbering: Numbering,
+  edit recent: [Id; longest_context],
+  seen: Seen,
+) {
+  @stretch = proof_only(Stretch { before: seen, symbols: symbols_of(text) })
   @ids.clear()
   @ids.extend(recent)
   numbering.append_ids(text, edit @ids)
@@ -113,22 +124,33 @@ inline fn answer_to(miss: Miss, ids: [Id]) -> Id { ids[position_of(miss) + longe
 simd fn Block.try_four(edit self, edit table: AfterFour, numbering: Numbering) {
   @second_misses.clear()
   (misses, ids) = (@misses[..@miss_count], @ids[..])
-  var tried = Search {}
-  table.each_row(
-    misses.size,
-    at => numbering.hash_of(context_of(misses[at], ids, 4)),
-    (at, hash, edit row) => {
-      miss = misses[at]
-      id = answer_to(miss, ids)
-      tried.start(miss)
-      if tried.try_row(edit row, tag_of(hash), four_at, :id(id)) is not none {
-        @ranks[position_of(miss)] = u32(tried.count)
-      } else {
-        lanes.insert(edit row, tag_of(hash), id)
-        @second_misses.push(SecondMiss { miss, after_four: tried.tried_after_four() })
-      }
-    },
-  )
+
+  // This ring has the hashes of the next `lead` misses, whose rows are on their way.
+  var hashes = [u64(0); lead], tried = Search {}
+  for at in 0..min(lead, misses.size) { hashes[at] = fetch_four(misses[at], ids, table, numbering) }
+  for at, miss in misses {
+    hash = hashes[at % lead]
+    if at + lead < misses.size {
+      hashes[at % lead] = fetch_four(misses[at + lead], ids, table, numbering)
+    }
+
+    id = answer_to(miss, ids)
+    seen: Seen = proof_only(@stretch.seen_at(position_of(miss)))
+    tried.start(miss)
+    if try_table(edit table, hash, edit tried, four_at, :id(id), numbering, seen) is not none {
+      @ranks[position_of(miss)] = u32(tried.count)
+    } else {
+      insert(edit table, hash, id)
+      @second_misses.push(SecondMiss { miss, after_four: tried.tried_after_four() })
+    }
+  }
+}
+
+// Returns the hash of a miss's context of four, and asks for its row.
+inline fn fetch_four(miss: Miss, ids: [Id], table: AfterFour, numbering: Numbering) -> u64 {
+  hash = numbering.hash_of(context_of(miss, ids, 4))
+  table.prefetch(hash)
+  hash
 }
 
 simd fn Block.try_short(edit self, edit short: ShortContexts, numbering: Numbering) {
@@ -139,15 +161,16 @@ simd fn Block.try_short(edit self, edit short: ShortContexts, numbering: Numberi
       short.prefetch(short_hashes(context_of(later.miss, ids, 3), numbering))
     }
 
+    seen: Seen = proof_only(@stretch.seen_at(position_of(miss)))
     edit rank = @ranks[position_of(miss)]
     tried.start(miss)
-    tried.note(four_at, after_four)
+    tried.note(four_at, after_four, numbering)
 
     (id, hashes) = (answer_to(miss, ids), short_hashes(context_of(miss, ids, 3), numbering))
-    if short.finish(edit tried, hashes, :id(id)) is not none {
+    if short.finish(edit tried, hashes, :id(id), numbering, seen) is not none {
       rank = u32(tried.count)
     } else {
-      rank = tried.rank_of_unlisted(id, numbering)
+      rank = tried.rank_of_unlisted(id, numbering, seen)
       short.learn_unlisted(hashes, id)
     }
   }
@@ -162,16 +185,19 @@ pub fn learn<E>(
   edit tables: Tables,
   text: Str,
   numbering: Numbering,
+  seen: Seen,
   add: nonblocking fn([Rank]) fails E,
 ) {
-  var rest = text, first = Block {}, second = Block {}, third = Block {}
+  empty = Block { stretch: proof_only(Stretch { before: seen }) }
+  var rest = text, first = copy empty, second = copy empty, third = empty
   while rest.size + first.size() + second.size() + third.size() > 0 {
     piece = rest.first_bytes(block_bytes)
     rest = rest[piece.size..]
+    loaded: Seen = proof_only(second.stretch.before + second.stretch.symbols)
     _ = parallel.both_complete(
       () => {
         add(first.ranks)
-        first.load(piece, numbering, edit tables.recent)
+        first.load(piece, numbering, edit tables.recent, loaded)
         first.try_six(edit tables.after_six)
       },
       () => parallel.both_complete(
@@ -194,8 +220,8 @@ pub fn each_block<E>(training: Str, passage: Str, add: nonblocking fn([Rank]) fa
   }
 
   var tables = Box.of(Tables {})
-  learn(edit tables, training, numbering, _ => {})
-  learn(edit tables, passage, numbering, add)
+  learn(edit tables, training, numbering, proof_only([]), _ => {})
+  learn(edit tables, passage, numbering, proof_only(symbols_of(training)), add)
 }
 
 // The commands use `each_block`, and this says what its blocks add up to.

@@ -1,9 +1,10 @@
 // Rebuilds the passage that guesser.stet would, several times as fast.
 //
 // Each character picks the rows for the next, so this is mostly a matter of waiting for memory.
-import ./alphabet { Rank, to_char }
+import ./alphabet { Rank, symbols_of, to_char }
 import ./guesser { Guesser }
 import ./lanes { Id, id_of }
+import ./model { Seen }
 import ./numbering { Numbering }
 import ./ranker
 import ./search { Search, four_at }
@@ -45,7 +46,13 @@ pub fn Rebuilder.new(training: Str) -> Rebuilder {
 
 // Adds the character that each rank stands for.
 pub fn Rebuilder.add(edit self, ranks: [Rank]) {
-  done = if edit @compact is some(compact) { compact.rebuild(ranks, edit @passage) } else { 0 }
+  training: Seen = proof_only(symbols_of(@training))
+  done = if edit @compact is some(compact) {
+    compact.rebuild(ranks, edit @passage, training)
+  } else {
+    0
+  }
+
   if done == ranks.size { return }
 
   @compact = none
@@ -76,15 +83,16 @@ fn Compact.trained_on(training: Str) -> Compact? {
   if not numbering.add_all(training) { return none }
 
   var tables = Box.of(Tables {}), hashes = Hashes {}
-  ranker.learn(edit tables, training, numbering, _ => {})
+  ranker.learn(edit tables, training, numbering, proof_only([]), _ => {})
   for id in tables.recent { hashes = hashes.after(id, numbering) }
   Compact { tables, numbering, hashes }
 }
 
 // Returns how many ranks it got through, which is all of them unless the ids run out.
-simd fn Compact.rebuild(edit self, ranks: [Rank], edit passage: Text) -> Size {
+simd fn Compact.rebuild(edit self, ranks: [Rank], edit passage: Text, training: Seen) -> Size {
   var hashes = copy @hashes, tried = Search {}
   for at, rank in ranks {
+    seen: Seen = proof_only(training + symbols_of(passage))
     row = @tables.after_six.row(hashes.six)
     is_ours = triple.tag_of(row) == tag_of(hashes.six)
     @fetch_ahead(hashes, rank)
@@ -101,7 +109,7 @@ simd fn Compact.rebuild(edit self, ranks: [Rank], edit passage: Text) -> Size {
     } else {
       own = triple.for_tag(row, tag_of(hashes.six))
       tried.start(own)
-      id = @guess_after_four(edit tried, hashes, rank) else return at
+      id = @guess_after_four(edit tried, hashes, rank, seen) else return at
       @tables.after_six.row(hashes.six) = triple.insert(own, id)
     }
 
@@ -129,11 +137,20 @@ inline fn Compact.guess_after_four(
   edit tried: Search,
   hashes: Hashes,
   rank: Rank,
+  seen: Seen,
 ) -> Id? {
-  found = try_table(edit @tables.after_four, hashes.four, edit tried, four_at, :rank(rank))
+  found = try_table(
+    edit @tables.after_four,
+    hashes.four,
+    edit tried,
+    four_at,
+    :rank(rank),
+    @numbering,
+    seen,
+  )
   if found is not none { return found }
 
-  id = try @guess_after_three(edit tried, hashes.short(), rank)
+  id = try @guess_after_three(edit tried, hashes.short(), rank, seen)
   tables.insert(edit @tables.after_four, hashes.four, id)
   id
 }
@@ -143,11 +160,12 @@ inline fn Compact.guess_after_three(
   edit tried: Search,
   hashes: ShortHashes,
   rank: Rank,
+  seen: Seen,
 ) -> Id? {
-  found = @tables.short.finish(edit tried, hashes, :rank(rank))
+  found = @tables.short.finish(edit tried, hashes, :rank(rank), @numbering, seen)
   if found is not none { return found }
 
-  id = try @numbering.add(to_char(tried.unlisted_guess(rank, @numbering)))
+  id = try @numbering.add(to_char(tried.unlisted_guess(rank, @numbering, seen)))
   @tables.short.learn_unlisted(hashes, id)
   id
 }

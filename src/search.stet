@@ -1,8 +1,14 @@
 // The guesses at one position, as shortlist.stet orders them, taken a whole row at a time.
+part proofs/search
+
 import masks
 import ./alphabet { Rank, Symbol }
-import ./lanes { Id, id_of, mask_where }
-import ./numbering { Numbering }
+import ./habit
+import ./lanes { Id, guess_at, id_of, mask_where }
+import ./mirror { current_tag, has_learned, is_current }
+import ./model { Level, Seen, level_count }
+import ./numbering as numbered { Numbering }
+import ./shortlist
 import ./triple { Triple }
 
 // Ranking guesses until it finds an id, and rebuilding until it reaches a rank.
@@ -10,7 +16,7 @@ pub type Goal = id(Id) | rank(Rank)
 
 // The guesses so far at one position. Each row has its own stretch of `ids`, with 0 in place of a
 // guess that it lacks or repeats.
-pub data Search { ids: [u16; 128] = [0; 128], count: Int = 0 }
+pub data Search { ids: [Id; 128] = [0; 128], count: Int = 0 }
 
 // Where each row's stretch starts.
 pub const four_at = 3
@@ -21,6 +27,8 @@ pub const anywhere_at = one_at + 31
 
 // Starts again, after the guesses of the longest context.
 pub inline fn Search.start(edit self, row: Triple) {
+  claim @ids[..four_at] == ids_in(row), @count == triple.size(row), @ids[127] == (old @ids)[127]
+
   for lane in 0..four_at { @ids[lane] = triple.id_at(row, lane) }
   @count = triple.size(row)
 }
@@ -33,71 +41,158 @@ pub inline fn Search.try_row<n>(
   tag: u16,
   at: Int,
   goal: Goal,
+  numbering: Numbering,
+  seen: Seen,
 ) -> Id? {
+  spec level = level_at(at)
+  proved require at == start_of(level), tag == current_tag(seen, level)
+  proved require is_current(row, level, numbering, seen)
+  proved require @has_tried(level, numbering, seen), goal.is_beyond(level, numbering, seen)
+  claim never panics
+  claim @ids[127] == 0, @ids[..four_at] == (old @ids)[..four_at]
+  claim if result is some(id) {
+    @has_reached(goal, id, numbering, seen)
+      and is_missed(id, level, numbering, seen)
+      and not is_missed(id, level + 1, numbering, seen)
+      and has_learned(row, level, id, numbering, seen)
+  } else {
+    row == old row
+      and @has_tried(level + 1, numbering, seen)
+      and goal.is_beyond(level + 1, numbering, seen)
+  }
+
   ids = lanes.untried(row, tag, @ids[..at])
   untried = mask_where(ids, id => id != 0)
+  proof {
+    row_lists_its_level(@ids[..at], row, ids, level, numbering, seen)
+    mask_counts_the_names(untried, ids, numbering)
+    mirror.is_sound(row, level, numbering, seen)
+  }
+
   match goal {
     :id(wanted) => {
       found = mask_where(ids, id => id == wanted)
+      proof names_each_id(ids, wanted, numbering)
       if found != 0 {
+        lane = found.trailing_zeros()
+        proof found_lane_has_its_rank(ids, untried, found, wanted, level, numbering, seen)
         @count += 1 + (untried & (found - 1)).count_ones()
-        lanes.promote(edit row, found.trailing_zeros())
+        prove id_of(guess_at(row, tag, lane)) == wanted
+        lanes.promote(edit row, lane)
+        proof mirror.promoting_learns(old row, row, lane, level, numbering, seen)
         return wanted
       }
+
+      prove not ids.has(wanted)
     }
     :rank(rank) => if rank - @count <= untried.count_ones() {
       skipped = rank - @count - 1
-      lane = if n == 8 {
-        Int(nth_of_eight[8 * Int(untried) + skipped])
-      } else {
-        nth_set_bit(untried, skipped)
-      }
-
+      lane = if n == 8 { nth_of_eight(untried, skipped) } else { nth_set_bit(untried, skipped) }
+      proof bits_count_the_names(untried, ids, lane, numbering)
+      proof lane_has_its_rank(ids, lane, level, numbering, seen)
       id = id_of(row[lane])
+      prove id == ids[lane], id == id_of(guess_at(row, tag, lane))
       lanes.promote(edit row, lane)
+      proof mirror.promoting_learns(old row, row, lane, level, numbering, seen)
       return id
     }
   }
 
-  @note(at, ids)
+  proof names_join(@ids[..at], ids[..n - 1], numbering)
+  @note(at, ids, numbering)
+  prove @ids[..start_of(level + 1)] == (old @ids)[..at] + ids[..n - 1]
   none
 }
 
 // Counts a row's guesses as tried.
-pub inline fn Search.note<n>(edit self, at: Int, ids: [u16; n]) {
+pub inline fn Search.note<n>(edit self, at: Int, ids: [Id; n], numbering: Numbering) {
+  proved require 0 <= at < 128 - n, 0 <= @count <= 128
+  claim never panics
+  claim every k in 0..128 {
+    @ids[k] == if at <= k < at + n { ids[k - at] } else { (old @ids)[k] }
+  }
+
+  claim @count == old @count + named(ids, numbering).size
+
   for k in 0..n { @ids[at + k] = ids[k] }
-  @count += mask_where(ids, id => id != 0).count_ones()
+  untried = mask_where(ids, id => id != 0)
+  proof mask_counts_the_names(untried, ids, numbering)
+  @count += untried.count_ones()
 }
 
-pub inline fn Search.tried_after_four(self) -> [u16; 8] {
-  var tried = [u16(0); 8]
+pub inline fn Search.tried_after_four(self) -> [Id; 8] {
+  claim result == @ids[four_at..four_at + 8]
+
+  var tried: [Id; 8] = [0; 8]
   for k in 0..8 { tried[k] = @ids[four_at + k] }
   tried
 }
 
 // Returns the position of the set bit that has `skipped` others below it.
 inline fn nth_set_bit(mask: u64, skipped: Int) -> Int {
+  claim if 0 <= skipped < bits_below(mask, 64) {
+    has_bit(mask, result) and bits_below(mask, result) == skipped
+  }
+
   var rest = mask
-  for _ in 0..skipped { rest = masks.clear_first_set_bit(rest) }
+  spec var from = 0
+  for cleared in 0..skipped {
+    invariant is_left_from(rest, mask, from)
+    invariant if skipped < bits_below(mask, 64) { bits_below(mask, from) == cleared }
+
+    proof next_set_bit(rest, mask, from)
+    spec from = min(masks.first_set_bit(rest) + 1, 64)
+    rest = masks.clear_first_set_bit(rest)
+  }
+
+  proof next_set_bit(rest, mask, from)
   masks.first_set_bit(rest)
 }
 
 // That loop's end is hard to predict, so the common rows of 8 lanes look the answer up.
-const nth_of_eight: List<u8> = List.filled_by(256 * 8, at => u8(nth_set_bit(u64(at / 8), at % 8)))
+inline fn nth_of_eight(mask: u64, skipped: Int) -> Int {
+  proved require mask < 256, 0 <= skipped < mask.count_ones()
+  claim never panics
+  claim result == nth_set_bit(mask, skipped)
+
+  Int(nth_bits[8 * Int(mask) + skipped])
+}
+
+const nth_bits: List<u8> = List.filled_by(256 * 8, at => u8(nth_set_bit(u64(at / 8), at % 8)))
 
 // Once every row has been tried, the other symbols follow in order.
-pub simd fn Search.rank_of_unlisted(self, id: Id, numbering: Numbering) -> Rank {
+pub simd fn Search.rank_of_unlisted(self, id: Id, numbering: Numbering, seen: Seen) -> Rank {
+  proved require @has_tried(level_count, numbering, seen),
+    is_missed(id, level_count, numbering, seen)
+  claim never panics
+  claim result == model.rank_of(seen, numbering.symbol_of(id))
+
   symbol = numbering.symbol_of(id)
+  proof counts_as_the_model_does(self, symbol, numbering, seen)
+  proof model.rank_of_unlisted(seen, symbol)
   u32(@count + 1 + symbol - @listed(numbering).count(listed => listed < symbol))
 }
 
-pub simd fn Search.unlisted_guess(self, rank: Rank, numbering: Numbering) -> Symbol {
+pub simd fn Search.unlisted_guess(self, rank: Rank, numbering: Numbering, seen: Seen) -> Symbol {
+  proved require @has_tried(level_count, numbering, seen), rank > @count
+  claim never panics
+  claim terminates
+  claim model.rank_of(seen, result) == rank, not model.listed(seen, level_count).has(result)
+
   symbols = @listed(numbering)
 
   // Each listed symbol that's stepped over moves the answer up by one, which may step over more.
   unlisted_before = u32(rank - @count - 1)
   var symbol = unlisted_before
   loop {
+    spec all = model.listed(seen, level_count)
+
+    decreases unlisted_before + @count - symbol
+    invariant symbol <= unlisted_before + shortlist.count_below(all, symbol)
+
+    proof counts_as_the_model_does(self, Int(symbol) + 1, numbering, seen)
+    proof model.rank_of_unlisted(seen, symbol)
+    prove symbols.count(listed => listed <= symbol) == shortlist.count_below(all, Int(symbol) + 1)
     next = unlisted_before + u32(symbols.count(listed => listed <= symbol))
     if next == symbol { return symbol }
     symbol = next

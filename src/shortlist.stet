@@ -54,7 +54,9 @@ pub spec fn rank_behind(listed: [Symbol], symbol: Symbol) -> Int {
   listed.size + 1 + Int(symbol) - count_below(listed, symbol)
 }
 
-spec fn count_below(listed: [Symbol], limit: Int) -> Int { listed.count(symbol => symbol < limit) }
+pub spec fn count_below(listed: [Symbol], limit: Int) -> Int {
+  listed.count(symbol => symbol < limit)
+}
 
 pub fn Shortlist.new() -> Shortlist {
   claim result.symbols() == []

@@ -1,5 +1,7 @@
 // The tables of guesser.stet in half the memory, which ranking and rebuilding share.
 import ./lanes { Id }
+import ./model { Seen }
+import ./numbering { Numbering }
 import ./search { Goal, Search, anywhere_at, one_at, three_at, two_at }
 import ./triple { Triple }
 
@@ -27,8 +29,10 @@ pub inline fn try_table<count, n>(
   edit tried: Search,
   at: Int,
   goal: Goal,
+  numbering: Numbering,
+  seen: Seen,
 ) -> Id? {
-  tried.try_row(edit rows.row(hash), tag_of(hash), at, goal)
+  tried.try_row(edit rows.row(hash), tag_of(hash), at, goal, numbering, seen)
 }
 
 pub inline fn insert<count, n>(edit rows: Table<count, [u16; n]>, hash: u64, id: Id) {
@@ -37,31 +41,6 @@ pub inline fn insert<count, n>(edit rows: Table<count, [u16; n]>, hash: u64, id:
 
 // A row is fetched this many turns before it's needed, so that the waits for memory overlap.
 pub const lead = 32
-
-// Visits the rows for `count` hashes in order.
-pub inline fn Table.each_row<size, R: Plain>(
-  edit self,
-  count: Size,
-  hash_at: fn(Size) -> u64,
-  visit: fn(Size, u64, edit R),
-) {
-  var hashes = [u64(0); lead]
-  for at in 0..min(lead, count) {
-    hashes[at] = hash_at(at)
-    @prefetch(hashes[at])
-  }
-
-  for at in 0..count {
-    hash = hashes[at % lead]
-    if at + lead < count {
-      later = hash_at(at + lead)
-      hashes[at % lead] = later
-      @prefetch(later)
-    }
-
-    visit(at, hash, edit @row(hash))
-  }
-}
 
 // Fetches a row for each step, and goes through the table in `length` steps.
 inline fn Table.sweep<count, R: Plain>(self, step: Size, length: Int) {
@@ -114,17 +93,23 @@ pub inline fn ShortContexts.finish(
   edit tried: Search,
   hashes: ShortHashes,
   goal: Goal,
+  numbering: Numbering,
+  seen: Seen,
 ) -> Id? {
-  if try_table(edit @after_three, hashes[3], edit tried, three_at, goal) is some(id) { return id }
-  if try_table(edit @after_two, hashes[2], edit tried, two_at, goal) is some(id) {
+  if try_table(edit @after_three, hashes[3], edit tried, three_at, goal, numbering, seen)
+      is some(id) {
+    return id
+  }
+
+  if try_table(edit @after_two, hashes[2], edit tried, two_at, goal, numbering, seen) is some(id) {
     return @insert_from(3, hashes, id)
   }
 
-  if try_table(edit @after_one, hashes[1], edit tried, one_at, goal) is some(id) {
+  if try_table(edit @after_one, hashes[1], edit tried, one_at, goal, numbering, seen) is some(id) {
     return @insert_from(2, hashes, id)
   }
 
-  @insert_from(1, hashes, try tried.try_row(edit @anywhere, 0, anywhere_at, goal))
+  @insert_from(1, hashes, try tried.try_row(edit @anywhere, 0, anywhere_at, goal, numbering, seen))
 }
 
 pub simd fn ShortContexts.learn_unlisted(edit self, hashes: ShortHashes, id: Id) {
