@@ -51,8 +51,15 @@ pub proof fn is_sound(row: [u16], level: Level, numbering: Numbering, seen: [Sym
   require is_current(row, level, numbering, seen)
   claim lanes.is_sound(row, current_tag(seen, level))
 
+  tidy_habits_are_sound(row, current_tag(seen, level), current_habits(seen, level), numbering)
+}
+
+pub proof fn tidy_habits_are_sound(row: [u16], tag: u16, habits: [Habit], numbering: Numbering) {
+  require mirrors(row, tag, habits, numbering), is_tidy(habits, row.size - 1)
+  claim lanes.is_sound(row, tag)
+
   numbered.ids_are_unique(numbering, 0)
-  unfold is_tidy(current_habits(seen, level), room(level))
+  unfold is_tidy(habits, row.size - 1)
 }
 
 pub proof fn promoting_learns(

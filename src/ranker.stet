@@ -140,7 +140,7 @@ simd fn Block.try_four(edit self, edit table: AfterFour, numbering: Numbering) {
     if try_table(edit table, hash, edit tried, four_at, :id(id), numbering, seen) is not none {
       @ranks[position_of(miss)] = u32(tried.count)
     } else {
-      insert(edit table, hash, id)
+      insert(edit table, hash, id, numbering, seen)
       @second_misses.push(SecondMiss { miss, after_four: tried.tried_after_four() })
     }
   }
@@ -171,7 +171,7 @@ simd fn Block.try_short(edit self, edit short: ShortContexts, numbering: Numberi
       rank = u32(tried.count)
     } else {
       rank = tried.rank_of_unlisted(id, numbering, seen)
-      short.learn_unlisted(hashes, id)
+      short.learn_unlisted(hashes, id, numbering, seen)
     }
   }
 }

@@ -151,7 +151,7 @@ inline fn Compact.guess_after_four(
   if found is not none { return found }
 
   id = try @guess_after_three(edit tried, hashes.short(), rank, seen)
-  tables.insert(edit @tables.after_four, hashes.four, id)
+  tables.insert(edit @tables.after_four, hashes.four, id, @numbering, seen)
   id
 }
 
@@ -166,6 +166,6 @@ inline fn Compact.guess_after_three(
   if found is not none { return found }
 
   id = try @numbering.add(to_char(tried.unlisted_guess(rank, @numbering, seen)))
-  @tables.short.learn_unlisted(hashes, id)
+  @tables.short.learn_unlisted(hashes, id, @numbering, seen)
   id
 }

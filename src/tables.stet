@@ -1,9 +1,13 @@
 // The tables of guesser.stet in half the memory, which ranking and rebuilding share.
+part proofs/tables
+
+import ./alphabet { Symbol }
 import ./lanes { Id }
-import ./model { Seen }
-import ./numbering { Numbering }
-import ./search { Goal, Search, anywhere_at, one_at, three_at, two_at }
-import ./triple { Triple }
+import ./mirror { has_learned, is_current, mirrors }
+import ./model { Level, Seen, level_count, row_of }
+import ./numbering as numbered { Numbering }
+import ./search { Goal, Search, anywhere_at, is_missed, one_at, three_at, two_at }
+import ./triple { Triple, lanes_of }
 
 pub const longest_context = 6
 
@@ -32,11 +36,48 @@ pub inline fn try_table<count, n>(
   numbering: Numbering,
   seen: Seen,
 ) -> Id? {
-  tried.try_row(edit rows.row(hash), tag_of(hash), at, goal, numbering, seen)
+  spec level = level_of(count)
+  proved require knows(rows, numbering, seen), hash == model.context(seen, level)
+  proved require at == search.start_of(level), tried.has_tried(level, numbering, seen)
+  proved require goal.is_beyond(level, numbering, seen)
+  claim never panics
+  claim tried.ids[127] == 0, tried.ids[..3] == (old tried).ids[..3]
+  claim if result is some(id) {
+    tried.has_reached(goal, id, numbering, seen)
+      and is_missed(id, level, numbering, seen)
+      and not is_missed(id, level + 1, numbering, seen)
+      and knows(rows, numbering, with_next(id, numbering, seen))
+  } else {
+    identical(rows, old rows)
+      and tried.has_tried(level + 1, numbering, seen)
+      and goal.is_beyond(level + 1, numbering, seen)
+  }
+
+  found = tried.try_row(edit rows.row(hash), tag_of(hash), at, goal, numbering, seen)
+  proof if found is some(id) { learns(old rows, rows, id, numbering, seen) }
+  found
 }
 
-pub inline fn insert<count, n>(edit rows: Table<count, [u16; n]>, hash: u64, id: Id) {
+pub inline fn insert<count, n>(
+  edit rows: Table<count, [u16; n]>,
+  hash: u64,
+  id: Id,
+  numbering: Numbering,
+  seen: Seen,
+) {
+  spec level = level_of(count)
+  proved require knows(rows, numbering, seen), hash == model.context(seen, level)
+  proved require is_missed(id, level + 1, numbering, seen)
+  claim knows(rows, numbering, with_next(id, numbering, seen))
+
+  spec before = rows.rows[row_of(level, hash)]
+  proof mirror.is_sound(before, level, numbering, seen)
   lanes.insert(edit rows.row(hash), tag_of(hash), id)
+  proof {
+    model.listed_by_level(seen, numbering.symbol_of(id))
+    mirror.inserting_learns(before, rows.rows[row_of(level, hash)], id, level, numbering, seen)
+    learns(old rows, rows, id, numbering, seen)
+  }
 }
 
 // A row is fetched this many turns before it's needed, so that the waits for memory overlap.
@@ -96,31 +137,88 @@ pub inline fn ShortContexts.finish(
   numbering: Numbering,
   seen: Seen,
 ) -> Id? {
-  if try_table(edit @after_three, hashes[3], edit tried, three_at, goal, numbering, seen)
-      is some(id) {
-    return id
+  proved require @knows(numbering, seen), are_hashes_of(hashes, seen)
+  proved require tried.has_tried(2, numbering, seen), goal.is_beyond(2, numbering, seen)
+  claim never panics
+  claim tried.ids[127] == 0
+  claim if result is some(id) {
+    tried.has_reached(goal, id, numbering, seen)
+      and is_missed(id, 2, numbering, seen)
+      and @knows(numbering, with_next(id, numbering, seen))
+  } else {
+    identical(self, old self)
+      and tried.has_tried(level_count, numbering, seen)
+      and goal.is_beyond(level_count, numbering, seen)
   }
 
-  if try_table(edit @after_two, hashes[2], edit tried, two_at, goal, numbering, seen) is some(id) {
-    return @insert_from(3, hashes, id)
-  }
+  third = try_table(edit @after_three, hashes[3], edit tried, three_at, goal, numbering, seen)
+  if third is some(id) { return @insert_from(4, hashes, id, numbering, seen) }
 
-  if try_table(edit @after_one, hashes[1], edit tried, one_at, goal, numbering, seen) is some(id) {
-    return @insert_from(2, hashes, id)
-  }
+  fourth = try_table(edit @after_two, hashes[2], edit tried, two_at, goal, numbering, seen)
+  if fourth is some(id) { return @insert_from(3, hashes, id, numbering, seen) }
 
-  @insert_from(1, hashes, try tried.try_row(edit @anywhere, 0, anywhere_at, goal, numbering, seen))
+  fifth = try_table(edit @after_one, hashes[1], edit tried, one_at, goal, numbering, seen)
+  if fifth is some(id) { return @insert_from(2, hashes, id, numbering, seen) }
+
+  prove model.context(seen, 5) == 0
+  id = try tried.try_row(edit @anywhere, 0, anywhere_at, goal, numbering, seen)
+  proof anywhere_learns(@anywhere, id, numbering, seen)
+  @insert_from(1, hashes, id, numbering, seen)
 }
 
-pub simd fn ShortContexts.learn_unlisted(edit self, hashes: ShortHashes, id: Id) {
-  _ = @insert_from(0, hashes, id)
+pub simd fn ShortContexts.learn_unlisted(
+  edit self,
+  hashes: ShortHashes,
+  id: Id,
+  numbering: Numbering,
+  seen: Seen,
+) {
+  proved require @knows(numbering, seen), are_hashes_of(hashes, seen)
+  proved require is_missed(id, level_count, numbering, seen)
+  claim @knows(numbering, with_next(id, numbering, seen))
+
+  _ = @insert_from(0, hashes, id, numbering, seen)
 }
 
 // Adds the id to the rows for contexts of at least this length, and returns it.
-inline fn ShortContexts.insert_from(edit self, length: Int, hashes: ShortHashes, id: Id) -> Id {
-  insert(edit @after_three, hashes[3], id)
-  if length <= 2 { insert(edit @after_two, hashes[2], id) }
-  if length <= 1 { insert(edit @after_one, hashes[1], id) }
-  if length == 0 { lanes.insert(edit @anywhere, 0, id) }
+inline fn ShortContexts.insert_from(
+  edit self,
+  length: Int,
+  hashes: ShortHashes,
+  id: Id,
+  numbering: Numbering,
+  seen: Seen,
+) -> Id {
+  spec next = with_next(id, numbering, seen)
+  proved require 0 <= length <= 4, are_hashes_of(hashes, seen)
+  proved require is_missed(id, level_count - length, numbering, seen)
+
+  // The next shorter context guessed it, and is the only one that has learned from it.
+  proved require length == 0 or not is_missed(id, level_count - length + 1, numbering, seen)
+  proved require knows(@after_three, numbering, if length == 4 { next } else { seen })
+  proved require knows(@after_two, numbering, if length == 3 { next } else { seen })
+  proved require knows(@after_one, numbering, if length == 2 { next } else { seen })
+  proved require is_current(@anywhere, 5, numbering, if length == 1 { next } else { seen })
+  claim result == id, is_missed(id, 2, numbering, seen), @knows(numbering, next) by { cases length }
+
+  proof short_are_not_asked(self, id, numbering, seen)
+  if length <= 3 { insert(edit @after_three, hashes[3], id, numbering, seen) }
+  if length <= 2 { insert(edit @after_two, hashes[2], id, numbering, seen) }
+  if length <= 1 { insert(edit @after_one, hashes[1], id, numbering, seen) }
+  if length == 0 { insert_anywhere(edit @anywhere, id, numbering, seen) }
   id
+}
+
+inline fn insert_anywhere(edit row: [u16; 64], id: Id, numbering: Numbering, seen: Seen) {
+  proved require is_current(row, 5, numbering, seen), is_missed(id, level_count, numbering, seen)
+  claim is_current(row, 5, numbering, with_next(id, numbering, seen))
+
+  prove model.context(seen, 5) == 0
+  proof mirror.is_sound(row, 5, numbering, seen)
+  lanes.insert(edit row, 0, id)
+  proof {
+    model.listed_by_level(seen, numbering.symbol_of(id))
+    mirror.inserting_learns(old row, row, id, 5, numbering, seen)
+    anywhere_learns(row, id, numbering, seen)
+  }
 }

@@ -29,6 +29,7 @@ pub spec fn rank_in(row: Triple, id: Id) -> Int {
 }
 
 pub spec fn rewarded(row: Triple, id: Id) -> Triple {
+  opaque
   if rank_in(row, id) == missed { inserted(row, id) } else { promoted(row, rank_in(row, id) - 1) }
 }
 
