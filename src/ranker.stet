@@ -3,19 +3,21 @@
 // A table only hears of the characters that the longer contexts missed. So when the text is known,
 // each table can take a whole block, and pass what it missed to the next. Three cores do that at
 // once, on three blocks.
+part proofs/ranker
+
 import parallel
 import ./alphabet { Rank, symbols_of }
 import ./guesser
 import ./lanes { Id }
 import ./model { Seen }
-import ./numbering { Numbering }
-import ./search { Search, four_at }
-import ./stretch { Stretch }
-import ./tables {
-  AfterFour, AfterSix, ShortContexts, ShortHashes, Tables, insert, lead, longest_context, tag_of,
-  try_table,
+import ./numbering as numbered { Numbering }
+import ./search { Search, four_at, ids_in, named }
+import ./stretch as stretches { Stretch }
+import ./tables as compact {
+  AfterFour, AfterSix, ShortContexts, ShortHashes, Tables, insert, lead, longest_context, own_row,
+  six_knows, tag_of, try_table,
 }
-import ./triple { Triple, group_size, missed }
+import ./triple { Group, Triple, group_size, missed }
 
 // With larger blocks, a core that finishes early goes to sleep, and is slow to wake.
 const block_bytes = 4096
@@ -51,10 +53,17 @@ fn Block.load(
   edit recent: [Id; longest_context],
   seen: Seen,
 ) {
+  proved require numbering.has_all(text), text.size <= block_bytes
+  proved require numbering.spells(recent, seen, seen.size - longest_context)
+  claim never panics
+  claim @stretch.before == seen, @stretch.symbols == symbols_of(text), @is_ready(numbering)
+  claim numbering.spells(recent, @stretch.all(), @stretch.all().size - longest_context)
+
   @stretch = proof_only(Stretch { before: seen, symbols: symbols_of(text) })
   @ids.clear()
   @ids.extend(recent)
   numbering.append_ids(text, edit @ids)
+  prove numbering.spells(@ids, @stretch.all(), seen.size - longest_context)
   recent.copy_from(@ids.last_items(longest_context))
 
   size = @ids.size - longest_context
@@ -66,46 +75,120 @@ fn Block.load(
 }
 
 // Rewards a group of rows side by side, and then stores them in order.
-simd fn Block.try_six(edit self, edit table: AfterSix) {
+simd fn Block.try_six(edit self, edit table: AfterSix, numbering: Numbering) {
+  proved require @is_ready(numbering), six_knows(table, numbering, @stretch.before)
+  claim never panics
+  claim @stretch == old @stretch,
+    @has_tried_six(numbering),
+    six_knows(table, numbering, @stretch.all())
+
   edit ranks = @ranks[..]
   edit misses = @misses[..ranks.size]
   var miss_count: Size = 0
-  grouped = ranks.size - ranks.size % group_size
-  for start in 0..grouped by group_size {
+  proof stretches.ends_are_seen(@stretch)
+  groups = ranks.size / group_size
+  for group in 0..groups {
+    invariant six_has_reached(
+      group * group_size,
+      table,
+      ranks,
+      misses,
+      miss_count,
+      @stretch,
+      numbering,
+    )
+
+    start = group * group_size
     hashes = @hashes[start..][..group_size + lead]
     ids = @ids[start + longest_context..][..group_size]
-    edit group_ranks = ranks[start..][..group_size]
-    var stored = [u64(0); group_size], rows = [u64(0); group_size], tried = [u64(0); group_size]
-    var wanted: triple.Group<Id> = [0; group_size]
-    for k in 0..group_size { stored[k] = table.row(hashes[k]) }
-    for k in 0..group_size { rows[k] = triple.for_tag(stored[k], tag_of(hashes[k])) }
-    for k in 0..group_size { tried[k] = triple.with_tag(rows[k], u16(start + k)) }
-    for k in 0..group_size { wanted[k] = ids[k] }
-    found = triple.reward_group(edit rows, wanted)
-    for k in 0..group_size { group_ranks[k] = found[k] }
-
+    ahead = reward_ahead(table, hashes, ids, start, numbering, proof_only(@stretch.seen_at(start)))
     for k in 0..group_size {
+      invariant six_has_reached(start + k, table, ranks, misses, miss_count, @stretch, numbering)
+
+      spec (table_before, ranks_before, misses_before) = (table, ranks, misses)
+      spec own = own_row(table, hashes[k])
+      proof compact.own_row_is_sound(table, hashes[k], numbering, @stretch.seen_at(start + k))
       table.prefetch(hashes[k + lead])
       edit row = table.row(hashes[k])
-      if row == stored[k] {
-        (row, misses[miss_count]) = (rows[k], tried[k])
+      (rank, miss) = if row == ahead.stored[k] {
+        row = ahead.rows[k]
+        (u32(ahead.ranks[k]), ahead.misses[k])
       } else {
         // An earlier character of the group had the same row.
-        (group_ranks[k], misses[miss_count]) = try_alone(edit row, hashes[k], ids[k], start + k)
+        try_alone(edit row, hashes[k], ids[k], start + k)
       }
 
+      prove rank == triple.rank_in(own, ids[k]), miss == triple.with_tag(own, u16(start + k))
+      (ranks[start + k], misses[miss_count]) = (rank, miss)
+      proof six_takes_a_step(
+        start + k,
+        @ids,
+        @hashes,
+        table_before,
+        table,
+        ranks_before,
+        misses_before,
+        miss_count,
+        @stretch,
+        numbering,
+      )
+
       // Each position is written down as a miss, and only the real ones are kept.
-      miss_count += group_ranks[k] / missed
+      miss_count += rank / missed
     }
   }
 
-  for at in grouped..ranks.size {
+  for at in groups * group_size..ranks.size {
+    invariant six_has_reached(at, table, ranks, misses, miss_count, @stretch, numbering)
+
     (hash, id) = (@hashes[at], @ids[at + longest_context])
+    spec (table_before, ranks_before, misses_before) = (table, ranks, misses)
+    proof compact.own_row_is_sound(table, hash, numbering, @stretch.seen_at(at))
     (ranks[at], misses[miss_count]) = try_alone(edit table.row(hash), hash, id, at)
+    proof six_takes_a_step(
+      at, @ids, @hashes, table_before, table, ranks_before, misses_before, miss_count, @stretch,
+      numbering,
+    )
     miss_count += ranks[at] / missed
   }
 
   @miss_count = miss_count
+}
+
+// What a group's rows, ranks and misses will be, if each row is still as it was stored.
+data Ahead { stored: Group<Triple>, rows: Group<Triple>, ranks: Group<u16>, misses: Group<Miss> }
+
+inline fn reward_ahead(
+  table: AfterSix,
+  hashes: [u64],
+  ids: [Id],
+  start: Size,
+  numbering: Numbering,
+  seen: Seen,
+) -> Ahead {
+  proved require six_knows(table, numbering, seen)
+  proved require hashes.size >= group_size, ids.size == group_size, start <= block_bytes
+  claim never panics
+  claim every k in 0..group_size {
+    own = triple.for_tag(result.stored[k], tag_of(hashes[k]))
+    result.rows[k] == triple.rewarded(own, ids[k])
+      and result.ranks[k] == triple.rank_in(own, ids[k])
+      and result.misses[k] == triple.with_tag(own, u16(start + k))
+  }
+
+  var stored = [u64(0); group_size], rows = [u64(0); group_size], misses = [u64(0); group_size]
+  var wanted: Group<Id> = [0; group_size]
+  for k in 0..group_size { stored[k] = table.row(hashes[k]) }
+  for k in 0..group_size { rows[k] = triple.for_tag(stored[k], tag_of(hashes[k])) }
+  for k in 0..group_size { misses[k] = triple.with_tag(rows[k], u16(start + k)) }
+  for k in 0..group_size { wanted[k] = ids[k] }
+  prove every k in 0..group_size { triple.is_sound(rows[k]) } by {
+    compact.own_row_is_sound(table, hashes[k], numbering, seen)
+    prove rows[k] == own_row(table, hashes[k])
+  }
+
+  ranks = triple.reward_group(edit rows, wanted)
+  Ahead { stored, rows, ranks, misses }
 }
 
 inline fn try_alone(edit row: Triple, hash: u64, id: Id, at: Size) -> (Rank, Miss) {
@@ -198,7 +281,7 @@ pub fn learn<E>(
       () => {
         add(first.ranks)
         first.load(piece, numbering, edit tables.recent, loaded)
-        first.try_six(edit tables.after_six)
+        first.try_six(edit tables.after_six, numbering)
       },
       () => parallel.both_complete(
         () => second.try_four(edit tables.after_four, numbering),

@@ -1,0 +1,140 @@
+// What each stage has done to a block, and why the next can go on from there.
+part of ranker
+
+// The ids are the stretch's, after those of its first context.
+spec fn is_loaded(ids: [Id], stretch: Stretch, numbering: Numbering) -> Bool {
+  opaque
+  stretch.symbols.is_empty()
+    or (ids.size == longest_context + stretch.symbols.size
+      and numbering.spells(ids, stretch.all(), stretch.before.size - longest_context))
+}
+
+proof fn has_its_context(ids: [Id], stretch: Stretch, at: Int, numbering: Numbering) {
+  end = at + longest_context
+
+  require is_loaded(ids, stretch, numbering), 0 <= at < stretch.symbols.size
+
+  claim ids.size == longest_context + stretch.symbols.size
+  claim numbering.symbol_of(ids[end]) == stretch.symbols[at]
+  claim stretch.seen_at(at + 1) == stretch.seen_at(at) + [stretch.symbols[at]]
+  claim every length in 0..longest_context + 1 {
+    numbering.hashed(ids[end - length..end]) == model.hash_of(stretch.seen_at(at), length)
+  } by {
+    prove stretch.all()[..stretch.before.size + at] == stretch.seen_at(at)
+    numbered.hashes_as_the_model_does(
+      numbering,
+      ids,
+      stretch.all(),
+      stretch.before.size - longest_context,
+      end,
+      length,
+    )
+  }
+}
+
+spec fn are_hashed(hashes: [u64], ids: [Id], numbering: Numbering) -> Bool {
+  opaque
+  hashes.size >= ids.size - longest_context + lead and every at in 0..ids.size - longest_context {
+    hashes[at] == numbering.hashed(ids[at..at + longest_context])
+  }
+}
+
+spec fn Block.is_ready(self, numbering: Numbering) -> Bool {
+  @ranks.size == @stretch.symbols.size
+    and @ranks.size <= min(block_bytes, @misses.size)
+    and @ids.size == longest_context + @ranks.size
+    and @hashes.size >= @ranks.size + lead
+    and is_loaded(@ids, @stretch, numbering)
+    and are_hashed(@hashes, @ids, numbering)
+}
+
+spec fn Block.has_tried_six(self, numbering: Numbering) -> Bool {
+  @ranks.size == @stretch.symbols.size
+    and is_loaded(@ids, @stretch, numbering)
+    and @stretch.is_ranked(@ranks, @ranks.size, 1)
+    and are_first_misses(@misses, @miss_count, @stretch, @ranks.size, numbering)
+}
+
+// This is the stretch's miss with this index, and has the guesses that failed there.
+spec fn is_first_miss(miss: Miss, index: Int, stretch: Stretch, numbering: Numbering) -> Bool {
+  opaque
+  at = position_of(miss)
+  stretch.is_missed(at, 1)
+    and stretch.misses_before(at, 1) == index
+    and named(ids_in(miss), numbering) == model.listed(stretch.seen_at(at), 1)
+}
+
+spec fn are_first_misses(
+  misses: [Miss],
+  count: Int,
+  stretch: Stretch,
+  end: Int,
+  numbering: Numbering,
+) -> Bool {
+  opaque
+  count == stretch.misses_before(end, 1)
+    and count <= misses.size
+    and every index in 0..count { is_first_miss(misses[index], index, stretch, numbering) }
+}
+
+spec fn six_has_reached(
+  end: Int,
+  table: AfterSix,
+  ranks: [Rank],
+  misses: [Miss],
+  count: Int,
+  stretch: Stretch,
+  numbering: Numbering,
+) -> Bool {
+  six_knows(table, numbering, stretch.seen_at(end))
+    and count <= end
+    and stretch.is_ranked(ranks, end, 1)
+    and are_first_misses(misses, count, stretch, end, numbering)
+}
+
+proof fn six_takes_a_step(
+  at: Size,
+  ids: [Id],
+  hashes: [u64],
+  table: AfterSix,
+  after: AfterSix,
+  ranks: [Rank],
+  misses: [Miss],
+  count: Size,
+  stretch: Stretch,
+  numbering: Numbering,
+) {
+  (row, id) = (own_row(table, hashes[at]), ids[at + longest_context])
+  rank = triple.rank_in(row, id)
+
+  require at < stretch.symbols.size <= block_bytes,
+    at + longest_context < ids.size,
+    at < hashes.size
+  require ranks.size == stretch.symbols.size, misses.size == ranks.size
+  require is_loaded(ids, stretch, numbering), are_hashed(hashes, ids, numbering)
+  require six_has_reached(at, table, ranks, misses, count, stretch, numbering)
+  require after.rows
+    == table.rows.with_item_at(model.row_of(0, hashes[at]), triple.rewarded(row, id))
+
+  claim six_has_reached(
+    at + 1,
+    after,
+    ranks.with_item_at(at, u32(rank)),
+    misses.with_item_at(count, triple.with_tag(row, u16(at))),
+    count + rank / missed,
+    stretch,
+    numbering,
+  )
+
+  (seen, miss) = (stretch.seen_at(at), triple.with_tag(row, u16(at)))
+  has_its_context(ids, stretch, at, numbering)
+  prove hashes[at] == model.context(seen, 0)
+  compact.own_row_is_sound(table, hashes[at], numbering, seen)
+  compact.six_learns(table, after, id, numbering, seen)
+  search.triple_lists_its_level(row, id, numbering, seen)
+  prove stretch.is_missed(at, 1) == (rank == missed)
+  prove rank == missed or rank == stretch.rank_at(at)
+  prove ids_in(miss) == ids_in(row) and position_of(miss) == at
+  prove if rank == missed { is_first_miss(miss, count, stretch, numbering) }
+  prove stretch.misses_before(at + 1, 1) == count + rank / missed
+}
