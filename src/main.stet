@@ -88,15 +88,24 @@ fn refuse_to_replace(input: Path?, output: Path?) {
   }
 }
 
+type Printer { writer: numbers.Writer, ranks: ProofOnly<List<Rank>> = proof_only([]) }
+
+Printer is ranker.Sink {
+  fn received(self) -> ProofOnly<List<Rank>> { @ranks }
+
+  fn add(edit self, ranks: [Rank]) {
+    Stdout.write(@writer.write(ranks))
+    @ranks = proof_only(@ranks + ranks)
+  }
+}
+
 fn print_ranks(training: Str, input: Path?) {
   passage = read_text(input)
-  var writer = numbers.Writer.new(passage.char_count())
+  var printer = Printer { writer: numbers.Writer.new(passage.char_count()) }
 
   // `with_stdout` is here to fail if output is lost. Its own function can't be called among
   // threads.
-  io.with_stdout(_ => {
-    ranker.each_block(training, passage, ranks => Stdout.write(writer.write(ranks)))
-  })
+  io.with_stdout(_ => { ranker.each_block(training, passage, edit printer) })
 }
 
 // Another core reads the numbers in each piece while this one rebuilds from the piece before.

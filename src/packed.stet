@@ -34,6 +34,22 @@ pub data Packed { file: List<u8>, count: Size, first_guesses: Size, code_size: S
 
 pub fn is_packed(file: [u8]) -> Bool { file.starts_with(magic) }
 
+type Packer {
+  encoder: codes.Encoder,
+  first_guesses: Size = 0,
+  ranks: ProofOnly<List<Rank>> = proof_only([]),
+}
+
+Packer is ranker.Sink {
+  fn received(self) -> ProofOnly<List<Rank>> { @ranks }
+
+  fn add(edit self, ranks: [Rank]) {
+    @encoder.add(ranks)
+    @first_guesses += ranks.count(rank => rank == 1)
+    @ranks = proof_only(@ranks + ranks)
+  }
+}
+
 pub fn pack(training: Str, passage: Str) -> Packed {
   count = passage.char_count()
   var header = concat([magic, [version]])
@@ -41,12 +57,9 @@ pub fn pack(training: Str, passage: Str) -> Packed {
   header.put_le32(checksum(passage))
   leb128.put(edit header, u64(count))
 
-  var encoder = codes.Encoder.new(header), first_guesses: Size = 0
-  ranker.each_block(training, passage, ranks => {
-    encoder.add(ranks)
-    first_guesses += ranks.count(rank => rank == 1)
-  })
-
+  var packer = Packer { encoder: codes.Encoder.new(header) }
+  ranker.each_block(training, passage, edit packer)
+  Packer { encoder, first_guesses, .. } = take packer
   file = encoder.finish()
   code_size = file.size - header.size
   Packed { file, count, first_guesses, code_size }

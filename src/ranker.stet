@@ -6,7 +6,7 @@
 part proofs/ranker
 
 import parallel
-import ./alphabet { Rank, symbols_of }
+import ./alphabet { Rank, Symbol, symbols_of }
 import ./guesser
 import ./lanes { Id }
 import ./model { Seen }
@@ -205,81 +205,266 @@ inline fn context_of(miss: Miss, ids: [Id], length: Int) -> [Id] {
 inline fn answer_to(miss: Miss, ids: [Id]) -> Id { ids[position_of(miss) + longest_context] }
 
 simd fn Block.try_four(edit self, edit table: AfterFour, numbering: Numbering) {
+  proved require @has_tried_six(numbering), compact.knows(table, numbering, @stretch.before)
+  claim never panics
+  claim @stretch == old @stretch,
+    @has_tried_four(numbering),
+    compact.knows(table, numbering, @stretch.all())
+
   @second_misses.clear()
   (misses, ids) = (@misses[..@miss_count], @ids[..])
+  proof stretches.ends_are_seen(@stretch)
+  prove every index, miss in misses { is_first_miss(miss, index, @stretch, numbering) }
+  prove every miss in misses { position_of(miss) < @ranks.size }
 
   // This ring has the hashes of the next `lead` misses, whose rows are on their way.
   var hashes = [u64(0); lead], tried = Search {}
-  for at in 0..min(lead, misses.size) { hashes[at] = fetch_four(misses[at], ids, table, numbering) }
+  for at in 0..min(lead, misses.size) {
+    invariant every k in 0..at { hashes[k] == hash_of_four(misses[k], @stretch) }
+
+    hashes[at] = fetch_four(misses[at], ids, table, numbering, @stretch)
+  }
+
+  spec var reached = 0
   for at, miss in misses {
-    hash = hashes[at % lead]
-    if at + lead < misses.size {
-      hashes[at % lead] = fetch_four(misses[at + lead], ids, table, numbering)
+    invariant every k in at..min(at + lead, misses.size) {
+      hashes[k % lead] == hash_of_four(misses[k], @stretch)
     }
 
-    id = answer_to(miss, ids)
-    seen: Seen = proof_only(@stretch.seen_at(position_of(miss)))
-    tried.start(miss)
-    if try_table(edit table, hash, edit tried, four_at, :id(id), numbering, seen) is not none {
-      @ranks[position_of(miss)] = u32(tried.count)
-    } else {
-      insert(edit table, hash, id, numbering, seen)
-      @second_misses.push(SecondMiss { miss, after_four: tried.tried_after_four() })
+    invariant @stretch.misses_before(reached, 1) == at, tried.ids[127] == 0
+    invariant four_has_reached(reached, table, @ranks, @second_misses, @stretch, numbering)
+
+    hash = hashes[at % lead]
+    if at + lead < misses.size {
+      hashes[at % lead] = fetch_four(misses[at + lead], ids, table, numbering, @stretch)
     }
+
+    prove is_first_miss(miss, at, @stretch, numbering)
+    proof four_skips(
+      reached,
+      position_of(miss),
+      ids,
+      table,
+      @ranks,
+      @second_misses,
+      @stretch,
+      numbering,
+    )
+    spec reached = position_of(miss) + 1
+    try_after_four(
+      miss,
+      hash,
+      ids,
+      edit table,
+      edit tried,
+      edit @ranks,
+      edit @second_misses,
+      numbering,
+      @stretch,
+    )
+  }
+
+  proof four_skips(reached, @ranks.size, ids, table, @ranks, @second_misses, @stretch, numbering)
+}
+
+inline fn try_after_four(
+  miss: Miss,
+  hash: u64,
+  ids: [Id],
+  edit table: AfterFour,
+  edit tried: Search,
+  edit ranks: [Rank],
+  edit second_misses: List<SecondMiss>,
+  numbering: Numbering,
+  stretch: ProofOnly<Stretch>,
+) {
+  spec at = position_of(miss)
+  proved require is_loaded(ids, stretch, numbering),
+    tried.ids[127] == 0,
+    hash == hash_of_four(miss, stretch)
+  proved require is_first_miss(miss, stretch.misses_before(at, 1), stretch, numbering)
+  proved require four_has_reached(at, table, ranks, second_misses, stretch, numbering)
+  claim never panics
+  claim four_has_reached(at + 1, table, ranks, second_misses, stretch, numbering),
+    tried.ids[127] == 0
+
+  proof has_its_context(ids, stretch, at, numbering)
+  proof search.counts_the_names(miss, numbering)
+  id = answer_to(miss, ids)
+  seen: Seen = proof_only(stretch.seen_at(at))
+  tried.start(miss)
+  if try_table(edit table, hash, edit tried, four_at, :id(id), numbering, seen) is not none {
+    ranks[position_of(miss)] = u32(tried.count)
+  } else {
+    insert(edit table, hash, id, numbering, seen)
+    second = SecondMiss { miss, after_four: tried.tried_after_four() }
+    prove tried.ids[..10] == ids_in(miss) + second.after_four[..7]
+    prove is_second_miss(second, second_misses.size, stretch, numbering)
+    second_misses.push(second)
   }
 }
 
 // Returns the hash of a miss's context of four, and asks for its row.
-inline fn fetch_four(miss: Miss, ids: [Id], table: AfterFour, numbering: Numbering) -> u64 {
+inline fn fetch_four(
+  miss: Miss,
+  ids: [Id],
+  table: AfterFour,
+  numbering: Numbering,
+  stretch: ProofOnly<Stretch>,
+) -> u64 {
+  proved require is_loaded(ids, stretch, numbering), position_of(miss) < stretch.symbols.size
+  claim never panics
+  claim result == hash_of_four(miss, stretch)
+
+  proof has_its_context(ids, stretch, position_of(miss), numbering)
   hash = numbering.hash_of(context_of(miss, ids, 4))
   table.prefetch(hash)
   hash
 }
 
 simd fn Block.try_short(edit self, edit short: ShortContexts, numbering: Numbering) {
+  proved require @has_tried_four(numbering), short.knows(numbering, @stretch.before)
+  claim never panics
+  claim @stretch == old @stretch,
+    @ranks.size == old @ranks.size,
+    @stretch.has_ranks(@ranks),
+    short.knows(numbering, @stretch.all())
+
   ids = @ids[..]
   var tried = Search {}
-  for at, SecondMiss { miss, after_four } in @second_misses {
+  proof stretches.ends_are_seen(@stretch)
+  prove every index, second in @second_misses { is_second_miss(second, index, @stretch, numbering) }
+  prove every second in @second_misses { position_of(second.miss) + longest_context < ids.size }
+  spec var reached = 0
+  for at, second in @second_misses {
+    invariant @stretch.misses_before(reached, 2) == at, tried.ids[127] == 0
+    invariant short_has_reached(reached, short, @ranks, @stretch, numbering)
+
     if @second_misses.get(at + lead / 2) is some(later) {
       short.prefetch(short_hashes(context_of(later.miss, ids, 3), numbering))
     }
 
-    seen: Seen = proof_only(@stretch.seen_at(position_of(miss)))
-    edit rank = @ranks[position_of(miss)]
-    tried.start(miss)
-    tried.note(four_at, after_four, numbering)
-
-    (id, hashes) = (answer_to(miss, ids), short_hashes(context_of(miss, ids, 3), numbering))
-    if short.finish(edit tried, hashes, :id(id), numbering, seen) is not none {
-      rank = u32(tried.count)
-    } else {
-      rank = tried.rank_of_unlisted(id, numbering, seen)
-      short.learn_unlisted(hashes, id, numbering, seen)
-    }
+    prove is_second_miss(second, at, @stretch, numbering)
+    proof short_skips(reached, position_of(second.miss), ids, short, @ranks, @stretch, numbering)
+    spec reached = position_of(second.miss) + 1
+    @ranks[position_of(second.miss)] =
+      rank_in_short(second, ids, edit short, edit tried, numbering, @stretch)
   }
+
+  proof short_skips(reached, @ranks.size, ids, short, @ranks, @stretch, numbering)
+}
+
+inline fn rank_in_short(
+  second: SecondMiss,
+  ids: [Id],
+  edit short: ShortContexts,
+  edit tried: Search,
+  numbering: Numbering,
+  stretch: ProofOnly<Stretch>,
+) -> Rank {
+  spec at = position_of(second.miss)
+  proved require is_loaded(ids, stretch, numbering), tried.ids[127] == 0
+  proved require at < stretch.symbols.size,
+    is_second_miss(second, stretch.misses_before(at, 2), stretch, numbering)
+  proved require short.knows(numbering, stretch.seen_at(at))
+  claim never panics
+  claim result == stretch.rank_at(at),
+    short.knows(numbering, stretch.seen_at(at + 1)),
+    tried.ids[127] == 0
+
+  seen: Seen = proof_only(stretch.seen_at(at))
+  tried.start(second.miss)
+  tried.note(four_at, second.after_four, numbering)
+  prove tried.has_tried(2, numbering, seen) by {
+    search.counts_the_names(second.miss, numbering)
+    search.names_one_more(second.after_four, 7, numbering)
+    search.names_join(ids_in(second.miss), second.after_four[..7], numbering)
+    prove tried.ids[..10] == ids_in(second.miss) + second.after_four[..7]
+  }
+
+  proof has_its_context(ids, stretch, at, numbering)
+  (id, hashes) =
+    (answer_to(second.miss, ids), short_hashes(context_of(second.miss, ids, 3), numbering))
+  prove every length in 1..4 {
+    hashes[length] == numbering.hashed(ids[at + longest_context - length..at + longest_context])
+  } by {
+    cases length
+  }
+
+  if short.finish(edit tried, hashes, :id(id), numbering, seen) is not none {
+    return u32(tried.count)
+  }
+
+  short.learn_unlisted(hashes, id, numbering, seen)
+  tried.rank_of_unlisted(id, numbering, seen)
 }
 
 inline fn short_hashes(context: [Id], numbering: Numbering) -> ShortHashes {
   [0, numbering.hash_of(context[2..]), numbering.hash_of(context[1..]), numbering.hash_of(context)]
 }
 
+// Takes a passage's ranks in order, some at a time.
+pub trait Sink {
+  received(self) -> ProofOnly<List<Rank>>
+  add(edit self, ranks: [Rank])
+    claim @received() == (old self).received() + ranks
+}
+
+// Nobody needs the training text's ranks.
+type Discard { ranks: ProofOnly<List<Rank>> = proof_only([]) }
+
+Discard is Sink {
+  fn received(self) -> ProofOnly<List<Rank>> { @ranks }
+  fn add(edit self, ranks: [Rank]) { @ranks = proof_only(@ranks + ranks) }
+}
+
+type Keep { ranks: List<Rank> = [] }
+
+Keep is Sink {
+  fn received(self) -> ProofOnly<List<Rank>> { proof_only(@ranks) }
+  fn add(edit self, ranks: [Rank]) { @ranks.extend(ranks) }
+}
+
+// Returns tables that have just read a text, whose characters have all been numbered.
+pub fn trained_on(text: Str, numbering: Numbering) -> Box<Tables> {
+  proved require numbering.has_all(text)
+  claim never panics
+  claim result.have_read(numbering, symbols_of(text))
+
+  var tables = Box.of(Tables {}), sink = Discard {}
+  proof compact.new_tables_know_nothing(tables, numbering)
+  proof numbered.ids_are_unique(numbering, 0)
+  learn(edit tables, text, numbering, proof_only([]), edit sink)
+  tables
+}
+
 // Teaches the tables a text whose characters have all been numbered, and passes on its ranks.
-pub fn learn<E>(
-  edit tables: Tables,
-  text: Str,
-  numbering: Numbering,
-  seen: Seen,
-  add: nonblocking fn([Rank]) fails E,
-) {
+fn learn<S: Sink>(edit tables: Tables, text: Str, numbering: Numbering, seen: Seen, edit sink: S) {
+  proved require numbering.has_all(text), tables.have_read(numbering, seen)
+  claim tables.have_read(numbering, seen + symbols_of(text))
+  claim sink.received() == (old sink).received() + model.ranks_after(seen, symbols_of(text))
+
   empty = Block { stretch: proof_only(Stretch { before: seen }) }
   var rest = text, first = copy empty, second = copy empty, third = empty
+  spec var passed_on: List<Symbol> = []
   while rest.size + first.size() + second.size() + third.size() > 0 {
+    decreases 4 * rest.size + 3 * second.size() + 2 * third.size() + first.size()
+    invariant numbering.has_all(rest), are_in_line(first, second, third, tables, numbering)
+    invariant first.stretch.before == seen + passed_on
+    invariant second.stretch.all() + symbols_of(rest) == seen + symbols_of(text)
+    invariant sink.received() == (old sink).received() + model.ranks_after(seen, passed_on)
+
     piece = rest.first_bytes(block_bytes)
-    rest = rest[piece.size..]
-    loaded: Seen = proof_only(second.stretch.before + second.stretch.symbols)
+    later = rest[piece.size..]
+    proof numbered.parts_are_numbered(numbering, rest, piece, later)
+    rest = later
+
+    proof stretches.ranks_join(seen, passed_on, first.stretch, first.ranks, first.size())
+    spec passed_on += first.stretch.symbols
+    loaded: Seen = proof_only(second.stretch.all())
     _ = parallel.both_complete(
       () => {
-        add(first.ranks)
+        sink.add(first.ranks)
         first.load(piece, numbering, edit tables.recent, loaded)
         first.try_six(edit tables.after_six, numbering)
       },
@@ -295,23 +480,40 @@ pub fn learn<E>(
 }
 
 // Passes on the passage's ranks in order, some at a time.
-pub fn each_block<E>(training: Str, passage: Str, add: nonblocking fn([Rank]) fails E) {
+pub fn each_block<S: Sink>(training: Str, passage: Str, edit sink: S) {
+  // The blocks add up to the model's ranks, wherever they're cut and whichever guesser finds them.
+  claim sink.received() == (old sink).received() + model.ranks(training, passage)
+
   var numbering = Numbering.new()
   if not (numbering.add_all(training) and numbering.add_all(passage)) {
-    for ranks in guesser.to_ranks(training, passage).chunks(block_bytes) { add(ranks) }
-    return
+    return add_in_blocks(guesser.to_ranks(training, passage), edit sink)
   }
 
-  var tables = Box.of(Tables {})
-  learn(edit tables, training, numbering, proof_only([]), _ => {})
-  learn(edit tables, passage, numbering, proof_only(symbols_of(training)), add)
+  var tables = trained_on(training, numbering)
+  learn(edit tables, passage, numbering, proof_only(symbols_of(training)), edit sink)
+}
+
+fn add_in_blocks<S: Sink>(ranks: [Rank], edit sink: S) {
+  claim sink.received() == (old sink).received() + ranks
+
+  var rest = ranks
+  while not rest.is_empty() {
+    invariant sink.received() + rest == (old sink).received() + ranks
+
+    block = rest.first_items(block_bytes)
+    sink.add(block)
+    rest = rest[block.size..]
+  }
 }
 
 // The commands use `each_block`, and this says what its blocks add up to.
 pub fn to_ranks(training: Str, passage: Str) -> List<Rank> {
-  tested claim same as guesser.to_ranks
+  claim never panics
+  claim terminates
+  claim result == model.ranks(training, passage)
+  claim same as guesser.to_ranks
 
-  var ranks = List<Rank>()
-  each_block(training, passage, block => ranks.extend(block))
-  ranks
+  var sink = Keep {}
+  each_block(training, passage, edit sink)
+  take sink.ranks
 }

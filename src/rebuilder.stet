@@ -82,8 +82,7 @@ fn Compact.trained_on(training: Str) -> Compact? {
   var numbering = Numbering.new()
   if not numbering.add_all(training) { return none }
 
-  var tables = Box.of(Tables {}), hashes = Hashes {}
-  ranker.learn(edit tables, training, numbering, proof_only([]), _ => {})
+  var tables = ranker.trained_on(training, numbering), hashes = Hashes {}
   for id in tables.recent { hashes = hashes.after(id, numbering) }
   Compact { tables, numbering, hashes }
 }

@@ -52,6 +52,14 @@ pub spec fn Numbering.has_all(self, text: Str) -> Bool {
   every char in text.char_list() { @has(char) }
 }
 
+pub proof fn parts_are_numbered(numbering: Numbering, text: Str, start: Str, rest: Str) {
+  require numbering.has_all(text), text.bytes == start.bytes + rest.bytes
+  claim numbering.has_all(start), numbering.has_all(rest)
+  claim symbols_of(text) == symbols_of(start) + symbols_of(rest)
+
+  alphabet.chars_join(text, start, rest)
+}
+
 // The ids stand for the text's symbols from this position on, and for nothing before its start.
 pub spec fn Numbering.spells(self, ids: [Id], text: [Symbol], from: Int) -> Bool {
   opaque

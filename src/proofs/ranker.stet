@@ -138,3 +138,158 @@ proof fn six_takes_a_step(
   prove if rank == missed { is_first_miss(miss, count, stretch, numbering) }
   prove stretch.misses_before(at + 1, 1) == count + rank / missed
 }
+
+spec fn hash_of_four(miss: Miss, stretch: Stretch) -> u64 {
+  opaque
+  model.context(stretch.seen_at(position_of(miss)), 1)
+}
+
+spec fn is_second_miss(
+  second: SecondMiss,
+  index: Int,
+  stretch: Stretch,
+  numbering: Numbering,
+) -> Bool {
+  opaque
+  at = position_of(second.miss)
+  stretch.is_missed(at, 2)
+    and stretch.misses_before(at, 2) == index
+    and second.after_four[7] == 0
+    and named(ids_in(second.miss) + second.after_four[..7], numbering)
+      == model.listed(stretch.seen_at(at), 2)
+}
+
+spec fn are_second_misses(
+  misses: [SecondMiss],
+  stretch: Stretch,
+  end: Int,
+  numbering: Numbering,
+) -> Bool {
+  opaque
+  misses.size == stretch.misses_before(end, 2)
+    and every index, miss in misses { is_second_miss(miss, index, stretch, numbering) }
+}
+
+spec fn Block.has_tried_four(self, numbering: Numbering) -> Bool {
+  @ranks.size == @stretch.symbols.size
+    and is_loaded(@ids, @stretch, numbering)
+    and @stretch.is_ranked(@ranks, @ranks.size, 2)
+    and are_second_misses(@second_misses, @stretch, @ranks.size, numbering)
+}
+
+spec fn four_has_reached(
+  end: Int,
+  table: AfterFour,
+  ranks: [Rank],
+  misses: [SecondMiss],
+  stretch: Stretch,
+  numbering: Numbering,
+) -> Bool {
+  0 <= end <= ranks.size
+    and ranks.size == stretch.symbols.size
+    and compact.knows(table, numbering, stretch.seen_at(end))
+    and stretch.is_ranked(ranks, ranks.size, 1)
+    and stretch.is_ranked(ranks, end, 2)
+    and are_second_misses(misses, stretch, end, numbering)
+}
+
+// There's nothing to do until the next miss, or the end.
+proof fn four_skips(
+  from: Int,
+  to: Int,
+  ids: [Id],
+  table: AfterFour,
+  ranks: [Rank],
+  misses: [SecondMiss],
+  stretch: Stretch,
+  numbering: Numbering,
+) {
+  require is_loaded(ids, stretch, numbering),
+    four_has_reached(from, table, ranks, misses, stretch, numbering)
+  require stretch.is_missed(to, 1) or to == ranks.size
+  require stretch.misses_before(from, 1) == stretch.misses_before(to, 1)
+  decreases ranks.size - from
+  claim four_has_reached(to, table, ranks, misses, stretch, numbering)
+
+  if from > to {
+    stretches.misses_only_grow(stretch, to, from, 1)
+  } else if from < to {
+    stretches.misses_only_grow(stretch, from, to, 1)
+    has_its_context(ids, stretch, from, numbering)
+    model.listed_by_level(stretch.seen_at(from), stretch.symbols[from])
+    prove not stretch.is_missed(from, 1) and not stretch.is_missed(from, 2)
+    compact.is_not_asked(table, ids[from + longest_context], numbering, stretch.seen_at(from))
+    four_skips(from + 1, to, ids, table, ranks, misses, stretch, numbering)
+  }
+}
+
+spec fn short_has_reached(
+  end: Int,
+  short: ShortContexts,
+  ranks: [Rank],
+  stretch: Stretch,
+  numbering: Numbering,
+) -> Bool {
+  0 <= end <= ranks.size
+    and ranks.size == stretch.symbols.size
+    and short.knows(numbering, stretch.seen_at(end))
+    and stretch.is_ranked(ranks, ranks.size, 2)
+    and every at in 0..end { ranks[at] == stretch.rank_at(at) }
+}
+
+proof fn short_skips(
+  from: Int,
+  to: Int,
+  ids: [Id],
+  short: ShortContexts,
+  ranks: [Rank],
+  stretch: Stretch,
+  numbering: Numbering,
+) {
+  require is_loaded(ids, stretch, numbering),
+    short_has_reached(from, short, ranks, stretch, numbering)
+  require stretch.is_missed(to, 2) or to == ranks.size
+  require stretch.misses_before(from, 2) == stretch.misses_before(to, 2)
+  decreases ranks.size - from
+  claim short_has_reached(to, short, ranks, stretch, numbering)
+
+  if from > to {
+    stretches.misses_only_grow(stretch, to, from, 2)
+  } else if from < to {
+    stretches.misses_only_grow(stretch, from, to, 2)
+    has_its_context(ids, stretch, from, numbering)
+    prove not stretch.is_missed(from, 2)
+    compact.short_are_not_asked(
+      short,
+      ids[from + longest_context],
+      numbering,
+      stretch.seen_at(from),
+    )
+    short_skips(from + 1, to, ids, short, ranks, stretch, numbering)
+  }
+}
+
+// Each block's stretch follows that of the block ahead of it, and each table has learned as far as
+// the next block that it's due to take.
+spec fn are_in_line(
+  first: Block,
+  second: Block,
+  third: Block,
+  tables: Tables,
+  numbering: Numbering,
+) -> Bool {
+  first.stretch.has_ranks(first.ranks)
+    and first.ranks.size == first.stretch.symbols.size
+    and third.stretch.before == first.stretch.all()
+    and third.has_tried_four(numbering)
+    and tables.short.knows(numbering, third.stretch.before)
+    and second.stretch.before == third.stretch.all()
+    and second.has_tried_six(numbering)
+    and compact.knows(tables.after_four, numbering, second.stretch.before)
+    and six_knows(tables.after_six, numbering, second.stretch.all())
+    and numbering.spells(
+      tables.recent,
+      second.stretch.all(),
+      second.stretch.all().size - longest_context,
+    )
+}

@@ -67,7 +67,7 @@ pub spec fn Search.has_reached(
   }
 }
 
-proof fn names_one_more(ids: [Id], at: Int, numbering: Numbering) {
+pub proof fn names_one_more(ids: [Id], at: Int, numbering: Numbering) {
   require 0 <= at < ids.size
   claim named(ids[..at + 1], numbering)
     == named(ids[..at], numbering) + if ids[at] == 0 { [] } else { [numbering.symbol_of(ids[at])] }

@@ -59,6 +59,10 @@ pub spec fn Tables.know(self, numbering: Numbering, seen: [Symbol]) -> Bool {
     and @short.knows(numbering, seen)
 }
 
+pub spec fn Tables.have_read(self, numbering: Numbering, seen: [Symbol]) -> Bool {
+  @know(numbering, seen) and numbering.spells(@recent, seen, seen.size - longest_context)
+}
+
 pub spec fn are_hashes_of(hashes: ShortHashes, seen: [Symbol]) -> Bool {
   hashes[1] == model.hash_of(seen, 1)
     and hashes[2] == model.hash_of(seen, 2)
