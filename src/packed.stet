@@ -39,6 +39,7 @@ type Packer {
   first_guesses: Size = 0,
   ranks: ProofOnly<List<Rank>> = proof_only([]),
 }
+  claim @first_guesses <= @ranks.size
 
 Packer is ranker.Sink {
   fn received(self) -> ProofOnly<List<Rank>> { @ranks }

@@ -407,6 +407,7 @@ inline fn short_hashes(context: [Id], numbering: Numbering) -> ShortHashes {
 pub trait Sink {
   received(self) -> ProofOnly<List<Rank>>
   add(edit self, ranks: [Rank])
+    proved require @received().size + ranks.size <= Size.max_items()
     claim @received() == (old self).received() + ranks
 }
 
@@ -441,8 +442,10 @@ pub fn trained_on(text: Str, numbering: Numbering) -> Box<Tables> {
 // Teaches the tables a text whose characters have all been numbered, and passes on its ranks.
 fn learn<S: Sink>(edit tables: Tables, text: Str, numbering: Numbering, seen: Seen, edit sink: S) {
   proved require numbering.has_all(text), tables.have_read(numbering, seen)
+  proved require sink.received().is_empty()
+  claim never panics
   claim tables.have_read(numbering, seen + symbols_of(text))
-  claim sink.received() == (old sink).received() + model.ranks_after(seen, symbols_of(text))
+  claim sink.received() == model.ranks_after(seen, symbols_of(text))
 
   empty = Block { stretch: proof_only(Stretch { before: seen }) }
   var rest = text, first = copy empty, second = copy empty, third = empty
@@ -452,7 +455,7 @@ fn learn<S: Sink>(edit tables: Tables, text: Str, numbering: Numbering, seen: Se
     invariant numbering.has_all(rest), are_in_line(first, second, third, tables, numbering)
     invariant first.stretch.before == seen + passed_on
     invariant second.stretch.all() + symbols_of(rest) == seen + symbols_of(text)
-    invariant sink.received() == (old sink).received() + model.ranks_after(seen, passed_on)
+    invariant sink.received() == model.ranks_after(seen, passed_on)
 
     piece = rest.first_bytes(block_bytes)
     later = rest[piece.size..]
@@ -481,8 +484,10 @@ fn learn<S: Sink>(edit tables: Tables, text: Str, numbering: Numbering, seen: Se
 
 // Passes on the passage's ranks in order, some at a time.
 pub fn each_block<S: Sink>(training: Str, passage: Str, edit sink: S) {
+  proved require sink.received().is_empty()
+
   // The blocks add up to the model's ranks, wherever they're cut and whichever guesser finds them.
-  claim sink.received() == (old sink).received() + model.ranks(training, passage)
+  claim sink.received() == model.ranks(training, passage)
 
   var numbering = Numbering.new()
   if not (numbering.add_all(training) and numbering.add_all(passage)) {
@@ -494,11 +499,12 @@ pub fn each_block<S: Sink>(training: Str, passage: Str, edit sink: S) {
 }
 
 fn add_in_blocks<S: Sink>(ranks: [Rank], edit sink: S) {
-  claim sink.received() == (old sink).received() + ranks
+  proved require sink.received().is_empty()
+  claim sink.received() == ranks
 
   var rest = ranks
   while not rest.is_empty() {
-    invariant sink.received() + rest == (old sink).received() + ranks
+    invariant sink.received() + rest == ranks
 
     block = rest.first_items(block_bytes)
     sink.add(block)

@@ -84,7 +84,7 @@ pub inline fn insert<count, n>(
 pub const lead = 32
 
 // Fetches a row for each step, and goes through the table in `length` steps.
-inline fn Table.sweep<count, R: Plain>(self, step: Size, length: Int) {
+inline fn Table.sweep<count, R: Plain>(self, step: Int, length: Int) {
   @rows.prefetch(step % length * (count / length))
 }
 
