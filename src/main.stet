@@ -88,14 +88,14 @@ fn refuse_to_replace(input: Path?, output: Path?) {
   }
 }
 
-type Printer { writer: numbers.Writer, ranks: ProofOnly<List<Rank>> = proof_only([]) }
+type Printer { writer: numbers.Writer }
 
 Printer is ranker.Sink {
-  fn received(self) -> ProofOnly<List<Rank>> { @ranks }
+  fn received(self) -> ProofOnly<List<Rank>> { @writer.ranks }
 
   fn add(edit self, ranks: [Rank]) {
-    Stdout.write(@writer.write(ranks))
-    @ranks = proof_only(@ranks + ranks)
+    @writer.write(ranks)
+    Stdout.write(@writer.text())
   }
 }
 

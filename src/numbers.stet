@@ -1,4 +1,6 @@
 // Ranks as plain numbers, which a class can read, copy and change.
+part proofs/numbers
+
 import ./alphabet { Rank, symbol_count }
 
 const ranks_per_line = 25
@@ -13,7 +15,15 @@ NotARank is Shown {
 }
 
 // Writes a passage's ranks some at a time.
-pub type Writer { count: Size, written: Size = 0, buffer: List<u8> = [] }
+pub type Writer {
+  pub readonly count: Size,
+  written: Size = 0,
+  // The latest ranks' text is the first `size` bytes.
+  buffer: List<u8> = [],
+  size: Size = 0,
+  pub readonly ranks: ProofOnly<List<Rank>> = proof_only([]),
+}
+  claim @written == @ranks.size, @size <= @buffer.size
 
 pub fn Writer.new(count: Size) -> Writer { Writer { count } }
 
@@ -21,28 +31,89 @@ pub fn Writer.new(count: Size) -> Writer { Writer { count } }
 const max_item_bytes = 8
 
 // The digits and the space for each rank below 1,000, with the first in the lowest byte.
-const short_items: List<u32> = List.filled_by(1000, rank => u32("{rank} ".bytes.load_le64_padded()))
+const short_items: List<u32> = List.filled_by(1000, rank => short_item(u32(rank)))
 
-// Returns the text for the next ranks.
-pub fn Writer.write(edit self, ranks: [Rank]) -> edit [u8] {
+fn short_item(rank: u32) -> u32 {
+  (hundreds, tens, ones) = (rank / 100 % 10 + '0', rank / 10 % 10 + '0', rank % 10 + '0')
+  last_two = ones + 0x100 * u32(' ')
+  if rank < 10 { return last_two }
+  if rank < 100 { tens + 0x100 * last_two } else { hundreds + 0x100 * tens + 0x1_0000 * last_two }
+}
+
+// Makes the text for the next ranks, in place of the last.
+pub fn Writer.write(edit self, ranks: [Rank]) {
+  require @written + ranks.size <= @count
+  claim never panics
+  claim terminates
+
+  // The texts add up to the same, however the ranks are cut up.
+  claim @ranks == old @ranks + ranks, @count == old @count
+  claim printed(old @ranks, @count) + @text() == printed(@ranks, @count)
+
   @buffer.grow_to(max_item_bytes * ranks.size, 0)
   edit buffer = @buffer[..]
-  var rest = ranks, size: Size = 0
-  while not rest.is_empty() {
-    line = rest.first_items(ranks_per_line - @written % ranks_per_line)
-    for rank in line { size += put_item(edit buffer[size..], rank) }
-    rest = rest[line.size..]
+  var done: Size = 0, size: Size = 0
+  while done < ranks.size {
+    invariant done <= ranks.size, size <= max_item_bytes * done, @written == old @written + done
+    invariant printed(@ranks, @count) + buffer[..size] == printed(@ranks + ranks[..done], @count)
+
+    line = ranks[done..].first_items(ranks_per_line - @written % ranks_per_line)
+    spec before = buffer[..size]
+    line_size =
+      put_line(edit buffer[size..], line, @written, @count, proof_only(@ranks + ranks[..done]))
+    prove buffer[..size + line_size] == before + buffer[size..][..line_size]
+    prove @ranks + ranks[..done + line.size] == @ranks + ranks[..done] + line
+    size += line_size
+    done += line.size
     @written += line.size
-    if @written % ranks_per_line == 0 or @written == @count { buffer[size - 1] = '\n' }
   }
 
-  @buffer[..size]
+  @size = size
+  @ranks = proof_only(@ranks + ranks)
+}
+
+pub fn Writer.text(self) -> [u8] { @buffer[..@size] }
+
+// Writes ranks that all belong on one line, and returns their text's size.
+inline fn put_line(
+  edit buffer: [u8],
+  line: [Rank],
+  written: Size,
+  count: Size,
+  earlier: ProofOnly<List<Rank>>,
+) -> Size {
+  proved require written == earlier.size, 0 < line.size <= ranks_per_line - written % ranks_per_line
+  proved require max_item_bytes * line.size <= buffer.size, written + line.size <= count
+  claim never panics
+  claim result <= max_item_bytes * line.size
+  claim printed(earlier, count) + buffer[..result] == printed(earlier + line, count)
+
+  var size: Size = 0
+  for at, rank in line {
+    invariant at <= size <= max_item_bytes * at, buffer[..size] == spaced(line[..at])
+
+    spec before = buffer[..size]
+    item_size = put_item(edit buffer[size..], rank)
+    prove buffer[..size + item_size] == before + buffer[size..][..item_size]
+    size += item_size
+  }
+
+  proof prints_a_line(earlier, line, count)
+  end = written + line.size
+  if end % ranks_per_line == 0 or end == count { buffer[size - 1] = '\n' }
+  size
 }
 
 // Returns the item's size, though it may write more than that.
 inline fn put_item(edit buffer: [u8], rank: Rank) -> Size {
+  proved require buffer.size >= max_item_bytes
+  claim never panics
+  claim result <= max_item_bytes, buffer[..result] == decimal(rank) + [' ']
+
   if short_items.get(rank) is some(item) {
     buffer.store_le32(0, item)
+    prove item == short_item(rank)
+    proof short_items_are_decimal(buffer, rank)
     return 2 + Int(rank >= 10) + Int(rank >= 100)
   }
 
@@ -52,8 +123,11 @@ inline fn put_item(edit buffer: [u8], rank: Rank) -> Size {
 }
 
 pub fn write(ranks: [Rank]) -> Text {
+  claim result == printed(ranks, ranks.size)
+
   var writer = Writer.new(ranks.size)
-  writer.write(ranks).utf8() else panic("digits and whitespace are UTF-8")
+  writer.write(ranks)
+  writer.text().utf8() else panic("digits and whitespace are UTF-8")
 }
 
 // Reads numbers that are separated by spaces or line breaks, from a text that comes in pieces.

@@ -34,7 +34,11 @@ test "ranks are written as a plain version does, however they're cut up" (
 ) {
   all = ranks + [1, 9, 10, 99, 100, 999, 1000, symbol_count] + ranks.map(rank => rank % 120 + 1)
   var writer = Writer.new(all.size), text = List<u8>()
-  for part in all.chunks(1 + Int(piece) % 60) { text.extend(writer.write(part)) }
+  for part in all.chunks(1 + Int(piece) % 60) {
+    writer.write(part)
+    text.extend(writer.text())
+  }
+
   expect text == plain_write(all).bytes
 }
 

@@ -406,8 +406,8 @@ inline fn short_hashes(context: [Id], numbering: Numbering) -> ShortHashes {
 // Takes a passage's ranks in order, some at a time.
 pub trait Sink {
   received(self) -> ProofOnly<List<Rank>>
+
   add(edit self, ranks: [Rank])
-    proved require @received().size + ranks.size <= Size.max_items()
     claim @received() == (old self).received() + ranks
 }
 
@@ -432,21 +432,24 @@ pub fn trained_on(text: Str, numbering: Numbering) -> Box<Tables> {
   claim never panics
   claim result.have_read(numbering, symbols_of(text))
 
-  var tables = Box.of(Tables {}), sink = Discard {}
+  tables = Box.of(Tables {})
+  var sink = Discard {}
   proof compact.new_tables_know_nothing(tables, numbering)
   proof numbered.ids_are_unique(numbering, 0)
-  learn(edit tables, text, numbering, proof_only([]), edit sink)
-  tables
+  Reading { tables, text, numbering, seen: proof_only([]) }.learn(edit sink)
 }
 
-// Teaches the tables a text whose characters have all been numbered, and passes on its ranks.
-fn learn<S: Sink>(edit tables: Tables, text: Str, numbering: Numbering, seen: Seen, edit sink: S) {
-  proved require numbering.has_all(text), tables.have_read(numbering, seen)
-  proved require sink.received().is_empty()
-  claim never panics
-  claim tables.have_read(numbering, seen + symbols_of(text))
-  claim sink.received() == model.ranks_after(seen, symbols_of(text))
+// Tables, and the text that they're about to read.
+type Reading { tables: Box<Tables>, text: Str, numbering: read Numbering, seen: Seen }
+  claim @numbering.has_all(@text), @tables.have_read(@numbering, @seen)
 
+// Teaches the tables the text, and passes on its ranks.
+fn Reading.learn<S: Sink>(take self, edit sink: S) -> Box<Tables> {
+  claim result.have_read(@numbering, @seen + symbols_of(@text))
+  claim sink.received() == (old sink).received() + model.ranks_after(@seen, symbols_of(@text))
+
+  (text, numbering, seen) = (@text, @numbering, @seen)
+  var tables = take @tables
   empty = Block { stretch: proof_only(Stretch { before: seen }) }
   var rest = text, first = copy empty, second = copy empty, third = empty
   spec var passed_on: List<Symbol> = []
@@ -455,7 +458,7 @@ fn learn<S: Sink>(edit tables: Tables, text: Str, numbering: Numbering, seen: Se
     invariant numbering.has_all(rest), are_in_line(first, second, third, tables, numbering)
     invariant first.stretch.before == seen + passed_on
     invariant second.stretch.all() + symbols_of(rest) == seen + symbols_of(text)
-    invariant sink.received() == model.ranks_after(seen, passed_on)
+    invariant sink.received() == (old sink).received() + model.ranks_after(seen, passed_on)
 
     piece = rest.first_bytes(block_bytes)
     later = rest[piece.size..]
@@ -471,40 +474,67 @@ fn learn<S: Sink>(edit tables: Tables, text: Str, numbering: Numbering, seen: Se
         first.load(piece, numbering, edit tables.recent, loaded)
         first.try_six(edit tables.after_six, numbering)
       },
-      () => parallel.both_complete(
-        () => second.try_four(edit tables.after_four, numbering),
-        () => third.try_short(edit tables.short, numbering),
+      () => try_four_and_short(
+        edit second,
+        edit third,
+        edit tables.after_four,
+        edit tables.short,
+        numbering,
       ),
     )
 
     // The block that's finished comes back to the front, to hand over its ranks and be used again.
     (first, second, third) = (third, first, second)
   }
+
+  tables
+}
+
+// This is a function of its own because the prover can't rule out panics in nested parallel calls.
+fn try_four_and_short(
+  edit second: Block,
+  edit third: Block,
+  edit after_four: AfterFour,
+  edit short: ShortContexts,
+  numbering: Numbering,
+) {
+  proved require second.has_tried_six(numbering),
+    compact.knows(after_four, numbering, second.stretch.before)
+  proved require third.has_tried_four(numbering), short.knows(numbering, third.stretch.before)
+  claim never panics
+  claim terminates
+  claim second.stretch == old second.stretch, second.has_tried_four(numbering)
+  claim third.stretch == old third.stretch, third.stretch.has_ranks(third.ranks)
+  claim compact.knows(after_four, numbering, second.stretch.all())
+  claim short.knows(numbering, third.stretch.all())
+
+  _ = parallel.both_complete(
+    () => second.try_four(edit after_four, numbering),
+    () => third.try_short(edit short, numbering),
+  )
 }
 
 // Passes on the passage's ranks in order, some at a time.
-pub fn each_block<S: Sink>(training: Str, passage: Str, edit sink: S) {
-  proved require sink.received().is_empty()
-
+pub fn each_block<S: Sink + Owned>(training: Str, passage: Str, edit sink: S) {
   // The blocks add up to the model's ranks, wherever they're cut and whichever guesser finds them.
-  claim sink.received() == model.ranks(training, passage)
+  claim sink.received() == (old sink).received() + model.ranks(training, passage)
 
   var numbering = Numbering.new()
   if not (numbering.add_all(training) and numbering.add_all(passage)) {
     return add_in_blocks(guesser.to_ranks(training, passage), edit sink)
   }
 
-  var tables = trained_on(training, numbering)
-  learn(edit tables, passage, numbering, proof_only(symbols_of(training)), edit sink)
+  tables = trained_on(training, numbering)
+  seen: Seen = proof_only(symbols_of(training))
+  _ = Reading { tables, text: passage, numbering, seen }.learn(edit sink)
 }
 
 fn add_in_blocks<S: Sink>(ranks: [Rank], edit sink: S) {
-  proved require sink.received().is_empty()
-  claim sink.received() == ranks
+  claim sink.received() == (old sink).received() + ranks
 
   var rest = ranks
   while not rest.is_empty() {
-    invariant sink.received() + rest == ranks
+    invariant sink.received() + rest == (old sink).received() + ranks
 
     block = rest.first_items(block_bytes)
     sink.add(block)

@@ -1,0 +1,135 @@
+// What printed ranks look like, and why they read back.
+part of numbers
+
+// The text for the first ranks of a passage that has `count`.
+pub spec fn printed(ranks: [Rank], count: Int) -> [u8] {
+  opaque
+
+  claim ends_a_word(result), every byte in result { byte < 128 }
+
+  last = ranks.last() else return []
+  is_line_end = ranks.size % ranks_per_line == 0 or ranks.size == count
+  printed(ranks[..ranks.size - 1], count) + decimal(last) + [if is_line_end { '\n' } else { ' ' }]
+}
+
+// The rank that each word of a text stands for, or 0 for a word that isn't one.
+pub spec fn ranks_in(text: [u8]) -> [u32] { word_values(without_mark(text)) }
+
+pub proof fn printed_ranks_read_back(ranks: [Rank], count: Int) {
+  claim ranks_in(printed(ranks, count)) == ranks
+
+  prove without_mark(printed(ranks, count)) == printed(ranks, count)
+
+  if ranks.last() is some(last) {
+    (before, text) = (ranks[..ranks.size - 1], printed(ranks, count))
+    item = decimal(last) + [text[text.size - 1]]
+    prove text == printed(before, count) + item
+    printed_ranks_read_back(before, count)
+    prove without_mark(printed(before, count)) == printed(before, count)
+    values_join(printed(before, count), item)
+    an_item_reads_back(last, text[text.size - 1])
+  }
+}
+
+proof fn short_items_are_decimal(buffer: [u8], rank: Rank) {
+  require rank < 1000, buffer.size >= 4, buffer.load_le32(0) == short_item(rank)
+  claim buffer[..2 + Int(rank >= 10) + Int(rank >= 100)] == decimal(rank) + [' ']
+
+  unfold decimal(rank) 3
+}
+
+spec fn spaced(ranks: [Rank]) -> [u8] {
+  last = ranks.last() else return []
+  spaced(ranks[..ranks.size - 1]) + decimal(last) + [' ']
+}
+
+proof fn prints_a_line(earlier: [Rank], line: [Rank], count: Int) {
+  end = earlier.size + line.size
+
+  require 0 < line.size <= ranks_per_line - earlier.size % ranks_per_line, end <= count
+
+  claim printed(earlier + line, count)
+    == printed(earlier, count)
+      + if end % ranks_per_line == 0 or end == count {
+        spaced(line).with_item_at(spaced(line).size - 1, '\n')
+      } else {
+        spaced(line)
+      }
+
+  prove (earlier + line)[..end - 1] == earlier + line[..line.size - 1]
+  unfold printed(earlier + line, count)
+  if line.size > 1 { prints_a_line(earlier, line[..line.size - 1], count) }
+}
+
+proof fn an_item_reads_back(rank: Rank, space: u8) {
+  require space.is_space()
+  claim word_values(decimal(rank) + [space]) == [rank]
+
+  item = decimal(rank) + [space]
+  decimal_back(rank)
+  prove word_size(item) == decimal(rank).size
+  prove item[..word_size(item)] == decimal(rank)
+  prove value_of(decimal(rank)) == rank
+  unfold word_values(item) 3
+}
+
+spec fn without_mark(text: [u8]) -> [u8] {
+  opaque
+  if text.size >= 3 and text[0] == 0xef and text[1] == 0xbb and text[2] == 0xbf {
+    text[3..]
+  } else {
+    text
+  }
+}
+
+spec fn word_values(text: [u8]) -> [u32] {
+  opaque
+
+  decreases text.size
+  claim result.size <= text.size
+
+  if text.is_empty() { return [] }
+  if text[0].is_space() { return word_values(text[1..]) }
+  [value_of(text[..word_size(text)])] + word_values(text[word_size(text)..])
+}
+
+spec fn word_size(text: [u8]) -> Int { text.find_where(byte => byte.is_space()) else text.size }
+
+spec fn value_of(word: [u8]) -> u32 {
+  opaque
+  if word.parse_digits(10) is some(number) and 1 <= number <= symbol_count {
+    u32(number)
+  } else {
+    0
+  }
+}
+
+pub spec fn ends_a_word(text: [u8]) -> Bool { text.is_empty() or text[text.size - 1].is_space() }
+
+proof fn values_join(first: [u8], second: [u8]) {
+  require ends_a_word(first)
+  decreases first.size
+  claim word_values(first + second) == word_values(first) + word_values(second)
+
+  if not first.is_empty() {
+    prove word_size(first + second) == word_size(first)
+    skipped = max(word_size(first), 1)
+    values_join(first[skipped..], second)
+    prove (first + second)[skipped..] == first[skipped..] + second
+    prove (first + second)[..skipped] == first[..skipped]
+    unfold word_values(first + second)
+    unfold word_values(first)
+  }
+}
+
+// What follows whitespace makes no difference to the ranks before it.
+pub proof fn ranks_join(first: [u8], second: [u8]) {
+  require ends_a_word(first)
+  claim ranks_in(first + second)
+    == ranks_in(first) + if first.is_empty() { ranks_in(second) } else { word_values(second) }
+
+  if not first.is_empty() {
+    prove without_mark(first + second) == without_mark(first) + second
+    values_join(without_mark(first), second)
+  }
+}
