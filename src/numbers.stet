@@ -136,26 +136,72 @@ pub type Reader {
   unfinished: List<u8> = [],
   has_started: Bool = false,
   count: Size = 0,
+  // The text whose ranks it has given.
+  pub readonly finished: ProofOnly<List<u8>> = proof_only([]),
+}
+
+// All of the text so far.
+pub spec fn Reader.text(self) -> [u8] { @finished + @unfinished }
+
+// It hasn't failed, or been told that the text has ended.
+pub spec fn Reader.is_open(self) -> Bool {
+  ends_a_word(@finished) and @has_started == (@finished.size > 0)
 }
 
 pub fn Reader.new() -> Reader { Reader {} }
 
 // Appends the ranks that this piece completes.
 pub fn Reader.read(edit self, piece: [u8], edit ranks: List<Rank>) {
+  proved require @is_open()
+  claim if succeeds {
+    @is_open()
+      and @text() == (old self).text() + piece
+      and has_added(old ranks, ranks, old @finished, @finished)
+  }
+
+  claim if fails {
+    every whole: List<u8> {
+      if ((old self).text() + piece).is_prefix_of(whole) { ranks_in(whole).has(0) }
+    }
+  }
+
   last_space = piece.find_last_where(byte => byte.is_space()) else return @unfinished.extend(piece)
   @unfinished.extend(piece[..=last_space])
+  prove every whole: List<u8> {
+    if @text().is_prefix_of(whole) and ranks_in(@text()).has(0) { ranks_in(whole).has(0) }
+  } by {
+    ranks_join(@text(), whole[@text().size..])
+    prove whole == @text() + whole[@text().size..]
+  }
+
   @finish(edit ranks)
   @unfinished.extend(piece[last_space + 1..])
 }
 
 // Appends the rank that the text ended with, if no whitespace followed it.
 pub fn Reader.finish(edit self, edit ranks: List<Rank>) {
+  proved require @is_open()
+  claim @finished == (old self).text()
+  claim if succeeds {
+    @has_started
+      and @unfinished.is_empty()
+      and has_added(old ranks, ranks, old @finished, @finished)
+  }
+
+  claim if fails { ranks_in(@finished).has(0) }
+
   text = if @has_started {
     @unfinished[..]
   } else {
     @unfinished.strip_prefix("\u{feff}") else @unfinished[..]
   }
 
+  prove ranks_in(@text()) == ranks_in(@finished) + word_values(text) by {
+    ranks_join(@finished, @unfinished)
+    prove @has_started or text == without_mark(@unfinished)
+  }
+
+  @finished = proof_only(@text())
   size_before = ranks.size
   is_valid = append_ranks(text, edit ranks)
   @count += ranks.size - size_before
@@ -166,10 +212,19 @@ pub fn Reader.finish(edit self, edit ranks: List<Rank>) {
 
 // Returns false at the first word that isn't a rank.
 fn append_ranks(text: [u8], edit ranks: List<Rank>) -> Bool {
+  claim never panics
+  claim terminates
+  claim if result { ranks == old ranks + word_values(text) } else { word_values(text).has(0) }
+
   var at: Size = 0
   while at < text.size {
+    invariant at <= text.size, ranks + word_values(text[at..]) == old ranks + word_values(text)
+
+    proof unfold word_values(text[at..])
+
     // Nearly every rank is one digit.
     if text[at] is '1'..='9' and text.get(at + 1) == ' ' {
+      proof reads_one_digit(text[at..])
       ranks.push(text[at] - '0')
       at += 2
     } else if text[at].is_space() {
@@ -184,4 +239,8 @@ fn append_ranks(text: [u8], edit ranks: List<Rank>) -> Bool {
   true
 }
 
-fn parse_rank(word: [u8]) -> Rank? { Rank.of(try u32.of(try word.parse_digits(10))) }
+fn parse_rank(word: [u8]) -> Rank? {
+  claim if result is some(rank) { value_of(word) == rank } else { value_of(word) == 0 }
+
+  Rank.of(try u32.of(try word.parse_digits(10)))
+}

@@ -133,3 +133,18 @@ pub proof fn ranks_join(first: [u8], second: [u8]) {
     values_join(without_mark(first), second)
   }
 }
+
+// The list has gained the ranks that the text has.
+pub spec fn has_added(before: [Rank], after: [Rank], old_text: [u8], new_text: [u8]) -> Bool {
+  before.is_prefix_of(after) and ranks_in(new_text) == ranks_in(old_text) + after[before.size..]
+}
+
+proof fn reads_one_digit(text: [u8]) {
+  require text.size >= 2, text[0] is '1'..='9', text[1] == ' '
+  claim word_values(text) == [u32(text[0] - '0')] + word_values(text[2..])
+
+  prove word_size(text) == 1
+  prove value_of(text[..1]) == text[0] - '0'
+
+  unfold word_values(text) 2
+}
