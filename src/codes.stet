@@ -12,6 +12,8 @@
 
 must not panic
 
+part proofs/encoding
+
 import masks
 import cursor/bits
 import ./alphabet { Rank, symbol_count }
@@ -25,47 +27,77 @@ const max_zeros = 20
 // The bits run out, hold a number that can't be there, or go on after the last rank.
 pub data Damaged {}
 
+type Run = Int where 0 <= it < max_run
+
+// The bits that don't fill a byte yet are the lowest `pending` of `word`.
+type Bits { bytes: List<u8>, word: u64 = 0, pending: Int where 0 <= it < 8 = 0 }
+
 // Takes a passage's ranks some at a time.
 pub type Encoder {
-  bytes: List<u8>,
-  // The bits that don't fill a byte yet are the lowest `pending` of `word`.
-  word: u64 = 0,
-  pending: Int where 0 <= it < 8 = 0,
+  out: Bits,
   // The right first guesses since the last run was written.
-  run: Int where 0 <= it < max_run = 0,
+  run: Run = 0,
+  pub readonly header: ProofOnly<List<u8>>,
+  pub readonly ranks: ProofOnly<List<Rank>> = proof_only([]),
 }
+  claim has_taken(@out, @run, @header, @ranks)
 
 // The codes go after these bytes.
-pub fn Encoder.new(take bytes: List<u8>) -> Encoder { Encoder { bytes } }
+pub fn Encoder.new(take bytes: List<u8>) -> Encoder {
+  Encoder { header: proof_only(bytes), out: Bits { bytes } }
+}
 
 pub simd fn Encoder.add(edit self, ranks: [Rank]) {
-  for group in ranks.chunks(64) {
-    // Where a run ends is hard to predict, so this finds all of a group's misses at once.
-    var misses = find_misses(group), run_start = 0
-    while misses != 0 {
-      invariant 0 <= run_start <= group.size
+  claim @ranks == old @ranks + ranks, @header == old @header
 
-      // The bits that are left are the misses still to be written.
-      invariant every k in 0..64 {
-        has_bit(misses, k) == (run_start <= k < group.size and group[k] > 1)
-      }
+  var rest = ranks
+  while not rest.is_empty() {
+    invariant @ranks + rest == old @ranks + ranks, @header == old @header
 
-      at = masks.first_set_bit(misses)
-      misses = masks.clear_first_set_bit(misses)
-      @lengthen_run(at - run_start)
-      (run, miss) = (@run + 1, group[at] - 1)
-      @put((u64(run) << code_size(miss)) | u64(miss), code_size(run) + code_size(miss))
-      (@run, run_start) = (0, at + 1)
-    }
-
-    @lengthen_run(group.size - run_start)
+    group = rest.first_items(64)
+    @add_group(group)
+    rest = rest[group.size..]
   }
 }
 
+inline fn Encoder.add_group(edit self, group: [Rank]) {
+  require group.size <= 64
+  claim @ranks == old @ranks + group, @header == old @header
+
+  // Where a run ends is hard to predict, so this finds all of a group's misses at once.
+  var misses = find_misses(group), run_start = 0
+  while misses != 0 {
+    invariant 0 <= run_start <= group.size
+
+    // The bits that are left are the misses still to be written.
+    invariant every k in 0..64 {
+      has_bit(misses, k) == (run_start <= k < group.size and group[k] > 1)
+    }
+
+    invariant @ranks == old @ranks + group[..run_start], @header == old @header
+
+    at = masks.first_set_bit(misses)
+    misses = masks.clear_first_set_bit(misses)
+    @add_hits(group[run_start..at])
+    @add_miss(group[at])
+    run_start = at + 1
+  }
+
+  @add_hits(group[run_start..])
+}
+
 pub fn Encoder.finish(take self) -> List<u8> {
-  if @run > 0 { @put(u64(@run + 1), code_size(@run + 1)) }
-  if @pending > 0 { @put(0, 8 - @pending) }
-  take @bytes
+  // It makes no difference how the ranks were cut up.
+  claim @header.is_prefix_of(result), encodes(result[@header.size..], @ranks)
+
+  (header, ranks, run) = (@header, @ranks, @run)
+  var out = take @out
+  if run > 0 { out.put(u64(run + 1), code_size(run + 1), header) }
+  prove out.so_far(header) == all_codes(ranks)
+  spec padding = (8 - out.pending) % 8
+  if out.pending > 0 { out.put(0, 8 - out.pending, header) }
+  prove bits_of(out.bytes[header.size..]) == all_codes(ranks) + binary(0, padding)
+  take out.bytes
 }
 
 // Returns a bit for each rank that isn't 1.
@@ -77,26 +109,53 @@ inline fn find_misses(group: [Rank]) -> u64 {
   masks.bitmask_x64(k => k < group.size and group[k] > 1)
 }
 
-inline fn Encoder.lengthen_run(edit self, hits: Int) {
-  run = @run + hits
+inline fn Encoder.add_hits(edit self, hits: [Rank]) {
+  require hits.size <= max_run
+  proved require every rank in hits { rank == 1 }
+  claim @ranks == old @ranks + hits, @header == old @header
+
+  run = @run + hits.size
   if run < max_run {
     @run = run
   } else {
-    @put(max_run + 1, code_size(max_run + 1))
+    @out.put(max_run + 1, code_size(max_run + 1), @header)
     @run = run - max_run
   }
+
+  proof writes_hits(@ranks, hits)
+  @ranks = proof_only(@ranks + hits)
 }
 
-inline fn Encoder.put(edit self, code: u64, size: Int) {
-  require 1 <= size <= 56
+inline fn Encoder.add_miss(edit self, rank: Rank) {
+  require rank > 1
+  claim @ranks == old @ranks + [rank], @header == old @header
 
+  (run, miss) = (@run + 1, rank - 1)
+  proof codes_join(run, miss)
+  @out.put((u64(run) <<% code_size(miss)) | u64(miss), code_size(run) + code_size(miss), @header)
+  @run = 0
+
+  proof writes_one_more(@ranks, rank)
+  @ranks = proof_only(@ranks + [rank])
+}
+
+inline fn Bits.put(edit self, code: u64, size: Int, header: ProofOnly<List<u8>>) {
+  require 1 <= size <= 56
+  proved require code >> size == 0, header.is_prefix_of(@bytes)
+  claim header.is_prefix_of(@bytes), @pending == (old @pending + size) % 8
+  claim @so_far(header) == (old self).so_far(header) + binary(code, size)
+
+  proof binaries_join(@word, @pending, code, size)
   @word = (@word <<% size) | code
   filled = @pending + size
 
   // Writing all eight bytes, and dropping those that aren't finished, needs no branch.
   kept = @bytes.size + filled / 8
   @bytes.put_be64(@word <<% (64 - filled))
+  spec (before, stored) = ((old @bytes)[header.size..], @bytes[old @bytes.size..])
+  proof whole_bytes_are_stored(before, stored, @word, filled)
   @bytes.truncate(kept)
+  prove @bytes[header.size..] == before + stored[..filled / 8]
   @pending = filled % 8
 }
 
@@ -104,6 +163,7 @@ inline fn Encoder.put(edit self, code: u64, size: Int) {
 inline fn code_size(number: Number) -> Int { 2 * u64(number).bit_width() - 1 }
 
 pub fn encode(ranks: [Rank]) -> List<u8> {
+  claim encodes(result, ranks)
   tested claim decode(result, ranks.size) == ranks
 
   var encoder = Encoder.new([])
