@@ -12,8 +12,9 @@
 
 must not panic
 
-part proofs/encoding
+part proofs/encoding, proofs/decoding
 
+import lemmas
 import masks
 import cursor/bits
 import ./alphabet { Rank, symbol_count }
@@ -163,53 +164,72 @@ inline fn Bits.put(edit self, code: u64, size: Int, header: ProofOnly<List<u8>>)
 inline fn code_size(number: Number) -> Int { 2 * u64(number).bit_width() - 1 }
 
 pub fn encode(ranks: [Rank]) -> List<u8> {
-  claim encodes(result, ranks)
-  tested claim decode(result, ranks.size) == ranks
+  claim decode(result, ranks.size) == ranks
 
   var encoder = Encoder.new([])
   encoder.add(ranks)
-  encoder.finish()
+  bytes = encoder.finish()
+  proof decoding_undoes_encoding(bytes, ranks)
+  bytes
 }
 
 // Gives a passage's ranks some at a time.
-pub type Decoder { reader: bits.Reader, pub readonly left: Size }
+pub type Decoder { input: [u8], pub readonly position: Size = 0, pub readonly left: Size }
+  where position <= 8 * input.size
+
+pub spec fn Decoder.rest(self) -> [u32] { decoded(@input, @position, @left) }
 
 // The `count` ranks have to take up all of the input.
-pub fn Decoder.new(input: [u8], count: Size) -> Decoder {
-  Decoder { reader: bits.reader(input), left: count }
-}
+pub fn Decoder.new(input: [u8], count: Size) -> Decoder { Decoder { input, left: count } }
 
 // Appends at least `wanted` ranks, or else all that are left.
 pub fn Decoder.read(edit self, wanted: Size, edit ranks: List<Rank>) fails Damaged {
   claim if succeeds { ranks.size - old ranks.size == old @left - @left }
   claim if succeeds { old @left - @left >= min(wanted, old @left) }
 
-  // A small file can't stand for a huge passage.
+  // It makes no difference how many are wanted at a time.
   claim if succeeds {
-    old @left - @left <= 32 * (@reader.position - old @reader.position)
+    ranks + @rest() == old ranks + (old self).rest()
+  } else {
+    (old self).rest().has(0)
   }
 
-  var reader = @reader, left = @left
+  claim if succeeds and @left == 0 { @rest().is_empty() }
+
+  // A small file can't stand for a huge passage.
+  claim if succeeds { old @left - @left <= 32 * (@position - old @position) }
+
+  var position = @position, left = @left
   while left > 0 and @left - left < wanted {
-    run = read_number(edit reader) - 1
+    invariant position <= 8 * @input.size
+    invariant ranks + decoded(@input, position, left) == old ranks + @rest()
+
+    proof unfold decoded(@input, position, left)
+    run = read_number(@input, edit position) - 1
     if run > max_run or run > left { fail Damaged {} }
     append_run(run, edit ranks)
     left -= run
     if run < max_run and left > 0 {
-      miss = read_number(edit reader) + 1
+      miss = read_number(@input, edit position) + 1
       if miss > symbol_count { fail Damaged {} }
       ranks.push(u32(miss))
       left -= 1
     }
   }
 
-  if left == 0 and (reader.align() != 0 or reader.remaining() > 0) { fail Damaged {} }
-  (@reader, @left) = (reader, left)
+  if left == 0 and not is_padding(@input, position) { fail Damaged {} }
+  (@position, @left) = (position, left)
+}
+
+// Returns whether all that's left is less than a byte of zeros.
+fn is_padding(input: [u8], position: Size) -> Bool {
+  8 * input.size - position < 8 and bits.peek_at(input, position) >> 56 == 0
 }
 
 pub fn decode(input: [u8], count: Size) -> List<Rank> fails Damaged {
   claim if succeeds { result.size == count }
   claim if succeeds { count <= 256 * input.size }
+  claim if succeeds { result == decoded(input, 0, count) } else { decoded(input, 0, count).has(0) }
 
   var decoder = Decoder.new(input, count), ranks = List<Rank>()
   decoder.read(count, edit ranks)
@@ -218,7 +238,7 @@ pub fn decode(input: [u8], count: Size) -> List<Rank> fails Damaged {
 
 // A short run takes the same steps whatever its length, which is hard to predict.
 inline fn append_run(run: Size, edit ranks: List<Rank>) {
-  claim ranks.size == old ranks.size + run
+  claim ranks == old ranks + ones(run)
 
   size = ranks.size + run
   if run <= 16 { ranks.grow_by(16, 1) } else { ranks.grow_by(run, 1) }
@@ -227,14 +247,20 @@ inline fn append_run(run: Size, edit ranks: List<Rank>) {
 
 type Number = Int where 1 <= it < 2 << max_zeros
 
-inline fn read_number(edit reader: bits.Reader) -> Number fails Damaged {
-  claim if succeeds and result <= max_run + 1 {
-    result <= 32 * (reader.position - old reader.position)
+inline fn read_number(input: [u8], edit position: Size) -> Number fails Damaged {
+  proved require position <= 8 * input.size
+  claim if succeeds {
+    next_number(input, old position) == result and position == old position + code_size(result)
+  } else {
+    next_number(input, old position) is none
   }
 
-  ahead = reader.peek()
+  claim if succeeds and result <= max_run + 1 { result <= 32 * (position - old position) }
+
+  ahead = bits.peek_at(input, position)
   zeros = ahead.leading_zeros()
-  if zeros > max_zeros { fail Damaged {} }
-  reader.skip(2 * zeros + 1) catch _ { fail Damaged {} }
+  end = position + 2 * zeros + 1
+  if zeros > max_zeros or end > 8 * input.size { fail Damaged {} }
+  position = end
   Int(ahead >> (63 - 2 * zeros))
 }
