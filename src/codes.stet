@@ -184,6 +184,8 @@ pub fn Decoder.new(input: [u8], count: Size) -> Decoder { Decoder { input, left:
 
 // Appends at least `wanted` ranks, or else all that are left.
 pub fn Decoder.read(edit self, wanted: Size, edit ranks: List<Rank>) fails Damaged {
+  claim never panics
+  claim terminates
   claim if succeeds { ranks.size - old ranks.size == old @left - @left }
   claim if succeeds { old @left - @left >= min(wanted, old @left) }
 

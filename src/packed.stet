@@ -8,8 +8,10 @@
 //   the rest  the ranks, as codes.stet describes
 import crc
 import leb128
+import parallel
 import ./alphabet { Rank }
 import ./codes
+import ./model
 import ./ranker
 import ./rebuilder { Rebuilder }
 
@@ -34,24 +36,43 @@ pub data Packed { file: List<u8>, count: Size, first_guesses: Size, code_size: S
 
 pub fn is_packed(file: [u8]) -> Bool { file.starts_with(magic) }
 
-type Packer {
-  encoder: codes.Encoder,
-  first_guesses: Size = 0,
-  ranks: ProofOnly<List<Rank>> = proof_only([]),
+spec fn is_file_for(file: [u8], training: Str, passage: Str) -> Bool {
+  opaque
+  count = leb128.encoding(passage.char_count())
+  codes_at = count_at + count.size
+  file.size >= codes_at
+    and file[..training_checksum_at] == magic + [version]
+    and file.load_le32(training_checksum_at) == crc.crc32(0, training)
+    and file.load_le32(passage_checksum_at) == crc.crc32(0, passage)
+    and file[count_at..codes_at] == count
+    and codes.encodes(file[codes_at..], model.ranks(training, passage))
 }
-  claim @first_guesses <= @ranks.size
+
+// Unpacking undoes packing.
+pub proof fn unpacking_restores_the_passage(training: Str, passage: Str) {
+  claim unpack(training, pack(training, passage).file) == passage
+}
+
+type Packer { encoder: codes.Encoder, first_guesses: u64 = 0 }
+  claim @first_guesses == @encoder.ranks.count(rank => rank == 1) % (1 << 64)
 
 Packer is ranker.Sink {
-  fn received(self) -> ProofOnly<List<Rank>> { @ranks }
+  fn received(self) -> ProofOnly<List<Rank>> { @encoder.ranks }
 
   fn add(edit self, ranks: [Rank]) {
     @encoder.add(ranks)
-    @first_guesses += ranks.count(rank => rank == 1)
-    @ranks = proof_only(@ranks + ranks)
+
+    // `add` can't know that the total fits, so `pack` claims that this never wraps.
+    @first_guesses = @first_guesses +% u64(ranks.count(rank => rank == 1))
   }
 }
 
 pub fn pack(training: Str, passage: Str) -> Packed {
+  claim never panics
+  claim terminates
+  claim is_file_for(result.file, training, passage)
+  claim result.first_guesses == model.ranks(training, passage).count(rank => rank == 1)
+
   count = passage.char_count()
   var header = concat([magic, [version]])
   header.put_le32(checksum(training))
@@ -63,7 +84,7 @@ pub fn pack(training: Str, passage: Str) -> Packed {
   Packer { encoder, first_guesses, .. } = take packer
   file = encoder.finish()
   code_size = file.size - header.size
-  Packed { file, count, first_guesses, code_size }
+  Packed { file, count, first_guesses: Int(first_guesses), code_size }
 }
 
 pub fn unpack(training: Str, file: [u8]) -> Text fails Refusal {
@@ -71,32 +92,76 @@ pub fn unpack(training: Str, file: [u8]) -> Text fails Refusal {
   claim if succeeds { file.le32(training_checksum_at) == crc.crc32(0, training) }
   claim if succeeds { file.le32(passage_checksum_at) == crc.crc32(0, result) }
 
+  // No file makes it crash or hang, and one that's intact is never refused.
+  claim never panics
+  claim terminates
+  claim every packed: Text {
+    if is_file_for(file, training, packed) { succeeds and result == packed }
+  }
+
   if not is_packed(file) { fail :not_packed }
   if file.size <= count_at { fail :damaged }
   if file[magic.size] != version { fail :other_version }
   if file.load_le32(training_checksum_at) != checksum(training) { fail :other_training }
 
+  prove every packed: Text {
+    if is_file_for(file, training, packed) {
+      leb128.first(file[count_at..]) == u64(packed.char_count())
+        and leb128.end(file[count_at..], 0) == leb128.encoding(packed.char_count()).size
+    }
+  } by {
+    leb128.reads_back(file[count_at..], u64(packed.char_count()))
+  }
+
   var at = count_at
   stored_count = leb128.read(file, edit at) else fail :damaged
   count = Size.of(stored_count) else fail :damaged
+  prove every packed: Text {
+    if is_file_for(file, training, packed) {
+      codes.decoded(file[at..], 0, count) == model.ranks(training, packed)
+    }
+  } by {
+    codes.decoding_undoes_encoding(file[at..], model.ranks(training, packed))
+  }
+
   passage = rebuild(training, codes.Decoder.new(file[at..], count)) catch _ { fail :damaged }
+  prove every packed: Text {
+    if is_file_for(file, training, packed) { passage == packed }
+  } by {
+    model.ranks_decide_the_passage(training, passage, packed)
+  }
+
   if file.load_le32(passage_checksum_at) != checksum(passage) { fail :damaged }
   passage
 }
 
 // Another core decodes the next ranks while this one rebuilds.
 fn rebuild(training: Str, take decoder: codes.Decoder) -> Text fails codes.Damaged {
-  var rebuilder = Rebuilder.new(training), blocks = List.filled(2, List<Rank>())
-  _ = blocks.pipeline(
-    Int.max_value(),
-    (_, edit ranks) => {
-      ranks.clear()
-      decoder.read(block_ranks, edit ranks)
-      not ranks.is_empty()
-    },
-    (_, edit ranks) => rebuilder.add(ranks),
-  )
+  claim never panics
+  claim terminates
+  claim if succeeds {
+    model.ranks(training, result) == decoder.rest()
+  } else {
+    decoder.rest().has(0)
+  }
 
+  spec all = decoder.rest()
+  var rebuilder = Rebuilder.new(training), ready = List<Rank>(), coming = List<Rank>()
+  decoder.read(block_ranks, edit ready)
+  while decoder.left > 0 {
+    decreases decoder.left
+    invariant rebuilder.training == training, rebuilder.ranks() + ready + decoder.rest() == all
+    invariant if decoder.left == 0 { decoder.rest().is_empty() }
+
+    coming.clear()
+    _ = parallel.both_complete(
+      () => rebuilder.add(ready),
+      () => decoder.read(block_ranks, edit coming),
+    )
+    swap(edit ready, edit coming)
+  }
+
+  rebuilder.add(ready)
   rebuilder.finish()
 }
 
