@@ -1,7 +1,7 @@
 // Lays out the revealed letters, with each side's guesses and surprises below them.
 import unicode
 import extra/tui { Run, Style }
-import ./contest { Letter }
+import ./progress { Letter }
 import ./score { Effort, Score, Side, unsurprising_guesses }
 
 const label_width = 10

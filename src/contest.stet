@@ -2,50 +2,46 @@
 import ./alphabet { Rank }
 import ./guesser { Guesser }
 import ./keys { key_for }
-import ./score { Effort, Score, Side, Tally }
+import ./progress { Letter, Progress }
+import ./score { Effort, Score }
 
-// `rank` is the one that packing stores. `score` is none for a character that was out of play.
-pub data Letter { char: Char, rank: Rank, score: Score? }
-
-// The passage is private, so the screen and the report can only show what has been revealed.
+// The passage is private, so other modules can only learn of it through `shown`.
 pub type Contest {
   passage: List<Char>,
   // Only whitespace comes after this position, and nobody should have to guess a last line break.
   text_end: Size,
   guesser: Guesser,
-  pub readonly revealed: List<Letter> = [],
   follows_space: Bool = true,
-  // The keys that the student has tried for the current letter.
-  pub readonly wrong_keys: Set<Char> = Set(),
+  pub readonly shown: Progress,
 }
 
 pub fn Contest.new(training: Str, passage: Str) -> Contest {
   chars = passage.char_list()
   text_end = if chars.find_last_where(char => not char.is_space()) is some(at) { at + 1 } else { 0 }
-  var contest = Contest { passage: chars, text_end, guesser: Guesser.trained_on(training) }
+  var contest = Contest {
+    passage: chars,
+    text_end,
+    guesser: Guesser.trained_on(training),
+    shown: Progress { size: chars.size },
+  }
+
   contest.reveal_those_out_of_play()
   contest
 }
 
-pub fn Contest.size(self) -> Size { @passage.size }
-
-pub fn Contest.is_over(self) -> Bool { @revealed.size >= @passage.size }
-
-pub fn Contest.tally(self, side: Side) -> Tally {
-  score.tally(@revealed.filter_map(letter => letter.score), side)
-}
+pub fn Contest.is_over(self) -> Bool { @shown.is_over() }
 
 // Takes the student's next guess.
 pub fn Contest.guess(edit self, char: Char) {
   require not @is_over()
 
   // A guess reveals something exactly when it's on the same key as the hidden letter.
-  claim (@revealed.size > old @revealed.size)
+  claim (@shown.revealed.size > old @shown.revealed.size)
     == (key_for(char, old @follows_space) is some(key)
       and key == key_for((old self).answer(), old @follows_space))
 
-  if try_guess(edit @wrong_keys, char, @answer(), @follows_space) {
-    @finish_letter(:guessed(@wrong_keys.size + 1))
+  if try_guess(edit @shown.wrong_keys, char, @answer(), @follows_space) {
+    @finish_letter(:guessed(@shown.wrong_keys.size + 1))
   }
 }
 
@@ -55,7 +51,7 @@ pub fn Contest.give_up(edit self) {
   @finish_letter(:gave_up)
 }
 
-fn Contest.answer(self) -> Char { @passage[@revealed.size] }
+fn Contest.answer(self) -> Char { @passage[@shown.revealed.size] }
 
 // Returns whether the guess is right, and otherwise notes it. Both sides' guesses are judged here.
 fn try_guess(edit wrong_keys: Set<Char>, guess: Char, answer: Char, follows_space: Bool) -> Bool {
@@ -76,24 +72,24 @@ fn Contest.program_effort(self) -> Effort {
 
 fn Contest.finish_letter(edit self, student: Effort) {
   outcome = Score { student, program: @program_effort() }
-  @wrong_keys.clear()
+  @shown.wrong_keys.clear()
   @follows_space = @answer().is_space()
   @reveal_next(outcome)
   @reveal_those_out_of_play()
 }
 
 fn Contest.reveal_those_out_of_play(edit self) {
-  claim @revealed.size >= old @revealed.size
+  claim @shown.revealed.size >= old @shown.revealed.size
 
   while not @is_over() and not @is_answer_in_play() { @reveal_next(none) }
 }
 
 fn Contest.is_answer_in_play(self) -> Bool {
-  @revealed.size < @text_end and key_for(@answer(), @follows_space) is not none
+  @shown.revealed.size < @text_end and key_for(@answer(), @follows_space) is not none
 }
 
 fn Contest.reveal_next(edit self, outcome: Score?) {
   char = @answer()
-  @revealed.push(Letter { char, rank: @guesser.rank_of(char), score: outcome })
+  @shown.revealed.push(Letter { char, rank: @guesser.rank_of(char), score: outcome })
   @guesser.reveal(char)
 }

@@ -1,6 +1,8 @@
 const training = "The cat sat. The Cat ran. The cow’s calf sat.\r\n"
 
-fn shown(contest: Contest) -> Text { contest.revealed.map(letter => "{letter.char}").join("") }
+fn shown(contest: Contest) -> Text {
+  contest.shown.revealed.map(letter => "{letter.char}").join("")
+}
 
 fn after_typing(passage: Str, typed: Str) -> Contest {
   var contest = Contest.new(training, passage)
@@ -8,15 +10,15 @@ fn after_typing(passage: Str, typed: Str) -> Contest {
   contest
 }
 
-fn efforts(contest: Contest, side: Side) -> List<Effort> {
-  contest.revealed.filter_map(letter => letter.score?.effort(side))
+fn efforts(contest: Contest, side: score.Side) -> List<Effort> {
+  contest.shown.revealed.filter_map(letter => letter.score?.effort(side))
 }
 
 test "a letter stays hidden until it's guessed or given up on" {
   var contest = after_typing("Cat", "at")
-  expect shown(contest) == "" and contest.wrong_keys.keys() == ['a', 't']
+  expect shown(contest) == "" and contest.shown.wrong_keys.keys() == ['a', 't']
   contest.guess('c')
-  expect shown(contest) == "C" and contest.wrong_keys.is_empty()
+  expect shown(contest) == "C" and contest.shown.wrong_keys.is_empty()
   contest.give_up()
   expect shown(contest) == "Ca" and not contest.is_over()
   contest.guess('T')
@@ -38,12 +40,12 @@ test "characters that are out of play are revealed without being scored" {
 test "the game ends without a guess at the last line break" {
   contest = after_typing("Hi.\r\n", "hi.")
   expect contest.is_over() and shown(contest) == "Hi.\r\n"
-  expect contest.tally(:student).played == 3
+  expect contest.shown.tally(:student).played == 3
 }
 
 test "the program isn't charged for a capital either" {
   // After "The ", it tries c and then C.
-  letter = after_typing("The Cat", "the c").revealed[4]
+  letter = after_typing("The Cat", "the c").shown.revealed[4]
   expect letter.rank == 2 and letter.score?.program == :guessed(1)
 }
 
@@ -64,7 +66,7 @@ test "a student who copies the program's guesses ties every letter" (samples: Li
   var contest = Contest.new(training, passage), twin = Guesser.trained_on(training)
   for at, char in passage.char_list() {
     var rank: Rank = 1
-    while contest.revealed.size == at {
+    while contest.shown.revealed.size == at {
       contest.guess(twin.guess(rank))
       rank += 1
     }
@@ -74,7 +76,7 @@ test "a student who copies the program's guesses ties every letter" (samples: Li
 
   expect efforts(contest, :student) == efforts(contest, :program)
   expect shown(contest) == passage
-  expect contest.revealed.map(letter => letter.rank) == guesser.to_ranks(training, passage)
+  expect contest.shown.revealed.map(letter => letter.rank) == guesser.to_ranks(training, passage)
 }
 
 test "the student's play doesn't affect the program's" {

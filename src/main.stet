@@ -192,7 +192,7 @@ fn play(training: Str, path: Path) {
     play_in_terminal(edit contest)
   }
 
-  print(report.text(contest, training, terminal.palette(:output)))
+  print(report.text(contest.shown, training, terminal.palette(:output)))
 }
 
 fn run(options: Options) {

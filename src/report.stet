@@ -4,23 +4,23 @@ import unicode
 import extra/tui
 import ./board
 import ./codes
-import ./contest { Contest, Letter }
+import ./progress { Letter, Progress }
 import ./guesser
 import ./numbers
 import ./score { Side, Tally }
 
 const columns = 80
 
-pub fn text(contest: Contest, training: Str, palette: ColorSupport) -> Text {
-  (student, program) = (contest.tally(:student), contest.tally(:program))
+pub fn text(shown: Progress, training: Str, palette: ColorSupport) -> Text {
+  (student, program) = (shown.tally(:student), shown.tally(:program))
   if student.played == 0 { return "No letters were played.\n" }
 
   sections = [
     board.legend.join("\n") + "\n",
-    marked_passage(contest.revealed, palette),
+    marked_passage(shown.revealed, palette),
     score_table(student, program),
-    verdict(contest, student, program),
-    rebuilt_passage(contest.revealed, training),
+    verdict(shown, student, program),
+    rebuilt_passage(shown.revealed, training),
   ]
 
   sections.join("\n")
@@ -50,7 +50,7 @@ fn score_table(student: Tally, program: Tally) -> Text {
   unicode.format_table(rows, [:left, :right, :right])
 }
 
-fn verdict(contest: Contest, student: Tally, program: Tally) -> Text {
+fn verdict(shown: Progress, student: Tally, program: Tally) -> Text {
   outcome = if student.won > program.won {
     "You win!"
   } else if student.won < program.won {
@@ -61,8 +61,8 @@ fn verdict(contest: Contest, student: Tally, program: Tally) -> Text {
 
   percent = 100 * student.first_time / student.played
   var lines = "{outcome} Your first guess supplied {percent}% of the letters.\n"
-  if not contest.is_over() {
-    left = contest.size() - contest.revealed.size
+  if not shown.is_over() {
+    left = shown.size - shown.revealed.size
     lines.add("You stopped with {left.with_noun("character", "characters")} still hidden.\n")
   }
 

@@ -3,6 +3,7 @@ import extra/term_ui as ui
 import extra/tui { Run, Style }
 import ./board
 import ./contest { Contest }
+import ./progress { Progress }
 import ./score { Effort }
 
 // A line of the passage takes four rows, and a blank one after them.
@@ -12,13 +13,20 @@ const rows_per_line = 5
 const blank = Run { text: "_", style: Style { reverse: true } }
 
 pub fn show(edit contest: Contest) {
-  ui.intercept_keys(event => handle(edit contest, event))
+  // Only `draw` puts anything on the screen, and it isn't given the hidden letters.
+  claim never uses ui.View except [draw, ui.intercept_keys, ui.quit]
+  claim every draw(shown) returned _ { identical(shown, contest.shown) }
 
+  ui.intercept_keys(event => handle(edit contest, event))
+  draw(contest.shown)
+}
+
+fn draw(shown: Progress) {
   ui.label("Guess the next letter", style: Style { bold: true })
-  ui.label(standing(contest))
+  ui.label(standing(shown))
   ui.label("")
-  ui.canvas((edit frame) => draw_passage(edit frame, contest))
-  ui.label(feedback(contest), style: Style { bold: true })
+  ui.canvas((edit frame) => draw_passage(edit frame, shown))
+  ui.label(feedback(shown), style: Style { bold: true })
   ui.text("Type a letter, space or mark. Tab gives up on this one. Esc ends the game.")
   for line in board.legend { ui.label(line, style: Style { dim: true }) }
 }
@@ -37,14 +45,14 @@ fn handle(edit contest: Contest, event: tui.Event) -> Bool {
   true
 }
 
-fn standing(contest: Contest) -> Text {
-  "Letters won: you {contest.tally(:student).won}, program {contest.tally(:program).won}."
-    + " Revealed: {contest.revealed.size.with_commas()} of {contest.size().with_commas()}."
+fn standing(shown: Progress) -> Text {
+  "Letters won: you {shown.tally(:student).won}, program {shown.tally(:program).won}."
+    + " Revealed: {shown.revealed.size.with_commas()} of {shown.size.with_commas()}."
 }
 
 // Draws as many of the latest lines as there's room for.
-fn draw_passage(edit frame: tui.Frame, contest: Contest) {
-  lines = board.wrap(contest.revealed, frame.columns - 1)
+fn draw_passage(edit frame: tui.Frame, shown: Progress) {
+  lines = board.wrap(shown.revealed, frame.columns - 1)
   visible = lines.last_items(max((frame.rows + 1) / rows_per_line, 1))
   for at, line in visible {
     var rows = board.rows_for(line)
@@ -56,13 +64,13 @@ fn draw_passage(edit frame: tui.Frame, contest: Contest) {
 }
 
 // Lists the student's wrong guesses, or else says how the last letter went.
-fn feedback(contest: Contest) -> Text {
-  if not contest.wrong_keys.is_empty() {
-    names = contest.wrong_keys.map(key => if key == ' ' { "space" } else { "{key}" })
+fn feedback(shown: Progress) -> Text {
+  if not shown.wrong_keys.is_empty() {
+    names = shown.wrong_keys.map(key => if key == ' ' { "space" } else { "{key}" })
     return "Not: {names.join(" ")}"
   }
 
-  latest = contest.revealed.last_where(letter => letter.score is not none)?.score
+  latest = shown.revealed.last_where(letter => letter.score is not none)?.score
   last = latest else return "How does the passage begin?"
   outcome = match last.winner() {
     some(:student) => "Your letter!"
