@@ -164,7 +164,7 @@ inline fn Bits.put(edit self, code: u64, size: Int, header: ProofOnly<List<u8>>)
 inline fn code_size(number: Number) -> Int { 2 * u64(number).bit_width() - 1 }
 
 pub fn encode(ranks: [Rank]) -> List<u8> {
-  claim decode(result, ranks.size) == ranks
+  claim encodes(result, ranks), decode(result, ranks.size) == ranks
 
   var encoder = Encoder.new([])
   encoder.add(ranks)

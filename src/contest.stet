@@ -1,8 +1,11 @@
 // A student and the program guess their way through one passage.
-import ./alphabet { Rank }
+part proofs/contest
+
+import ./alphabet { Rank, symbol_count, symbols_of, to_symbol }
 import ./guesser { Guesser }
 import ./keys { key_for }
-import ./progress { Letter, Progress }
+import ./model { Seen }
+import ./progress { Letter, Progress, are_ranked, symbols_in }
 import ./score { Effort, Score }
 
 // The passage is private, so other modules can only learn of it through `shown`.
@@ -13,9 +16,30 @@ pub type Contest {
   guesser: Guesser,
   follows_space: Bool = true,
   pub readonly shown: Progress,
+  pub readonly training: Seen,
+  // The student's guesses at the current letter.
+  typed: ProofOnly<List<Char>> = proof_only([]),
 }
+  // What's shown is the start of the passage, and the program has read no further than that.
+  claim @shown.size == @passage.size,
+    @shown.revealed.map(letter => letter.char).is_prefix_of(@passage)
+  claim @guesser.seen == @training + symbols_in(@shown.revealed),
+    are_ranked(@shown.revealed, @training)
+  // The keys that are shown are the student's own wrong guesses.
+  claim @shown.wrong_keys.keys() == keys_among(@typed, @follows_space)
+  claim every guess in @typed {
+    @passage.get(@shown.revealed.size) is some(answer)
+      and not is_right(guess, answer, @follows_space)
+  }
+  claim every at in @text_end..@passage.size { @passage[at].is_space() }
+  claim every method {
+    @passage == old @passage and @training == old @training and @text_end == old @text_end
+  }
 
 pub fn Contest.new(training: Str, passage: Str) -> Contest {
+  claim result.passage == passage.char_list(), result.training == symbols_of(training)
+  claim result.only_skipped_from(0, true), result.is_at_a_new_letter()
+
   chars = passage.char_list()
   text_end = if chars.find_last_where(char => not char.is_space()) is some(at) { at + 1 } else { 0 }
   var contest = Contest {
@@ -23,6 +47,7 @@ pub fn Contest.new(training: Str, passage: Str) -> Contest {
     text_end,
     guesser: Guesser.trained_on(training),
     shown: Progress { size: chars.size },
+    training: proof_only(symbols_of(training)),
   }
 
   contest.reveal_those_out_of_play()
@@ -40,13 +65,22 @@ pub fn Contest.guess(edit self, char: Char) {
     == (key_for(char, old @follows_space) is some(key)
       and key == key_for((old self).answer(), old @follows_space))
 
+  claim if is_right(char, (old self).answer(), old @follows_space) {
+    @has_finished_letter(old self, (old self).cost_of(old @typed + [char]))
+  } else {
+    @shown.revealed == old @shown.revealed and @typed == old @typed + [char]
+  }
+
   if try_guess(edit @shown.wrong_keys, char, @answer(), @follows_space) {
     @finish_letter(:guessed(@shown.wrong_keys.size + 1))
+  } else {
+    @typed = proof_only(@typed + [char])
   }
 }
 
 pub fn Contest.give_up(edit self) {
   require not @is_over()
+  claim @has_finished_letter(old self, none)
 
   @finish_letter(:gave_up)
 }
@@ -62,26 +96,48 @@ fn try_guess(edit wrong_keys: Set<Char>, guess: Char, answer: Char, follows_spac
 }
 
 fn Contest.program_effort(self) -> Effort {
+  proved require not @is_over()
+  claim count_in(result) == @cost_of(guesses_of(@guesser))
+
+  spec guesses = guesses_of(@guesser)
   var wrong_keys = Set<Char>(), rank: Rank = 1
-  while not try_guess(edit wrong_keys, @guesser.guess(rank), @answer(), @follows_space) {
+  loop {
+    invariant wrong_keys.keys() == keys_among(guesses[..rank - 1], @follows_space)
+    invariant every at in 0..rank - 1 { not is_right(guesses[at], @answer(), @follows_space) }
+
+    prove guesses[rank - 1] == @guesser.guess(rank)
+    if try_guess(edit wrong_keys, @guesser.guess(rank), @answer(), @follows_space) {
+      return :guessed(wrong_keys.size + 1)
+    }
+
     rank += 1
   }
-
-  :guessed(wrong_keys.size + 1)
 }
 
 fn Contest.finish_letter(edit self, student: Effort) {
+  proved require not @is_over()
+  claim @has_finished_letter(old self, count_in(student))
+
   outcome = Score { student, program: @program_effort() }
-  @shown.wrong_keys.clear()
   @follows_space = @answer().is_space()
+  @shown.wrong_keys.clear()
+  @typed = proof_only([])
   @reveal_next(outcome)
   @reveal_those_out_of_play()
 }
 
 fn Contest.reveal_those_out_of_play(edit self) {
-  claim @shown.revealed.size >= old @shown.revealed.size
+  spec before = old @shown.revealed
+  proved require @typed.is_empty()
+  claim @is_at_a_new_letter(), @follows_space == old @follows_space
+  claim before.is_prefix_of(@shown.revealed), @only_skipped_from(before.size, @follows_space)
 
-  while not @is_over() and not @is_answer_in_play() { @reveal_next(none) }
+  while not @is_over() and not @is_answer_in_play() {
+    invariant @typed.is_empty(), @follows_space == old @follows_space
+    invariant before.is_prefix_of(@shown.revealed), @only_skipped_from(before.size, @follows_space)
+
+    @reveal_next(none)
+  }
 }
 
 fn Contest.is_answer_in_play(self) -> Bool {
@@ -89,7 +145,14 @@ fn Contest.is_answer_in_play(self) -> Bool {
 }
 
 fn Contest.reveal_next(edit self, outcome: Score?) {
+  proved require not @is_over(), @typed.is_empty()
+  claim @typed.is_empty(), @follows_space == old @follows_space
+  claim @shown.revealed.last() is some(letter)
+    and letter.score == outcome
+    and @shown.revealed == old @shown.revealed + [letter]
+
   char = @answer()
+  proof model.one_more_rank(@training, symbols_in(@shown.revealed), to_symbol(char))
   @shown.revealed.push(Letter { char, rank: @guesser.rank_of(char), score: outcome })
   @guesser.reveal(char)
 }

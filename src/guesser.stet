@@ -129,6 +129,8 @@ pub fn Guesser.rank_of(self, char: Char) -> Rank {
 
 // Returns the guess with this rank at the current position.
 pub fn Guesser.guess(self, rank: Rank) -> Char {
+  claim never panics
+  claim terminates
   claim model.rank_of(@seen, to_symbol(result)) == rank
 
   to_char(@guess_until(:rank(rank)).symbol)

@@ -121,7 +121,7 @@ pub proof fn ranks_decide_the_passage(training: Str, one: Str, other: Str) {
   alphabet.symbols_decide_the_text(one, other)
 }
 
-proof fn ranks_decide_the_symbols(seen: [Symbol], one: [Symbol], other: [Symbol]) {
+pub proof fn ranks_decide_the_symbols(seen: [Symbol], one: [Symbol], other: [Symbol]) {
   require ranks_after(seen, one) == ranks_after(seen, other)
   claim one == other
 

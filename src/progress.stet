@@ -1,5 +1,6 @@
 // All that the student may know of a contest. The screen and the report are drawn from this alone.
-import ./alphabet { Rank }
+import ./alphabet { Rank, Symbol, to_symbol }
+import ./model
 import ./score { Score, Side, Tally }
 
 // `rank` is the one that packing stores. `score` is none for a character that was out of play.
@@ -11,6 +12,15 @@ pub data Progress {
   revealed: List<Letter> = [],
   // The keys that the student has tried for the current letter.
   wrong_keys: Set<Char> = Set(),
+}
+
+pub spec fn symbols_in(letters: [Letter]) -> [Symbol] {
+  letters.map(letter => to_symbol(letter.char))
+}
+
+// The letters have the ranks that packing them would find.
+pub spec fn are_ranked(letters: [Letter], training: [Symbol]) -> Bool {
+  letters.map(letter => letter.rank) == model.ranks_after(training, symbols_in(letters))
 }
 
 pub fn Progress.is_over(self) -> Bool { @revealed.size >= @size }

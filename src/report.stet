@@ -2,16 +2,20 @@
 import colors { ColorSupport }
 import unicode
 import extra/tui
+import ./alphabet { symbols_of }
 import ./board
 import ./codes
-import ./progress { Letter, Progress }
 import ./guesser
+import ./model
 import ./numbers
+import ./progress { Letter, Progress, are_ranked, symbols_in }
 import ./score { Side, Tally }
 
 const columns = 80
 
 pub fn text(shown: Progress, training: Str, palette: ColorSupport) -> Text {
+  proved require are_ranked(shown.revealed, symbols_of(training))
+
   (student, program) = (shown.tally(:student), shown.tally(:program))
   if student.played == 0 { return "No letters were played.\n" }
 
@@ -72,12 +76,32 @@ fn verdict(shown: Progress, student: Tally, program: Tally) -> Text {
 // The text that this shows has really been through the packed bits, and a guesser that hasn't seen
 // the passage.
 fn rebuilt_passage(letters: [Letter], training: Str) -> Text {
+  proved require are_ranked(letters, symbols_of(training))
+
   ranks = letters.map(letter => letter.rank)
   bits = codes.encode(ranks)
-  decoded = codes.decode(bits, ranks.size) catch _ { panic("ranks that were just encoded decode") }
-  passage = guesser.rebuild(training, decoded)
+  passage = rebuild(bits, letters, training)
   "The program's ranks, in which capitals and accents count too:\n{numbers.write(ranks)}\n"
     + "They pack into {bits.size.with_noun("byte", "bytes")}. Rebuilt from them alone, the text is:\n"
     + passage
     + if passage.ends_with("\n") { "" } else { "\n" }
+}
+
+fn rebuild(bits: [u8], letters: [Letter], training: Str) -> Text {
+  proved require are_ranked(letters, symbols_of(training))
+  proved require codes.encodes(bits, letters.map(letter => letter.rank))
+  claim never panics
+
+  // It's just the letters that were revealed, even if the game ended early.
+  claim symbols_of(result) == symbols_in(letters)
+
+  proof codes.decoding_undoes_encoding(bits, letters.map(letter => letter.rank))
+  ranks = codes.decode(bits, letters.size) catch _ { panic("ranks that were just encoded decode") }
+  passage = guesser.rebuild(training, ranks)
+  proof model.ranks_decide_the_symbols(
+    symbols_of(training),
+    symbols_of(passage),
+    symbols_in(letters),
+  )
+  passage
 }
