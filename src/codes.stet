@@ -14,7 +14,6 @@ must not panic
 
 part proofs/encoding, proofs/decoding
 
-import lemmas
 import masks
 import cursor/bits
 import ./alphabet { Rank, symbol_count }

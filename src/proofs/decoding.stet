@@ -148,5 +148,15 @@ proof fn same_top_bits(word: u64, number: u64, size: Int) {
 
   prove every k in 0..64 { k < size or not has_bit(number, k) }
   prove every k in 0..64 { has_bit(top, k) == has_bit(number, k) }
-  lemmas.same_bits_are_equal(top, number)
+  same_bits_from(top, number, 0)
+}
+
+proof fn same_bits_from(one: u64, other: u64, low: Int) {
+  require 0 <= low < 64, every k in 0..64 { has_bit(one, k) == has_bit(other, k) }
+  decreases 64 - low
+  claim one >> low == other >> low
+
+  prove has_bit(one, low) == has_bit(other, low)
+
+  if low < 63 { same_bits_from(one, other, low + 1) }
 }
