@@ -42,6 +42,11 @@ test "invisible characters and further spaces are out of play" {
   expect key_for('a', true) == 'a'
 }
 
-test "typing a character's key counts as guessing it" (char: Char) {
-  if key_for(char, false) is some(key) { expect key_for(key, false) == key }
+test "typing a character's key counts as guessing it" {
+  // The contest's proofs assume that `key_for` returns, so this tries every character.
+  set_time_limit(120s)
+  for code in 0..0x11_0000 {
+    char = Char.of(u32(code)) else continue
+    if key_for(char, false) is some(key) { expect key_for(key, false) == key }
+  }
 }

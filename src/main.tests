@@ -30,6 +30,19 @@ test "the printed ranks rebuild the passage" with scenarios {
   })
 }
 
+test "a long passage's ranks rebuild it, and one bad word at their end stops it all"
+    with scenarios {
+  with_tool(() => {
+    long = passage.repeat(1200)
+    ranks = run_command("ranks - -t cats", input: long).stdout
+    expect run_command("rebuild - -t cats", input: ranks) == CommandResult { stdout: long }
+
+    write_file("ranks", ranks + "x")
+    expect run_command("rebuild ranks -t cats")
+      == refused(1, "ranks: item {long.char_count() + 1} isn't a whole number from 1 to 1,112,064")
+  })
+}
+
 test "a teacher's training text replaces the built-in one" with scenarios {
   with_tool(() => {
     expect run_command("ranks - --train empty", input: "abab").stdout == "98 99 2 1\n"
@@ -91,6 +104,19 @@ test "unpacking needs a packed file, and its training text" with scenarios {
   })
 }
 
+test "nothing of a damaged file is printed or played" with scenarios {
+  with_tool(() => {
+    expect run_command("pack passage -o small").exit_code == 0
+    var file = scenarios.read_file_bytes("small") else panic("it was just saved")
+    file[8] ^= 1
+    write_file("small", file)
+    for command in ["unpack", "play"] {
+      expect run_command("{command} small", input: passage)
+        == refused(1, "small: this packed passage is damaged or incomplete")
+    }
+  })
+}
+
 test "packing doesn't replace the passage or the training text" with scenarios {
   with_tool(() => {
     for name in ["passage", "cats"] {
@@ -142,6 +168,16 @@ test "a student who stops early isn't shown the rest" with scenarios {
     expect report.contains("You stopped with 6 characters still hidden.\n")
     expect report.ends_with("the text is:\nthe cat \n") and not report.contains("j")
     expect run_command("play lesson") == CommandResult { stdout: "No letters were played.\n" }
+  })
+}
+
+test "what's still hidden doesn't affect the report" with scenarios {
+  keys = each("the cat ", "the cat xyz", "t\t\t\tca")
+  with_tool(() => {
+    write_file("one", "the cat sat up")
+    write_file("other", "the cat Jümps!")
+    expect run_command("play one -t cats", input: keys)
+      == run_command("play other -t cats", input: keys)
   })
 }
 

@@ -41,6 +41,7 @@ pub fn Numbering.add(edit self, char: Char) -> Id? {
     }
 
   claim if result is some(id) { @symbol_of(id) == to_symbol(char) and @has(char) }
+  claim (result is none) == (not (old self).has(char) and old @ids.size == last_id - last_ascii_id)
 
   if Int(char) < last_ascii_id { return u16(Int(char) + 1) }
   if @ids.get(char) is some(id) { return id }
@@ -71,7 +72,7 @@ pub inline fn Numbering.append_char(self, id: Id, edit text: Text) {
 pub fn Numbering.add_all(edit self, text: Str) -> Bool {
   claim never panics
   claim terminates
-  claim if result { @has_all(text) }
+  claim if result { @has_all(text) } else { @ids.size == last_id - last_ascii_id }
   claim every other: Char {
     if (old self).has(other) { @has(other) }
   }

@@ -42,3 +42,16 @@ test "a huge count is refused without making room for it" {
   leb128.put(edit file, each(1 << 50, 0xffff_ffff_ffff_ffff))
   expect unpack(training, file + [0xff]) fails :damaged
 }
+
+test "a passage of several blocks is restored, and refused if only its last is damaged" {
+  long = "the cat sat. ".repeat(6000)[..2 * block_ranks + each(-1, 0, 1, 5000)] + "!"
+  file = pack(training, long).file
+  expect unpack(training, file) == long
+  expect unpack(training, file[..file.size - 1]) fails :damaged
+  expect unpack(training, file + [0]) fails :damaged
+}
+
+test "another passage's codes are refused, though they decode" {
+  (file, other) = (pack(training, "the cat").file, pack(training, "the mat").file)
+  expect unpack(training, file[..count_at] + other[count_at..]) fails :damaged
+}

@@ -519,6 +519,9 @@ pub fn each_block<S: Sink + Owned>(training: Str, passage: Str, edit sink: S) {
   // The blocks add up to the model's ranks, wherever they're cut and whichever guesser finds them.
   claim sink.received() == (old sink).received() + model.ranks(training, passage)
 
+  // The slow guesser is only used if the ids run out.
+  claim before guesser.to_ranks(_, _) { Numbering.add_all returned false }
+
   var numbering = Numbering.new()
   if not (numbering.add_all(training) and numbering.add_all(passage)) {
     return add_in_blocks(guesser.to_ranks(training, passage), edit sink)

@@ -41,3 +41,17 @@ test "a text with too many different characters is still rebuilt" {
   expect_rebuilt("a", chars + ending)
   expect_rebuilt(chars, ending)
 }
+
+// The claims would all hold if the plain guesser did everything, at a fraction of the speed.
+test "the plain guesser only takes over once the ids have run out" {
+  (fitting, all) = ("the cat" + distinct_chars(3966), "the cat" + distinct_chars(3967))
+  expect Rebuilder.new(fitting).compact is not none
+  expect Rebuilder.new(all).compact is none
+
+  ranks = ranker.to_ranks("", all)
+  var rebuilder = Rebuilder.new("")
+  rebuilder.add(ranks[..ranks.size - 1])
+  expect rebuilder.compact is not none and rebuilder.plain is none
+  rebuilder.add(ranks.last_items(1))
+  expect rebuilder.compact is none and rebuilder.passage == all
+}

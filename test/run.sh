@@ -7,3 +7,10 @@ printf 'It was the best of times, it was the WORST of times.\n' > passage
 "$PROGRAM" pack - -o - < passage | "$PROGRAM" unpack - | cmp - passage
 "$PROGRAM" pack passage -o small
 "$PROGRAM" unpack small | cmp - passage
+
+# Output that's lost is an error, even though `ranks` writes it from among its threads.
+if [ -w /dev/full ]; then
+  status=0
+  "$PROGRAM" ranks passage > /dev/full || status=$?
+  [ "$status" = 2 ]
+fi
