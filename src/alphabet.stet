@@ -31,23 +31,9 @@ pub proof fn conversions_undo_each_other(char: Char, symbol: Symbol) {
 
 pub spec fn symbols_of(text: Str) -> [Symbol] { text.char_list().map(char => to_symbol(char)) }
 
-pub proof fn chars_join(text: Str, start: Str, rest: Str) {
-  require text.bytes == start.bytes + rest.bytes
-  claim text.char_list() == start.char_list() + rest.char_list()
-  claim symbols_of(text) == symbols_of(start) + symbols_of(rest)
-
-  utf8_chars_join(start, rest)
-}
-
 pub proof fn symbols_decide_the_text(one: Str, other: Str) {
   require symbols_of(one) == symbols_of(other)
   claim one == other
-
-  prove every at, char in one.char_list() { char == other.char_list()[at] } by {
-    prove symbols_of(one)[at] == symbols_of(other)[at]
-  }
-
-  prove one.char_list() == other.char_list()
 
   utf8_back(one, other)
 }

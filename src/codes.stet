@@ -52,8 +52,6 @@ pub simd fn Encoder.add(edit self, ranks: [Rank]) {
 
   var rest = ranks
   while not rest.is_empty() {
-    invariant @ranks + rest == old @ranks + ranks, @header == old @header
-
     group = rest.first_items(64)
     @add_group(group)
     rest = rest[group.size..]
@@ -67,14 +65,10 @@ inline fn Encoder.add_group(edit self, group: [Rank]) {
   // Where a run ends is hard to predict, so this finds all of a group's misses at once.
   var misses = find_misses(group), run_start = 0
   while misses != 0 {
-    invariant 0 <= run_start <= group.size
-
     // The bits that are left are the misses still to be written.
     invariant every k in 0..64 {
       has_bit(misses, k) == (run_start <= k < group.size and group[k] > 1)
     }
-
-    invariant @ranks == old @ranks + group[..run_start], @header == old @header
 
     at = masks.first_set_bit(misses)
     misses = masks.clear_first_set_bit(misses)
@@ -94,9 +88,7 @@ pub fn Encoder.finish(take self) -> List<u8> {
   var out = take @out
   if run > 0 { out.put(u64(run + 1), code_size(run + 1), header) }
   prove out.so_far(header) == all_codes(ranks)
-  spec padding = (8 - out.pending) % 8
   if out.pending > 0 { out.put(0, 8 - out.pending, header) }
-  prove bits_of(out.bytes[header.size..]) == all_codes(ranks) + binary(0, padding)
   take out.bytes
 }
 
@@ -155,7 +147,6 @@ inline fn Bits.put(edit self, code: u64, size: Int, header: ProofOnly<List<u8>>)
   spec (before, stored) = ((old @bytes)[header.size..], @bytes[old @bytes.size..])
   proof whole_bytes_are_stored(before, stored, @word, filled)
   @bytes.truncate(kept)
-  prove @bytes[header.size..] == before + stored[..filled / 8]
   @pending = filled % 8
 }
 

@@ -48,7 +48,6 @@ fn Table.reward<bits, n>(edit self, hash: u64, symbol: Symbol, seen: Seen) -> Bo
   claim @knows(seen + [symbol]), result == model.listed(seen, level + 1).has(symbol)
 
   proof model.habits_after(seen, symbol, level)
-  proof model.listed_by_level(seen, symbol)
   @rows[row_number(hash, bits)].reward(tag_of(hash), symbol)
 }
 
@@ -149,10 +148,7 @@ inline fn Guesser.guess_until(self, goal: Goal) -> Guess {
   var guessed = Shortlist.new()
   for level in 0..level_count {
     invariant guessed.symbols() == model.listed(@seen, level)
-    invariant falls_short(guessed.symbols(), goal)
 
-    prove with_symbols(guessed.symbols(), offered(@guesses_at(level)))
-      == model.listed(@seen, level + 1)
     if add_until(goal, @guesses_at(level), edit guessed) {
       symbol = guessed.symbols()[guessed.size - 1]
       proof model.rank_of_listed(@seen, level + 1, guessed.size - 1)
@@ -181,7 +177,6 @@ inline fn add_until(goal: Goal, entries: [Entry], edit guessed: Shortlist) -> Bo
     invariant guessed.symbols() == with_symbols((old guessed).symbols(), offered(entries)[..at])
     invariant falls_short(guessed.symbols(), goal)
 
-    proof shortlist.one_more_offer((old guessed).symbols(), offered(entries), at)
     proof shortlist.offering_more_only_adds((old guessed).symbols(), offered(entries), at + 1)
     guessed.add(symbol_of(entry))
     is_reached = match goal {
@@ -221,7 +216,6 @@ pub fn to_ranks(training: Str, passage: Str) -> List<Rank> {
     invariant guesser.seen == symbols_of(training) + done
     invariant ranks == model.ranks_after(symbols_of(training), done)
 
-    proof model.one_more_rank(symbols_of(training), done, to_symbol(char))
     spec done += [to_symbol(char)]
     ranks.push(guesser.rank_of(char))
     guesser.reveal(char)
@@ -254,7 +248,6 @@ pub fn Guesser.rebuild(edit self, ranks: [Rank], edit passage: Text, training: S
 
     char = @guess(rank)
     spec before = symbols_of(passage)
-    proof model.one_more_rank(training, before, to_symbol(char))
     passage.push_char(char)
     prove symbols_of(passage) == before + [to_symbol(char)]
     @reveal(char)

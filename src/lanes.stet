@@ -73,8 +73,6 @@ pub inline fn promote<n>(edit row: [u16; n], lane: Int) {
   claim is_promoted(old row, row, (old row)[n - 1], lane)
 
   entry = row[lane] + one_hit
-  prove hits_of(entry) == hits_of(row[lane]) + 1
-  prove entry == guess_at(row, row[n - 1], lane) +% one_hit
   var next = move_forward(row, entry)
   for k in 0..n {
     next[k] = if i16(k) > i16(lane) { row[k] } else { next[k] }
@@ -105,10 +103,6 @@ pub inline fn insert<n>(edit row: [u16; n], tag: u16, id: Id) {
   }
 
   next = move_forward(kept, id | one_hit)
-  prove hits_of(id | one_hit) == 1
-  prove every k in 0..n {
-    kept[k] == if k < n - 2 { guess_at(row, tag, k) } else { 0 }
-  }
 
   prove every k in 0..n - 1 { next[k] == moved(row, tag, n - 2, id | one_hit, k) } by {
     limit_compares_hits(row, tag, k, id | one_hit)

@@ -50,16 +50,6 @@ pub spec fn has_learned(
 pub proof fn is_sound(row: [u16], level: Level, numbering: Numbering, seen: [Symbol]) {
   require is_current(row, level, numbering, seen)
   claim lanes.is_sound(row, current_tag(seen, level))
-
-  tidy_habits_are_sound(row, current_tag(seen, level), current_habits(seen, level), numbering)
-}
-
-pub proof fn tidy_habits_are_sound(row: [u16], tag: u16, habits: [Habit], numbering: Numbering) {
-  require mirrors(row, tag, habits, numbering), is_tidy(habits, row.size - 1)
-  claim lanes.is_sound(row, tag)
-
-  numbered.ids_are_unique(numbering, 0)
-  unfold is_tidy(habits, row.size - 1)
 }
 
 pub proof fn promoting_learns(
@@ -79,11 +69,6 @@ pub proof fn promoting_learns(
   claim has_learned(after, level, id_of(guess), numbering, seen)
 
   habits = current_habits(seen, level)
-  unfold is_tidy(habits, room(level))
-  prove 0 <= lane < habits.size and stands_for(guess, habits[lane], numbering)
-  prove symbols_in(habits)[lane] == habits[lane].symbol
-  prove habit.place_of(habits, habits[lane].symbol, room(level)) == lane
-  prove id_of(guess +% one_hit) == id_of(guess) and hits_of(guess +% one_hit) == hits_of(guess) + 1
   moves_alike(before, after, tag, lane, guess +% one_hit, habits, habits[lane].symbol, numbering)
 }
 
@@ -104,16 +89,6 @@ pub proof fn inserting_learns(
   claim has_learned(after, level, id, numbering, seen)
 
   prove id_of(id | one_hit) == id and hits_of(id | one_hit) == 1
-  moves_alike(
-    before,
-    after,
-    tag,
-    before.size - 2,
-    id | one_hit,
-    habits,
-    numbering.symbol_of(id),
-    numbering,
-  )
 }
 
 // A new guess comes from the last lane even if earlier ones are free, which makes no difference.
@@ -138,10 +113,6 @@ proof fn moves_alike(
   claim after.last() == tag, mirrors(after, tag, rewarded(habits, symbol, places), numbering)
 
   next = rewarded(habits, symbol, places)
-  prove after.size == before.size and after.last() == tag and next.size <= places
-  prove every k in 0..places {
-    guess_at(after, tag, k) == lanes.moved(before, tag, from, winner, k)
-  }
 
   prove every k in 0..places {
     if k < next.size {
@@ -186,20 +157,6 @@ proof fn one_lane_moves_alike(
   } else {
     guess == 0
   }
-
-  halving_keeps_the_id(winner)
-  halving_keeps_the_id(guess_at(row, tag, k))
-  halving_keeps_the_id(guess_at(row, tag, k - 1))
-}
-
-proof fn halving_keeps_the_id(guess: u16) {
-  claim id_of(lanes.halved(guess)) == id_of(guess),
-    hits_of(lanes.halved(guess)) == hits_of(guess) / 2
-}
-
-pub proof fn others_see_nothing(row: [u16], tag: u16, numbering: Numbering) {
-  require row.size > 0
-  claim if row.last() != tag or every lane in row { lane == 0 } { mirrors(row, tag, [], numbering) }
 }
 
 pub proof fn new_ids_change_nothing(

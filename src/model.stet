@@ -146,13 +146,7 @@ pub proof fn rank_of_listed(seen: [Symbol], levels: Int, at: Int) {
   decreases level_count - levels
   claim rank_of(seen, listed(seen, levels)[at]) == at + 1
 
-  all = listed(seen, levels)
-  if levels < level_count {
-    prove all.is_prefix_of(listed(seen, levels + 1))
-    rank_of_listed(seen, levels + 1, at)
-  } else {
-    shortlist.rank_of_last(all[..at + 1], all[at], all)
-  }
+  if levels < level_count { rank_of_listed(seen, levels + 1, at) }
 }
 
 pub proof fn rank_of_unlisted(seen: [Symbol], symbol: Symbol) {
@@ -174,8 +168,6 @@ pub proof fn habits_after(seen: [Symbol], symbol: Symbol, level: Level) {
             rewarded(current_habits(seen, level), symbol, room(level))
           }
   } by {
-    prove (seen + [symbol])[..seen.size] == seen
-    unfold habits(seen + [symbol], level, hash)
     alike_hashes_share_habits(seen, level, hash, context(seen, level))
   }
 }
@@ -185,8 +177,6 @@ proof fn alike_hashes_share_habits(seen: [Symbol], level: Level, one: u64, other
     habits(seen, level, one) == habits(seen, level, other)
   }
 
-  unfold habits(seen, level, one)
-  unfold habits(seen, level, other)
   if not seen.is_empty() {
     alike_hashes_share_habits(seen[..seen.size - 1], level, one, other)
   }
@@ -195,16 +185,12 @@ proof fn alike_hashes_share_habits(seen: [Symbol], level: Level, one: u64, other
 pub proof fn one_more_rank(seen: [Symbol], symbols: [Symbol], symbol: Symbol) {
   claim ranks_after(seen, symbols + [symbol])
     == ranks_after(seen, symbols) + [rank_of(seen + symbols, symbol)]
-
-  prove (symbols + [symbol])[..symbols.size] == symbols
 }
 
 pub proof fn hashes_after(seen: [Symbol], symbol: Symbol) {
   claim hash_of(seen, 0) == 0, hash_of(seen + [symbol], 0) == 0
   claim every length in 1..7 {
     hash_of(seen + [symbol], length) == extended(hash_of(seen, length - 1), symbol)
-  } by {
-    prove (seen + [symbol])[..seen.size] == seen
   }
 }
 
@@ -214,7 +200,5 @@ pub proof fn listed_by_level(seen: [Symbol], symbol: Symbol) {
   claim every level in 0..level_count {
     listed(seen, level + 1).has(symbol)
       == (listed(seen, level).has(symbol) or symbols_in(current_habits(seen, level)).has(symbol))
-  } by {
-    unfold listed(seen, level + 1)
   }
 }

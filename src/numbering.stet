@@ -81,11 +81,7 @@ pub fn Numbering.add_all(edit self, text: Str) -> Bool {
   spec var count = 0
   loop {
     decreases text.size - at
-    invariant at <= text.size, has_passed(text, at, count), 0 <= count <= text.char_list().size
     invariant every k in 0..count { @has(text.char_list()[k]) }
-    invariant every other: Char {
-      if (old self).has(other) { @has(other) }
-    }
 
     end = ascii_end(text, at)
     proof passes_ascii(text, at, end, count)
@@ -110,7 +106,6 @@ pub fn Numbering.hash_each_six(self, ids: [Id], edit hashes: [u64]) {
   var hash = @hash_of(ids[..6])
   for at in 0..hashes.size {
     invariant hash == @hashed(ids[at..at + 6])
-    invariant every k in 0..at { hashes[k] == @hashed(ids[k..k + 6]) }
 
     proof hash_rolls(self, ids, at)
     hashes[at] = hash
@@ -143,8 +138,6 @@ pub simd fn Numbering.append_ids(self, text: Str, edit ids: List<Id>) {
   spec first = ids.size
   loop {
     decreases text.size - at
-    invariant at <= text.size, has_passed(text, at, ids.size - first), (old ids).is_prefix_of(ids)
-    invariant ids.size - first <= text.char_list().size
     invariant every k in first..ids.size {
       @symbol_of(ids[k]) == to_symbol(text.char_list()[k - first])
     }

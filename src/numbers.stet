@@ -55,14 +55,13 @@ pub fn Writer.write(edit self, ranks: [Rank]) {
   var done: Size = 0, size: Size = 0
   while done < ranks.size {
     invariant done <= ranks.size, size <= max_item_bytes * done, @written == old @written + done
+
+    // The buffer has what the ranks that are done add to the text.
     invariant printed(@ranks, @count) + buffer[..size] == printed(@ranks + ranks[..done], @count)
 
     line = ranks[done..].first_items(ranks_per_line - @written % ranks_per_line)
-    spec before = buffer[..size]
     line_size =
       put_line(edit buffer[size..], line, @written, @count, proof_only(@ranks + ranks[..done]))
-    prove buffer[..size + line_size] == before + buffer[size..][..line_size]
-    prove @ranks + ranks[..done + line.size] == @ranks + ranks[..done] + line
     size += line_size
     done += line.size
     @written += line.size
@@ -92,9 +91,7 @@ inline fn put_line(
   for at, rank in line {
     invariant at <= size <= max_item_bytes * at, buffer[..size] == spaced(line[..at])
 
-    spec before = buffer[..size]
     item_size = put_item(edit buffer[size..], rank)
-    prove buffer[..size + item_size] == before + buffer[size..][..item_size]
     size += item_size
   }
 
@@ -113,7 +110,6 @@ inline fn put_item(edit buffer: [u8], rank: Rank) -> Size {
   if short_items.get(rank) is some(item) {
     buffer.store_le32(0, item)
     prove item == short_item(rank)
-    proof short_items_are_decimal(buffer, rank)
     return 2 + Int(rank >= 10) + Int(rank >= 100)
   }
 
@@ -171,7 +167,6 @@ pub fn Reader.read(edit self, piece: [u8], edit ranks: List<Rank>) {
     if @text().is_prefix_of(whole) and ranks_in(@text()).has(0) { ranks_in(whole).has(0) }
   } by {
     ranks_join(@text(), whole[@text().size..])
-    prove whole == @text() + whole[@text().size..]
   }
 
   @finish(edit ranks)
@@ -198,7 +193,6 @@ pub fn Reader.finish(edit self, edit ranks: List<Rank>) {
 
   prove ranks_in(@text()) == ranks_in(@finished) + word_values(text) by {
     ranks_join(@finished, @unfinished)
-    prove @has_started or text == without_mark(@unfinished)
   }
 
   @finished = proof_only(@text())
@@ -219,8 +213,6 @@ fn append_ranks(text: [u8], edit ranks: List<Rank>) -> Bool {
   var at: Size = 0
   while at < text.size {
     invariant at <= text.size, ranks + word_values(text[at..]) == old ranks + word_values(text)
-
-    proof unfold word_values(text[at..])
 
     // Nearly every rank is one digit.
     if text[at] is '1'..='9' and text.get(at + 1) == ' ' {

@@ -104,15 +104,6 @@ pub fn unpack(training: Str, file: [u8]) -> Text fails Refusal {
   if file[magic.size] != version { fail :other_version }
   if file.load_le32(training_checksum_at) != checksum(training) { fail :other_training }
 
-  prove every packed: Text {
-    if is_file_for(file, training, packed) {
-      leb128.first(file[count_at..]) == u64(packed.char_count())
-        and leb128.end(file[count_at..], 0) == leb128.encoding(packed.char_count()).size
-    }
-  } by {
-    leb128.reads_back(file[count_at..], u64(packed.char_count()))
-  }
-
   var at = count_at
   stored_count = leb128.read(file, edit at) else fail :damaged
   count = Size.of(stored_count) else fail :damaged

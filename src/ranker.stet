@@ -63,7 +63,6 @@ fn Block.load(
   @ids.clear()
   @ids.extend(recent)
   numbering.append_ids(text, edit @ids)
-  prove numbering.spells(@ids, @stretch.all(), seen.size - longest_context)
   recent.copy_from(@ids.last_items(longest_context))
 
   size = @ids.size - longest_context
@@ -103,6 +102,7 @@ simd fn Block.try_six(edit self, edit table: AfterSix, numbering: Numbering) {
     ids = @ids[start + longest_context..][..group_size]
     ahead = reward_ahead(table, hashes, ids, start, numbering, proof_only(@stretch.seen_at(start)))
     for k in 0..group_size {
+      // Storing the group in order does what rewarding its rows one at a time would.
       invariant six_has_reached(start + k, table, ranks, misses, miss_count, @stretch, numbering)
 
       spec (table_before, ranks_before, misses_before) = (table, ranks, misses)
@@ -213,7 +213,6 @@ simd fn Block.try_four(edit self, edit table: AfterFour, numbering: Numbering) {
 
   @second_misses.clear()
   (misses, ids) = (@misses[..@miss_count], @ids[..])
-  proof stretches.ends_are_seen(@stretch)
   prove every index, miss in misses { is_first_miss(miss, index, @stretch, numbering) }
   prove every miss in misses { position_of(miss) < @ranks.size }
 
@@ -232,6 +231,8 @@ simd fn Block.try_four(edit self, edit table: AfterFour, numbering: Numbering) {
     }
 
     invariant @stretch.misses_before(reached, 1) == at, tried.ids[127] == 0
+
+    // The table, the ranks and the second misses are right up to the last miss that was taken.
     invariant four_has_reached(reached, table, @ranks, @second_misses, @stretch, numbering)
 
     hash = hashes[at % lead]
@@ -298,7 +299,6 @@ inline fn try_after_four(
   } else {
     insert(edit table, hash, id, numbering, seen)
     second = SecondMiss { miss, after_four: tried.tried_after_four() }
-    prove tried.ids[..10] == ids_in(miss) + second.after_four[..7]
     prove is_second_miss(second, second_misses.size, stretch, numbering)
     second_misses.push(second)
   }
@@ -334,10 +334,11 @@ simd fn Block.try_short(edit self, edit short: ShortContexts, numbering: Numberi
   var tried = Search {}
   proof stretches.ends_are_seen(@stretch)
   prove every index, second in @second_misses { is_second_miss(second, index, @stretch, numbering) }
-  prove every second in @second_misses { position_of(second.miss) + longest_context < ids.size }
   spec var reached = 0
   for at, second in @second_misses {
     invariant @stretch.misses_before(reached, 2) == at, tried.ids[127] == 0
+
+    // The tables and the ranks are right up to the last miss that was taken.
     invariant short_has_reached(reached, short, @ranks, @stretch, numbering)
 
     if @second_misses.get(at + lead / 2) is some(later) {
@@ -377,19 +378,12 @@ inline fn rank_in_short(
   tried.note(four_at, second.after_four, numbering)
   prove tried.has_tried(2, numbering, seen) by {
     search.counts_the_names(second.miss, numbering)
-    search.names_one_more(second.after_four, 7, numbering)
     search.names_join(ids_in(second.miss), second.after_four[..7], numbering)
-    prove tried.ids[..10] == ids_in(second.miss) + second.after_four[..7]
   }
 
   proof has_its_context(ids, stretch, at, numbering)
   (id, hashes) =
     (answer_to(second.miss, ids), short_hashes(context_of(second.miss, ids, 3), numbering))
-  prove every length in 1..4 {
-    hashes[length] == numbering.hashed(ids[at + longest_context - length..at + longest_context])
-  } by {
-    cases length
-  }
 
   if short.finish(edit tried, hashes, :id(id), numbering, seen) is not none {
     return u32(tried.count)
@@ -405,6 +399,7 @@ inline fn short_hashes(context: [Id], numbering: Numbering) -> ShortHashes {
 
 // Takes a passage's ranks in order, some at a time.
 pub trait Sink {
+  // The ranks so far, for claims.
   received(self) -> ProofOnly<List<Rank>>
 
   add(edit self, ranks: [Rank])
@@ -434,12 +429,11 @@ pub fn trained_on(text: Str, numbering: Numbering) -> Box<Tables> {
 
   tables = Box.of(Tables {})
   var sink = Discard {}
-  proof compact.new_tables_know_nothing(tables, numbering)
-  proof numbered.ids_are_unique(numbering, 0)
   Reading { tables, text, numbering, seen: proof_only([]) }.learn(edit sink)
 }
 
-// Tables, and the text that they're about to read.
+// Tables, and the text that they're about to read. With this claim as a `proved require` of
+// `learn`, its callers couldn't prove that they never panic.
 type Reading { tables: Box<Tables>, text: Str, numbering: read Numbering, seen: Seen }
   claim @numbering.has_all(@text), @tables.have_read(@numbering, @seen)
 
@@ -537,8 +531,6 @@ fn add_in_blocks<S: Sink>(ranks: [Rank], edit sink: S) {
 
   var rest = ranks
   while not rest.is_empty() {
-    invariant sink.received() + rest == (old sink).received() + ranks
-
     block = rest.first_items(block_bytes)
     sink.add(block)
     rest = rest[block.size..]

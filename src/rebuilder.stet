@@ -102,7 +102,6 @@ fn trained_on_both(training: Str, passage: Str) -> Guesser {
   claim result.seen == symbols_of(training) + symbols_of(passage)
 
   both = training + passage
-  proof alphabet.chars_join(both, training, passage)
   Guesser.trained_on(both)
 }
 
@@ -149,17 +148,17 @@ simd fn Compact.rebuild(edit self, ranks: [Rank], edit passage: Text, training: 
 
   var hashes = copy @hashes, tried = Search {}
   for at, rank in ranks {
-    invariant @tables.know(@numbering, training + symbols_of(passage)), tried.ids[127] == 0
-    invariant hashes.are_of(training + symbols_of(passage))
-    invariant model.ranks_after(training, symbols_of(passage)) == earlier + ranks[..at]
+    // The tables and the hashes have kept up with the passage, which has the ranks so far.
+    invariant @tables.know(@numbering, training + symbols_of(passage)),
+      hashes.are_of(training + symbols_of(passage)),
+      model.ranks_after(training, symbols_of(passage)) == earlier + ranks[..at],
+      tried.ids[127] == 0
 
     seen: Seen = proof_only(training + symbols_of(passage))
     id = @guess(edit tried, hashes, rank, passage.size, seen) else return at
-    proof model.one_more_rank(training, symbols_of(passage), @numbering.symbol_of(id))
     proof hashes_follow(hashes, id, @numbering, seen)
     hashes = hashes.after(id, @numbering)
     @numbering.append_char(id, edit passage)
-    prove training + symbols_of(passage) == with_next(id, @numbering, seen)
   }
 
   @hashes = hashes

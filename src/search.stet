@@ -15,7 +15,7 @@ import ./triple { Triple }
 pub type Goal = id(Id) | rank(Rank)
 
 // The guesses so far at one position. Each row has its own stretch of `ids`, with 0 in place of a
-// guess that it lacks or repeats.
+// guess that it lacks or repeats. The last lane is in no stretch, and has to stay 0.
 pub data Search { ids: [Id; 128] = [0; 128], count: Int = 0 }
 
 // Where each row's stretch starts.
@@ -137,7 +137,6 @@ inline fn nth_set_bit(mask: u64, skipped: Int) -> Int {
   var rest = mask
   spec var from = 0
   for cleared in 0..skipped {
-    invariant is_left_from(rest, mask, from)
     invariant if skipped < bits_below(mask, 64) { bits_below(mask, from) == cleared }
 
     proof next_set_bit(rest, mask, from)

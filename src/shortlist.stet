@@ -115,16 +115,7 @@ pub proof fn offering_more_only_adds(listed: [Symbol], symbols: [Symbol], count:
   decreases symbols.size - count
   claim with_symbols(listed, symbols[..count]).is_prefix_of(with_symbols(listed, symbols))
 
-  if count < symbols.size {
-    offering_more_only_adds(listed, symbols, count + 1)
-    one_more_offer(listed, symbols, count)
-  }
-}
-
-pub proof fn one_more_offer(listed: [Symbol], symbols: [Symbol], at: Int) {
-  require 0 <= at < symbols.size
-  claim with_symbols(listed, symbols[..at + 1])
-    == with_symbol(with_symbols(listed, symbols[..at]), symbols[at])
+  if count < symbols.size { offering_more_only_adds(listed, symbols, count + 1) }
 }
 
 pub proof fn rank_is_in_range(listed: [Symbol], symbol: Symbol) {
@@ -143,12 +134,6 @@ pub proof fn ranks_differ(listed: [Symbol], first: Symbol, second: Symbol) {
   few_between(listed, 0, second)
   if first < second { few_between(listed, Int(first) + 1, second) }
   if second < first { few_between(listed, Int(second) + 1, first) }
-}
-
-// The last symbol of a shortlist's first part has that part's size as its rank.
-pub proof fn rank_of_last(part: [Symbol], last: Symbol, listed: [Symbol]) {
-  require part.size > 0, part[part.size - 1] == last, part.is_prefix_of(listed), is_distinct(listed)
-  claim rank_behind(listed, last) == part.size
 }
 
 // A range holds no more listed symbols than it has numbers.

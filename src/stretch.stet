@@ -70,11 +70,5 @@ pub proof fn ranks_join(seen: [Symbol], done: [Symbol], stretch: Stretch, ranks:
   claim model.ranks_after(seen, done + stretch.symbols[..end])
     == model.ranks_after(seen, done) + ranks[..end]
 
-  if end > 0 {
-    ranks_join(seen, done, stretch, ranks, end - 1)
-    model.one_more_rank(seen, done + stretch.symbols[..end - 1], stretch.symbols[end - 1])
-    prove stretch.seen_at(end - 1) == seen + (done + stretch.symbols[..end - 1])
-    prove done + stretch.symbols[..end]
-      == done + stretch.symbols[..end - 1] + [stretch.symbols[end - 1]]
-  }
+  if end > 0 { ranks_join(seen, done, stretch, ranks, end - 1) }
 }

@@ -160,7 +160,6 @@ pub inline fn ShortContexts.finish(
   fifth = try_table(edit @after_one, hashes[1], edit tried, one_at, goal, numbering, seen)
   if fifth is some(id) { return @insert_from(2, hashes, id, numbering, seen) }
 
-  prove model.context(seen, 5) == 0
   id = try tried.try_row(edit @anywhere, 0, anywhere_at, goal, numbering, seen)
   proof anywhere_learns(@anywhere, id, numbering, seen)
   @insert_from(1, hashes, id, numbering, seen)
@@ -199,7 +198,7 @@ inline fn ShortContexts.insert_from(
   proved require knows(@after_two, numbering, if length == 3 { next } else { seen })
   proved require knows(@after_one, numbering, if length == 2 { next } else { seen })
   proved require is_current(@anywhere, 5, numbering, if length == 1 { next } else { seen })
-  claim result == id, is_missed(id, 2, numbering, seen), @knows(numbering, next) by { cases length }
+  claim result == id, is_missed(id, 2, numbering, seen), @knows(numbering, next)
 
   proof short_are_not_asked(self, id, numbering, seen)
   if length <= 3 { insert(edit @after_three, hashes[3], id, numbering, seen) }
@@ -214,11 +213,9 @@ inline fn insert_anywhere(edit row: [u16; 64], id: Id, numbering: Numbering, see
   claim is_current(row, 5, numbering, with_next(id, numbering, seen))
 
   prove model.context(seen, 5) == 0
-  proof mirror.is_sound(row, 5, numbering, seen)
   lanes.insert(edit row, 0, id)
   proof {
     model.listed_by_level(seen, numbering.symbol_of(id))
     mirror.inserting_learns(old row, row, id, 5, numbering, seen)
-    anywhere_learns(row, id, numbering, seen)
   }
 }

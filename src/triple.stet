@@ -104,12 +104,6 @@ pub inline fn reward_group(edit rows: Group<Triple>, ids: Group<Id>) -> Group<u1
       are_rewarded(rows[j], ids[j], firsts[j], seconds[j], thirds[j])
     }
 
-    invariant every j in k..group_size {
-      firsts[j] == u16.wrap(rows[j])
-        and seconds[j] == u16.wrap(rows[j] >> 16)
-        and thirds[j] == u16.wrap(rows[j] >> 32)
-    }
-
     (a, b, c) = (firsts[k], seconds[k], thirds[k])
     id = ids[k]
     ranks[k] = if id_of(a) == id {

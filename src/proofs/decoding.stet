@@ -93,11 +93,7 @@ proof fn starts_with_written(input: [u8], ranks: [Rank], done: Int) {
   decreases ranks.size - done
   claim written(ranks[..done]).is_prefix_of(bits_of(input))
 
-  if done < ranks.size {
-    starts_with_written(input, ranks, done + 1)
-    prove ranks[..done] + [ranks[done]] == ranks[..done + 1]
-    writes_one_more(ranks[..done], ranks[done])
-  }
+  if done < ranks.size { starts_with_written(input, ranks, done + 1) }
 }
 
 proof fn ends_in_padding(input: [u8], ranks: [Rank]) {
@@ -107,19 +103,9 @@ proof fn ends_in_padding(input: [u8], ranks: [Rank]) {
 
   claim all_codes(ranks).is_prefix_of(bits_of(input)), is_padding(input, end)
 
-  prove 0 <= 8 * input.size - end < 8
   prove every k in end..8 * input.size { not bits_of(input)[k] }
-  prove every k in 0..8 { not has_bit(bits.peek_at(input, end), 63 - k) } by {
-    peeks_a_bit(input, end, k)
-  }
 
   same_top_bits(bits.peek_at(input, end), 0, 8)
-}
-
-proof fn peeks_a_bit(input: [u8], position: Int, k: Int) {
-  require 0 <= position <= 8 * input.size, 0 <= k < 57
-  claim has_bit(bits.peek_at(input, position), 63 - k)
-    == (position + k < 8 * input.size and bits_of(input)[position + k])
 }
 
 proof fn reads_a_number(input: [u8], before: [Bool], number: Number) {
@@ -127,10 +113,6 @@ proof fn reads_a_number(input: [u8], before: [Bool], number: Number) {
   claim next_number(input, before.size) == number
 
   (ahead, size) = (bits.peek_at(input, before.size), code_size(number))
-  prove every k in 0..size { has_bit(ahead, 63 - k) == has_bit(u64(number), size - 1 - k) } by {
-    peeks_a_bit(input, before.size, k)
-    prove bits_of(input)[before.size + k] == gamma(number)[k]
-  }
 
   same_top_bits(ahead, u64(number), size)
   prove if ahead >> (64 - size) == u64(number) { 2 * ahead.leading_zeros() + 1 == size } by bits
@@ -142,12 +124,7 @@ proof fn same_top_bits(word: u64, number: u64, size: Int) {
   claim word >> (64 - size) == number
 
   top = word >> (64 - size)
-  prove every k in 0..64 {
-    has_bit(top, k) == (k < size and has_bit(word, 63 - (size - 1 - k)))
-  }
 
-  prove every k in 0..64 { k < size or not has_bit(number, k) }
-  prove every k in 0..64 { has_bit(top, k) == has_bit(number, k) }
   same_bits_from(top, number, 0)
 }
 
@@ -155,8 +132,6 @@ proof fn same_bits_from(one: u64, other: u64, low: Int) {
   require 0 <= low < 64, every k in 0..64 { has_bit(one, k) == has_bit(other, k) }
   decreases 64 - low
   claim one >> low == other >> low
-
-  prove has_bit(one, low) == has_bit(other, low)
 
   if low < 63 { same_bits_from(one, other, low + 1) }
 }

@@ -75,8 +75,6 @@ spec fn has_taken(out: Bits, run: Int, header: [u8], ranks: [Rank]) -> Bool {
 proof fn writes_one_more(ranks: [Rank], rank: Rank) {
   claim written(ranks + [rank]) == written(ranks) + codes_for(open_run(ranks), rank)
   claim open_run(ranks + [rank]) == if rank == 1 { (open_run(ranks) + 1) % max_run } else { 0 }
-
-  prove (ranks + [rank])[..ranks.size] == ranks
 }
 
 proof fn writes_hits(ranks: [Rank], hits: [Rank]) {
@@ -89,11 +87,7 @@ proof fn writes_hits(ranks: [Rank], hits: [Rank]) {
   claim written(ranks + hits)
     == written(ranks) + if run >= max_run { gamma(max_run + 1) } else { [] }
 
-  if not hits.is_empty() {
-    writes_hits(ranks, hits[..hits.size - 1])
-    writes_one_more(ranks + hits[..hits.size - 1], 1)
-    prove ranks + hits == ranks + hits[..hits.size - 1] + [1]
-  }
+  if not hits.is_empty() { writes_hits(ranks, hits[..hits.size - 1]) }
 }
 
 proof fn binaries_join(high: u64, high_size: Int, low: u64, low_size: Int) {
@@ -114,7 +108,6 @@ proof fn codes_join(run: Number, miss: Number) {
 
   claim size <= 56, code >> size == 0, binary(code, size) == gamma(run) + gamma(miss)
 
-  prove size <= 56 and code >> size == 0 and u64(miss) >> code_size(miss) == 0 by bits
   binaries_join(u64(run), code_size(run), u64(miss), code_size(miss))
 }
 
@@ -130,18 +123,11 @@ proof fn whole_bytes_are_stored(before: [u8], stored: [u8], word: u64, filled: I
   } by bits
 
   prove bits_of(stored[..filled / 8]) == binary(word, filled)[..filled / 8 * 8]
-  bits_join(before, stored[..filled / 8])
 }
 
 proof fn loads_bits(bytes: [u8]) {
   require bytes.size == 8
   claim every k in 0..64 {
     has_bit(bytes.load_be64(0), 63 - k) == (bits.bit_at(bytes, k) == 1)
-  } by {
-    cases k
   }
-}
-
-proof fn bits_join(first: [u8], second: [u8]) {
-  claim bits_of(first + second) == bits_of(first) + bits_of(second)
 }

@@ -51,8 +51,6 @@ spec fn Table.knows<bits, n>(self, seen: [Symbol]) -> Bool {
 proof fn is_not_asked<bits, n>(table: Table<bits, n>, seen: [Symbol], symbol: Symbol) {
   require table.knows(seen)
   claim if model.listed(seen, level_of(bits)).has(symbol) { table.knows(seen + [symbol]) }
-
-  model.habits_after(seen, symbol, level_of(bits))
 }
 
 spec fn offered(entries: [Entry]) -> [Symbol] { entries.map(entry => symbol_of(entry)) }

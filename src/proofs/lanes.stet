@@ -51,6 +51,4 @@ proof fn limit_compares_hits(row: [u16], tag: u16, lane: Int, entry: u16) {
   require is_sound(row, tag)
 
   claim (guess >= (entry | id_mask)) == (hits_of(guess) > hits_of(entry))
-
-  prove id_of(guess) <= last_id
 }

@@ -56,8 +56,6 @@ pub proof fn parts_are_numbered(numbering: Numbering, text: Str, start: Str, res
   require numbering.has_all(text), text.bytes == start.bytes + rest.bytes
   claim numbering.has_all(start), numbering.has_all(rest)
   claim symbols_of(text) == symbols_of(start) + symbols_of(rest)
-
-  alphabet.chars_join(text, start, rest)
 }
 
 // The ids stand for the text's symbols from this position on, and for nothing before its start.
@@ -72,16 +70,6 @@ pub spec fn Numbering.hashed(self, context: [Id]) -> u64 {
   opaque
   if context.is_empty() { return 0 }
   @extend_hash(@hashed(context[..context.size - 1]), context[context.size - 1])
-}
-
-pub proof fn extends_as_the_model_does(numbering: Numbering, hash: u64, id: Id) {
-  claim if numbering.is_used(id) {
-    numbering.extend_hash(hash, id) == model.extended(hash, numbering.symbol_of(id))
-  } else {
-    numbering.extend_hash(0, id) == 0
-  }
-
-  prove numbering.hash_steps[id] == hash_step(numbering.symbols[id])
 }
 
 pub proof fn hashes_as_the_model_does(
@@ -100,9 +88,6 @@ pub proof fn hashes_as_the_model_does(
 
   if length > 0 {
     hashes_as_the_model_does(numbering, ids, text, from, end - 1, length - 1)
-    shorter = numbering.hashed(ids[end - length..end - 1])
-    extends_as_the_model_does(numbering, shorter, ids[end - 1])
-    prove numbering.hashed(ids[end - length..end]) == numbering.extend_hash(shorter, ids[end - 1])
   }
 }
 
@@ -113,7 +98,6 @@ proof fn hash_rolls(numbering: Numbering, ids: [Id], at: Int) {
       -% numbering.hash_steps[ids[at]] *% sixth_power
 
   hash_of_six(numbering, ids[at..at + 6])
-  hash_of_six(numbering, ids[at + 1..at + 7])
   steps = numbering.hash_steps
   first_step_drops_out(
     steps[ids[at]],
@@ -141,12 +125,7 @@ proof fn a_step_scales_the_weight(one: u64, other: u64, first: u64, weight: u64,
   require differ_by(one, other, first, weight)
   claim differ_by(stepped(one, step), stepped(other, step), first, weight *% hash_multiplier)
 
-  steps_add_up(other, first *% weight, step)
   multiplies_in_any_order(first, weight, hash_multiplier)
-}
-
-proof fn steps_add_up(hash: u64, extra: u64, step: u64) {
-  claim stepped(hash +% extra, step) == stepped(hash, step) +% extra *% hash_multiplier
 }
 
 spec fn six_steps(a: u64, b: u64, c: u64, d: u64, e: u64, f: u64) -> u64 {
@@ -166,8 +145,6 @@ proof fn hash_of_six(numbering: Numbering, ids: [Id]) {
     steps[ids[4]],
     steps[ids[5]],
   )
-
-  unfold numbering.hashed(ids) 7
 }
 
 proof fn first_step_drops_out(a: u64, b: u64, c: u64, d: u64, e: u64, f: u64, g: u64) {
@@ -175,11 +152,13 @@ proof fn first_step_drops_out(a: u64, b: u64, c: u64, d: u64, e: u64, f: u64, g:
 
   (abc, bc) = (stepped(stepped(a, b), c), stepped(b, c))
   (abcde, bcde) = (stepped(stepped(abc, d), e), stepped(stepped(bc, d), e))
-  fifth_power = square *% square *% hash_multiplier
+
+  // Each later step multiplies the first one's share of the hash once more.
   a_step_scales_the_weight(stepped(a, b), b, a, hash_multiplier, c)
   a_step_scales_the_weight(abc, bc, a, square, d)
   a_step_scales_the_weight(stepped(abc, d), stepped(bc, d), a, square *% hash_multiplier, e)
   a_step_scales_the_weight(abcde, bcde, a, square *% square, f)
+  fifth_power = square *% square *% hash_multiplier
   a_step_scales_the_weight(stepped(abcde, f), stepped(bcde, f), a, fifth_power, g)
   weight_drops_out(
     stepped(six_steps(a, b, c, d, e, f), g),
@@ -194,19 +173,7 @@ proof fn weight_drops_out(one: u64, other: u64, first: u64, weight: u64) {
   claim other == one -% first *% weight
 }
 
-proof fn multiplies_in_any_order(a: u64, b: u64, c: u64) {
-  claim (a *% b) *% c == a *% (b *% c)
-
-  wraps_at_any_time(Int(a) * Int(b), Int(c))
-  wraps_at_any_time(Int(b) * Int(c), Int(a))
-}
-
-proof fn wraps_at_any_time(a: Int, b: Int) {
-  require a >= 0, b >= 0
-  claim a % (1 << 64) * b % (1 << 64) == a * b % (1 << 64)
-
-  prove a * b == a % (1 << 64) * b + (1 << 64) * (a / (1 << 64) * b)
-}
+proof fn multiplies_in_any_order(a: u64, b: u64, c: u64) { claim (a *% b) *% c == a *% (b *% c) }
 
 // The text's first `at` bytes are its first `count` characters.
 spec fn has_passed(text: Str, at: Int, count: Int) -> Bool {
@@ -227,11 +194,8 @@ proof fn passes_a_char(text: Str, at: Size, count: Int) {
   if at < text.size {
     (rest, size) = (text.bytes[at..], utf8_width(text[at]))
     utf8_rest(rest)
-    prove text.is_boundary(at + size)
     utf8_chars_cut(text, at + size)
-    prove utf8_chars(rest) == [utf8_point(rest, 0)] + utf8_chars(text.bytes[at + size..])
     prove text.bytes.decode_char(at) is some((char, _)) and Int(char) == utf8_point(rest, 0)
-    prove Int(text.char_list()[count]) == utf8_chars(text)[count]
   }
 }
 
@@ -246,7 +210,5 @@ proof fn passes_ascii(text: Str, at: Size, end: Size, count: Int) {
   if at < end {
     passes_ascii(text, at, end - 1, count)
     passes_a_char(text, end - 1, count + end - 1 - at)
-  } else {
-    passes_a_char(text, at, count)
   }
 }

@@ -18,24 +18,13 @@ pub spec fn ranks_in(text: [u8]) -> [u32] { word_values(without_mark(text)) }
 pub proof fn printed_ranks_read_back(ranks: [Rank], count: Int) {
   claim ranks_in(printed(ranks, count)) == ranks
 
-  prove without_mark(printed(ranks, count)) == printed(ranks, count)
-
   if ranks.last() is some(last) {
     (before, text) = (ranks[..ranks.size - 1], printed(ranks, count))
     item = decimal(last) + [text[text.size - 1]]
-    prove text == printed(before, count) + item
     printed_ranks_read_back(before, count)
-    prove without_mark(printed(before, count)) == printed(before, count)
     values_join(printed(before, count), item)
     an_item_reads_back(last, text[text.size - 1])
   }
-}
-
-proof fn short_items_are_decimal(buffer: [u8], rank: Rank) {
-  require rank < 1000, buffer.size >= 4, buffer.load_le32(0) == short_item(rank)
-  claim buffer[..2 + Int(rank >= 10) + Int(rank >= 100)] == decimal(rank) + [' ']
-
-  unfold decimal(rank) 3
 }
 
 spec fn spaced(ranks: [Rank]) -> [u8] {
@@ -56,8 +45,6 @@ proof fn prints_a_line(earlier: [Rank], line: [Rank], count: Int) {
         spaced(line)
       }
 
-  prove (earlier + line)[..end - 1] == earlier + line[..line.size - 1]
-  unfold printed(earlier + line, count)
   if line.size > 1 { prints_a_line(earlier, line[..line.size - 1], count) }
 }
 
@@ -65,12 +52,7 @@ proof fn an_item_reads_back(rank: Rank, space: u8) {
   require space.is_space()
   claim word_values(decimal(rank) + [space]) == [rank]
 
-  item = decimal(rank) + [space]
   decimal_back(rank)
-  prove word_size(item) == decimal(rank).size
-  prove item[..word_size(item)] == decimal(rank)
-  prove value_of(decimal(rank)) == rank
-  unfold word_values(item) 3
 }
 
 spec fn without_mark(text: [u8]) -> [u8] {
@@ -115,10 +97,6 @@ proof fn values_join(first: [u8], second: [u8]) {
     prove word_size(first + second) == word_size(first)
     skipped = max(word_size(first), 1)
     values_join(first[skipped..], second)
-    prove (first + second)[skipped..] == first[skipped..] + second
-    prove (first + second)[..skipped] == first[..skipped]
-    unfold word_values(first + second)
-    unfold word_values(first)
   }
 }
 
@@ -128,10 +106,7 @@ pub proof fn ranks_join(first: [u8], second: [u8]) {
   claim ranks_in(first + second)
     == ranks_in(first) + if first.is_empty() { ranks_in(second) } else { word_values(second) }
 
-  if not first.is_empty() {
-    prove without_mark(first + second) == without_mark(first) + second
-    values_join(without_mark(first), second)
-  }
+  if not first.is_empty() { values_join(without_mark(first), second) }
 }
 
 // The list has gained the ranks that the text has.
@@ -144,7 +119,4 @@ proof fn reads_one_digit(text: [u8]) {
   claim word_values(text) == [u32(text[0] - '0')] + word_values(text[2..])
 
   prove word_size(text) == 1
-  prove value_of(text[..1]) == text[0] - '0'
-
-  unfold word_values(text) 2
 }

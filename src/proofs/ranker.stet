@@ -20,7 +20,6 @@ proof fn has_its_context(ids: [Id], stretch: Stretch, at: Int, numbering: Number
   claim every length in 0..longest_context + 1 {
     numbering.hashed(ids[end - length..end]) == model.hash_of(stretch.seen_at(at), length)
   } by {
-    prove stretch.all()[..stretch.before.size + at] == stretch.seen_at(at)
     numbered.hashes_as_the_model_does(
       numbering,
       ids,
@@ -128,15 +127,11 @@ proof fn six_takes_a_step(
 
   (seen, miss) = (stretch.seen_at(at), triple.with_tag(row, u16(at)))
   has_its_context(ids, stretch, at, numbering)
-  prove hashes[at] == model.context(seen, 0)
   compact.own_row_is_sound(table, hashes[at], numbering, seen)
   compact.six_learns(table, after, id, numbering, seen)
   search.triple_lists_its_level(row, id, numbering, seen)
-  prove stretch.is_missed(at, 1) == (rank == missed)
   prove rank == missed or rank == stretch.rank_at(at)
   prove ids_in(miss) == ids_in(row) and position_of(miss) == at
-  prove if rank == missed { is_first_miss(miss, count, stretch, numbering) }
-  prove stretch.misses_before(at + 1, 1) == count + rank / missed
 }
 
 spec fn hash_of_four(miss: Miss, stretch: Stretch) -> u64 {
@@ -211,13 +206,12 @@ proof fn four_skips(
   decreases ranks.size - from
   claim four_has_reached(to, table, ranks, misses, stretch, numbering)
 
-  if from > to {
-    stretches.misses_only_grow(stretch, to, from, 1)
-  } else if from < to {
+  if from < to {
     stretches.misses_only_grow(stretch, from, to, 1)
     has_its_context(ids, stretch, from, numbering)
     model.listed_by_level(stretch.seen_at(from), stretch.symbols[from])
-    prove not stretch.is_missed(from, 1) and not stretch.is_missed(from, 2)
+
+    // The context of six guessed this symbol, so the table never hears of it.
     compact.is_not_asked(table, ids[from + longest_context], numbering, stretch.seen_at(from))
     four_skips(from + 1, to, ids, table, ranks, misses, stretch, numbering)
   }
@@ -257,8 +251,6 @@ proof fn short_skips(
     stretches.misses_only_grow(stretch, to, from, 2)
   } else if from < to {
     stretches.misses_only_grow(stretch, from, to, 2)
-    has_its_context(ids, stretch, from, numbering)
-    prove not stretch.is_missed(from, 2)
     compact.short_are_not_asked(
       short,
       ids[from + longest_context],

@@ -47,11 +47,8 @@ proof fn hashes_follow(hashes: Hashes, id: Id, numbering: Numbering, seen: [Symb
   require hashes.are_of(seen), numbering.is_used(id)
   claim hashes.after(id, numbering).are_of(with_next(id, numbering, seen))
 
-  model.hashes_after(seen, numbering.symbol_of(id))
   prove every hash: u64 {
     numbering.extend_hash(hash, id) == model.extended(hash, numbering.symbol_of(id))
-  } by {
-    numbered.extends_as_the_model_does(numbering, hash, id)
   }
 }
 
@@ -79,8 +76,6 @@ proof fn promoting_is_enough(
   tables.own_row_is_sound(before.after_six, hash, numbering, seen)
   search.triple_lists_its_level(row, id, numbering, seen)
   prove triple.rank_in(row, id) == lane + 1
-  prove triple.rewarded(row, id) == triple.promoted(row, lane)
   tables.six_learns(before.after_six, after, id, numbering, seen)
-  tables.is_not_asked(before.after_four, id, numbering, seen)
   tables.short_are_not_asked(before.short, id, numbering, seen)
 }

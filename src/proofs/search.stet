@@ -81,8 +81,6 @@ pub proof fn names_join(first: [Id], second: [Id], numbering: Numbering) {
 proof fn names_each_id(ids: [Id], id: Id, numbering: Numbering) {
   require numbering.is_used(id)
   claim id != 0, ids.has(id) == named(ids, numbering).has(numbering.symbol_of(id))
-
-  numbered.ids_are_unique(numbering, id)
 }
 
 spec fn are_untried(ids: [Id], row: [u16], tag: u16, tried: [Id]) -> Bool {
@@ -120,14 +118,9 @@ proof fn untried_ids_come_next(
     prove ids[lane] == if tried.has(id) { 0 } else { id }
     if lane < offers.size {
       prove numbering.symbol_of(id) == offers[lane]
-      prove not offers[..lane].has(offers[lane]) by {
-        unfold habit.is_tidy(model.current_habits(seen, level), model.room(level))
-      }
+      prove not offers[..lane].has(offers[lane])
 
       names_each_id(tried, id, numbering)
-      shortlist.one_more_offer(earlier, offers, lane)
-    } else {
-      prove id == 0
     }
   }
 }
@@ -148,8 +141,6 @@ proof fn row_lists_its_level(
   claim named(tried, numbering) + named(ids, numbering) == model.listed(seen, level + 1)
 
   untried_ids_come_next(tried, row, ids, ids.size, level, numbering, seen)
-  names_one_more(ids, ids.size - 1, numbering)
-  unfold model.listed(seen, level + 1)
 }
 
 proof fn lane_has_its_rank(
@@ -170,11 +161,8 @@ proof fn lane_has_its_rank(
   claim model.rank_of(seen, numbering.symbol_of(ids[lane]))
     == earlier.size + named(ids[..lane], numbering).size + 1
 
-  names_one_more(ids, lane, numbering)
   names_join(ids[..lane + 1], ids[lane + 1..], numbering)
-  prove ids[..lane + 1] + ids[lane + 1..] == ids
   at = earlier.size + named(ids[..lane], numbering).size
-  prove model.listed(seen, level + 1)[at] == numbering.symbol_of(ids[lane])
   model.rank_of_listed(seen, level + 1, at)
   if earlier.find(numbering.symbol_of(ids[lane])) is some(sooner) {
     model.rank_of_listed(seen, level, sooner)
@@ -205,10 +193,9 @@ pub proof fn triple_lists_its_level(row: Triple, id: Id, numbering: Numbering, s
   }
 
   (four, ids, tag) = (triple.lanes_of(row), ids_in(row) + [0], current_tag(seen, 0))
-  prove every k in 0..4 { ids[k] == id_of(guess_at(four, tag, k)) } by { cases k }
+  prove every k in 0..4 { ids[k] == id_of(guess_at(four, tag, k)) }
   prove model.listed(seen, 0) == [] and named([], numbering) == []
   row_lists_its_level([], four, ids, 0, numbering, seen)
-  prove ids[..3] == ids_in(row)
   counts_the_names(row, numbering)
   numbered.ids_are_unique(numbering, 0)
   prove every k in 0..3 { (ids[k] != 0) == (k < model.current_habits(seen, 0).size) }
@@ -240,10 +227,7 @@ proof fn bits_count_the_names(mask: u64, ids: [Id], end: Int, numbering: Numberi
   decreases end
   claim bits_below(mask, end) == named(ids[..min(end, ids.size)], numbering).size
 
-  if end > 0 {
-    bits_count_the_names(mask, ids, end - 1, numbering)
-    if end <= ids.size { names_one_more(ids, end - 1, numbering) }
-  }
+  if end > 0 { bits_count_the_names(mask, ids, end - 1, numbering) }
 }
 
 spec fn low_bits(mask: u64, end: Int) -> u64 {
@@ -265,9 +249,7 @@ proof fn ones_are_counted(mask: u64, end: Int) {
 proof fn one_more_bit(mask: u64, at: Int) {
   require 0 <= at < 64
   claim low_bits(mask, at + 1).count_ones()
-      == low_bits(mask, at).count_ones() + Int(has_bit(mask, at)) by {
-    cases at
-  }
+    == low_bits(mask, at).count_ones() + Int(has_bit(mask, at))
 }
 
 proof fn mask_counts_the_names(mask: u64, ids: [Id], numbering: Numbering) {
@@ -334,7 +316,6 @@ proof fn later_lanes_have_more_names(ids: [Id], lane: Int, later: Int, numbering
   decreases later
   claim named(ids[..lane], numbering).size < named(ids[..later], numbering).size
 
-  names_one_more(ids, later - 1, numbering)
   if lane < later - 1 { later_lanes_have_more_names(ids, lane, later - 1, numbering) }
 }
 
@@ -353,8 +334,6 @@ proof fn next_set_bit(rest: u64, mask: u64, from: Int) {
   claim is_left_from(masks.clear_first_set_bit(rest), mask, min(at + 1, 64))
 
   prove 0 <= from <= at
-  prove every k in from..at { not has_bit(mask, k) }
-  prove every k in from..at + 1 { bits_below(mask, k) == bits_below(mask, from) }
 }
 
 proof fn counts_listed_symbols(ids: [Id], limit: Int, numbering: Numbering) {
@@ -363,11 +342,7 @@ proof fn counts_listed_symbols(ids: [Id], limit: Int, numbering: Numbering) {
   claim ids.map(id => numbering.symbol_of(id)).count(symbol => symbol < limit)
     == named(ids, numbering).count(symbol => symbol < limit)
 
-  if not ids.is_empty() {
-    numbered.ids_are_unique(numbering, 0)
-    counts_listed_symbols(ids[..ids.size - 1], limit, numbering)
-    names_one_more(ids, ids.size - 1, numbering)
-  }
+  if not ids.is_empty() { counts_listed_symbols(ids[..ids.size - 1], limit, numbering) }
 }
 
 // A 0 stands for a symbol above all the real ones, so it's never counted.

@@ -69,17 +69,6 @@ pub spec fn are_hashes_of(hashes: ShortHashes, seen: [Symbol]) -> Bool {
     and hashes[3] == model.hash_of(seen, 3)
 }
 
-pub proof fn new_tables_know_nothing(tables: Tables, numbering: Numbering) {
-  require identical(tables, Tables {})
-  claim tables.know(numbering, [])
-
-  prove every hash: u64 {
-    every level in 0..6 { model.habits([], level, hash) == [] }
-  }
-
-  prove every tag: u16 { mirrors(lanes_of(0), tag, [], numbering) }
-}
-
 proof fn learns<count, n>(
   before: Table<count, [u16; n]>,
   after: Table<count, [u16; n]>,
@@ -142,7 +131,6 @@ proof fn row_follows(
   )
 
   model.habits_after(seen, numbering.symbol_of(id), level)
-  mirror.others_see_nothing(after, model.tag_of(hash), numbering)
 }
 
 spec fn stays_right<count, n>(
@@ -167,8 +155,6 @@ pub proof fn is_not_asked<count, n>(
 ) {
   require numbering.is_used(id)
   claim stays_right(table, id, numbering, seen)
-
-  model.habits_after(seen, numbering.symbol_of(id), level_of(count))
 }
 
 pub proof fn short_are_not_asked(
@@ -192,21 +178,11 @@ pub proof fn short_are_not_asked(
       and not is_missed(id, 5, numbering, seen) {
     is_current(short.anywhere, 5, numbering, next)
   }
-
-  is_not_asked(short.after_three, id, numbering, seen)
-  is_not_asked(short.after_two, id, numbering, seen)
-  is_not_asked(short.after_one, id, numbering, seen)
-  model.listed_by_level(seen, numbering.symbol_of(id))
-  model.hashes_after(seen, numbering.symbol_of(id))
-  model.habits_after(seen, numbering.symbol_of(id), 5)
 }
 
 proof fn anywhere_learns(row: [u16; 64], id: Id, numbering: Numbering, seen: [Symbol]) {
   require has_learned(row, 5, id, numbering, seen), is_missed(id, 5, numbering, seen)
   claim is_current(row, 5, numbering, with_next(id, numbering, seen))
-
-  model.hashes_after(seen, numbering.symbol_of(id))
-  model.habits_after(seen, numbering.symbol_of(id), 5)
 }
 
 // The row for a hash, or an empty one if another context has it.
@@ -224,14 +200,6 @@ pub proof fn own_row_is_sound(table: AfterSix, hash: u64, numbering: Numbering, 
 
   stored = table.rows[row_of(0, hash)]
   prove mirrors(lanes_of(stored), tag, model.habits(seen, 0, hash), numbering)
-  if triple.tag_of(stored) != tag {
-    numbered.ids_are_unique(numbering, 0)
-    prove lanes.guess_at(lanes_of(stored), tag, 0) == 0
-    prove model.habits(seen, 0, hash) == []
-    prove lanes_of(own) == [0, 0, 0, tag]
-  }
-
-  mirror.tidy_habits_are_sound(lanes_of(own), tag, model.habits(seen, 0, hash), numbering)
 }
 
 pub proof fn six_learns(
@@ -251,7 +219,6 @@ pub proof fn six_learns(
 
   own_row_is_sound(before, model.context(seen, 0), numbering, seen)
   triple_learns(own, id, numbering, seen)
-  model.listed_by_level(seen, numbering.symbol_of(id))
   prove every hash: u64 {
     mirrors(
       lanes_of(after.rows[row_of(0, hash)]),
@@ -281,13 +248,10 @@ proof fn triple_learns(row: Triple, id: Id, numbering: Numbering, seen: [Symbol]
   claim has_learned(after, 0, id, numbering, seen)
 
   triple.is_rewarded_as_lanes_are(row, id)
-  search.triple_lists_its_level(row, id, numbering, seen)
   if triple.rank_in(row, id) == triple.missed {
-    model.listed_by_level(seen, numbering.symbol_of(id))
     mirror.inserting_learns(before, after, id, 0, numbering, seen)
   } else {
     lane = triple.rank_in(row, id) - 1
-    prove lanes.id_of(lanes.guess_at(before, triple.tag_of(row), lane)) == id
     mirror.promoting_learns(before, after, lane, 0, numbering, seen)
   }
 }
@@ -318,10 +282,6 @@ pub proof fn new_ids_change_nothing(
     )
   }
 
-  still_knows(tables.after_four, earlier, later, seen)
-  still_knows(tables.short.after_three, earlier, later, seen)
-  still_knows(tables.short.after_two, earlier, later, seen)
-  still_knows(tables.short.after_one, earlier, later, seen)
   mirror.new_ids_change_nothing(
     tables.short.anywhere,
     mirror.current_tag(seen, 5),
@@ -329,32 +289,4 @@ pub proof fn new_ids_change_nothing(
     earlier,
     later,
   )
-}
-
-proof fn still_knows<count, n>(
-  table: Table<count, [u16; n]>,
-  earlier: Numbering,
-  later: Numbering,
-  seen: [Symbol],
-) {
-  require knows(table, earlier, seen), later.extends(earlier)
-  claim knows(table, later, seen)
-
-  level = level_of(count)
-  prove every hash: u64 {
-    mirrors(
-      table.rows[row_of(level, hash)],
-      model.tag_of(hash),
-      model.habits(seen, level, hash),
-      later,
-    )
-  } by {
-    mirror.new_ids_change_nothing(
-      table.rows[row_of(level, hash)],
-      model.tag_of(hash),
-      model.habits(seen, level, hash),
-      earlier,
-      later,
-    )
-  }
 }

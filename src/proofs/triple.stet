@@ -63,7 +63,12 @@ proof fn lanes_are_rewarded(row: Triple, id: Id) {
 
   claim are_rewarded(row, id, next.0, next.1, next.2)
 
-  prove with_guesses(row, next.0, next.1, next.2) == rewarded(row, id) by bits
+  // One case at a time is much quicker to prove than all four together.
+  guesses = with_guesses(row, next.0, next.1, next.2)
+  prove if rank_in(row, id) == 1 { guesses == promoted(row, 0) } by bits
+  prove if rank_in(row, id) == 2 { guesses == promoted(row, 1) } by bits
+  prove if rank_in(row, id) == 3 { guesses == promoted(row, 2) } by bits
+  prove if rank_in(row, id) == missed { guesses == inserted(row, id) } by bits
 }
 
 pub proof fn is_rewarded_as_lanes_are(row: Triple, id: Id) {
@@ -75,13 +80,8 @@ pub proof fn is_rewarded_as_lanes_are(row: Triple, id: Id) {
     lanes.is_promoted(before, after, tag_of(row), rank_in(row, id) - 1)
   }
 
-  if rank_in(row, id) == missed {
-    moves_as_lanes_do(row, 2, id | one_hit)
-  } else {
+  if rank_in(row, id) != missed {
     lane = rank_in(row, id) - 1
-    prove u16.wrap(row >> (16 * lane)) == lanes.guess_at(before, tag_of(row), lane) by {
-      cases lane
-    }
 
     moves_as_lanes_do(row, lane, u16.wrap(row >> (16 * lane)) +% one_hit)
   }
@@ -91,14 +91,4 @@ proof fn moves_as_lanes_do(row: Triple, from: Lane, winner: u16) {
   (before, after) = (lanes_of(row), lanes_of(with_winner(row, from, winner)))
   claim lanes.is_moved(before, after, tag_of(row), from, winner)
   claim tag_of(with_winner(row, from, winner)) == tag_of(row)
-
-  first = lanes.moved(before, tag_of(row), from, winner, 0)
-  second = lanes.moved(before, tag_of(row), from, winner, 1)
-  third = lanes.moved(before, tag_of(row), from, winner, 2)
-  prove with_winner(row, from, winner) == with_guesses(row, first, second, third)
-  guesses_read_back(row, first, second, third)
-}
-
-proof fn guesses_read_back(row: Triple, first: u16, second: u16, third: u16) {
-  claim lanes_of(with_guesses(row, first, second, third)) == [first, second, third, tag_of(row)]
 }
