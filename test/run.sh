@@ -14,3 +14,10 @@ if [ -w /dev/full ]; then
   "$PROGRAM" ranks passage > /dev/full || status=$?
   [ "$status" = 2 ]
 fi
+
+# A passage that's redirected to standard input is still an input.
+cp passage lesson
+status=0
+"$PROGRAM" pack - -o lesson < lesson || status=$?
+[ "$status" = 1 ]
+cmp lesson passage
