@@ -84,7 +84,9 @@ fn print_unpacked(training: Str, input: Path?) { print(unpack(training, input, r
 
 // Saving over the training text would make the packed file impossible to unpack.
 fn refuse_to_replace(input: Path?, output: Path?) {
-  if input is some(from) and output is some(to) and io.is_same_file(from, to) {
+  // Standard input may have been redirected from a file.
+  from: Path = input else "/dev/stdin"
+  if output is some(to) and io.stat(to)?.kind == :file and io.is_same_file(from, to) {
     fail bad_input(input, "this is an input, so --out can't replace it")
   }
 }
@@ -201,7 +203,7 @@ fn run(options: Options) {
     :play(passage) => play(training, passage.path())
     :pack(passage, PackOptions { out }) => {
       refuse_to_replace(passage.path(), out.path())
-      refuse_to_replace(options.train?.path(), out.path())
+      if options.train is some(file) { refuse_to_replace(file.path(), out.path()) }
       save_packed(training, passage.path(), out.path())
     }
     :unpack(file) => print_unpacked(training, file.path())
