@@ -43,6 +43,10 @@ test "the game ends without a guess at the last line break" {
   expect contest.shown.tally(:student).played == 3
 }
 
+test "nor is that line break guessed if an end-of-file mark follows it" {
+  expect after_typing("Hi.\r\n\u{1a}", "hi.").is_over()
+}
+
 test "the program isn't charged for a capital either" {
   // After "The ", it tries c and then C.
   letter = after_typing("The Cat", "the c").shown.revealed[4]
