@@ -31,7 +31,9 @@ pub type Contest {
     @passage.get(@shown.revealed.size) is some(answer)
       and not is_right(guess, answer, @follows_space)
   }
-  claim every at in @text_end..@passage.size { @passage[at].is_space() }
+  // The text ends with its last visible character.
+  claim every at in @text_end..@passage.size { is_blank(@passage[at]) }
+  claim @text_end == 0 or (@passage.get(@text_end - 1) is some(last) and not is_blank(last))
   claim every method {
     @passage == old @passage and @training == old @training and @text_end == old @text_end
   }

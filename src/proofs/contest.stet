@@ -65,6 +65,11 @@ spec fn Contest.has_finished_letter(self, before: Contest, student: Int?) -> Boo
     and @is_at_a_new_letter()
 }
 
+// The game only waits at a character that has a key, and while there's still something to see.
 spec fn Contest.is_at_a_new_letter(self) -> Bool {
-  @typed.is_empty() and (@is_over() or @is_answer_in_play())
+  at = @shown.revealed.size
+  @typed.is_empty()
+    and (@is_over() or (at < @text_end and key_for(@passage[at], @follows_space) is not none))
 }
+
+spec fn is_blank(char: Char) -> Bool { char.is_space() or key_for(char, false) is none }
