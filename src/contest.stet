@@ -11,7 +11,7 @@ import ./score { Effort, Score }
 // The passage is private, so other modules can only learn of it through `shown`.
 pub type Contest {
   passage: List<Char>,
-  // Only whitespace comes after this position, and nobody should have to guess a last line break.
+  // Nothing visible comes after this position, and nobody should have to guess a last line break.
   text_end: Size,
   guesser: Guesser,
   follows_space: Bool = true,
@@ -43,7 +43,8 @@ pub fn Contest.new(training: Str, passage: Str) -> Contest {
   claim result.only_skipped_from(0, true), result.is_at_a_new_letter()
 
   chars = passage.char_list()
-  text_end = if chars.find_last_where(char => not char.is_space()) is some(at) { at + 1 } else { 0 }
+  last_visible = chars.find_last_where(char => key_for(char, follows_space: true) is not none)
+  text_end = if last_visible is some(at) { at + 1 } else { 0 }
   var contest = Contest {
     passage: chars,
     text_end,
