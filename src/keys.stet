@@ -36,6 +36,11 @@ test "capitals, accents and typographers' marks share the plain keys" {
     == "ea n'\"--. z5ω한".char_list().map(char => some(char))
 }
 
+test "a small letter that has two forms is still on its capital's key" {
+  expect key_for('ſ', false) == 's'
+  expect key_for(each('Σ', 'σ', 'ς'), false) == 'σ'
+}
+
 test "invisible characters and further spaces are out of play" {
   expect key_for(each('\u{0}', '\u{1b}', '\u{7f}', '\u{301}', '\u{feff}', '\u{ad}'), false) is none
   expect key_for(each(' ', '\n', '\t', '\u{a0}'), true) is none
