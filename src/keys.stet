@@ -47,11 +47,14 @@ test "invisible characters and further spaces are out of play" {
   expect key_for('a', true) == 'a'
 }
 
-test "typing a character's key counts as guessing it" {
+test "typing a character's key, capital or small letter counts as guessing it" {
   // The contest's proofs assume that `key_for` returns, so this tries every character.
   set_time_limit(120s)
   for code in 0..0x11_0000 {
     char = Char.of(u32(code)) else continue
-    if key_for(char, false) is some(key) { expect key_for(key, false) == key }
+    key = key_for(char, false) else continue
+    for typed in [key, unicode.upper_char(char), unicode.lower_char(char)] {
+      expect key_for(typed, false) == key
+    }
   }
 }
