@@ -16,7 +16,7 @@ pub fn key_for(char: Char, follows_space: Bool) -> Char? {
     '“' | '”' | '«' | '»' => '"'
     '‐'..='―' | '−' => '-'
     '…' => '.'
-    else => if is_visible(char) { unicode.lower_char(without_accents(char)) } else { none }
+    else => if is_visible(char) { without_case(without_accents(char)) } else { none }
   }
 }
 
@@ -25,6 +25,9 @@ fn is_visible(char: Char) -> Bool {
     and unicode.char_width(char) > 0
     and not unicode.is_default_ignorable(char)
 }
+
+// Going by way of the capital joins small letters that share one, such as σ and ς.
+fn without_case(char: Char) -> Char { unicode.lower_char(unicode.upper_char(char)) }
 
 fn without_accents(char: Char) -> Char {
   if unicode.script(char) is not :latin { return char }
