@@ -44,6 +44,11 @@ test "a small letter that has two forms is still on its capital's key" {
   expect key_for(each('Σ', 'σ', 'ς'), false) == 'σ'
 }
 
+test "low quotes, the letter apostrophe and the two-em dash are on plain keys" {
+  expect "„‚ʼ⸺".char_list().map(char => key_for(char, false))
+    == "\"''-".char_list().map(char => some(char))
+}
+
 test "invisible characters and further spaces are out of play" {
   expect key_for(each('\u{0}', '\u{1b}', '\u{7f}', '\u{301}', '\u{feff}', '\u{ad}'), false) is none
   expect key_for(each(' ', '\n', '\t', '\u{a0}'), true) is none
