@@ -49,6 +49,17 @@ test "low quotes, the letter apostrophe and the two-em dash are on plain keys" {
     == "\"''-".char_list().map(char => some(char))
 }
 
+test "each of Unicode's dashes and Western quotes is on a plain key" {
+  (property, end, keys) = each(("Pd", 0x11_0000, "-"), ("Quotation_Mark", 0x3000, "'\""))
+  ranges = unicode.property_ranges(property) else panic("Unicode has that property")
+  for range in ranges.chunks(2) {
+    for code in range[0]..min(range[1] + 1, end) {
+      char = Char.of(u32(code)) else panic("only characters have that property")
+      expect key_for(char, false) is some(key) and keys.char_list().has(key)
+    }
+  }
+}
+
 test "invisible characters and further spaces are out of play" {
   expect key_for(each('\u{0}', '\u{1b}', '\u{7f}', '\u{301}', '\u{feff}', '\u{ad}'), false) is none
   expect key_for(each(' ', '\n', '\t', '\u{a0}'), true) is none
