@@ -12,10 +12,11 @@ pub fn key_for(char: Char, follows_space: Bool) -> Char? {
 
   match char {
     '!'..='~' => char.lower_ascii()
-    '‘' | '’' => '\''
-    '“' | '”' | '«' | '»' => '"'
-    '‐'..='―' | '−' => '-'
+    '‘'..='‛' | '‹' | '›' | 'ʼ' => '\''
+    '“'..='\u{201f}' | '«' | '»' | '⹂' => '"'
     '…' => '.'
+    '−' => '-'
+    _ if unicode.category(char) is :dash_punctuation => '-'
     else => if is_visible(char) { without_case(without_accents(char)) } else { none }
   }
 }
