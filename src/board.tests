@@ -40,6 +40,11 @@ test "the marks stay lined up after wide, combining and invisible characters" {
   expect plain(rows.student) == "you       ? 11?"
 }
 
+test "a letter that was a surprise keeps its accent" {
+  rows = rows_for([letter('e', :gave_up), out_of_play('\u{301}')])
+  expect plain(rows.text) == "          e\u{301}"
+}
+
 test "lines break after a space, or inside a word that doesn't fit" {
   expect wrapped("the cat sat", 8) == ["the cat ", "sat"]
   expect wrapped("a caterpillar", 5) == ["a ", "cater", "pilla", "r"]
