@@ -1,3 +1,5 @@
+import ./keys { key_for }
+
 fn letter(char: Char, student: Effort = :guessed(1), program: Effort = :guessed(1)) -> Letter {
   Letter { char, rank: 1, score: Score { student, program } }
 }
@@ -43,6 +45,35 @@ test "the marks stay lined up after wide, combining and invisible characters" {
 test "a letter that was a surprise keeps its accent" {
   rows = rows_for([letter('e', :gave_up), out_of_play('\u{301}')])
   expect plain(rows.text) == "          e\u{301}"
+}
+
+// What a person sees as one letter, however many characters it has.
+table Glyph | text: Str {
+  ascii     | "a"
+  wide      | "猫"
+  accented  | "e\u{323}\u{302}"
+  hangul    | "\u{1112}\u{1161}\u{11ab}"
+  hindi     | "\u{915}\u{93f}\u{902}"
+}
+
+// The student gives up on the characters whose bits are set.
+fn played(text: Str, given_up: u64) -> List<Letter> {
+  var letters = List<Letter>()
+  for at, char in text.char_list() {
+    effort: Effort = if (given_up >> (at % 64)) & 1 == 1 { :gave_up } else { :guessed(1) }
+    is_in_play = key_for(char, false) is not none
+    letters.push(if is_in_play { letter(char, effort) } else { out_of_play(char) })
+  }
+
+  letters
+}
+
+test "the text reads as the passage does, whichever letters were surprises" (
+  glyphs: List<Glyph>,
+  given_up: u64,
+) {
+  text = glyphs.map(glyph => glyph.text).join("") + "."
+  expect plain(rows_for(played(text, given_up)).text) == "          {text}"
 }
 
 test "lines break after a space, or inside a word that doesn't fit" {
