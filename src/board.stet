@@ -76,11 +76,13 @@ pub fn rows_for(line: [Letter]) -> Rows {
     surprises: labeled("surprise"),
   }
 
+  var surprise = Surprise.nobody
   for letter in line {
     score = letter.score else {
-      // An accent that's written as a character of its own joins the letter before it.
+      // An accent that's written as a character of its own joins the letter before it. It's only
+      // drawn if it has the same style.
       if unicode.is_printable(letter.char) and not letter.char.is_space() {
-        add_cell(edit rows.text, letter.char, Style {})
+        add_cell(edit rows.text, letter.char, surprise.style)
       }
 
       continue
