@@ -42,6 +42,11 @@ test "the marks stay lined up after wide, combining and invisible characters" {
   expect plain(rows.student) == "you       ? 11?"
 }
 
+test "the marks stay lined up after an emoji with a skin tone" {
+  rows = rows_for([letter('👍'), letter('\u{1f3fd}'), letter('x')])
+  expect unicode.display_width(plain(rows.text)) == unicode.display_width(plain(rows.student))
+}
+
 test "a letter that was a surprise keeps its accent" {
   rows = rows_for([letter('e', :gave_up), out_of_play('\u{301}')])
   expect plain(rows.text) == "          e\u{301}"
