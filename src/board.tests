@@ -81,6 +81,23 @@ test "the text reads as the passage does, whichever letters were surprises" (
   expect plain(rows_for(played(text, given_up)).text) == "          {text}"
 }
 
+// These can change a neighbor's width, or are invisible and still take room.
+const awkward =
+  "a1 猫👍☝❤\u{1f3fd}\u{fe0f}\u{fe0e}\u{200d}\u{20e3}\u{301}\u{1f1ec}\u{3164}\u{115f}\u{ad}\u{93f}"
+
+test "each letter has its marks below it, whatever comes before it" (
+  picks: List<u8>,
+  given_up: u64,
+) {
+  chars = awkward.char_list()
+  text = picks.map(pick => "{chars[Int(pick) % chars.size]}").join("") + "x"
+  rows = rows_for(played(text, given_up))
+
+  // The report prints a row as one line, and the screen draws it a run at a time.
+  expect unicode.display_width(plain(rows.text)) == plain(rows.student).size
+  expect tui.row_width(rows.text) == plain(rows.student).size
+}
+
 test "lines break after a space, or inside a word that doesn't fit" {
   expect wrapped("the cat sat", 8) == ["the cat ", "sat"]
   expect wrapped("a caterpillar", 5) == ["a ", "cater", "pilla", "r"]
