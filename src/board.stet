@@ -5,6 +5,7 @@ import ./progress { Letter }
 import ./score { Effort, Score, Side, unsurprising_guesses }
 
 const label_width = 10
+const non_joiner = '\u{200c}'
 
 pub const legend: List<Text> = [
   "Below each letter are the guesses it took: + is ten or more, and ? is giving up.",
@@ -76,20 +77,20 @@ pub fn rows_for(line: [Letter]) -> Rows {
     surprises: labeled("surprise"),
   }
 
-  var surprise = Surprise.nobody
   for letter in line {
     score = letter.score else {
-      // An accent that's written as a character of its own joins the letter before it. It's only
-      // drawn if it has the same style.
-      if unicode.is_printable(letter.char) and not letter.char.is_space() {
-        add_cell(edit rows.text, letter.char, surprise.style)
-      }
-
+      // An accent that's written as a character of its own is only drawn in its letter's run.
+      if is_accent(letter.char) { add_to_last_run(edit rows.text, letter.char) }
       continue
     }
 
+    // A skin tone has marks of its own, so it mustn't merge with the emoji before it.
+    if is_skin_tone(letter.char) { add_to_last_run(edit rows.text, non_joiner) }
+
+    // Letters don't share a run, since tui would cut a long cluster of them short.
     surprise = surprise_at(score)
-    add_cell(edit rows.text, shown_as(letter.char), surprise.style)
+    rows.text.push(Run { text: "{shown_as(letter.char)}", style: surprise.style })
+
     width = width_of(letter)
     add_cell(edit rows.student, effort_mark(score.student), Style {}, width)
     add_cell(edit rows.program, effort_mark(score.program), Style {}, width)
@@ -99,6 +100,15 @@ pub fn rows_for(line: [Letter]) -> Rows {
   rows
 }
 
+// This leaves out variation selectors, which can change the width of the letter before them.
+fn is_accent(char: Char) -> Bool {
+  unicode.is_printable(char)
+    and unicode.char_width(char) == 0
+    and not unicode.is_default_ignorable(char)
+}
+
+fn is_skin_tone(char: Char) -> Bool { char is '\u{1f3fb}'..='\u{1f3ff}' }
+
 fn shown_as(char: Char) -> Char {
   if char is '\n' | '\r' { '↵' } else if char.is_space() { ' ' } else { char }
 }
@@ -107,9 +117,10 @@ fn labeled(label: Str) -> List<Run> {
   [Run { text: label.pad_end(label_width), style: Style { dim: true } }]
 }
 
-fn add_cell(edit row: List<Run>, char: Char, style: Style, width: Int = 1) {
+fn add_cell(edit row: List<Run>, char: Char, style: Style, width: Int) {
   if row.last()?.style != style { row.push(Run { text: "", style }) }
-  edit run = row[row.size - 1]
-  run.text.push_char(char)
-  for _ in 1..width { run.text.push(' ') }
+  add_to_last_run(edit row, char)
+  for _ in 1..width { add_to_last_run(edit row, ' ') }
 }
+
+fn add_to_last_run(edit row: List<Run>, char: Char) { row[row.size - 1].text.push_char(char) }

@@ -43,7 +43,7 @@ test "the marks stay lined up after wide, combining and invisible characters" {
 }
 
 test "the marks stay lined up after an emoji with a skin tone" {
-  rows = rows_for([letter('👍'), letter('\u{1f3fd}'), letter('x')])
+  rows = rows_for(played("👍" + "\u{1f3fd}".repeat(each(1, 8)) + "x", 0))
   expect unicode.display_width(plain(rows.text)) == unicode.display_width(plain(rows.student))
 }
 
