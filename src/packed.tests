@@ -55,3 +55,7 @@ test "another passage's codes are refused, though they decode" {
   (file, other) = (pack(training, "the cat").file, pack(training, "the mat").file)
   expect unpack(training, file[..count_at] + other[count_at..]) fails :damaged
 }
+
+test "the summary counts one byte in the singular" {
+  expect pack("", "a").summary(1).starts_with("Packed 1 character from 1 byte into ")
+}
