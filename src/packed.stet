@@ -160,8 +160,8 @@ fn checksum(text: Str) -> u32 { crc.crc32(0, text) }
 
 // Says how well the passage was guessed, and how small that made it.
 pub fn Packed.summary(self, passage_size: Size) -> Text {
-  sizes = "Packed {@count.with_noun("character", "characters")} from {passage_size.with_commas()}"
-    + " bytes into {@file.size.with_commas()}."
+  sizes = "Packed {@count.with_noun("character", "characters")}"
+    + " from {passage_size.with_noun("byte", "bytes")} into {@file.size.with_commas()}."
 
   if @count == 0 { return sizes }
   percent = 100.0 * F64(@first_guesses) / F64(@count)
