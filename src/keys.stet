@@ -21,6 +21,15 @@ pub fn key_for(char: Char, follows_space: Bool) -> Char? {
   }
 }
 
+// A letter, digit or mark of ASCII always has to be guessed, and no other will do for it, apart
+// from its other case.
+pub proof fn plain_keys_differ(one: Char, other: Char, follows_space: Bool) {
+  require one is '!'..='~', other is ' '..='~'
+  claim key_for(one, follows_space) is not none
+  claim (key_for(one, follows_space) == key_for(other, follows_space))
+    == (one.lower_ascii() == other.lower_ascii())
+}
+
 fn is_visible(char: Char) -> Bool {
   unicode.is_printable(char)
     and unicode.char_width(char) > 0

@@ -92,6 +92,9 @@ pub fn unpack(training: Str, file: [u8]) -> Text fails Refusal {
   claim if succeeds { file.le32(training_checksum_at) == crc.crc32(0, training) }
   claim if succeeds { file.le32(passage_checksum_at) == crc.crc32(0, result) }
 
+  // A small file can't stand for a huge passage.
+  claim if succeeds { result.char_count() <= 256 * file.size }
+
   // No file makes it crash or hang, and one that's intact is never refused.
   claim never panics
   claim terminates

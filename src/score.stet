@@ -36,6 +36,9 @@ pub fn Score.winner(self) -> Side? {
   claim if @student == :guessed(1) { result != :program }
   claim if @program == :guessed(1) { result != :student }
 
+  // Nor does giving up save a letter that the other side found.
+  claim if (@student == :gave_up) != (@program == :gave_up) { result is not none }
+
   // Between two sides that found the letter, the one with fewer guesses wins.
   claim if @student is :guessed(mine) and @program is :guessed(theirs) {
     (result == :student) == (mine < theirs) and (result == :program) == (theirs < mine)

@@ -33,6 +33,11 @@ fn draw(shown: Progress) {
 
 // Returns whether the event was used.
 fn handle(edit contest: Contest, event: tui.Event) -> Bool {
+  // Only Tab gives up, and the only guess is the character that was typed.
+  claim before Contest.give_up(_) { event is :key(:tab, :plain) }
+  claim before Contest.guess(_, guess) { event is :key(:char(typed), :plain) and guess == typed }
+  claim Contest.give_up.calls.size + Contest.guess.calls.size <= 1
+
   if contest.is_over() { return false }
   match event {
     :key(:char(char), :plain) => contest.guess(char)

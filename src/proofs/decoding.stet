@@ -6,6 +6,7 @@ pub spec fn decoded(input: [u8], position: Int, left: Int) -> [u32] {
   opaque
 
   decreases (left, 8 * input.size - position)
+  claim result.has(0) or result.size <= 32 * (8 * input.size - position)
 
   if not (0 <= position <= 8 * input.size) { return [0] }
   if left <= 0 {
