@@ -1,0 +1,37 @@
+import ./contest { Contest }
+
+const training = "the cat sat. "
+
+// Letters, and the kinds of character that the contest and the board treat specially.
+const samples = "at T.\t\r\n’é猫\u{0}\u{1a}\u{301}\u{200b}\u{93f}"
+
+fn sample(pick: u8) -> Char {
+  chars = samples.char_list()
+  chars[Int(pick) % chars.size]
+}
+
+type Move = guess(u8) | give_up
+
+test "any game can be reported, and ends with what was revealed" (
+  picks: List<u8>,
+  moves: List<Move>,
+) {
+  var contest = Contest.new(training, picks.map(pick => "{sample(pick)}").join(""))
+  for move in moves {
+    if contest.is_over() { break }
+    match move {
+      :guess(pick) => contest.guess(sample(pick))
+      :give_up => contest.give_up()
+    }
+  }
+
+  letters = contest.shown.revealed
+  report = text(contest.shown, training, :plain)
+  if letters.all(letter => letter.score is none) {
+    expect report == "No letters were played.\n"
+  } else {
+    revealed = letters.map(letter => "{letter.char}").join("")
+    expect report.ends_with("the text is:\n{revealed.trim_suffix("\n")}\n")
+    expect report.contains("still hidden") == (letters.size < picks.size)
+  }
+}
