@@ -4,6 +4,11 @@
 - **Must a student guess capitals and curly quotes exactly?** The spec only says that the ranks restore them. Here neither side has to in the contest, while the ranks are exact. So the program's count for a letter in the contest can be lower than that letter's rank.
 - **What counts as a surprise?** The spec doesn't say. Here it's a letter that took more than three guesses, or that the student gave up on.
 - **Where does the training text come from?** The spec doesn't say. Here one is built in, and a teacher can name another.
+- **What about a character that isn't on the student's keyboard?** Here æ, ø, £, the ligature ﬁ and emoji have to be typed exactly, so the student will usually give up and lose them. They could be on the nearest plain key, or go unscored.
+- **Should a game that's ended early have a winner?** Here it does, so a student can stop while ahead and be told "You win!". It could give just the totals.
+- **Should the report hide control characters?** Here its rebuilt text is exact, so in a terminal a passage's escape codes take effect, and lines that end in a lone carriage return overwrite each other. They could be shown as symbols.
+- **Is CRC-32 enough for rule 4?** It misses about one accident in four billion, and a file can be made to fool it. A longer checksum would make accidents rarer, but needs a new format version and adds to every sentence's size.
+- **Does `play` need to be quick in other scripts?** It keeps up with typing, but a piped game of 300 varied Chinese characters takes about four seconds. The program's count could be worked out without making each guess.
 
 ## Rules that must always hold
 1. The ranks give my passage back exactly, with its capitals, punctuation and line breaks.
@@ -22,7 +27,8 @@
 - Printed ranks have no checksum. With a changed number or another training text, `rebuild` gives a different passage and doesn't complain.
 - Damage to the four bytes that identify the training text is reported as needing another training text.
 - In the contest, any whitespace is the space key, and curly quotes, dashes and the ellipsis are their plain keys. Only Latin letters lose their accents.
-- Invisible characters, and whitespace at the start, at the end or after more whitespace, are revealed without being guessed or scored.
+- Invisible, private-use and unassigned characters have no key, and nor do accents and other marks that take no room. They're revealed without being guessed or scored. So is whitespace that's before the first visible character, after the last, or after more whitespace.
+- The marked passage shows an emoji's parts side by side, so that each has its own counts.
 - Trying the same wrong key twice counts once, for either side. On the screen, Enter and pasted text aren't guesses.
 - A game that's ended early scores, marks and rebuilds only the letters revealed so far.
-- `pack` replaces its output file whole or not at all, and refuses to replace the passage or the training text.
+- `pack` replaces its output file whole or not at all, and refuses to replace the passage or the training text, even one that's redirected to standard input.

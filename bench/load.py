@@ -1,5 +1,7 @@
 #!/usr/bin/env python3
-"""Times builds of the program on TICKET.md's load, taking turns, and checks that they agree.
+"""Times builds of the program on a novel, taking turns, and checks that they agree.
+
+Each command runs with the built-in training text, and again trained on the book.
 
 usage: load.py NOVEL BOOK PROGRAM...
 """
