@@ -1,31 +1,30 @@
 # Notes
 
 ## Open questions about the spec
-- **Must a student guess capitals and curly quotes exactly?** The spec only says that the ranks restore them. Here neither side has to in the contest, while the ranks are exact. So the program's count for a letter in the contest can be lower than that letter's rank.
-- **What counts as a surprise?** The spec doesn't say. Here it's a letter that took more than three guesses, or that the student gave up on.
-- **Where does the training text come from?** The spec doesn't say. Here one is built in, and a teacher can name another.
 - **What about a character that isn't on the student's keyboard?** Here æ, ø, £, the ligature ﬁ and emoji have to be typed exactly, so the student will usually give up and lose them. They could be on the nearest plain key, or go unscored.
 - **Should a game that's ended early have a winner?** Here it does, so a student can stop while ahead and be told "You win!". It could give just the totals.
 - **Should the report hide control characters?** Here its rebuilt text is exact, so in a terminal a passage's escape codes take effect, and lines that end in a lone carriage return overwrite each other. They could be shown as symbols.
-- **Is CRC-32 enough for rule 4?** It misses about one accident in four billion, and a file can be made to fool it. A longer checksum would make accidents rarer, but needs a new format version and adds to every sentence's size.
-- **Does `play` need to be quick in other scripts?** It keeps up with typing, but a piped game of 300 varied Chinese characters takes about four seconds. The program's count could be worked out without making each guess.
 
 ## Rules that must always hold
 1. The ranks give my passage back exactly, with its capitals, punctuation and line breaks.
 2. The program doesn't peek. Its guesses depend only on its training text and the letters already revealed.
 3. The program never guesses the same character twice at one position.
-4. A packed file that's damaged, or that needs another training text, is refused. I never get a wrong passage from it.
+4. A packed file that's damaged, or that needs another training text, is refused. The check is CRC-32, which guards against accidents. It misses about one in four billion, and doesn't stop forgery.
 5. The contest is fair. Both sides are counted by the same rules, and giving up never wins a letter.
-6. I'm never shown a letter before I've guessed it or given up on it.
+6. I'm never shown a letter that's in play before I've guessed it or given up on it.
 7. A whole novel packs and unpacks in a moment.
 
 ## Other rules
 - The alphabet is all of Unicode, and is never taken from the passage. A character that no context suggests is guessed after those that one does, in code point order.
+- The training text is built in, and `--train` replaces it.
 - The passage is read as if it came straight after the training text.
 - The guesser's memory is fixed, so in a long text a rare context can be forgotten.
 - Changing the guesser, the codes or the built-in training text changes what packed files mean, and needs a new format version.
 - Printed ranks have no checksum. With a changed number or another training text, `rebuild` gives a different passage and doesn't complain.
 - Damage to the four bytes that identify the training text is reported as needing another training text.
+- In the contest, capitals, accents and curly quotes count for neither side. The ranks are exact, so the program's count for a letter can be lower than that letter's rank.
+- A surprise is a letter that took more than three guesses, or that the student gave up on.
+- `play` needn't be quicker in other scripts. It keeps up with typing, though a piped game of 300 varied Chinese characters takes about four seconds.
 - In the contest, any whitespace is the space key, and curly quotes, dashes and the ellipsis are their plain keys. Only Latin letters lose their accents.
 - Invisible, private-use and unassigned characters have no key, and nor do accents and other marks that take no room. They're revealed without being guessed or scored. So is whitespace that's before the first visible character, after the last, or after more whitespace.
 - The marked passage shows an emoji's parts side by side, so that each has its own counts.
