@@ -161,6 +161,21 @@ test "a contest ends with the marked passage, the score and the rebuilt text" wi
   })
 }
 
+fn play_lesson(lesson: Str, keys: Str) -> Text {
+  write_file("lesson", lesson)
+  result = run_command("play lesson", input: keys)
+  expect result.exit_code == 0 and result.stderr == ""
+  result.stdout
+}
+
+test "joined and crossed letters are typed with plain keys" with scenarios {
+  with_tool(() => {
+    lesson = "Œdipus saw the Straße, ﬂed to Łódź and Tromsø.\n"
+    expect play_lesson(lesson, "odipus saw the strase, fed to lodz and tromseæao.")
+      .contains("\nyou       1111111111111111111111111111111111111111111131\n")
+  })
+}
+
 test "a student who stops early isn't shown the rest" with scenarios {
   with_tool(() => {
     write_file("lesson", "the cat jumped")
