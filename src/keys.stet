@@ -87,3 +87,26 @@ test "typing a character's key, capital or small letter counts as guessing it" {
     }
   }
 }
+
+test "a letter is on a plain key exactly when it's a form of one that's meant to be" {
+  set_time_limit(120s)
+  families =
+    ["aæ", "dđð", "fﬀﬁﬂﬃﬄ", "iı", "lł", "oœø", "sßſﬅﬆ", "tþ", "'ʼ"].map(text => text.char_list())
+
+  var misplaced = ""
+  for code in 0x80..0x11_0000 {
+    char = Char.of(u32(code)) else continue
+    if not unicode.is_letter(char) { continue }
+    key = key_for(char, false) else continue
+    bare = unicode.lower_char(unicode.nfd("{char}").char_list()[0])
+    plain = if families.first_where(family => family.has(bare)) is some(family) {
+      family[0]
+    } else {
+      bare
+    }
+
+    if (Int(plain) < 0x80 or Int(key) < 0x80) and key != plain { misplaced.push_char(char) }
+  }
+
+  expect misplaced == ""
+}
