@@ -1,7 +1,7 @@
 # Notes
 
 ## Open questions about the spec
-- **What about a character that isn't on the student's keyboard?** Here æ, ø, £, the ligature ﬁ and emoji have to be typed exactly, so the student will usually give up and lose them. They could be on the nearest plain key, or go unscored.
+- **What about a character that isn't on the student's keyboard?** Here £ and emoji have to be typed exactly, so the student will usually give up and lose them. They could be on the nearest plain key, or go unscored.
 - **Should a game that's ended early have a winner?** Here it does, so a student can stop while ahead and be told "You win!". It could give just the totals.
 - **Should the report hide control characters?** Here its rebuilt text is exact, so in a terminal a passage's escape codes take effect, and lines that end in a lone carriage return overwrite each other. They could be shown as symbols.
 
@@ -26,6 +26,7 @@
 - A surprise is a letter that took more than three guesses, or that the student gave up on.
 - `play` needn't be quicker in other scripts. It keeps up with typing, though a piped game of 300 varied Chinese characters takes about four seconds.
 - In the contest, any whitespace is the space key, and curly quotes, dashes and the ellipsis are their plain keys. Only Latin letters lose their accents.
+- æ is on the key a; đ and ð on d; ﬀ, ﬁ, ﬂ, ﬃ and ﬄ on f; ł on l; œ and ø on o; ß, ﬅ and ﬆ on s; þ on t. So are their capitals and accented forms. One right key reveals the whole character. Other letters, such as Greek ones, have keys of their own.
 - Invisible, private-use and unassigned characters have no key, and nor do accents and other marks that take no room. They're revealed without being guessed or scored. So is whitespace that's before the first visible character, after the last, or after more whitespace.
 - The marked passage shows an emoji's parts side by side, so that each has its own counts.
 - Trying the same wrong key twice counts once, for either side. On the screen, Enter and pasted text aren't guesses.

@@ -17,7 +17,7 @@ pub fn key_for(char: Char, follows_space: Bool) -> Char? {
     '…' => '.'
     '−' => '-'
     _ if unicode.category(char) is :dash_punctuation => '-'
-    else => if is_visible(char) { without_case(without_accents(char)) } else { none }
+    else => if is_visible(char) { nearest_plain(without_case(without_accents(char))) } else { none }
   }
 }
 
@@ -42,6 +42,18 @@ fn without_case(char: Char) -> Char { unicode.lower_char(unicode.upper_char(char
 fn without_accents(char: Char) -> Char {
   if unicode.script(char) is not :latin { return char }
   unicode.nfd("{char}").char_list()[0]
+}
+
+// Unicode doesn't describe these small letters as plain ones with accents.
+table nearest_plain(letter: Char) -> Char {
+  'æ'                             => 'a'
+  'đ' or 'ð'                      => 'd'
+  'ﬀ' or 'ﬁ' or 'ﬂ' or 'ﬃ' or 'ﬄ' => 'f'
+  'ł'                             => 'l'
+  'œ' or 'ø'                      => 'o'
+  'ß' or 'ﬅ' or 'ﬆ'               => 's'
+  'þ'                             => 't'
+  else                            => letter
 }
 
 test "capitals, accents and typographers' marks share the plain keys" {
