@@ -161,18 +161,88 @@ test "a contest ends with the marked passage, the score and the rebuilt text" wi
   })
 }
 
+// Returns the report, from the marked passage on.
 fn play_lesson(lesson: Str, keys: Str) -> Text {
   write_file("lesson", lesson)
   result = run_command("play lesson", input: keys)
   expect result.exit_code == 0 and result.stderr == ""
-  result.stdout
+  result.stdout.cut_text("\n\n").1 else panic("a blank line follows the legend")
 }
 
 test "joined and crossed letters are typed with plain keys" with scenarios {
   with_tool(() => {
     lesson = "Œdipus saw the Straße, ﬂed to Łódź and Tromsø.\n"
-    expect play_lesson(lesson, "odipus saw the strase, fed to lodz and tromseæao.")
-      .contains("\nyou       1111111111111111111111111111111111111111111131\n")
+    expect play_lesson(lesson, "odipus saw the strase, fed to lodz and tromseæ£ao.") == """
+                Œdipus saw the Straße, ﬂed to Łódź and Tromsø.
+      you       1111111111111111111111111111111111111111111131
+      program   ++7++44933111119++36641+21111191++5+211++25+89
+      surprise  PPPPPPPP       PPP PPP P      P PPPP   PP PPPP
+
+                        you  program
+      Letters won        32        0
+      Right first time   45       14
+      Surprises           0       26
+
+      You win! Your first guess supplied 97% of the letters.
+
+      The program's ranks, in which capitals and accents count too:
+      343 25 7 15 11 4 4 9 3 3 1 1 1 1 1 45 17 11 3 229 6 4 1 62211 2
+      1 1 1 1 1 328 251 21 384 5 21 2 1 1 42 12 2 5 10 257 9 2
+
+      They pack into 41 bytes. Rebuilt from them alone, the text is:
+      Œdipus saw the Straße, ﬂed to Łódź and Tromsø.
+
+      """
+  })
+}
+
+test "a pound sign is revealed without being guessed or scored" with scenarios {
+  with_tool(() => {
+    expect play_lesson("The ﬁrst Cæsar paid £5.\n", "the frst casar paid 5.") == """
+                The ﬁrst Cæsar paid £5.
+      you       11111111111111111111 11
+      program   31111+953+3++1++6231 ++
+      surprise       PPP P PP PPP    PP
+
+                        you  program
+      Letters won        16        0
+      Right first time   22        6
+      Surprises           0       11
+
+      You win! Your first guess supplied 100% of the letters.
+
+      The program's ranks, in which capitals and accents count too:
+      4 1 1 1 62210 11 9 5 3 49 236 11 18 1 15 16 6 2 3 1 170 55 11 2
+
+      They pack into 23 bytes. Rebuilt from them alone, the text is:
+      The ﬁrst Cæsar paid £5.
+
+      """
+  })
+}
+
+test "the spaces around signs are guessed, and trying a sign costs nothing" with scenarios {
+  with_tool(() => {
+    expect play_lesson("• Turn 90° ± ½ ★\n", " £t°urn e90   ") == """
+                • Turn 90° ± ½ ★
+      you        11111121 1 1 1
+      program    4+5233++ 3 2 1
+      surprise   PPP   PP
+
+                        you  program
+      Letters won        10        0
+      Right first time   10        1
+      Surprises           0        5
+
+      You win! Your first guess supplied 90% of the letters.
+
+      The program's ranks, in which capitals and accents count too:
+      8227 4 41 5 2 3 3 52 33 182 3 183 2 195 1 9734 23
+
+      They pack into 23 bytes. Rebuilt from them alone, the text is:
+      • Turn 90° ± ½ ★
+
+      """
   })
 }
 
