@@ -59,6 +59,9 @@ table Glyph | text: Str {
   accented  | "e\u{323}\u{302}"
   hangul    | "\u{1112}\u{1161}\u{11ab}"
   hindi     | "\u{915}\u{93f}\u{902}"
+  sign      | "£"
+  crossed   | "=\u{338}≤\u{338}"
+  emoji     | "👍"
 }
 
 // The student gives up on the characters whose bits are set.

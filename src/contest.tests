@@ -53,16 +53,30 @@ test "the program isn't charged for a capital either" {
   expect letter.rank == 2 and letter.score?.program == :guessed(1)
 }
 
-// These are few, and several share a key, so that the rules about keys come up often.
-table Sample | text: Str {
-  the        | "The"
-  cat        | "cat"
-  capital    | "Cat"
-  accent     | "é"
-  quote      | "’s"
-  space      | " "
-  line_break | "\r\n"
-  hidden     | "\u{200b}"
+// These are few, and several share a key, so that the rules about keys come up often. Among the
+// keys, * stands for something that's visible and isn't guessed.
+table Sample | text: Str  | keys: Str {
+  the        | "The"      | "the"
+  cat        | "cat"      | "cat"
+  capital    | "Cat"      | "cat"
+  accent     | "é"        | "e"
+  joined     | "Æﬁ"       | "af"
+  quote      | "’s"       | "'s"
+  space      | " "        | " "
+  line_break | "\r\n"     | " "
+  hidden     | "\u{200b}" | ""
+  sign       | "£"        | "*"
+  fraction   | "½"        | "*"
+}
+
+test "plain keys finish a passage, with one for each letter and each gap between words" (
+  samples: List<Sample>,
+) {
+  words = samples.map(sample => sample.keys).join("")
+  typed = words.words().list().join(" ").replace("*", "")
+  contest = after_typing(samples.map(sample => sample.text).join(""), typed)
+  expect contest.is_over()
+  expect efforts(contest, :student) == List.filled(typed.size, Effort.guessed(1))
 }
 
 test "a student who copies the program's guesses ties every letter" (samples: List<Sample>) {

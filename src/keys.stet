@@ -122,3 +122,16 @@ test "a letter is on a plain key exactly when it's a form of one that's meant to
 
   expect misplaced == ""
 }
+
+test "only a letter has a key of its own, and no visible letter goes without one" {
+  set_time_limit(120s)
+  for code in 0x80..0x11_0000 {
+    char = Char.of(u32(code)) else continue
+    key = key_for(char, false)
+    if not unicode.is_letter(char) {
+      expect [none, ' ', '\'', '"', '.', '-'].has(key)
+    } else if unicode.char_width(char) > 0 and not unicode.is_default_ignorable(char) {
+      expect key is not none
+    }
+  }
+}
