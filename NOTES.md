@@ -1,7 +1,7 @@
 # Notes
 
 ## Open questions about the spec
-- **What about a character that isn't on the student's keyboard?** Here £ and emoji have to be typed exactly, so the student will usually give up and lose them. They could be on the nearest plain key, or go unscored.
+- **Are the vowel marks of Hindi and similar scripts letters?** Here a letter is what Unicode calls one. So a vowel mark that takes room, such as ि, is revealed as a sign is, and so are other scripts' digits. They could keep keys of their own.
 - **Should a game that's ended early have a winner?** Here it does, so a student can stop while ahead and be told "You win!". It could give just the totals.
 - **Should the report hide control characters?** Here its rebuilt text is exact, so in a terminal a passage's escape codes take effect, and lines that end in a lone carriage return overwrite each other. They could be shown as symbols.
 
@@ -28,7 +28,8 @@
 - In the contest, any whitespace is the space key, and curly quotes, dashes and the ellipsis are their plain keys. Only Latin letters lose their accents.
 - æ is on the key a; đ and ð on d; ﬀ, ﬁ, ﬂ, ﬃ and ﬄ on f; ł on l; œ and ø on o; ß, ﬅ and ﬆ on s; þ on t. So are their capitals and accented forms. One right key reveals the whole character. Other letters, such as Greek ones, have keys of their own.
 - Invisible, private-use and unassigned characters have no key, and nor do accents and other marks that take no room. They're revealed without being guessed or scored. So is whitespace that's before the first visible character, after the last, or after more whitespace.
-- The marked passage shows an emoji's parts side by side, so that each has its own counts.
+- A *sign* is a visible character beyond ASCII that's neither a letter nor on a plain key, such as £, °, ½, • or an emoji. It's revealed without being guessed or scored, and trying one costs neither side anything. It's drawn with blanks for its marks, and a space before or after it is guessed as usual.
+- The screen and the marked passage show an emoji's parts side by side.
 - Trying the same wrong key twice counts once, for either side. On the screen, Enter and pasted text aren't guesses.
 - A game that's ended early scores, marks and rebuilds only the letters revealed so far.
 - `pack` replaces its output file whole or not at all, and refuses to replace the passage or the training text, even one that's redirected to standard input.

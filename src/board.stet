@@ -1,6 +1,7 @@
 // Lays out the revealed letters, with each side's guesses and surprises below them.
 import unicode
 import extra/tui { Run, Style }
+import ./keys { is_sign }
 import ./progress { Letter }
 import ./score { Effort, Score, Side, unsurprising_guesses }
 
@@ -28,16 +29,19 @@ fn surprise_at(score: Score) -> Surprise {
   }
 }
 
-fn effort_mark(effort: Effort) -> Char {
+fn effort_mark(effort: Effort?) -> Char {
   match effort {
-    :guessed(count) => if count < 10 { Char(u8('0' + count)) } else { '+' }
-    :gave_up => '?'
+    some(:guessed(count)) => if count < 10 { Char(u8('0' + count)) } else { '+' }
+    some(:gave_up) => '?'
+    none => ' '
   }
 }
 
-// A character that's out of play takes no room.
+// Of the characters that are out of play, only signs take room.
+fn takes_room(letter: Letter) -> Bool { letter.score is not none or is_sign(letter.char) }
+
 fn width_of(letter: Letter) -> Int {
-  if letter.score is none {
+  if not takes_room(letter) {
     0
   } else if letter.char.is_space() {
     1
@@ -78,22 +82,22 @@ pub fn rows_for(line: [Letter]) -> Rows {
   }
 
   for letter in line {
-    score = letter.score else {
+    if not takes_room(letter) {
       // An accent that's written as a character of its own is only drawn in its letter's run.
       if is_accent(letter.char) { add_to_last_run(edit rows.text, letter.char) }
       continue
     }
 
-    // A skin tone has marks of its own, so it mustn't merge with the emoji before it.
+    // A skin tone has columns of its own, so it mustn't merge with the emoji before it.
     if is_skin_tone(letter.char) { add_to_last_run(edit rows.text, non_joiner) }
 
     // Letters don't share a run, since tui would cut a long cluster of them short.
-    surprise = surprise_at(score)
+    surprise = letter.score.map(score => surprise_at(score)) else Surprise.nobody
     rows.text.push(Run { text: "{shown_as(letter.char)}", style: surprise.style })
 
     width = width_of(letter)
-    add_cell(edit rows.student, effort_mark(score.student), Style {}, width)
-    add_cell(edit rows.program, effort_mark(score.program), Style {}, width)
+    add_cell(edit rows.student, effort_mark(letter.score?.student), Style {}, width)
+    add_cell(edit rows.program, effort_mark(letter.score?.program), Style {}, width)
     add_cell(edit rows.surprises, surprise.mark, surprise.style, width)
   }
 

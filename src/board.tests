@@ -47,6 +47,16 @@ test "the marks stay lined up after an emoji with a skin tone" {
   expect unicode.display_width(plain(rows.text)) == unicode.display_width(plain(rows.student))
 }
 
+test "a sign has blanks for its marks, and takes room in its line" {
+  letters = played("a£👍b", 0b1111)
+  rows = rows_for(letters)
+  expect plain(rows.text) == "          a£👍b"
+  expect plain(rows.student) == "you       ?   ?"
+  expect plain(rows.program) == "program   1   1"
+  expect plain(rows.surprises) == "surprise  Y   Y"
+  expect wrap(letters, label_width + 4).map(line => line.size) == [3, 1]
+}
+
 test "a letter that was a surprise keeps its accent" {
   rows = rows_for([letter('e', :gave_up), out_of_play('\u{301}')])
   expect plain(rows.text) == "          e\u{301}"

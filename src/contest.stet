@@ -3,7 +3,7 @@ part proofs/contest
 
 import ./alphabet { Rank, symbol_count, symbols_of, to_symbol }
 import ./guesser { Guesser }
-import ./keys { key_for }
+import ./keys { is_sign, key_for }
 import ./model { Seen }
 import ./progress { Letter, Progress, are_ranked, symbols_in }
 import ./score { Effort, Score }
@@ -31,6 +31,7 @@ pub type Contest {
     @passage.get(@shown.revealed.size) is some(answer)
       and not is_right(guess, answer, @follows_space)
   }
+  claim @follows_space == is_after_space(@passage, @shown.revealed.size)
   // The text ends with its last visible character.
   claim every at in @text_end..@passage.size { is_blank(@passage[at]) }
   claim @text_end == 0 or (@passage.get(@text_end - 1) is some(last) and not is_blank(last))
@@ -40,10 +41,10 @@ pub type Contest {
 
 pub fn Contest.new(training: Str, passage: Str) -> Contest {
   claim result.passage == passage.char_list(), result.training == symbols_of(training)
-  claim result.only_skipped_from(0, true), result.is_at_a_new_letter()
+  claim result.only_skipped_from(0), result.is_at_a_new_letter()
 
   chars = passage.char_list()
-  last_visible = chars.find_last_where(char => key_for(char, follows_space: true) is not none)
+  last_visible = chars.find_last_where(char => is_text(char))
   text_end = if last_visible is some(at) { at + 1 } else { 0 }
   var contest = Contest {
     passage: chars,
@@ -55,6 +56,11 @@ pub fn Contest.new(training: Str, passage: Str) -> Contest {
 
   contest.reveal_those_out_of_play()
   contest
+}
+
+// Returns whether the character is visible, whether or not it has to be guessed.
+fn is_text(char: Char) -> Bool {
+  key_for(char, follows_space: true) is not none or is_sign(char)
 }
 
 pub fn Contest.is_over(self) -> Bool { @shown.is_over() }
@@ -122,7 +128,6 @@ fn Contest.finish_letter(edit self, student: Effort) {
   claim @has_finished_letter(old self, count_in(student))
 
   outcome = Score { student, program: @program_effort() }
-  @follows_space = @answer().is_space()
   @shown.wrong_keys.clear()
   @typed = proof_only([])
   @reveal_next(outcome)
@@ -132,12 +137,12 @@ fn Contest.finish_letter(edit self, student: Effort) {
 fn Contest.reveal_those_out_of_play(edit self) {
   spec before = old @shown.revealed
   proved require @typed.is_empty()
-  claim @is_at_a_new_letter(), @follows_space == old @follows_space
-  claim before.is_prefix_of(@shown.revealed), @only_skipped_from(before.size, @follows_space)
+  claim @is_at_a_new_letter()
+  claim before.is_prefix_of(@shown.revealed), @only_skipped_from(before.size)
 
   while not @is_over() and not @is_answer_in_play() {
-    invariant @typed.is_empty(), @follows_space == old @follows_space
-    invariant before.is_prefix_of(@shown.revealed), @only_skipped_from(before.size, @follows_space)
+    invariant @typed.is_empty()
+    invariant before.is_prefix_of(@shown.revealed), @only_skipped_from(before.size)
 
     @reveal_next(none)
   }
@@ -149,7 +154,7 @@ fn Contest.is_answer_in_play(self) -> Bool {
 
 fn Contest.reveal_next(edit self, outcome: Score?) {
   proved require not @is_over(), @typed.is_empty()
-  claim @typed.is_empty(), @follows_space == old @follows_space
+  claim @typed.is_empty()
   claim @shown.revealed.last() is some(letter)
     and letter.score == outcome
     and @shown.revealed == old @shown.revealed + [letter]
@@ -158,4 +163,5 @@ fn Contest.reveal_next(edit self, outcome: Score?) {
   proof model.one_more_rank(@training, symbols_in(@shown.revealed), to_symbol(char))
   @shown.revealed.push(Letter { char, rank: @guesser.rank_of(char), score: outcome })
   @guesser.reveal(char)
+  if char.is_space() or is_text(char) { @follows_space = char.is_space() }
 }

@@ -3,8 +3,8 @@
 import unicode
 
 // Returns the key that stands for the character. Returns none if the character is out of play,
-// because it's invisible or is more space after a space. Nobody has to guess one of those, and
-// nobody is charged for trying it.
+// because it's invisible, is a sign, or is more space after a space. Nobody has to guess one of
+// those, and nobody is charged for trying it.
 pub fn key_for(char: Char, follows_space: Bool) -> Char? {
   if char.is_space() {
     return if follows_space { none } else { ' ' }
@@ -17,8 +17,17 @@ pub fn key_for(char: Char, follows_space: Bool) -> Char? {
     '…' => '.'
     '−' => '-'
     _ if unicode.category(char) is :dash_punctuation => '-'
-    else => if is_visible(char) { nearest_plain(without_case(without_accents(char))) } else { none }
+    _ if not (unicode.is_letter(char) and is_visible(char)) => none
+    else => nearest_plain(without_case(without_accents(char)))
   }
+}
+
+// A sign, such as £, ½ or an emoji, is visible but has no key.
+pub fn is_sign(char: Char) -> Bool {
+  // No letter is given away as a sign.
+  claim if result { not unicode.is_letter(char) }
+
+  key_for(char, false) is none and is_visible(char)
 }
 
 // A letter, digit or mark of ASCII always has to be guessed, and no other will do for it, apart

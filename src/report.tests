@@ -3,7 +3,7 @@ import ./contest { Contest }
 const training = "the cat sat. "
 
 // Letters, and the kinds of character that the contest and the board treat specially.
-const samples = "at T.\t\r\n’é猫\u{0}\u{1a}\u{301}\u{200b}\u{93f}"
+const samples = "at T.\t\r\n’é猫£\u{0}\u{1a}\u{301}\u{200b}\u{93f}"
 
 fn sample(pick: u8) -> Char {
   chars = samples.char_list()

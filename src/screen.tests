@@ -20,6 +20,11 @@ test "the screen says who won the last letter" {
     .contains("The program's letter. You gave up, and it took 1")
 }
 
+test "a sign is drawn as soon as it's reached, and isn't listed as a wrong key" {
+  screen = screen_after("a £5", "a £x")
+  expect screen.contains("          a £_\nyou       11\n") and screen.contains("Not: x\n")
+}
+
 test "Enter, arrows and pastes aren't guesses" {
   expect screen_after("the cat", "t\r\u{1b}[A\u{1b}[200~he\u{1b}[201~")
     == screen_after("the cat", "t")

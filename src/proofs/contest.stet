@@ -41,10 +41,10 @@ spec fn guesses_of(guesser: Guesser) -> [Char] {
 }
 
 // Each character that's been revealed from this position on is unscored, and is one that nobody has
-// to guess: it's invisible, or is whitespace that's after a space or at the passage's end.
-spec fn Contest.only_skipped_from(self, from: Int, follows_space: Bool) -> Bool {
+// to guess: it has no key, or is whitespace that's after a space or at the passage's end.
+spec fn Contest.only_skipped_from(self, from: Int) -> Bool {
   every at, letter in @shown.revealed {
-    is_spare_space = letter.char.is_space() and (follows_space or at >= @text_end)
+    is_spare_space = letter.char.is_space() and (is_after_space(@passage, at) or at >= @text_end)
     at < from or (letter.score is none and (is_spare_space or key_for(letter.char, false) is none))
   }
 }
@@ -60,8 +60,7 @@ spec fn Contest.has_finished_letter(self, before: Contest, student: Int?) -> Boo
     and @shown.revealed[at].score is some(outcome)
     and count_in(outcome.student) == student
     and count_in(outcome.program) == before.cost_of(guesses_of(before.guesser))
-    and @follows_space == before.answer().is_space()
-    and @only_skipped_from(at + 1, @follows_space)
+    and @only_skipped_from(at + 1)
     and @is_at_a_new_letter()
 }
 
@@ -72,4 +71,13 @@ spec fn Contest.is_at_a_new_letter(self) -> Bool {
     and (@is_over() or (at < @text_end and key_for(@passage[at], @follows_space) is not none))
 }
 
-spec fn is_blank(char: Char) -> Bool { char.is_space() or key_for(char, false) is none }
+// Nothing visible has come since the last whitespace before this position, or since the start.
+spec fn is_after_space(passage: [Char], at: Int) -> Bool {
+  if at <= 0 { return true }
+  last = passage.get(at - 1) else return true
+  last.is_space() or (is_blank(last) and is_after_space(passage, at - 1))
+}
+
+spec fn is_blank(char: Char) -> Bool {
+  char.is_space() or (key_for(char, false) is none and not is_sign(char))
+}
