@@ -256,6 +256,58 @@ test "a student who stops early isn't shown the rest" with scenarios {
   })
 }
 
+test "a student who stops while ahead hasn't won" with scenarios {
+  with_tool(() => {
+    expect play_lesson("It was a dark and stormy night.\n", "I") == """
+                I
+      you       1
+      program   5
+      surprise  P
+
+                        you  program
+      Letters won         1        0
+      Right first time    1        0
+      Surprises           0        1
+
+      An unfinished game has no winner. Your first guess supplied 100% of the letters.
+      You stopped with 31 characters still hidden.
+
+      The program's ranks, in which capitals and accents count too:
+      7
+
+      They pack into 1 byte. Rebuilt from them alone, the text is:
+      I
+
+      """
+  })
+}
+
+test "nor has the program, when the student stops while behind" with scenarios {
+  with_tool(() => {
+    expect play_lesson("It was a dark and stormy night.\n", "\t\t\t\t\t") == """
+                It wa
+      you       ?????
+      program   53111
+      surprise  BYYYY
+
+                        you  program
+      Letters won         0        5
+      Right first time    0        3
+      Surprises           5        1
+
+      An unfinished game has no winner. Your first guess supplied 0% of the letters.
+      You stopped with 27 characters still hidden.
+
+      The program's ranks, in which capitals and accents count too:
+      7 3 1 1 1
+
+      They pack into 2 bytes. Rebuilt from them alone, the text is:
+      It wa
+
+      """
+  })
+}
+
 test "what's still hidden doesn't affect the report" with scenarios {
   keys = each("the cat ", "the cat xyz", "t\t\t\tca")
   with_tool(() => {
