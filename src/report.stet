@@ -23,7 +23,7 @@ pub fn text(shown: Progress, training: Str, palette: ColorSupport) -> Text {
     board.legend.join("\n") + "\n",
     marked_passage(shown.revealed, palette),
     score_table(student, program),
-    verdict(shown, student, program),
+    verdict(shown, student),
     rebuilt_passage(shown.revealed, training),
   ]
 
@@ -54,17 +54,24 @@ fn score_table(student: Tally, program: Tally) -> Text {
   unicode.format_table(rows, [:left, :right, :right])
 }
 
-fn verdict(shown: Progress, student: Tally, program: Tally) -> Text {
-  outcome = if student.won > program.won {
-    "You win!"
-  } else if student.won < program.won {
-    "The program wins."
-  } else {
-    "It's a draw."
-  }
+table Outcome  | sentence: Str {
+  student_wins | "You win!"
+  program_wins | "The program wins."
+  draw         | "It's a draw."
+  unfinished   | "An unfinished game has no winner."
+}
 
+fn outcome_of(shown: Progress) -> Outcome {
+  // A game has a winner, or is a draw, exactly when nothing is still hidden.
+  claim (result == :unfinished) == (shown.revealed.size < shown.size)
+
+  (student, program) = (shown.tally(:student).won, shown.tally(:program).won)
+  if student > program { :student_wins } else if student < program { :program_wins } else { :draw }
+}
+
+fn verdict(shown: Progress, student: Tally) -> Text {
   percent = 100 * student.first_time / student.played
-  var lines = "{outcome} Your first guess supplied {percent}% of the letters.\n"
+  var lines = "{outcome_of(shown).sentence} Your first guess supplied {percent}% of the letters.\n"
   if not shown.is_over() {
     left = shown.size - shown.revealed.size
     lines.add("You stopped with {left.with_noun("character", "characters")} still hidden.\n")

@@ -32,6 +32,10 @@ test "any game can be reported, and ends with what was revealed" (
   } else {
     revealed = letters.map(letter => "{letter.char}").join("")
     expect report.ends_with("the text is:\n{revealed.trim_suffix("\n")}\n")
-    expect report.contains("still hidden") == (letters.size < picks.size)
+    is_unfinished = letters.size < picks.size
+    expect report.contains("still hidden") == is_unfinished
+    expect report.contains("An unfinished game has no winner.") == is_unfinished
+    expect ["You win!", "The program wins.", "It's a draw."].count(words => report.contains(words))
+      == Int(not is_unfinished)
   }
 }
