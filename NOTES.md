@@ -2,7 +2,6 @@
 
 ## Open questions about the spec
 - **Are the vowel marks of Hindi and similar scripts letters?** Here a letter is what Unicode calls one. So a vowel mark that takes room, such as ि, is revealed as a sign is, and so are other scripts' digits. They could keep keys of their own.
-- **Should a game that's ended early have a winner?** Here it does, so a student can stop while ahead and be told "You win!". It could give just the totals.
 - **Should the report hide control characters?** Here its rebuilt text is exact, so in a terminal a passage's escape codes take effect, and lines that end in a lone carriage return overwrite each other. They could be shown as symbols.
 
 ## Rules that must always hold
@@ -13,6 +12,7 @@
 5. The contest is fair. Both sides are counted by the same rules, and giving up never wins a letter.
 6. I'm never shown a letter that's in play before I've guessed it or given up on it.
 7. A whole novel packs and unpacks in a moment.
+8. A game that I didn't finish never has a winner.
 
 ## Other rules
 - The alphabet is all of Unicode, and is never taken from the passage. A character that no context suggests is guessed after those that one does, in code point order.
@@ -31,5 +31,5 @@
 - A *sign* is a visible character beyond ASCII that's neither a letter nor on a plain key, such as £, °, ½, • or an emoji. It's revealed without being guessed or scored, and trying one costs neither side anything. It's drawn with blanks for its marks, and a space before or after it is guessed as usual.
 - The screen and the marked passage show an emoji's parts side by side.
 - Trying the same wrong key twice counts once, for either side. On the screen, Enter and pasted text aren't guesses.
-- A game that's ended early scores, marks and rebuilds only the letters revealed so far.
+- A game that's ended early scores, marks and rebuilds only the letters revealed so far. Its report says "An unfinished game has no winner." in place of the winner or the draw.
 - `pack` replaces its output file whole or not at all, and refuses to replace the passage or the training text, even one that's redirected to standard input.

@@ -322,8 +322,9 @@ test "the side that wins more letters wins the contest" with scenarios {
   with_tool(() => {
     write_file("lesson", "abab")
     expect run_command("play lesson -t empty", input: "abab").stdout.contains("You win!")
-    expect run_command("play lesson -t empty", input: "\tb").stdout.contains("It's a draw.")
-    expect run_command("play lesson -t empty", input: "\t").stdout.contains("The program wins.")
+    expect run_command("play lesson -t empty", input: "\tbxab").stdout.contains("It's a draw.")
+    expect run_command("play lesson -t empty", input: "\t\t\t\t").stdout
+      .contains("The program wins.")
   })
 }
 

@@ -65,6 +65,7 @@ fn outcome_of(shown: Progress) -> Outcome {
   // A game has a winner, or is a draw, exactly when nothing is still hidden.
   claim (result == :unfinished) == (shown.revealed.size < shown.size)
 
+  if not shown.is_over() { return :unfinished }
   (student, program) = (shown.tally(:student).won, shown.tally(:program).won)
   if student > program { :student_wins } else if student < program { :program_wins } else { :draw }
 }
