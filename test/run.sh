@@ -21,3 +21,11 @@ status=0
 "$PROGRAM" pack - -o lesson < lesson || status=$?
 [ "$status" = 1 ]
 cmp lesson passage
+
+# One pipe can't be both the training text and the passage.
+status=0
+echo hello | "$PROGRAM" pack - -t /dev/stdin -o x.nl > printed 2> message || status=$?
+[ "$status" = 2 ]
+grep -q 'standard input' message
+[ ! -s printed ]
+[ ! -e x.nl ]
