@@ -33,3 +33,4 @@
 - Trying the same wrong key twice counts once, for either side. On the screen, Enter and pasted text aren't guesses.
 - A game that's ended early scores, marks and rebuilds only the letters revealed so far. Its report says "An unfinished game has no winner." in place of the winner or the draw.
 - `pack` replaces its output file whole or not at all, and refuses to replace the passage or the training text, even one that's redirected to standard input.
+- A pipe on standard input, under any name, can supply only one of the training text, the command's input and `play`'s keys. A command that needs two from it exits with 2 before it reads, prints or saves anything else. A file that's redirected to standard input can supply them all.

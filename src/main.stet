@@ -91,6 +91,27 @@ fn refuse_to_replace(input: Path?, output: Path?) {
   }
 }
 
+// Whatever read the pipe first would leave nothing for the other.
+data SharedPipe {
+  message: Text = "standard input is a pipe, so it can supply only one of the training text,"
+    + " the command's input and play's keys",
+}
+
+// A file that's redirected to standard input is fine, since each name opens it afresh.
+fn refuse_to_share_a_pipe(options: Options) {
+  var inputs: List<Path?> = match options.command {
+    :play(passage) => [passage.path(), none]  // The keys come from standard input.
+    :pack(file, _) | :unpack(file) | :ranks(file) | :rebuild(file) => [file.path()]
+  }
+
+  if options.train is some(file) { inputs.push(file.path()) }
+  if inputs.size > 1 and inputs.count(input => is_piped_in(input)) > 1 { fail SharedPipe {} }
+}
+
+fn is_piped_in(input: Path?) -> Bool {
+  io.stat("/dev/stdin")?.kind == :pipe and io.is_same_file(input else "/dev/stdin", "/dev/stdin")
+}
+
 type Printer { writer: numbers.Writer }
 
 Printer is ranker.Sink {
@@ -198,6 +219,7 @@ fn play(training: Str, path: Path) {
 }
 
 fn run(options: Options) {
+  refuse_to_share_a_pipe(options)
   training = read_training(options.train)
   match options.command {
     :play(passage) => play(training, passage.path())
@@ -217,6 +239,7 @@ fn main() -> u8 {
   run(options) catch failure {
     return match failure {
       BadInput(e) => io.report(1, "nextletter: {system.unquoted_line(e.message)}")
+      SharedPipe(e) => io.report(2, "nextletter: {system.unquoted_line(e.message)}")
       io.Error(e) => io.report(2, "nextletter: {system.unquoted_line(e.unquoted())}")
       system.FsError(e) => io.report(2, "nextletter: can't use the terminal: {e}")
       terminal.NoTerminal(e) => io.report(2, "nextletter: {e}")
