@@ -328,6 +328,44 @@ test "the side that wins more letters wins the contest" with scenarios {
   })
 }
 
+const garbling = "a\u{1b}[2Jb\rc\u{7f}\r\nd\te\n"
+
+test "the report shows a passage's control characters as pictures" with scenarios {
+  with_tool(() => {
+    expect play_lesson(garbling, "a[2jb c d e") == """
+                a[2Jb↵c↵d e
+      you       11111111111
+      program   2++++++4925
+      surprise   PPPPPPPP P
+
+                        you  program
+      Letters won        11        0
+      Right first time   11        0
+      Surprises           0        9
+
+      You win! Your first guess supplied 100% of the letters.
+
+      The program's ranks, in which capitals and accents count too:
+      16 90 122 104 61 18 76 13 132 47 21 37 73 6 30
+
+      They pack into 22 bytes. Rebuilt from them alone, the text is:
+      a␛[2Jb␍c␡\r
+      d\te
+
+      """
+  })
+}
+
+test "unpack and rebuild give control characters back as they were" with scenarios {
+  with_tool(() => {
+    expect run_command("rebuild -", input: "16 90 122 104 61 18 76 13 132 47 21 37 73 6 30\n")
+      == CommandResult { stdout: garbling }
+
+    expect run_command("pack - -o small", input: garbling).exit_code == 0
+    expect run_command("unpack small") == CommandResult { stdout: garbling }
+  })
+}
+
 test "a packed passage plays as its text does" with scenarios {
   with_tool(() => {
     expect run_command("pack passage -o small").exit_code == 0
