@@ -39,3 +39,19 @@ test "any game can be reported, and ends with what was revealed" (
       == Int(not is_unfinished)
   }
 }
+
+// Returns the report of a game in which the student gave up on every letter.
+fn report_of(passage: Str) -> Text {
+  var contest = Contest.new(training, passage)
+  while not contest.is_over() { contest.give_up() }
+  text(contest.shown, training, :plain)
+}
+
+test "no part of a report moves the cursor back or starts an escape code" {
+  // Each control character comes after each kind of neighbor, and before it.
+  (controls, neighbor) = (each((0, 0x20), (0x7f, 0xa0)), each("", "a", " ", "\r", "\n", "\u{301}"))
+  for code in controls.0..controls.1 {
+    report = report_of("a{neighbor}{Char(u8(code))}{neighbor}").replace("\r\n", "\n")
+    expect report.char_list().all(char => char is '\t' | '\n' or unicode.category(char) != :control)
+  }
+}
