@@ -2,7 +2,6 @@
 
 ## Open questions about the spec
 - **Are the vowel marks of Hindi and similar scripts letters?** Here a letter is what Unicode calls one. So a vowel mark that takes room, such as ि, is revealed as a sign is, and so are other scripts' digits. They could keep keys of their own.
-- **Should the report hide control characters?** Here its rebuilt text is exact, so in a terminal a passage's escape codes take effect, and lines that end in a lone carriage return overwrite each other. They could be shown as symbols.
 
 ## Rules that must always hold
 1. The ranks give my passage back exactly, with its capitals, punctuation and line breaks.
@@ -32,5 +31,6 @@
 - The screen and the marked passage show an emoji's parts side by side.
 - Trying the same wrong key twice counts once, for either side. On the screen, Enter and pasted text aren't guesses.
 - A game that's ended early scores, marks and rebuilds only the letters revealed so far. Its report says "An unfinished game has no winner." in place of the winner or the draw.
+- The report's rebuilt text shows U+0000 to U+001F as their pictures (␀ to ␟), U+007F as ␡, and U+0080 to U+009F as �. Tabs, line feeds, and a carriage return just before a line feed stay as they are. `unpack` and `rebuild` are exact.
 - `pack` replaces its output file whole or not at all, and refuses to replace the passage or the training text, even one that's redirected to standard input.
 - A pipe on standard input, under any name, can supply only one of the training text, the command's input and `play`'s keys. A command that needs two from it exits with 2 before it reads, prints or saves anything else. A file that's redirected to standard input can supply them all.

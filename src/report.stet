@@ -88,7 +88,7 @@ fn rebuilt_passage(letters: [Letter], training: Str) -> Text {
 
   ranks = letters.map(letter => letter.rank)
   bits = codes.encode(ranks)
-  passage = rebuild(bits, letters, training)
+  passage = with_controls_shown(rebuild(bits, letters, training))
   "The program's ranks, in which capitals and accents count too:\n{numbers.write(ranks)}\n"
     + "They pack into {bits.size.with_noun("byte", "bytes")}. Rebuilt from them alone, the text is:\n"
     + passage
@@ -113,3 +113,29 @@ fn rebuild(bits: [u8], letters: [Letter], training: Str) -> Text {
   )
   passage
 }
+
+// Swaps the characters that a terminal would obey for ones that it draws.
+fn with_controls_shown(passage: Str) -> Text {
+  chars = passage.char_list()
+  var shown = ""
+  for at, char in chars {
+    is_layout = char is '\t' | '\n' or (char == '\r' and chars.get(at + 1) == '\n')
+    shown.push_char(if is_layout { char } else { picture_of(char) })
+  }
+
+  shown
+}
+
+fn picture_of(char: Char) -> Char {
+  // The result is never a control character, and nothing else is changed.
+  claim not is_control(result), is_control(char) or result == char
+
+  match char {
+    '\u{0}'..='\u{1f}' => Char.of(u32(Int('␀') + Int(char))) else panic("␀ to ␟ are characters")
+    '\u{7f}' => '␡'
+    '\u{80}'..='\u{9f}' => '\u{fffd}'
+    else => char
+  }
+}
+
+spec fn is_control(char: Char) -> Bool { char < ' ' or 0x7f <= Int(char) < 0xa0 }

@@ -31,7 +31,12 @@ test "any game can be reported, and ends with what was revealed" (
     expect report == "No letters were played.\n"
   } else {
     revealed = letters.map(letter => "{letter.char}").join("")
-    expect report.ends_with("the text is:\n{revealed.trim_suffix("\n")}\n")
+    pictured = revealed
+      .replace("\u{0}", "␀")
+      .replace("\u{1a}", "␚")
+      .replace("\r", "␍")
+      .replace("␍\n", "\r\n")
+    expect report.ends_with("the text is:\n{pictured.trim_suffix("\n")}\n")
     is_unfinished = letters.size < picks.size
     expect report.contains("still hidden") == is_unfinished
     expect report.contains("An unfinished game has no winner.") == is_unfinished
@@ -54,4 +59,14 @@ test "no part of a report moves the cursor back or starts an escape code" {
     report = report_of("a{neighbor}{Char(u8(code))}{neighbor}").replace("\r\n", "\n")
     expect report.char_list().all(char => char is '\t' | '\n' or unicode.category(char) != :control)
   }
+}
+
+test with_controls_shown {
+  "\u{0}\u{8}\u{b}\u{1f} ~\u{7f}" => "␀␈␋␟ ~␡"
+  "\u{80}\u{85}\u{9f}\u{a0}"      => "\u{fffd}\u{fffd}\u{fffd}\u{a0}"
+  "\t\n\r\r\n\r"                  => "\t\n␍\r\n␍"
+}
+
+test "a last carriage return isn't joined to the report's own line break" {
+  expect report_of("a\r").ends_with("\na␍\n")
 }
