@@ -41,6 +41,26 @@ test "the latest line stays in view" {
   expect screen.contains("ten_") and not screen.contains("one two")
 }
 
+// Each key of ASCII once, apart from the space and t.
+const wrong_keys = `abcdefghijklmnopqrsuvwxyz0123456789!"#$%&'()*+,-./:;<=>?@[\]^_{|}~` + "`"
+
+test "a long list of wrong keys is wrapped" {
+  screen = screen_after("the cat", wrong_keys)
+  expect screen.replace(" ", "").replace("\n", "").contains("Not:{wrong_keys}Type")
+}
+
+test "seven rows show the current line and the wrong keys" {
+  expect screen_after("the cat", "thxy", (80, 7)).trim_end() == """
+    Guess the next letter
+    Letters won: you 2, program 0. Revealed: 2 of 7.
+              th_
+    you       11
+    program   43
+    surprise  P
+    Not: x y
+    """
+}
+
 test "any size of terminal and any keys are handled" (columns: u8, rows: u8, keys: Text) {
   _ = screen_after("a b", keys, (Int(columns), Int(rows)))
 }
