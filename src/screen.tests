@@ -61,6 +61,41 @@ test "seven rows show the current line and the wrong keys" {
     """
 }
 
+type Columns = Int where 20 <= it <= 100
+type KeyCount = Int where 1 <= it <= 67
+
+test "at any height, what a student needs most is the last to go" (
+  columns: Columns,
+  count: KeyCount,
+) {
+  keys = wrong_keys.first_bytes(count)
+  var contest = Contest.new("", "the quick brown fox jumps at")
+  for key in "the quick brown fox jumps a{keys}".chars { contest.guess(key) }
+  for rows in 4..=26 {
+    var session = ui.Session.new((columns, rows))
+    screen =
+      session.render((edit provider) => with ui.View = edit provider { show(edit contest) }).text()
+    lines = screen.lines()
+
+    // The current line always has its four rows.
+    at = lines.find_where(line => line.ends_with("a_")) else panic("no current line in:\n{screen}")
+    expect lines[at + 1..][..3].map(line => line.first_bytes(3)) == ["you", "pro", "sur"]
+
+    // The wrong keys are all there, unless they've been given every other row.
+    squeezed = screen.replace(" ", "").replace("\n", "")
+    expect squeezed.contains("Not:{keys}")
+      or (at == 0 and (rows == 4 or lines[4].starts_with("Not:")))
+
+    // The legend goes before the instructions, and a tall screen has both.
+    (has_instructions, has_legend) =
+      (squeezed.contains("Escendsthegame."), screen.contains("A surprise took"))
+    expect screen.contains("Type a letter") == has_instructions
+    expect screen.contains("Below each") == has_legend
+    expect has_instructions or not has_legend
+    expect has_legend or rows < 26
+  }
+}
+
 test "any size of terminal and any keys are handled" (columns: u8, rows: u8, keys: Text) {
   _ = screen_after("a b", keys, (Int(columns), Int(rows)))
 }
