@@ -30,6 +30,7 @@
 - A *sign* is a visible character beyond ASCII that's neither a letter nor on a plain key, such as £, °, ½, • or an emoji. It's revealed without being guessed or scored, and trying one costs neither side anything. It's drawn with blanks for its marks, and a space before or after it is guessed as usual.
 - The screen and the marked passage show an emoji's parts side by side.
 - Trying the same wrong key twice counts once, for either side. On the screen, Enter and pasted text aren't guesses.
+- On the screen, the list of wrong keys wraps. When rows are short, the legend goes first, and then the instructions, the title, the standing and the end of that list. The current line's four rows go last.
 - A game that's ended early scores, marks and rebuilds only the letters revealed so far. Its report says "An unfinished game has no winner." in place of the winner or the draw.
 - The report's rebuilt text shows U+0000 to U+001F as their pictures (␀ to ␟), U+007F as ␡, and U+0080 to U+009F as �. Tabs, line feeds, and a carriage return just before a line feed stay as they are. `unpack` and `rebuild` are exact.
 - `pack` replaces its output file whole or not at all, and refuses to replace the passage or the training text, even one that's redirected to standard input.

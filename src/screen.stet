@@ -7,7 +7,13 @@ import ./progress { Progress }
 import ./score { Effort }
 
 // A line of the passage takes four rows, and a blank one after them.
-const rows_per_line = 5
+const line_height = 4
+const rows_per_line = line_height + 1
+
+// The title, the standing and a gap.
+const heading_height = 3
+
+const instructions = "Type a letter, space or mark. Tab gives up on this one. Esc ends the game."
 
 // The blank stands for the letter that's being guessed, and needs a column of its own.
 const blank = Run { text: "_", style: Style { reverse: true } }
@@ -21,14 +27,34 @@ pub fn show(edit contest: Contest) {
   draw(contest.shown)
 }
 
+// The current line gets its rows first. Then come the feedback, the standing, the title, the gap
+// below those, the instructions and the legend. Earlier lines get whatever is left.
 fn draw(shown: Progress) {
-  ui.label("Guess the next letter", style: Style { bold: true })
-  ui.label(standing(shown))
-  ui.label("")
-  ui.canvas((edit frame) => draw_passage(edit frame, shown))
-  ui.label(feedback(shown), style: Style { bold: true })
-  ui.text("Type a letter, space or mark. Tab gives up on this one. Esc ends the game.")
-  for line in board.legend { ui.label(line, style: Style { dim: true }) }
+  ui.with_size((columns, rows) => {
+    message = feedback(shown)
+    spare = rows - line_height - height_of(message, columns)
+    spare_for_legend = spare - heading_height - height_of(instructions, columns)
+
+    if spare >= 2 {
+      ui.label("Guess the next letter", style: Style { bold: true })
+    }
+
+    if spare >= 1 { ui.label(standing(shown)) }
+    if spare >= heading_height { ui.label("") }
+    ui.canvas((edit frame) => draw_passage(edit frame, shown))
+    ui.column(height: :at_most(max(rows - line_height, 0)), () => {
+      ui.text(message, style: Style { bold: true })
+    })
+
+    if spare_for_legend >= 0 { ui.text(instructions) }
+    if spare_for_legend >= board.legend.size {
+      for line in board.legend { ui.label(line, style: Style { dim: true }) }
+    }
+  })
+}
+
+fn height_of(paragraph: Str, columns: Size) -> Size {
+  tui.wrap([Run { text: paragraph }], columns).size
 }
 
 // Returns whether the event was used.

@@ -61,6 +61,13 @@ test "seven rows show the current line and the wrong keys" {
     """
 }
 
+test "the legend and then the instructions come back as soon as they fit" {
+  rows = each(7..=12)
+  screen = screen_after("the cat", "thxy", (80, rows))
+  expect screen.contains("Type a letter") == (rows >= 9)
+  expect screen.contains("A surprise took") == (rows >= 11)
+}
+
 type Columns = Int where 20 <= it <= 100
 type KeyCount = Int where 1 <= it <= 67
 
