@@ -8,6 +8,7 @@ import terminal
 import extra/term_ui as ui
 import ./alphabet { Rank }
 import ./contest { Contest }
+import ./guesser { Guesser }
 import ./model
 import ./numbers
 import ./packed
@@ -15,6 +16,10 @@ import ./ranker
 import ./rebuilder { Rebuilder }
 import ./report
 import ./screen
+
+// The plain guesser gives the same answers as the fast one, so no other claim would notice a
+// command that used it. Outside the contest, it's only for the fast one to fall back on.
+claim never uses Guesser.reveal except [play, ranker.each_block, Rebuilder.add]
 
 const built_in_training: [u8] = embed "training.txt"
 
