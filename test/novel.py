@@ -2,7 +2,9 @@
 """Runs the built program, $PROGRAM, on a novel's worth of text, and on the worst text there is."""
 import os
 import random
+import shutil
 import subprocess
+from concurrent.futures import ThreadPoolExecutor
 from pathlib import Path
 
 # Each run takes a second or two at most, so this only catches one that has become far slower.
@@ -22,6 +24,35 @@ def check_round_trips(passage):
     assert run("unpack", "-", given=packed) == passage
     assert run("rebuild", "-", given=run("ranks", "-", given=passage)) == passage
     return len(packed)
+
+
+def count_instructions(arguments):
+    """On one core, no thread waits for another, so the count doesn't depend on the machine's load."""
+    counts = Path("-".join(arguments) + ".counts")
+    valgrind = ["valgrind", "--tool=cachegrind", "--cache-sim=no", f"--cachegrind-out-file={counts}"]
+    subprocess.run(
+        [*valgrind, os.environ["PROGRAM"], *arguments],
+        env={**os.environ, "STET_CORES": "1"},
+        capture_output=True,
+        check=True,
+    )
+    return int(counts.read_text().split("summary:")[1])
+
+
+def work_for(name, passage):
+    """Returns how many instructions each command takes for this passage."""
+    Path(name).write_bytes(passage)
+    Path(f"{name}.nl").write_bytes(run("pack", name, "-o", "-"))
+    Path(f"{name}.ranks").write_bytes(run("ranks", name))
+    commands = [
+        ["pack", name, "-o", "-"],
+        ["unpack", f"{name}.nl"],
+        ["ranks", name],
+        ["rebuild", f"{name}.ranks"],
+    ]
+    with ThreadPoolExecutor() as pool:
+        counts = pool.map(count_instructions, commands)
+        return {command[0]: count for command, count in zip(commands, counts)}
 
 
 rng = random.Random(1)
@@ -48,3 +79,13 @@ rng.shuffle(everything)
 check_round_trips("".join(everything).encode())
 
 assert check_round_trips(b"a" * 3_000_000) < 30_000
+
+# More different characters than there are ids for hand the novel to the plain guesser. The fast one
+# needs 0.4 to 0.5 of its instructions.
+if shutil.which("valgrind"):
+    too_varied = "".join(chr(0x4E00 + at) for at in range(3967)).encode()
+    fast, plain = work_for("fast", novel), work_for("plain", too_varied + novel)
+    shares = {command: round(fast[command] / plain[command], 2) for command in fast}
+    assert max(shares.values()) < 0.7, f"shares of the plain guesser's work: {shares}"
+else:
+    Path(os.environ["SKIP_FILE"]).write_text("the rest passed, but counting work needs valgrind")
