@@ -1,7 +1,7 @@
 # Notes
 
 ## Open questions about the spec
-- **Are the vowel marks of Hindi and similar scripts letters?** Here a letter is what Unicode calls one. So a vowel mark that takes room, such as ि, is revealed as a sign is, and so are other scripts' digits. They could keep keys of their own.
+- **What if one game is open in two terminals?** Saving both would let a forgotten terminal replace a finished game. So a sitting doesn't replace a file that has changed since it saved it, and exits with 2. That sitting's keys are lost.
 
 ## Rules that must always hold
 1. The ranks give my passage back exactly, with its capitals, punctuation and line breaks.
@@ -12,6 +12,10 @@
 6. I'm never shown a letter that's in play before I've guessed it or given up on it.
 7. A whole novel packs and unpacks in a moment.
 8. A game that I didn't finish never has a winner.
+9. Stopping and carrying on changes nothing: the same keys give the same report, in one sitting or many.
+10. My saved game holds no hidden letter or its rank, and is replaced whole or not at all. A file that's damaged, isn't a game, or belongs to another passage or training text is refused and left untouched. That check is CRC-32 too.
+11. My figures in the class's report agree with my own report, and an unfinished game never has a place.
+12. The class's report never shows a letter that none of its games has revealed.
 
 ## Other rules
 - The alphabet is all of Unicode, and is never taken from the passage. A character that no context suggests is guessed after those that one does, in code point order.
@@ -27,11 +31,27 @@
 - In the contest, any whitespace is the space key, and curly quotes, dashes and the ellipsis are their plain keys. Only Latin letters lose their accents.
 - æ is on the key a; đ and ð on d; ﬀ, ﬁ, ﬂ, ﬃ and ﬄ on f; ł on l; œ and ø on o; ß, ﬅ and ﬆ on s; þ on t. So are their capitals and accented forms. One right key reveals the whole character. Other letters, such as Greek ones, have keys of their own.
 - Invisible, private-use and unassigned characters have no key, and nor do accents and other marks that take no room. They're revealed without being guessed or scored. So is whitespace that's before the first visible character, after the last, or after more whitespace.
-- A *sign* is a visible character beyond ASCII that's neither a letter nor on a plain key, such as £, °, ½, • or an emoji. It's revealed without being guessed or scored, and trying one costs neither side anything. It's drawn with blanks for its marks, and a space before or after it is guessed as usual.
+- A *sign* is a visible character beyond ASCII that's neither a letter nor on a plain key, such as £, °, ½, • or an emoji. A letter is what Unicode calls one, so other scripts' digits, and vowel marks that take room, such as ि, are signs too. A sign is revealed without being guessed or scored, and trying one costs neither side anything. It's drawn with blanks for its marks, and a space before or after it is guessed as usual.
 - The screen and the marked passage show an emoji's parts side by side.
 - Trying the same wrong key twice counts once, for either side. On the screen, Enter and pasted text aren't guesses.
 - On the screen, the list of wrong keys wraps. When rows are short, the legend goes first, and then the instructions, the title, the standing and the end of that list. The current line's four rows go last.
 - A game that's ended early scores, marks and rebuilds only the letters revealed so far. Its report says "An unfinished game has no winner." in place of the winner or the draw.
 - The report's rebuilt text shows U+0000 to U+001F as their pictures (␀ to ␟), U+007F as ␡, and U+0080 to U+009F as �. Tabs, line feeds, and a carriage return just before a line feed stay as they are. `unpack` and `rebuild` are exact.
 - `pack` replaces its output file whole or not at all, and refuses to replace the passage or the training text, even one that's redirected to standard input.
-- A pipe on standard input, under any name, can supply only one of the training text, the command's input and `play`'s keys. A command that needs two from it exits with 2 before it reads, prints or saves anything else. A file that's redirected to standard input can supply them all.
+- A pipe on standard input, under any name, can supply only one of the training text, the command's input, a game and `play`'s keys. A command that needs two from it exits with 2 before it reads, prints or saves anything else. A file that's redirected to standard input can supply them all.
+
+### Saved games
+- `play --save` saves before the first guess, and again when play stops, even by a signal or a closed terminal. If either save fails, it exits with 2 and prints no report.
+- A finished game only prints its report. No keys are read and nothing is saved, so its file may be read-only.
+- A signal keeps the piped keys that have been played. Piped keys that aren't UTF-8 are refused, and the game stays as it was before them all.
+- An empty file isn't a game. A game belongs to a passage's exact text, packed or not, and not to its file's name.
+- A game holds the passage's checksum, against which someone could test guesses at the whole of what's hidden.
+
+### The class's report
+- A student's name is the file's, without its folders or last extension. A dot at the start doesn't begin an extension. Every control character is shown as its picture, even a tab or a line feed, and names are compared and sorted in that form, by code point. Two games with one name exit with 1.
+- Games are read in the order given, and the first that's unreadable, refused or a repeated name stops the command.
+- The marked passage goes as far as the furthest game. A letter's count is the middle one among the students who played it, or the worse of two middle ones. Giving up is worse than any count.
+- Finished games are placed by letters won minus letters lost. Equal ones share a place (1, 1, 3) and go by name. Unfinished games follow by name.
+- A student's "Right first time" is a share of their played letters, or `-` if there are none. What each side supplied is a share of all the games' played letters, so the program's guess at a letter counts once for each student who played it. Percentages round down, and counts have commas, as in `play`.
+- A word is the revealed characters between whitespace, as the marked passage draws them, and each occurrence stands alone. The five with the most surprises for all the students are listed, the earliest first among equals. Words with none are left out, and so is an empty list's heading.
+- If no game has a played letter, the report is only "No letters were played."
