@@ -5,7 +5,7 @@ import ./alphabet { Rank, symbol_count, symbols_of, to_symbol }
 import ./guesser { Guesser }
 import ./keys { is_sign, key_for }
 import ./model { Seen }
-import ./progress { Letter, Progress, are_ranked, symbols_in }
+import ./progress { Game, Letter, Progress, are_ranked, symbols_in }
 import ./score { Effort, Score }
 
 // The passage is private, so other modules can only learn of it through `shown`.
@@ -44,11 +44,9 @@ pub fn Contest.new(training: Str, passage: Str) -> Contest {
   claim result.only_skipped_from(0), result.is_at_a_new_letter()
 
   chars = passage.char_list()
-  last_visible = chars.find_last_where(char => is_text(char))
-  text_end = if last_visible is some(at) { at + 1 } else { 0 }
   var contest = Contest {
     passage: chars,
-    text_end,
+    text_end: text_end_of(chars),
     guesser: Guesser.trained_on(training),
     shown: Progress { size: chars.size },
     training: proof_only(symbols_of(training)),
@@ -56,6 +54,43 @@ pub fn Contest.new(training: Str, passage: Str) -> Contest {
 
   contest.reveal_those_out_of_play()
   contest
+}
+
+// Carries on from where the game stopped.
+pub fn Contest.resume(training: Str, passage: Str, game: Game) -> Contest {
+  require fits(game, passage.char_list())
+
+  var contest = Contest.new(training, passage)
+  while contest.shown.revealed.size < game.efforts.size {
+    effort = game.efforts[contest.shown.revealed.size] else panic("a letter in play has an effort")
+    contest.finish_letter(effort)
+  }
+
+  for key in game.wrong_keys.keys() { contest.guess(key) }
+  contest
+}
+
+// Returns whether the game has scored just the letters that are in play, and has stopped where a
+// contest can, with keys that are wrong there.
+pub fn fits(game: Game, passage: [Char]) -> Bool {
+  text_end = text_end_of(passage)
+  var follows_space = true
+  for at, char in passage {
+    right_key = if at < text_end { key_for(char, follows_space) } else { none }
+    if at == game.efforts.size {
+      return right_key is not none
+        and game.wrong_keys.all(key => key_for(key, follows_space) == key and key != right_key)
+    }
+
+    if (game.efforts[at] is none) != (right_key is none) { return false }
+    if char.is_space() or is_text(char) { follows_space = char.is_space() }
+  }
+
+  game.efforts.size == passage.size and game.wrong_keys.is_empty()
+}
+
+fn text_end_of(passage: [Char]) -> Size {
+  if passage.find_last_where(char => is_text(char)) is some(at) { at + 1 } else { 0 }
 }
 
 // Returns whether the character is visible, whether or not it has to be guessed.

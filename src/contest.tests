@@ -103,3 +103,46 @@ test "the student's play doesn't affect the program's" {
   while not quitter.is_over() { quitter.give_up() }
   expect efforts(quitter, :program) == efforts(after_typing(passage, passage), :program)
 }
+
+type Move = guess(Sample) | right | give_up
+
+fn Contest.make(edit self, move: Move) {
+  if @is_over() { return }
+  match move {
+    :guess(sample) => @guess(sample.text.char_list()[0])
+    :right => @guess(@answer())
+    :give_up => @give_up()
+  }
+}
+
+test "stopping before every key changes nothing" (samples: List<Sample>, moves: [Move; 6]) {
+  passage = samples.map(sample => sample.text).join("")
+  var unbroken = Contest.new(training, passage)
+  for move in moves {
+    expect fits(unbroken.shown.game(), passage.char_list())
+    var resumed = Contest.resume(training, passage, unbroken.shown.game())
+    expect resumed.shown == unbroken.shown
+    resumed.make(move)
+    unbroken.make(move)
+    expect resumed.shown == unbroken.shown
+    expect resumed.shown.wrong_keys.keys() == unbroken.shown.wrong_keys.keys()
+  }
+}
+
+test "a game that no keys could have given doesn't fit" {
+  passage = "a b\n".char_list()
+  tab: Effort? = :gave_up
+  expect fits(Game { efforts: [tab, tab, tab, none] }, passage)
+  expect fits(Game { efforts: [tab, tab], wrong_keys: Set.of(['x', 'a']) }, passage)
+
+  misfits = [
+    Game { efforts: [none] },
+    Game { efforts: [tab, tab, tab] },
+    Game { efforts: [tab, tab, tab, tab] },
+    Game { efforts: [tab, tab, tab, none, none] },
+    Game { efforts: [tab, tab, tab, none], wrong_keys: Set.of(['x']) },
+    Game { efforts: [tab, tab], wrong_keys: Set.of([each('b', 'B', 'X', ' ', '\u{1b}')]) },
+  ]
+
+  for game in misfits { expect not fits(game, passage) }
+}

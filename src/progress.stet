@@ -1,7 +1,7 @@
 // All that the student may know of a contest. The screen and the report are drawn from this alone.
 import ./alphabet { Rank, Symbol, to_symbol }
 import ./model
-import ./score { Score, Side, Tally }
+import ./score { Effort, Score, Side, Tally }
 
 // `rank` is the one that packing stores. `score` is none for a character that was out of play.
 pub data Letter { char: Char, rank: Rank, score: Score? }
@@ -11,6 +11,13 @@ pub data Progress {
   size: Size,
   revealed: List<Letter> = [],
   // The keys that the student has tried for the current letter.
+  wrong_keys: Set<Char> = Set(),
+}
+
+// The student's part of a contest. The rest follows from the passage and the training text.
+pub data Game {
+  // There's one for each revealed character, and it's none if that was out of play.
+  efforts: List<Effort?>,
   wrong_keys: Set<Char> = Set(),
 }
 
@@ -27,4 +34,8 @@ pub fn Progress.is_over(self) -> Bool { @revealed.size >= @size }
 
 pub fn Progress.tally(self, side: Side) -> Tally {
   score.tally(@revealed.filter_map(letter => letter.score), side)
+}
+
+pub fn Progress.game(self) -> Game {
+  Game { efforts: @revealed.map(letter => letter.score?.student), wrong_keys: @wrong_keys }
 }
