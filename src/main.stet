@@ -1,5 +1,6 @@
 // The command line and the files. The other modules use no ports.
 import cli
+import file_changes { Snapshot }
 import io
 import parallel
 import screen_io { ScreenIo }
@@ -12,9 +13,11 @@ import ./guesser { Guesser }
 import ./model
 import ./numbers
 import ./packed
+import ./progress { Game }
 import ./ranker
 import ./rebuilder { Rebuilder }
 import ./report
+import ./saved_game { Lesson }
 import ./screen
 
 // The plain guesser gives the same answers as the fast one, so no other claim would notice a
@@ -30,16 +33,21 @@ data Options {
 }
 
 type Command =
-  | play(passage: cli.File)  // guess against the program, from a text or a packed file
+  | play(passage: cli.File, PlayOptions)  // guess against the program, from a text or a packed file
   | pack(passage: cli.FileOrDash, PackOptions)  // compress a passage
   | unpack(packed: cli.FileOrDash)  // print the passage that a packed file holds
   | ranks(passage: cli.FileOrDash)  // print how many guesses each character takes
   | rebuild(ranks: cli.FileOrDash)  // print the passage that those numbers stand for
 
+data PlayOptions {
+  save: cli.File?,  // keep the game in this file, or carry on with the one that's there
+}
+
 data PackOptions {
   out: cli.FileOrDash,  // where to save the packed passage
 }
 
+PlayOptions is cli.Cli { save as "--save FILE" }
 PackOptions is cli.Cli { out as "-o --out FILE" }
 Options is cli.Cli { train as "-t --train FILE", command as "COMMAND" }
 
@@ -99,13 +107,15 @@ fn refuse_to_replace(input: Path?, output: Path?) {
 // Whatever read the pipe first would leave nothing for the other.
 data SharedPipe {
   message: Text = "standard input is a pipe, so it can supply only one of the training text,"
-    + " the command's input and play's keys",
+    + " the command's input, a game and play's keys",
 }
 
 // A file that's redirected to standard input is fine, since each name opens it afresh.
 fn refuse_to_share_a_pipe(options: Options) {
   var inputs: List<Path?> = match options.command {
-    :play(passage) => [passage.path(), none]  // The keys come from standard input.
+    // The keys come from standard input.
+    :play(passage, PlayOptions { save: none }) => [passage.path(), none]
+    :play(passage, PlayOptions { save: some(game) }) => [passage.path(), none, game.path()]
     :pack(file, _) | :unpack(file) | :ranks(file) | :rebuild(file) => [file.path()]
   }
 
@@ -210,14 +220,61 @@ fn play_in_terminal(edit contest: Contest) {
   if received is some(signal) { Signals.exit_with_signal(signal) }
 }
 
-fn play(training: Str, path: Path) {
-  file = read_bytes(path)
-  passage = if packed.is_packed(file) { unpack(training, path, file) } else { to_text(path, file) }
-  var contest = Contest.new(training, passage)
+fn take_keys(edit contest: Contest) {
   if not Terminal.is_terminal(:input) {
     play_keys(edit contest, read_text(none))
   } else if not contest.is_over() {
     play_in_terminal(edit contest)
+  }
+}
+
+fn read_passage(training: Str, path: Path) -> Text {
+  file = read_bytes(path)
+  if packed.is_packed(file) { unpack(training, path, file) } else { to_text(path, file) }
+}
+
+fn decode_game(lesson: Lesson, path: Path, file: [u8]) -> Game {
+  saved_game.decode(lesson, file) catch refusal { fail bad_input(path, refusal.message) }
+}
+
+// Only replaces what this sitting last saw there, so a forgotten terminal can't undo a later game.
+fn save_game(path: Path, edit last_seen: Snapshot, take file: List<u8>) {
+  if not io.exists(path) { last_seen.bytes = none }
+  last_seen.replace_if_unchanged(path, file)
+  last_seen.bytes = file
+}
+
+fn play_and_save(training: Str, passage: Str, path: Path) -> Contest {
+  // A pipe or a device can't be replaced, and reading one might never end.
+  if io.stat(path) is some(found) and found.kind != :file { fail io.error(path, :not_file) }
+
+  lesson = Lesson.new(training, passage)
+  var last_seen = file_changes.snapshot(path)
+  var contest = match last_seen.bytes {
+    some(file) => Contest.resume(training, passage, decode_game(lesson, path, file))
+    none => Contest.new(training, passage)
+  }
+
+  if contest.is_over() and last_seen.bytes is not none { return contest }
+
+  // This finds out that the file can't be written before the student has anything to lose.
+  save_game(path, edit last_seen, saved_game.encode(lesson, contest.shown.game()))
+  take_keys(edit contest)
+  save_game(path, edit last_seen, saved_game.encode(lesson, contest.shown.game()))
+  contest
+}
+
+fn play_unsaved(training: Str, passage: Str) -> Contest {
+  var contest = Contest.new(training, passage)
+  take_keys(edit contest)
+  contest
+}
+
+fn play(training: Str, path: Path, save: Path?) {
+  passage = read_passage(training, path)
+  contest = match save {
+    some(game) => play_and_save(training, passage, game)
+    none => play_unsaved(training, passage)
   }
 
   print(report.text(contest.shown, training, terminal.palette(:output)))
@@ -227,7 +284,7 @@ fn run(options: Options) {
   refuse_to_share_a_pipe(options)
   training = read_training(options.train)
   match options.command {
-    :play(passage) => play(training, passage.path())
+    :play(passage, PlayOptions { save }) => play(training, passage.path(), save?.path())
     :pack(passage, PackOptions { out }) => {
       refuse_to_replace(passage.path(), out.path())
       if options.train is some(file) { refuse_to_replace(file.path(), out.path()) }

@@ -1,8 +1,8 @@
 // These tests run the real main on a simulated machine.
 import codec
 import server/scenarios {
-  CommandResult, becomes_true, check_all_or_nothing, read_file, run_command, start_command,
-  write_file,
+  CommandResult, becomes_true, check_all_or_nothing, check_concurrent, read_file, read_file_bytes,
+  run_command, start_command, write_file,
 }
 
 const passage = "“The cat,” I said, “sat on the MAT!”\r\n"
@@ -107,7 +107,7 @@ test "unpacking needs a packed file, and its training text" with scenarios {
 test "nothing of a damaged file is printed or played" with scenarios {
   with_tool(() => {
     expect run_command("pack passage -o small").exit_code == 0
-    var file = scenarios.read_file_bytes("small") else panic("it was just saved")
+    var file = read_file_bytes("small") else panic("it was just saved")
     file[8] ^= 1
     write_file("small", file)
     for command in ["unpack", "play"] {
@@ -384,5 +384,262 @@ test "a game in a terminal ends at the last letter, at Esc or at Ctrl-C" with sc
     game.type_text(keys)
     expect game.wait_for_exit(5s) == 0
     expect game.terminal_output().lines().last() == rebuilt
+  })
+}
+
+const stormy = "It was a dark and stormy night.\n"
+const anns_keys = "tit was a bcgdark and cwlstormy dnight,!."
+const bens_first_keys = "it iwas a lovdayrk and cr"
+const bens_last_keys = "rgstormy night,."
+const cys_keys = "tha\tt iwas ta \teayrk n\tnd \tiptaeornmsy \taight,!?."
+const abes_keys = "it was a ghtsdar"
+
+fn with_lesson(scene: fn()) {
+  files: [(Str, [u8])] = [
+    ("lesson.txt", stormy),
+    ("year9/copy.txt", stormy),
+    ("other.txt", "It was a dark and stormy light.\n"),
+  ]
+
+  scenarios.run(main, autostart: false, files: files, scene)
+}
+
+// Plays one sitting, and returns its report from the marked passage on.
+fn sit(arguments: Str, keys: Str) -> Text {
+  result = run_command("play {arguments}", input: keys)
+  expect result.exit_code == 0 and result.stderr == ""
+  result.stdout.trim_prefix("""
+    Below each letter are the guesses it took: + is ten or more, and ? is giving up.
+    A surprise took over 3: Y surprised you, P the program, and B both.
+
+
+    """)
+}
+
+test "a finished game is kept, and then only prints its report" with scenarios {
+  with_lesson(() => {
+    expect sit("lesson.txt --save ann.game", anns_keys) == """
+                It was a dark and stormy night.
+      you       2111111114111111114111111211113
+      program   5311111312231524112123++1+41113
+      surprise  P        Y   P P  Y   PP PP
+
+                        you  program
+      Letters won        14        2
+      Right first time   26       14
+      Surprises           2        7
+
+      You win! Your first guess supplied 83% of the letters.
+
+      The program's ranks, in which capitals and accents count too:
+      7 3 1 1 1 1 1 3 1 2 2 3 1 5 2 4 1 1 2 1 2 3 23 12 1
+      20 4 1 1 1 3 2
+
+      They pack into 13 bytes. Rebuilt from them alone, the text is:
+      It was a dark and stormy night.
+
+      """
+
+    // Its input is left open, so it would never end if it read keys.
+    again = start_command("play lesson.txt --save ann.game")
+    expect again.wait_for_exit(5s) == 0
+    expect again.stdout() == run_command("play lesson.txt", input: anns_keys).stdout
+  })
+}
+
+test "scores and wrong keys carry over to the next sitting" with scenarios {
+  with_lesson(() => {
+    expect sit("lesson.txt --save ben.game", bens_first_keys) == """
+                It was a dark and
+      you       111211111412111111
+      program   531111131223152411
+      surprise  P        Y   P P
+
+                        you  program
+      Letters won         8        2
+      Right first time   15        9
+      Surprises           1        3
+
+      An unfinished game has no winner. Your first guess supplied 83% of the letters.
+      You stopped with 14 characters still hidden.
+
+      The program's ranks, in which capitals and accents count too:
+      7 3 1 1 1 1 1 3 1 2 2 3 1 5 2 4 1 1
+
+      They pack into 6 bytes. Rebuilt from them alone, the text is:
+      It was a dark and 
+
+      """
+
+    expect sit("lesson.txt --save ben.game", bens_last_keys) == """
+                It was a dark and stormy night.
+      you       1112111114121111114111111111112
+      program   5311111312231524112123++1+41113
+      surprise  P        Y   P P  Y   PP PP
+
+                        you  program
+      Letters won        15        3
+      Right first time   26       14
+      Surprises           2        7
+
+      You win! Your first guess supplied 83% of the letters.
+
+      The program's ranks, in which capitals and accents count too:
+      7 3 1 1 1 1 1 3 1 2 2 3 1 5 2 4 1 1 2 1 2 3 23 12 1
+      20 4 1 1 1 3 2
+
+      They pack into 13 bytes. Rebuilt from them alone, the text is:
+      It was a dark and stormy night.
+
+      """
+  })
+}
+
+test "a game can be kept in another folder" with scenarios {
+  with_lesson(() => {
+    expect sit("year9/copy.txt --save year9/cy.r.game", cys_keys) == """
+                It was a dark and stormy night.
+      you       ?11211121?2211?111?331221?21114
+      program   5311111312231524112123++1+41113
+      surprise  B        Y   PYP  Y   PP BP   Y
+
+                        you  program
+      Letters won         9        9
+      Right first time   16       14
+      Surprises           6        7
+
+      It's a draw. Your first guess supplied 51% of the letters.
+
+      The program's ranks, in which capitals and accents count too:
+      7 3 1 1 1 1 1 3 1 2 2 3 1 5 2 4 1 1 2 1 2 3 23 12 1
+      20 4 1 1 1 3 2
+
+      They pack into 13 bytes. Rebuilt from them alone, the text is:
+      It was a dark and stormy night.
+
+      """
+  })
+}
+
+test "a file that isn't this lesson's game is refused, and left as it was" with scenarios {
+  with_lesson(() => {
+    expect sit("lesson.txt --save abe.game", abes_keys) == """
+                It was a dar
+      you       111111111511
+      program   531111131223
+      surprise  P        Y
+
+                        you  program
+      Letters won         5        1
+      Right first time   11        6
+      Surprises           1        1
+
+      An unfinished game has no winner. Your first guess supplied 91% of the letters.
+      You stopped with 20 characters still hidden.
+
+      The program's ranks, in which capitals and accents count too:
+      7 3 1 1 1 1 1 3 1 2 2 3
+
+      They pack into 4 bytes. Rebuilt from them alone, the text is:
+      It was a dar
+
+      """
+
+    game = read_file_bytes("abe.game") else panic("it was just saved")
+    write_file("short", game[..game.size - 1])
+    write_file("empty", "")
+    expect run_command("pack lesson.txt -o packed").exit_code == 0
+    refusals = [
+      ("other.txt", "abe.game", "this game belongs to another passage"),
+      (
+        "lesson.txt -t other.txt",
+        "abe.game",
+        "this game needs the training text that it was played with (see --train)",
+      ),
+      ("lesson.txt", "short", "this saved game is damaged or incomplete"),
+      ("lesson.txt", "empty", "this isn't a saved game"),
+      ("lesson.txt", "lesson.txt", "this isn't a saved game"),
+      ("packed", "packed", "this isn't a saved game"),
+    ]
+
+    for (lesson, file, reason) in refusals {
+      before = read_file_bytes(file)
+      expect run_command("play {lesson} --save {file}", input: "k and")
+        == refused(1, "{file}: {reason}")
+      expect read_file_bytes(file) == before
+    }
+  })
+}
+
+test "a sitting for each key gives the report that one sitting does" with scenarios {
+  keys = "x\"\thex,X é£ 5!."
+  with_tool(() => {
+    write_file("lesson", " “The £ \r\n5.\n")
+    expect run_command("pack lesson -t cats -o packed").exit_code == 0
+    var typed = ""
+    for at, key in keys.char_list() {
+      typed.push_char(key)
+      expect sit("{["lesson", "packed"][at % 2]} -t cats --save game", "{key}")
+        == sit("lesson -t cats", typed)
+    }
+  })
+}
+
+test "a game that can't be saved doesn't start" with scenarios {
+  with_lesson(() => {
+    game = start_command("play lesson.txt --save year8/ann.game")
+    expect game.wait_for_exit(5s) == 2 and game.stdout() == ""
+    expect game.stderr() == "nextletter: year8/ann.game: no such file or folder\n"
+  })
+}
+
+test "a passage with nothing to guess still has a game" with scenarios {
+  with_tool(() => {
+    for _ in 0..2 {
+      expect sit("empty --save game", "") == "No letters were played.\n"
+    }
+
+    expect read_file_bytes("game") is not none
+  })
+}
+
+test "whatever fails, a game is replaced whole or not at all" with scenarios {
+  with_tool(() => {
+    _ = sit("cats -t empty --save game", "thx")
+
+    // A finished game is only read, so a second run doesn't sync a save that was cut short.
+    check_all_or_nothing(
+      "play cats -t empty --save game",
+      input: "e cat sat.",
+      second_run_lasts: false,
+    )
+  })
+}
+
+test "two sittings at once don't lose each other's keys unnoticed" with scenarios {
+  command = "play cats -t empty --save game"
+  with_tool(() => {
+    check_concurrent(command, command, busy: ["changed"], first_input: "the", second_input: "\t")
+  })
+}
+
+test "a forgotten sitting doesn't replace a later one" with scenarios {
+  with_lesson(() => {
+    forgotten = start_command("play lesson.txt --save ann.game")
+    expect becomes_true(1s, () => read_file_bytes("ann.game") is not none)
+    report = sit("lesson.txt --save ann.game", anns_keys)
+    forgotten.close_input()
+    expect forgotten.wait_for_exit(5s) == 2 and forgotten.stderr().contains("ann.game")
+    expect sit("lesson.txt --save ann.game", "") == report
+  })
+}
+
+// If this fails, games that have been saved already no longer open.
+test "a game that an earlier build saved still carries on" with scenarios {
+  hex = "894e4700b678e583f74a4e95b5cc1b2598cccc82a49189a36219c903187a64c1ee9f02e0c036cce01bcf1c5790"
+  with_tool(() => {
+    write_file("lesson", "a£ £b\n")
+    write_file("game", codec.from_hex(hex) else panic("that's hex"))
+    expect sit("lesson --save game", "zb") == sit("lesson", "xa\tωzb")
   })
 }

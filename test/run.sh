@@ -29,3 +29,9 @@ echo hello | "$PROGRAM" pack - -t /dev/stdin -o x.nl > printed 2> message || sta
 grep -q 'standard input' message
 [ ! -s printed ]
 [ ! -e x.nl ]
+
+# A game can't be kept in a named pipe, and `play` doesn't wait for one.
+mkfifo named
+status=0
+timeout 30 "$PROGRAM" play passage --save named < /dev/null || status=$?
+[ "$status" = 2 ]
