@@ -43,7 +43,7 @@
 ### Saved games
 - `play --save` saves before the first guess, and again when play stops, even by a signal or a closed terminal. If either save fails, it exits with 2 and prints no report.
 - A finished game only prints its report. No keys are read and nothing is saved, so its file may be read-only.
-- A signal keeps the piped keys that have been played. Piped keys that aren't UTF-8 are refused, and the game stays as it was before them all.
+- A signal keeps the piped keys that have been read. Piped keys that aren't UTF-8 are refused, and the game stays as it was before them all.
 - An empty file isn't a game. A game belongs to a passage's exact text, packed or not, and not to its file's name.
 - A game holds the passage's checksum, against which someone could test guesses at the whole of what's hidden.
 

@@ -4,8 +4,11 @@ import file_changes { Snapshot }
 import io
 import parallel
 import screen_io { ScreenIo }
+import sockets
 import system
+import tasks
 import terminal
+import unix { SignalKind }
 import extra/term_ui as ui
 import ./alphabet { Rank }
 import ./contest { Contest }
@@ -13,7 +16,7 @@ import ./guesser { Guesser }
 import ./model
 import ./numbers
 import ./packed
-import ./progress { Game }
+import ./progress { Game, Progress }
 import ./ranker
 import ./rebuilder { Rebuilder }
 import ./report
@@ -197,6 +200,18 @@ fn rebuild(training: Str, take file: io.Reader) -> Text fails io.Error | numbers
   rebuilder.finish()
 }
 
+// A signal that's caught ends the keys early.
+fn read_keys() -> Text {
+  var input = io.stdin(), keys = List<u8>()
+  loop {
+    piece = input.next() catch io.Error { reason: :canceled, .. } {
+      return to_text(none, keys.trim_partial_char())
+    }
+
+    keys.extend(piece else return to_text(none, keys))
+  }
+}
+
 // Takes each character as a guess, and a tab as giving up, until the passage or the keys run out.
 fn play_keys(edit contest: Contest, keys: Str) {
   for key in keys.chars {
@@ -206,7 +221,7 @@ fn play_keys(edit contest: Contest, keys: Str) {
 }
 
 // Undo is off because it would copy the guesser's tables at every key.
-fn play_in_terminal(edit contest: Contest) {
+fn play_in_terminal(edit contest: Contest) -> SignalKind? {
   options = ui.Options { uses_mouse: false }
   (_, received) = terminal.take_over_output(() => {
     terminal.full_screen(1s, display => with ScreenIo = display.io() {
@@ -216,16 +231,23 @@ fn play_in_terminal(edit contest: Contest) {
     })
   })
 
-  // This takes effect when main returns, so the report is still printed.
-  if received is some(signal) { Signals.exit_with_signal(signal) }
+  received
 }
 
-fn take_keys(edit contest: Contest) {
+// Returns the signal that closed the screen, if one did.
+fn take_keys(edit contest: Contest) -> SignalKind? {
   if not Terminal.is_terminal(:input) {
-    play_keys(edit contest, read_text(none))
+    play_keys(edit contest, read_keys())
   } else if not contest.is_over() {
-    play_in_terminal(edit contest)
+    return play_in_terminal(edit contest)
   }
+
+  none
+}
+
+// This takes effect when main returns, so the report is still printed.
+fn end_by(received: SignalKind?) {
+  if received is some(signal) { Signals.exit_with_signal(signal) }
 }
 
 fn read_passage(training: Str, path: Path) -> Text {
@@ -238,9 +260,13 @@ fn decode_game(lesson: Lesson, path: Path, file: [u8]) -> Game {
 }
 
 // Only replaces what this sitting last saw there, so a forgotten terminal can't undo a later game.
-fn save_game(path: Path, edit last_seen: Snapshot, take file: List<u8>) {
-  if not io.exists(path) { last_seen.bytes = none }
-  last_seen.replace_if_unchanged(path, file)
+fn save_game(path: Path, edit last_seen: Snapshot, lesson: Lesson, shown: Progress) {
+  file = saved_game.encode(lesson, shown.game())
+  tasks.uncanceled(forever, () => {
+    if not io.exists(path) { last_seen.bytes = none }
+    last_seen.replace_if_unchanged(path, file)
+  })
+
   last_seen.bytes = file
 }
 
@@ -258,15 +284,26 @@ fn play_and_save(training: Str, passage: Str, path: Path) -> Contest {
   if contest.is_over() and last_seen.bytes is not none { return contest }
 
   // This finds out that the file can't be written before the student has anything to lose.
-  save_game(path, edit last_seen, saved_game.encode(lesson, contest.shown.game()))
-  take_keys(edit contest)
-  save_game(path, edit last_seen, saved_game.encode(lesson, contest.shown.game()))
+  save_game(path, edit last_seen, lesson, contest.shown)
+
+  // The screen catches signals too, but not while piped keys are read or the game is saved.
+  (on_screen, elsewhere) = sockets.until_signal([:int, :term, :hup, :quit], forever, () => {
+    received = take_keys(edit contest) catch system.FsError(terminal_failure) {
+      save_game(path, edit last_seen, lesson, contest.shown)
+      fail terminal_failure
+    }
+
+    save_game(path, edit last_seen, lesson, contest.shown)
+    received
+  })
+
+  end_by(on_screen else elsewhere)
   contest
 }
 
 fn play_unsaved(training: Str, passage: Str) -> Contest {
   var contest = Contest.new(training, passage)
-  take_keys(edit contest)
+  end_by(take_keys(edit contest))
   contest
 }
 

@@ -4,6 +4,7 @@ import server/scenarios {
   CommandResult, becomes_true, check_all_or_nothing, check_concurrent, read_file, read_file_bytes,
   run_command, start_command, write_file,
 }
+import extra/tui
 
 const passage = "“The cat,” I said, “sat on the MAT!”\r\n"
 
@@ -641,5 +642,64 @@ test "a game that an earlier build saved still carries on" with scenarios {
     write_file("lesson", "a£ £b\n")
     write_file("game", codec.from_hex(hex) else panic("that's hex"))
     expect sit("lesson --save game", "zb") == sit("lesson", "xa\tωzb")
+  })
+}
+
+type Stop = key(Text) | signal(SignalKind) | end_of_input
+
+test "however a game in a terminal stops, the next screen carries on from there" with scenarios {
+  stop = each(
+    Stop.key("\u{1b}"),
+    :key("\u{3}"),
+    :end_of_input,
+    :signal(:int),
+    :signal(:term),
+    :signal(:hup),
+    :signal(:quit),
+  )
+
+  with_tool(() => {
+    game = start_command("play cats -t cats --save game", has_terminal: true)
+    expect becomes_true(1s, () => screen_of(game).contains("How does the passage begin?"))
+    game.type_text("t\tezy")
+    expect becomes_true(1s, () => screen_of(game).contains("Not: z y"))
+    before = screen_of(game)
+    match stop {
+      :key(key) => game.type_text(key)
+      :signal(signal) => game.signal(signal)
+      :end_of_input => game.close_input()
+    }
+
+    expect game.wait_for_exit(5s) == if stop is :signal(signal) { signal.exit_code() } else { 0 }
+    next = start_command("play cats -t cats --save game", has_terminal: true)
+    expect becomes_true(1s, () => screen_of(next) == before)
+  })
+}
+
+fn screen_of(game: scenarios.HostProcess) -> Text {
+  var pane = tui.Pane.new(80, 24, 0)
+  _ = pane.push(game.terminal_output().bytes)
+  pane.frame(0).text()
+}
+
+test "a signal keeps the piped keys that have arrived whole" with scenarios {
+  signal = each(SignalKind.int, :term, :hup, :quit)
+  with_tool(() => {
+    game = start_command("play cats -t cats --save game")
+    game.type_bytes(concat(["thx", "é".bytes[..1]]))
+    expect game.wait_for_exit(1s) is none
+    game.signal(signal)
+    expect game.wait_for_exit(5s) == signal.exit_code()
+    expect sit("cats -t cats --save game", "e") == sit("cats -t cats", "thxe")
+  })
+}
+
+test "piped keys that are refused don't change the game" with scenarios {
+  with_tool(() => {
+    report = sit("cats -t cats --save game", "th")
+    expect run_command("play cats -t cats --save game", input: concat(["e c", "é".bytes[..1]]))
+      == refused(1, "standard input: this isn't text in UTF-8")
+
+    expect sit("cats -t cats --save game", "") == report
   })
 }
