@@ -36,6 +36,41 @@ pub fn Progress.tally(self, side: Side) -> Tally {
   score.tally(@revealed.filter_map(letter => letter.score), side)
 }
 
+pub table Outcome | word: Str    | sentence: Str {
+  student_wins    | "won"        | "You win!"
+  program_wins    | "lost"       | "The program wins."
+  draw            | "drew"       | "It's a draw."
+  unfinished      | "unfinished" | "An unfinished game has no winner."
+}
+
+pub fn Progress.outcome(self) -> Outcome {
+  // A game has a winner, or is a draw, exactly when nothing is still hidden.
+  claim (result == :unfinished) == (@revealed.size < @size)
+
+  if not @is_over() { return :unfinished }
+  (student, program) = (@tally(:student).won, @tally(:program).won)
+  if student > program { :student_wins } else if student < program { :program_wins } else { :draw }
+}
+
 pub fn Progress.game(self) -> Game {
   Game { efforts: @revealed.map(letter => letter.score?.student), wrong_keys: @wrong_keys }
+}
+
+// Returns what was shown in another game of the same lesson, which got no further than this one.
+pub fn Progress.as_played_in(self, game: Game) -> Progress {
+  require game.efforts.size <= @revealed.size
+
+  revealed = List.filled_by(game.efforts.size, at => @revealed[at].with_effort(game.efforts[at]))
+  Progress { size: @size, revealed, wrong_keys: game.wrong_keys }
+}
+
+fn Letter.with_effort(self, effort: Effort?) -> Letter {
+  Letter {
+    ..self,
+    score: if @score is some(outcome) and effort is some(student) {
+      Score { ..outcome, student }
+    } else {
+      none
+    },
+  }
 }

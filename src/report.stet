@@ -54,25 +54,9 @@ fn score_table(student: Tally, program: Tally) -> Text {
   unicode.format_table(rows, [:left, :right, :right])
 }
 
-table Outcome  | sentence: Str {
-  student_wins | "You win!"
-  program_wins | "The program wins."
-  draw         | "It's a draw."
-  unfinished   | "An unfinished game has no winner."
-}
-
-fn outcome_of(shown: Progress) -> Outcome {
-  // A game has a winner, or is a draw, exactly when nothing is still hidden.
-  claim (result == :unfinished) == (shown.revealed.size < shown.size)
-
-  if not shown.is_over() { return :unfinished }
-  (student, program) = (shown.tally(:student).won, shown.tally(:program).won)
-  if student > program { :student_wins } else if student < program { :program_wins } else { :draw }
-}
-
 fn verdict(shown: Progress, student: Tally) -> Text {
   percent = 100 * student.first_time / student.played
-  var lines = "{outcome_of(shown).sentence} Your first guess supplied {percent}% of the letters.\n"
+  var lines = "{shown.outcome().sentence} Your first guess supplied {percent}% of the letters.\n"
   if not shown.is_over() {
     left = shown.size - shown.revealed.size
     lines.add("You stopped with {left.with_noun("character", "characters")} still hidden.\n")

@@ -1,0 +1,79 @@
+const training = "the cat sat. "
+
+fn after_typing(passage: Str, keys: Str) -> Progress {
+  var contest = Contest.new(training, passage)
+  for key in keys.chars {
+    if contest.is_over() { break }
+    if key == '\t' { contest.give_up() } else { contest.guess(key) }
+  }
+
+  contest.shown
+}
+
+// Each game is a student's name and keys.
+fn class_of(passage: Str, games: [(Str, Str)]) -> Class {
+  students = games.map(((name, keys)) => Student { name, game: after_typing(passage, keys).game() })
+  Class.new(training, passage, students)
+}
+
+test middle_of {
+  []                                      => none
+  [:guessed(7), :guessed(1), :guessed(2)] => :guessed(2)
+  [:guessed(12), :guessed(11)]            => :guessed(12)
+  [:gave_up, :guessed(1000)]              => :gave_up
+  [:gave_up, :guessed(4), :guessed(1), :guessed(3)] => :guessed(4)
+}
+
+test "a letter's count is the middle one among those who played it" {
+  letters = class_of("a£bcd", [("one", "xa"), ("two", "axyb"), ("three", "\tbxcz")]).letters()
+  expect letters.map(letter => (letter.char, letter.score?.student))
+    == [('a', :guessed(2)), ('£', none), ('b', :guessed(3)), ('c', :guessed(2))]
+}
+
+test "equal games share a place and go by name, and unfinished ones follow" {
+  class = class_of("the cat", [
+    ("é", "the cat"),
+    ("idle", ""),
+    ("last", "\t\t\t\t\t\t\t"),
+    ("b", "the cat"),
+    ("next", "the c\tt"),
+    ("Z", "xthe cat"),
+    ("leading", "the ca"),
+    ("Behind", "\t"),
+  ])
+
+  standings = class.standings()
+  expect standings.map(standing => (standing.name, standing.place_among(standings))) == [
+    ("Z", 1),
+    ("b", 1),
+    ("é", 1),
+    ("next", 4),
+    ("last", 5),
+    ("Behind", none),
+    ("idle", none),
+    ("leading", none),
+  ]
+}
+
+fn spell(picks: [u8], samples: Str) -> Text {
+  chars = samples.char_list()
+  picks.map(pick => "{chars[Int(pick) % chars.size]}").join("")
+}
+
+test "each student's standing has the totals of their own contest" (
+  picks: List<u8>,
+  keys: [List<u8>; 3],
+) {
+  passage = spell(picks, "at T\né£\u{301}")
+  own = keys.map(typed => after_typing(passage, spell(typed, "\t\tat exyz")))
+  students = List.filled_by(own.size, at => Student { name: "{at}", game: own[at].game() })
+  class = Class.new(training, passage, students)
+  expect class.letters().size == own.map(shown => shown.revealed.size).max()
+
+  standings = class.standings()
+  for at, shown in own {
+    standing = standings.first_where(each => each.name == "{at}") else panic("{at} is missing")
+    expect standing.student == shown.tally(:student) and standing.program == shown.tally(:program)
+    expect (standing.place_among(standings) is none) == (shown.revealed.size < picks.size)
+  }
+}
