@@ -8,22 +8,32 @@ import ./score { Effort, Score, Side, unsurprising_guesses }
 const label_width = 10
 const non_joiner = '\u{200c}'
 
-pub const legend: List<Text> = [
-  "Below each letter are the guesses it took: + is ten or more, and ? is giving up.",
-  "A surprise took over {unsurprising_guesses}: Y surprised you, P the program, and B both.",
-]
-
 table Surprise | mark: Char | style: Style {
   nobody       | ' '        | Style {}
   student      | 'Y'        | Style { color: :yellow, bold: true }
+  class        | 'C'        | Style { color: :yellow, bold: true }
   program      | 'P'        | Style { color: :cyan, bold: true }
   both         | 'B'        | Style { color: :magenta, bold: true }
 }
 
-fn surprise_at(score: Score) -> Surprise {
+// Whose guesses are shown above the program's.
+pub table Player | label: Str         | in_legend: Str | surprise: Surprise {
+  student        | Side.student.label | "you"          | :student
+  class          | "class"            | "the class"    | :class
+}
+
+pub fn legend(player: Player) -> List<Text> {
+  [
+    "Below each letter are the guesses it took: + is ten or more, and ? is giving up.",
+    "A surprise took over {unsurprising_guesses}:"
+      + " {player.surprise.mark} surprised {player.in_legend}, P the program, and B both.",
+  ]
+}
+
+fn surprise_at(score: Score, player: Player) -> Surprise {
   match (score.student.is_surprise(), score.program.is_surprise()) {
     (false, false) => :nobody
-    (true, false) => :student
+    (true, false) => player.surprise
     (false, true) => :program
     (true, true) => :both
   }
@@ -73,10 +83,10 @@ pub fn wrap(letters: [Letter], columns: Int) -> List<[Letter]> {
 // The rows that show one line of the passage.
 pub data Rows { text: List<Run>, student: List<Run>, program: List<Run>, surprises: List<Run> }
 
-pub fn rows_for(line: [Letter]) -> Rows {
+pub fn rows_for(line: [Letter], player: Player = :student) -> Rows {
   var rows = Rows {
     text: labeled(""),
-    student: labeled(Side.student.label),
+    student: labeled(player.label),
     program: labeled(Side.program.label),
     surprises: labeled("surprise"),
   }
@@ -92,7 +102,7 @@ pub fn rows_for(line: [Letter]) -> Rows {
     if is_skin_tone(letter.char) { add_to_last_run(edit rows.text, non_joiner) }
 
     // Letters don't share a run, since tui would cut a long cluster of them short.
-    surprise = letter.score.map(score => surprise_at(score)) else Surprise.nobody
+    surprise = letter.score.map(score => surprise_at(score, player)) else Surprise.nobody
     rows.text.push(Run { text: "{shown_as(letter.char)}", style: surprise.style })
 
     width = width_of(letter)

@@ -1,20 +1,4 @@
-const training = "the cat sat. "
-
-fn after_typing(passage: Str, keys: Str) -> Progress {
-  var contest = Contest.new(training, passage)
-  for key in keys.chars {
-    if contest.is_over() { break }
-    if key == '\t' { contest.give_up() } else { contest.guess(key) }
-  }
-
-  contest.shown
-}
-
-// Each game is a student's name and keys.
-fn class_of(passage: Str, games: [(Str, Str)]) -> Class {
-  students = games.map(((name, keys)) => Student { name, game: after_typing(passage, keys).game() })
-  Class.new(training, passage, students)
-}
+import ./played { after_typing, class_of, spell, training }
 
 test middle_of {
   []                                      => none
@@ -53,11 +37,6 @@ test "equal games share a place and go by name, and unfinished ones follow" {
     ("idle", none),
     ("leading", none),
   ]
-}
-
-fn spell(picks: [u8], samples: Str) -> Text {
-  chars = samples.char_list()
-  picks.map(pick => "{chars[Int(pick) % chars.size]}").join("")
 }
 
 test "each student's standing has the totals of their own contest" (

@@ -11,6 +11,8 @@ import terminal
 import unix { SignalKind }
 import extra/term_ui as ui
 import ./alphabet { Rank }
+import ./class { Class, Student }
+import ./class_report
 import ./contest { Contest }
 import ./guesser { Guesser }
 import ./model
@@ -25,7 +27,7 @@ import ./screen
 
 // The plain guesser gives the same answers as the fast one, so no other claim would notice a
 // command that used it. Outside the contest, it's only for the fast one to fall back on.
-claim never uses Guesser.reveal except [play, ranker.each_block, Rebuilder.add]
+claim never uses Guesser.reveal except [play, print_class, ranker.each_block, Rebuilder.add]
 
 const built_in_training: [u8] = embed "training.txt"
 
@@ -37,10 +39,13 @@ data Options {
 
 type Command =
   | play(passage: cli.File, PlayOptions)  // guess against the program, from a text or a packed file
+  | class(passage: cli.File, game: Games)  // report on a class's saved games
   | pack(passage: cli.FileOrDash, PackOptions)  // compress a passage
   | unpack(packed: cli.FileOrDash)  // print the passage that a packed file holds
   | ranks(passage: cli.FileOrDash)  // print how many guesses each character takes
   | rebuild(ranks: cli.FileOrDash)  // print the passage that those numbers stand for
+
+type Games = List<cli.File> where it.size > 0
 
 data PlayOptions {
   save: cli.File?,  // keep the game in this file, or carry on with the one that's there
@@ -119,6 +124,7 @@ fn refuse_to_share_a_pipe(options: Options) {
     // The keys come from standard input.
     :play(passage, PlayOptions { save: none }) => [passage.path(), none]
     :play(passage, PlayOptions { save: some(game) }) => [passage.path(), none, game.path()]
+    :class(passage, games) => ([passage] + games).map(file => some(file.path()))
     :pack(file, _) | :unpack(file) | :ranks(file) | :rebuild(file) => [file.path()]
   }
 
@@ -317,11 +323,35 @@ fn play(training: Str, path: Path, save: Path?) {
   print(report.text(contest.shown, training, terminal.palette(:output)))
 }
 
+fn read_students(lesson: Lesson, games: Games) -> List<Student> {
+  var students = List<Student>(), names = Set<Text>()
+  for file in games {
+    path = file.path()
+    game = decode_game(lesson, path, read_bytes(path))
+    file_name = path.name() else panic("only a folder has no name")
+    name = class_report.student_name(file_name.bytes.utf8_lossy())
+    if not names.add(name) {
+      fail bad_input(path, "another game already has the name {name}")
+    }
+
+    students.push(Student { name, game })
+  }
+
+  students
+}
+
+fn print_class(training: Str, path: Path, games: Games) {
+  passage = read_passage(training, path)
+  students = read_students(Lesson.new(training, passage), games)
+  print(class_report.text(Class.new(training, passage, students), terminal.palette(:output)))
+}
+
 fn run(options: Options) {
   refuse_to_share_a_pipe(options)
   training = read_training(options.train)
   match options.command {
     :play(passage, PlayOptions { save }) => play(training, passage.path(), save?.path())
+    :class(passage, games) => print_class(training, passage.path(), games)
     :pack(passage, PackOptions { out }) => {
       refuse_to_replace(passage.path(), out.path())
       if options.train is some(file) { refuse_to_replace(file.path(), out.path()) }

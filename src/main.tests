@@ -567,6 +567,8 @@ test "a file that isn't this lesson's game is refused, and left as it was" with 
       before = read_file_bytes(file)
       expect run_command("play {lesson} --save {file}", input: "k and")
         == refused(1, "{file}: {reason}")
+      expect run_command("class {lesson} {file} abe.game") == refused(1, "{file}: {reason}")
+      expect run_command("class {lesson} abe.game {file}") == refused(1, "{file}: {reason}")
       expect read_file_bytes(file) == before
     }
   })
@@ -701,5 +703,30 @@ test "piped keys that are refused don't change the game" with scenarios {
       == refused(1, "standard input: this isn't text in UTF-8")
 
     expect sit("cats -t cats --save game", "") == report
+  })
+}
+
+test "a class needs games that can be read, each with its own name" with scenarios {
+  with_lesson(() => {
+    for file in ["ann.game", "year9/ann.old"] { _ = sit("lesson.txt --save {file}", "it") }
+    expect run_command("class lesson.txt").exit_code == 2
+    expect run_command("class lesson.txt ann.game ben.game")
+      == refused(2, "ben.game: no such file or folder")
+
+    expect run_command("class lesson.txt year9") == refused(2, "year9: it's a folder")
+    for twin in ["ann.game", "year9/ann.old"] {
+      expect run_command("class lesson.txt ann.game {twin}")
+        == refused(1, "{twin}: another game already has the name ann")
+    }
+  })
+}
+
+test "a class's passage may be packed, and have its own training text" with scenarios {
+  with_tool(() => {
+    _ = sit("passage -t cats --save ann", passage)
+    expect run_command("pack passage -t cats -o small").exit_code == 0
+    result = run_command("class small ann --train cats")
+    expect result.stdout.contains("1  ann      won")
+    expect result == run_command("class -t cats passage ann")
   })
 }

@@ -13,15 +13,17 @@ import ./score { Side, Tally }
 
 const columns = 80
 
+pub const nothing_played = "No letters were played.\n"
+
 pub fn text(shown: Progress, training: Str, palette: ColorSupport) -> Text {
   proved require are_ranked(shown.revealed, symbols_of(training))
 
   (student, program) = (shown.tally(:student), shown.tally(:program))
-  if student.played == 0 { return "No letters were played.\n" }
+  if student.played == 0 { return nothing_played }
 
   sections = [
-    board.legend.join("\n") + "\n",
-    marked_passage(shown.revealed, palette),
+    board.legend(:student).join("\n") + "\n",
+    marked_passage(shown.revealed, :student, palette),
     score_table(student, program),
     verdict(shown, student),
     rebuilt_passage(shown.revealed, training),
@@ -30,11 +32,11 @@ pub fn text(shown: Progress, training: Str, palette: ColorSupport) -> Text {
   sections.join("\n")
 }
 
-fn marked_passage(letters: [Letter], palette: ColorSupport) -> Text {
+pub fn marked_passage(letters: [Letter], player: board.Player, palette: ColorSupport) -> Text {
   var marked = ""
   for at, line in board.wrap(letters, columns) {
     if at > 0 { marked.push('\n') }
-    rows = board.rows_for(line)
+    rows = board.rows_for(line, player)
     for row in [rows.text, rows.student, rows.program, rows.surprises] {
       marked.add("{tui.format_runs(row, palette)}\n")
     }
@@ -110,7 +112,7 @@ fn with_controls_shown(passage: Str) -> Text {
   shown
 }
 
-fn picture_of(char: Char) -> Char {
+pub fn picture_of(char: Char) -> Char {
   // The result is never a control character, and nothing else is changed.
   claim not is_control(result), is_control(char) or result == char
 

@@ -47,8 +47,9 @@ fn draw(shown: Progress) {
     })
 
     if spare_for_legend >= 0 { ui.text(instructions) }
-    if spare_for_legend >= board.legend.size {
-      for line in board.legend { ui.label(line, style: Style { dim: true }) }
+    legend = board.legend(:student)
+    if spare_for_legend >= legend.size {
+      for line in legend { ui.label(line, style: Style { dim: true }) }
     }
   })
 }
