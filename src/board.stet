@@ -114,6 +114,11 @@ pub fn rows_for(line: [Letter], player: Player = :student) -> Rows {
   rows
 }
 
+// Returns the letters as their row draws them, without its margin or colors.
+pub fn plain_text(letters: [Letter]) -> Text {
+  tui.format_runs(rows_for(letters).text, :plain).trim_start()
+}
+
 // This leaves out variation selectors, which can change the width of the letter before them.
 fn is_accent(char: Char) -> Bool {
   unicode.is_printable(char)

@@ -71,3 +71,24 @@ pub fn Standing.place_among(self, all: [Standing]) -> Int? {
   if not @is_finished() { return none }
   1 + all.count(other => other.is_finished() and other.lead() > @lead())
 }
+
+// One occurrence of a word, and how many surprises its letters gave all the students together.
+pub data Word { letters: [Letter], surprises: Int }
+
+// Returns the words that surprised anyone: the highest number first, and then the earliest.
+pub fn Class.hardest_words(self) -> List<Word> {
+  letters = @furthest.revealed
+  var words = List<Word>(), start = 0, surprises = 0
+  for at in 0..=letters.size {
+    if at < letters.size and not letters[at].char.is_space() {
+      surprises += @efforts_at(at).count(effort => effort.is_surprise())
+      continue
+    }
+
+    if surprises > 0 { words.push(Word { letters: letters[start..at], surprises }) }
+    (start, surprises) = (at + 1, 0)
+  }
+
+  words.sort_by_int(word => -word.surprises)
+  words
+}

@@ -1,22 +1,27 @@
-// What's printed for a class: the marked passage, the standings, and what each side supplied.
+// What's printed for a class: the marked passage, the standings, what each side supplied, and the
+// hardest words.
 import colors { ColorSupport }
 import unicode
 import ./board
-import ./class { Class, Standing }
+import ./class { Class, Standing, Word }
 import ./report
 import ./score { Tally }
+
+const max_words = 5
 
 pub fn text(class: Class, palette: ColorSupport) -> Text {
   standings = class.standings()
   if standings.all(standing => standing.student.played == 0) { return report.nothing_played }
 
-  sections = [
+  var sections: List<Text> = [
     board.legend(:class).join("\n") + "\nThe class's count is that of its middle student.\n",
     report.marked_passage(class.letters(), :class, palette),
     standings_table(standings),
     supplied(standings),
   ]
 
+  words = class.hardest_words()
+  if not words.is_empty() { sections.push(words_table(words.first_items(max_words))) }
   sections.join("\n")
 }
 
@@ -57,4 +62,13 @@ fn first_time_share(tallies: [Tally]) -> Text {
   played = tallies.sum(tally => tally.played)
   if played == 0 { return "-" }
   "{100 * tallies.sum(tally => tally.first_time) / played}%"
+}
+
+fn words_table(words: [Word]) -> Text {
+  var rows: List<List<Text>> = [["Hardest words", "Surprises"]]
+  for word in words {
+    rows.push([board.plain_text(word.letters), word.surprises.with_commas()])
+  }
+
+  unicode.format_table(rows, [:left, :right])
 }

@@ -39,3 +39,42 @@ test "what no game has revealed doesn't affect the report" (picks: [List<u8>; 2]
   games: [(Str, Str)] = [("one", keys[0]), ("two", keys[1]), ("three", "\t\t\t\t")]
   expect text(class_of("at taz at", games), :plain) == text(class_of("at taJumps!", games), :plain)
 }
+
+fn hardest(passage: Str, games: [(Str, Str)]) -> Text? {
+  whole = text(class_of(passage, games), :ansi16)
+  try whole.cut_text("%.\n\nHardest words  Surprises\n").1
+}
+
+test "five words at most are listed, and each occurrence stands alone" {
+  expect hardest("a b a c d ee f", [("one", "\t".repeat(14)), ("two", "a b \t")]) == """
+    a                      2
+    ee                     2
+    a                      1
+    b                      1
+    c                      1
+
+    """
+}
+
+test "a surprise at a space belongs to no word" {
+  expect hardest("a b\nc", [("one", "a\tb\tc")]) is none
+}
+
+test "a word is drawn as it is in the marked passage, and any whitespace ends it" {
+  passage = "\u{feff}a\u{1b}\u{ad}b\r\n\r\n£5\u{a0}e\u{301}\t猫\u{2028}\u{301}x"
+  expect hardest(passage, [("one", "\t".repeat(20))]) == """
+    ab                     2
+    £5                     1
+    e\u{301}                      1
+    猫                     1
+    \u{301}x                      1
+
+    """
+}
+
+test "whatever a word is made of, it's listed as the marked passage has it" (picks: List<u8>) {
+  word =
+    "x" + spell(picks.first_items(20), "a猫👍❤\u{1f3fd}\u{fe0f}\u{200d}\u{301}\u{202e}\u{93f}\u{7}")
+  lines = text(class_of(word, [("one", "\t".repeat(21))]), :plain).lines()
+  expect lines.last() is some(row) and row.starts_with("{lines[4].trim()}  ")
+}

@@ -730,3 +730,70 @@ test "a class's passage may be packed, and have its own training text" with scen
     expect result == run_command("class -t cats passage ann")
   })
 }
+
+fn report_on(games: Str) -> Text {
+  result = run_command("class lesson.txt {games}")
+  expect result.exit_code == 0 and result.stderr == ""
+  result.stdout
+}
+
+test "the class's report has its marks, standings, shares and hardest words" with scenarios {
+  with_lesson(() => {
+    _ = sit("lesson.txt --save ann.game", anns_keys)
+    _ = sit("lesson.txt --save ben.game", bens_first_keys)
+    _ = sit("lesson.txt --save ben.game", bens_last_keys)
+    _ = sit("year9/copy.txt --save year9/cy.r.game", cys_keys)
+    _ = sit("lesson.txt --save abe.game", abes_keys)
+    expect report_on("year9/cy.r.game ben.game abe.game ann.game") == """
+      Below each letter are the guesses it took: + is ten or more, and ? is giving up.
+      A surprise took over 3: C surprised the class, P the program, and B both.
+      The class's count is that of its middle student.
+
+                It was a dark and stormy night.
+      class     2112111115121111114111111211113
+      program   5311111312231524112123++1+41113
+      surprise  P        C   P P  C   PP PP
+
+      Place  Student  Result      Won  Lost  Right first time  Surprises
+          1  ann      won          14     2               83%          2
+          1  ben      won          15     3               83%          2
+          3  cy.r     drew          9     9               51%          6
+          -  abe      unfinished    5     1               91%          1
+
+      The class's first guesses supplied 75% of the letters, and the program's 45%.
+
+      Hardest words  Surprises
+      dark                   4
+      stormy                 3
+      night.                 2
+      It                     1
+      and                    1
+
+      """
+  })
+}
+
+test "the class's report stops where its furthest game did, even inside a word" with scenarios {
+  with_lesson(() => {
+    _ = sit("lesson.txt --save abe.game", abes_keys)
+    expect report_on("abe.game") == """
+      Below each letter are the guesses it took: + is ten or more, and ? is giving up.
+      A surprise took over 3: C surprised the class, P the program, and B both.
+      The class's count is that of its middle student.
+
+                It was a dar
+      class     111111111511
+      program   531111131223
+      surprise  P        C
+
+      Place  Student  Result      Won  Lost  Right first time  Surprises
+          -  abe      unfinished    5     1               91%          1
+
+      The class's first guesses supplied 91% of the letters, and the program's 50%.
+
+      Hardest words  Surprises
+      dar                    1
+
+      """
+  })
+}
