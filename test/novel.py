@@ -73,6 +73,20 @@ assert b"You win!" in report and report.endswith(novel + b"\n")
 # vectors and full tables.
 assert b":\n" + run("ranks", "novel") + b"\nThey pack into" in report
 
+# That student stops halfway, and carries on.
+half = novel.index(b" the ", len(novel) // 2)
+run("play", "novel", "--save", "ann.game", given=novel[:half])
+assert run("play", "novel", "--save", "ann.game", given=novel[half:]) == report
+won, lost = report.split(b"\nLetters won")[1].split(maxsplit=2)[:2]
+standing = run("class", "novel", "ann.game").split(b"\n    1  ann")[1]
+assert standing.split()[:3] == [b"won", won, lost]
+
+# Forty games of 2,000 characters, trained on the novel.
+Path("lesson").write_text(" ".join(words)[:2000])
+run("play", "lesson", "-t", "novel", "--save", "game", given=b"\t" * 2000)
+forty = [str(shutil.copy("game", str(number))) for number in range(40)]
+assert run("class", "lesson", "-t", "novel", *forty).count(b"  lost  ") == 40
+
 # Every character once, so that no guess from a context is ever right.
 everything = [chr(code) for code in range(0x110000) if not 0xD800 <= code <= 0xDFFF]
 rng.shuffle(everything)
@@ -87,5 +101,9 @@ if shutil.which("valgrind"):
     fast, plain = work_for("fast", novel), work_for("plain", too_varied + novel)
     shares = {command: round(fast[command] / plain[command], 2) for command in fast}
     assert max(shares.values()) < 0.7, f"shares of the plain guesser's work: {shares}"
+
+    # A class only trains the guesser once, however many games it has.
+    few, many = (count_instructions(["class", "lesson", "-t", "novel", *forty[:n]]) for n in (1, 40))
+    assert many < 1.5 * few, f"one game takes {few} instructions, and forty take {many}"
 else:
     Path(os.environ["SKIP_FILE"]).write_text("the rest passed, but counting work needs valgrind")

@@ -57,6 +57,16 @@ assert not wrong, f"{len(wrong)} of {len(cases)} went wrong:\n" + "\n".join(wron
 for script, expected in [
     ('mkfifo named; echo a > named & "$PROGRAM" ranks - -t named < named', 2),
     ('echo a | { echo b | "$PROGRAM" ranks - -t /dev/fd/3; } 3<&0', 0),
+    # A game counts as one more reader.
+    ('echo a > text; echo a | "$PROGRAM" play text --save game', 0),
+    ('cat game | "$PROGRAM" play text --save /dev/stdin', 2),
+    ('cat game | "$PROGRAM" class text game /dev/stdin', 0),
+    ('cat text | "$PROGRAM" class /dev/stdin game', 0),
+    ('cat game | "$PROGRAM" class text /dev/fd/0 /dev/stdin', 2),
+    ('cat text | "$PROGRAM" class /dev/stdin game /dev/fd/0', 2),
+    ('cat text | "$PROGRAM" class text /dev/stdin -t /dev/stdin', 2),
+    ('cat text | "$PROGRAM" class /dev/stdin game -t /dev/stdin', 2),
+    ('"$PROGRAM" class text /dev/fd/0 /dev/stdin < game', 0),
 ]:
     code = subprocess.run(script, shell=True, capture_output=True, timeout=30).returncode
     assert code == expected, (script, code)
