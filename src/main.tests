@@ -596,6 +596,17 @@ test "a game that can't be saved doesn't start" with scenarios {
   })
 }
 
+test "on a full disk, a game doesn't carry on, but a finished one still prints" with scenarios {
+  with_lesson(() => {
+    report = sit("lesson.txt --save ann.game", anns_keys)
+    _ = sit("lesson.txt --save abe.game", abes_keys)
+    scenarios.main_host().edit_disk(disk => { disk.free_bytes = 0 })
+    game = start_command("play lesson.txt --save abe.game")
+    expect game.wait_for_exit(5s) == 2 and game.stdout() == ""
+    expect sit("lesson.txt --save ann.game", "") == report
+  })
+}
+
 test "a passage with nothing to guess still has a game" with scenarios {
   with_tool(() => {
     for _ in 0..2 {
