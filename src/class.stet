@@ -14,6 +14,7 @@ pub type Class {
 // The program's guesses are the same in every game, so it only plays the longest.
 pub fn Class.new(training: Str, passage: Str, take students: List<Student>) -> Class {
   require not students.is_empty()
+  proved require every student in students { contest.is_game_of(student.game, passage.char_list()) }
 
   leader = students.max_by(student => student.game.efforts.size) else panic("there's a student")
   furthest = Contest.resume(training, passage, leader.game).shown

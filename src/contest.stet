@@ -1,7 +1,7 @@
 // A student and the program guess their way through one passage.
-part proofs/contest
+part proofs/contest, proofs/resuming
 
-import ./alphabet { Rank, symbol_count, symbols_of, to_symbol }
+import ./alphabet { Rank, Symbol, symbol_count, symbols_of, to_char, to_symbol }
 import ./guesser { Guesser }
 import ./keys { is_sign, key_for }
 import ./model { Seen }
@@ -25,6 +25,10 @@ pub type Contest {
     @shown.revealed.map(letter => letter.char).is_prefix_of(@passage)
   claim @guesser.seen == @training + symbols_in(@shown.revealed),
     are_ranked(@shown.revealed, @training)
+  // Which letters are scored, and what they cost the program, doesn't depend on the student.
+  claim every at, letter in @shown.revealed {
+    is_scored_by_rule(letter.score, @training, @passage, at)
+  }
   // The keys that are shown are the student's own wrong guesses.
   claim @shown.wrong_keys.keys() == keys_among(@typed, @follows_space)
   claim every guess in @typed {
@@ -58,24 +62,40 @@ pub fn Contest.new(training: Str, passage: Str) -> Contest {
 
 // Carries on from where the game stopped.
 pub fn Contest.resume(training: Str, passage: Str, game: Game) -> Contest {
-  require fits(game, passage.char_list())
+  proved require is_game_of(game, passage.char_list())
+  claim result.is_for(training, passage), identical(result.shown.game(), game)
 
   var contest = Contest.new(training, passage)
   while contest.shown.revealed.size < game.efforts.size {
+    invariant contest.is_for(training, passage), contest.is_at_a_new_letter()
+    invariant contest.shown.revealed.size <= game.efforts.size
+    invariant every at, letter in contest.shown.revealed {
+      letter.score?.student == game.efforts[at]
+    }
+
     effort = game.efforts[contest.shown.revealed.size] else panic("a letter in play has an effort")
     contest.finish_letter(effort)
   }
 
-  for key in game.wrong_keys.keys() { contest.guess(key) }
+  proof keys_stand_for_themselves(game.wrong_keys.keys(), contest.follows_space)
+  contest.shown.wrong_keys = game.wrong_keys
+  contest.typed = proof_only(game.wrong_keys.keys())
   contest
 }
 
 // Returns whether the game has scored just the letters that are in play, and has stopped where a
 // contest can, with keys that are wrong there.
 pub fn fits(game: Game, passage: [Char]) -> Bool {
+  claim result == is_game_of(game, passage)
+
   text_end = text_end_of(passage)
   var follows_space = true
   for at, char in passage {
+    invariant at <= game.efforts.size, follows_space == is_after_space(passage, at)
+    invariant every done in 0..at {
+      (game.efforts[done] is not none) == is_in_play(passage, done)
+    }
+
     right_key = if at < text_end { key_for(char, follows_space) } else { none }
     if at == game.efforts.size {
       return right_key is not none
@@ -160,8 +180,10 @@ fn Contest.program_effort(self) -> Effort {
 
 fn Contest.finish_letter(edit self, student: Effort) {
   proved require not @is_over()
+  require @is_answer_in_play()
   claim @has_finished_letter(old self, count_in(student))
 
+  proof guesses_follow_the_model(@guesser)
   outcome = Score { student, program: @program_effort() }
   @shown.wrong_keys.clear()
   @typed = proof_only([])
@@ -184,11 +206,14 @@ fn Contest.reveal_those_out_of_play(edit self) {
 }
 
 fn Contest.is_answer_in_play(self) -> Bool {
+  claim result == is_in_play(@passage, @shown.revealed.size)
+
   @shown.revealed.size < @text_end and key_for(@answer(), @follows_space) is not none
 }
 
 fn Contest.reveal_next(edit self, outcome: Score?) {
   proved require not @is_over(), @typed.is_empty()
+  proved require is_scored_by_rule(outcome, @training, @passage, @shown.revealed.size)
   claim @typed.is_empty()
   claim @shown.revealed.last() is some(letter)
     and letter.score == outcome

@@ -324,6 +324,10 @@ fn play(training: Str, path: Path, save: Path?) {
 }
 
 fn read_students(lesson: Lesson, games: Games) -> List<Student> {
+  claim if succeeds {
+    every student in result { contest.is_game_of(student.game, lesson.passage) }
+  }
+
   var students = List<Student>(), names = Set<Text>()
   for file in games {
     path = file.path()

@@ -43,6 +43,8 @@ pub fn encode(lesson: Lesson, take game: Game) -> List<u8> {
 }
 
 pub fn decode(lesson: Lesson, file: [u8]) -> Game fails Refusal {
+  claim if succeeds { contest.is_game_of(result, lesson.passage) }
+
   if not file.starts_with(magic) { fail :not_a_game }
   if file.size < contents_at { fail :damaged }
   contents = file[contents_at..]

@@ -6,8 +6,12 @@ part of contest
 spec fn Contest.cost_of(self, guesses: [Char]) -> Int? {
   require not @is_over()
 
-  right = guesses.find_where(guess => is_right(guess, @answer(), @follows_space)) else return none
-  keys_among(guesses[..right], @follows_space).size + 1
+  cost_for(guesses, @answer(), @follows_space)
+}
+
+spec fn cost_for(guesses: [Char], answer: Char, follows_space: Bool) -> Int? {
+  right = guesses.find_where(guess => is_right(guess, answer, follows_space)) else return none
+  keys_among(guesses[..right], follows_space).size + 1
 }
 
 spec fn count_in(effort: Effort) -> Int? {
@@ -20,6 +24,9 @@ spec fn is_right(guess: Char, answer: Char, follows_space: Bool) -> Bool {
 
 spec fn keys_among(guesses: [Char], follows_space: Bool) -> [Char] {
   claim result.size <= guesses.size
+  claim every key in result {
+    any guess in guesses { key_for(guess, follows_space) == key }
+  }
 
   last = guesses.last() else return []
   earlier = keys_among(guesses[..guesses.size - 1], follows_space)

@@ -1,0 +1,159 @@
+// Why a student's part of a contest is enough to bring back the rest.
+part of contest
+
+// Two contests of one lesson show the same if the student's part is the same, however they got
+// there.
+pub proof fn the_game_decides_what_is_shown(one: Contest, other: Contest) {
+  require one.passage == other.passage, one.training == other.training
+  require identical(one.shown.game(), other.shown.game())
+  claim identical(one.shown, other.shown)
+
+  letters_differ_only_in_effort(one, other)
+}
+
+// And they go on showing the same, after any guess or after giving up.
+pub fn the_next_key_does_the_same(
+  take one: Contest,
+  take other: Contest,
+  key: Char?,
+) -> ProofOnly<Bool> {
+  proved require one.passage == other.passage, one.training == other.training
+  proved require identical(one.shown, other.shown), not one.is_over()
+  claim result
+
+  spec before = one.shown.revealed
+  if key is some(char) {
+    one.guess(char)
+    other.guess(char)
+  } else {
+    one.give_up()
+    other.give_up()
+  }
+
+  prove if one.shown.revealed.size > before.size { identical(one.shown, other.shown) } by {
+    a_letter_ends_in_one_way(one, other, before)
+  }
+
+  proof_only(identical(one.shown, other.shown))
+}
+
+proof fn a_letter_ends_in_one_way(one: Contest, other: Contest, before: [Letter]) {
+  at = before.size
+
+  require one.passage == other.passage, one.training == other.training
+  require one.is_one_letter_past(before), other.is_one_letter_past(before)
+  require one.shown.revealed[at].score?.student == other.shown.revealed[at].score?.student
+
+  claim identical(one.shown, other.shown)
+
+  maps_go_by_entries()
+  prove one.is_over() or one.is_answer_in_play()
+  prove other.is_over() or other.is_answer_in_play()
+  prove one.shown.revealed.get(other.shown.revealed.size) is none
+  prove other.shown.revealed.get(one.shown.revealed.size) is none
+  letters_differ_only_in_effort(one, other)
+  prove every position, letter in one.shown.revealed { letter == other.shown.revealed[position] }
+}
+
+spec fn Contest.is_one_letter_past(self, before: [Letter]) -> Bool {
+  before.size < @shown.revealed.size
+    and before.is_prefix_of(@shown.revealed)
+    and @only_skipped_from(before.size + 1)
+    and @is_at_a_new_letter()
+}
+
+// Wherever a contest stops, its game can be resumed. That each key stands for itself is tested in
+// keys.stet, for every character.
+pub proof fn a_stopped_game_fits(contest: Contest) {
+  require contest.is_over() or contest.is_answer_in_play()
+  require every key in contest.shown.wrong_keys { key_for(key, contest.follows_space) == key }
+  claim is_game_of(contest.shown.game(), contest.passage)
+}
+
+proof fn letters_differ_only_in_effort(one: Contest, further: Contest) {
+  require one.passage == further.passage, one.training == further.training
+  require one.shown.revealed.size <= further.shown.revealed.size
+  claim every at, letter in one.shown.revealed {
+    twin = further.shown.revealed[at]
+    letter.char == twin.char
+      and letter.rank == twin.rank
+      and letter.score?.program == twin.score?.program
+  }
+
+  model.ranks_of_a_start(
+    one.training,
+    symbols_in(one.shown.revealed),
+    symbols_in(further.shown.revealed),
+  )
+}
+
+pub spec fn Contest.is_for(self, training: Str, passage: Str) -> Bool {
+  @passage == passage.char_list() and @training == symbols_of(training)
+}
+
+// The game has scored just the letters that are in play, and has stopped where a contest can.
+pub spec fn is_game_of(game: Game, passage: [Char]) -> Bool {
+  end = game.efforts.size
+  follows_space = is_after_space(passage, end)
+  end <= passage.size
+    and (every at, effort in game.efforts { (effort is not none) == is_in_play(passage, at) })
+    and if end == passage.size {
+      game.wrong_keys.is_empty()
+    } else {
+      is_in_play(passage, end) and every key in game.wrong_keys {
+        key_for(key, follows_space) == key and not is_right(key, passage[end], follows_space)
+      }
+    }
+}
+
+spec fn is_in_play(passage: [Char], at: Int) -> Bool {
+  opaque
+  passage.get(at) is some(char)
+    and key_for(char, is_after_space(passage, at)) is not none
+    and any later in at..passage.size { not is_blank(passage[later]) }
+}
+
+spec fn is_scored_by_rule(outcome: Score?, training: [Symbol], passage: [Char], at: Int) -> Bool {
+  if not is_in_play(passage, at) { return outcome is none }
+  guesses = guesses_after(training + passage[..at].map(char => to_symbol(char)))
+  outcome is some(scored)
+    and count_in(scored.program) == cost_for(guesses, passage[at], is_after_space(passage, at))
+}
+
+// The model's guesses, in order.
+spec fn guesses_after(seen: [Symbol]) -> [Char] {
+  opaque
+  range_list(0, symbol_count).map(at => to_char(symbol_with_rank(seen, at + 1, symbol_count - 1)))
+}
+
+spec fn symbol_with_rank(seen: [Symbol], rank: Int, last: Symbol) -> Symbol {
+  claim every symbol: Symbol {
+    if symbol <= last and model.rank_of(seen, symbol) == rank {
+      model.rank_of(seen, result) == rank
+    }
+  }
+
+  if last == 0 or model.rank_of(seen, last) == rank { return last }
+  symbol_with_rank(seen, rank, last - 1)
+}
+
+proof fn guesses_follow_the_model(guesser: Guesser) {
+  claim guesses_of(guesser) == guesses_after(guesser.seen)
+
+  prove every at, guess in guesses_of(guesser) { guess == guesses_after(guesser.seen)[at] } by {
+    symbol = symbol_with_rank(guesser.seen, at + 1, symbol_count - 1)
+    model.ranks_differ(guesser.seen, to_symbol(guess), symbol)
+  }
+}
+
+proof fn keys_stand_for_themselves(keys: [Char], follows_space: Bool) {
+  require every at, key in keys {
+    key_for(key, follows_space) == key and not keys[..at].has(key)
+  }
+
+  claim keys_among(keys, follows_space) == keys
+
+  if not keys.is_empty() {
+    keys_stand_for_themselves(keys[..keys.size - 1], follows_space)
+  }
+}
