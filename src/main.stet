@@ -277,6 +277,14 @@ fn save_game(path: Path, edit last_seen: Snapshot, lesson: Lesson, shown: Progre
 }
 
 fn play_and_save(training: Str, passage: Str, path: Path) -> Contest {
+  // No key is taken until the game has been saved, and it's saved again after the last.
+  claim before take_keys(_) { save_game returned _ }
+  claim after take_keys(_) returned _ { save_game called }
+
+  // A file that's refused isn't saved over.
+  claim before save_game(_, _, _, _) { decode_game never called or decode_game returned _ }
+  claim never uses files except [files.read, save_game]
+
   // A pipe or a device can't be replaced, and reading one might never end.
   if io.stat(path) is some(found) and found.kind != :file { fail io.error(path, :not_file) }
 

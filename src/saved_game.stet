@@ -34,9 +34,21 @@ pub fn Lesson.new(training: Str, passage: Str) -> Lesson {
   }
 }
 
+spec fn holds(file: [u8], saved: SavedGame) -> Bool {
+  file.size >= contents_at
+    and file[..checksum_at] == magic
+    and file.load_le32(checksum_at) == crc.crc32(0, file[contents_at..])
+    and bytes.spells(file[contents_at..], saved)
+}
+
+fn Lesson.label(self, take game: Game) -> SavedGame {
+  SavedGame { training_checksum: @training_checksum, passage_checksum: @passage_checksum, game }
+}
+
 pub fn encode(lesson: Lesson, take game: Game) -> List<u8> {
-  Lesson { training_checksum, passage_checksum, .. } = lesson
-  contents = bytes.encode(SavedGame { training_checksum, passage_checksum, game })
+  claim holds(result, lesson.label(game))
+
+  contents = bytes.encode(lesson.label(game))
   var file = concat([magic])
   file.put_le32(crc.crc32(0, contents))
   file + contents
@@ -44,6 +56,26 @@ pub fn encode(lesson: Lesson, take game: Game) -> List<u8> {
 
 pub fn decode(lesson: Lesson, file: [u8]) -> Game fails Refusal {
   claim if succeeds { contest.is_game_of(result, lesson.passage) }
+
+  // A game is only returned if the file has its own checksum.
+  claim if succeeds { file.le32(checksum_at) == crc.crc32(0, file[contents_at..]) }
+
+  // An intact file gives its game to just the lessons that have its checksums, and that it fits.
+  claim every held: SavedGame {
+    if holds(file, held) {
+      is_this_lessons = held.passage_checksum == lesson.passage_checksum
+        and held.training_checksum == lesson.training_checksum
+        and contest.is_game_of(held.game, lesson.passage)
+
+      if is_this_lessons {
+        succeeds
+          and result.efforts == held.game.efforts
+          and result.wrong_keys.keys() == held.game.wrong_keys.keys()
+      } else {
+        fails
+      }
+    }
+  }
 
   if not file.starts_with(magic) { fail :not_a_game }
   if file.size < contents_at { fail :damaged }
