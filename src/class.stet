@@ -10,15 +10,34 @@ pub type Class {
   // The game that got furthest. This is all that's kept of the passage.
   furthest: Progress,
 }
+  // It has the characters that some game has revealed, and no more.
+  claim every student in @students { student.game.efforts.size <= @furthest.revealed.size }
+  claim any student in @students { student.game.efforts.size == @furthest.revealed.size }
 
 // The program's guesses are the same in every game, so it only plays the longest.
 pub fn Class.new(training: Str, passage: Str, take students: List<Student>) -> Class {
   require not students.is_empty()
   proved require every student in students { contest.is_game_of(student.game, passage.char_list()) }
+  claim identical(result.students, students)
+
+  // A student's standing is worked out from just what their own report is.
+  claim every own: Contest {
+    if own.is_for(training, passage) and own.shown.revealed.size <= result.furthest.revealed.size {
+      identical(result.furthest.as_played_in(own.shown.game()), own.shown)
+    }
+  }
 
   leader = students.max_by(student => student.game.efforts.size) else panic("there's a student")
-  furthest = Contest.resume(training, passage, leader.game).shown
-  Class { students, furthest }
+  furthest = Contest.resume(training, passage, leader.game)
+  prove every own: Contest {
+    if own.is_for(training, passage) and own.shown.revealed.size <= furthest.shown.revealed.size {
+      identical(furthest.shown.as_played_in(own.shown.game()), own.shown)
+    }
+  } by {
+    contest.a_longer_contest_tells_a_shorter(own, furthest)
+  }
+
+  Class { students, furthest: furthest.shown }
 }
 
 // The revealed letters, each with the middle student's count.
@@ -45,6 +64,10 @@ fn middle_of(efforts: [Effort]) -> Effort? {
 pub data Standing { name: Text, outcome: Outcome, student: Tally, program: Tally }
 
 fn standing_of(name: Str, shown: Progress) -> Standing {
+  claim result.is_finished() == (shown.revealed.size >= shown.size)
+  claim result.name == name, result.outcome == shown.outcome()
+  claim result.student == shown.tally(:student), result.program == shown.tally(:program)
+
   Standing {
     name,
     outcome: shown.outcome(),
@@ -60,6 +83,12 @@ fn Standing.lead(self) -> Int { @student.won - @program.won }
 
 // Returns the finished games, best first, and then the others.
 pub fn Class.standings(self) -> List<Standing> {
+  // Each student has one, from their own game.
+  claim is_permutation(
+    result,
+    @students.map(student => standing_of(student.name, @furthest.as_played_in(student.game))),
+  )
+
   all = @students.map(student => standing_of(student.name, @furthest.as_played_in(student.game)))
   all.sorted_by(each => if each.is_finished() {
     (0, -each.lead(), each.name[..])
@@ -69,6 +98,8 @@ pub fn Class.standings(self) -> List<Standing> {
 }
 
 pub fn Standing.place_among(self, all: [Standing]) -> Int? {
+  claim (result is none) == (@outcome == :unfinished)
+
   if not @is_finished() { return none }
   1 + all.count(other => other.is_finished() and other.lead() > @lead())
 }
@@ -92,4 +123,12 @@ pub fn Class.hardest_words(self) -> List<Word> {
 
   words.sort_by_int(word => -word.surprises)
   words
+}
+
+// A better lead has a better place, so only equal leads share one.
+pub proof fn places_follow_the_leads(all: [Standing], one: Standing, other: Standing) {
+  require all.has(one), all.has(other)
+  claim if one.place_among(all) is some(mine) and other.place_among(all) is some(theirs) {
+    (mine < theirs) == (one.student.won - one.program.won > other.student.won - other.program.won)
+  }
 }

@@ -70,6 +70,14 @@ pub proof fn a_stopped_game_fits(contest: Contest) {
   claim is_game_of(contest.shown.game(), contest.passage)
 }
 
+pub proof fn a_longer_contest_tells_a_shorter(one: Contest, further: Contest) {
+  require one.passage == further.passage, one.training == further.training
+  require one.shown.revealed.size <= further.shown.revealed.size
+  claim identical(further.shown.as_played_in(one.shown.game()), one.shown)
+
+  letters_differ_only_in_effort(one, further)
+}
+
 proof fn letters_differ_only_in_effort(one: Contest, further: Contest) {
   require one.passage == further.passage, one.training == further.training
   require one.shown.revealed.size <= further.shown.revealed.size
