@@ -648,6 +648,19 @@ test "a forgotten sitting doesn't replace a later one" with scenarios {
   })
 }
 
+test "a game whose file was taken away meanwhile is still saved" with scenarios {
+  with_lesson(() => {
+    game = start_command("play lesson.txt --save ann.game")
+    expect game.wait_for_exit(1s) is none
+    scenarios.main_host().edit_disk(disk => { _ = disk.files.swap_remove("ann.game") })
+    expect read_file_bytes("ann.game") is none
+    game.type_text("it")
+    game.close_input()
+    expect game.wait_for_exit(5s) == 0
+    expect sit("lesson.txt --save ann.game", "") == sit("lesson.txt", "it")
+  })
+}
+
 // If this fails, games that have been saved already no longer open.
 test "a game that an earlier build saved still carries on" with scenarios {
   hex = "894e4700b678e583f74a4e95b5cc1b2598cccc82a49189a36219c903187a64c1ee9f02e0c036cce01bcf1c5790"
