@@ -2,6 +2,7 @@
 
 ## Open questions about the spec
 - **What if one game is open in two terminals?** Saving both would let a forgotten terminal replace a finished game. So a sitting doesn't replace a file that has changed since it saved it, and exits with 2. That sitting's keys are lost.
+- **Do `class`'s two seconds cover Chinese?** It makes the program's guesses once, as `play` does, and `play` needn't be quick in other scripts. So 2,000 varied Chinese characters take about 16 seconds, however many games there are, and so does resuming such a game.
 
 ## Rules that must always hold
 1. The ranks give my passage back exactly, with its capitals, punctuation and line breaks.
