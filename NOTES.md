@@ -1,8 +1,8 @@
 # Notes
 
 ## Open questions about the spec
-- **What if one game is open in two terminals?** Saving both would let a forgotten terminal replace a finished game. So a sitting doesn't replace a file that has changed since it saved it, and exits with 2. That sitting's keys are lost.
-- **Do `class`'s two seconds cover Chinese?** It makes the program's guesses once, as `play` does, and `play` needn't be quick in other scripts. So 2,000 varied Chinese characters take about 16 seconds, however many games there are, and so does resuming such a game.
+- **What if `--given` disagrees with a saved game?** The game keeps its own opening and carries on, with a line on standard error that says so. Changing the opening would drop scores or give away letters. A number that leaves nothing to guess is still refused.
+- **May a class's games have different openings?** They may, and each student's figures are those of their own report. Places still go by letters won minus letters lost, though a student who was given more had fewer letters to win or lose.
 
 ## Rules that must always hold
 1. The ranks give my passage back exactly, with its capitals, punctuation and line breaks.
@@ -10,13 +10,16 @@
 3. The program never guesses the same character twice at one position.
 4. A packed file that's damaged, or that needs another training text, is refused. The check is CRC-32, which guards against accidents. It misses about one in four billion, and doesn't stop forgery.
 5. The contest is fair. Both sides are counted by the same rules, and giving up never wins a letter.
-6. I'm never shown a letter that's in play before I've guessed it or given up on it.
+6. Beyond the opening that I was given, I'm never shown a letter that's in play before I've guessed it or given up on it.
 7. A whole novel packs and unpacks in a moment.
 8. A game that I didn't finish never has a winner.
 9. Stopping and carrying on changes nothing: the same keys give the same report, in one sitting or many.
 10. My saved game holds no hidden letter or its rank, and is replaced whole or not at all. A file that's damaged, isn't a game, or belongs to another passage or training text is refused and left untouched. That check is CRC-32 too.
 11. My figures in the class's report agree with my own report, and an unfinished game never has a place.
 12. The class's report never shows a letter that none of its games has revealed.
+13. A given letter counts for neither side.
+14. The program's count for each played letter is what it would be with no words given.
+15. Games that were saved before there were openings still open, and give the same reports.
 
 ## Other rules
 - The alphabet is all of Unicode, and is never taken from the passage. A character that no context suggests is guessed after those that one does, in code point order.
@@ -28,7 +31,7 @@
 - Damage to the four bytes that identify the training text is reported as needing another training text.
 - In the contest, capitals, accents and curly quotes count for neither side. The ranks are exact, so the program's count for a letter can be lower than that letter's rank.
 - A surprise is a letter that took more than three guesses, or that the student gave up on.
-- `play` needn't be quicker in other scripts. It keeps up with typing, though a piped game of 300 varied Chinese characters takes about four seconds.
+- `play` and `class` needn't be quicker in other scripts. `play` keeps up with typing, though a piped game of 300 varied Chinese characters takes about four seconds. With 2,000, `class` takes about 16 seconds however many games there are, and so does resuming one.
 - In the contest, any whitespace is the space key, and curly quotes, dashes and the ellipsis are their plain keys. Only Latin letters lose their accents.
 - æ is on the key a; đ and ð on d; ﬀ, ﬁ, ﬂ, ﬃ and ﬄ on f; ł on l; œ and ø on o; ß, ﬅ and ﬆ on s; þ on t. So are their capitals and accented forms. One right key reveals the whole character. Other letters, such as Greek ones, have keys of their own.
 - Invisible, private-use and unassigned characters have no key, and nor do accents and other marks that take no room. They're revealed without being guessed or scored. So is whitespace that's before the first visible character, after the last, or after more whitespace.
@@ -41,8 +44,15 @@
 - `pack` replaces its output file whole or not at all, and refuses to replace the passage or the training text, even one that's redirected to standard input.
 - A pipe on standard input, under any name, can supply only one of the training text, the command's input, a game and `play`'s keys. A command that needs two from it exits with 2 before it reads, prints or saves anything else. A file that's redirected to standard input can supply them all.
 
+### The opening
+- For `--given`, a word is a run of characters between whitespace, with something visible in it, so a lone dash or sign is one. The opening is everything before the next word, including whitespace and runs with nothing visible. With 0, there's none.
+- The opening is drawn and wrapped as if it had been played, with blanks below it. The screen then first asks "What comes next?", and its count of revealed characters includes the opening.
+- The report's ranks, packed size and rebuilt text include the opening. With no played letter, the report is still only "No letters were played."
+- The number is written in the digits 0 to 9, with no sign, and anything else exits with 2. A number above 0 that leaves nothing to guess exits with 1 and saves nothing. That includes one that only leaves a word of signs, and one of any length.
+
 ### Saved games
 - `play --save` saves before the first guess, and again when play stops, even by a signal or a closed terminal. If either save fails, it exits with 2 and prints no report.
+- A sitting doesn't replace a game that another has changed since it saved it. It exits with 2, and its own keys are lost.
 - A finished game only prints its report. No keys are read and nothing is saved, so its file may be read-only.
 - A signal keeps the piped keys that have been read. Piped keys that aren't UTF-8 are refused, and the game stays as it was before them all.
 - An empty file isn't a game. A game belongs to a passage's exact text, packed or not, and not to its file's name.
@@ -51,7 +61,7 @@
 ### The class's report
 - A student's name is the file's, without its folders or last extension. A dot at the start doesn't begin an extension. Every control character is shown as its picture, even a tab or a line feed, and names are compared and sorted in that form, by code point. Two games with one name exit with 1.
 - Games are read in the order given, and the first that's unreadable, refused or a repeated name stops the command.
-- The marked passage goes as far as the furthest game. A letter's count is the middle one among the students who played it, or the worse of two middle ones. Giving up is worse than any count.
+- The marked passage goes as far as the furthest game. A letter's count is the middle one among the students who played it, or the worse of two middle ones. Giving up is worse than any count. A letter that was given, and that nobody played, is drawn as in an opening.
 - Finished games are placed by letters won minus letters lost. Equal ones share a place (1, 1, 3) and go by name. Unfinished games follow by name.
 - A student's "Right first time" is a share of their played letters, or `-` if there are none. What each side supplied is a share of all the games' played letters, so the program's guess at a letter counts once for each student who played it. Percentages round down, and counts have commas, as in `play`.
 - A word is the revealed characters between whitespace, as the marked passage draws them, and each occurrence stands alone. The five with the most surprises for all the students are listed, the earliest first among equals. Words with none are left out, and so is an empty list's heading.
