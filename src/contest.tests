@@ -146,3 +146,24 @@ test "a game that no keys could have given doesn't fit" {
 
   for game in misfits { expect not fits(game, passage) }
 }
+
+fn opening_of(passage: Str, words: Int) -> Text? {
+  chars = passage.char_list()
+  chars[..try opening_size(chars, words)].map(char => "{char}").join("")
+}
+
+test "the opening is everything before the next word" {
+  expect opening_of("It was a dark night.", 3) == "It was a "
+  expect opening_of(" \ta\u{a0}b\r\n\r\n c", 2) == " \ta\u{a0}b\r\n\r\n "
+  expect opening_of("• — well-off £5", 3) == "• — well-off "
+  expect opening_of(each("", " a", "£"), 0) == ""
+}
+
+test "invisible characters make no word, but belong to one that they touch" {
+  expect opening_of("\u{feff} a\u{200b}b \u{301} \u{200b}c", 1) == "\u{feff} a\u{200b}b \u{301} "
+}
+
+test "an opening has to leave something to guess, if only a space" {
+  expect opening_of(each("", " \n", "a", "a \n", "a \u{1a}", "a £½\n"), each(1, 2)) is none
+  expect opening_of(each("a —", "a £5", "a £ ½"), 1) == "a "
+}
