@@ -48,7 +48,7 @@ fn effort_mark(effort: Effort?) -> Char {
 }
 
 // Of the characters that are out of play, only signs take room.
-fn takes_room(letter: Letter) -> Bool { letter.score is not none or is_sign(letter.char) }
+fn takes_room(letter: Letter) -> Bool { letter.is_in_play or is_sign(letter.char) }
 
 fn width_of(letter: Letter) -> Int {
   if not takes_room(letter) {

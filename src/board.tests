@@ -1,10 +1,11 @@
 import ./keys { key_for }
+import ./played as games
 
 fn letter(char: Char, student: Effort = :guessed(1), program: Effort = :guessed(1)) -> Letter {
-  Letter { char, rank: 1, score: Score { student, program } }
+  Letter { char, rank: 1, is_in_play: true, score: Score { student, program } }
 }
 
-fn out_of_play(char: Char) -> Letter { Letter { char, rank: 1, score: none } }
+fn out_of_play(char: Char) -> Letter { Letter { char, rank: 1, is_in_play: false, score: none } }
 
 fn plain(row: [Run]) -> Text { tui.format_runs(row, :plain) }
 
@@ -131,5 +132,24 @@ test "wrapping keeps every letter, in lines that fit" (pieces: List<Piece>) {
     lines = wrapped(text, room)
     expect lines.join("") == text
     expect lines.all(line => unicode.display_width(line) <= room)
+  }
+}
+
+test "an opening is drawn and wrapped as if it had been played, with blanks below it" (
+  picks: List<u8>,
+) {
+  opening = games.spell(picks, "ab  \r\n\t—{awkward}") + " "
+  size = opening.char_count()
+  given = games.after_typing("{opening}x", "", size).revealed
+  guessed = games.after_typing("{opening}x", opening.replace("\t", " ")).revealed
+  for columns in [label_width + 5, 80] {
+    rows = wrap(given, columns).map(line => rows_for(line))
+    expect rows.map(each => plain(each.text))
+      == wrap(guessed[..size], columns).map(line => plain(rows_for(line).text))
+
+    for each in rows {
+      expect [plain(each.student), plain(each.program), plain(each.surprises)]
+        == ["you       ", "program   ", "surprise  "]
+    }
   }
 }

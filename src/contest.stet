@@ -43,7 +43,9 @@ pub type Contest {
     @passage == old @passage and @training == old @training and @text_end == old @text_end
   }
 
-pub fn Contest.new(training: Str, passage: Str) -> Contest {
+// `opening` is how many characters are given.
+pub fn Contest.new(training: Str, passage: Str, opening: Size = 0) -> Contest {
+  require opening <= passage.char_count()
   claim result.passage == passage.char_list(), result.training == symbols_of(training)
   claim result.only_skipped_from(0), result.is_at_a_new_letter()
 
@@ -52,11 +54,11 @@ pub fn Contest.new(training: Str, passage: Str) -> Contest {
     passage: chars,
     text_end: text_end_of(chars),
     guesser: Guesser.trained_on(training),
-    shown: Progress { size: chars.size },
+    shown: Progress { size: chars.size, opening },
     training: proof_only(symbols_of(training)),
   }
 
-  contest.reveal_those_out_of_play()
+  contest.reveal_free_letters()
   contest
 }
 
@@ -180,7 +182,7 @@ fn Contest.program_effort(self) -> Effort {
 
 fn Contest.finish_letter(edit self, student: Effort) {
   proved require not @is_over()
-  require @is_answer_in_play()
+  require @needs_guess()
   claim @has_finished_letter(old self, count_in(student))
 
   proof guesses_follow_the_model(@guesser)
@@ -188,21 +190,26 @@ fn Contest.finish_letter(edit self, student: Effort) {
   @shown.wrong_keys.clear()
   @typed = proof_only([])
   @reveal_next(outcome)
-  @reveal_those_out_of_play()
+  @reveal_free_letters()
 }
 
-fn Contest.reveal_those_out_of_play(edit self) {
+// Goes on past the characters that are given or out of play.
+fn Contest.reveal_free_letters(edit self) {
   spec before = old @shown.revealed
   proved require @typed.is_empty()
   claim @is_at_a_new_letter()
   claim before.is_prefix_of(@shown.revealed), @only_skipped_from(before.size)
 
-  while not @is_over() and not @is_answer_in_play() {
+  while not @is_over() and not @needs_guess() {
     invariant @typed.is_empty()
     invariant before.is_prefix_of(@shown.revealed), @only_skipped_from(before.size)
 
     @reveal_next(none)
   }
+}
+
+fn Contest.needs_guess(self) -> Bool {
+  @shown.revealed.size >= @shown.opening and @is_answer_in_play()
 }
 
 fn Contest.is_answer_in_play(self) -> Bool {
@@ -219,9 +226,9 @@ fn Contest.reveal_next(edit self, outcome: Score?) {
     and letter.score == outcome
     and @shown.revealed == old @shown.revealed + [letter]
 
-  char = @answer()
+  (char, is_in_play) = (@answer(), @is_answer_in_play())
   proof model.one_more_rank(@training, symbols_in(@shown.revealed), to_symbol(char))
-  @shown.revealed.push(Letter { char, rank: @guesser.rank_of(char), score: outcome })
+  @shown.revealed.push(Letter { char, rank: @guesser.rank_of(char), is_in_play, score: outcome })
   @guesser.reveal(char)
   if char.is_space() or is_text(char) { @follows_space = char.is_space() }
 }

@@ -4,8 +4,8 @@ fn shown(contest: Contest) -> Text {
   contest.shown.revealed.map(letter => "{letter.char}").join("")
 }
 
-fn after_typing(passage: Str, typed: Str) -> Contest {
-  var contest = Contest.new(training, passage)
+fn after_typing(passage: Str, typed: Str, opening: Size = 0) -> Contest {
+  var contest = Contest.new(training, passage, opening)
   for char in typed.chars { contest.guess(char) }
   contest
 }
@@ -166,4 +166,24 @@ test "invisible characters make no word, but belong to one that they touch" {
 test "an opening has to leave something to guess, if only a space" {
   expect opening_of(each("", " \n", "a", "a \n", "a \u{1a}", "a £½\n"), each(1, 2)) is none
   expect opening_of(each("a —", "a £5", "a £ ½"), 1) == "a "
+}
+
+test "an opening takes no keys, and changes nothing but its own letters' scores" (
+  samples: List<Sample>,
+  pick: u8,
+) {
+  passage = samples.map(sample => sample.text).join("")
+  keys = samples.map(sample => sample.keys).join("")
+  words = keys.words().list()
+  given = Int(pick) % (words.size + 1)
+  typed = words[given..].join(" ").replace("*", "")
+  size = opening_size(passage.char_list(), given)
+  expect (size is none) == (given > 0 and typed == "")
+
+  opening = size else return
+  contest = after_typing(passage, typed, opening)
+  whole = after_typing(passage, words.join(" ").replace("*", "")).shown.revealed
+  expect efforts(contest, :student) == List.filled(typed.size, Effort.guessed(1))
+  expect contest.shown.revealed
+    == whole[..opening].map(letter => Letter { ..letter, score: none }) + whole[opening..]
 }

@@ -5,8 +5,8 @@ import ./progress { Progress }
 
 pub const training = "the cat sat. "
 
-pub fn after_typing(passage: Str, keys: Str) -> Progress {
-  var contest = Contest.new(training, passage)
+pub fn after_typing(passage: Str, keys: Str, opening: Size = 0) -> Progress {
+  var contest = Contest.new(training, passage, opening)
   for key in keys.chars {
     if contest.is_over() { break }
     if key == '\t' { contest.give_up() } else { contest.guess(key) }

@@ -3,12 +3,14 @@ import ./alphabet { Rank, Symbol, to_symbol }
 import ./model
 import ./score { Effort, Score, Side, Tally }
 
-// `rank` is the one that packing stores. `score` is none for a character that was out of play.
-pub data Letter { char: Char, rank: Rank, score: Score? }
+// `rank` is the one that packing stores. A letter that's in play has a score unless it was given.
+pub data Letter { char: Char, rank: Rank, is_in_play: Bool, score: Score? }
 
 pub data Progress {
   // How many characters the passage has.
   size: Size,
+  // How many of them were given at the start.
+  opening: Size = 0,
   revealed: List<Letter> = [],
   // The keys that the student has tried for the current letter.
   wrong_keys: Set<Char> = Set(),

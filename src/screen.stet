@@ -103,7 +103,10 @@ fn feedback(shown: Progress) -> Text {
   }
 
   latest = shown.revealed.last_where(letter => letter.score is not none)?.score
-  last = latest else return "How does the passage begin?"
+  last = latest else {
+    return if shown.opening > 0 { "What comes next?" } else { "How does the passage begin?" }
+  }
+
   outcome = match last.winner() {
     some(:student) => "Your letter!"
     some(:program) => "The program's letter."

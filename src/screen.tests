@@ -1,5 +1,5 @@
-fn screen_after(passage: Str, keys: Str, size: (Int, Int) = (80, 24)) -> Text {
-  var contest = Contest.new("the cat sat. ", passage), session = ui.Session.new(size)
+fn screen_after(passage: Str, keys: Str, size: (Int, Int) = (80, 24), opening: Size = 0) -> Text {
+  var contest = Contest.new("the cat sat. ", passage, opening), session = ui.Session.new(size)
   session.send_keys(keys)
   session.render((edit provider) => with ui.View = edit provider { show(edit contest) }).text()
 }
@@ -18,6 +18,14 @@ test "the screen says who won the last letter" {
   expect screen_after("the cat", "the").contains("A tie.")
   expect screen_after("the cat", "th\t")
     .contains("The program's letter. You gave up, and it took 1")
+}
+
+test "the screen shows an opening with no marks, and asks what comes next" {
+  screen = screen_after("The\r\ncat ate.", "", opening: 9)
+  expect screen.contains("Letters won: you 0, program 0. Revealed: 9 of 13.\n")
+  expect screen.contains("          The↵cat _\nyou\nprogram\nsurprise\n")
+  expect screen.contains("\nWhat comes next?\n")
+  expect screen_after(" £5", "").contains("How does the passage begin?")
 }
 
 test "a sign is drawn as soon as it's reached, and isn't listed as a wrong key" {
