@@ -67,7 +67,7 @@ pub fn Contest.resume(training: Str, passage: Str, game: Game) -> Contest {
   proved require is_game_of(game, passage.char_list())
   claim result.is_for(training, passage), identical(result.shown.game(), game)
 
-  var contest = Contest.new(training, passage)
+  var contest = Contest.new(training, passage, game.opening)
   while contest.shown.revealed.size < game.efforts.size {
     invariant contest.is_for(training, passage), contest.is_at_a_new_letter()
     invariant contest.shown.revealed.size <= game.efforts.size
@@ -85,11 +85,12 @@ pub fn Contest.resume(training: Str, passage: Str, game: Game) -> Contest {
   contest
 }
 
-// Returns whether the game has scored just the letters that are in play, and has stopped where a
-// contest can, with keys that are wrong there.
+// Returns whether the game has scored just the letters that are in play after its opening, and has
+// stopped where a contest can, with keys that are wrong there.
 pub fn fits(game: Game, passage: [Char]) -> Bool {
   claim result == is_game_of(game, passage)
 
+  if game.opening > game.efforts.size { return false }
   text_end = text_end_of(passage)
   var follows_space = true
   for at, char in passage {
@@ -98,7 +99,7 @@ pub fn fits(game: Game, passage: [Char]) -> Bool {
       (game.efforts[done] is not none) == is_in_play(passage, done)
     }
 
-    right_key = if at < text_end { key_for(char, follows_space) } else { none }
+    right_key = if game.opening <= at < text_end { key_for(char, follows_space) } else { none }
     if at == game.efforts.size {
       return right_key is not none
         and game.wrong_keys.all(key => key_for(key, follows_space) == key and key != right_key)

@@ -115,9 +115,14 @@ fn Contest.make(edit self, move: Move) {
   }
 }
 
-test "stopping before every key changes nothing" (samples: List<Sample>, moves: [Move; 6]) {
+test "stopping before every key changes nothing" (
+  samples: List<Sample>,
+  moves: [Move; 6],
+  pick: u8,
+) {
   passage = samples.map(sample => sample.text).join("")
-  var unbroken = Contest.new(training, passage)
+  opening = opening_size(passage.char_list(), Int(pick) % 3) else 0
+  var unbroken = Contest.new(training, passage, opening)
   for move in moves {
     expect fits(unbroken.shown.game(), passage.char_list())
     var resumed = Contest.resume(training, passage, unbroken.shown.game())
@@ -134,8 +139,12 @@ test "a game that no keys could have given doesn't fit" {
   tab: Effort? = :gave_up
   expect fits(Game { efforts: [tab, tab, tab, none] }, passage)
   expect fits(Game { efforts: [tab, tab], wrong_keys: Set.of(['x', 'a']) }, passage)
+  expect fits(Game { efforts: [none, none], opening: 2 }, passage)
 
   misfits = [
+    Game { efforts: [], opening: 2 },
+    Game { efforts: [tab, tab], opening: 2 },
+    Game { efforts: [none, none, none, none], opening: 5 },
     Game { efforts: [none] },
     Game { efforts: [tab, tab, tab] },
     Game { efforts: [tab, tab, tab, tab] },

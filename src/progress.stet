@@ -18,9 +18,11 @@ pub data Progress {
 
 // The student's part of a contest. The rest follows from the passage and the training text.
 pub data Game {
-  // There's one for each revealed character, and it's none if that was out of play.
+  // There's one for each revealed character, and it's none if that was given or out of play.
   efforts: List<Effort?>,
   wrong_keys: Set<Char> = Set(),
+  // How many characters were given.
+  opening: Size = 0,
 }
 
 pub spec fn symbols_in(letters: [Letter]) -> [Symbol] {
@@ -55,7 +57,8 @@ pub fn Progress.outcome(self) -> Outcome {
 }
 
 pub fn Progress.game(self) -> Game {
-  Game { efforts: @revealed.map(letter => letter.score?.student), wrong_keys: @wrong_keys }
+  efforts = @revealed.map(letter => letter.score?.student)
+  Game { efforts, wrong_keys: @wrong_keys, opening: @opening }
 }
 
 // Returns what was shown in another game of the same lesson, which got no further than this one.

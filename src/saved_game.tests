@@ -9,6 +9,11 @@ test "a game reads back, with its wrong keys in order" {
   expect loaded == game() and loaded.wrong_keys.keys() == ['ω', ' ', '4']
 }
 
+test "a game keeps its opening" {
+  given = Game { efforts: [none, none, none, :guessed(2)], opening: 2 }
+  expect decode(lesson(), encode(lesson(), given)) == given
+}
+
 test "a game is refused with any bit flipped, at any other length, or with more after it" {
   file = encode(lesson(), game())
   for at in 0..file.size {
