@@ -7,14 +7,15 @@ pub data Student { name: Text, game: Game }
 
 pub type Class {
   students: List<Student>,
-  // The game that got furthest. This is all that's kept of the passage.
+  // The program's side of all the games. This is all that's kept of the passage.
   furthest: Progress,
 }
   // It has the characters that some game has revealed, and no more.
   claim every student in @students { student.game.efforts.size <= @furthest.revealed.size }
   claim any student in @students { student.game.efforts.size == @furthest.revealed.size }
 
-// The program's guesses are the same in every game, so it only plays the longest.
+// The program's guesses are the same in every game, so it only plays once, from the shortest
+// opening to the end of the longest game.
 pub fn Class.new(training: Str, passage: Str, take students: List<Student>) -> Class {
   require not students.is_empty()
   proved require every student in students { contest.is_game_of(student.game, passage.char_list()) }
@@ -28,7 +29,8 @@ pub fn Class.new(training: Str, passage: Str, take students: List<Student>) -> C
   }
 
   leader = students.max_by(student => student.game.efforts.size) else panic("there's a student")
-  furthest = Contest.resume(training, passage, leader.game)
+  earliest = students.min_by(student => student.game.opening) else panic("there's a student")
+  furthest = Contest.as_far_as(training, passage, earliest.game.opening, leader.game)
   prove every own: Contest {
     if own.is_for(training, passage) and own.shown.revealed.size <= furthest.shown.revealed.size {
       identical(furthest.shown.as_played_in(own.shown.game()), own.shown)

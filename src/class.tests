@@ -41,10 +41,14 @@ test "equal games share a place and go by name, and unfinished ones follow" {
 
 test "each student's standing has the totals of their own contest" (
   picks: List<u8>,
-  keys: [List<u8>; 3],
+  games: [(List<u8>, u8); 3],
 ) {
   passage = spell(picks, "at T\né£\u{301}")
-  own = keys.map(typed => after_typing(passage, spell(typed, "\t\tat exyz")))
+  own = games.map(((typed, pick)) => {
+    opening = contest.opening_size(passage.char_list(), Int(pick) % 3) else 0
+    after_typing(passage, spell(typed, "\t\tat exyz"), opening)
+  })
+
   students = List.filled_by(own.size, at => Student { name: "{at}", game: own[at].game() })
   class = Class.new(training, passage, students)
   expect class.letters().size == own.map(shown => shown.revealed.size).max()

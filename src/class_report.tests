@@ -1,3 +1,4 @@
+import ./class { Student }
 import ./played { class_of, after_typing, spell, training }
 
 test student_name {
@@ -38,6 +39,33 @@ test "what no game has revealed doesn't affect the report" (picks: [List<u8>; 2]
   keys = picks.map(typed => spell(typed, "at xy"))
   games: [(Str, Str)] = [("one", keys[0]), ("two", keys[1]), ("three", "\t\t\t\t")]
   expect text(class_of("at taz at", games), :plain) == text(class_of("at taJumps!", games), :plain)
+}
+
+test "with different openings, a letter is marked if anyone played it" {
+  passage = "the cat sat up"
+  students = [
+    Student { name: "all", game: after_typing(passage, "t\te").game() },
+    Student { name: "end", game: after_typing(passage, "xs\t\t", opening: 8).game() },
+  ]
+
+  whole = text(Class.new(training, passage, students), :plain)
+  expect whole.cut_text("\n\n").1 == """
+              the cat sat
+    class     1?1     2??
+    program   431     111
+    surprise  PC       CC
+
+    Place  Student  Result      Won  Lost  Right first time  Surprises
+        -  all      unfinished    1     1               66%          1
+        -  end      unfinished    0     3                0%          2
+
+    The class's first guesses supplied 33% of the letters, and the program's 66%.
+
+    Hardest words  Surprises
+    sat                    2
+    the                    1
+
+    """
 }
 
 fn hardest(passage: Str, games: [(Str, Str)]) -> Text? {

@@ -85,6 +85,13 @@ pub fn Contest.resume(training: Str, passage: Str, game: Game) -> Contest {
   contest
 }
 
+// Has the program play from the opening to where the game stopped, against a student who gives up.
+pub fn Contest.as_far_as(training: Str, passage: Str, opening: Size, game: Game) -> Contest {
+  var contest = Contest.new(training, passage, opening)
+  while contest.shown.revealed.size < game.efforts.size { contest.give_up() }
+  contest
+}
+
 // Returns whether the game has scored just the letters that are in play after its opening, and has
 // stopped where a contest can, with keys that are wrong there.
 pub fn fits(game: Game, passage: [Char]) -> Bool {

@@ -61,12 +61,13 @@ pub fn Progress.game(self) -> Game {
   Game { efforts, wrong_keys: @wrong_keys, opening: @opening }
 }
 
-// Returns what was shown in another game of the same lesson, which got no further than this one.
+// Returns what was shown in another game of the same lesson, which was given no less than this one
+// and got no further.
 pub fn Progress.as_played_in(self, game: Game) -> Progress {
   require game.efforts.size <= @revealed.size
 
   revealed = List.filled_by(game.efforts.size, at => @revealed[at].with_effort(game.efforts[at]))
-  Progress { size: @size, revealed, wrong_keys: game.wrong_keys }
+  Progress { size: @size, opening: game.opening, revealed, wrong_keys: game.wrong_keys }
 }
 
 fn Letter.with_effort(self, effort: Effort?) -> Letter {
