@@ -48,14 +48,20 @@ type Command =
 type Games = List<cli.File> where it.size > 0
 
 data PlayOptions {
-  save: cli.File?,  // keep the game in this file, or carry on with the one that's there
+  save: cli.File?,      // keep the game in this file, or carry on with the one that's there
+  given: WholeNumber?,  // start a new game with the first N words already revealed
 }
+
+// It's kept as text, since it may be too large for an Int.
+type WholeNumber = Text
+  where not it.is_empty() and it.bytes.all(byte => byte.is_digit()),
+    "has to be a whole number from 0 up"
 
 data PackOptions {
   out: cli.FileOrDash,  // where to save the packed passage
 }
 
-PlayOptions is cli.Cli { save as "--save FILE" }
+PlayOptions is cli.Cli { save as "--save FILE", given as "--given N" }
 PackOptions is cli.Cli { out as "-o --out FILE" }
 Options is cli.Cli { train as "-t --train FILE", command as "COMMAND" }
 
@@ -122,8 +128,8 @@ data SharedPipe {
 fn refuse_to_share_a_pipe(options: Options) {
   var inputs: List<Path?> = match options.command {
     // The keys come from standard input.
-    :play(passage, PlayOptions { save: none }) => [passage.path(), none]
-    :play(passage, PlayOptions { save: some(game) }) => [passage.path(), none, game.path()]
+    :play(passage, PlayOptions { save: none, .. }) => [passage.path(), none]
+    :play(passage, PlayOptions { save: some(game), .. }) => [passage.path(), none, game.path()]
     :class(passage, games) => ([passage] + games).map(file => some(file.path()))
     :pack(file, _) | :unpack(file) | :ranks(file) | :rebuild(file) => [file.path()]
   }
@@ -261,6 +267,16 @@ fn read_passage(training: Str, path: Path) -> Text {
   if packed.is_packed(file) { unpack(training, path, file) } else { to_text(path, file) }
 }
 
+// Returns how many characters to give.
+fn find_opening(path: Path, passage: Str, given: WholeNumber) -> Size {
+  if given.to_int() is some(words)
+      and contest.opening_size(passage.char_list(), words) is some(size) {
+    return size
+  }
+
+  fail bad_input(path, "--given {given} leaves nothing to guess")
+}
+
 fn decode_game(lesson: Lesson, path: Path, file: [u8]) -> Game {
   saved_game.decode(lesson, file) catch refusal { fail bad_input(path, refusal.message) }
 }
@@ -276,7 +292,7 @@ fn save_game(path: Path, edit last_seen: Snapshot, lesson: Lesson, shown: Progre
   last_seen.bytes = file
 }
 
-fn play_and_save(training: Str, passage: Str, path: Path) -> Contest {
+fn play_and_save(training: Str, passage: Str, opening: Size?, path: Path) -> Contest {
   // No key is taken until the game has been saved, and it's saved again after the last.
   claim before take_keys(_) { save_game returned _ }
   claim after take_keys(_) returned _ { save_game called }
@@ -292,7 +308,11 @@ fn play_and_save(training: Str, passage: Str, path: Path) -> Contest {
   var last_seen = file_changes.snapshot(path)
   var contest = match last_seen.bytes {
     some(file) => Contest.resume(training, passage, decode_game(lesson, path, file))
-    none => Contest.new(training, passage)
+    none => Contest.new(training, passage, opening else 0)
+  }
+
+  if opening is some(asked) and asked != contest.shown.opening {
+    io.print_error("nextletter: this saved game keeps its own opening, so --given is ignored")
   }
 
   if contest.is_over() and last_seen.bytes is not none { return contest }
@@ -315,17 +335,18 @@ fn play_and_save(training: Str, passage: Str, path: Path) -> Contest {
   contest
 }
 
-fn play_unsaved(training: Str, passage: Str) -> Contest {
-  var contest = Contest.new(training, passage)
+fn play_unsaved(training: Str, passage: Str, opening: Size) -> Contest {
+  var contest = Contest.new(training, passage, opening)
   end_by(take_keys(edit contest))
   contest
 }
 
-fn play(training: Str, path: Path, save: Path?) {
+fn play(training: Str, path: Path, save: Path?, given: WholeNumber?) {
   passage = read_passage(training, path)
+  opening = given.map(words => find_opening(path, passage, words))
   contest = match save {
-    some(game) => play_and_save(training, passage, game)
-    none => play_unsaved(training, passage)
+    some(game) => play_and_save(training, passage, opening, game)
+    none => play_unsaved(training, passage, opening else 0)
   }
 
   print(report.text(contest.shown, training, terminal.palette(:output)))
@@ -362,7 +383,8 @@ fn run(options: Options) {
   refuse_to_share_a_pipe(options)
   training = read_training(options.train)
   match options.command {
-    :play(passage, PlayOptions { save }) => play(training, passage.path(), save?.path())
+    :play(passage, PlayOptions { save, given }) =>
+      play(training, passage.path(), save?.path(), given)
     :class(passage, games) => print_class(training, passage.path(), games)
     :pack(passage, PackOptions { out }) => {
       refuse_to_replace(passage.path(), out.path())

@@ -821,3 +821,235 @@ test "the class's report stops where its furthest game did, even inside a word" 
       """
   })
 }
+
+test "the opening is revealed for free, and is in the ranks and the rebuilt text" with scenarios {
+  with_lesson(() => {
+    expect sit("lesson.txt --given 3 --save ann.game", "gdark and cwrstormy night.") == """
+                It was a dark and stormy night.
+      you                2111111114111111111111
+      program            2231524112123++1+41113
+      surprise               P P  Y   PP PP
+
+                        you  program
+      Letters won        12        1
+      Right first time   20        8
+      Surprises           1        6
+
+      You win! Your first guess supplied 90% of the letters.
+
+      The program's ranks, in which capitals and accents count too:
+      7 3 1 1 1 1 1 3 1 2 2 3 1 5 2 4 1 1 2 1 2 3 23 12 1
+      20 4 1 1 1 3 2
+
+      They pack into 13 bytes. Rebuilt from them alone, the text is:
+      It was a dark and stormy night.
+
+      """
+  })
+}
+
+test "a saved game keeps its opening without the option" with scenarios {
+  with_lesson(() => {
+    expect sit("lesson.txt --given 3 --save ben.game", "lovdayrk and cr") == """
+                It was a dark and
+      you                412111111
+      program            223152411
+      surprise           Y   P P
+
+                        you  program
+      Letters won         5        1
+      Right first time    7        3
+      Surprises           1        2
+
+      An unfinished game has no winner. Your first guess supplied 77% of the letters.
+      You stopped with 14 characters still hidden.
+
+      The program's ranks, in which capitals and accents count too:
+      7 3 1 1 1 1 1 3 1 2 2 3 1 5 2 4 1 1
+
+      They pack into 6 bytes. Rebuilt from them alone, the text is:
+      It was a dark and 
+
+      """
+
+    expect sit("lesson.txt --save ben.game", "rgs\tormy night,.") == """
+                It was a dark and stormy night.
+      you                4121111114?11111111112
+      program            2231524112123++1+41113
+      surprise           Y   P P  YY  PP PP
+
+                        you  program
+      Letters won        12        3
+      Right first time   17        8
+      Surprises           3        6
+
+      You win! Your first guess supplied 77% of the letters.
+
+      The program's ranks, in which capitals and accents count too:
+      7 3 1 1 1 1 1 3 1 2 2 3 1 5 2 4 1 1 2 1 2 3 23 12 1
+      20 4 1 1 1 3 2
+
+      They pack into 13 bytes. Rebuilt from them alone, the text is:
+      It was a dark and stormy night.
+
+      """
+  })
+}
+
+test "the class's report draws the opening, and counts none of it" with scenarios {
+  with_lesson(() => {
+    _ = sit("lesson.txt --given 3 --save ann.game", "gdark and cwrstormy night.")
+    _ = sit("lesson.txt --given 3 --save ben.game", "lovdayrk and cr")
+    _ = sit("lesson.txt --save ben.game", "rgs\tormy night,.")
+    expect report_on("ben.game ann.game") == """
+      Below each letter are the guesses it took: + is ten or more, and ? is giving up.
+      A surprise took over 3: C surprised the class, P the program, and B both.
+      The class's count is that of its middle student.
+
+                It was a dark and stormy night.
+      class              4121111114?11111111112
+      program            2231524112123++1+41113
+      surprise           C   P P  CC  PP PP
+
+      Place  Student  Result  Won  Lost  Right first time  Surprises
+          1  ann      won      12     1               90%          1
+          2  ben      won      12     3               77%          3
+
+      The class's first guesses supplied 84% of the letters, and the program's 36%.
+
+      Hardest words  Surprises
+      stormy                 3
+      dark                   1
+
+      """
+
+    expect run_command("class lesson.txt ann.game --given 3").exit_code == 2
+  })
+}
+
+test "a lone sign or dash is one of the given words" with scenarios {
+  with_lesson(() => {
+    write_file("lesson.txt", "  • “Come  in,”\r\n\r\nshe said — and we did.\n")
+    expect sit("lesson.txt --given 6", " band isthwe did.") == """
+                • “Come in,”↵she said — and we did.
+      you                               21115111111
+      program                           +211332+436
+      surprise                          P   Y  PP P
+
+                        you  program
+      Letters won         8        1
+      Right first time    9        2
+      Surprises           1        4
+
+      You win! Your first guess supplied 81% of the letters.
+
+      The program's ranks, in which capitals and accents count too:
+      17 32 8227 2 30 49 1 1 1 2 29 16 1 8 4 76 21 50 1 24 10 1 3 8 1
+      1 1 3 28 1 21 2 1 1 3 3 2 13 4 3 6 2
+
+      They pack into 31 bytes. Rebuilt from them alone, the text is:
+        • “Come  in,”\r
+      \r
+      she said — and we did.
+
+      """
+  })
+}
+
+test "giving no words changes nothing, even if there's nothing to guess" with scenarios {
+  with_lesson(() => {
+    expect sit("lesson.txt --given 0", "tit was") == """
+                It was
+      you       211111
+      program   531111
+      surprise  P
+
+                        you  program
+      Letters won         2        0
+      Right first time    5        4
+      Surprises           0        1
+
+      An unfinished game has no winner. Your first guess supplied 83% of the letters.
+      You stopped with 26 characters still hidden.
+
+      The program's ranks, in which capitals and accents count too:
+      7 3 1 1 1 1
+
+      They pack into 2 bytes. Rebuilt from them alone, the text is:
+      It was
+
+      """
+
+    write_file("sign", "£\n")
+    expect sit("sign --given 0", "") == "No letters were played.\n"
+  })
+}
+
+test "a number that leaves nothing to guess is refused, and nothing is saved" with scenarios {
+  number = each("7", "8", "9223372036854775807", "99999999999999999999999")
+  with_lesson(() => {
+    _ = sit("lesson.txt --save abe.game", abes_keys)
+    before = read_file_bytes("abe.game")
+    for save in ["", " --save new.game", " --save abe.game"] {
+      expect run_command("play lesson.txt --given {number}{save}", input: "k")
+        == refused(1, "lesson.txt: --given {number} leaves nothing to guess")
+    }
+
+    expect read_file_bytes("new.game") is none and read_file_bytes("abe.game") == before
+  })
+}
+
+test "only a whole number of words can be given" with scenarios {
+  with_lesson(() => {
+    for value in [" three", " -1", " +1", " 1.0", " 1e1", " 3x", " ٣", "=", ""] {
+      result = run_command("play lesson.txt --given{value}")
+      expect result.exit_code == 2 and result.stdout == "" and result.stderr.contains("--given")
+    }
+  })
+}
+
+test "an opening alone isn't a played letter, but is saved" with scenarios {
+  with_lesson(() => {
+    expect sit("lesson.txt --given 6 --save ann.game", "x") == "No letters were played.\n"
+    expect report_on("ann.game") == "No letters were played.\n"
+    expect sit("lesson.txt --save ann.game", "n") == sit("lesson.txt --given 6", "xn")
+  })
+}
+
+test "another number doesn't change a saved game's opening, and the student is told"
+    with scenarios {
+  (first, second) = (each(0, 3), each(0, 3, 5))
+  with_lesson(() => {
+    _ = sit("lesson.txt --given {first} --save game", "\tx")
+    expect run_command("play lesson.txt --given {second} --save game", input: "at")
+      == CommandResult {
+        stdout: run_command("play lesson.txt --given {first}", input: "\txat").stdout,
+        stderr: if first == second {
+          ""
+        } else {
+          "nextletter: this saved game keeps its own opening, so --given is ignored\n"
+        },
+      }
+  })
+}
+
+test "words can be given from a packed passage, with its own training text" with scenarios {
+  with_tool(() => {
+    expect run_command("pack passage -t cats -o small").exit_code == 0
+    report = sit("small -t cats --given 6", "the mat!\"")
+    expect report.ends_with(passage) and report == sit("passage -t cats --given 6", "the mat!\"")
+  })
+}
+
+test "in a terminal, an opening is followed by its question, in the next sitting too"
+    with scenarios {
+  with_tool(() => {
+    for option in [" --given 2", ""] {
+      game = start_command("play cats -t cats --save game{option}", has_terminal: true)
+      expect becomes_true(1s, () => screen_of(game).contains("What comes next?"))
+      expect screen_of(game).contains("the cat _\n")
+      game.type_text("\u{1b}")
+      expect game.wait_for_exit(5s) == 0
+    }
+  })
+}
