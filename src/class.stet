@@ -11,7 +11,7 @@ pub type Class {
   furthest: Progress,
 }
   // It has the characters that some game has revealed, and no more.
-  claim every student in @students { student.game.efforts.size <= @furthest.revealed.size }
+  claim every student in @students { @furthest.spans(student.game) }
   claim any student in @students { student.game.efforts.size == @furthest.revealed.size }
 
 // The program's guesses are the same in every game, so it only plays once, from the shortest
@@ -23,7 +23,7 @@ pub fn Class.new(training: Str, passage: Str, take students: List<Student>) -> C
 
   // A student's standing is worked out from just what their own report is.
   claim every own: Contest {
-    if own.is_for(training, passage) and own.shown.revealed.size <= result.furthest.revealed.size {
+    if own.is_for(training, passage) and result.furthest.spans(own.shown.game()) {
       identical(result.furthest.as_played_in(own.shown.game()), own.shown)
     }
   }
@@ -32,7 +32,7 @@ pub fn Class.new(training: Str, passage: Str, take students: List<Student>) -> C
   earliest = students.min_by(student => student.game.opening) else panic("there's a student")
   furthest = Contest.as_far_as(training, passage, earliest.game.opening, leader.game)
   prove every own: Contest {
-    if own.is_for(training, passage) and own.shown.revealed.size <= furthest.shown.revealed.size {
+    if own.is_for(training, passage) and furthest.shown.spans(own.shown.game()) {
       identical(furthest.shown.as_played_in(own.shown.game()), own.shown)
     }
   } by {

@@ -25,10 +25,13 @@ pub type Contest {
     @shown.revealed.map(letter => letter.char).is_prefix_of(@passage)
   claim @guesser.seen == @training + symbols_in(@shown.revealed),
     are_ranked(@shown.revealed, @training)
-  // Which letters are scored, and what they cost the program, doesn't depend on the student.
+  // No given letter is scored. Which others are, and what they cost the program, doesn't depend on
+  // the student.
+  claim @shown.opening <= @passage.size
   claim every at, letter in @shown.revealed {
-    is_scored_by_rule(letter.score, @training, @passage, at)
+    is_scored_by_rule(letter.score, @training, @passage, @shown.opening, at)
   }
+  claim every at, letter in @shown.revealed { letter.is_in_play == is_in_play(@passage, at) }
   // The keys that are shown are the student's own wrong guesses.
   claim @shown.wrong_keys.keys() == keys_among(@typed, @follows_space)
   claim every guess in @typed {
@@ -40,14 +43,18 @@ pub type Contest {
   claim every at in @text_end..@passage.size { is_blank(@passage[at]) }
   claim @text_end == 0 or (@passage.get(@text_end - 1) is some(last) and not is_blank(last))
   claim every method {
-    @passage == old @passage and @training == old @training and @text_end == old @text_end
+    @passage == old @passage
+      and @training == old @training
+      and @text_end == old @text_end
+      and @shown.opening == old @shown.opening
   }
 
 // `opening` is how many characters are given.
 pub fn Contest.new(training: Str, passage: Str, opening: Size = 0) -> Contest {
   require opening <= passage.char_count()
   claim result.passage == passage.char_list(), result.training == symbols_of(training)
-  claim result.only_skipped_from(0), result.is_at_a_new_letter()
+  claim result.shown.opening == opening
+  claim result.only_skipped_from(opening), result.is_at_a_new_letter()
 
   chars = passage.char_list()
   var contest = Contest {
@@ -70,7 +77,8 @@ pub fn Contest.resume(training: Str, passage: Str, game: Game) -> Contest {
   var contest = Contest.new(training, passage, game.opening)
   while contest.shown.revealed.size < game.efforts.size {
     invariant contest.is_for(training, passage), contest.is_at_a_new_letter()
-    invariant contest.shown.revealed.size <= game.efforts.size
+    invariant contest.shown.opening == game.opening,
+      contest.shown.revealed.size <= game.efforts.size
     invariant every at, letter in contest.shown.revealed {
       letter.score?.student == game.efforts[at]
     }
@@ -87,8 +95,18 @@ pub fn Contest.resume(training: Str, passage: Str, game: Game) -> Contest {
 
 // Has the program play from the opening to where the game stopped, against a student who gives up.
 pub fn Contest.as_far_as(training: Str, passage: Str, opening: Size, game: Game) -> Contest {
+  proved require is_game_of(game, passage.char_list()), opening <= game.opening
+  claim result.is_for(training, passage)
+  claim result.shown.opening == opening, result.shown.revealed.size == game.efforts.size
+
   var contest = Contest.new(training, passage, opening)
-  while contest.shown.revealed.size < game.efforts.size { contest.give_up() }
+  while contest.shown.revealed.size < game.efforts.size {
+    invariant contest.is_for(training, passage)
+    invariant contest.shown.opening == opening, contest.shown.revealed.size <= game.efforts.size
+
+    contest.give_up()
+  }
+
   contest
 }
 
@@ -103,7 +121,7 @@ pub fn fits(game: Game, passage: [Char]) -> Bool {
   for at, char in passage {
     invariant at <= game.efforts.size, follows_space == is_after_space(passage, at)
     invariant every done in 0..at {
-      (game.efforts[done] is not none) == is_in_play(passage, done)
+      (game.efforts[done] is not none) == (done >= game.opening and is_in_play(passage, done))
     }
 
     right_key = if game.opening <= at < text_end { key_for(char, follows_space) } else { none }
@@ -206,11 +224,12 @@ fn Contest.reveal_free_letters(edit self) {
   spec before = old @shown.revealed
   proved require @typed.is_empty()
   claim @is_at_a_new_letter()
-  claim before.is_prefix_of(@shown.revealed), @only_skipped_from(before.size)
+  claim before.is_prefix_of(@shown.revealed), @only_skipped_from(max(before.size, @shown.opening))
 
   while not @is_over() and not @needs_guess() {
     invariant @typed.is_empty()
-    invariant before.is_prefix_of(@shown.revealed), @only_skipped_from(before.size)
+    invariant before.is_prefix_of(@shown.revealed),
+      @only_skipped_from(max(before.size, @shown.opening))
 
     @reveal_next(none)
   }
@@ -228,15 +247,23 @@ fn Contest.is_answer_in_play(self) -> Bool {
 
 fn Contest.reveal_next(edit self, outcome: Score?) {
   proved require not @is_over(), @typed.is_empty()
-  proved require is_scored_by_rule(outcome, @training, @passage, @shown.revealed.size)
+  proved require is_scored_by_rule(
+    outcome, @training, @passage, @shown.opening, @shown.revealed.size,
+  )
   claim @typed.is_empty()
   claim @shown.revealed.last() is some(letter)
     and letter.score == outcome
     and @shown.revealed == old @shown.revealed + [letter]
 
-  (char, is_in_play) = (@answer(), @is_answer_in_play())
+  (char, in_play) = (@answer(), @is_answer_in_play())
   proof model.one_more_rank(@training, symbols_in(@shown.revealed), to_symbol(char))
-  @shown.revealed.push(Letter { char, rank: @guesser.rank_of(char), is_in_play, score: outcome })
+  @shown.revealed.push(Letter {
+    char,
+    rank: @guesser.rank_of(char),
+    is_in_play: in_play,
+    score: outcome,
+  })
+
   @guesser.reveal(char)
   if char.is_space() or is_text(char) { @follows_space = char.is_space() }
 }

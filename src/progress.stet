@@ -61,8 +61,12 @@ pub fn Progress.game(self) -> Game {
   Game { efforts, wrong_keys: @wrong_keys, opening: @opening }
 }
 
-// Returns what was shown in another game of the same lesson, which was given no less than this one
-// and got no further.
+// The program has played here each letter that it played in the game.
+pub spec fn Progress.spans(self, game: Game) -> Bool {
+  @opening <= game.opening and game.efforts.size <= @revealed.size
+}
+
+// Returns what was shown in another game of the same lesson, which this one spans.
 pub fn Progress.as_played_in(self, game: Game) -> Progress {
   require game.efforts.size <= @revealed.size
 

@@ -71,10 +71,12 @@ spec fn Contest.has_finished_letter(self, before: Contest, student: Int?) -> Boo
     and @is_at_a_new_letter()
 }
 
-// The game only waits at a character that has a key, and while there's still something to see.
+// The game only waits after the opening, at a character that has a key, and while there's still
+// something to see.
 spec fn Contest.is_at_a_new_letter(self) -> Bool {
   at = @shown.revealed.size
   @typed.is_empty()
+    and at >= @shown.opening
     and (@is_over() or (at < @text_end and key_for(@passage[at], @follows_space) is not none))
 }
 

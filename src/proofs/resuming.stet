@@ -34,6 +34,11 @@ pub fn the_next_key_does_the_same(
     a_letter_ends_in_one_way(one, other, before)
   }
 
+  prove one.shown.opening == other.shown.opening
+  prove one.shown.revealed == other.shown.revealed
+  prove one.shown.wrong_keys.keys() == other.shown.wrong_keys.keys()
+  proof maps_go_by_entries()
+  prove identical(one.shown.wrong_keys, other.shown.wrong_keys)
   proof_only(identical(one.shown, other.shown))
 }
 
@@ -41,6 +46,7 @@ proof fn a_letter_ends_in_one_way(one: Contest, other: Contest, before: [Letter]
   at = before.size
 
   require one.passage == other.passage, one.training == other.training
+  require one.shown.opening == other.shown.opening
   require one.is_one_letter_past(before), other.is_one_letter_past(before)
   require one.shown.revealed[at].score?.student == other.shown.revealed[at].score?.student
 
@@ -65,7 +71,7 @@ spec fn Contest.is_one_letter_past(self, before: [Letter]) -> Bool {
 // Wherever a contest stops, its game can be resumed. That each key stands for itself is tested in
 // keys.stet, for every character.
 pub proof fn a_stopped_game_fits(contest: Contest) {
-  require contest.is_over() or contest.is_answer_in_play()
+  require contest.is_over() or contest.needs_guess()
   require every key in contest.shown.wrong_keys { key_for(key, contest.follows_space) == key }
   claim is_game_of(contest.shown.game(), contest.passage)
 }
@@ -73,6 +79,7 @@ pub proof fn a_stopped_game_fits(contest: Contest) {
 pub proof fn a_longer_contest_tells_a_shorter(one: Contest, further: Contest) {
   require one.passage == further.passage, one.training == further.training
   require one.shown.revealed.size <= further.shown.revealed.size
+  require one.shown.opening >= further.shown.opening
   claim identical(further.shown.as_played_in(one.shown.game()), one.shown)
 
   letters_differ_only_in_effort(one, further)
@@ -85,7 +92,9 @@ proof fn letters_differ_only_in_effort(one: Contest, further: Contest) {
     twin = further.shown.revealed[at]
     letter.char == twin.char
       and letter.rank == twin.rank
-      and letter.score?.program == twin.score?.program
+      and letter.is_in_play == twin.is_in_play
+      and (at < max(one.shown.opening, further.shown.opening)
+        or letter.score?.program == twin.score?.program)
   }
 
   model.ranks_of_a_start(
@@ -99,12 +108,15 @@ pub spec fn Contest.is_for(self, training: Str, passage: Str) -> Bool {
   @passage == passage.char_list() and @training == symbols_of(training)
 }
 
-// The game has scored just the letters that are in play, and has stopped where a contest can.
+// The game has scored just the letters that are in play after its opening, and has stopped where a
+// contest can.
 pub spec fn is_game_of(game: Game, passage: [Char]) -> Bool {
   end = game.efforts.size
   follows_space = is_after_space(passage, end)
-  end <= passage.size
-    and (every at, effort in game.efforts { (effort is not none) == is_in_play(passage, at) })
+  game.opening <= end <= passage.size
+    and (every at, effort in game.efforts {
+      (effort is not none) == (at >= game.opening and is_in_play(passage, at))
+    })
     and if end == passage.size {
       game.wrong_keys.is_empty()
     } else {
@@ -121,8 +133,14 @@ spec fn is_in_play(passage: [Char], at: Int) -> Bool {
     and any later in at..passage.size { not is_blank(passage[later]) }
 }
 
-spec fn is_scored_by_rule(outcome: Score?, training: [Symbol], passage: [Char], at: Int) -> Bool {
-  if not is_in_play(passage, at) { return outcome is none }
+spec fn is_scored_by_rule(
+  outcome: Score?,
+  training: [Symbol],
+  passage: [Char],
+  opening: Size,
+  at: Int,
+) -> Bool {
+  if at < opening or not is_in_play(passage, at) { return outcome is none }
   guesses = guesses_after(training + passage[..at].map(char => to_symbol(char)))
   outcome is some(scored)
     and count_in(scored.program) == cost_for(guesses, passage[at], is_after_space(passage, at))
