@@ -1,5 +1,5 @@
 // A student and the program guess their way through one passage.
-part opening, proofs/contest, proofs/resuming
+part opening, proofs/contest, proofs/opening, proofs/resuming
 
 import ./alphabet { Rank, Symbol, symbol_count, symbols_of, to_char, to_symbol }
 import ./guesser { Guesser }
