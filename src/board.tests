@@ -141,7 +141,12 @@ test "an opening is drawn and wrapped as if it had been played, with blanks belo
   opening = games.spell(picks, "ab  \r\n\t—{awkward}") + " "
   size = opening.char_count()
   given = games.after_typing("{opening}x", "", size).revealed
-  guessed = games.after_typing("{opening}x", opening.replace("\t", " ")).revealed
+
+  // A surprise has a color, which keeps a space at the end of a row. An opening has no surprises.
+  easy = Score { student: :guessed(1), program: :guessed(1) }
+  guessed = games.after_typing("{opening}x", "\t".repeat(size)).revealed
+    .map(each => Letter { ..each, score: each.score.map(_ => easy) })
+
   for columns in [label_width + 5, 80] {
     rows = wrap(given, columns).map(line => rows_for(line))
     expect rows.map(each => plain(each.text))
