@@ -667,6 +667,9 @@ test "a game that an earlier build saved still carries on" with scenarios {
   with_tool(() => {
     write_file("lesson", "a£ £b\n")
     write_file("game", codec.from_hex(hex) else panic("that's hex"))
+    _ = sit("lesson --save game.new", "xa\tωz")
+    expect run_command("class lesson game")
+      == CommandResult { stdout: run_command("class lesson game.new").stdout }
     expect sit("lesson --save game", "zb") == sit("lesson", "xa\tωzb")
   })
 }

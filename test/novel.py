@@ -81,6 +81,13 @@ won, lost = report.split(b"\nLetters won")[1].split(maxsplit=2)[:2]
 standing = run("class", "novel", "ann.game").split(b"\n    1  ann")[1]
 assert standing.split()[:3] == [b"won", won, lost]
 
+# Another is given all but the last word. The ranks and the rebuilt text still have the whole novel.
+*opening, last_word = novel.split()
+late = run("play", "novel", "--given", str(len(opening)), "--save", "ben.game", given=last_word)
+assert late.split(b"The program's ranks")[1] == report.split(b"The program's ranks")[1]
+assert late.split(b"\nRight first time")[1].split()[0] == b"%d" % len(last_word.decode())
+assert run("class", "novel", "ben.game", "ann.game").count(b"  won  ") == 2
+
 # Forty games of 2,000 characters, trained on the novel.
 Path("lesson").write_text(" ".join(words)[:2000])
 run("play", "lesson", "-t", "novel", "--save", "game", given=b"\t" * 2000)
