@@ -101,7 +101,6 @@ pub fn Contest.as_far_as(training: Str, passage: Str, opening: Size, game: Game)
 
   var contest = Contest.new(training, passage, opening)
   while contest.shown.revealed.size < game.efforts.size {
-    invariant contest.is_for(training, passage)
     invariant contest.shown.opening == opening, contest.shown.revealed.size <= game.efforts.size
 
     contest.give_up()

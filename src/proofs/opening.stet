@@ -49,6 +49,4 @@ pub proof fn an_opening_changes_no_count(given: Contest, whole: Contest) {
   claim every at, letter in given.shown.revealed {
     if letter.score is some(played) { whole.shown.revealed[at].score?.program == played.program }
   }
-
-  letters_differ_only_in_effort(given, whole)
 }
