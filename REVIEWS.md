@@ -26,3 +26,35 @@ These gaps are known or look deliberate. I saw each one, and each could hurt a u
 - Games and packed files cut at every length or doubled, games reached through links, a passage replaced during play, two sittings at once, odd file names, a full disk for output, and the program piped into itself.
 - The screen on a real terminal: odd keys, a paste, a resize, redirected output, and Ctrl-Z followed by `fg` or by closing the terminal.
 - Texts of 2 to 3 MB: prose, one word, and runs of accents, emoji or invisible characters. A whole game or a class took about two seconds at most. With a novel as its opening, the screen takes about 0.1 s a key.
+
+## 2027-01-08, a second review, of 4666f2b
+The code is the same as above, so I looked where that review didn't. I found one bug, which loses work but should be rare. I too found no wrong score, and no passage that didn't come back exactly.
+
+### Bug
+**A closed terminal or a signal loses the whole sitting if the screen has fallen behind.**
+- Input, with a novel as the opening:
+
+      yes 'It was a dark and stormy night.' | head -100000 > long.txt
+      nextletter play long.txt --given 699000 --save g
+
+  Type "was a dark", and wait until it's all shown. Hold down z or Tab for three seconds (90 keys), and close the terminal at once. Then run `nextletter play long.txt --save g < /dev/null`.
+- Input, with a short lesson: run `nextletter play lesson.txt --save g`, and type "It was a". Stop the terminal's output, as a stalled connection might (I used `tcflow` with `TCOOFF`). Send SIGHUP or SIGTERM, and three seconds later restart the output or close the terminal. Then open the game again.
+- Right answer: the game has at least the ten or eight letters that the screen had shown. NOTES.md says that it's saved "when play stops, even by a signal or a closed terminal", and README.md says much the same. This isn't the `kill -9` of the list above.
+- What it did: "No letters were played." With the novel, the program ended 1.3 s after the terminal closed, without saving, on every try and in both `stet build`'s and `stet release`'s programs. SIGTERM did the same.
+- How far it goes: with an opening of 1.2 MB and Tab held for five seconds, it happened in one try of two, and with 600 KB in neither. The novel's game was saved when I typed eight keys a second, or stopped with Esc or Ctrl-C. The short lesson's was saved when the stall lasted 0.3 s.
+
+### For the owner to decide
+These go on from the list above. Each looks deliberate, and I saw each one.
+
+9. **A passage in capitals is far easier to win.** README.md says that capitals don't count for either side, but the program doesn't recognize "DARK" from "dark". With two wrong keys before each letter, as in `sed 's/./zq&/g' lesson.txt | nextletter play lesson.txt`, the student loses 7–19. With that passage in capitals, the same keys win 23–6.
+10. **A change of line endings shuts out every saved game.** After lesson.txt is saved with CRLF, as a Windows editor might, `class` says "this game belongs to another passage". The two passages look the same, so a teacher has no clue to what's wrong.
+11. **`pack -o` replaces a saved game or another passage without a word.** Only its own inputs are protected, though `play --save` refuses any file that isn't its game.
+12. **Typing a ligature as it's spelled costs a guess.** Against "The ﬁrst ofﬁce.", as copied from a PDF, "The first office." is only 86% right first time, since each i is charged to the next letter. The same goes for "ae" at æ, and "..." at an ellipsis.
+
+### What I tried
+- The compressor, against a separate version of its model in Python, on 121 pairs of training text and passage. They had 3,965 to 3,967 different characters beyond ASCII, split between the two, lengths at the edges of runs and blocks, NULs, and empty training texts. They were spread over one, two and four cores. Every rank matched, and both round trips were exact. So were `pack` and `unpack` on 100 MB.
+- Stopping: closing the terminal 30 times under an interactive shell, with and without a pipe for the report, Ctrl-C or Esc many times over, and a disk that takes 1.5 s to sync. Short passages in Chinese and Korean kept up with a held Tab, and were saved.
+- Screens of 0 to 500 rows and 0 to 2,000 columns, and dumb terminals, for a crash or a hang.
+- Closed standard streams, repeated options, folders as files, names of 255 bytes, a limit on file size, failed writes and syncs, each kind of file given as another, and odd numbers for `rebuild`.
+- Sixty students saving in one folder at once, and a class of 3,000, which took half a second.
+- Passages with CRLF, a byte order mark, UTF-16, separate accents, direction overrides, and the report's own sentences.
