@@ -32,15 +32,20 @@ def read_until(terminal, text):
         shown += os.read(terminal, 4096)
 
 
-def stop_in_terminal(how):
-    pid, terminal = pty.fork()
+def stop_in_terminal(how, is_stalled=False):
+    terminal, device = pty.openpty()
+    pid = os.fork()
     if pid == 0:
+        os.login_tty(device)
         fcntl.ioctl(0, termios.TIOCSWINSZ, struct.pack("4H", 24, 80, 0, 0))
         os.execve(SAVED[0], SAVED, {**os.environ, "TERM": "xterm"})
 
     read_until(terminal, b"begin?")
     os.write(terminal, FIRST_KEYS)
     read_until(terminal, b"z")
+    if is_stalled:
+        termios.tcflow(device, termios.TCOOFF)
+    os.close(device)
     if how == "close":
         os.close(terminal)
     elif isinstance(how, bytes):
@@ -68,6 +73,10 @@ Path("lesson").write_text("The cat.\n")
 for how in ["close", b"\x03", b"\x1b", *SIGNALS]:
     stop_in_terminal(how)
     check_carrying_on(how)
+
+for how in ["close", *SIGNALS]:
+    stop_in_terminal(how, is_stalled=True)
+    check_carrying_on(f"{how}, with the screen stalled")
 
 for how in SIGNALS:
     stop_on_pipe(how)
