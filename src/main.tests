@@ -5,6 +5,7 @@ import server/scenarios {
   run_command, start_command, write_file,
 }
 import extra/tui
+import ./played { spell }
 
 const passage = "“The cat,” I said, “sat on the MAT!”\r\n"
 
@@ -709,6 +710,41 @@ fn screen_of(game: scenarios.HostProcess) -> Text {
   var pane = tui.Pane.new(80, 24, 0)
   _ = pane.push(game.terminal_output().bytes)
   pane.frame(0).text()
+}
+
+fn open_screen(arguments: Str) -> scenarios.HostProcess {
+  game = start_command("play {arguments}", has_terminal: true)
+  expect becomes_true(5s, () => screen_of(game).contains("Revealed:"))
+  game
+}
+
+// A stalled or busy screen can keep the program from doing anything more before it ends. A kill
+// stands for all such endings here.
+test "whenever a game in a terminal ends, its file has all that the screen has shown" (
+  picks: List<u8>,
+  pause_ms: u8,
+) with scenarios {
+  keys = spell(picks.first_items(8), "\tthe xyz").char_list()
+  with_tool(() => {
+    unsaved = open_screen("cats -t cats")
+    var screens: List<Text> = [screen_of(unsaved)]
+    for key in keys {
+      unsaved.type_text("{key}")
+      _ = tasks.sleep(1s)
+      screens.push(screen_of(unsaved))
+    }
+
+    scenarios.main_host().set_disk_fault(:slow(20ms))
+    game = open_screen("cats -t cats --save game")
+    for key in keys {
+      game.type_text("{key}")
+      _ = tasks.sleep(Duration.from_ms(pause_ms))
+    }
+
+    game.signal(:kill)
+    shown = screens.find(screen_of(game)) else panic("saving changed the screen")
+    expect screens[shown..].has(screen_of(open_screen("cats -t cats --save game")))
+  })
 }
 
 test "a signal keeps the piped keys that have arrived whole" with scenarios {
