@@ -20,6 +20,7 @@
 13. A given letter counts for neither side.
 14. The program's count for each played letter is what it would be with no words given.
 15. Games that were saved before there were openings still open, and give the same reports.
+16. What the screen has shown me is in my saved game after a signal that can be caught, or a closed terminal.
 
 ## Other rules
 - The alphabet is all of Unicode, and is never taken from the passage. A character that no context suggests is guessed after those that one does, in code point order.
@@ -52,9 +53,10 @@
 
 ### Saved games
 - `play --save` saves before the first guess, and again when play stops, even by a signal or a closed terminal. If either save fails, it exits with 2 and prints no report.
-- A sitting doesn't replace a game that another has changed since it saved it. It exits with 2, and its own keys are lost.
+- In a terminal, it also saves before each frame that shows a new letter or wrong key, so a slow disk delays the screen. If one of those saves fails, play goes on without a word, and the next one tries again.
+- A sitting doesn't replace a game that another has changed since it saved it. It exits with 2, and its unsaved keys are lost.
 - A finished game only prints its report. No keys are read and nothing is saved, so its file may be read-only.
-- A signal keeps the piped keys that have been read. Piped keys that aren't UTF-8 are refused, and the game stays as it was before them all.
+- SIGINT, SIGTERM, SIGHUP or SIGQUIT keeps the piped keys that have been read. Piped keys that aren't UTF-8 are refused, and the game stays as it was before them all.
 - An empty file isn't a game. A game belongs to a passage's exact text, packed or not, and not to its file's name.
 - A game holds the passage's checksum, against which someone could test guesses at the whole of what's hidden.
 

@@ -1,12 +1,11 @@
-// The command line and the files. The other modules use no ports.
+// The command line and the files. Of the other modules, only saving.stet uses the disk.
 import cli
-import file_changes { Snapshot }
+import file_changes
 import io
 import parallel
 import screen_io { ScreenIo }
 import sockets
 import system
-import tasks
 import terminal
 import unix { SignalKind }
 import extra/term_ui as ui
@@ -23,6 +22,7 @@ import ./ranker
 import ./rebuilder { Rebuilder }
 import ./report
 import ./saved_game { Lesson }
+import ./saving { GameFile, Saves, Sitting }
 import ./screen
 
 // The plain guesser gives the same answers as the fast one, so no other claim would notice a
@@ -233,13 +233,16 @@ fn play_keys(edit contest: Contest, keys: Str) {
 }
 
 // Undo is off because it would copy the guesser's tables at every key.
-fn play_in_terminal(edit contest: Contest) -> SignalKind? {
+fn play_in_terminal(edit contest: Contest, file: read GameFile?) -> SignalKind? {
   options = ui.Options { uses_mouse: false }
   (_, received) = terminal.take_over_output(() => {
     terminal.full_screen(1s, display => with ScreenIo = display.io() {
-      ui.run_without_undo(options, (edit provider) => with ui.View = edit provider {
-        screen.show(edit contest)
-      })
+      with ScreenIo = saving.SaveBeforeDrawing { file } {
+        ui.run_without_undo(options, (edit provider) => with ui.View = edit provider {
+          screen.show(edit contest)
+          if file is not none { Saves.note(contest.shown) }
+        })
+      }
     })
   })
 
@@ -247,11 +250,11 @@ fn play_in_terminal(edit contest: Contest) -> SignalKind? {
 }
 
 // Returns the signal that closed the screen, if one did.
-fn take_keys(edit contest: Contest) -> SignalKind? {
+fn take_keys(edit contest: Contest, file: read GameFile?) -> SignalKind? {
   if not Terminal.is_terminal(:input) {
     play_keys(edit contest, read_keys())
   } else if not contest.is_over() {
-    return play_in_terminal(edit contest)
+    return play_in_terminal(edit contest, file)
   }
 
   none
@@ -281,32 +284,21 @@ fn decode_game(lesson: Lesson, path: Path, file: [u8]) -> Game {
   saved_game.decode(lesson, file) catch refusal { fail bad_input(path, refusal.message) }
 }
 
-// Only replaces what this sitting last saw there, so a forgotten terminal can't undo a later game.
-fn save_game(path: Path, edit last_seen: Snapshot, lesson: Lesson, shown: Progress) {
-  file = saved_game.encode(lesson, shown.game())
-  tasks.uncanceled(forever, () => {
-    if not io.exists(path) { last_seen.bytes = none }
-    last_seen.replace_if_unchanged(path, file)
-  })
-
-  last_seen.bytes = file
-}
-
 fn play_and_save(training: Str, passage: Str, opening: Size?, path: Path) -> Contest {
   // No key is taken until the game has been saved, and it's saved again after the last.
-  claim before take_keys(_) { save_game returned _ }
-  claim after take_keys(_) returned _ { save_game called }
+  claim before take_keys(_, _) { GameFile.save returned _ }
+  claim after take_keys(_, _) returned _ { GameFile.save called }
 
   // A file that's refused isn't saved over.
-  claim before save_game(_, _, _, _) { decode_game never called or decode_game returned _ }
-  claim never uses files except [files.read, save_game]
+  claim before GameFile.save(_, _) { decode_game never called or decode_game returned _ }
+  claim never uses files except [files.read, GameFile.save]
 
   // A pipe or a device can't be replaced, and reading one might never end.
   if io.stat(path) is some(found) and found.kind != :file { fail io.error(path, :not_file) }
 
   lesson = Lesson.new(training, passage)
-  var last_seen = file_changes.snapshot(path)
-  var contest = match last_seen.bytes {
+  saved = file_changes.snapshot(path)
+  var contest = match saved.bytes {
     some(file) => Contest.resume(training, passage, decode_game(lesson, path, file))
     none => Contest.new(training, passage, opening else 0)
   }
@@ -315,29 +307,33 @@ fn play_and_save(training: Str, passage: Str, opening: Size?, path: Path) -> Con
     io.print_error("nextletter: this saved game keeps its own opening, so --given is ignored")
   }
 
-  if contest.is_over() and last_seen.bytes is not none { return contest }
+  if contest.is_over() and saved.bytes is not none { return contest }
 
-  // This finds out that the file can't be written before the student has anything to lose.
-  save_game(path, edit last_seen, lesson, contest.shown)
+  file = GameFile { path, lesson }
+  with Saves = Sitting.new(contest.shown, saved.bytes) {
+    // This finds out that the file can't be written before the student has anything to lose.
+    file.save(contest.shown.game())
 
-  // The screen catches signals too, but not while piped keys are read or the game is saved.
-  (on_screen, elsewhere) = sockets.until_signal([:int, :term, :hup, :quit], forever, () => {
-    received = take_keys(edit contest) catch system.FsError(terminal_failure) {
-      save_game(path, edit last_seen, lesson, contest.shown)
-      fail terminal_failure
-    }
+    // The screen catches signals too, but not while piped keys are read or the game is saved.
+    (on_screen, elsewhere) = sockets.until_signal([:int, :term, :hup, :quit], forever, () => {
+      received = take_keys(edit contest, file) catch system.FsError(terminal_failure) {
+        file.save(contest.shown.game())
+        fail terminal_failure
+      }
 
-    save_game(path, edit last_seen, lesson, contest.shown)
-    received
-  })
+      file.save(contest.shown.game())
+      received
+    })
 
-  end_by(on_screen else elsewhere)
+    end_by(on_screen else elsewhere)
+  }
+
   contest
 }
 
 fn play_unsaved(training: Str, passage: Str, opening: Size) -> Contest {
   var contest = Contest.new(training, passage, opening)
-  end_by(take_keys(edit contest))
+  with Saves = Sitting.new(contest.shown, none) { end_by(take_keys(edit contest, none)) }
   contest
 }
 

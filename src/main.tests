@@ -4,6 +4,7 @@ import server/scenarios {
   CommandResult, becomes_true, check_all_or_nothing, check_concurrent, read_file, read_file_bytes,
   run_command, start_command, write_file,
 }
+import tasks
 import extra/tui
 import ./played { spell }
 
@@ -744,6 +745,36 @@ test "whenever a game in a terminal ends, its file has all that the screen has s
     game.signal(:kill)
     shown = screens.find(screen_of(game)) else panic("saving changed the screen")
     expect screens[shown..].has(screen_of(open_screen("cats -t cats --save game")))
+  })
+}
+
+test "on a slow disk, keys share their saves, so the screen keeps up" with scenarios {
+  with_lesson(() => {
+    game = open_screen("lesson.txt --save game")
+    scenarios.main_host().set_disk_fault(:slow(200ms))
+    for key in "it was a dark and stormy".chars {
+      game.type_text("{key}")
+      _ = tasks.sleep(100ms)
+    }
+
+    expect screen_of(game).contains("It was a dark")
+    expect becomes_true(1s, () => screen_of(game).contains("stormy_"))
+  })
+}
+
+test "a save that fails during play, at any step, is made up for by the next" with scenarios {
+  step = each(0..8)
+  with_lesson(() => {
+    game = open_screen("lesson.txt --save game")
+    scenarios.main_host().edit_disk(disk => { disk.failing_changes = [step] })
+    game.type_text("it")
+    expect becomes_true(1s, () => screen_of(game).contains("It_"))
+
+    scenarios.main_host().edit_disk(disk => { disk.failing_changes = [] })
+    game.type_text(" was")
+    expect becomes_true(1s, () => screen_of(game).contains("It was_"))
+    game.signal(:kill)
+    expect sit("lesson.txt --save game", "") == sit("lesson.txt", "it was")
   })
 }
 
