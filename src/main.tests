@@ -576,6 +576,20 @@ test "a file that isn't this lesson's game is refused, and left as it was" with 
   })
 }
 
+fn not_replaced(name: Str) -> CommandResult {
+  refused(1, "{name}: this isn't a packed file, so --out can't replace it")
+}
+
+test "packing doesn't replace a saved game or another passage" with scenarios {
+  name = each("ben.game", "other.txt")
+  with_lesson(() => {
+    _ = sit("lesson.txt --given 3 --save ben.game", "dark and stormy night.")
+    before = read_file_bytes(name)
+    expect run_command("pack lesson.txt -o {name}") == not_replaced(name)
+    expect read_file_bytes(name) == before
+  })
+}
+
 test "a sitting for each key gives the report that one sitting does" with scenarios {
   keys = "x\"\thex,X é£ 5!."
   with_tool(() => {
