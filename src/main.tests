@@ -1,5 +1,6 @@
 // These tests run the real main on a simulated machine.
 import codec
+import file_details
 import server/scenarios {
   CommandResult, becomes_true, check_all_or_nothing, check_concurrent, read_file, read_file_bytes,
   run_command, start_command, write_file,
@@ -587,6 +588,46 @@ test "packing doesn't replace a saved game or another passage" with scenarios {
     before = read_file_bytes(name)
     expect run_command("pack lesson.txt -o {name}") == not_replaced(name)
     expect read_file_bytes(name) == before
+  })
+}
+
+test "packing replaces a file exactly if it's empty or begins as a packed one does" (
+  pick: u8,
+  rest: List<u8>,
+) with scenarios {
+  packed_start: [u8] = [0x89, 'N', 'L']
+  contents = concat([packed_start[..Int(pick) % 4], rest])
+  with_tool(() => {
+    write_file("there", contents)
+    result = run_command("pack cats -t empty -o there")
+    if contents.is_empty() or contents.starts_with(packed_start) {
+      expect result.exit_code == 0
+      expect run_command("unpack there -t empty").stdout == "the cat sat. "
+    } else {
+      expect result == not_replaced("there") and read_file_bytes("there") == contents
+    }
+  })
+}
+
+test "packing doesn't replace a file that it can't read" with scenarios {
+  with_tool(() => {
+    scenarios.main_host().run_function(() => {
+      file_details.chmod("cats", 0o200) catch e { panic("{e}") }
+    })
+
+    expect run_command("pack passage -o cats") == refused(2, "cats: access is denied")
+    expect read_file("cats") == "the cat sat. "
+  })
+}
+
+test "packing doesn't replace a game that was saved while it read its passage" with scenarios {
+  with_lesson(() => {
+    packing = start_command("pack - -o game")
+    expect packing.wait_for_exit(1s) is none
+    report = sit("lesson.txt --save game", anns_keys)
+    packing.close_input()
+    expect packing.wait_for_exit(5s) == 1
+    expect sit("lesson.txt --save game", "") == report
   })
 }
 
