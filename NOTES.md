@@ -21,6 +21,7 @@
 14. The program's count for each played letter is what it would be with no words given.
 15. Games that were saved before there were openings still open, and give the same reports.
 16. What the screen has shown me is in my saved game after a signal that can be caught, or a closed terminal.
+17. `pack` never replaces a passage or a saved game.
 
 ## Other rules
 - The alphabet is all of Unicode, and is never taken from the passage. A character that no context suggests is guessed after those that one does, in code point order.
@@ -43,6 +44,7 @@
 - A game that's ended early scores, marks and rebuilds only the letters revealed so far. Its report says "An unfinished game has no winner." in place of the winner or the draw.
 - The report's rebuilt text shows U+0000 to U+001F as their pictures (␀ to ␟), U+007F as ␡, and U+0080 to U+009F as �. Tabs, line feeds, and a carriage return just before a line feed stay as they are. `unpack` and `rebuild` are exact.
 - `pack` replaces its output file whole or not at all, and refuses to replace the passage or the training text, even one that's redirected to standard input.
+- A file begins as a packed one does if it has the same first three bytes, so one that's cut shorter than that isn't replaced. `pack` looks just before it saves, and doesn't notice a file that's put there during the save itself. Standard output or error may be redirected to any file.
 - A pipe on standard input, under any name, can supply only one of the training text, the command's input, a game and `play`'s keys. A command that needs two from it exits with 2 before it reads, prints or saves anything else. A file that's redirected to standard input can supply them all.
 
 ### The opening

@@ -1,6 +1,7 @@
 // The command line and the files. Of the other modules, only saving.stet uses the disk.
 import cli
 import file_changes
+import file_details
 import io
 import parallel
 import screen_io { ScreenIo }
@@ -28,6 +29,9 @@ import ./screen
 // The plain guesser gives the same answers as the fast one, so no other claim would notice a
 // command that used it. Outside the contest, it's only for the fast one to fall back on.
 claim never uses Guesser.reveal except [play, print_class, ranker.each_block, Rebuilder.add]
+
+// Nothing else changes a file, and each of these first looks at what it would replace.
+claim never uses files except [files.read, save_packed, GameFile.save]
 
 const built_in_training: [u8] = embed "training.txt"
 
@@ -103,8 +107,33 @@ fn print(text: Str) { io.with_stdout(add => add(text)) }
 fn save_packed(training: Str, input: Path?, output: Path?) {
   passage = read_text(input)
   result = packed.pack(training, passage)
+
+  // This comes last, since a game may have been saved there while the passage was being read.
+  if output is some(path) and not is_safe_output(path) {
+    fail bad_input(path, "this isn't a packed file, so --out can't replace it")
+  }
+
   io.save_or_print(output, add => add(result.file))
   io.print_error(result.summary(passage.size))
+}
+
+// Returns whether writing there would destroy nothing but a packed file.
+fn is_safe_output(path: Path) -> Bool {
+  found = io.stat(path) else return true
+  if found.kind != :file or found.size == 0 or is_standard_stream(path) { return true }
+  io.open(path).read_exact(0, packed.magic.size) is some(start) and packed.is_packed(start)
+}
+
+const standard_streams: List<Text> = [
+  "/dev/stdout", "/dev/fd/1", "/proc/self/fd/1", "/dev/stderr", "/dev/fd/2", "/proc/self/fd/2",
+]
+
+// This goes by name because a stream may be redirected to a file. Writing to the stream then adds
+// to that file, but writing to the file's own name replaces it.
+fn is_standard_stream(path: Path) -> Bool {
+  if standard_streams.has(path.display()) { return true }
+  file_details.metadata(path, follow: false)?.kind == :link
+    and standard_streams.has(file_details.link_target(path).utf8_lossy())
 }
 
 fn print_unpacked(training: Str, input: Path?) { print(unpack(training, input, read_bytes(input))) }

@@ -15,7 +15,7 @@ import ./model
 import ./ranker
 import ./rebuilder { Rebuilder }
 
-const magic: [u8; 3] = [0x89, 'N', 'L']
+pub const magic: [u8; 3] = [0x89, 'N', 'L']
 const version: u8 = 1
 const training_checksum_at = 4
 const passage_checksum_at = 8
