@@ -1052,6 +1052,149 @@ test "the class's report draws the opening, and counts none of it" with scenario
   })
 }
 
+test "places count only the letters that every finished game played" with scenarios {
+  with_lesson(() => {
+    expect sit("lesson.txt --given 3 --save ben.game", "dark and stormy night.") == """
+                It was a dark and stormy night.
+      you                1111111111111111111111
+      program            2231524112123++1+41113
+      surprise               P P      PP PP
+
+                        you  program
+      Letters won        14        0
+      Right first time   22        8
+      Surprises           0        6
+
+      You win! Your first guess supplied 100% of the letters.
+
+      The program's ranks, in which capitals and accents count too:
+      7 3 1 1 1 1 1 3 1 2 2 3 1 5 2 4 1 1 2 1 2 3 23 12 1
+      20 4 1 1 1 3 2
+
+      They pack into 13 bytes. Rebuilt from them alone, the text is:
+      It was a dark and stormy night.
+
+      """
+
+    expect sit("lesson.txt --save cy.game", "it was a dark and stormy nizqxght.") == """
+                It was a dark and stormy night.
+      you       1111111111111111111111111114111
+      program   5311111312231524112123++1+41113
+      surprise  P            P P      PP PPY
+
+                        you  program
+      Letters won        17        1
+      Right first time   30       14
+      Surprises           1        7
+
+      You win! Your first guess supplied 96% of the letters.
+
+      The program's ranks, in which capitals and accents count too:
+      7 3 1 1 1 1 1 3 1 2 2 3 1 5 2 4 1 1 2 1 2 3 23 12 1
+      20 4 1 1 1 3 2
+
+      They pack into 13 bytes. Rebuilt from them alone, the text is:
+      It was a dark and stormy night.
+
+      """
+
+    expect sit("lesson.txt --save ann.game", "\t\t \t\t\t a dark and stormy night.") == """
+                It was a dark and stormy night.
+      you       ??1???1111111111111111111111111
+      program   5311111312231524112123++1+41113
+      surprise  BY YYY       P P      PP PP
+
+                        you  program
+      Letters won        15        5
+      Right first time   26       14
+      Surprises           5        7
+
+      You win! Your first guess supplied 83% of the letters.
+
+      The program's ranks, in which capitals and accents count too:
+      7 3 1 1 1 1 1 3 1 2 2 3 1 5 2 4 1 1 2 1 2 3 23 12 1
+      20 4 1 1 1 3 2
+
+      They pack into 13 bytes. Rebuilt from them alone, the text is:
+      It was a dark and stormy night.
+
+      """
+
+    expect sit("lesson.txt --given 6 --save abe.game", "dni") == """
+                It was a dark and stormy ni
+      you                                21
+      program                            +4
+      surprise                           PP
+
+                        you  program
+      Letters won         2        0
+      Right first time    1        0
+      Surprises           0        2
+
+      An unfinished game has no winner. Your first guess supplied 50% of the letters.
+      You stopped with 5 characters still hidden.
+
+      The program's ranks, in which capitals and accents count too:
+      7 3 1 1 1 1 1 3 1 2 2 3 1 5 2 4 1 1 2 1 2 3 23 12 1
+      20 4
+
+      They pack into 11 bytes. Rebuilt from them alone, the text is:
+      It was a dark and stormy ni
+
+      """
+
+    expect report_on("cy.game ben.game abe.game ann.game") == """
+      Below each letter are the guesses it took: + is ten or more, and ? is giving up.
+      A surprise took over 3: C surprised the class, P the program, and B both.
+      The class's count is that of its middle student.
+
+                It was a dark and stormy night.
+      class     ??1???1111111111111111111111111
+      program   5311111312231524112123++1+41113
+      surprise  BC CCC       P P      PP PP
+
+      Place  Student  Result      Won  Lost  Right first time  Surprises
+          1  ann      won          15     5               83%          5
+          1  ben      won          14     0              100%          0
+          3  cy       won          17     1               96%          1
+          -  abe      unfinished    2     0               50%          0
+      Openings differ, so places count only the last 22 letters.
+
+      The class's first guesses supplied 91% of the letters, and the program's 41%.
+
+      Hardest words  Surprises
+      was                    3
+      It                     2
+      night.                 1
+
+      """
+
+    expect report_on("abe.game ann.game cy.game") == """
+      Below each letter are the guesses it took: + is ten or more, and ? is giving up.
+      A surprise took over 3: C surprised the class, P the program, and B both.
+      The class's count is that of its middle student.
+
+                It was a dark and stormy night.
+      class     ??1???1111111111111111111114111
+      program   5311111312231524112123++1+41113
+      surprise  BC CCC       P P      PP PPC
+
+      Place  Student  Result      Won  Lost  Right first time  Surprises
+          1  cy       won          17     1               96%          1
+          2  ann      won          15     5               83%          5
+          -  abe      unfinished    2     0               50%          0
+
+      The class's first guesses supplied 89% of the letters, and the program's 43%.
+
+      Hardest words  Surprises
+      was                    3
+      It                     2
+      night.                 1
+
+      """
+  })
+}
+
 test "a lone sign or dash is one of the given words" with scenarios {
   with_lesson(() => {
     write_file("lesson.txt", "  • “Come  in,”\r\n\r\nshe said — and we did.\n")
