@@ -60,3 +60,36 @@ test "each student's standing has the totals of their own contest" (
     expect (standing.place_among(standings) is none) == (shown.revealed.size < picks.size)
   }
 }
+
+test "a letter that any finished game was given changes nobody's place" (
+  games: [(List<u8>, u8, Bool); 4],
+) {
+  passage = "at  £a tea, eat"
+  own = games.map(((typed, pick, stops_early)) => {
+    opening = contest.opening_size(passage.char_list(), Int(pick) % 4) else panic("it has 4 words")
+    ending = if stops_early { "" } else { "\t".repeat(passage.size) }
+    after_typing(passage, spell(typed, "\tate ,") + ending, opening)
+  })
+
+  finished = own.filter(shown => shown.is_over())
+  var leads = List.filled(own.size, 0)
+  for at in 0..passage.char_count() {
+    if finished.any(shown => shown.revealed[at].score is none) { continue }
+    for student, shown in own {
+      winner = shown.revealed.get(at)?.score?.winner()
+      if winner is some(side) {
+        leads[student] += if side == :student { 1 } else { -1 }
+      }
+    }
+  }
+
+  students = List.filled_by(own.size, at => Student { name: "{at}", game: own[at].game() })
+  standings = Class.new(training, passage, students).standings()
+  expected = List.filled_by(own.size, at => {
+    ahead = [0, 1, 2, 3].count(other => own[other].is_over() and leads[other] > leads[at])
+    ("{at}", if own[at].is_over() { some(1 + ahead) } else { none })
+  })
+
+  expect standings.map(standing => (standing.name, standing.place_among(standings)))
+    == expected.sorted_by(((_, place)) => place else own.size + 1)
+}
