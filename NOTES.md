@@ -1,8 +1,7 @@
 # Notes
 
 ## Open questions about the spec
-- **What if `--given` disagrees with a saved game?** The game keeps its own opening and carries on, with a line on standard error that says so. Changing the opening would drop scores or give away letters. A number that leaves nothing to guess is still refused.
-- **May a class's games have different openings?** They may, and each student's figures are those of their own report. Places still go by letters won minus letters lost, though a student who was given more had fewer letters to win or lose.
+None.
 
 ## Rules that must always hold
 1. The ranks give my passage back exactly, with its capitals, punctuation and line breaks.
@@ -22,6 +21,7 @@
 15. Games that were saved before there were openings still open, and give the same reports.
 16. What the screen has shown me is in my saved game after a signal that can be caught, or a closed terminal.
 17. `pack` never replaces a passage or a saved game.
+18. A letter that any finished game was given changes nobody's place.
 
 ## Other rules
 - The alphabet is all of Unicode, and is never taken from the passage. A character that no context suggests is guessed after those that one does, in code point order.
@@ -51,6 +51,7 @@
 - For `--given`, a word is a run of characters between whitespace, with something visible in it, so a lone dash or sign is one. The opening is everything before the next word, including whitespace and runs with nothing visible. With 0, there's none.
 - The opening is drawn and wrapped as if it had been played, with blanks below it. The screen then first asks "What comes next?", and its count of revealed characters includes the opening.
 - The report's ranks, packed size and rebuilt text include the opening. With no played letter, the report is still only "No letters were played."
+- If `--given` disagrees with a saved game, the game carries on with its own opening, and a line on standard error says so. A number that leaves nothing to guess is still refused.
 - The number is written in the digits 0 to 9, with no sign, and anything else exits with 2. A number above 0 that leaves nothing to guess exits with 1 and saves nothing. That includes one that only leaves a word of signs, and one of any length.
 
 ### Saved games
@@ -66,7 +67,8 @@
 - A student's name is the file's, without its folders or last extension. A dot at the start doesn't begin an extension. Every control character is shown as its picture, even a tab or a line feed, and names are compared and sorted in that form, by code point. Two games with one name exit with 1.
 - Games are read in the order given, and the first that's unreadable, refused or a repeated name stops the command.
 - The marked passage goes as far as the furthest game. A letter's count is the middle one among the students who played it, or the worse of two middle ones. Giving up is worse than any count. A letter that was given, and that nobody played, is drawn as in an opening.
-- Finished games are placed by letters won minus letters lost. Equal ones share a place (1, 1, 3) and go by name. Unfinished games follow by name.
+- Finished games are placed by letters won minus letters lost, among the letters that all of them played. Equal ones share a place (1, 1, 3) and go by name. Unfinished games follow by name, and their openings have no bearing on places.
+- The line that says that openings differ counts played letters, so not signs or spare whitespace.
 - A student's "Right first time" is a share of their played letters, or `-` if there are none. What each side supplied is a share of all the games' played letters, so the program's guess at a letter counts once for each student who played it. Percentages round down, and counts have commas, as in `play`.
 - A word is the revealed characters between whitespace, as the marked passage draws them, and each occurrence stands alone. The five with the most surprises for all the students are listed, the earliest first among equals. Words with none are left out, and so is an empty list's heading.
 - If no game has a played letter, the report is only "No letters were played."

@@ -63,9 +63,26 @@ fn middle_of(efforts: [Effort]) -> Effort? {
   try best_first.get(efforts.size / 2)
 }
 
-pub data Standing { name: Text, outcome: Outcome, student: Tally, program: Tally }
+fn Class.finished_openings(self) -> List<Size> {
+  @students
+    .filter(student => student.game.efforts.size >= @furthest.size)
+    .map(student => student.game.opening)
+}
 
-fn standing_of(name: Str, shown: Progress) -> Standing {
+// Places count the letters from here on, which are those that every finished game played.
+fn Class.common_start(self) -> Size { @finished_openings().max() else 0 }
+
+// Returns how many letters places count, or none if all the finished games have one opening.
+pub fn Class.common_letter_count(self) -> Size? {
+  start = @common_start()
+  if @finished_openings().all(opening => opening == start) { return none }
+  @furthest.revealed[start..].count(letter => letter.is_in_play)
+}
+
+// Places go by `lead`. The rest is from the student's whole game.
+pub data Standing { name: Text, outcome: Outcome, student: Tally, program: Tally, lead: Int }
+
+fn standing_of(name: Str, shown: Progress, common_start: Size) -> Standing {
   claim result.is_finished() == (shown.revealed.size >= shown.size)
   claim result.name == name, result.outcome == shown.outcome()
   claim result.student == shown.tally(:student), result.program == shown.tally(:program)
@@ -75,25 +92,26 @@ fn standing_of(name: Str, shown: Progress) -> Standing {
     outcome: shown.outcome(),
     student: shown.tally(:student),
     program: shown.tally(:program),
+    lead: shown.lead_from(common_start),
   }
 }
 
 fn Standing.is_finished(self) -> Bool { @outcome != :unfinished }
 
-// Letters won minus letters lost.
-fn Standing.lead(self) -> Int { @student.won - @program.won }
-
 // Returns the finished games, best first, and then the others.
 pub fn Class.standings(self) -> List<Standing> {
   // Each student has one, from their own game.
-  claim is_permutation(
-    result,
-    @students.map(student => standing_of(student.name, @furthest.as_played_in(student.game))),
-  )
+  claim is_permutation(result, @students.map(student => {
+    standing_of(student.name, @furthest.as_played_in(student.game), @common_start())
+  }))
 
-  all = @students.map(student => standing_of(student.name, @furthest.as_played_in(student.game)))
+  start = @common_start()
+  all = @students.map(student => {
+    standing_of(student.name, @furthest.as_played_in(student.game), start)
+  })
+
   all.sorted_by(each => if each.is_finished() {
-    (0, -each.lead(), each.name[..])
+    (0, -each.lead, each.name[..])
   } else {
     (1, 0, each.name[..])
   })
@@ -103,7 +121,7 @@ pub fn Standing.place_among(self, all: [Standing]) -> Int? {
   claim (result is none) == (@outcome == :unfinished)
 
   if not @is_finished() { return none }
-  1 + all.count(other => other.is_finished() and other.lead() > @lead())
+  1 + all.count(other => other.is_finished() and other.lead > @lead)
 }
 
 // One occurrence of a word, and how many surprises its letters gave all the students together.
@@ -131,6 +149,6 @@ pub fn Class.hardest_words(self) -> List<Word> {
 pub proof fn places_follow_the_leads(all: [Standing], one: Standing, other: Standing) {
   require all.has(one), all.has(other)
   claim if one.place_among(all) is some(mine) and other.place_among(all) is some(theirs) {
-    (mine < theirs) == (one.student.won - one.program.won > other.student.won - other.program.won)
+    (mine < theirs) == (one.lead > other.lead)
   }
 }

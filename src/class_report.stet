@@ -16,7 +16,7 @@ pub fn text(class: Class, palette: ColorSupport) -> Text {
   var sections: List<Text> = [
     board.legend(:class).join("\n") + "\nThe class's count is that of its middle student.\n",
     report.marked_passage(class.letters(), :class, palette),
-    standings_table(standings),
+    standings_table(standings) + note_on_openings(class),
     supplied(standings),
   ]
 
@@ -50,6 +50,11 @@ fn standings_table(standings: [Standing]) -> Text {
   }
 
   unicode.format_table(rows, [:right, :left, :left, :right, :right, :right, :right])
+}
+
+fn note_on_openings(class: Class) -> Text {
+  count = class.common_letter_count() else return ""
+  "Openings differ, so places count only the last {count.with_noun("letter", "letters")}.\n"
 }
 
 fn supplied(standings: [Standing]) -> Text {

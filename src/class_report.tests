@@ -68,6 +68,24 @@ test "with different openings, a letter is marked if anyone played it" {
     """
 }
 
+// Each game has one of the openings, and is finished.
+fn note_for(passage: Str, openings: [Size]) -> Text {
+  students = openings.map(opening => Student {
+    name: "{opening}",
+    game: after_typing(passage, "\t".repeat(passage.size), opening).game(),
+  })
+
+  note_on_openings(Class.new(training, passage, students))
+}
+
+test "the line on openings counts played letters, and is only there if they differ" {
+  expect note_for("a b £5\r\n", [4, 2])
+    == "Openings differ, so places count only the last 1 letter.\n"
+  expect note_for("a " + "b".repeat(1000), [0, 2])
+    == "Openings differ, so places count only the last 1,000 letters.\n"
+  expect note_for("a b c", [2, 2]) == ""
+}
+
 fn hardest(passage: Str, games: [(Str, Str)]) -> Text? {
   whole = text(class_of(passage, games), :ansi16)
   try whole.cut_text("%.\n\nHardest words  Surprises\n").1

@@ -40,6 +40,13 @@ pub fn Progress.tally(self, side: Side) -> Tally {
   score.tally(@revealed.filter_map(letter => letter.score), side)
 }
 
+// Letters won minus letters lost, among the revealed characters from `start` on.
+pub fn Progress.lead_from(self, start: Size) -> Int {
+  letters = @revealed[min(start, @revealed.size)..]
+  letters.count(letter => letter.score?.winner() == :student)
+    - letters.count(letter => letter.score?.winner() == :program)
+}
+
 pub table Outcome | word: Str    | sentence: Str {
   student_wins    | "won"        | "You win!"
   program_wins    | "lost"       | "The program wins."
