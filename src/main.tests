@@ -833,6 +833,26 @@ test "a save that fails during play, at any step, is made up for by the next" wi
   })
 }
 
+fn move_folder() {
+  scenarios.main_host().run_function(() => {
+    io.rename("year9", "moved") catch e { panic("{e}") }
+  })
+}
+
+test "a game whose folder has gone still prints its report" with scenarios {
+  with_lesson(() => {
+    game = start_command("play lesson.txt --save year9/game")
+    expect game.wait_for_exit(1s) is none
+    move_folder()
+    game.type_text(anns_keys)
+    game.close_input()
+    expect game.wait_for_exit(5s) == 2
+    expect game.stdout() == run_command("play lesson.txt", input: anns_keys).stdout
+    expect game.stderr()
+      == "nextletter: the game wasn't saved: year9/game: no such file or folder\n"
+  })
+}
+
 test "a signal keeps the piped keys that have arrived whole" with scenarios {
   signal = each(SignalKind.int, :term, :hup, :quit)
   with_tool(() => {
