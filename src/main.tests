@@ -733,6 +733,14 @@ test "a game that an earlier build saved still carries on" with scenarios {
 
 type Stop = key(Text) | signal(SignalKind) | end_of_input
 
+fn Stop.send_to(self, game: scenarios.HostProcess) {
+  match self {
+    :key(key) => game.type_text(key)
+    :signal(signal) => game.signal(signal)
+    :end_of_input => game.close_input()
+  }
+}
+
 test "however a game in a terminal stops, the next screen carries on from there" with scenarios {
   stop = each(
     Stop.key("\u{1b}"),
@@ -750,12 +758,7 @@ test "however a game in a terminal stops, the next screen carries on from there"
     game.type_text("t\tezy")
     expect becomes_true(1s, () => screen_of(game).contains("Not: z y"))
     before = screen_of(game)
-    match stop {
-      :key(key) => game.type_text(key)
-      :signal(signal) => game.signal(signal)
-      :end_of_input => game.close_input()
-    }
-
+    stop.send_to(game)
     expect game.wait_for_exit(5s) == if stop is :signal(signal) { signal.exit_code() } else { 0 }
     next = start_command("play cats -t cats --save game", has_terminal: true)
     expect becomes_true(1s, () => screen_of(next) == before)
@@ -850,6 +853,52 @@ test "a game whose folder has gone still prints its report" with scenarios {
     expect game.stdout() == run_command("play lesson.txt", input: anns_keys).stdout
     expect game.stderr()
       == "nextletter: the game wasn't saved: year9/game: no such file or folder\n"
+  })
+}
+
+type Mishap = moved_folder | full_disk | failing_disk | other_sitting
+
+test "whatever spoils the last save, and however play ends, the report is printed" with scenarios {
+  mishap = each(Mishap.all)
+  (stop, keys) = each(
+    (Stop.key("ght."), "night."),
+    (:key("\u{1b}"), "ni"),
+    (:end_of_input, "ni"),
+    (:signal(:term), "ni"),
+  )
+
+  with_lesson(() => {
+    arguments = "lesson.txt -t other.txt --given 6"
+    game = start_command(
+      "play {arguments} --save year9/game",
+      has_piped_output: true,
+      has_terminal: true,
+    )
+    expect becomes_true(1s, () => screen_of(game).contains("What comes next?"))
+    match mishap {
+      :moved_folder => move_folder()
+      :full_disk => scenarios.main_host().set_disk_fault(:full)
+      :failing_disk => scenarios.main_host().set_disk_fault(:error)
+      :other_sitting => _ = sit("{arguments} --save year9/game", "x")
+    }
+
+    game.type_text("ni")
+    expect becomes_true(1s, () => screen_of(game).contains("ni_"))
+    stop.send_to(game)
+    expect game.wait_for_exit(5s) == 2
+    expect game.stdout() == run_command("play {arguments}", input: keys).stdout
+    expect game.terminal_output().contains("nextletter: the game wasn't saved: year9/game")
+  })
+}
+
+test "a game that wasn't saved says so even if nobody is reading the report" with scenarios {
+  with_lesson(() => {
+    game = start_command("play lesson.txt --save year9/game")
+    expect game.wait_for_exit(1s) is none
+    move_folder()
+    game.close_output()
+    game.close_input()
+    expect game.wait_for_exit(5s) == 2 and game.stderr().contains("the game wasn't saved")
   })
 }
 
