@@ -55,9 +55,9 @@ None.
 - The number is written in the digits 0 to 9, with no sign, and anything else exits with 2. A number above 0 that leaves nothing to guess exits with 1 and saves nothing. That includes one that only leaves a word of signs, and one of any length.
 
 ### Saved games
-- `play --save` saves before the first guess, and again when play stops, even by a signal or a closed terminal. If either save fails, it exits with 2 and prints no report.
+- `play --save` saves before the first guess, and again when play stops, even by a signal or a closed terminal. If the first save fails, it exits with 2 and prints no report. If the last one fails, it prints the report, then says on standard error that the game wasn't saved and why, and exits with 2, even after a signal.
 - In a terminal, it also saves before each frame that shows a new letter or wrong key, so a slow disk delays the screen. If one of those saves fails, play goes on without a word, and the next one tries again.
-- A sitting doesn't replace a game that another has changed since it saved it. It exits with 2, and its unsaved keys are lost.
+- A sitting doesn't replace a game that another has changed since it saved it. That's a failed save, and its unsaved keys are lost.
 - A finished game only prints its report. No keys are read and nothing is saved, so its file may be read-only.
 - SIGINT, SIGTERM, SIGHUP or SIGQUIT keeps the piped keys that have been read. Piped keys that aren't UTF-8 are refused, and the game stays as it was before them all.
 - An empty file isn't a game. A game belongs to a passage's exact text, packed or not, and not to its file's name.

@@ -313,7 +313,14 @@ fn decode_game(lesson: Lesson, path: Path, file: [u8]) -> Game {
   saved_game.decode(lesson, file) catch refusal { fail bad_input(path, refusal.message) }
 }
 
-fn play_and_save(training: Str, passage: Str, opening: Size?, path: Path) -> Contest {
+data NotSaved { cause: io.Error }
+
+fn save_at_end(file: GameFile, shown: Progress) -> NotSaved? {
+  file.save(shown.game()) catch cause { return NotSaved { cause } }
+  none
+}
+
+fn play_and_save(training: Str, passage: Str, opening: Size?, path: Path) -> (Contest, NotSaved?) {
   // No key is taken until the game has been saved, and it's saved again after the last.
   claim before take_keys(_, _) { GameFile.save returned _ }
   claim after take_keys(_, _) returned _ { GameFile.save called }
@@ -336,9 +343,10 @@ fn play_and_save(training: Str, passage: Str, opening: Size?, path: Path) -> Con
     io.print_error("nextletter: this saved game keeps its own opening, so --given is ignored")
   }
 
-  if contest.is_over() and saved.bytes is not none { return contest }
+  if contest.is_over() and saved.bytes is not none { return (contest, none) }
 
   file = GameFile { path, lesson }
+  var unsaved: NotSaved? = none
   with Saves = Sitting.new(contest.shown, saved.bytes) {
     // This finds out that the file can't be written before the student has anything to lose.
     file.save(contest.shown.game())
@@ -346,18 +354,20 @@ fn play_and_save(training: Str, passage: Str, opening: Size?, path: Path) -> Con
     // The screen catches signals too, but not while piped keys are read or the game is saved.
     (on_screen, elsewhere) = sockets.until_signal([:int, :term, :hup, :quit], forever, () => {
       received = take_keys(edit contest, file) catch system.FsError(terminal_failure) {
-        file.save(contest.shown.game())
-        fail terminal_failure
+        unsaved = save_at_end(file, contest.shown)
+        if unsaved is none { fail terminal_failure }
+        return none
       }
 
-      file.save(contest.shown.game())
+      unsaved = save_at_end(file, contest.shown)
       received
     })
 
-    end_by(on_screen else elsewhere)
+    // Ending by the signal would hide the exit code that says that the game wasn't saved.
+    if unsaved is none { end_by(on_screen else elsewhere) }
   }
 
-  contest
+  (contest, unsaved)
 }
 
 fn play_unsaved(training: Str, passage: Str, opening: Size) -> Contest {
@@ -369,12 +379,19 @@ fn play_unsaved(training: Str, passage: Str, opening: Size) -> Contest {
 fn play(training: Str, path: Path, save: Path?, given: WholeNumber?) {
   passage = read_passage(training, path)
   opening = given.map(words => find_opening(path, passage, words))
-  contest = match save {
+  (contest, unsaved) = match save {
     some(game) => play_and_save(training, passage, opening, game)
-    none => play_unsaved(training, passage, opening else 0)
+    none => (play_unsaved(training, passage, opening else 0), none)
   }
 
-  print(report.text(contest.shown, training, terminal.palette(:output)))
+  text = report.text(contest.shown, training, terminal.palette(:output))
+  if unsaved is some(failure) {
+    // A lost game matters more than a lost report, and `print` would end quietly at a closed pipe.
+    io.write_stdout(text) catch _ {}
+    fail failure
+  }
+
+  print(text)
 }
 
 fn read_students(lesson: Lesson, games: Games) -> List<Student> {
@@ -429,6 +446,10 @@ fn main() -> u8 {
       BadInput(e) => io.report(1, "nextletter: {system.unquoted_line(e.message)}")
       SharedPipe(e) => io.report(2, "nextletter: {system.unquoted_line(e.message)}")
       io.Error(e) => io.report(2, "nextletter: {system.unquoted_line(e.unquoted())}")
+      NotSaved(e) => io.report(
+        2,
+        "nextletter: the game wasn't saved: {system.unquoted_line(e.cause.unquoted())}",
+      )
       system.FsError(e) => io.report(2, "nextletter: can't use the terminal: {e}")
       terminal.NoTerminal(e) => io.report(2, "nextletter: {e}")
     }

@@ -700,7 +700,9 @@ test "a forgotten sitting doesn't replace a later one" with scenarios {
     expect becomes_true(1s, () => read_file_bytes("ann.game") is not none)
     report = sit("lesson.txt --save ann.game", anns_keys)
     forgotten.close_input()
-    expect forgotten.wait_for_exit(5s) == 2 and forgotten.stderr().contains("ann.game")
+    expect forgotten.wait_for_exit(5s) == 2 and forgotten.stdout() == "No letters were played.\n"
+    expect forgotten.stderr()
+      == "nextletter: the game wasn't saved: ann.game: it has changed since it was read\n"
     expect sit("lesson.txt --save ann.game", "") == report
   })
 }
