@@ -916,6 +916,14 @@ test "a signal keeps the piped keys that have arrived whole" with scenarios {
   })
 }
 
+test "a piped game ends at its last letter, though the pipe stays open" with scenarios {
+  with_lesson(() => {
+    game = start_command("play lesson.txt")
+    game.type_text(stormy)
+    expect game.wait_for_exit(1s) == 0 and game.stdout().ends_with(stormy)
+  })
+}
+
 test "piped keys that are refused don't change the game" with scenarios {
   with_tool(() => {
     report = sit("cats -t cats --save game", "th")
