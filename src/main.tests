@@ -924,6 +924,38 @@ test "a piped game ends at its last letter, though the pipe stays open" with sce
   })
 }
 
+test "however piped keys arrive, and whatever follows the last, the game ends there" (
+  cuts: List<u8>,
+  after: List<u8>,
+  is_saved: Bool,
+) with scenarios {
+  keys = "ωth\t 猫👍càt sat."
+  arguments = "cats -t empty{if is_saved { " --save game" } else { "" }}"
+  with_tool(() => {
+    game = start_command("play {arguments}")
+    var sent = 0
+    for cut in cuts.first_items(8).map(pick => Int(pick) % keys.size).sorted() {
+      if cut > sent { game.type_bytes(keys.bytes[sent..cut]) }
+      sent = cut
+      expect game.wait_for_exit(1s) is none
+    }
+
+    game.type_bytes(concat([keys.bytes[sent..], after]))
+    expect game.wait_for_exit(1s) == 0 and game.stderr() == ""
+    expect game.stdout() == run_command("play cats -t empty", input: keys).stdout
+    if is_saved {
+      expect run_command("play {arguments}").stdout == game.stdout()
+    }
+  })
+}
+
+test "a passage with nothing to guess waits for no keys" with scenarios {
+  save = each("", " --save game")
+  with_tool(() => {
+    expect start_command("play empty{save}").wait_for_exit(1s) == 0
+  })
+}
+
 test "piped keys that are refused don't change the game" with scenarios {
   with_tool(() => {
     report = sit("cats -t cats --save game", "th")

@@ -35,3 +35,7 @@ mkfifo named
 status=0
 timeout 30 "$PROGRAM" play passage --save named < /dev/null || status=$?
 [ "$status" = 2 ]
+
+# Endless keys don't outlast the game.
+yes "$(printf '\t')" | timeout 5 "$PROGRAM" play passage > report
+grep -q 'The program wins' report
