@@ -59,7 +59,7 @@ None.
 - In a terminal, it also saves before each frame that shows a new letter or wrong key, so a slow disk delays the screen. If one of those saves fails, play goes on without a word, and the next one tries again.
 - A sitting doesn't replace a game that another has changed since it saved it. That's a failed save, and its unsaved keys are lost.
 - A finished game only prints its report. No keys are read and nothing is saved, so its file may be read-only.
-- SIGINT, SIGTERM, SIGHUP or SIGQUIT keeps the piped keys that have been read. Piped keys that aren't UTF-8 are refused, and the game stays as it was before them all.
+- SIGINT, SIGTERM, SIGHUP or SIGQUIT keeps the piped keys that have been read. Piped keys that aren't UTF-8 are refused, and the game stays as it was before them all. But whatever follows the key that ends the game is ignored.
 - An empty file isn't a game. A game belongs to a passage's exact text, packed or not, and not to its file's name.
 - A game holds the passage's checksum, against which someone could test guesses at the whole of what's hidden.
 

@@ -89,9 +89,9 @@ fn read_bytes(path: Path?) -> List<u8> {
 
 fn read_text(path: Path?) -> Text { to_text(path, read_bytes(path)) }
 
-fn to_text(path: Path?, take file: List<u8>) -> Text {
-  file.into_text() else fail bad_input(path, "this isn't text in UTF-8")
-}
+fn to_text(path: Path?, take file: List<u8>) -> Text { file.into_text() else fail not_text(path) }
+
+fn not_text(path: Path?) -> BadInput { bad_input(path, "this isn't text in UTF-8") }
 
 fn unpack(training: Str, path: Path?, file: [u8]) -> Text {
   packed.unpack(training, file) catch refusal { fail bad_input(path, refusal.message) }
@@ -241,23 +241,26 @@ fn rebuild(training: Str, take file: io.Reader) -> Text fails io.Error | numbers
   rebuilder.finish()
 }
 
-// A signal that's caught ends the keys early.
-fn read_keys() -> Text {
-  var input = io.stdin(), keys = List<u8>()
-  loop {
-    piece = input.next() catch io.Error { reason: :canceled, .. } {
-      return to_text(none, keys.trim_partial_char())
+// Takes each character of standard input as a guess, and a tab as giving up, until the passage or
+// the keys run out. A signal that's caught ends the keys early.
+fn play_piped_keys(edit contest: Contest) {
+  var input = io.stdin()
+  while not contest.is_over() {
+    // What's left from the last piece is the start of a character.
+    left = input.buffered().size
+    size = input.fill(left + 1) catch io.Error { reason: :canceled, .. } { return }
+    if size == 0 { return }
+    if size == left { fail not_text(none) }
+
+    keys = input.buffered().trim_partial_char()
+    var at = 0
+    while at < keys.size and not contest.is_over() {
+      (key, key_size) = keys.decode_char(at) else fail not_text(none)
+      if key == '\t' { contest.give_up() } else { contest.guess(key) }
+      at += key_size
     }
 
-    keys.extend(piece else return to_text(none, keys))
-  }
-}
-
-// Takes each character as a guess, and a tab as giving up, until the passage or the keys run out.
-fn play_keys(edit contest: Contest, keys: Str) {
-  for key in keys.chars {
-    if contest.is_over() { break }
-    if key == '\t' { contest.give_up() } else { contest.guess(key) }
+    input.skip(at)
   }
 }
 
@@ -281,7 +284,7 @@ fn play_in_terminal(edit contest: Contest, file: read GameFile?) -> SignalKind? 
 // Returns the signal that closed the screen, if one did.
 fn take_keys(edit contest: Contest, file: read GameFile?) -> SignalKind? {
   if not Terminal.is_terminal(:input) {
-    play_keys(edit contest, read_keys())
+    play_piped_keys(edit contest)
   } else if not contest.is_over() {
     return play_in_terminal(edit contest, file)
   }
