@@ -30,6 +30,12 @@ grep -q 'standard input' message
 [ ! -s printed ]
 [ ! -e x.nl ]
 
+# Nor can a pipe on another descriptor.
+status=0
+echo hello | "$PROGRAM" pack /dev/fd/3 -t /dev/fd/3 -o y.nl 3<&0 < /dev/null || status=$?
+[ "$status" = 2 ]
+[ ! -e y.nl ]
+
 # A game can't be kept in a named pipe, and `play` doesn't wait for one.
 mkfifo named
 status=0
