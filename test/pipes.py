@@ -1,5 +1,5 @@
 #!/usr/bin/env python3
-"""Checks that a command is refused exactly when it would read a pipe on standard input twice."""
+"""Checks that a command is refused exactly when it would read a pipe twice."""
 import itertools
 import os
 import subprocess
@@ -70,3 +70,23 @@ for script, expected in [
 ]:
     code = subprocess.run(script, shell=True, capture_output=True, timeout=30).returncode
     assert code == expected, (script, code)
+
+# So is a pipe that isn't on standard input, for any two inputs and under any two names. Nobody
+# writes to the named one, so a command that opened it would hang.
+Path("named_link").symlink_to("named")
+for arguments, names in itertools.product(
+    [
+        *(" ".join(command) + " {} -t {}" for command in COMMANDS),
+        "play {} --save {}",
+        "play text -t {} --save {}",
+        "class {} {}",
+        "class {} game -t {}",
+        "class text {} game {}",
+        "class text {} -t {}",
+    ],
+    [("/dev/fd/3",) * 2, ("/dev/fd/3", "/dev/fd/4"), ("named",) * 2, ("./named", "named_link")],
+):
+    script = f'echo 1 | timeout 30 "$PROGRAM" {arguments.format(*names)} 3<&0 4<&0 < /dev/null'
+    done = subprocess.run(script, shell=True, capture_output=True)
+    assert (done.returncode, done.stdout) == (2, b""), (script, done)
+    assert b"is a pipe, so" in done.stderr and not Path("saved").exists(), (script, done)
