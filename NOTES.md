@@ -45,7 +45,7 @@ None.
 - The report's rebuilt text shows U+0000 to U+001F as their pictures (␀ to ␟), U+007F as ␡, and U+0080 to U+009F as �. Tabs, line feeds, and a carriage return just before a line feed stay as they are. `unpack` and `rebuild` are exact.
 - `pack` replaces its output file whole or not at all, and refuses to replace the passage or the training text, even one that's redirected to standard input.
 - A file begins as a packed one does if it has the same first three bytes, so one that's cut shorter than that isn't replaced. `pack` looks just before it saves, and doesn't notice a file that's put there during the save itself. Standard output or error may be redirected to any file.
-- A pipe on standard input, under any name, can supply only one of the training text, the command's input, a game and `play`'s keys. A command that needs two from it exits with 2 before it reads, prints or saves anything else. A file that's redirected to standard input can supply them all.
+- A pipe, under whatever names, can supply only one of the training text, the command's input, a game and `play`'s keys. A command that needs two from it exits with 2 before it reads, prints or saves anything else. A file that's redirected to standard input can supply them all.
 
 ### The opening
 - For `--given`, a word is a run of characters between whitespace, with something visible in it, so a lone dash or sign is one. The opening is everything before the next word, including whitespace and runs with nothing visible. With 0, there's none.

@@ -148,9 +148,11 @@ fn refuse_to_replace(input: Path?, output: Path?) {
 }
 
 // Whatever read the pipe first would leave nothing for the other.
-data SharedPipe {
-  message: Text = "standard input is a pipe, so it can supply only one of the training text,"
-    + " the command's input, a game and play's keys",
+data SharedPipe { name: Text }
+
+fn SharedPipe.message(self) -> Text {
+  "{@name} is a pipe, so it can supply only one of the training text, the command's input,"
+    + " a game and play's keys"
 }
 
 // A file that's redirected to standard input is fine, since each name opens it afresh.
@@ -164,11 +166,24 @@ fn refuse_to_share_a_pipe(options: Options) {
   }
 
   if options.train is some(file) { inputs.push(file.path()) }
-  if inputs.size > 1 and inputs.count(input => is_piped_in(input)) > 1 { fail SharedPipe {} }
+
+  var seen = List<io.Stat>()
+  for input in inputs {
+    path: Path = input else "/dev/stdin"
+    pipe = pipe_at(path) else continue
+    if seen.any(other => other.is_same_file(pipe)) {
+      is_piped_in = pipe_at("/dev/stdin")?.is_same_file(pipe) == true
+      fail SharedPipe { name: if is_piped_in { "standard input" } else { path.display() } }
+    }
+
+    seen.push(pipe)
+  }
 }
 
-fn is_piped_in(input: Path?) -> Bool {
-  io.stat("/dev/stdin")?.kind == :pipe and io.is_same_file(input else "/dev/stdin", "/dev/stdin")
+// A path that can't be looked at is reported in its turn, when it's read.
+fn pipe_at(path: Path) -> io.Stat? {
+  found = io.stat(path) catch _ { return none }
+  if found?.kind == :pipe { found } else { none }
 }
 
 type Printer { writer: numbers.Writer }
@@ -447,7 +462,7 @@ fn main() -> u8 {
   run(options) catch failure {
     return match failure {
       BadInput(e) => io.report(1, "nextletter: {system.unquoted_line(e.message)}")
-      SharedPipe(e) => io.report(2, "nextletter: {system.unquoted_line(e.message)}")
+      SharedPipe(e) => io.report(2, "nextletter: {system.unquoted_line(e.message())}")
       io.Error(e) => io.report(2, "nextletter: {system.unquoted_line(e.unquoted())}")
       NotSaved(e) => io.report(
         2,
