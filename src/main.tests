@@ -653,6 +653,24 @@ test "a game that can't be saved doesn't start" with scenarios {
   })
 }
 
+test "a folder is called one, wherever a file is needed" with scenarios {
+  command = each(
+    "play lesson.txt --save",
+    "play lesson.txt -t",
+    "play",
+    "class lesson.txt",
+    "pack lesson.txt -o",
+    "pack -o small",
+    "unpack",
+    "ranks",
+    "rebuild",
+  )
+
+  with_lesson(() => {
+    expect run_command("{command} year9") == refused(2, "year9: it's a folder")
+  })
+}
+
 test "on a full disk, a game doesn't carry on, but a finished one still prints" with scenarios {
   with_lesson(() => {
     report = sit("lesson.txt --save ann.game", anns_keys)
