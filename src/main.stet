@@ -348,7 +348,9 @@ fn play_and_save(training: Str, passage: Str, opening: Size?, path: Path) -> (Co
   claim never uses files except [files.read, GameFile.save]
 
   // A pipe or a device can't be replaced, and reading one might never end.
-  if io.stat(path) is some(found) and found.kind != :file { fail io.error(path, :not_file) }
+  if io.stat(path) is some(found) and found.kind != :file {
+    fail io.error(path, if found.kind == :folder { :is_folder } else { :not_file })
+  }
 
   lesson = Lesson.new(training, passage)
   saved = file_changes.snapshot(path)
