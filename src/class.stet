@@ -70,7 +70,21 @@ fn Class.finished_openings(self) -> List<Size> {
 }
 
 // Places count the letters from here on, which are those that every finished game played.
-fn Class.common_start(self) -> Size { @finished_openings().max() else 0 }
+fn Class.common_start(self) -> Size {
+  // It's where the longest opening of a finished game ends, whatever the others were given.
+  claim every student in @students {
+    if @has_finished(student) { student.game.opening <= result }
+  }
+
+  claim result == 0
+    or any student in @students { @has_finished(student) and student.game.opening == result }
+
+  @finished_openings().max() else 0
+}
+
+spec fn Class.has_finished(self, student: Student) -> Bool {
+  student.game.efforts.size >= @furthest.size
+}
 
 // Returns how many letters places count, or none if all the finished games have one opening.
 pub fn Class.common_letter_count(self) -> Size? {
@@ -86,6 +100,7 @@ fn standing_of(name: Str, shown: Progress, common_start: Size) -> Standing {
   claim result.is_finished() == (shown.revealed.size >= shown.size)
   claim result.name == name, result.outcome == shown.outcome()
   claim result.student == shown.tally(:student), result.program == shown.tally(:program)
+  claim result.lead == shown.lead_from(common_start)
 
   Standing {
     name,
@@ -151,4 +166,23 @@ pub proof fn places_follow_the_leads(all: [Standing], one: Standing, other: Stan
   claim if one.place_among(all) is some(mine) and other.place_among(all) is some(theirs) {
     (mine < theirs) == (one.lead > other.lead)
   }
+}
+
+// The games may only differ in how the characters before `start` went.
+spec fn agree_from(start: Size, one: Game, other: Game) -> Bool {
+  one.opening == other.opening
+    and one.efforts.size == other.efforts.size
+    and every at in start..one.efforts.size { one.efforts[at] == other.efforts[at] }
+}
+
+// However anyone did on the letters that a finished game was given, every lead is the same.
+pub proof fn given_letters_change_no_lead(one: Class, other: Class, given: Student, at: Size) {
+  require identical(one.furthest, other.furthest), at < one.students.size == other.students.size
+  require one.students.has(given), one.has_finished(given)
+  require every each, student in one.students {
+    agree_from(given.game.opening, student.game, other.students[each].game)
+  }
+
+  claim one.furthest.as_played_in(one.students[at].game).lead_from(one.common_start())
+    == other.furthest.as_played_in(other.students[at].game).lead_from(other.common_start())
 }
