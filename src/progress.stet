@@ -42,9 +42,8 @@ pub fn Progress.tally(self, side: Side) -> Tally {
 
 // Letters won minus letters lost, among the revealed characters from `start` on.
 pub fn Progress.lead_from(self, start: Size) -> Int {
-  letters = @revealed[min(start, @revealed.size)..]
-  letters.count(letter => letter.score?.winner() == :student)
-    - letters.count(letter => letter.score?.winner() == :program)
+  scores = @revealed[min(start, @revealed.size)..].filter_map(letter => letter.score)
+  score.tally(scores, :student).won - score.tally(scores, :program).won
 }
 
 pub table Outcome | word: Str    | sentence: Str {
