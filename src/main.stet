@@ -339,6 +339,8 @@ fn save_at_end(file: GameFile, shown: Progress) -> NotSaved? {
 }
 
 fn play_and_save(training: Str, passage: Str, opening: Size?, path: Path) -> (Contest, NotSaved?) {
+  claim if succeeds { result.0.is_for(training, passage) }
+
   // No key is taken until the game has been saved, and it's saved again after the last.
   claim before take_keys(_, _) { GameFile.save returned _ }
   claim after take_keys(_, _) returned _ { GameFile.save called }
@@ -391,6 +393,8 @@ fn play_and_save(training: Str, passage: Str, opening: Size?, path: Path) -> (Co
 }
 
 fn play_unsaved(training: Str, passage: Str, opening: Size) -> Contest {
+  claim if succeeds { result.is_for(training, passage) }
+
   var contest = Contest.new(training, passage, opening)
   with Saves = Sitting.new(contest.shown, none) { end_by(take_keys(edit contest, none)) }
   contest
