@@ -86,7 +86,9 @@ assert standing.split()[:3] == [b"won", won, lost]
 late = run("play", "novel", "--given", str(len(opening)), "--save", "ben.game", given=last_word)
 assert late.split(b"The program's ranks")[1] == report.split(b"The program's ranks")[1]
 assert late.split(b"\nRight first time")[1].split()[0] == b"%d" % len(last_word.decode())
-assert run("class", "novel", "ben.game", "ann.game").count(b"  won  ") == 2
+both = run("class", "novel", "ben.game", "ann.game")
+assert both.count(b"  won  ") == 2
+assert b"places count only the last %d letters." % len(last_word.decode()) in both
 
 # Forty games of 2,000 characters, trained on the novel.
 Path("lesson").write_text(" ".join(words)[:2000])
