@@ -54,6 +54,23 @@ test "a teacher's training text replaces the built-in one" with scenarios {
   })
 }
 
+test "each line has 25 ranks, and a character that training lacked has a high one" with scenarios {
+  with_tool(() => {
+    write_file("cats.txt", "the cat sat. the cat ran. ")
+    expect run_command("ranks - --train cats.txt", input: "The cat sat on the café mat.\n")
+      == CommandResult {
+        stdout: "93 11 1 1 1 1 1 1 2 1 1 2 115 8 4 4 1 1 1 1 1 109 234 1 116\n2 1 2 26\n",
+      }
+  })
+}
+
+test "the first word that isn't a rank is named by its position" with scenarios {
+  with_tool(() => {
+    expect run_command("rebuild -", input: "7 3 0 1\n")
+      == refused(1, "standard input: item 3 isn't a whole number from 1 to 1,112,064")
+  })
+}
+
 test "input that can't be used is refused" with scenarios {
   with_tool(() => {
     write_file("latin", concat(["caf", [0xe9]]))
@@ -94,6 +111,23 @@ test "packing says how well the passage was guessed" with scenarios {
       The first guess was right 25% of the time, and the ranks take 10.00 bits each.
 
       """
+  })
+}
+
+const story =
+  "It is a truth universally acknowledged, that a single man in possession of a good fortune,\n"
+    + "must be in want of a wife.\n"
+
+test "a file that was packed with the built-in training text needs that one" with scenarios {
+  with_tool(() => {
+    write_file("story.txt", story)
+    write_file("cats.txt", "the cat sat. the cat ran. ")
+    packing = run_command("pack story.txt -o story.nl")
+    expect packing.exit_code == 0 and packing.stdout == ""
+    expect packing.stderr.starts_with("Packed 118 characters")
+    expect run_command("unpack story.nl") == CommandResult { stdout: story }
+    expect run_command("unpack story.nl --train cats.txt")
+      == refused(1, "story.nl: this needs the training text that it was packed with (see --train)")
   })
 }
 
@@ -1427,6 +1461,85 @@ test "another number doesn't change a saved game's opening, and the student is t
           "nextletter: this saved game keeps its own opening, so --given is ignored\n"
         },
       }
+  })
+}
+
+test "a game that began on a packed passage carries on with its text, over several lines"
+    with scenarios {
+  with_lesson(() => {
+    write_file("story.txt", story)
+    expect run_command("pack story.txt -o story.nl").exit_code == 0
+    keys = "wman in wpossession of a lgood fzqxortune, mxy"
+    expect sit("story.nl --given 9 --save year9/ann.game", keys) == """
+                It is a truth universally acknowledged, that a single man in
+      you                                                             2111111
+      program                                                         8142+41
+      surprise                                                        P P PP
+
+                possession of a good fortune,↵m
+      you       2111111111111111211111411111111
+      program   +411385211151141+3111+21994+91+
+      surprise  PP   PP    P  P P    PY PPPPP P
+
+                        you  program
+      Letters won        22        1
+      Right first time   34       15
+      Surprises           1       18
+
+      An unfinished game has no winner. Your first guess supplied 89% of the letters.
+      You stopped with 26 characters still hidden.
+
+      The program's ranks, in which capitals and accents count too:
+      7 3 1 2 1 1 1 1 3 5 2 2 1 1 21 1 11 11 1 4 5 18 3 1 3
+      1 22 7 3 12 1 2 4 1 1 1 1 2 3 1 5 2 4 1 1 4 1 1 4 1
+      1 1 1 1 8 1 4 2 11 4 1 21 4 1 1 3 8 5 2 1 1 1 5 1 1
+      4 1 11 3 1 1 1 11 2 1 9 9 4 11 9 4 33
+
+      They pack into 42 bytes. Rebuilt from them alone, the text is:
+      It is a truth universally acknowledged, that a single man in possession of a good fortune,
+      m
+
+      """
+
+    second = run_command(
+      "play story.txt --given 2 --save year9/ann.game",
+      input: "yzust be in\twant of a hlwife.more keys\t",
+    )
+
+    expect second.exit_code == 0 and second.stderr.contains("keeps its own opening")
+    expect second.stdout.cut_text("\n\n").1 == """
+                It is a truth universally acknowledged, that a single man in
+      you                                                             2111111
+      program                                                         8142+41
+      surprise                                                        P P PP
+
+                possession of a good fortune,↵must be in want of a wife.
+      you       2111111111111111211111411111111411111111?111111111131111
+      program   +411385211151141+3111+21994+91++411111612813124212111+1+
+      surprise  PP   PP    P  P P    PY PPPPP PBP     P YP    P      P P
+
+                        you  program
+      Letters won        33        3
+      Right first time   56       28
+      Surprises           3       25
+
+      You win! Your first guess supplied 88% of the letters.
+
+      The program's ranks, in which capitals and accents count too:
+      7 3 1 2 1 1 1 1 3 5 2 2 1 1 21 1 11 11 1 4 5 18 3 1 3
+      1 22 7 3 12 1 2 4 1 1 1 1 2 3 1 5 2 4 1 1 4 1 1 4 1
+      1 1 1 1 8 1 4 2 11 4 1 21 4 1 1 3 8 5 2 1 1 1 5 1 1
+      4 1 11 3 1 1 1 11 2 1 9 9 4 11 9 4 33 13 4 1 1 1 1 1 6
+      1 2 8 1 3 1 2 4 2 1 2 1 1 1 10 1 11 2
+
+      They pack into 51 bytes. Rebuilt from them alone, the text is:
+      It is a truth universally acknowledged, that a single man in possession of a good fortune,
+      must be in want of a wife.
+
+      """
+
+    expect run_command("play story.txt --save year9", input: "it")
+      == refused(2, "year9: it's a folder")
   })
 }
 
