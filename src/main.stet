@@ -13,6 +13,11 @@ import extra/term_ui as ui
 import ./alphabet { Rank }
 import ./class { Class, Student }
 import ./class_report
+import ./commands/common {
+  BadInput, bad_input, decode_game, not_text, print, read_bytes, read_passage, read_text,
+  read_training, unpack,
+}
+import ./commands/pipes { SharedPipe }
 import ./contest { Contest }
 import ./guesser { Guesser }
 import ./model
@@ -32,8 +37,6 @@ claim never uses Guesser.reveal except [play, print_class, ranker.each_block, Re
 
 // Nothing else changes a file, and each of these first looks at what it would replace.
 claim never uses files except [files.read, save_packed, GameFile.save]
-
-const built_in_training: [u8] = embed "training.txt"
 
 // Stores a passage as the number of guesses that each letter took.
 data Options {
@@ -68,41 +71,6 @@ data PackOptions {
 PlayOptions is cli.Cli { save as "--save FILE", given as "--given N" }
 PackOptions is cli.Cli { out as "-o --out FILE" }
 Options is cli.Cli { train as "-t --train FILE", command as "COMMAND" }
-
-// An input was read, but isn't what the command needs.
-data BadInput { message: Text }
-
-fn bad_input(path: Path?, problem: Str) -> BadInput {
-  name = if path is some(named) { named.display() } else { "standard input" }
-  BadInput { message: "{name}: {problem}" }
-}
-
-// Reads standard input if there's no path.
-fn read_bytes(path: Path?) -> List<u8> {
-  var file = io.reader_or_stdin(path), bytes = List<u8>()
-
-  // `read_all` would grow its list by copying, and leave the smaller ones in memory.
-  bytes.reserve_exact(file.size() else 0)
-  while file.next() is some(piece) { bytes.extend(piece) }
-  bytes
-}
-
-fn read_text(path: Path?) -> Text { to_text(path, read_bytes(path)) }
-
-fn to_text(path: Path?, take file: List<u8>) -> Text { file.into_text() else fail not_text(path) }
-
-fn not_text(path: Path?) -> BadInput { bad_input(path, "this isn't text in UTF-8") }
-
-fn unpack(training: Str, path: Path?, file: [u8]) -> Text {
-  packed.unpack(training, file) catch refusal { fail bad_input(path, refusal.message) }
-}
-
-fn read_training(file: cli.File?) -> Text {
-  if file is some(named) { return read_text(named.path()) }
-  built_in_training.utf8() else panic("the built-in training text is UTF-8")
-}
-
-fn print(text: Str) { io.with_stdout(add => add(text)) }
 
 fn save_packed(training: Str, input: Path?, output: Path?) {
   passage = read_text(input)
@@ -145,45 +113,6 @@ fn refuse_to_replace(input: Path?, output: Path?) {
   if output is some(to) and io.stat(to)?.kind == :file and io.is_same_file(from, to) {
     fail bad_input(input, "this is an input, so --out can't replace it")
   }
-}
-
-// Whatever read the pipe first would leave nothing for the other.
-data SharedPipe { name: Text }
-
-fn SharedPipe.message(self) -> Text {
-  "{@name} is a pipe, so it can supply only one of the training text, the command's input,"
-    + " a game and play's keys"
-}
-
-// A file that's redirected to standard input is fine, since each name opens it afresh.
-fn refuse_to_share_a_pipe(options: Options) {
-  var inputs: List<Path?> = match options.command {
-    // The keys come from standard input.
-    :play(passage, PlayOptions { save: none, .. }) => [passage.path(), none]
-    :play(passage, PlayOptions { save: some(game), .. }) => [passage.path(), none, game.path()]
-    :class(passage, games) => ([passage] + games).map(file => some(file.path()))
-    :pack(file, _) | :unpack(file) | :ranks(file) | :rebuild(file) => [file.path()]
-  }
-
-  if options.train is some(file) { inputs.push(file.path()) }
-
-  var seen = List<io.Stat>()
-  for input in inputs {
-    path: Path = input else "/dev/stdin"
-    pipe = pipe_at(path) else continue
-    if seen.any(other => other.is_same_file(pipe)) {
-      is_piped_in = pipe_at("/dev/stdin")?.is_same_file(pipe) == true
-      fail SharedPipe { name: if is_piped_in { "standard input" } else { path.display() } }
-    }
-
-    seen.push(pipe)
-  }
-}
-
-// A path that can't be looked at is reported in its turn, when it's read.
-fn pipe_at(path: Path) -> io.Stat? {
-  found = io.stat(path) catch _ { return none }
-  if found?.kind == :pipe { found } else { none }
 }
 
 type Printer { writer: numbers.Writer }
@@ -312,11 +241,6 @@ fn end_by(received: SignalKind?) {
   if received is some(signal) { Signals.exit_with_signal(signal) }
 }
 
-fn read_passage(training: Str, path: Path) -> Text {
-  file = read_bytes(path)
-  if packed.is_packed(file) { unpack(training, path, file) } else { to_text(path, file) }
-}
-
 // Returns how many characters to give.
 fn find_opening(path: Path, passage: Str, given: WholeNumber) -> Size {
   if given.to_int() is some(words)
@@ -325,10 +249,6 @@ fn find_opening(path: Path, passage: Str, given: WholeNumber) -> Size {
   }
 
   fail bad_input(path, "--given {given} leaves nothing to guess")
-}
-
-fn decode_game(lesson: Lesson, path: Path, file: [u8]) -> Game {
-  saved_game.decode(lesson, file) catch refusal { fail bad_input(path, refusal.message) }
 }
 
 data NotSaved { cause: io.Error }
@@ -445,8 +365,22 @@ fn print_class(training: Str, path: Path, games: Games) {
   print(class_report.text(Class.new(training, passage, students), terminal.palette(:output)))
 }
 
+// Returns all that the command reads, with none for standard input.
+fn Options.inputs(self) -> List<Path?> {
+  var inputs: List<Path?> = match @command {
+    // The keys come from standard input.
+    :play(passage, PlayOptions { save: none, .. }) => [passage.path(), none]
+    :play(passage, PlayOptions { save: some(game), .. }) => [passage.path(), none, game.path()]
+    :class(passage, games) => ([passage] + games).map(file => some(file.path()))
+    :pack(file, _) | :unpack(file) | :ranks(file) | :rebuild(file) => [file.path()]
+  }
+
+  if @train is some(file) { inputs.push(file.path()) }
+  inputs
+}
+
 fn run(options: Options) {
-  refuse_to_share_a_pipe(options)
+  pipes.refuse_to_share(options.inputs())
   training = read_training(options.train)
   match options.command {
     :play(passage, PlayOptions { save, given }) =>
