@@ -1,7 +1,6 @@
 // The command line and the files. Of the other modules, only saving.stet uses the disk.
 import cli
 import file_changes
-import file_details
 import io
 import parallel
 import screen_io { ScreenIo }
@@ -15,14 +14,15 @@ import ./class { Class, Student }
 import ./class_report
 import ./commands/common {
   BadInput, bad_input, decode_game, not_text, print, read_bytes, read_passage, read_text,
-  read_training, unpack,
+  read_training,
 }
+import ./commands/pack { print_unpacked, save_packed }
+import ./commands/pack_output { PackOutput }
 import ./commands/pipes { SharedPipe }
 import ./contest { Contest }
 import ./guesser { Guesser }
 import ./model
 import ./numbers
-import ./packed
 import ./progress { Game, Progress }
 import ./ranker
 import ./rebuilder { Rebuilder }
@@ -36,7 +36,7 @@ import ./screen
 claim never uses Guesser.reveal except [play, print_class, ranker.each_block, Rebuilder.add]
 
 // Nothing else changes a file, and each of these first looks at what it would replace.
-claim never uses files except [files.read, save_packed, GameFile.save]
+claim never uses files except [files.read, PackOutput.save, GameFile.save]
 
 // Stores a passage as the number of guesses that each letter took.
 data Options {
@@ -71,49 +71,6 @@ data PackOptions {
 PlayOptions is cli.Cli { save as "--save FILE", given as "--given N" }
 PackOptions is cli.Cli { out as "-o --out FILE" }
 Options is cli.Cli { train as "-t --train FILE", command as "COMMAND" }
-
-fn save_packed(training: Str, input: Path?, output: Path?) {
-  passage = read_text(input)
-  result = packed.pack(training, passage)
-
-  // This comes last, since a game may have been saved there while the passage was being read.
-  if output is some(path) and not is_safe_output(path) {
-    fail bad_input(path, "this isn't a packed file, so --out can't replace it")
-  }
-
-  io.save_or_print(output, add => add(result.file))
-  io.print_error(result.summary(passage.size))
-}
-
-// Returns whether writing there would destroy nothing but a packed file.
-fn is_safe_output(path: Path) -> Bool {
-  found = io.stat(path) else return true
-  if found.kind != :file or found.size == 0 or is_standard_stream(path) { return true }
-  io.open(path).read_exact(0, packed.magic.size) is some(start) and packed.is_packed(start)
-}
-
-const standard_streams: List<Text> = [
-  "/dev/stdout", "/dev/fd/1", "/proc/self/fd/1", "/dev/stderr", "/dev/fd/2", "/proc/self/fd/2",
-]
-
-// This goes by name because a stream may be redirected to a file. Writing to the stream then adds
-// to that file, but writing to the file's own name replaces it.
-fn is_standard_stream(path: Path) -> Bool {
-  if standard_streams.has(path.display()) { return true }
-  file_details.metadata(path, follow: false)?.kind == :link
-    and standard_streams.has(file_details.link_target(path).utf8_lossy())
-}
-
-fn print_unpacked(training: Str, input: Path?) { print(unpack(training, input, read_bytes(input))) }
-
-// Saving over the training text would make the packed file impossible to unpack.
-fn refuse_to_replace(input: Path?, output: Path?) {
-  // Standard input may have been redirected from a file.
-  from: Path = input else "/dev/stdin"
-  if output is some(to) and io.stat(to)?.kind == :file and io.is_same_file(from, to) {
-    fail bad_input(input, "this is an input, so --out can't replace it")
-  }
-}
 
 type Printer { writer: numbers.Writer }
 
@@ -380,17 +337,15 @@ fn Options.inputs(self) -> List<Path?> {
 }
 
 fn run(options: Options) {
-  pipes.refuse_to_share(options.inputs())
+  inputs = options.inputs()
+  pipes.refuse_to_share(inputs)
   training = read_training(options.train)
   match options.command {
     :play(passage, PlayOptions { save, given }) =>
       play(training, passage.path(), save?.path(), given)
     :class(passage, games) => print_class(training, passage.path(), games)
-    :pack(passage, PackOptions { out }) => {
-      refuse_to_replace(passage.path(), out.path())
-      if options.train is some(file) { refuse_to_replace(file.path(), out.path()) }
-      save_packed(training, passage.path(), out.path())
-    }
+    :pack(passage, PackOptions { out }) =>
+      save_packed(training, passage.path(), PackOutput.new(out.path(), inputs))
     :unpack(file) => print_unpacked(training, file.path())
     :ranks(passage) => print_ranks(training, passage.path())
     :rebuild(ranks) => print_rebuilt(training, ranks.path())
