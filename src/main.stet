@@ -2,27 +2,23 @@
 import cli
 import file_changes
 import io
-import parallel
 import screen_io { ScreenIo }
 import sockets
 import system
 import terminal
 import unix { SignalKind }
 import extra/term_ui as ui
-import ./alphabet { Rank }
-import ./class { Class, Student }
-import ./class_report
+import ./commands/class { Games, print_class }
 import ./commands/common {
-  BadInput, bad_input, decode_game, not_text, print, read_bytes, read_passage, read_text,
-  read_training,
+  BadInput, bad_input, decode_game, not_text, print, read_passage, read_training,
 }
 import ./commands/pack { print_unpacked, save_packed }
 import ./commands/pack_output { PackOutput }
 import ./commands/pipes { SharedPipe }
+import ./commands/ranks { print_ranks }
+import ./commands/rebuild { print_rebuilt }
 import ./contest { Contest }
 import ./guesser { Guesser }
-import ./model
-import ./numbers
 import ./progress { Game, Progress }
 import ./ranker
 import ./rebuilder { Rebuilder }
@@ -52,8 +48,6 @@ type Command =
   | ranks(passage: cli.FileOrDash)  // print how many guesses each character takes
   | rebuild(ranks: cli.FileOrDash)  // print the passage that those numbers stand for
 
-type Games = List<cli.File> where it.size > 0
-
 data PlayOptions {
   save: cli.File?,      // keep the game in this file, or carry on with the one that's there
   given: WholeNumber?,  // start a new game with the first N words already revealed
@@ -71,76 +65,6 @@ data PackOptions {
 PlayOptions is cli.Cli { save as "--save FILE", given as "--given N" }
 PackOptions is cli.Cli { out as "-o --out FILE" }
 Options is cli.Cli { train as "-t --train FILE", command as "COMMAND" }
-
-type Printer { writer: numbers.Writer }
-
-Printer is ranker.Sink {
-  fn received(self) -> ProofOnly<List<Rank>> { @writer.ranks }
-
-  fn add(edit self, ranks: [Rank]) {
-    // It prints just what these ranks add to the text.
-    claim io.printed() is some(text)
-      and numbers.printed(old @writer.ranks, @writer.count) + text
-        == numbers.printed(@writer.ranks, @writer.count)
-
-    @writer.write(ranks)
-    Stdout.write(@writer.text())
-  }
-}
-
-fn print_ranks(training: Str, input: Path?) {
-  passage = read_text(input)
-  var printer = Printer { writer: numbers.Writer.new(passage.char_count()) }
-
-  // `with_stdout` is here to fail if output is lost. Its own function can't be called among
-  // threads.
-  io.with_stdout(_ => { ranker.each_block(training, passage, edit printer) })
-}
-
-fn print_rebuilt(training: Str, input: Path?) {
-  passage = rebuild(training, io.reader_or_stdin(input)) catch numbers.NotARank(e) {
-    fail bad_input(input, "{e}")
-  }
-
-  print(passage)
-}
-
-// Another core reads the numbers in each piece while this one rebuilds from the piece before.
-fn rebuild(training: Str, take file: io.Reader) -> Text fails io.Error | numbers.NotARank {
-  proved require file.position() == 0, file.end == system.no_limit
-  claim never uses files except [files.read]
-
-  // However the file arrives, the passage has its ranks. It's only refused if a word isn't a rank.
-  claim every contents: List<u8> {
-    if io.holds(file.name, contents) {
-      (if succeeds { model.ranks(training, result) == numbers.ranks_in(contents) })
-        and if fails numbers.NotARank(_) { numbers.ranks_in(contents).has(0) }
-    }
-  }
-
-  var reader = numbers.Reader.new(), rebuilder = Rebuilder.new(training)
-  var ready = List<Rank>(), coming = List<Rank>()
-  spec name = file.name
-  while file.fill(1) > 0 {
-    invariant file.name == name, file.end == system.no_limit
-    invariant reader.is_open(), rebuilder.training == training, coming.is_empty()
-    invariant rebuilder.ranks() + ready == numbers.ranks_in(reader.finished)
-    invariant reader.text().size == file.position()
-    invariant every contents: List<u8> {
-      if io.holds(name, contents) { reader.text().is_prefix_of(contents) }
-    }
-
-    piece = file.buffered()
-    _ = parallel.both_complete(() => rebuilder.add(ready), () => reader.read(piece, edit coming))
-    file.skip(piece.size)
-    ready.clear()
-    swap(edit ready, edit coming)
-  }
-
-  reader.finish(edit ready)
-  rebuilder.add(ready)
-  rebuilder.finish()
-}
 
 // Takes each character of standard input as a guess, and a tab as giving up, until the passage or
 // the keys run out. A signal that's caught ends the keys early.
@@ -293,33 +217,6 @@ fn play(training: Str, path: Path, save: Path?, given: WholeNumber?) {
   }
 
   print(text)
-}
-
-fn read_students(lesson: Lesson, games: Games) -> List<Student> {
-  claim if succeeds {
-    every student in result { contest.is_game_of(student.game, lesson.passage) }
-  }
-
-  var students = List<Student>(), names = Set<Text>()
-  for file in games {
-    path = file.path()
-    game = decode_game(lesson, path, read_bytes(path))
-    file_name = path.name() else panic("only a folder has no name")
-    name = class_report.student_name(file_name.bytes.utf8_lossy())
-    if not names.add(name) {
-      fail bad_input(path, "another game already has the name {name}")
-    }
-
-    students.push(Student { name, game })
-  }
-
-  students
-}
-
-fn print_class(training: Str, path: Path, games: Games) {
-  passage = read_passage(training, path)
-  students = read_students(Lesson.new(training, passage), games)
-  print(class_report.text(Class.new(training, passage, students), terminal.palette(:output)))
 }
 
 // Returns all that the command reads, with none for standard input.
