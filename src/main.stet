@@ -2,16 +2,13 @@
 import cli
 import file_changes
 import io
-import screen_io { ScreenIo }
 import sockets
 import system
 import terminal
 import unix { SignalKind }
-import extra/term_ui as ui
 import ./commands/class { Games, print_class }
-import ./commands/common {
-  BadInput, bad_input, decode_game, not_text, print, read_passage, read_training,
-}
+import ./commands/common { BadInput, bad_input, decode_game, print, read_passage, read_training }
+import ./commands/keyboard { show_screen, take_keys }
 import ./commands/pack { print_unpacked, save_packed }
 import ./commands/pack_output { PackOutput }
 import ./commands/pipes { SharedPipe }
@@ -25,7 +22,6 @@ import ./rebuilder { Rebuilder }
 import ./report
 import ./saved_game { Lesson }
 import ./saving { GameFile, Saves, Sitting }
-import ./screen
 
 // The plain guesser gives the same answers as the fast one, so no other claim would notice a
 // command that used it. Outside the contest, it's only for the fast one to fall back on.
@@ -65,57 +61,6 @@ data PackOptions {
 PlayOptions is cli.Cli { save as "--save FILE", given as "--given N" }
 PackOptions is cli.Cli { out as "-o --out FILE" }
 Options is cli.Cli { train as "-t --train FILE", command as "COMMAND" }
-
-// Takes each character of standard input as a guess, and a tab as giving up, until the passage or
-// the keys run out. A signal that's caught ends the keys early.
-fn play_piped_keys(edit contest: Contest) {
-  var input = io.stdin()
-  while not contest.is_over() {
-    // What's left from the last piece is the start of a character.
-    left = input.buffered().size
-    size = input.fill(left + 1) catch io.Error { reason: :canceled, .. } { return }
-    if size == 0 { return }
-    if size == left { fail not_text(none) }
-
-    keys = input.buffered().trim_partial_char()
-    var at = 0
-    while at < keys.size and not contest.is_over() {
-      (key, key_size) = keys.decode_char(at) else fail not_text(none)
-      if key == '\t' { contest.give_up() } else { contest.guess(key) }
-      at += key_size
-    }
-
-    input.skip(at)
-  }
-}
-
-// Undo is off because it would copy the guesser's tables at every key.
-fn play_in_terminal(edit contest: Contest, file: read GameFile?) -> SignalKind? {
-  options = ui.Options { uses_mouse: false }
-  (_, received) = terminal.take_over_output(() => {
-    terminal.full_screen(1s, display => with ScreenIo = display.io() {
-      with ScreenIo = saving.SaveBeforeDrawing { file } {
-        ui.run_without_undo(options, (edit provider) => with ui.View = edit provider {
-          screen.show(edit contest)
-          if file is not none { Saves.note(contest.shown) }
-        })
-      }
-    })
-  })
-
-  received
-}
-
-// Returns the signal that closed the screen, if one did.
-fn take_keys(edit contest: Contest, file: read GameFile?) -> SignalKind? {
-  if not Terminal.is_terminal(:input) {
-    play_piped_keys(edit contest)
-  } else if not contest.is_over() {
-    return play_in_terminal(edit contest, file)
-  }
-
-  none
-}
 
 // This takes effect when main returns, so the report is still printed.
 fn end_by(received: SignalKind?) {
@@ -176,7 +121,9 @@ fn play_and_save(training: Str, passage: Str, opening: Size?, path: Path) -> (Co
 
     // The screen catches signals too, but not while piped keys are read or the game is saved.
     (on_screen, elsewhere) = sockets.until_signal([:int, :term, :hup, :quit], forever, () => {
-      received = take_keys(edit contest, file) catch system.FsError(terminal_failure) {
+      received = take_keys(edit contest, (edit playing, display) => {
+        saving.show_screen(edit playing, display, file)
+      }) catch system.FsError(terminal_failure) {
         unsaved = save_at_end(file, contest.shown)
         if unsaved is none { fail terminal_failure }
         return none
@@ -197,7 +144,7 @@ fn play_unsaved(training: Str, passage: Str, opening: Size) -> Contest {
   claim if succeeds { result.is_for(training, passage) }
 
   var contest = Contest.new(training, passage, opening)
-  with Saves = Sitting.new(contest.shown, none) { end_by(take_keys(edit contest, none)) }
+  end_by(take_keys(edit contest, show_screen))
   contest
 }
 

@@ -6,6 +6,9 @@ import file_changes
 import io
 import screen_io { ScreenIo }
 import tasks
+import terminal
+import ./commands/keyboard
+import ./contest { Contest }
 import ./progress { Game, Progress }
 import ./saved_game { Lesson }
 
@@ -52,15 +55,23 @@ pub fn Sitting.take_noted(edit self) -> Game? { @noted.take() }
 // Any key that changes a game reveals a character or adds a wrong key.
 fn position_of(shown: Progress) -> (Size, Size) { (shown.revealed.size, shown.wrong_keys.size) }
 
-pub data SaveBeforeDrawing { file: read GameFile? }
+pub fn show_screen(edit contest: Contest, display: terminal.Screen, file: GameFile) {
+  with ScreenIo = display.io() {
+    with ScreenIo = SaveBeforeDrawing { file } {
+      keyboard.run_screen(edit contest, shown => Saves.note(shown))
+    }
+  }
+}
 
-pub SaveBeforeDrawing is ScreenIo {
+data SaveBeforeDrawing { file: read GameFile }
+
+SaveBeforeDrawing is ScreenIo {
   forward size, palette, is_full_screen, hold, release, write, read, wait_for_resize, suspend
 
   fn draw(self, text: Str) -> ScreenIo.draw {
     // Play goes on after a failure. If that lasts, the save at the end reports it.
-    if @file is some(file) and Saves.take_noted() is some(game) {
-      file.save(game) catch _ {}
+    if Saves.take_noted() is some(game) {
+      @file.save(game) catch _ {}
     }
 
     ScreenIo.draw(text)
