@@ -1,27 +1,24 @@
 // The command line and the files. Of the other modules, only saving.stet uses the disk.
 import cli
-import file_changes
 import io
-import sockets
 import system
 import terminal
-import unix { SignalKind }
 import ./commands/class { Games, print_class }
 import ./commands/common { BadInput, bad_input, decode_game, print, read_passage, read_training }
+import ./commands/game_file { GameFile }
 import ./commands/keyboard { show_screen, take_keys }
 import ./commands/pack { print_unpacked, save_packed }
 import ./commands/pack_output { PackOutput }
 import ./commands/pipes { SharedPipe }
 import ./commands/ranks { print_ranks }
 import ./commands/rebuild { print_rebuilt }
+import ./commands/saving { Ending, take_keys_and_save }
 import ./contest { Contest }
 import ./guesser { Guesser }
-import ./progress { Game, Progress }
 import ./ranker
 import ./rebuilder { Rebuilder }
 import ./report
 import ./saved_game { Lesson }
-import ./saving { GameFile, Saves, Sitting }
 
 // The plain guesser gives the same answers as the fast one, so no other claim would notice a
 // command that used it. Outside the contest, it's only for the fast one to fall back on.
@@ -62,11 +59,6 @@ PlayOptions is cli.Cli { save as "--save FILE", given as "--given N" }
 PackOptions is cli.Cli { out as "-o --out FILE" }
 Options is cli.Cli { train as "-t --train FILE", command as "COMMAND" }
 
-// This takes effect when main returns, so the report is still printed.
-fn end_by(received: SignalKind?) {
-  if received is some(signal) { Signals.exit_with_signal(signal) }
-}
-
 // Returns how many characters to give.
 fn find_opening(path: Path, passage: Str, given: WholeNumber) -> Size {
   if given.to_int() is some(words)
@@ -79,12 +71,36 @@ fn find_opening(path: Path, passage: Str, given: WholeNumber) -> Size {
 
 data NotSaved { cause: io.Error }
 
-fn save_at_end(file: GameFile, shown: Progress) -> NotSaved? {
-  file.save(shown.game()) catch cause { return NotSaved { cause } }
-  none
+fn play(training: Str, path: Path, save: Path?, given: WholeNumber?) {
+  passage = read_passage(training, path)
+  opening = given.map(words => find_opening(path, passage, words))
+  (contest, ending) = match save {
+    some(game) => play_and_save(training, passage, opening, game)
+    none => play_unsaved(training, passage, opening else 0)
+  }
+
+  // This takes effect when main returns, so the report is still printed.
+  if ending is :signal(signal) { Signals.exit_with_signal(signal) }
+
+  text = report.text(contest.shown, training, terminal.palette(:output))
+  if ending is :not_saved(cause) {
+    // A lost game matters more than a lost report, and `print` would end quietly at a closed pipe.
+    io.write_stdout(text) catch _ {}
+    fail NotSaved { cause }
+  }
+
+  print(text)
 }
 
-fn play_and_save(training: Str, passage: Str, opening: Size?, path: Path) -> (Contest, NotSaved?) {
+fn play_unsaved(training: Str, passage: Str, opening: Size) -> (Contest, Ending) {
+  claim if succeeds { result.0.is_for(training, passage) }
+
+  var contest = Contest.new(training, passage, opening)
+  received = take_keys(edit contest, show_screen)
+  (contest, Ending.after(received))
+}
+
+fn play_and_save(training: Str, passage: Str, opening: Size?, path: Path) -> (Contest, Ending) {
   claim if succeeds { result.0.is_for(training, passage) }
 
   // No key is taken until the game has been saved, and it's saved again after the last.
@@ -95,15 +111,9 @@ fn play_and_save(training: Str, passage: Str, opening: Size?, path: Path) -> (Co
   claim before GameFile.save(_, _) { decode_game never called or decode_game returned _ }
   claim never uses files except [files.read, GameFile.save]
 
-  // A pipe or a device can't be replaced, and reading one might never end.
-  if io.stat(path) is some(found) and found.kind != :file {
-    fail io.error(path, if found.kind == :folder { :is_folder } else { :not_file })
-  }
-
-  lesson = Lesson.new(training, passage)
-  saved = file_changes.snapshot(path)
-  var contest = match saved.bytes {
-    some(file) => Contest.resume(training, passage, decode_game(lesson, path, file))
+  file = GameFile.open(path, Lesson.new(training, passage))
+  var contest = match file.found {
+    some(saved) => Contest.resume(training, passage, decode_game(file.lesson, path, saved))
     none => Contest.new(training, passage, opening else 0)
   }
 
@@ -111,59 +121,8 @@ fn play_and_save(training: Str, passage: Str, opening: Size?, path: Path) -> (Co
     io.print_error("nextletter: this saved game keeps its own opening, so --given is ignored")
   }
 
-  if contest.is_over() and saved.bytes is not none { return (contest, none) }
-
-  file = GameFile { path, lesson }
-  var unsaved: NotSaved? = none
-  with Saves = Sitting.new(contest.shown, saved.bytes) {
-    // This finds out that the file can't be written before the student has anything to lose.
-    file.save(contest.shown.game())
-
-    // The screen catches signals too, but not while piped keys are read or the game is saved.
-    (on_screen, elsewhere) = sockets.until_signal([:int, :term, :hup, :quit], forever, () => {
-      received = take_keys(edit contest, (edit playing, display) => {
-        saving.show_screen(edit playing, display, file)
-      }) catch system.FsError(terminal_failure) {
-        unsaved = save_at_end(file, contest.shown)
-        if unsaved is none { fail terminal_failure }
-        return none
-      }
-
-      unsaved = save_at_end(file, contest.shown)
-      received
-    })
-
-    // Ending by the signal would hide the exit code that says that the game wasn't saved.
-    if unsaved is none { end_by(on_screen else elsewhere) }
-  }
-
-  (contest, unsaved)
-}
-
-fn play_unsaved(training: Str, passage: Str, opening: Size) -> Contest {
-  claim if succeeds { result.is_for(training, passage) }
-
-  var contest = Contest.new(training, passage, opening)
-  end_by(take_keys(edit contest, show_screen))
-  contest
-}
-
-fn play(training: Str, path: Path, save: Path?, given: WholeNumber?) {
-  passage = read_passage(training, path)
-  opening = given.map(words => find_opening(path, passage, words))
-  (contest, unsaved) = match save {
-    some(game) => play_and_save(training, passage, opening, game)
-    none => (play_unsaved(training, passage, opening else 0), none)
-  }
-
-  text = report.text(contest.shown, training, terminal.palette(:output))
-  if unsaved is some(failure) {
-    // A lost game matters more than a lost report, and `print` would end quietly at a closed pipe.
-    io.write_stdout(text) catch _ {}
-    fail failure
-  }
-
-  print(text)
+  ending = take_keys_and_save(edit contest, file)
+  (contest, ending)
 }
 
 // Returns all that the command reads, with none for standard input.

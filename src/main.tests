@@ -6,6 +6,7 @@ import server/scenarios {
   run_command, start_command, write_file,
 }
 import tasks
+import unix { SignalKind }
 import extra/tui
 import ./played { spell }
 
