@@ -1,24 +1,20 @@
-// The command line and the files. Of the other modules, only saving.stet uses the disk.
+// The command line and the exit codes. The commands are in commands/, and no other code uses files.
 import cli
 import io
 import system
 import terminal
 import ./commands/class { Games, print_class }
-import ./commands/common { BadInput, bad_input, decode_game, print, read_passage, read_training }
+import ./commands/common { BadInput, read_training }
 import ./commands/game_file { GameFile }
-import ./commands/keyboard { show_screen, take_keys }
 import ./commands/pack { print_unpacked, save_packed }
 import ./commands/pack_output { PackOutput }
 import ./commands/pipes { SharedPipe }
+import ./commands/play { NotSaved, WholeNumber, play }
 import ./commands/ranks { print_ranks }
 import ./commands/rebuild { print_rebuilt }
-import ./commands/saving { Ending, take_keys_and_save }
-import ./contest { Contest }
 import ./guesser { Guesser }
 import ./ranker
 import ./rebuilder { Rebuilder }
-import ./report
-import ./saved_game { Lesson }
 
 // The plain guesser gives the same answers as the fast one, so no other claim would notice a
 // command that used it. Outside the contest, it's only for the fast one to fall back on.
@@ -46,11 +42,6 @@ data PlayOptions {
   given: WholeNumber?,  // start a new game with the first N words already revealed
 }
 
-// It's kept as text, since it may be too large for an Int.
-type WholeNumber = Text
-  where not it.is_empty() and it.bytes.all(byte => byte.is_digit()),
-    "has to be a whole number from 0 up"
-
 data PackOptions {
   out: cli.FileOrDash,  // where to save the packed passage
 }
@@ -58,72 +49,6 @@ data PackOptions {
 PlayOptions is cli.Cli { save as "--save FILE", given as "--given N" }
 PackOptions is cli.Cli { out as "-o --out FILE" }
 Options is cli.Cli { train as "-t --train FILE", command as "COMMAND" }
-
-// Returns how many characters to give.
-fn find_opening(path: Path, passage: Str, given: WholeNumber) -> Size {
-  if given.to_int() is some(words)
-      and contest.opening_size(passage.char_list(), words) is some(size) {
-    return size
-  }
-
-  fail bad_input(path, "--given {given} leaves nothing to guess")
-}
-
-data NotSaved { cause: io.Error }
-
-fn play(training: Str, path: Path, save: Path?, given: WholeNumber?) {
-  passage = read_passage(training, path)
-  opening = given.map(words => find_opening(path, passage, words))
-  (contest, ending) = match save {
-    some(game) => play_and_save(training, passage, opening, game)
-    none => play_unsaved(training, passage, opening else 0)
-  }
-
-  // This takes effect when main returns, so the report is still printed.
-  if ending is :signal(signal) { Signals.exit_with_signal(signal) }
-
-  text = report.text(contest.shown, training, terminal.palette(:output))
-  if ending is :not_saved(cause) {
-    // A lost game matters more than a lost report, and `print` would end quietly at a closed pipe.
-    io.write_stdout(text) catch _ {}
-    fail NotSaved { cause }
-  }
-
-  print(text)
-}
-
-fn play_unsaved(training: Str, passage: Str, opening: Size) -> (Contest, Ending) {
-  claim if succeeds { result.0.is_for(training, passage) }
-
-  var contest = Contest.new(training, passage, opening)
-  received = take_keys(edit contest, show_screen)
-  (contest, Ending.after(received))
-}
-
-fn play_and_save(training: Str, passage: Str, opening: Size?, path: Path) -> (Contest, Ending) {
-  claim if succeeds { result.0.is_for(training, passage) }
-
-  // No key is taken until the game has been saved, and it's saved again after the last.
-  claim before take_keys(_, _) { GameFile.save returned _ }
-  claim after take_keys(_, _) returned _ { GameFile.save called }
-
-  // A file that's refused isn't saved over.
-  claim before GameFile.save(_, _) { decode_game never called or decode_game returned _ }
-  claim never uses files except [files.read, GameFile.save]
-
-  file = GameFile.open(path, Lesson.new(training, passage))
-  var contest = match file.found {
-    some(saved) => Contest.resume(training, passage, decode_game(file.lesson, path, saved))
-    none => Contest.new(training, passage, opening else 0)
-  }
-
-  if opening is some(asked) and asked != contest.shown.opening {
-    io.print_error("nextletter: this saved game keeps its own opening, so --given is ignored")
-  }
-
-  ending = take_keys_and_save(edit contest, file)
-  (contest, ending)
-}
 
 // Returns all that the command reads, with none for standard input.
 fn Options.inputs(self) -> List<Path?> {
