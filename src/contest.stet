@@ -1,4 +1,5 @@
-// A student and the program guess their way through one passage.
+// A student and the program guess their way through one passage. proofs/contest.stet states the
+// rules, and keys.stet says which guesses are alike.
 part opening, proofs/contest, proofs/opening, proofs/resuming
 
 import ./alphabet { Rank, Symbol, symbol_count, symbols_of, to_char, to_symbol }

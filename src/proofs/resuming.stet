@@ -104,74 +104,6 @@ proof fn letters_differ_only_in_effort(one: Contest, further: Contest) {
   )
 }
 
-pub spec fn Contest.is_for(self, training: Str, passage: Str) -> Bool {
-  @passage == passage.char_list() and @training == symbols_of(training)
-}
-
-// The game has scored just the letters that are in play after its opening, and has stopped where a
-// contest can.
-pub spec fn is_game_of(game: Game, passage: [Char]) -> Bool {
-  end = game.efforts.size
-  follows_space = is_after_space(passage, end)
-  game.opening <= end <= passage.size
-    and (every at, effort in game.efforts {
-      (effort is not none) == (at >= game.opening and is_in_play(passage, at))
-    })
-    and if end == passage.size {
-      game.wrong_keys.is_empty()
-    } else {
-      is_in_play(passage, end) and every key in game.wrong_keys {
-        key_for(key, follows_space) == key and not is_right(key, passage[end], follows_space)
-      }
-    }
-}
-
-spec fn is_in_play(passage: [Char], at: Int) -> Bool {
-  opaque
-  passage.get(at) is some(char)
-    and key_for(char, is_after_space(passage, at)) is not none
-    and any later in at..passage.size { not is_blank(passage[later]) }
-}
-
-spec fn is_scored_by_rule(
-  outcome: Score?,
-  training: [Symbol],
-  passage: [Char],
-  opening: Size,
-  at: Int,
-) -> Bool {
-  if at < opening or not is_in_play(passage, at) { return outcome is none }
-  guesses = guesses_after(training + passage[..at].map(char => to_symbol(char)))
-  outcome is some(scored)
-    and count_in(scored.program) == cost_for(guesses, passage[at], is_after_space(passage, at))
-}
-
-// The model's guesses, in order.
-spec fn guesses_after(seen: [Symbol]) -> [Char] {
-  opaque
-  range_list(0, symbol_count).map(at => to_char(symbol_with_rank(seen, at + 1, symbol_count - 1)))
-}
-
-spec fn symbol_with_rank(seen: [Symbol], rank: Int, last: Symbol) -> Symbol {
-  claim every symbol: Symbol {
-    if symbol <= last and model.rank_of(seen, symbol) == rank {
-      model.rank_of(seen, result) == rank
-    }
-  }
-
-  if last == 0 or model.rank_of(seen, last) == rank { return last }
-  symbol_with_rank(seen, rank, last - 1)
-}
-
-proof fn guesses_follow_the_model(guesser: Guesser) {
-  claim guesses_of(guesser) == guesses_after(guesser.seen)
-
-  prove every at, guess in guesses_of(guesser) { guess == guesses_after(guesser.seen)[at] } by {
-    symbol = symbol_with_rank(guesser.seen, at + 1, symbol_count - 1)
-    model.ranks_differ(guesser.seen, to_symbol(guess), symbol)
-  }
-}
-
 proof fn keys_stand_for_themselves(keys: [Char], follows_space: Bool) {
   require every at, key in keys {
     key_for(key, follows_space) == key and not keys[..at].has(key)
