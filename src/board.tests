@@ -1,4 +1,4 @@
-import ./keys { key_for }
+import ./keys { key_of }
 import ./played as games
 
 fn letter(char: Char, student: Effort = :guessed(1), program: Effort = :guessed(1)) -> Letter {
@@ -80,7 +80,7 @@ fn played(text: Str, given_up: u64) -> List<Letter> {
   var letters = List<Letter>()
   for at, char in text.char_list() {
     effort: Effort = if (given_up >> (at % 64)) & 1 == 1 { :gave_up } else { :guessed(1) }
-    is_in_play = key_for(char, false) is not none
+    is_in_play = key_of(char) is not none
     letters.push(if is_in_play { letter(char, effort) } else { out_of_play(char) })
   }
 

@@ -4,7 +4,7 @@ part opening, proofs/contest, proofs/opening, proofs/resuming
 
 import ./alphabet { Rank, Symbol, symbol_count, symbols_of, to_char, to_symbol }
 import ./guesser { Guesser }
-import ./keys { is_sign, key_for }
+import ./keys { is_sign, is_visible, key_in_play, key_of }
 import ./model { Seen }
 import ./progress { Game, Letter, Progress, are_ranked, symbols_in }
 import ./score { Effort, Score }
@@ -124,26 +124,21 @@ pub fn fits(game: Game, passage: [Char]) -> Bool {
       (game.efforts[done] is not none) == (done >= game.opening and is_in_play(passage, done))
     }
 
-    right_key = if game.opening <= at < text_end { key_for(char, follows_space) } else { none }
+    right_key = if game.opening <= at < text_end { key_in_play(char, follows_space) } else { none }
     if at == game.efforts.size {
       return right_key is not none
-        and game.wrong_keys.all(key => key_for(key, follows_space) == key and key != right_key)
+        and game.wrong_keys.all(key => key_in_play(key, follows_space) == key and key != right_key)
     }
 
     if (game.efforts[at] is none) != (right_key is none) { return false }
-    if char.is_space() or is_text(char) { follows_space = char.is_space() }
+    if char.is_space() or is_visible(char) { follows_space = char.is_space() }
   }
 
   game.efforts.size == passage.size and game.wrong_keys.is_empty()
 }
 
 fn text_end_of(passage: [Char]) -> Size {
-  if passage.find_last_where(char => is_text(char)) is some(at) { at + 1 } else { 0 }
-}
-
-// Returns whether the character is visible, whether or not it has to be guessed.
-fn is_text(char: Char) -> Bool {
-  key_for(char, follows_space: true) is not none or is_sign(char)
+  if passage.find_last_where(char => is_visible(char)) is some(at) { at + 1 } else { 0 }
 }
 
 pub fn Contest.is_over(self) -> Bool { @shown.is_over() }
@@ -154,8 +149,8 @@ pub fn Contest.guess(edit self, char: Char) {
 
   // A guess reveals something exactly when it's on the same key as the hidden letter.
   claim (@shown.revealed.size > old @shown.revealed.size)
-    == (key_for(char, old @follows_space) is some(key)
-      and key == key_for((old self).answer(), old @follows_space))
+    == (key_in_play(char, old @follows_space) is some(key)
+      and key == key_in_play((old self).answer(), old @follows_space))
 
   claim if is_right(char, (old self).answer(), old @follows_space) {
     @has_finished_letter(old self, (old self).cost_of(old @typed + [char]))
@@ -181,8 +176,8 @@ fn Contest.answer(self) -> Char { @passage[@shown.revealed.size] }
 
 // Returns whether the guess is right, and otherwise notes it. Both sides' guesses are judged here.
 fn try_guess(edit wrong_keys: Set<Char>, guess: Char, answer: Char, follows_space: Bool) -> Bool {
-  key = key_for(guess, follows_space) else return false
-  if key == key_for(answer, follows_space) { return true }
+  key = key_in_play(guess, follows_space) else return false
+  if key == key_in_play(answer, follows_space) { return true }
   _ = wrong_keys.add(key)
   false
 }
@@ -242,7 +237,7 @@ fn Contest.needs_guess(self) -> Bool {
 fn Contest.is_answer_in_play(self) -> Bool {
   claim result == is_in_play(@passage, @shown.revealed.size)
 
-  @shown.revealed.size < @text_end and key_for(@answer(), @follows_space) is not none
+  @shown.revealed.size < @text_end and key_in_play(@answer(), @follows_space) is not none
 }
 
 fn Contest.reveal_next(edit self, outcome: Score?) {
@@ -265,5 +260,5 @@ fn Contest.reveal_next(edit self, outcome: Score?) {
   })
 
   @guesser.reveal(char)
-  if char.is_space() or is_text(char) { @follows_space = char.is_space() }
+  if char.is_space() or is_visible(char) { @follows_space = char.is_space() }
 }

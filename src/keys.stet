@@ -2,13 +2,9 @@
 // or to know where a line was wrapped, so characters that share a key on the keyboard are alike.
 import unicode
 
-// Returns the key that stands for the character. Returns none if the character is out of play,
-// because it's invisible, is a sign, or is more space after a space. Nobody has to guess one of
-// those, and nobody is charged for trying it.
-pub fn key_for(char: Char, follows_space: Bool) -> Char? {
-  if char.is_space() {
-    return if follows_space { none } else { ' ' }
-  }
+// Returns the key that stands for the character, or none for a sign or an invisible character.
+pub fn key_of(char: Char) -> Char? {
+  if char.is_space() { return ' ' }
 
   match char {
     '!'..='~' => char.lower_ascii()
@@ -17,9 +13,15 @@ pub fn key_for(char: Char, follows_space: Bool) -> Char? {
     '…' => '.'
     '−' => '-'
     _ if unicode.category(char) is :dash_punctuation => '-'
-    _ if not (unicode.is_letter(char) and is_visible(char)) => none
+    _ if not (unicode.is_letter(char) and fills_a_column(char)) => none
     else => nearest_plain(without_case(without_accents(char)))
   }
+}
+
+// The same, except that more space after a space has no key either. Nobody has to guess a character
+// that has none, and nobody is charged for trying it.
+pub fn key_in_play(char: Char, follows_space: Bool) -> Char? {
+  if follows_space and char.is_space() { none } else { key_of(char) }
 }
 
 // A sign, such as £, ½ or an emoji, is visible but has no key.
@@ -27,19 +29,24 @@ pub fn is_sign(char: Char) -> Bool {
   // No letter is given away as a sign.
   claim if result { not unicode.is_letter(char) }
 
-  key_for(char, false) is none and is_visible(char)
+  key_of(char) is none and fills_a_column(char)
+}
+
+// A visible character is one that has a key, or is a sign. Whitespace isn't one.
+pub fn is_visible(char: Char) -> Bool {
+  not char.is_space() and (key_of(char) is not none or is_sign(char))
 }
 
 // A letter, digit or mark of ASCII always has to be guessed, and no other will do for it, apart
 // from its other case.
 pub proof fn plain_keys_differ(one: Char, other: Char, follows_space: Bool) {
   require one is '!'..='~', other is ' '..='~'
-  claim key_for(one, follows_space) is not none
-  claim (key_for(one, follows_space) == key_for(other, follows_space))
+  claim key_in_play(one, follows_space) is not none
+  claim (key_in_play(one, follows_space) == key_in_play(other, follows_space))
     == (one.lower_ascii() == other.lower_ascii())
 }
 
-fn is_visible(char: Char) -> Bool {
+fn fills_a_column(char: Char) -> Bool {
   unicode.is_printable(char)
     and unicode.char_width(char) > 0
     and not unicode.is_default_ignorable(char)
@@ -66,18 +73,17 @@ table nearest_plain(letter: Char) -> Char {
 }
 
 test "capitals, accents and typographers' marks share the plain keys" {
-  expect "Éa ñ’“—–…\nZ5Ω한".char_list().map(char => key_for(char, false))
+  expect "Éa ñ’“—–…\nZ5Ω한".char_list().map(char => key_of(char))
     == "ea n'\"--. z5ω한".char_list().map(char => some(char))
 }
 
 test "a small letter that has two forms is still on its capital's key" {
-  expect key_for('ſ', false) == 's'
-  expect key_for(each('Σ', 'σ', 'ς'), false) == 'σ'
+  expect key_of('ſ') == 's'
+  expect key_of(each('Σ', 'σ', 'ς')) == 'σ'
 }
 
 test "low quotes, the letter apostrophe and the two-em dash are on plain keys" {
-  expect "„‚ʼ⸺".char_list().map(char => key_for(char, false))
-    == "\"''-".char_list().map(char => some(char))
+  expect "„‚ʼ⸺".char_list().map(char => key_of(char)) == "\"''-".char_list().map(char => some(char))
 }
 
 test "each of Unicode's dashes and Western quotes is on a plain key" {
@@ -86,25 +92,25 @@ test "each of Unicode's dashes and Western quotes is on a plain key" {
   for range in ranges.chunks(2) {
     for code in range[0]..min(range[1] + 1, end) {
       char = Char.of(u32(code)) else panic("only characters have that property")
-      expect key_for(char, false) is some(key) and keys.char_list().has(key)
+      expect key_of(char) is some(key) and keys.char_list().has(key)
     }
   }
 }
 
 test "invisible characters and further spaces are out of play" {
-  expect key_for(each('\u{0}', '\u{1b}', '\u{7f}', '\u{301}', '\u{feff}', '\u{ad}'), false) is none
-  expect key_for(each(' ', '\n', '\t', '\u{a0}'), true) is none
-  expect key_for('a', true) == 'a'
+  expect key_of(each('\u{0}', '\u{1b}', '\u{7f}', '\u{301}', '\u{feff}', '\u{ad}')) is none
+  expect key_in_play(each(' ', '\n', '\t', '\u{a0}'), follows_space: true) is none
+  expect key_in_play('a', follows_space: true) == 'a'
 }
 
 test "typing a character's key, capital or small letter counts as guessing it" {
-  // The contest's proofs assume that `key_for` returns, so this tries every character.
+  // The contest's proofs assume that `key_of` returns, so this tries every character.
   set_time_limit(120s)
   for code in 0..0x11_0000 {
     char = Char.of(u32(code)) else continue
-    key = key_for(char, false) else continue
+    key = key_of(char) else continue
     for typed in [key, unicode.upper_char(char), unicode.lower_char(char)] {
-      expect key_for(typed, false) == key
+      expect key_of(typed) == key
     }
   }
 }
@@ -118,7 +124,7 @@ test "a letter is on a plain key exactly when it's a form of one that's meant to
   for code in 0x80..0x11_0000 {
     char = Char.of(u32(code)) else continue
     if not unicode.is_letter(char) { continue }
-    key = key_for(char, false) else continue
+    key = key_of(char) else continue
     bare = unicode.lower_char(unicode.nfd("{char}").char_list()[0])
     plain = if families.first_where(family => family.has(bare)) is some(family) {
       family[0]
@@ -136,7 +142,7 @@ test "only a letter has a key of its own, and no visible letter goes without one
   set_time_limit(120s)
   for code in 0x80..0x11_0000 {
     char = Char.of(u32(code)) else continue
-    key = key_for(char, false)
+    key = key_of(char)
     if not unicode.is_letter(char) {
       expect [none, ' ', '\'', '"', '.', '-'].has(key)
     } else if unicode.char_width(char) > 0 and not unicode.is_default_ignorable(char) {

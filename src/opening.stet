@@ -28,8 +28,7 @@ pub fn opening_size(passage: [Char], words: Int) -> Size? {
   rest = passage[size..]
 
   // A last word that's all signs would be revealed without a guess.
-  first =
-    rest[..text_end_of(rest)].find_where(char => key_for(char, false) is not none) else return none
+  first = rest[..text_end_of(rest)].find_where(char => key_of(char) is not none) else return none
   proof a_word_lasts_until_whitespace(passage, size, size + first)
   prove is_in_play(passage, size + first)
   size
@@ -54,7 +53,7 @@ fn word_start(passage: [Char], words: Int) -> Size? {
 
     if char.is_space() {
       (run_start, follows_space) = (at + 1, true)
-    } else if follows_space and is_text(char) {
+    } else if follows_space and is_visible(char) {
       if passed == words { return run_start }
       (passed, follows_space) = (passed + 1, false)
     }

@@ -7,7 +7,7 @@ part of contest
 spec fn is_in_play(passage: [Char], at: Int) -> Bool {
   opaque
   passage.get(at) is some(char)
-    and key_for(char, is_after_space(passage, at)) is not none
+    and key_in_play(char, is_after_space(passage, at)) is not none
     and any later in at..passage.size { not is_blank(passage[later]) }
 }
 
@@ -19,7 +19,7 @@ spec fn is_after_space(passage: [Char], at: Int) -> Bool {
 }
 
 spec fn is_blank(char: Char) -> Bool {
-  char.is_space() or (key_for(char, false) is none and not is_sign(char))
+  char.is_space() or (key_of(char) is none and not is_sign(char))
 }
 
 // A character has a score exactly when it's in play and wasn't given. The program's count is then
@@ -50,7 +50,7 @@ pub spec fn is_game_of(game: Game, passage: [Char]) -> Bool {
       game.wrong_keys.is_empty()
     } else {
       is_in_play(passage, end) and every key in game.wrong_keys {
-        key_for(key, follows_space) == key and not is_right(key, passage[end], follows_space)
+        key_in_play(key, follows_space) == key and not is_right(key, passage[end], follows_space)
       }
     }
 }
@@ -77,18 +77,18 @@ spec fn count_in(effort: Effort) -> Int? {
 }
 
 spec fn is_right(guess: Char, answer: Char, follows_space: Bool) -> Bool {
-  key_for(guess, follows_space) is some(key) and key == key_for(answer, follows_space)
+  key_in_play(guess, follows_space) is some(key) and key == key_in_play(answer, follows_space)
 }
 
 spec fn keys_among(guesses: [Char], follows_space: Bool) -> [Char] {
   claim result.size <= guesses.size
   claim every key in result {
-    any guess in guesses { key_for(guess, follows_space) == key }
+    any guess in guesses { key_in_play(guess, follows_space) == key }
   }
 
   last = guesses.last() else return []
   earlier = keys_among(guesses[..guesses.size - 1], follows_space)
-  if key_for(last, follows_space) is some(key) and not earlier.has(key) {
+  if key_in_play(last, follows_space) is some(key) and not earlier.has(key) {
     earlier + [key]
   } else {
     earlier
@@ -136,7 +136,7 @@ proof fn guesses_follow_the_model(guesser: Guesser) {
 spec fn Contest.only_skipped_from(self, from: Int) -> Bool {
   every at, letter in @shown.revealed {
     is_spare_space = letter.char.is_space() and (is_after_space(@passage, at) or at >= @text_end)
-    at < from or (letter.score is none and (is_spare_space or key_for(letter.char, false) is none))
+    at < from or (letter.score is none and (is_spare_space or key_of(letter.char) is none))
   }
 }
 
@@ -161,5 +161,5 @@ spec fn Contest.is_at_a_new_letter(self) -> Bool {
   at = @shown.revealed.size
   @typed.is_empty()
     and at >= @shown.opening
-    and (@is_over() or (at < @text_end and key_for(@passage[at], @follows_space) is not none))
+    and (@is_over() or (at < @text_end and key_in_play(@passage[at], @follows_space) is not none))
 }

@@ -72,7 +72,7 @@ spec fn Contest.is_one_letter_past(self, before: [Letter]) -> Bool {
 // keys.stet, for every character.
 pub proof fn a_stopped_game_fits(contest: Contest) {
   require contest.is_over() or contest.needs_guess()
-  require every key in contest.shown.wrong_keys { key_for(key, contest.follows_space) == key }
+  require every key in contest.shown.wrong_keys { key_in_play(key, contest.follows_space) == key }
   claim is_game_of(contest.shown.game(), contest.passage)
 }
 
@@ -106,7 +106,7 @@ proof fn letters_differ_only_in_effort(one: Contest, further: Contest) {
 
 proof fn keys_stand_for_themselves(keys: [Char], follows_space: Bool) {
   require every at, key in keys {
-    key_for(key, follows_space) == key and not keys[..at].has(key)
+    key_in_play(key, follows_space) == key and not keys[..at].has(key)
   }
 
   claim keys_among(keys, follows_space) == keys
