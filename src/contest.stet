@@ -131,7 +131,7 @@ pub fn fits(game: Game, passage: [Char]) -> Bool {
     }
 
     if (game.efforts[at] is none) != (right_key is none) { return false }
-    if char.is_space() or is_visible(char) { follows_space = char.is_space() }
+    follows_space = follows_space_after(char, follows_space)
   }
 
   game.efforts.size == passage.size and game.wrong_keys.is_empty()
@@ -139,6 +139,12 @@ pub fn fits(game: Game, passage: [Char]) -> Bool {
 
 fn text_end_of(passage: [Char]) -> Size {
   if passage.find_last_where(char => is_visible(char)) is some(at) { at + 1 } else { 0 }
+}
+
+// A position follows a space if nothing visible has come since the last whitespace, or since the
+// start. Given that for a character's position, this returns it for the next.
+fn follows_space_after(char: Char, follows_space: Bool) -> Bool {
+  char.is_space() or (follows_space and not is_visible(char))
 }
 
 pub fn Contest.is_over(self) -> Bool { @shown.is_over() }
@@ -260,5 +266,5 @@ fn Contest.reveal_next(edit self, outcome: Score?) {
   })
 
   @guesser.reveal(char)
-  if char.is_space() or is_visible(char) { @follows_space = char.is_space() }
+  @follows_space = follows_space_after(char, @follows_space)
 }

@@ -52,11 +52,13 @@ fn word_start(passage: [Char], words: Int) -> Size? {
     invariant if follows_space { passed == words_before(passage, run_start) }
 
     if char.is_space() {
-      (run_start, follows_space) = (at + 1, true)
+      run_start = at + 1
     } else if follows_space and is_visible(char) {
       if passed == words { return run_start }
-      (passed, follows_space) = (passed + 1, false)
+      passed += 1
     }
+
+    follows_space = follows_space_after(char, follows_space)
   }
 
   none
