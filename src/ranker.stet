@@ -217,7 +217,7 @@ simd fn Block.try_four(edit self, edit table: AfterFour, numbering: Numbering) {
   prove every miss in misses { position_of(miss) < @ranks.size }
 
   // This ring has the hashes of the next `lead` misses, whose rows are on their way.
-  var hashes = [u64(0); lead], tried = Search {}
+  var hashes = [u64(0); lead], tried = Search.new()
   for at in 0..min(lead, misses.size) {
     invariant every k in 0..at { hashes[k] == hash_of_four(misses[k], @stretch) }
 
@@ -230,7 +230,7 @@ simd fn Block.try_four(edit self, edit table: AfterFour, numbering: Numbering) {
       hashes[k % lead] == hash_of_four(misses[k], @stretch)
     }
 
-    invariant @stretch.misses_before(reached, 1) == at, tried.ids[127] == 0
+    invariant @stretch.misses_before(reached, 1) == at
 
     // The table, the ranks and the second misses are right up to the last miss that was taken.
     invariant four_has_reached(reached, table, @ranks, @second_misses, @stretch, numbering)
@@ -280,14 +280,11 @@ inline fn try_after_four(
   stretch: ProofOnly<Stretch>,
 ) {
   spec at = position_of(miss)
-  proved require is_loaded(ids, stretch, numbering),
-    tried.ids[127] == 0,
-    hash == hash_of_four(miss, stretch)
+  proved require is_loaded(ids, stretch, numbering), hash == hash_of_four(miss, stretch)
   proved require is_first_miss(miss, stretch.misses_before(at, 1), stretch, numbering)
   proved require four_has_reached(at, table, ranks, second_misses, stretch, numbering)
   claim never panics
-  claim four_has_reached(at + 1, table, ranks, second_misses, stretch, numbering),
-    tried.ids[127] == 0
+  claim four_has_reached(at + 1, table, ranks, second_misses, stretch, numbering)
 
   proof has_its_context(ids, stretch, at, numbering)
   proof search.counts_the_names(miss, numbering)
@@ -331,12 +328,12 @@ simd fn Block.try_short(edit self, edit short: ShortContexts, numbering: Numberi
     short.knows(numbering, @stretch.all())
 
   ids = @ids[..]
-  var tried = Search {}
+  var tried = Search.new()
   proof stretches.ends_are_seen(@stretch)
   prove every index, second in @second_misses { is_second_miss(second, index, @stretch, numbering) }
   spec var reached = 0
   for at, second in @second_misses {
-    invariant @stretch.misses_before(reached, 2) == at, tried.ids[127] == 0
+    invariant @stretch.misses_before(reached, 2) == at
 
     // The tables and the ranks are right up to the last miss that was taken.
     invariant short_has_reached(reached, short, @ranks, @stretch, numbering)
@@ -364,14 +361,12 @@ inline fn rank_in_short(
   stretch: ProofOnly<Stretch>,
 ) -> Rank {
   spec at = position_of(second.miss)
-  proved require is_loaded(ids, stretch, numbering), tried.ids[127] == 0
+  proved require is_loaded(ids, stretch, numbering)
   proved require at < stretch.symbols.size,
     is_second_miss(second, stretch.misses_before(at, 2), stretch, numbering)
   proved require short.knows(numbering, stretch.seen_at(at))
   claim never panics
-  claim result == stretch.rank_at(at),
-    short.knows(numbering, stretch.seen_at(at + 1)),
-    tried.ids[127] == 0
+  claim result == stretch.rank_at(at), short.knows(numbering, stretch.seen_at(at + 1))
 
   seen: Seen = proof_only(stretch.seen_at(at))
   tried.start(second.miss)

@@ -146,13 +146,12 @@ simd fn Compact.rebuild(edit self, ranks: [Rank], edit passage: Text, training: 
     model.ranks_after(training, symbols_of(passage)) == earlier + ranks[..result]
   claim if result == ranks.size { @has_read(training + symbols_of(passage)) }
 
-  var hashes = copy @hashes, tried = Search {}
+  var hashes = copy @hashes, tried = Search.new()
   for at, rank in ranks {
     // The tables and the hashes have kept up with the passage, which has the ranks so far.
     invariant @tables.know(@numbering, training + symbols_of(passage)),
       hashes.are_of(training + symbols_of(passage)),
-      model.ranks_after(training, symbols_of(passage)) == earlier + ranks[..at],
-      tried.ids[127] == 0
+      model.ranks_after(training, symbols_of(passage)) == earlier + ranks[..at]
 
     seen: Seen = proof_only(training + symbols_of(passage))
     id = @guess(edit tried, hashes, rank, passage.size, seen) else return at
@@ -174,9 +173,8 @@ inline fn Compact.guess(
   position: Size,
   seen: Seen,
 ) -> Id? {
-  proved require @tables.know(@numbering, seen), hashes.are_of(seen), tried.ids[127] == 0
+  proved require @tables.know(@numbering, seen), hashes.are_of(seen)
   claim never panics
-  claim tried.ids[127] == 0
   claim if result is some(id) {
     @has_rank(id, rank, seen) and @tables.know(@numbering, with_next(id, @numbering, seen))
   }
@@ -234,7 +232,7 @@ inline fn Compact.guess_after_four(
   proved require @tables.know(@numbering, seen), hashes.are_of(seen)
   proved require tried.has_tried(1, @numbering, seen), rank > tried.count
   claim never panics
-  claim tried.ids[127] == 0, identical(@tables.after_six, old @tables.after_six)
+  claim identical(@tables.after_six, old @tables.after_six)
   claim if result is some(id) {
     @has_rank(id, rank, seen)
       and is_missed(id, 1, @numbering, seen)
@@ -274,7 +272,7 @@ inline fn Compact.guess_after_three(
   proved require @tables.know(@numbering, seen), tables.are_hashes_of(hashes, seen)
   proved require tried.has_tried(2, @numbering, seen), rank > tried.count
   claim never panics
-  claim tried.ids[127] == 0, identical(@tables.after_six, old @tables.after_six)
+  claim identical(@tables.after_six, old @tables.after_six)
   claim if result is some(id) {
     @has_rank(id, rank, seen)
       and is_missed(id, 2, @numbering, seen)

@@ -14,9 +14,17 @@ import ./triple { Triple }
 // Ranking guesses until it finds an id, and rebuilding until it reaches a rank.
 pub type Goal = id(Id) | rank(Rank)
 
+// The rows have room for 126 guesses, and this rounds that up to whole vectors.
+const lane_count = 128
+const spare_lane = lane_count - 1
+
 // The guesses so far at one position. Each row has its own stretch of `ids`, with 0 in place of a
-// guess that it lacks or repeats. The last lane is in no stretch, and has to stay 0.
-pub data Search { ids: [Id; 128] = [0; 128], count: Int = 0 }
+// guess that it lacks or repeats. A search is reused without being cleared, since each row
+// overwrites its whole stretch, and puts a 0 in the lane after it.
+pub type Search { pub readonly ids: [Id; lane_count], pub readonly count: Int }
+  // No row reaches this lane. But a symbol that no row lists is ranked by counting over all the
+  // lanes, so anything but 0 here would be counted as a guess.
+  claim @ids[spare_lane] == 0
 
 // Where each row's stretch starts.
 pub const four_at = 3
@@ -25,9 +33,11 @@ pub const two_at = three_at + 7
 pub const one_at = two_at + 15
 pub const anywhere_at = one_at + 31
 
+pub inline fn Search.new() -> Search { Search { ids: [0; lane_count], count: 0 } }
+
 // Starts again, after the guesses of the longest context.
 pub inline fn Search.start(edit self, row: Triple) {
-  claim @ids[..four_at] == ids_in(row), @count == triple.size(row), @ids[127] == (old @ids)[127]
+  claim @ids[..four_at] == ids_in(row), @count == triple.size(row)
 
   for lane in 0..four_at { @ids[lane] = triple.id_at(row, lane) }
   @count = triple.size(row)
@@ -49,7 +59,7 @@ pub inline fn Search.try_row<n>(
   proved require is_current(row, level, numbering, seen)
   proved require @has_tried(level, numbering, seen), goal.is_beyond(level, numbering, seen)
   claim never panics
-  claim @ids[127] == 0, @ids[..four_at] == (old @ids)[..four_at]
+  claim @ids[..four_at] == (old @ids)[..four_at]
   claim if result is some(id) {
     @has_reached(goal, id, numbering, seen)
       and is_missed(id, level, numbering, seen)
@@ -106,9 +116,9 @@ pub inline fn Search.try_row<n>(
 
 // Counts a row's guesses as tried.
 pub inline fn Search.note<n>(edit self, at: Int, ids: [Id; n], numbering: Numbering) {
-  proved require 0 <= at < 128 - n, 0 <= @count <= 128
+  proved require 0 <= at, at + n <= spare_lane, 0 <= @count <= lane_count
   claim never panics
-  claim every k in 0..128 {
+  claim every k in 0..lane_count {
     @ids[k] == if at <= k < at + n { ids[k - at] } else { (old @ids)[k] }
   }
 
@@ -198,8 +208,9 @@ pub simd fn Search.unlisted_guess(self, rank: Rank, numbering: Numbering, seen: 
   }
 }
 
-inline fn Search.listed(self, numbering: Numbering) -> [u32; 128] {
-  var symbols = [u32(0); 128]
+// An id of 0 becomes a symbol above all the real ones, so it's never below one of those.
+inline fn Search.listed(self, numbering: Numbering) -> [u32; lane_count] {
+  var symbols = [u32(0); lane_count]
   for k, id in @ids { symbols[k] = numbering.symbol_of(id) }
   symbols
 }

@@ -6,7 +6,7 @@ import ./lanes { Id }
 import ./mirror { has_learned, is_current, mirrors }
 import ./model { Level, Seen, level_count, row_of }
 import ./numbering as numbered { Numbering }
-import ./search { Goal, Search, anywhere_at, is_missed, one_at, three_at, two_at }
+import ./search { Goal, Search, anywhere_at, four_at, is_missed, one_at, three_at, two_at }
 import ./triple { Triple, lanes_of }
 
 pub const longest_context = 6
@@ -41,7 +41,7 @@ pub inline fn try_table<count, n>(
   proved require at == search.start_of(level), tried.has_tried(level, numbering, seen)
   proved require goal.is_beyond(level, numbering, seen)
   claim never panics
-  claim tried.ids[127] == 0, tried.ids[..3] == (old tried).ids[..3]
+  claim tried.ids[..four_at] == (old tried).ids[..four_at]
   claim if result is some(id) {
     tried.has_reached(goal, id, numbering, seen)
       and is_missed(id, level, numbering, seen)
@@ -140,7 +140,6 @@ pub inline fn ShortContexts.finish(
   proved require @knows(numbering, seen), are_hashes_of(hashes, seen)
   proved require tried.has_tried(2, numbering, seen), goal.is_beyond(2, numbering, seen)
   claim never panics
-  claim tried.ids[127] == 0
   claim if result is some(id) {
     tried.has_reached(goal, id, numbering, seen)
       and is_missed(id, 2, numbering, seen)

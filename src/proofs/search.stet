@@ -35,7 +35,6 @@ pub spec fn Search.has_tried(self, levels: Int, numbering: Numbering, seen: [Sym
   named(@ids[..start_of(levels)], numbering) == model.listed(seen, levels)
     and @count == model.listed(seen, levels).size
     and (levels == 1 or @ids[start_of(levels)] == 0)
-    and @ids[127] == 0
 }
 
 // None of those guesses reaches the goal.
@@ -352,7 +351,7 @@ proof fn counts_as_the_model_does(tried: Search, limit: Int, numbering: Numberin
     == shortlist.count_below(model.listed(seen, level_count), limit)
 
   counts_listed_symbols(tried.ids, limit, numbering)
-  names_one_more(tried.ids, 126, numbering)
-  names_one_more(tried.ids, 127, numbering)
+  names_one_more(tried.ids, spare_lane - 1, numbering)
+  names_one_more(tried.ids, spare_lane, numbering)
   prove named(tried.ids, numbering) == model.listed(seen, level_count)
 }
