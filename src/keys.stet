@@ -3,8 +3,14 @@
 import unicode
 
 // Returns the key that stands for the character, or none for a sign or an invisible character.
-pub fn key_of(char: Char) -> Char? {
-  if char.is_space() { return ' ' }
+pub inline fn key_of(char: Char) -> Char? { key_in_play(char, follows_space: false) }
+
+// The same, except that more space after a space has no key either. Nobody has to guess a character
+// that has none, and nobody is charged for trying it.
+pub fn key_in_play(char: Char, follows_space: Bool) -> Char? {
+  if char.is_space() {
+    return if follows_space { none } else { ' ' }
+  }
 
   match char {
     '!'..='~' => char.lower_ascii()
@@ -18,12 +24,6 @@ pub fn key_of(char: Char) -> Char? {
   }
 }
 
-// The same, except that more space after a space has no key either. Nobody has to guess a character
-// that has none, and nobody is charged for trying it.
-pub fn key_in_play(char: Char, follows_space: Bool) -> Char? {
-  if follows_space and char.is_space() { none } else { key_of(char) }
-}
-
 // A sign, such as £, ½ or an emoji, is visible but has no key.
 pub fn is_sign(char: Char) -> Bool {
   // No letter is given away as a sign.
@@ -34,7 +34,7 @@ pub fn is_sign(char: Char) -> Bool {
 
 // A visible character is one that has a key, or is a sign. Whitespace isn't one.
 pub fn is_visible(char: Char) -> Bool {
-  not char.is_space() and (key_of(char) is not none or is_sign(char))
+  key_in_play(char, follows_space: true) is not none or is_sign(char)
 }
 
 // A letter, digit or mark of ASCII always has to be guessed, and no other will do for it, apart
