@@ -9,6 +9,7 @@ import parallel
 import ./alphabet { Rank, Symbol, symbols_of }
 import ./guesser
 import ./lanes { Id }
+import ./levels { four_level, six_level, through_four, through_six }
 import ./model { Seen }
 import ./numbering as numbered { Numbering }
 import ./search { Search, four_at, ids_in, named }
@@ -230,7 +231,7 @@ simd fn Block.try_four(edit self, edit table: AfterFour, numbering: Numbering) {
       hashes[k % lead] == hash_of_four(misses[k], @stretch)
     }
 
-    invariant @stretch.misses_before(reached, 1) == at
+    invariant @stretch.misses_before(reached, through_six) == at
 
     // The table, the ranks and the second misses are right up to the last miss that was taken.
     invariant four_has_reached(reached, table, @ranks, @second_misses, @stretch, numbering)
@@ -281,7 +282,7 @@ inline fn try_after_four(
 ) {
   spec at = position_of(miss)
   proved require is_loaded(ids, stretch, numbering), hash == hash_of_four(miss, stretch)
-  proved require is_first_miss(miss, stretch.misses_before(at, 1), stretch, numbering)
+  proved require is_first_miss(miss, stretch.misses_before(at, through_six), stretch, numbering)
   proved require four_has_reached(at, table, ranks, second_misses, stretch, numbering)
   claim never panics
   claim four_has_reached(at + 1, table, ranks, second_misses, stretch, numbering)
@@ -333,7 +334,7 @@ simd fn Block.try_short(edit self, edit short: ShortContexts, numbering: Numberi
   prove every index, second in @second_misses { is_second_miss(second, index, @stretch, numbering) }
   spec var reached = 0
   for at, second in @second_misses {
-    invariant @stretch.misses_before(reached, 2) == at
+    invariant @stretch.misses_before(reached, through_four) == at
 
     // The tables and the ranks are right up to the last miss that was taken.
     invariant short_has_reached(reached, short, @ranks, @stretch, numbering)
@@ -363,7 +364,7 @@ inline fn rank_in_short(
   spec at = position_of(second.miss)
   proved require is_loaded(ids, stretch, numbering)
   proved require at < stretch.symbols.size,
-    is_second_miss(second, stretch.misses_before(at, 2), stretch, numbering)
+    is_second_miss(second, stretch.misses_before(at, through_four), stretch, numbering)
   proved require short.knows(numbering, stretch.seen_at(at))
   claim never panics
   claim result == stretch.rank_at(at), short.knows(numbering, stretch.seen_at(at + 1))
@@ -371,7 +372,7 @@ inline fn rank_in_short(
   seen: Seen = proof_only(stretch.seen_at(at))
   tried.start(second.miss)
   tried.note(four_at, second.after_four, numbering)
-  prove tried.has_tried(2, numbering, seen) by {
+  prove tried.has_tried(through_four, numbering, seen) by {
     search.counts_the_names(second.miss, numbering)
     search.names_join(ids_in(second.miss), second.after_four[..7], numbering)
   }

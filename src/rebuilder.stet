@@ -6,6 +6,7 @@ part proofs/rebuilder
 import ./alphabet { Rank, Symbol, symbols_of, to_char }
 import ./guesser { Guesser }
 import ./lanes { Id, id_of }
+import ./levels { six_level, through_four, through_six }
 import ./model { Seen }
 import ./numbering as numbered { Numbering }
 import ./ranker
@@ -230,12 +231,12 @@ inline fn Compact.guess_after_four(
   seen: Seen,
 ) -> Id? {
   proved require @tables.know(@numbering, seen), hashes.are_of(seen)
-  proved require tried.has_tried(1, @numbering, seen), rank > tried.count
+  proved require tried.has_tried(through_six, @numbering, seen), rank > tried.count
   claim never panics
   claim identical(@tables.after_six, old @tables.after_six)
   claim if result is some(id) {
     @has_rank(id, rank, seen)
-      and is_missed(id, 1, @numbering, seen)
+      and is_missed(id, through_six, @numbering, seen)
       and six_knows(@tables.after_six, @numbering, seen)
       and tables.knows(@tables.after_four, @numbering, with_next(id, @numbering, seen))
       and @tables.short.knows(@numbering, with_next(id, @numbering, seen))
@@ -270,12 +271,12 @@ inline fn Compact.guess_after_three(
   seen: Seen,
 ) -> Id? {
   proved require @tables.know(@numbering, seen), tables.are_hashes_of(hashes, seen)
-  proved require tried.has_tried(2, @numbering, seen), rank > tried.count
+  proved require tried.has_tried(through_four, @numbering, seen), rank > tried.count
   claim never panics
   claim identical(@tables.after_six, old @tables.after_six)
   claim if result is some(id) {
     @has_rank(id, rank, seen)
-      and is_missed(id, 2, @numbering, seen)
+      and is_missed(id, through_four, @numbering, seen)
       and six_knows(@tables.after_six, @numbering, seen)
       and tables.knows(@tables.after_four, @numbering, seen)
       and @tables.short.knows(@numbering, with_next(id, @numbering, seen))

@@ -5,6 +5,9 @@ import masks
 import ./alphabet { Rank, Symbol }
 import ./habit
 import ./lanes { Id, guess_at, id_of, mask_where }
+import ./levels {
+  anywhere_level, four_level, one_level, six_level, three_level, through_six, two_level,
+}
 import ./mirror { current_tag, has_learned, is_current }
 import ./model { Level, Seen, level_count }
 import ./numbering as numbered { Numbering }

@@ -3,6 +3,9 @@ part proofs/tables
 
 import ./alphabet { Symbol }
 import ./lanes { Id }
+import ./levels {
+  anywhere_level, four_level, one_level, six_level, three_level, through_four, two_level,
+}
 import ./mirror { has_learned, is_current, mirrors }
 import ./model { Level, Seen, level_count, row_of }
 import ./numbering as numbered { Numbering }
@@ -138,11 +141,12 @@ pub inline fn ShortContexts.finish(
   seen: Seen,
 ) -> Id? {
   proved require @knows(numbering, seen), are_hashes_of(hashes, seen)
-  proved require tried.has_tried(2, numbering, seen), goal.is_beyond(2, numbering, seen)
+  proved require tried.has_tried(through_four, numbering, seen),
+    goal.is_beyond(through_four, numbering, seen)
   claim never panics
   claim if result is some(id) {
     tried.has_reached(goal, id, numbering, seen)
-      and is_missed(id, 2, numbering, seen)
+      and is_missed(id, through_four, numbering, seen)
       and @knows(numbering, with_next(id, numbering, seen))
   } else {
     identical(self, old self)
@@ -150,18 +154,24 @@ pub inline fn ShortContexts.finish(
       and goal.is_beyond(level_count, numbering, seen)
   }
 
-  third = try_table(edit @after_three, hashes[3], edit tried, three_at, goal, numbering, seen)
-  if third is some(id) { return @insert_from(4, hashes, id, numbering, seen) }
+  by_three = try_table(edit @after_three, hashes[3], edit tried, three_at, goal, numbering, seen)
+  if by_three is some(id) {
+    return @insert_before(three_level, hashes, id, numbering, seen)
+  }
 
-  fourth = try_table(edit @after_two, hashes[2], edit tried, two_at, goal, numbering, seen)
-  if fourth is some(id) { return @insert_from(3, hashes, id, numbering, seen) }
+  by_two = try_table(edit @after_two, hashes[2], edit tried, two_at, goal, numbering, seen)
+  if by_two is some(id) {
+    return @insert_before(two_level, hashes, id, numbering, seen)
+  }
 
-  fifth = try_table(edit @after_one, hashes[1], edit tried, one_at, goal, numbering, seen)
-  if fifth is some(id) { return @insert_from(2, hashes, id, numbering, seen) }
+  by_one = try_table(edit @after_one, hashes[1], edit tried, one_at, goal, numbering, seen)
+  if by_one is some(id) {
+    return @insert_before(one_level, hashes, id, numbering, seen)
+  }
 
   id = try tried.try_row(edit @anywhere, 0, anywhere_at, goal, numbering, seen)
   proof anywhere_learns(@anywhere, id, numbering, seen)
-  @insert_from(1, hashes, id, numbering, seen)
+  @insert_before(anywhere_level, hashes, id, numbering, seen)
 }
 
 pub simd fn ShortContexts.learn_unlisted(
@@ -175,46 +185,53 @@ pub simd fn ShortContexts.learn_unlisted(
   proved require is_missed(id, level_count, numbering, seen)
   claim @knows(numbering, with_next(id, numbering, seen))
 
-  _ = @insert_from(0, hashes, id, numbering, seen)
+  _ = @insert_before(level_count, hashes, id, numbering, seen)
 }
 
-// Adds the id to the rows for contexts of at least this length, and returns it.
-inline fn ShortContexts.insert_from(
+// Adds the id to each row that was tried before this level, and returns it. That's the level that
+// guessed it, or `level_count` if none did.
+inline fn ShortContexts.insert_before(
   edit self,
-  length: Int,
+  level: Int,
   hashes: ShortHashes,
   id: Id,
   numbering: Numbering,
   seen: Seen,
 ) -> Id {
   spec next = with_next(id, numbering, seen)
-  proved require 0 <= length <= 4, are_hashes_of(hashes, seen)
-  proved require is_missed(id, level_count - length, numbering, seen)
+  proved require three_level <= level <= level_count, are_hashes_of(hashes, seen)
+  proved require is_missed(id, level, numbering, seen)
 
-  // The next shorter context guessed it, and is the only one that has learned from it.
-  proved require length == 0 or not is_missed(id, level_count - length + 1, numbering, seen)
-  proved require knows(@after_three, numbering, if length == 4 { next } else { seen })
-  proved require knows(@after_two, numbering, if length == 3 { next } else { seen })
-  proved require knows(@after_one, numbering, if length == 2 { next } else { seen })
-  proved require is_current(@anywhere, 5, numbering, if length == 1 { next } else { seen })
-  claim result == id, is_missed(id, 2, numbering, seen), @knows(numbering, next)
+  // The level that guessed it is the only one that has learned from it.
+  proved require level == level_count or not is_missed(id, level + 1, numbering, seen)
+  proved require knows(@after_three, numbering, if level == three_level { next } else { seen })
+  proved require knows(@after_two, numbering, if level == two_level { next } else { seen })
+  proved require knows(@after_one, numbering, if level == one_level { next } else { seen })
+  proved require is_current(
+    @anywhere,
+    anywhere_level,
+    numbering,
+    if level == anywhere_level { next } else { seen },
+  )
+  claim result == id, is_missed(id, through_four, numbering, seen), @knows(numbering, next)
 
   proof short_are_not_asked(self, id, numbering, seen)
-  if length <= 3 { insert(edit @after_three, hashes[3], id, numbering, seen) }
-  if length <= 2 { insert(edit @after_two, hashes[2], id, numbering, seen) }
-  if length <= 1 { insert(edit @after_one, hashes[1], id, numbering, seen) }
-  if length == 0 { insert_anywhere(edit @anywhere, id, numbering, seen) }
+  if level > three_level { insert(edit @after_three, hashes[3], id, numbering, seen) }
+  if level > two_level { insert(edit @after_two, hashes[2], id, numbering, seen) }
+  if level > one_level { insert(edit @after_one, hashes[1], id, numbering, seen) }
+  if level > anywhere_level { insert_anywhere(edit @anywhere, id, numbering, seen) }
   id
 }
 
 inline fn insert_anywhere(edit row: [u16; 64], id: Id, numbering: Numbering, seen: Seen) {
-  proved require is_current(row, 5, numbering, seen), is_missed(id, level_count, numbering, seen)
-  claim is_current(row, 5, numbering, with_next(id, numbering, seen))
+  proved require is_current(row, anywhere_level, numbering, seen),
+    is_missed(id, level_count, numbering, seen)
+  claim is_current(row, anywhere_level, numbering, with_next(id, numbering, seen))
 
-  prove model.context(seen, 5) == 0
+  prove model.context(seen, anywhere_level) == 0
   lanes.insert(edit row, 0, id)
   proof {
     model.listed_by_level(seen, numbering.symbol_of(id))
-    mirror.inserting_learns(old row, row, id, 5, numbering, seen)
+    mirror.inserting_learns(old row, row, id, anywhere_level, numbering, seen)
   }
 }

@@ -50,7 +50,7 @@ spec fn Block.is_ready(self, numbering: Numbering) -> Bool {
 spec fn Block.has_tried_six(self, numbering: Numbering) -> Bool {
   @ranks.size == @stretch.symbols.size
     and is_loaded(@ids, @stretch, numbering)
-    and @stretch.is_ranked(@ranks, @ranks.size, 1)
+    and @stretch.is_ranked(@ranks, @ranks.size, through_six)
     and are_first_misses(@misses, @miss_count, @stretch, @ranks.size, numbering)
 }
 
@@ -58,9 +58,9 @@ spec fn Block.has_tried_six(self, numbering: Numbering) -> Bool {
 spec fn is_first_miss(miss: Miss, index: Int, stretch: Stretch, numbering: Numbering) -> Bool {
   opaque
   at = position_of(miss)
-  stretch.is_missed(at, 1)
-    and stretch.misses_before(at, 1) == index
-    and named(ids_in(miss), numbering) == model.listed(stretch.seen_at(at), 1)
+  stretch.is_missed(at, through_six)
+    and stretch.misses_before(at, through_six) == index
+    and named(ids_in(miss), numbering) == model.listed(stretch.seen_at(at), through_six)
 }
 
 spec fn are_first_misses(
@@ -71,7 +71,7 @@ spec fn are_first_misses(
   numbering: Numbering,
 ) -> Bool {
   opaque
-  count == stretch.misses_before(end, 1)
+  count == stretch.misses_before(end, through_six)
     and count <= misses.size
     and every index in 0..count { is_first_miss(misses[index], index, stretch, numbering) }
 }
@@ -87,7 +87,7 @@ spec fn six_has_reached(
 ) -> Bool {
   six_knows(table, numbering, stretch.seen_at(end))
     and count <= end
-    and stretch.is_ranked(ranks, end, 1)
+    and stretch.is_ranked(ranks, end, through_six)
     and are_first_misses(misses, count, stretch, end, numbering)
 }
 
@@ -113,7 +113,7 @@ proof fn six_takes_a_step(
   require is_loaded(ids, stretch, numbering), are_hashed(hashes, ids, numbering)
   require six_has_reached(at, table, ranks, misses, count, stretch, numbering)
   require after.rows
-    == table.rows.with_item_at(model.row_of(0, hashes[at]), triple.rewarded(row, id))
+    == table.rows.with_item_at(model.row_of(six_level, hashes[at]), triple.rewarded(row, id))
 
   claim six_has_reached(
     at + 1,
@@ -136,7 +136,7 @@ proof fn six_takes_a_step(
 
 spec fn hash_of_four(miss: Miss, stretch: Stretch) -> u64 {
   opaque
-  model.context(stretch.seen_at(position_of(miss)), 1)
+  model.context(stretch.seen_at(position_of(miss)), four_level)
 }
 
 spec fn is_second_miss(
@@ -147,11 +147,11 @@ spec fn is_second_miss(
 ) -> Bool {
   opaque
   at = position_of(second.miss)
-  stretch.is_missed(at, 2)
-    and stretch.misses_before(at, 2) == index
+  stretch.is_missed(at, through_four)
+    and stretch.misses_before(at, through_four) == index
     and second.after_four[7] == 0
     and named(ids_in(second.miss) + second.after_four[..7], numbering)
-      == model.listed(stretch.seen_at(at), 2)
+      == model.listed(stretch.seen_at(at), through_four)
 }
 
 spec fn are_second_misses(
@@ -161,14 +161,14 @@ spec fn are_second_misses(
   numbering: Numbering,
 ) -> Bool {
   opaque
-  misses.size == stretch.misses_before(end, 2)
+  misses.size == stretch.misses_before(end, through_four)
     and every index, miss in misses { is_second_miss(miss, index, stretch, numbering) }
 }
 
 spec fn Block.has_tried_four(self, numbering: Numbering) -> Bool {
   @ranks.size == @stretch.symbols.size
     and is_loaded(@ids, @stretch, numbering)
-    and @stretch.is_ranked(@ranks, @ranks.size, 2)
+    and @stretch.is_ranked(@ranks, @ranks.size, through_four)
     and are_second_misses(@second_misses, @stretch, @ranks.size, numbering)
 }
 
@@ -183,8 +183,8 @@ spec fn four_has_reached(
   0 <= end <= ranks.size
     and ranks.size == stretch.symbols.size
     and compact.knows(table, numbering, stretch.seen_at(end))
-    and stretch.is_ranked(ranks, ranks.size, 1)
-    and stretch.is_ranked(ranks, end, 2)
+    and stretch.is_ranked(ranks, ranks.size, through_six)
+    and stretch.is_ranked(ranks, end, through_four)
     and are_second_misses(misses, stretch, end, numbering)
 }
 
@@ -201,13 +201,13 @@ proof fn four_skips(
 ) {
   require is_loaded(ids, stretch, numbering),
     four_has_reached(from, table, ranks, misses, stretch, numbering)
-  require stretch.is_missed(to, 1) or to == ranks.size
-  require stretch.misses_before(from, 1) == stretch.misses_before(to, 1)
+  require stretch.is_missed(to, through_six) or to == ranks.size
+  require stretch.misses_before(from, through_six) == stretch.misses_before(to, through_six)
   decreases ranks.size - from
   claim four_has_reached(to, table, ranks, misses, stretch, numbering)
 
   if from < to {
-    stretches.misses_only_grow(stretch, from, to, 1)
+    stretches.misses_only_grow(stretch, from, to, through_six)
     has_its_context(ids, stretch, from, numbering)
     model.listed_by_level(stretch.seen_at(from), stretch.symbols[from])
 
@@ -227,7 +227,7 @@ spec fn short_has_reached(
   0 <= end <= ranks.size
     and ranks.size == stretch.symbols.size
     and short.knows(numbering, stretch.seen_at(end))
-    and stretch.is_ranked(ranks, ranks.size, 2)
+    and stretch.is_ranked(ranks, ranks.size, through_four)
     and every at in 0..end { ranks[at] == stretch.rank_at(at) }
 }
 
@@ -242,15 +242,15 @@ proof fn short_skips(
 ) {
   require is_loaded(ids, stretch, numbering),
     short_has_reached(from, short, ranks, stretch, numbering)
-  require stretch.is_missed(to, 2) or to == ranks.size
-  require stretch.misses_before(from, 2) == stretch.misses_before(to, 2)
+  require stretch.is_missed(to, through_four) or to == ranks.size
+  require stretch.misses_before(from, through_four) == stretch.misses_before(to, through_four)
   decreases ranks.size - from
   claim short_has_reached(to, short, ranks, stretch, numbering)
 
   if from > to {
-    stretches.misses_only_grow(stretch, to, from, 2)
+    stretches.misses_only_grow(stretch, to, from, through_four)
   } else if from < to {
-    stretches.misses_only_grow(stretch, from, to, 2)
+    stretches.misses_only_grow(stretch, from, to, through_four)
     compact.short_are_not_asked(
       short,
       ids[from + longest_context],

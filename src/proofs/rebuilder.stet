@@ -60,13 +60,13 @@ proof fn promoting_is_enough(
   numbering: Numbering,
   seen: [Symbol],
 ) {
-  hash = model.context(seen, 0)
+  hash = model.context(seen, six_level)
   row = tables.own_row(before.after_six, hash)
   id = triple.id_at(row, lane)
 
   require before.know(numbering, seen), id != 0
   require after.rows
-    == before.after_six.rows.with_item_at(model.row_of(0, hash), triple.promoted(row, lane))
+    == before.after_six.rows.with_item_at(model.row_of(six_level, hash), triple.promoted(row, lane))
 
   claim numbering.is_used(id), model.rank_of(seen, numbering.symbol_of(id)) == lane + 1
   claim six_knows(after, numbering, with_next(id, numbering, seen))

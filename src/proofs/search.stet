@@ -10,15 +10,15 @@ pub spec fn start_of(level: Int) -> Int {
 
 pub spec fn level_at(at: Int) -> Level {
   if at == four_at {
-    1
+    four_level
   } else if at == three_at {
-    2
+    three_level
   } else if at == two_at {
-    3
+    two_level
   } else if at == one_at {
-    4
+    one_level
   } else {
-    5
+    anywhere_level
   }
 }
 
@@ -30,11 +30,11 @@ pub spec fn named(ids: [Id], numbering: Numbering) -> [u32] {
 
 // The search has made the guesses of this many levels.
 pub spec fn Search.has_tried(self, levels: Int, numbering: Numbering, seen: [Symbol]) -> Bool {
-  require 1 <= levels <= level_count
+  require through_six <= levels <= level_count
 
   named(@ids[..start_of(levels)], numbering) == model.listed(seen, levels)
     and @count == model.listed(seen, levels).size
-    and (levels == 1 or @ids[start_of(levels)] == 0)
+    and (levels == through_six or @ids[start_of(levels)] == 0)
 }
 
 // None of those guesses reaches the goal.
@@ -174,11 +174,11 @@ pub spec fn ids_in(row: Triple) -> [Id] {
 
 // The longest context's row gives the first guesses.
 pub proof fn triple_lists_its_level(row: Triple, id: Id, numbering: Numbering, seen: [Symbol]) {
-  require is_current(triple.lanes_of(row), 0, numbering, seen),
-    triple.tag_of(row) == current_tag(seen, 0)
-  claim named(ids_in(row), numbering) == model.listed(seen, 1)
+  require is_current(triple.lanes_of(row), six_level, numbering, seen),
+    triple.tag_of(row) == current_tag(seen, six_level)
+  claim named(ids_in(row), numbering) == model.listed(seen, through_six)
   claim every lane in 0..3 {
-    (triple.id_at(row, lane) != 0) == (lane < model.listed(seen, 1).size)
+    (triple.id_at(row, lane) != 0) == (lane < model.listed(seen, through_six).size)
   }
 
   claim every lane in 0..3 {
@@ -188,19 +188,23 @@ pub proof fn triple_lists_its_level(row: Triple, id: Id, numbering: Numbering, s
   }
 
   claim if numbering.is_used(id) {
-    id != 0 and is_missed(id, 1, numbering, seen) == (triple.rank_in(row, id) == triple.missed)
+    id != 0
+      and is_missed(id, through_six, numbering, seen) == (triple.rank_in(row, id) == triple.missed)
   }
 
-  (four, ids, tag) = (triple.lanes_of(row), ids_in(row) + [0], current_tag(seen, 0))
+  (four, ids, tag) = (triple.lanes_of(row), ids_in(row) + [0], current_tag(seen, six_level))
   prove every k in 0..4 { ids[k] == id_of(guess_at(four, tag, k)) }
   prove model.listed(seen, 0) == [] and named([], numbering) == []
-  row_lists_its_level([], four, ids, 0, numbering, seen)
+  row_lists_its_level([], four, ids, six_level, numbering, seen)
   counts_the_names(row, numbering)
   numbered.ids_are_unique(numbering, 0)
-  prove every k in 0..3 { (ids[k] != 0) == (k < model.current_habits(seen, 0).size) }
-  if id != 0 and ids[0] == id { lane_has_its_rank(ids, 0, 0, numbering, seen) }
-  if id != 0 and ids[1] == id { lane_has_its_rank(ids, 1, 0, numbering, seen) }
-  if id != 0 and ids[2] == id { lane_has_its_rank(ids, 2, 0, numbering, seen) }
+  prove every k in 0..3 {
+    (ids[k] != 0) == (k < model.current_habits(seen, six_level).size)
+  }
+
+  if id != 0 and ids[0] == id { lane_has_its_rank(ids, 0, six_level, numbering, seen) }
+  if id != 0 and ids[1] == id { lane_has_its_rank(ids, 1, six_level, numbering, seen) }
+  if id != 0 and ids[2] == id { lane_has_its_rank(ids, 2, six_level, numbering, seen) }
   if numbering.is_used(id) { names_each_id(ids_in(row), id, numbering) }
 }
 

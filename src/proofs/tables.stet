@@ -3,10 +3,10 @@ part of tables
 
 spec fn level_of(count: Int) -> Level {
   match count {
-    131_072 => 1
-    65_536 => 2
-    16_384 => 3
-    else => 4
+    131_072 => four_level
+    65_536 => three_level
+    16_384 => two_level
+    else => one_level
   }
 }
 
@@ -38,9 +38,9 @@ pub spec fn six_knows(table: AfterSix, numbering: Numbering, seen: [Symbol]) -> 
   opaque
   every hash: u64 {
     mirrors(
-      lanes_of(table.rows[row_of(0, hash)]),
+      lanes_of(table.rows[row_of(six_level, hash)]),
       model.tag_of(hash),
-      model.habits(seen, 0, hash),
+      model.habits(seen, six_level, hash),
       numbering,
     )
   }
@@ -50,7 +50,7 @@ pub spec fn ShortContexts.knows(self, numbering: Numbering, seen: [Symbol]) -> B
   knows(@after_three, numbering, seen)
     and knows(@after_two, numbering, seen)
     and knows(@after_one, numbering, seen)
-    and is_current(@anywhere, 5, numbering, seen)
+    and is_current(@anywhere, anywhere_level, numbering, seen)
 }
 
 pub spec fn Tables.know(self, numbering: Numbering, seen: [Symbol]) -> Bool {
@@ -167,27 +167,28 @@ pub proof fn short_are_not_asked(
 
   require numbering.is_used(id)
 
-  claim every level in 0..6 {
+  claim every level in 0..level_count {
     is_missed(id, level, numbering, seen) or not is_missed(id, level + 1, numbering, seen)
   }
 
   claim stays_right(short.after_three, id, numbering, seen)
   claim stays_right(short.after_two, id, numbering, seen)
   claim stays_right(short.after_one, id, numbering, seen)
-  claim if is_current(short.anywhere, 5, numbering, seen)
-      and not is_missed(id, 5, numbering, seen) {
-    is_current(short.anywhere, 5, numbering, next)
+  claim if is_current(short.anywhere, anywhere_level, numbering, seen)
+      and not is_missed(id, anywhere_level, numbering, seen) {
+    is_current(short.anywhere, anywhere_level, numbering, next)
   }
 }
 
 proof fn anywhere_learns(row: [u16; 64], id: Id, numbering: Numbering, seen: [Symbol]) {
-  require has_learned(row, 5, id, numbering, seen), is_missed(id, 5, numbering, seen)
-  claim is_current(row, 5, numbering, with_next(id, numbering, seen))
+  require has_learned(row, anywhere_level, id, numbering, seen),
+    is_missed(id, anywhere_level, numbering, seen)
+  claim is_current(row, anywhere_level, numbering, with_next(id, numbering, seen))
 }
 
 // The row for a hash, or an empty one if another context has it.
 pub spec fn own_row(table: AfterSix, hash: u64) -> Triple {
-  triple.for_tag(table.rows[row_of(0, hash)], model.tag_of(hash))
+  triple.for_tag(table.rows[row_of(six_level, hash)], model.tag_of(hash))
 }
 
 pub proof fn own_row_is_sound(table: AfterSix, hash: u64, numbering: Numbering, seen: [Symbol]) {
@@ -196,10 +197,10 @@ pub proof fn own_row_is_sound(table: AfterSix, hash: u64, numbering: Numbering, 
   require six_knows(table, numbering, seen)
 
   claim triple.is_sound(own), triple.tag_of(own) == tag
-  claim mirrors(lanes_of(own), tag, model.habits(seen, 0, hash), numbering)
+  claim mirrors(lanes_of(own), tag, model.habits(seen, six_level, hash), numbering)
 
-  stored = table.rows[row_of(0, hash)]
-  prove mirrors(lanes_of(stored), tag, model.habits(seen, 0, hash), numbering)
+  stored = table.rows[row_of(six_level, hash)]
+  prove mirrors(lanes_of(stored), tag, model.habits(seen, six_level, hash), numbering)
 }
 
 pub proof fn six_learns(
@@ -209,28 +210,28 @@ pub proof fn six_learns(
   numbering: Numbering,
   seen: [Symbol],
 ) {
-  own = own_row(before, model.context(seen, 0))
-  changed = row_of(0, model.context(seen, 0))
+  own = own_row(before, model.context(seen, six_level))
+  changed = row_of(six_level, model.context(seen, six_level))
 
   require six_knows(before, numbering, seen), numbering.is_used(id)
   require after.rows == before.rows.with_item_at(changed, triple.rewarded(own, id))
 
   claim six_knows(after, numbering, with_next(id, numbering, seen))
 
-  own_row_is_sound(before, model.context(seen, 0), numbering, seen)
+  own_row_is_sound(before, model.context(seen, six_level), numbering, seen)
   triple_learns(own, id, numbering, seen)
   prove every hash: u64 {
     mirrors(
-      lanes_of(after.rows[row_of(0, hash)]),
+      lanes_of(after.rows[row_of(six_level, hash)]),
       model.tag_of(hash),
-      model.habits(with_next(id, numbering, seen), 0, hash),
+      model.habits(with_next(id, numbering, seen), six_level, hash),
       numbering,
     )
   } by {
     row_follows(
-      lanes_of(before.rows[row_of(0, hash)]),
-      lanes_of(after.rows[row_of(0, hash)]),
-      0,
+      lanes_of(before.rows[row_of(six_level, hash)]),
+      lanes_of(after.rows[row_of(six_level, hash)]),
+      six_level,
       hash,
       id,
       numbering,
@@ -242,17 +243,17 @@ pub proof fn six_learns(
 proof fn triple_learns(row: Triple, id: Id, numbering: Numbering, seen: [Symbol]) {
   (before, after) = (lanes_of(row), lanes_of(triple.rewarded(row, id)))
 
-  require is_current(before, 0, numbering, seen), numbering.is_used(id)
-  require triple.tag_of(row) == mirror.current_tag(seen, 0)
+  require is_current(before, six_level, numbering, seen), numbering.is_used(id)
+  require triple.tag_of(row) == mirror.current_tag(seen, six_level)
 
-  claim has_learned(after, 0, id, numbering, seen)
+  claim has_learned(after, six_level, id, numbering, seen)
 
   triple.is_rewarded_as_lanes_are(row, id)
   if triple.rank_in(row, id) == triple.missed {
-    mirror.inserting_learns(before, after, id, 0, numbering, seen)
+    mirror.inserting_learns(before, after, id, six_level, numbering, seen)
   } else {
     lane = triple.rank_in(row, id) - 1
-    mirror.promoting_learns(before, after, lane, 0, numbering, seen)
+    mirror.promoting_learns(before, after, lane, six_level, numbering, seen)
   }
 }
 
@@ -267,16 +268,16 @@ pub proof fn new_ids_change_nothing(
 
   prove every hash: u64 {
     mirrors(
-      lanes_of(tables.after_six.rows[row_of(0, hash)]),
+      lanes_of(tables.after_six.rows[row_of(six_level, hash)]),
       model.tag_of(hash),
-      model.habits(seen, 0, hash),
+      model.habits(seen, six_level, hash),
       later,
     )
   } by {
     mirror.new_ids_change_nothing(
-      lanes_of(tables.after_six.rows[row_of(0, hash)]),
+      lanes_of(tables.after_six.rows[row_of(six_level, hash)]),
       model.tag_of(hash),
-      model.habits(seen, 0, hash),
+      model.habits(seen, six_level, hash),
       earlier,
       later,
     )
@@ -284,8 +285,8 @@ pub proof fn new_ids_change_nothing(
 
   mirror.new_ids_change_nothing(
     tables.short.anywhere,
-    mirror.current_tag(seen, 5),
-    model.current_habits(seen, 5),
+    mirror.current_tag(seen, anywhere_level),
+    model.current_habits(seen, anywhere_level),
     earlier,
     later,
   )
