@@ -28,7 +28,8 @@ type Miss = Triple
 
 inline fn position_of(miss: Miss) -> Size { Int(triple.tag_of(miss)) }
 
-// The same, once the context of four has failed too.
+// The same, once the context of four has failed too. That row's last lane held its tag, so is 0
+// here.
 data SecondMiss { miss: Miss, after_four: [Id; 8] }
 
 // A stretch of text on its way through the tables.
@@ -134,7 +135,8 @@ simd fn Block.try_six(edit self, edit table: AfterSix, numbering: Numbering) {
         numbering,
       )
 
-      // Each position is written down as a miss, and only the real ones are kept.
+      // Each position is written down as a miss, and only the real ones are kept. No rank is above
+      // `missed`, so this adds 1 for a miss and 0 otherwise, without a branch.
       miss_count += rank / missed
     }
   }
@@ -522,12 +524,15 @@ pub fn each_block<S: Sink + Owned>(training: Str, passage: Str, edit sink: S) {
   _ = Reading { tables, text: passage, numbering, seen }.learn(edit sink)
 }
 
+// The plain guesser's ranks are passed on in blocks too, so that a sink's buffer stays small.
+const block_ranks = 4096
+
 fn add_in_blocks<S: Sink>(ranks: [Rank], edit sink: S) {
   claim sink.received() == (old sink).received() + ranks
 
   var rest = ranks
   while not rest.is_empty() {
-    block = rest.first_items(block_bytes)
+    block = rest.first_items(block_ranks)
     sink.add(block)
     rest = rest[block.size..]
   }

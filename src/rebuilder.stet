@@ -216,6 +216,8 @@ inline fn Compact.guess(
 // while that one's on its way, this asks for the rows that the next position would then need.
 inline fn Compact.fetch_ahead(self, hashes: Hashes, rank: Rank) {
   @tables.short.prefetch(hashes.short())
+
+  // A wrong id only wastes a fetch, so the tag isn't checked, and any rank is wrapped into the row.
   likely = id_of(@tables.after_four.row(hashes.four)[(rank - 1) % 8])
   next = hashes.after(likely, @numbering)
   @tables.after_six.prefetch(next.six)

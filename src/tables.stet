@@ -103,7 +103,7 @@ pub data Tables {
   recent: [Id; longest_context] = [0; longest_context],
 }
 
-// About one character in eight needs these.
+// About one character in eight needs these. `anywhere` is for the empty context, whose tag is 0.
 pub data ShortContexts {
   after_three: Table<65_536, [u16; 8]> = Table { rows: [[0; 8]; 65_536] },
   after_two: Table<16_384, [u16; 16]> = Table { rows: [[0; 16]; 16_384] },

@@ -34,6 +34,7 @@ pub inline fn id_at(row: Triple, lane: Lane) -> Id { id_of(u16.wrap(row >> (16 *
 pub inline fn size(row: Triple) -> Int {
   claim result == Int(id_at(row, 0) != 0) + Int(id_at(row, 1) != 0) + Int(id_at(row, 2) != 0)
 
+  // Adding `id_mask` to an id carries into the bit above it, unless the id is 0.
   (((row & (id_mask * each_guess)) + id_mask * each_guess) & (one_hit * each_guess)).count_ones()
 }
 
