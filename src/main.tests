@@ -11,14 +11,19 @@ import extra/tui
 import ./played { spell }
 
 const passage = "“The cat,” I said, “sat on the MAT!”\r\n"
+const stormy = "It was a dark and stormy night.\n"
 
 fn with_tool(scene: fn()) {
-  scenarios.run(
-    main,
-    autostart: false,
-    files: [("passage", passage), ("cats", "the cat sat. "), ("empty", "")],
-    scene,
-  )
+  files: [(Str, [u8])] = [
+    ("passage", passage),
+    ("cats", "the cat sat. "),
+    ("empty", ""),
+    ("lesson.txt", stormy),
+    ("year9/copy.txt", stormy),
+    ("other.txt", "It was a dark and stormy light.\n"),
+  ]
+
+  scenarios.run(main, autostart: false, files: files, scene)
 }
 
 fn refused(exit_code: u8, message: Str) -> CommandResult {
@@ -418,30 +423,18 @@ test "a game in a terminal ends at the last letter, at Esc or at Ctrl-C" with sc
   (keys, rebuilt) = each(("the\tcat", "the cat"), ("the c\u{1b}", "the c"), ("t\u{3}", "t"))
   with_tool(() => {
     write_file("lesson", "the cat")
-    game = start_command("play lesson -t cats", has_terminal: true)
-    expect becomes_true(1s, () => game.terminal_output().contains("How does the passage begin?"))
+    game = open_screen("lesson -t cats", showing: "How does the passage begin?")
     game.type_text(keys)
     expect game.wait_for_exit(5s) == 0
     expect game.terminal_output().lines().last() == rebuilt
   })
 }
 
-const stormy = "It was a dark and stormy night.\n"
 const anns_keys = "tit was a bcgdark and cwlstormy dnight,!."
 const bens_first_keys = "it iwas a lovdayrk and cr"
 const bens_last_keys = "rgstormy night,."
 const cys_keys = "tha\tt iwas ta \teayrk n\tnd \tiptaeornmsy \taight,!?."
 const abes_keys = "it was a ghtsdar"
-
-fn with_lesson(scene: fn()) {
-  files: [(Str, [u8])] = [
-    ("lesson.txt", stormy),
-    ("year9/copy.txt", stormy),
-    ("other.txt", "It was a dark and stormy light.\n"),
-  ]
-
-  scenarios.run(main, autostart: false, files: files, scene)
-}
 
 // Plays one sitting, and returns its report from the marked passage on.
 fn sit(arguments: Str, keys: Str) -> Text {
@@ -456,7 +449,7 @@ fn sit(arguments: Str, keys: Str) -> Text {
 }
 
 test "a finished game is kept, and then only prints its report" with scenarios {
-  with_lesson(() => {
+  with_tool(() => {
     expect sit("lesson.txt --save ann.game", anns_keys) == """
                 It was a dark and stormy night.
       you       2111111114111111114111111211113
@@ -487,7 +480,7 @@ test "a finished game is kept, and then only prints its report" with scenarios {
 }
 
 test "scores and wrong keys carry over to the next sitting" with scenarios {
-  with_lesson(() => {
+  with_tool(() => {
     expect sit("lesson.txt --save ben.game", bens_first_keys) == """
                 It was a dark and
       you       111211111412111111
@@ -535,7 +528,7 @@ test "scores and wrong keys carry over to the next sitting" with scenarios {
 }
 
 test "a game can be kept in another folder" with scenarios {
-  with_lesson(() => {
+  with_tool(() => {
     expect sit("year9/copy.txt --save year9/cy.r.game", cys_keys) == """
                 It was a dark and stormy night.
       you       ?11211121?2211?111?331221?21114
@@ -561,7 +554,7 @@ test "a game can be kept in another folder" with scenarios {
 }
 
 test "a file that isn't this lesson's game is refused, and left as it was" with scenarios {
-  with_lesson(() => {
+  with_tool(() => {
     expect sit("lesson.txt --save abe.game", abes_keys) == """
                 It was a dar
       you       111111111511
@@ -586,7 +579,6 @@ test "a file that isn't this lesson's game is refused, and left as it was" with 
 
     game = read_file_bytes("abe.game") else panic("it was just saved")
     write_file("short", game[..game.size - 1])
-    write_file("empty", "")
     expect run_command("pack lesson.txt -o packed").exit_code == 0
     refusals = [
       ("other.txt", "abe.game", "this game belongs to another passage"),
@@ -618,7 +610,7 @@ fn not_replaced(name: Str) -> CommandResult {
 
 test "packing doesn't replace a saved game or another passage" with scenarios {
   name = each("ben.game", "other.txt")
-  with_lesson(() => {
+  with_tool(() => {
     _ = sit("lesson.txt --given 3 --save ben.game", "dark and stormy night.")
     before = read_file_bytes(name)
     expect run_command("pack lesson.txt -o {name}") == not_replaced(name)
@@ -656,7 +648,7 @@ test "packing doesn't replace a file that it can't read" with scenarios {
 }
 
 test "packing doesn't replace a game that was saved while it read its passage" with scenarios {
-  with_lesson(() => {
+  with_tool(() => {
     packing = start_command("pack - -o game")
     expect packing.wait_for_exit(1s) is none
     report = sit("lesson.txt --save game", anns_keys)
@@ -681,7 +673,7 @@ test "a sitting for each key gives the report that one sitting does" with scenar
 }
 
 test "a game that can't be saved doesn't start" with scenarios {
-  with_lesson(() => {
+  with_tool(() => {
     game = start_command("play lesson.txt --save year8/ann.game")
     expect game.wait_for_exit(5s) == 2 and game.stdout() == ""
     expect game.stderr() == "nextletter: year8/ann.game: no such file or folder\n"
@@ -701,13 +693,13 @@ test "a folder is called one, wherever a file is needed" with scenarios {
     "rebuild",
   )
 
-  with_lesson(() => {
+  with_tool(() => {
     expect run_command("{command} year9") == refused(2, "year9: it's a folder")
   })
 }
 
 test "on a full disk, a game doesn't carry on, but a finished one still prints" with scenarios {
-  with_lesson(() => {
+  with_tool(() => {
     report = sit("lesson.txt --save ann.game", anns_keys)
     _ = sit("lesson.txt --save abe.game", abes_keys)
     scenarios.main_host().edit_disk(disk => { disk.free_bytes = 0 })
@@ -748,7 +740,7 @@ test "two sittings at once don't lose each other's keys unnoticed" with scenario
 }
 
 test "a forgotten sitting doesn't replace a later one" with scenarios {
-  with_lesson(() => {
+  with_tool(() => {
     forgotten = start_command("play lesson.txt --save ann.game")
     expect becomes_true(1s, () => read_file_bytes("ann.game") is not none)
     report = sit("lesson.txt --save ann.game", anns_keys)
@@ -761,7 +753,7 @@ test "a forgotten sitting doesn't replace a later one" with scenarios {
 }
 
 test "a game whose file was taken away meanwhile is still saved" with scenarios {
-  with_lesson(() => {
+  with_tool(() => {
     game = start_command("play lesson.txt --save ann.game")
     expect game.wait_for_exit(1s) is none
     scenarios.main_host().edit_disk(disk => { _ = disk.files.swap_remove("ann.game") })
@@ -808,15 +800,13 @@ test "however a game in a terminal stops, the next screen carries on from there"
   )
 
   with_tool(() => {
-    game = start_command("play cats -t cats --save game", has_terminal: true)
-    expect becomes_true(1s, () => screen_of(game).contains("How does the passage begin?"))
+    game = open_screen("cats -t cats --save game", showing: "How does the passage begin?")
     game.type_text("t\tezy")
-    expect becomes_true(1s, () => screen_of(game).contains("Not: z y"))
+    expect_shown(game, "Not: z y")
     before = screen_of(game)
     stop.send_to(game)
     expect game.wait_for_exit(5s) == if stop is :signal(signal) { signal.exit_code() } else { 0 }
-    next = start_command("play cats -t cats --save game", has_terminal: true)
-    expect becomes_true(1s, () => screen_of(next) == before)
+    expect screen_of(open_screen("cats -t cats --save game", showing: before)) == before
   })
 }
 
@@ -826,10 +816,19 @@ fn screen_of(game: scenarios.HostProcess) -> Text {
   pane.frame(0).text()
 }
 
-fn open_screen(arguments: Str) -> scenarios.HostProcess {
-  game = start_command("play {arguments}", has_terminal: true)
-  expect becomes_true(5s, () => screen_of(game).contains("Revealed:"))
+// Starts a game in a terminal, and waits until its screen has this text.
+fn open_screen(
+  arguments: Str,
+  showing: Str = "Revealed:",
+  has_piped_output: Bool = false,
+) -> scenarios.HostProcess {
+  game = start_command("play {arguments}", has_piped_output: has_piped_output, has_terminal: true)
+  expect_shown(game, showing)
   game
+}
+
+fn expect_shown(game: scenarios.HostProcess, text: Str) {
+  expect becomes_true(1s, () => screen_of(game).contains(text))
 }
 
 // A stalled or busy screen can keep the program from doing anything more before it ends. A kill
@@ -862,7 +861,7 @@ test "whenever a game in a terminal ends, its file has all that the screen has s
 }
 
 test "on a slow disk, keys share their saves, so the screen keeps up" with scenarios {
-  with_lesson(() => {
+  with_tool(() => {
     game = open_screen("lesson.txt --save game")
     scenarios.main_host().set_disk_fault(:slow(200ms))
     for key in "it was a dark and stormy".chars {
@@ -871,21 +870,21 @@ test "on a slow disk, keys share their saves, so the screen keeps up" with scena
     }
 
     expect screen_of(game).contains("It was a dark")
-    expect becomes_true(1s, () => screen_of(game).contains("stormy_"))
+    expect_shown(game, "stormy_")
   })
 }
 
 test "a save that fails during play, at any step, is made up for by the next" with scenarios {
   step = each(0..8)
-  with_lesson(() => {
+  with_tool(() => {
     game = open_screen("lesson.txt --save game")
     scenarios.main_host().edit_disk(disk => { disk.failing_changes = [step] })
     game.type_text("it")
-    expect becomes_true(1s, () => screen_of(game).contains("It_"))
+    expect_shown(game, "It_")
 
     scenarios.main_host().edit_disk(disk => { disk.failing_changes = [] })
     game.type_text(" was")
-    expect becomes_true(1s, () => screen_of(game).contains("It was_"))
+    expect_shown(game, "It was_")
     game.signal(:kill)
     expect sit("lesson.txt --save game", "") == sit("lesson.txt", "it was")
   })
@@ -898,7 +897,7 @@ fn move_folder() {
 }
 
 test "a game whose folder has gone still prints its report" with scenarios {
-  with_lesson(() => {
+  with_tool(() => {
     game = start_command("play lesson.txt --save year9/game")
     expect game.wait_for_exit(1s) is none
     move_folder()
@@ -922,14 +921,13 @@ test "whatever spoils the last save, and however play ends, the report is printe
     (:signal(:term), "ni"),
   )
 
-  with_lesson(() => {
+  with_tool(() => {
     arguments = "lesson.txt -t other.txt --given 6"
-    game = start_command(
-      "play {arguments} --save year9/game",
+    game = open_screen(
+      "{arguments} --save year9/game",
+      showing: "What comes next?",
       has_piped_output: true,
-      has_terminal: true,
     )
-    expect becomes_true(1s, () => screen_of(game).contains("What comes next?"))
     match mishap {
       :moved_folder => move_folder()
       :full_disk => scenarios.main_host().set_disk_fault(:full)
@@ -938,7 +936,7 @@ test "whatever spoils the last save, and however play ends, the report is printe
     }
 
     game.type_text("ni")
-    expect becomes_true(1s, () => screen_of(game).contains("ni_"))
+    expect_shown(game, "ni_")
     stop.send_to(game)
     expect game.wait_for_exit(5s) == 2
     expect game.stdout() == run_command("play {arguments}", input: keys).stdout
@@ -947,7 +945,7 @@ test "whatever spoils the last save, and however play ends, the report is printe
 }
 
 test "a game that wasn't saved says so even if nobody is reading the report" with scenarios {
-  with_lesson(() => {
+  with_tool(() => {
     game = start_command("play lesson.txt --save year9/game")
     expect game.wait_for_exit(1s) is none
     move_folder()
@@ -970,7 +968,7 @@ test "a signal keeps the piped keys that have arrived whole" with scenarios {
 }
 
 test "a piped game ends at its last letter, though the pipe stays open" with scenarios {
-  with_lesson(() => {
+  with_tool(() => {
     game = start_command("play lesson.txt")
     game.type_text(stormy)
     expect game.wait_for_exit(1s) == 0 and game.stdout().ends_with(stormy)
@@ -1020,7 +1018,7 @@ test "piped keys that are refused don't change the game" with scenarios {
 }
 
 test "a class needs games that can be read, each with its own name" with scenarios {
-  with_lesson(() => {
+  with_tool(() => {
     for file in ["ann.game", "year9/ann.old"] { _ = sit("lesson.txt --save {file}", "it") }
     expect run_command("class lesson.txt").exit_code == 2
     expect run_command("class lesson.txt ann.game ben.game")
@@ -1051,7 +1049,7 @@ fn report_on(games: Str) -> Text {
 }
 
 test "the class's report has its marks, standings, shares and hardest words" with scenarios {
-  with_lesson(() => {
+  with_tool(() => {
     _ = sit("lesson.txt --save ann.game", anns_keys)
     _ = sit("lesson.txt --save ben.game", bens_first_keys)
     _ = sit("lesson.txt --save ben.game", bens_last_keys)
@@ -1087,7 +1085,7 @@ test "the class's report has its marks, standings, shares and hardest words" wit
 }
 
 test "the class's report stops where its furthest game did, even inside a word" with scenarios {
-  with_lesson(() => {
+  with_tool(() => {
     _ = sit("lesson.txt --save abe.game", abes_keys)
     expect report_on("abe.game") == """
       Below each letter are the guesses it took: + is ten or more, and ? is giving up.
@@ -1112,7 +1110,7 @@ test "the class's report stops where its furthest game did, even inside a word" 
 }
 
 test "the opening is revealed for free, and is in the ranks and the rebuilt text" with scenarios {
-  with_lesson(() => {
+  with_tool(() => {
     expect sit("lesson.txt --given 3 --save ann.game", "gdark and cwrstormy night.") == """
                 It was a dark and stormy night.
       you                2111111114111111111111
@@ -1138,7 +1136,7 @@ test "the opening is revealed for free, and is in the ranks and the rebuilt text
 }
 
 test "a saved game keeps its opening without the option" with scenarios {
-  with_lesson(() => {
+  with_tool(() => {
     expect sit("lesson.txt --given 3 --save ben.game", "lovdayrk and cr") == """
                 It was a dark and
       you                412111111
@@ -1186,7 +1184,7 @@ test "a saved game keeps its opening without the option" with scenarios {
 }
 
 test "the class's report draws the opening, and counts none of it" with scenarios {
-  with_lesson(() => {
+  with_tool(() => {
     _ = sit("lesson.txt --given 3 --save ann.game", "gdark and cwrstormy night.")
     _ = sit("lesson.txt --given 3 --save ben.game", "lovdayrk and cr")
     _ = sit("lesson.txt --save ben.game", "rgs\tormy night,.")
@@ -1217,7 +1215,7 @@ test "the class's report draws the opening, and counts none of it" with scenario
 }
 
 test "places count only the letters that every finished game played" with scenarios {
-  with_lesson(() => {
+  with_tool(() => {
     expect sit("lesson.txt --given 3 --save ben.game", "dark and stormy night.") == """
                 It was a dark and stormy night.
       you                1111111111111111111111
@@ -1360,7 +1358,7 @@ test "places count only the letters that every finished game played" with scenar
 }
 
 test "a lone sign or dash is one of the given words" with scenarios {
-  with_lesson(() => {
+  with_tool(() => {
     write_file("lesson.txt", "  • “Come  in,”\r\n\r\nshe said — and we did.\n")
     expect sit("lesson.txt --given 6", " band isthwe did.") == """
                 • “Come in,”↵she said — and we did.
@@ -1389,7 +1387,7 @@ test "a lone sign or dash is one of the given words" with scenarios {
 }
 
 test "giving no words changes nothing, even if there's nothing to guess" with scenarios {
-  with_lesson(() => {
+  with_tool(() => {
     expect sit("lesson.txt --given 0", "tit was") == """
                 It was
       you       211111
@@ -1419,7 +1417,7 @@ test "giving no words changes nothing, even if there's nothing to guess" with sc
 
 test "a number that leaves nothing to guess is refused, and nothing is saved" with scenarios {
   number = each("7", "8", "9223372036854775807", "99999999999999999999999")
-  with_lesson(() => {
+  with_tool(() => {
     _ = sit("lesson.txt --save abe.game", abes_keys)
     before = read_file_bytes("abe.game")
     for save in ["", " --save new.game", " --save abe.game"] {
@@ -1432,7 +1430,7 @@ test "a number that leaves nothing to guess is refused, and nothing is saved" wi
 }
 
 test "only a whole number of words can be given" with scenarios {
-  with_lesson(() => {
+  with_tool(() => {
     for value in [" three", " -1", " +1", " 1.0", " 1e1", " 3x", " ٣", "=", ""] {
       result = run_command("play lesson.txt --given{value}")
       expect result.exit_code == 2 and result.stdout == "" and result.stderr.contains("--given")
@@ -1441,7 +1439,7 @@ test "only a whole number of words can be given" with scenarios {
 }
 
 test "an opening alone isn't a played letter, but is saved" with scenarios {
-  with_lesson(() => {
+  with_tool(() => {
     expect sit("lesson.txt --given 6 --save ann.game", "x") == "No letters were played.\n"
     expect report_on("ann.game") == "No letters were played.\n"
     expect sit("lesson.txt --save ann.game", "n") == sit("lesson.txt --given 6", "xn")
@@ -1451,7 +1449,7 @@ test "an opening alone isn't a played letter, but is saved" with scenarios {
 test "another number doesn't change a saved game's opening, and the student is told"
     with scenarios {
   (first, second) = (each(0, 3), each(0, 3, 5))
-  with_lesson(() => {
+  with_tool(() => {
     _ = sit("lesson.txt --given {first} --save game", "\tx")
     expect run_command("play lesson.txt --given {second} --save game", input: "at")
       == CommandResult {
@@ -1467,7 +1465,7 @@ test "another number doesn't change a saved game's opening, and the student is t
 
 test "a game that began on a packed passage carries on with its text, over several lines"
     with scenarios {
-  with_lesson(() => {
+  with_tool(() => {
     write_file("story.txt", story)
     expect run_command("pack story.txt -o story.nl").exit_code == 0
     keys = "wman in wpossession of a lgood fzqxortune, mxy"
@@ -1556,8 +1554,7 @@ test "in a terminal, an opening is followed by its question, in the next sitting
     with scenarios {
   with_tool(() => {
     for option in [" --given 2", ""] {
-      game = start_command("play cats -t cats --save game{option}", has_terminal: true)
-      expect becomes_true(1s, () => screen_of(game).contains("What comes next?"))
+      game = open_screen("cats -t cats --save game{option}", showing: "What comes next?")
       expect screen_of(game).contains("the cat _\n")
       game.type_text("\u{1b}")
       expect game.wait_for_exit(5s) == 0
