@@ -8,10 +8,10 @@ import server/scenarios {
 import tasks
 import unix { SignalKind }
 import extra/tui
+import ./commands/lesson { Rebuilt, Report, stormy, stormy_rebuilt, totals }
 import ./played { spell }
 
 const passage = "“The cat,” I said, “sat on the MAT!”\r\n"
-const stormy = "It was a dark and stormy night.\n"
 
 fn with_tool(scene: fn()) {
   files: [(Str, [u8])] = [
@@ -24,6 +24,13 @@ fn with_tool(scene: fn()) {
   ]
 
   scenarios.run(main, autostart: false, files: files, scene)
+}
+
+// Runs a command that has to succeed without a message.
+fn output_of(arguments: Str, input: Str = "") -> Text {
+  result = run_command(arguments, input: input)
+  expect result.exit_code == 0 and result.stderr == ""
+  result.stdout
 }
 
 fn refused(exit_code: u8, message: Str) -> CommandResult {
@@ -205,88 +212,71 @@ test "a contest ends with the marked passage, the score and the rebuilt text" wi
   })
 }
 
-// Returns the report, from the marked passage on.
-fn play_lesson(lesson: Str, keys: Str) -> Text {
-  write_file("lesson", lesson)
-  result = run_command("play lesson", input: keys)
-  expect result.exit_code == 0 and result.stderr == ""
-  result.stdout.cut_text("\n\n").1 else panic("a blank line follows the legend")
-}
-
 test "joined and crossed letters are typed with plain keys" with scenarios {
   with_tool(() => {
     lesson = "Œdipus saw the Straße, ﬂed to Łódź and Tromsø.\n"
-    expect play_lesson(lesson, "odipus saw the strase, fed to lodz and tromseæ£ao.") == """
+    write_file("lesson", lesson)
+    report =
+      Report.of(output_of("play lesson", "odipus saw the strase, fed to lodz and tromseæ£ao."))
+    expect report.marks == """
                 Œdipus saw the Straße, ﬂed to Łódź and Tromsø.
       you       1111111111111111111111111111111111111111111131
       program   ++7++44933111119++36641+21111191++5+211++25+89
       surprise  PPPPPPPP       PPP PPP P      P PPPP   PP PPPP
-
-                        you  program
-      Letters won        32        0
-      Right first time   45       14
-      Surprises           0       26
-
-      You win! Your first guess supplied 97% of the letters.
-
-      The program's ranks, in which capitals and accents count too:
-      343 25 7 15 11 4 4 9 3 3 1 1 1 1 1 45 17 11 3 229 6 4 1 62211 2
-      1 1 1 1 1 328 251 21 384 5 21 2 1 1 42 12 2 5 10 257 9 2
-
-      They pack into 41 bytes. Rebuilt from them alone, the text is:
-      Œdipus saw the Straße, ﬂed to Łódź and Tromsø.
-
       """
+
+    expect report.totals == totals(won: (32, 0), first_time: (45, 14), surprises: (0, 26))
+    expect report.verdict == "You win! Your first guess supplied 97% of the letters."
+    expect report.rebuilt == Rebuilt {
+      ranks: """
+        343 25 7 15 11 4 4 9 3 3 1 1 1 1 1 45 17 11 3 229 6 4 1 62211 2
+        1 1 1 1 1 328 251 21 384 5 21 2 1 1 42 12 2 5 10 257 9 2
+        """,
+      size: "41 bytes",
+      text: lesson,
+    }
   })
 }
 
 test "a pound sign is revealed without being guessed or scored" with scenarios {
   with_tool(() => {
-    expect play_lesson("The ﬁrst Cæsar paid £5.\n", "the frst casar paid 5.") == """
+    write_file("lesson", "The ﬁrst Cæsar paid £5.\n")
+    report = Report.of(output_of("play lesson", "the frst casar paid 5."))
+    expect report.marks == """
                 The ﬁrst Cæsar paid £5.
       you       11111111111111111111 11
       program   31111+953+3++1++6231 ++
       surprise       PPP P PP PPP    PP
-
-                        you  program
-      Letters won        16        0
-      Right first time   22        6
-      Surprises           0       11
-
-      You win! Your first guess supplied 100% of the letters.
-
-      The program's ranks, in which capitals and accents count too:
-      4 1 1 1 62210 11 9 5 3 49 236 11 18 1 15 16 6 2 3 1 170 55 11 2
-
-      They pack into 23 bytes. Rebuilt from them alone, the text is:
-      The ﬁrst Cæsar paid £5.
-
       """
+
+    expect report.totals == totals(won: (16, 0), first_time: (22, 6), surprises: (0, 11))
+    expect report.verdict == "You win! Your first guess supplied 100% of the letters."
+    expect report.rebuilt == Rebuilt {
+      ranks: "4 1 1 1 62210 11 9 5 3 49 236 11 18 1 15 16 6 2 3 1 170 55 11 2",
+      size: "23 bytes",
+      text: "The ﬁrst Cæsar paid £5.\n",
+    }
   })
 }
 
 test "the spaces around signs are guessed, and trying a sign costs nothing" with scenarios {
   with_tool(() => {
-    expect play_lesson("• Turn 90° ± ½ ★\n", " £t°urn e90   ") == """
+    write_file("lesson", "• Turn 90° ± ½ ★\n")
+    report = Report.of(output_of("play lesson", " £t°urn e90   "))
+    expect report.marks == """
                 • Turn 90° ± ½ ★
       you        11111121 1 1 1
       program    4+5233++ 3 2 1
       surprise   PPP   PP
-
-                        you  program
-      Letters won        10        0
-      Right first time   10        1
-      Surprises           0        5
-
-      You win! Your first guess supplied 90% of the letters.
-
-      The program's ranks, in which capitals and accents count too:
-      8227 4 41 5 2 3 3 52 33 182 3 183 2 195 1 9734 23
-
-      They pack into 23 bytes. Rebuilt from them alone, the text is:
-      • Turn 90° ± ½ ★
-
       """
+
+    expect report.totals == totals(won: (10, 0), first_time: (10, 1), surprises: (0, 5))
+    expect report.verdict == "You win! Your first guess supplied 90% of the letters."
+    expect report.rebuilt == Rebuilt {
+      ranks: "8227 4 41 5 2 3 3 52 33 182 3 183 2 195 1 9734 23",
+      size: "23 bytes",
+      text: "• Turn 90° ± ½ ★\n",
+    }
   })
 }
 
@@ -302,53 +292,41 @@ test "a student who stops early isn't shown the rest" with scenarios {
 
 test "a student who stops while ahead hasn't won" with scenarios {
   with_tool(() => {
-    expect play_lesson("It was a dark and stormy night.\n", "I") == """
+    report = Report.of(output_of("play lesson.txt", "I"))
+    expect report.marks == """
                 I
       you       1
       program   5
       surprise  P
+      """
 
-                        you  program
-      Letters won         1        0
-      Right first time    1        0
-      Surprises           0        1
-
+    expect report.totals == totals(won: (1, 0), first_time: (1, 0), surprises: (0, 1))
+    expect report.verdict == """
       An unfinished game has no winner. Your first guess supplied 100% of the letters.
       You stopped with 31 characters still hidden.
-
-      The program's ranks, in which capitals and accents count too:
-      7
-
-      They pack into 1 byte. Rebuilt from them alone, the text is:
-      I
-
       """
+
+    expect report.rebuilt == stormy_rebuilt(as_far_as: "I", size: "1 byte")
   })
 }
 
 test "nor has the program, when the student stops while behind" with scenarios {
   with_tool(() => {
-    expect play_lesson("It was a dark and stormy night.\n", "\t\t\t\t\t") == """
+    report = Report.of(output_of("play lesson.txt", "\t\t\t\t\t"))
+    expect report.marks == """
                 It wa
       you       ?????
       program   53111
       surprise  BYYYY
+      """
 
-                        you  program
-      Letters won         0        5
-      Right first time    0        3
-      Surprises           5        1
-
+    expect report.totals == totals(won: (0, 5), first_time: (0, 3), surprises: (5, 1))
+    expect report.verdict == """
       An unfinished game has no winner. Your first guess supplied 0% of the letters.
       You stopped with 27 characters still hidden.
-
-      The program's ranks, in which capitals and accents count too:
-      7 3 1 1 1
-
-      They pack into 2 bytes. Rebuilt from them alone, the text is:
-      It wa
-
       """
+
+    expect report.rebuilt == stormy_rebuilt(as_far_as: "It wa", size: "2 bytes")
   })
 }
 
@@ -376,27 +354,22 @@ const garbling = "a\u{1b}[2Jb\rc\u{7f}\r\nd\te\n"
 
 test "the report shows a passage's control characters as pictures" with scenarios {
   with_tool(() => {
-    expect play_lesson(garbling, "a[2jb c d e") == """
+    write_file("lesson", garbling)
+    report = Report.of(output_of("play lesson", "a[2jb c d e"))
+    expect report.marks == """
                 a[2Jb↵c↵d e
       you       11111111111
       program   2++++++4925
       surprise   PPPPPPPP P
-
-                        you  program
-      Letters won        11        0
-      Right first time   11        0
-      Surprises           0        9
-
-      You win! Your first guess supplied 100% of the letters.
-
-      The program's ranks, in which capitals and accents count too:
-      16 90 122 104 61 18 76 13 132 47 21 37 73 6 30
-
-      They pack into 22 bytes. Rebuilt from them alone, the text is:
-      a␛[2Jb␍c␡\r
-      d\te
-
       """
+
+    expect report.totals == totals(won: (11, 0), first_time: (11, 0), surprises: (0, 9))
+    expect report.verdict == "You win! Your first guess supplied 100% of the letters."
+    expect report.rebuilt == Rebuilt {
+      ranks: "16 90 122 104 61 18 76 13 132 47 21 37 73 6 30",
+      size: "22 bytes",
+      text: "a␛[2Jb␍c␡\r\nd\te\n",
+    }
   })
 }
 
@@ -436,41 +409,118 @@ const bens_last_keys = "rgstormy night,."
 const cys_keys = "tha\tt iwas ta \teayrk n\tnd \tiptaeornmsy \taight,!?."
 const abes_keys = "it was a ghtsdar"
 
-// Plays one sitting, and returns its report from the marked passage on.
-fn sit(arguments: Str, keys: Str) -> Text {
-  result = run_command("play {arguments}", input: keys)
-  expect result.exit_code == 0 and result.stderr == ""
-  result.stdout.trim_prefix("""
-    Below each letter are the guesses it took: + is ten or more, and ? is giving up.
-    A surprise took over 3: Y surprised you, P the program, and B both.
-
-
-    """)
-}
-
-test "a finished game is kept, and then only prints its report" with scenarios {
+test "each wrong key adds one to its letter's count" with scenarios {
   with_tool(() => {
-    expect sit("lesson.txt --save ann.game", anns_keys) == """
+    report = Report.of(output_of("play lesson.txt --save ann.game", anns_keys))
+    expect report.marks == """
                 It was a dark and stormy night.
       you       2111111114111111114111111211113
       program   5311111312231524112123++1+41113
       surprise  P        Y   P P  Y   PP PP
-
-                        you  program
-      Letters won        14        2
-      Right first time   26       14
-      Surprises           2        7
-
-      You win! Your first guess supplied 83% of the letters.
-
-      The program's ranks, in which capitals and accents count too:
-      7 3 1 1 1 1 1 3 1 2 2 3 1 5 2 4 1 1 2 1 2 3 23 12 1
-      20 4 1 1 1 3 2
-
-      They pack into 13 bytes. Rebuilt from them alone, the text is:
-      It was a dark and stormy night.
-
       """
+
+    expect report.totals == totals(won: (14, 2), first_time: (26, 14), surprises: (2, 7))
+    expect report.verdict == "You win! Your first guess supplied 83% of the letters."
+    expect report.rebuilt == stormy_rebuilt()
+  })
+}
+
+test "a game that stops inside a word is marked and rebuilt that far" with scenarios {
+  with_tool(() => {
+    report = Report.of(output_of("play lesson.txt --save abe.game", abes_keys))
+    expect report.marks == """
+                It was a dar
+      you       111111111511
+      program   531111131223
+      surprise  P        Y
+      """
+
+    expect report.totals == totals(won: (5, 1), first_time: (11, 6), surprises: (1, 1))
+    expect report.verdict == """
+      An unfinished game has no winner. Your first guess supplied 91% of the letters.
+      You stopped with 20 characters still hidden.
+      """
+
+    expect report.rebuilt == stormy_rebuilt(as_far_as: "It was a dar", size: "4 bytes")
+  })
+}
+
+test "a perfect game after an opening only wins played letters" with scenarios {
+  with_tool(() => {
+    report =
+      Report.of(output_of("play lesson.txt --given 3 --save ben.game", "dark and stormy night."))
+    expect report.marks == """
+                It was a dark and stormy night.
+      you                1111111111111111111111
+      program            2231524112123++1+41113
+      surprise               P P      PP PP
+      """
+
+    expect report.totals == totals(won: (14, 0), first_time: (22, 8), surprises: (0, 6))
+    expect report.verdict == "You win! Your first guess supplied 100% of the letters."
+    expect report.rebuilt == stormy_rebuilt()
+  })
+}
+
+test "a letter can surprise the student and not the program" with scenarios {
+  with_tool(() => {
+    report =
+      Report.of(output_of("play lesson.txt --save cy.game", "it was a dark and stormy nizqxght."))
+    expect report.marks == """
+                It was a dark and stormy night.
+      you       1111111111111111111111111114111
+      program   5311111312231524112123++1+41113
+      surprise  P            P P      PP PPY
+      """
+
+    expect report.totals == totals(won: (17, 1), first_time: (30, 14), surprises: (1, 7))
+    expect report.verdict == "You win! Your first guess supplied 96% of the letters."
+    expect report.rebuilt == stormy_rebuilt()
+  })
+}
+
+test "giving up loses a letter, and is a surprise" with scenarios {
+  with_tool(() => {
+    report = Report.of(
+      output_of("play lesson.txt --save ann.game", "\t\t \t\t\t a dark and stormy night.")
+    )
+    expect report.marks == """
+                It was a dark and stormy night.
+      you       ??1???1111111111111111111111111
+      program   5311111312231524112123++1+41113
+      surprise  BY YYY       P P      PP PP
+      """
+
+    expect report.totals == totals(won: (15, 5), first_time: (26, 14), surprises: (5, 7))
+    expect report.verdict == "You win! Your first guess supplied 83% of the letters."
+    expect report.rebuilt == stormy_rebuilt()
+  })
+}
+
+test "a game that stops soon after its opening only scores what was played" with scenarios {
+  with_tool(() => {
+    report = Report.of(output_of("play lesson.txt --given 6 --save abe.game", "dni"))
+    expect report.marks == """
+                It was a dark and stormy ni
+      you                                21
+      program                            +4
+      surprise                           PP
+      """
+
+    expect report.totals == totals(won: (2, 0), first_time: (1, 0), surprises: (0, 2))
+    expect report.verdict == """
+      An unfinished game has no winner. Your first guess supplied 50% of the letters.
+      You stopped with 5 characters still hidden.
+      """
+
+    expect report.rebuilt
+      == stormy_rebuilt(as_far_as: "It was a dark and stormy ni", size: "11 bytes")
+  })
+}
+
+test "a finished game is kept, and then only prints its report" with scenarios {
+  with_tool(() => {
+    _ = output_of("play lesson.txt --save ann.game", anns_keys)
 
     // Its input is left open, so it would never end if it read keys.
     again = start_command("play lesson.txt --save ann.game")
@@ -481,102 +531,55 @@ test "a finished game is kept, and then only prints its report" with scenarios {
 
 test "scores and wrong keys carry over to the next sitting" with scenarios {
   with_tool(() => {
-    expect sit("lesson.txt --save ben.game", bens_first_keys) == """
+    first = Report.of(output_of("play lesson.txt --save ben.game", bens_first_keys))
+    expect first.marks == """
                 It was a dark and
       you       111211111412111111
       program   531111131223152411
       surprise  P        Y   P P
-
-                        you  program
-      Letters won         8        2
-      Right first time   15        9
-      Surprises           1        3
-
-      An unfinished game has no winner. Your first guess supplied 83% of the letters.
-      You stopped with 14 characters still hidden.
-
-      The program's ranks, in which capitals and accents count too:
-      7 3 1 1 1 1 1 3 1 2 2 3 1 5 2 4 1 1
-
-      They pack into 6 bytes. Rebuilt from them alone, the text is:
-      It was a dark and 
-
       """
 
-    expect sit("lesson.txt --save ben.game", bens_last_keys) == """
+    expect first.totals == totals(won: (8, 2), first_time: (15, 9), surprises: (1, 3))
+    expect first.verdict == """
+      An unfinished game has no winner. Your first guess supplied 83% of the letters.
+      You stopped with 14 characters still hidden.
+      """
+
+    expect first.rebuilt == stormy_rebuilt(as_far_as: "It was a dark and ", size: "6 bytes")
+
+    last = Report.of(output_of("play lesson.txt --save ben.game", bens_last_keys))
+    expect last.marks == """
                 It was a dark and stormy night.
       you       1112111114121111114111111111112
       program   5311111312231524112123++1+41113
       surprise  P        Y   P P  Y   PP PP
-
-                        you  program
-      Letters won        15        3
-      Right first time   26       14
-      Surprises           2        7
-
-      You win! Your first guess supplied 83% of the letters.
-
-      The program's ranks, in which capitals and accents count too:
-      7 3 1 1 1 1 1 3 1 2 2 3 1 5 2 4 1 1 2 1 2 3 23 12 1
-      20 4 1 1 1 3 2
-
-      They pack into 13 bytes. Rebuilt from them alone, the text is:
-      It was a dark and stormy night.
-
       """
+
+    expect last.totals == totals(won: (15, 3), first_time: (26, 14), surprises: (2, 7))
+    expect last.verdict == "You win! Your first guess supplied 83% of the letters."
+    expect last.rebuilt == stormy_rebuilt()
   })
 }
 
 test "a game can be kept in another folder" with scenarios {
   with_tool(() => {
-    expect sit("year9/copy.txt --save year9/cy.r.game", cys_keys) == """
+    report = Report.of(output_of("play year9/copy.txt --save year9/cy.r.game", cys_keys))
+    expect report.marks == """
                 It was a dark and stormy night.
       you       ?11211121?2211?111?331221?21114
       program   5311111312231524112123++1+41113
       surprise  B        Y   PYP  Y   PP BP   Y
-
-                        you  program
-      Letters won         9        9
-      Right first time   16       14
-      Surprises           6        7
-
-      It's a draw. Your first guess supplied 51% of the letters.
-
-      The program's ranks, in which capitals and accents count too:
-      7 3 1 1 1 1 1 3 1 2 2 3 1 5 2 4 1 1 2 1 2 3 23 12 1
-      20 4 1 1 1 3 2
-
-      They pack into 13 bytes. Rebuilt from them alone, the text is:
-      It was a dark and stormy night.
-
       """
+
+    expect report.totals == totals(won: (9, 9), first_time: (16, 14), surprises: (6, 7))
+    expect report.verdict == "It's a draw. Your first guess supplied 51% of the letters."
+    expect report.rebuilt == stormy_rebuilt()
   })
 }
 
 test "a file that isn't this lesson's game is refused, and left as it was" with scenarios {
   with_tool(() => {
-    expect sit("lesson.txt --save abe.game", abes_keys) == """
-                It was a dar
-      you       111111111511
-      program   531111131223
-      surprise  P        Y
-
-                        you  program
-      Letters won         5        1
-      Right first time   11        6
-      Surprises           1        1
-
-      An unfinished game has no winner. Your first guess supplied 91% of the letters.
-      You stopped with 20 characters still hidden.
-
-      The program's ranks, in which capitals and accents count too:
-      7 3 1 1 1 1 1 3 1 2 2 3
-
-      They pack into 4 bytes. Rebuilt from them alone, the text is:
-      It was a dar
-
-      """
-
+    _ = output_of("play lesson.txt --save abe.game", abes_keys)
     game = read_file_bytes("abe.game") else panic("it was just saved")
     write_file("short", game[..game.size - 1])
     expect run_command("pack lesson.txt -o packed").exit_code == 0
@@ -611,7 +614,7 @@ fn not_replaced(name: Str) -> CommandResult {
 test "packing doesn't replace a saved game or another passage" with scenarios {
   name = each("ben.game", "other.txt")
   with_tool(() => {
-    _ = sit("lesson.txt --given 3 --save ben.game", "dark and stormy night.")
+    _ = output_of("play lesson.txt --given 3 --save ben.game", "dark and stormy night.")
     before = read_file_bytes(name)
     expect run_command("pack lesson.txt -o {name}") == not_replaced(name)
     expect read_file_bytes(name) == before
@@ -651,10 +654,10 @@ test "packing doesn't replace a game that was saved while it read its passage" w
   with_tool(() => {
     packing = start_command("pack - -o game")
     expect packing.wait_for_exit(1s) is none
-    report = sit("lesson.txt --save game", anns_keys)
+    report = output_of("play lesson.txt --save game", anns_keys)
     packing.close_input()
     expect packing.wait_for_exit(5s) == 1
-    expect sit("lesson.txt --save game", "") == report
+    expect output_of("play lesson.txt --save game") == report
   })
 }
 
@@ -666,8 +669,8 @@ test "a sitting for each key gives the report that one sitting does" with scenar
     var typed = ""
     for at, key in keys.char_list() {
       typed.push_char(key)
-      expect sit("{["lesson", "packed"][at % 2]} -t cats --save game", "{key}")
-        == sit("lesson -t cats", typed)
+      expect output_of("play {["lesson", "packed"][at % 2]} -t cats --save game", "{key}")
+        == output_of("play lesson -t cats", typed)
     }
   })
 }
@@ -700,19 +703,19 @@ test "a folder is called one, wherever a file is needed" with scenarios {
 
 test "on a full disk, a game doesn't carry on, but a finished one still prints" with scenarios {
   with_tool(() => {
-    report = sit("lesson.txt --save ann.game", anns_keys)
-    _ = sit("lesson.txt --save abe.game", abes_keys)
+    report = output_of("play lesson.txt --save ann.game", anns_keys)
+    _ = output_of("play lesson.txt --save abe.game", abes_keys)
     scenarios.main_host().edit_disk(disk => { disk.free_bytes = 0 })
     game = start_command("play lesson.txt --save abe.game")
     expect game.wait_for_exit(5s) == 2 and game.stdout() == ""
-    expect sit("lesson.txt --save ann.game", "") == report
+    expect output_of("play lesson.txt --save ann.game") == report
   })
 }
 
 test "a passage with nothing to guess still has a game" with scenarios {
   with_tool(() => {
     for _ in 0..2 {
-      expect sit("empty --save game", "") == "No letters were played.\n"
+      expect output_of("play empty --save game") == "No letters were played.\n"
     }
 
     expect read_file_bytes("game") is not none
@@ -721,7 +724,7 @@ test "a passage with nothing to guess still has a game" with scenarios {
 
 test "whatever fails, a game is replaced whole or not at all" with scenarios {
   with_tool(() => {
-    _ = sit("cats -t empty --save game", "thx")
+    _ = output_of("play cats -t empty --save game", "thx")
 
     // A finished game is only read, so a second run doesn't sync a save that was cut short.
     check_all_or_nothing(
@@ -743,12 +746,12 @@ test "a forgotten sitting doesn't replace a later one" with scenarios {
   with_tool(() => {
     forgotten = start_command("play lesson.txt --save ann.game")
     expect becomes_true(1s, () => read_file_bytes("ann.game") is not none)
-    report = sit("lesson.txt --save ann.game", anns_keys)
+    report = output_of("play lesson.txt --save ann.game", anns_keys)
     forgotten.close_input()
     expect forgotten.wait_for_exit(5s) == 2 and forgotten.stdout() == "No letters were played.\n"
     expect forgotten.stderr()
       == "nextletter: the game wasn't saved: ann.game: it has changed since it was read\n"
-    expect sit("lesson.txt --save ann.game", "") == report
+    expect output_of("play lesson.txt --save ann.game") == report
   })
 }
 
@@ -761,7 +764,7 @@ test "a game whose file was taken away meanwhile is still saved" with scenarios 
     game.type_text("it")
     game.close_input()
     expect game.wait_for_exit(5s) == 0
-    expect sit("lesson.txt --save ann.game", "") == sit("lesson.txt", "it")
+    expect output_of("play lesson.txt --save ann.game") == output_of("play lesson.txt", "it")
   })
 }
 
@@ -771,10 +774,10 @@ test "a game that an earlier build saved still carries on" with scenarios {
   with_tool(() => {
     write_file("lesson", "a£ £b\n")
     write_file("game", codec.from_hex(hex) else panic("that's hex"))
-    _ = sit("lesson --save game.new", "xa\tωz")
+    _ = output_of("play lesson --save game.new", "xa\tωz")
     expect run_command("class lesson game")
       == CommandResult { stdout: run_command("class lesson game.new").stdout }
-    expect sit("lesson --save game", "zb") == sit("lesson", "xa\tωzb")
+    expect output_of("play lesson --save game", "zb") == output_of("play lesson", "xa\tωzb")
   })
 }
 
@@ -886,7 +889,7 @@ test "a save that fails during play, at any step, is made up for by the next" wi
     game.type_text(" was")
     expect_shown(game, "It was_")
     game.signal(:kill)
-    expect sit("lesson.txt --save game", "") == sit("lesson.txt", "it was")
+    expect output_of("play lesson.txt --save game") == output_of("play lesson.txt", "it was")
   })
 }
 
@@ -932,7 +935,7 @@ test "whatever spoils the last save, and however play ends, the report is printe
       :moved_folder => move_folder()
       :full_disk => scenarios.main_host().set_disk_fault(:full)
       :failing_disk => scenarios.main_host().set_disk_fault(:error)
-      :other_sitting => _ = sit("{arguments} --save year9/game", "x")
+      :other_sitting => _ = output_of("play {arguments} --save year9/game", "x")
     }
 
     game.type_text("ni")
@@ -963,7 +966,7 @@ test "a signal keeps the piped keys that have arrived whole" with scenarios {
     expect game.wait_for_exit(1s) is none
     game.signal(signal)
     expect game.wait_for_exit(5s) == signal.exit_code()
-    expect sit("cats -t cats --save game", "e") == sit("cats -t cats", "thxe")
+    expect output_of("play cats -t cats --save game", "e") == output_of("play cats -t cats", "thxe")
   })
 }
 
@@ -1009,17 +1012,20 @@ test "a passage with nothing to guess waits for no keys" with scenarios {
 
 test "piped keys that are refused don't change the game" with scenarios {
   with_tool(() => {
-    report = sit("cats -t cats --save game", "th")
+    report = output_of("play cats -t cats --save game", "th")
     expect run_command("play cats -t cats --save game", input: concat(["e c", "é".bytes[..1]]))
       == refused(1, "standard input: this isn't text in UTF-8")
 
-    expect sit("cats -t cats --save game", "") == report
+    expect output_of("play cats -t cats --save game") == report
   })
 }
 
 test "a class needs games that can be read, each with its own name" with scenarios {
   with_tool(() => {
-    for file in ["ann.game", "year9/ann.old"] { _ = sit("lesson.txt --save {file}", "it") }
+    for file in ["ann.game", "year9/ann.old"] {
+      _ = output_of("play lesson.txt --save {file}", "it")
+    }
+
     expect run_command("class lesson.txt").exit_code == 2
     expect run_command("class lesson.txt ann.game ben.game")
       == refused(2, "ben.game: no such file or folder")
@@ -1034,7 +1040,7 @@ test "a class needs games that can be read, each with its own name" with scenari
 
 test "a class's passage may be packed, and have its own training text" with scenarios {
   with_tool(() => {
-    _ = sit("passage -t cats --save ann", passage)
+    _ = output_of("play passage -t cats --save ann", passage)
     expect run_command("pack passage -t cats -o small").exit_code == 0
     result = run_command("class small ann --train cats")
     expect result.stdout.contains("1  ann      won")
@@ -1042,56 +1048,51 @@ test "a class's passage may be packed, and have its own training text" with scen
   })
 }
 
-fn report_on(games: Str) -> Text {
-  result = run_command("class lesson.txt {games}")
-  expect result.exit_code == 0 and result.stderr == ""
-  result.stdout
-}
+const class_legend = """
+  Below each letter are the guesses it took: + is ten or more, and ? is giving up.
+  A surprise took over 3: C surprised the class, P the program, and B both.
+  The class's count is that of its middle student.
+
+
+  """
 
 test "the class's report has its marks, standings, shares and hardest words" with scenarios {
   with_tool(() => {
-    _ = sit("lesson.txt --save ann.game", anns_keys)
-    _ = sit("lesson.txt --save ben.game", bens_first_keys)
-    _ = sit("lesson.txt --save ben.game", bens_last_keys)
-    _ = sit("year9/copy.txt --save year9/cy.r.game", cys_keys)
-    _ = sit("lesson.txt --save abe.game", abes_keys)
-    expect report_on("year9/cy.r.game ben.game abe.game ann.game") == """
-      Below each letter are the guesses it took: + is ten or more, and ? is giving up.
-      A surprise took over 3: C surprised the class, P the program, and B both.
-      The class's count is that of its middle student.
+    _ = output_of("play lesson.txt --save ann.game", anns_keys)
+    _ = output_of("play lesson.txt --save ben.game", bens_first_keys)
+    _ = output_of("play lesson.txt --save ben.game", bens_last_keys)
+    _ = output_of("play year9/copy.txt --save year9/cy.r.game", cys_keys)
+    _ = output_of("play lesson.txt --save abe.game", abes_keys)
+    expect output_of("class lesson.txt year9/cy.r.game ben.game abe.game ann.game")
+      == class_legend + """
+                  It was a dark and stormy night.
+        class     2112111115121111114111111211113
+        program   5311111312231524112123++1+41113
+        surprise  P        C   P P  C   PP PP
 
-                It was a dark and stormy night.
-      class     2112111115121111114111111211113
-      program   5311111312231524112123++1+41113
-      surprise  P        C   P P  C   PP PP
+        Place  Student  Result      Won  Lost  Right first time  Surprises
+            1  ann      won          14     2               83%          2
+            1  ben      won          15     3               83%          2
+            3  cy.r     drew          9     9               51%          6
+            -  abe      unfinished    5     1               91%          1
 
-      Place  Student  Result      Won  Lost  Right first time  Surprises
-          1  ann      won          14     2               83%          2
-          1  ben      won          15     3               83%          2
-          3  cy.r     drew          9     9               51%          6
-          -  abe      unfinished    5     1               91%          1
+        The class's first guesses supplied 75% of the letters, and the program's 45%.
 
-      The class's first guesses supplied 75% of the letters, and the program's 45%.
+        Hardest words  Surprises
+        dark                   4
+        stormy                 3
+        night.                 2
+        It                     1
+        and                    1
 
-      Hardest words  Surprises
-      dark                   4
-      stormy                 3
-      night.                 2
-      It                     1
-      and                    1
-
-      """
+        """
   })
 }
 
 test "the class's report stops where its furthest game did, even inside a word" with scenarios {
   with_tool(() => {
-    _ = sit("lesson.txt --save abe.game", abes_keys)
-    expect report_on("abe.game") == """
-      Below each letter are the guesses it took: + is ten or more, and ? is giving up.
-      A surprise took over 3: C surprised the class, P the program, and B both.
-      The class's count is that of its middle student.
-
+    _ = output_of("play lesson.txt --save abe.game", abes_keys)
+    expect output_of("class lesson.txt abe.game") == class_legend + """
                 It was a dar
       class     111111111511
       program   531111131223
@@ -1111,88 +1112,60 @@ test "the class's report stops where its furthest game did, even inside a word" 
 
 test "the opening is revealed for free, and is in the ranks and the rebuilt text" with scenarios {
   with_tool(() => {
-    expect sit("lesson.txt --given 3 --save ann.game", "gdark and cwrstormy night.") == """
+    report = Report.of(
+      output_of("play lesson.txt --given 3 --save ann.game", "gdark and cwrstormy night.")
+    )
+    expect report.marks == """
                 It was a dark and stormy night.
       you                2111111114111111111111
       program            2231524112123++1+41113
       surprise               P P  Y   PP PP
-
-                        you  program
-      Letters won        12        1
-      Right first time   20        8
-      Surprises           1        6
-
-      You win! Your first guess supplied 90% of the letters.
-
-      The program's ranks, in which capitals and accents count too:
-      7 3 1 1 1 1 1 3 1 2 2 3 1 5 2 4 1 1 2 1 2 3 23 12 1
-      20 4 1 1 1 3 2
-
-      They pack into 13 bytes. Rebuilt from them alone, the text is:
-      It was a dark and stormy night.
-
       """
+
+    expect report.totals == totals(won: (12, 1), first_time: (20, 8), surprises: (1, 6))
+    expect report.verdict == "You win! Your first guess supplied 90% of the letters."
+    expect report.rebuilt == stormy_rebuilt()
   })
 }
 
 test "a saved game keeps its opening without the option" with scenarios {
   with_tool(() => {
-    expect sit("lesson.txt --given 3 --save ben.game", "lovdayrk and cr") == """
+    first = Report.of(output_of("play lesson.txt --given 3 --save ben.game", "lovdayrk and cr"))
+    expect first.marks == """
                 It was a dark and
       you                412111111
       program            223152411
       surprise           Y   P P
-
-                        you  program
-      Letters won         5        1
-      Right first time    7        3
-      Surprises           1        2
-
-      An unfinished game has no winner. Your first guess supplied 77% of the letters.
-      You stopped with 14 characters still hidden.
-
-      The program's ranks, in which capitals and accents count too:
-      7 3 1 1 1 1 1 3 1 2 2 3 1 5 2 4 1 1
-
-      They pack into 6 bytes. Rebuilt from them alone, the text is:
-      It was a dark and 
-
       """
 
-    expect sit("lesson.txt --save ben.game", "rgs\tormy night,.") == """
+    expect first.totals == totals(won: (5, 1), first_time: (7, 3), surprises: (1, 2))
+    expect first.verdict == """
+      An unfinished game has no winner. Your first guess supplied 77% of the letters.
+      You stopped with 14 characters still hidden.
+      """
+
+    expect first.rebuilt == stormy_rebuilt(as_far_as: "It was a dark and ", size: "6 bytes")
+
+    last = Report.of(output_of("play lesson.txt --save ben.game", "rgs\tormy night,."))
+    expect last.marks == """
                 It was a dark and stormy night.
       you                4121111114?11111111112
       program            2231524112123++1+41113
       surprise           Y   P P  YY  PP PP
-
-                        you  program
-      Letters won        12        3
-      Right first time   17        8
-      Surprises           3        6
-
-      You win! Your first guess supplied 77% of the letters.
-
-      The program's ranks, in which capitals and accents count too:
-      7 3 1 1 1 1 1 3 1 2 2 3 1 5 2 4 1 1 2 1 2 3 23 12 1
-      20 4 1 1 1 3 2
-
-      They pack into 13 bytes. Rebuilt from them alone, the text is:
-      It was a dark and stormy night.
-
       """
+
+    expect last.totals == totals(won: (12, 3), first_time: (17, 8), surprises: (3, 6))
+    expect last.verdict == "You win! Your first guess supplied 77% of the letters."
+    expect last.rebuilt == stormy_rebuilt()
   })
 }
 
 test "the class's report draws the opening, and counts none of it" with scenarios {
   with_tool(() => {
-    _ = sit("lesson.txt --given 3 --save ann.game", "gdark and cwrstormy night.")
-    _ = sit("lesson.txt --given 3 --save ben.game", "lovdayrk and cr")
-    _ = sit("lesson.txt --save ben.game", "rgs\tormy night,.")
-    expect report_on("ben.game ann.game") == """
-      Below each letter are the guesses it took: + is ten or more, and ? is giving up.
-      A surprise took over 3: C surprised the class, P the program, and B both.
-      The class's count is that of its middle student.
-
+    _ = output_of("play lesson.txt --given 3 --save ann.game", "gdark and cwrstormy night.")
+    _ = output_of("play lesson.txt --given 3 --save ben.game", "lovdayrk and cr")
+    _ = output_of("play lesson.txt --save ben.game", "rgs\tormy night,.")
+    expect output_of("class lesson.txt ben.game ann.game") == class_legend + """
                 It was a dark and stormy night.
       class              4121111114?11111111112
       program            2231524112123++1+41113
@@ -1216,100 +1189,11 @@ test "the class's report draws the opening, and counts none of it" with scenario
 
 test "places count only the letters that every finished game played" with scenarios {
   with_tool(() => {
-    expect sit("lesson.txt --given 3 --save ben.game", "dark and stormy night.") == """
-                It was a dark and stormy night.
-      you                1111111111111111111111
-      program            2231524112123++1+41113
-      surprise               P P      PP PP
-
-                        you  program
-      Letters won        14        0
-      Right first time   22        8
-      Surprises           0        6
-
-      You win! Your first guess supplied 100% of the letters.
-
-      The program's ranks, in which capitals and accents count too:
-      7 3 1 1 1 1 1 3 1 2 2 3 1 5 2 4 1 1 2 1 2 3 23 12 1
-      20 4 1 1 1 3 2
-
-      They pack into 13 bytes. Rebuilt from them alone, the text is:
-      It was a dark and stormy night.
-
-      """
-
-    expect sit("lesson.txt --save cy.game", "it was a dark and stormy nizqxght.") == """
-                It was a dark and stormy night.
-      you       1111111111111111111111111114111
-      program   5311111312231524112123++1+41113
-      surprise  P            P P      PP PPY
-
-                        you  program
-      Letters won        17        1
-      Right first time   30       14
-      Surprises           1        7
-
-      You win! Your first guess supplied 96% of the letters.
-
-      The program's ranks, in which capitals and accents count too:
-      7 3 1 1 1 1 1 3 1 2 2 3 1 5 2 4 1 1 2 1 2 3 23 12 1
-      20 4 1 1 1 3 2
-
-      They pack into 13 bytes. Rebuilt from them alone, the text is:
-      It was a dark and stormy night.
-
-      """
-
-    expect sit("lesson.txt --save ann.game", "\t\t \t\t\t a dark and stormy night.") == """
-                It was a dark and stormy night.
-      you       ??1???1111111111111111111111111
-      program   5311111312231524112123++1+41113
-      surprise  BY YYY       P P      PP PP
-
-                        you  program
-      Letters won        15        5
-      Right first time   26       14
-      Surprises           5        7
-
-      You win! Your first guess supplied 83% of the letters.
-
-      The program's ranks, in which capitals and accents count too:
-      7 3 1 1 1 1 1 3 1 2 2 3 1 5 2 4 1 1 2 1 2 3 23 12 1
-      20 4 1 1 1 3 2
-
-      They pack into 13 bytes. Rebuilt from them alone, the text is:
-      It was a dark and stormy night.
-
-      """
-
-    expect sit("lesson.txt --given 6 --save abe.game", "dni") == """
-                It was a dark and stormy ni
-      you                                21
-      program                            +4
-      surprise                           PP
-
-                        you  program
-      Letters won         2        0
-      Right first time    1        0
-      Surprises           0        2
-
-      An unfinished game has no winner. Your first guess supplied 50% of the letters.
-      You stopped with 5 characters still hidden.
-
-      The program's ranks, in which capitals and accents count too:
-      7 3 1 1 1 1 1 3 1 2 2 3 1 5 2 4 1 1 2 1 2 3 23 12 1
-      20 4
-
-      They pack into 11 bytes. Rebuilt from them alone, the text is:
-      It was a dark and stormy ni
-
-      """
-
-    expect report_on("cy.game ben.game abe.game ann.game") == """
-      Below each letter are the guesses it took: + is ten or more, and ? is giving up.
-      A surprise took over 3: C surprised the class, P the program, and B both.
-      The class's count is that of its middle student.
-
+    _ = output_of("play lesson.txt --given 3 --save ben.game", "dark and stormy night.")
+    _ = output_of("play lesson.txt --save cy.game", "it was a dark and stormy nizqxght.")
+    _ = output_of("play lesson.txt --save ann.game", "\t\t \t\t\t a dark and stormy night.")
+    _ = output_of("play lesson.txt --given 6 --save abe.game", "dni")
+    expect output_of("class lesson.txt cy.game ben.game abe.game ann.game") == class_legend + """
                 It was a dark and stormy night.
       class     ??1???1111111111111111111111111
       program   5311111312231524112123++1+41113
@@ -1331,11 +1215,7 @@ test "places count only the letters that every finished game played" with scenar
 
       """
 
-    expect report_on("abe.game ann.game cy.game") == """
-      Below each letter are the guesses it took: + is ten or more, and ? is giving up.
-      A surprise took over 3: C surprised the class, P the program, and B both.
-      The class's count is that of its middle student.
-
+    expect output_of("class lesson.txt abe.game ann.game cy.game") == class_legend + """
                 It was a dark and stormy night.
       class     ??1???1111111111111111111114111
       program   5311111312231524112123++1+41113
@@ -1360,65 +1240,54 @@ test "places count only the letters that every finished game played" with scenar
 test "a lone sign or dash is one of the given words" with scenarios {
   with_tool(() => {
     write_file("lesson.txt", "  • “Come  in,”\r\n\r\nshe said — and we did.\n")
-    expect sit("lesson.txt --given 6", " band isthwe did.") == """
+    report = Report.of(output_of("play lesson.txt --given 6", " band isthwe did."))
+    expect report.marks == """
                 • “Come in,”↵she said — and we did.
       you                               21115111111
       program                           +211332+436
       surprise                          P   Y  PP P
-
-                        you  program
-      Letters won         8        1
-      Right first time    9        2
-      Surprises           1        4
-
-      You win! Your first guess supplied 81% of the letters.
-
-      The program's ranks, in which capitals and accents count too:
-      17 32 8227 2 30 49 1 1 1 2 29 16 1 8 4 76 21 50 1 24 10 1 3 8 1
-      1 1 3 28 1 21 2 1 1 3 3 2 13 4 3 6 2
-
-      They pack into 31 bytes. Rebuilt from them alone, the text is:
-        • “Come  in,”\r
-      \r
-      she said — and we did.
-
       """
+
+    expect report.totals == totals(won: (8, 1), first_time: (9, 2), surprises: (1, 4))
+    expect report.verdict == "You win! Your first guess supplied 81% of the letters."
+    expect report.rebuilt == Rebuilt {
+      ranks: """
+        17 32 8227 2 30 49 1 1 1 2 29 16 1 8 4 76 21 50 1 24 10 1 3 8 1
+        1 1 3 28 1 21 2 1 1 3 3 2 13 4 3 6 2
+        """,
+      size: "31 bytes",
+      text: "  • “Come  in,”\r\n\r\nshe said — and we did.\n",
+    }
   })
 }
 
 test "giving no words changes nothing, even if there's nothing to guess" with scenarios {
   with_tool(() => {
-    expect sit("lesson.txt --given 0", "tit was") == """
+    report = Report.of(output_of("play lesson.txt --given 0", "tit was"))
+    expect report.marks == """
                 It was
       you       211111
       program   531111
       surprise  P
-
-                        you  program
-      Letters won         2        0
-      Right first time    5        4
-      Surprises           0        1
-
-      An unfinished game has no winner. Your first guess supplied 83% of the letters.
-      You stopped with 26 characters still hidden.
-
-      The program's ranks, in which capitals and accents count too:
-      7 3 1 1 1 1
-
-      They pack into 2 bytes. Rebuilt from them alone, the text is:
-      It was
-
       """
 
+    expect report.totals == totals(won: (2, 0), first_time: (5, 4), surprises: (0, 1))
+    expect report.verdict == """
+      An unfinished game has no winner. Your first guess supplied 83% of the letters.
+      You stopped with 26 characters still hidden.
+      """
+
+    expect report.rebuilt == stormy_rebuilt(as_far_as: "It was", size: "2 bytes")
+
     write_file("sign", "£\n")
-    expect sit("sign --given 0", "") == "No letters were played.\n"
+    expect output_of("play sign --given 0") == "No letters were played.\n"
   })
 }
 
 test "a number that leaves nothing to guess is refused, and nothing is saved" with scenarios {
   number = each("7", "8", "9223372036854775807", "99999999999999999999999")
   with_tool(() => {
-    _ = sit("lesson.txt --save abe.game", abes_keys)
+    _ = output_of("play lesson.txt --save abe.game", abes_keys)
     before = read_file_bytes("abe.game")
     for save in ["", " --save new.game", " --save abe.game"] {
       expect run_command("play lesson.txt --given {number}{save}", input: "k")
@@ -1440,9 +1309,11 @@ test "only a whole number of words can be given" with scenarios {
 
 test "an opening alone isn't a played letter, but is saved" with scenarios {
   with_tool(() => {
-    expect sit("lesson.txt --given 6 --save ann.game", "x") == "No letters were played.\n"
-    expect report_on("ann.game") == "No letters were played.\n"
-    expect sit("lesson.txt --save ann.game", "n") == sit("lesson.txt --given 6", "xn")
+    expect output_of("play lesson.txt --given 6 --save ann.game", "x")
+      == "No letters were played.\n"
+    expect output_of("class lesson.txt ann.game") == "No letters were played.\n"
+    expect output_of("play lesson.txt --save ann.game", "n")
+      == output_of("play lesson.txt --given 6", "xn")
   })
 }
 
@@ -1450,7 +1321,7 @@ test "another number doesn't change a saved game's opening, and the student is t
     with scenarios {
   (first, second) = (each(0, 3), each(0, 3, 5))
   with_tool(() => {
-    _ = sit("lesson.txt --given {first} --save game", "\tx")
+    _ = output_of("play lesson.txt --given {first} --save game", "\tx")
     expect run_command("play lesson.txt --given {second} --save game", input: "at")
       == CommandResult {
         stdout: run_command("play lesson.txt --given {first}", input: "\txat").stdout,
@@ -1469,7 +1340,8 @@ test "a game that began on a packed passage carries on with its text, over sever
     write_file("story.txt", story)
     expect run_command("pack story.txt -o story.nl").exit_code == 0
     keys = "wman in wpossession of a lgood fzqxortune, mxy"
-    expect sit("story.nl --given 9 --save year9/ann.game", keys) == """
+    first = Report.of(output_of("play story.nl --given 9 --save year9/ann.game", keys))
+    expect first.marks == """
                 It is a truth universally acknowledged, that a single man in
       you                                                             2111111
       program                                                         8142+41
@@ -1479,26 +1351,24 @@ test "a game that began on a packed passage carries on with its text, over sever
       you       2111111111111111211111411111111
       program   +411385211151141+3111+21994+91+
       surprise  PP   PP    P  P P    PY PPPPP P
+      """
 
-                        you  program
-      Letters won        22        1
-      Right first time   34       15
-      Surprises           1       18
-
+    expect first.totals == totals(won: (22, 1), first_time: (34, 15), surprises: (1, 18))
+    expect first.verdict == """
       An unfinished game has no winner. Your first guess supplied 89% of the letters.
       You stopped with 26 characters still hidden.
-
-      The program's ranks, in which capitals and accents count too:
-      7 3 1 2 1 1 1 1 3 5 2 2 1 1 21 1 11 11 1 4 5 18 3 1 3
-      1 22 7 3 12 1 2 4 1 1 1 1 2 3 1 5 2 4 1 1 4 1 1 4 1
-      1 1 1 1 8 1 4 2 11 4 1 21 4 1 1 3 8 5 2 1 1 1 5 1 1
-      4 1 11 3 1 1 1 11 2 1 9 9 4 11 9 4 33
-
-      They pack into 42 bytes. Rebuilt from them alone, the text is:
-      It is a truth universally acknowledged, that a single man in possession of a good fortune,
-      m
-
       """
+
+    expect first.rebuilt == Rebuilt {
+      ranks: """
+        7 3 1 2 1 1 1 1 3 5 2 2 1 1 21 1 11 11 1 4 5 18 3 1 3
+        1 22 7 3 12 1 2 4 1 1 1 1 2 3 1 5 2 4 1 1 4 1 1 4 1
+        1 1 1 1 8 1 4 2 11 4 1 21 4 1 1 3 8 5 2 1 1 1 5 1 1
+        4 1 11 3 1 1 1 11 2 1 9 9 4 11 9 4 33
+        """,
+      size: "42 bytes",
+      text: story.trim_suffix("ust be in want of a wife.\n") + "\n",
+    }
 
     second = run_command(
       "play story.txt --given 2 --save year9/ann.game",
@@ -1506,7 +1376,8 @@ test "a game that began on a packed passage carries on with its text, over sever
     )
 
     expect second.exit_code == 0 and second.stderr.contains("keeps its own opening")
-    expect second.stdout.cut_text("\n\n").1 == """
+    last = Report.of(second.stdout)
+    expect last.marks == """
                 It is a truth universally acknowledged, that a single man in
       you                                                             2111111
       program                                                         8142+41
@@ -1516,26 +1387,21 @@ test "a game that began on a packed passage carries on with its text, over sever
       you       2111111111111111211111411111111411111111?111111111131111
       program   +411385211151141+3111+21994+91++411111612813124212111+1+
       surprise  PP   PP    P  P P    PY PPPPP PBP     P YP    P      P P
-
-                        you  program
-      Letters won        33        3
-      Right first time   56       28
-      Surprises           3       25
-
-      You win! Your first guess supplied 88% of the letters.
-
-      The program's ranks, in which capitals and accents count too:
-      7 3 1 2 1 1 1 1 3 5 2 2 1 1 21 1 11 11 1 4 5 18 3 1 3
-      1 22 7 3 12 1 2 4 1 1 1 1 2 3 1 5 2 4 1 1 4 1 1 4 1
-      1 1 1 1 8 1 4 2 11 4 1 21 4 1 1 3 8 5 2 1 1 1 5 1 1
-      4 1 11 3 1 1 1 11 2 1 9 9 4 11 9 4 33 13 4 1 1 1 1 1 6
-      1 2 8 1 3 1 2 4 2 1 2 1 1 1 10 1 11 2
-
-      They pack into 51 bytes. Rebuilt from them alone, the text is:
-      It is a truth universally acknowledged, that a single man in possession of a good fortune,
-      must be in want of a wife.
-
       """
+
+    expect last.totals == totals(won: (33, 3), first_time: (56, 28), surprises: (3, 25))
+    expect last.verdict == "You win! Your first guess supplied 88% of the letters."
+    expect last.rebuilt == Rebuilt {
+      ranks: """
+        7 3 1 2 1 1 1 1 3 5 2 2 1 1 21 1 11 11 1 4 5 18 3 1 3
+        1 22 7 3 12 1 2 4 1 1 1 1 2 3 1 5 2 4 1 1 4 1 1 4 1
+        1 1 1 1 8 1 4 2 11 4 1 21 4 1 1 3 8 5 2 1 1 1 5 1 1
+        4 1 11 3 1 1 1 11 2 1 9 9 4 11 9 4 33 13 4 1 1 1 1 1 6
+        1 2 8 1 3 1 2 4 2 1 2 1 1 1 10 1 11 2
+        """,
+      size: "51 bytes",
+      text: story,
+    }
 
     expect run_command("play story.txt --save year9", input: "it")
       == refused(2, "year9: it's a folder")
@@ -1545,8 +1411,9 @@ test "a game that began on a packed passage carries on with its text, over sever
 test "words can be given from a packed passage, with its own training text" with scenarios {
   with_tool(() => {
     expect run_command("pack passage -t cats -o small").exit_code == 0
-    report = sit("small -t cats --given 6", "the mat!\"")
-    expect report.ends_with(passage) and report == sit("passage -t cats --given 6", "the mat!\"")
+    report = output_of("play small -t cats --given 6", "the mat!\"")
+    expect report.ends_with(passage)
+      and report == output_of("play passage -t cats --given 6", "the mat!\"")
   })
 }
 
