@@ -1,6 +1,20 @@
-// The lesson that most of the commands' tests play, and a student's report in its parts.
+// The passages and keys that the commands' tests share, and a student's report in its parts.
 
 pub const stormy = "It was a dark and stormy night.\n"
+pub const passage = "“The cat,” I said, “sat on the MAT!”\r\n"
+
+pub const story =
+  "It is a truth universally acknowledged, that a single man in possession of a good fortune,\n"
+    + "must be in want of a wife.\n"
+
+pub const garbling = "a\u{1b}[2Jb\rc\u{7f}\r\nd\te\n"
+
+// Four students' games of `stormy`.
+pub const anns_keys = "tit was a bcgdark and cwlstormy dnight,!."
+pub const bens_first_keys = "it iwas a lovdayrk and cr"
+pub const bens_last_keys = "rgstormy night,."
+pub const cys_keys = "tha\tt iwas ta \teayrk n\tnd \tiptaeornmsy \taight,!?."
+pub const abes_keys = "it was a ghtsdar"
 
 // Every word of a report is either in one of these, or is checked as it's taken apart.
 pub data Report { marks: Text, totals: Text, verdict: Text, rebuilt: Rebuilt }
