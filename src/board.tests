@@ -1,5 +1,5 @@
 import ./keys { key_of }
-import ./played as games
+import ./played { after_typing, spell }
 
 fn letter(char: Char, student: Effort = :guessed(1), program: Effort = :guessed(1)) -> Letter {
   Letter { char, rank: 1, is_in_play: true, score: Score { student, program } }
@@ -44,12 +44,12 @@ test "the marks stay lined up after wide, combining and invisible characters" {
 }
 
 test "the marks stay lined up after an emoji with a skin tone" {
-  rows = rows_for(played("👍" + "\u{1f3fd}".repeat(each(1, 8)) + "x", 0))
+  rows = rows_for(scored_letters("👍" + "\u{1f3fd}".repeat(each(1, 8)) + "x", 0))
   expect unicode.display_width(plain(rows.text)) == unicode.display_width(plain(rows.student))
 }
 
 test "a sign has blanks for its marks, and takes room in its line" {
-  letters = played("a£👍b", 0b1111)
+  letters = scored_letters("a£👍b", 0b1111)
   rows = rows_for(letters)
   expect plain(rows.text) == "          a£👍b"
   expect plain(rows.student) == "you       ?   ?"
@@ -76,7 +76,7 @@ table Glyph | text: Str {
 }
 
 // The student gives up on the characters whose bits are set.
-fn played(text: Str, given_up: u64) -> List<Letter> {
+fn scored_letters(text: Str, given_up: u64) -> List<Letter> {
   var letters = List<Letter>()
   for at, char in text.char_list() {
     effort: Effort = if (given_up >> (at % 64)) & 1 == 1 { :gave_up } else { :guessed(1) }
@@ -92,7 +92,7 @@ test "the text reads as the passage does, whichever letters were surprises" (
   given_up: u64,
 ) {
   text = glyphs.map(glyph => glyph.text).join("") + "."
-  expect plain(rows_for(played(text, given_up)).text) == "          {text}"
+  expect plain(rows_for(scored_letters(text, given_up)).text) == "          {text}"
 }
 
 // These can change a neighbor's width, or are invisible and still take room.
@@ -103,9 +103,8 @@ test "each letter has its marks below it, whatever comes before it" (
   picks: List<u8>,
   given_up: u64,
 ) {
-  chars = awkward.char_list()
-  text = picks.map(pick => "{chars[Int(pick) % chars.size]}").join("") + "x"
-  rows = rows_for(played(text, given_up))
+  text = spell(picks, awkward) + "x"
+  rows = rows_for(scored_letters(text, given_up))
 
   // The report prints a row as one line, and the screen draws it a run at a time.
   expect unicode.display_width(plain(rows.text)) == plain(rows.student).size
@@ -138,13 +137,13 @@ test "wrapping keeps every letter, in lines that fit" (pieces: List<Piece>) {
 test "an opening is drawn and wrapped as if it had been played, with blanks below it" (
   picks: List<u8>,
 ) {
-  opening = games.spell(picks, "ab  \r\n\t—{awkward}") + " "
+  opening = spell(picks, "ab  \r\n\t—{awkward}") + " "
   size = opening.char_count()
-  given = games.after_typing("{opening}x", "", size).revealed
+  given = after_typing("{opening}x", "", size).revealed
 
   // A surprise has a color, which keeps a space at the end of a row. An opening has no surprises.
   easy = Score { student: :guessed(1), program: :guessed(1) }
-  guessed = games.after_typing("{opening}x", "\t".repeat(size)).revealed
+  guessed = after_typing("{opening}x", "\t".repeat(size)).revealed
     .map(each => Letter { ..each, score: each.score.map(_ => easy) })
 
   for columns in [label_width + 5, 80] {

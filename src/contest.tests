@@ -1,12 +1,16 @@
-const training = "The cat sat. The Cat ran. The cow’s calf sat.\r\n"
+import ./played { type_keys }
+
+// This has capitals and a curly quote, so that some of the program's guesses share a key.
+const varied_training = "The cat sat. The Cat ran. The cow’s calf sat.\r\n"
 
 fn shown(contest: Contest) -> Text {
   contest.shown.revealed.map(letter => "{letter.char}").join("")
 }
 
-fn after_typing(passage: Str, typed: Str, opening: Size = 0) -> Contest {
-  var contest = Contest.new(training, passage, opening)
-  for char in typed.chars { contest.guess(char) }
+// The game may not end before the last key.
+fn contest_after(passage: Str, keys: Str, opening: Size = 0) -> Contest {
+  var contest = Contest.new(varied_training, passage, opening)
+  expect type_keys(edit contest, keys) == 0
   contest
 }
 
@@ -15,7 +19,7 @@ fn efforts(contest: Contest, side: score.Side) -> List<Effort> {
 }
 
 test "a letter stays hidden until it's guessed or given up on" {
-  var contest = after_typing("Cat", "at")
+  var contest = contest_after("Cat", "at")
   expect shown(contest) == "" and contest.shown.wrong_keys.keys() == ['a', 't']
   contest.guess('c')
   expect shown(contest) == "C" and contest.shown.wrong_keys.is_empty()
@@ -27,29 +31,35 @@ test "a letter stays hidden until it's guessed or given up on" {
 }
 
 test "repeating a wrong key, or trying one that's out of play, costs nothing" {
-  expect efforts(after_typing("a", "eEé \u{7}a"), :student) == [:guessed(2)]
+  expect efforts(contest_after("a", "eEé \u{7}a"), :student) == [:guessed(2)]
 }
 
 test "characters that are out of play are revealed without being scored" {
-  contest = after_typing("\u{feff} A\r\n\r\n  e\u{301}x", "a e")
+  contest = contest_after("\u{feff} A\r\n\r\n  e\u{301}x", "a e")
   expect shown(contest) == "\u{feff} A\r\n\r\n  e\u{301}"
   expect efforts(contest, :student) == [:guessed(1), :guessed(1), :guessed(1)]
-  expect Contest.new(training, each("", " \n")).is_over()
+  expect Contest.new(varied_training, each("", " \n")).is_over()
+}
+
+test "any whitespace guesses a space" {
+  var contest = contest_after("a b", "a")
+  contest.guess(each(' ', '\t', '\r', '\n'))
+  expect shown(contest) == "a "
 }
 
 test "the game ends without a guess at the last line break" {
-  contest = after_typing("Hi.\r\n", "hi.")
+  contest = contest_after("Hi.\r\n", "hi.")
   expect contest.is_over() and shown(contest) == "Hi.\r\n"
   expect contest.shown.tally(:student).played == 3
 }
 
 test "nor is that line break guessed if an end-of-file mark follows it" {
-  expect after_typing("Hi.\r\n\u{1a}", "hi.").is_over()
+  expect contest_after("Hi.\r\n\u{1a}", "hi.").is_over()
 }
 
 test "the program isn't charged for a capital either" {
   // After "The ", it tries c and then C.
-  letter = after_typing("The Cat", "the c").shown.revealed[4]
+  letter = contest_after("The Cat", "the c").shown.revealed[4]
   expect letter.rank == 2 and letter.score?.program == :guessed(1)
 }
 
@@ -74,14 +84,14 @@ test "plain keys finish a passage, with one for each letter and each gap between
 ) {
   words = samples.map(sample => sample.keys).join("")
   typed = words.words().list().join(" ").replace("*", "")
-  contest = after_typing(samples.map(sample => sample.text).join(""), typed)
+  contest = contest_after(samples.map(sample => sample.text).join(""), typed)
   expect contest.is_over()
   expect efforts(contest, :student) == List.filled(typed.size, Effort.guessed(1))
 }
 
 test "a student who copies the program's guesses ties every letter" (samples: List<Sample>) {
   passage = samples.map(sample => sample.text).join("")
-  var contest = Contest.new(training, passage), twin = Guesser.trained_on(training)
+  var contest = Contest.new(varied_training, passage), twin = Guesser.trained_on(varied_training)
   for at, char in passage.char_list() {
     var rank: Rank = 1
     while contest.shown.revealed.size == at {
@@ -94,14 +104,15 @@ test "a student who copies the program's guesses ties every letter" (samples: Li
 
   expect efforts(contest, :student) == efforts(contest, :program)
   expect shown(contest) == passage
-  expect contest.shown.revealed.map(letter => letter.rank) == guesser.to_ranks(training, passage)
+  expect contest.shown.revealed.map(letter => letter.rank)
+    == guesser.to_ranks(varied_training, passage)
 }
 
 test "the student's play doesn't affect the program's" {
   passage = "The cow sat. A cat ran."
-  var quitter = Contest.new(training, passage)
+  var quitter = Contest.new(varied_training, passage)
   while not quitter.is_over() { quitter.give_up() }
-  expect efforts(quitter, :program) == efforts(after_typing(passage, passage), :program)
+  expect efforts(quitter, :program) == efforts(contest_after(passage, passage), :program)
 }
 
 type Move = guess(Sample) | right | give_up
@@ -122,10 +133,10 @@ test "stopping before every key changes nothing" (
 ) {
   passage = samples.map(sample => sample.text).join("")
   opening = opening_size(passage.char_list(), Int(pick) % 3) else 0
-  var unbroken = Contest.new(training, passage, opening)
+  var unbroken = Contest.new(varied_training, passage, opening)
   for move in moves {
     expect fits(unbroken.shown.game(), passage.char_list())
-    var resumed = Contest.resume(training, passage, unbroken.shown.game())
+    var resumed = Contest.resume(varied_training, passage, unbroken.shown.game())
     expect resumed.shown == unbroken.shown
     resumed.make(move)
     unbroken.make(move)
@@ -190,8 +201,8 @@ test "an opening takes no keys, and changes nothing but its own letters' scores"
   expect (size is none) == (given > 0 and typed == "")
 
   opening = size else return
-  contest = after_typing(passage, typed, opening)
-  whole = after_typing(passage, words.join(" ").replace("*", "")).shown.revealed
+  contest = contest_after(passage, typed, opening)
+  whole = contest_after(passage, words.join(" ").replace("*", "")).shown.revealed
   expect efforts(contest, :student) == List.filled(typed.size, Effort.guessed(1))
   expect contest.shown.revealed
     == whole[..opening].map(letter => Letter { ..letter, score: none }) + whole[opening..]

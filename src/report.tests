@@ -1,14 +1,7 @@
-import ./contest { Contest }
-
-const training = "the cat sat. "
+import ./played { after_typing, spell, training }
 
 // Letters, and the kinds of character that the contest and the board treat specially.
 const samples = "at T.\t\r\n’é猫£\u{0}\u{1a}\u{301}\u{200b}\u{93f}"
-
-fn sample(pick: u8) -> Char {
-  chars = samples.char_list()
-  chars[Int(pick) % chars.size]
-}
 
 type Move = guess(u8) | give_up
 
@@ -16,17 +9,14 @@ test "any game can be reported, and ends with what was revealed" (
   picks: List<u8>,
   moves: List<Move>,
 ) {
-  var contest = Contest.new(training, picks.map(pick => "{sample(pick)}").join(""))
-  for move in moves {
-    if contest.is_over() { break }
-    match move {
-      :guess(pick) => contest.guess(sample(pick))
-      :give_up => contest.give_up()
-    }
-  }
+  keys = moves.map(move => match move {
+    :guess(pick) => spell([pick], samples)
+    :give_up => "\t"
+  })
 
-  letters = contest.shown.revealed
-  report = text(contest.shown, training, :plain)
+  shown = after_typing(spell(picks, samples), keys.join(""))
+  letters = shown.revealed
+  report = text(shown, training, :plain)
   if letters.all(letter => letter.score is none) {
     expect report == "No letters were played.\n"
   } else {
@@ -47,9 +37,7 @@ test "any game can be reported, and ends with what was revealed" (
 
 // Returns the report of a game in which the student gave up on every letter.
 fn report_of(passage: Str) -> Text {
-  var contest = Contest.new(training, passage)
-  while not contest.is_over() { contest.give_up() }
-  text(contest.shown, training, :plain)
+  text(after_typing(passage, "\t".repeat(passage.size)), training, :plain)
 }
 
 test "no part of a report moves the cursor back or starts an escape code" {

@@ -1,5 +1,7 @@
+import ./played { training, type_keys }
+
 fn screen_after(passage: Str, keys: Str, size: (Int, Int) = (80, 24), opening: Size = 0) -> Text {
-  var contest = Contest.new("the cat sat. ", passage, opening), session = ui.Session.new(size)
+  var contest = Contest.new(training, passage, opening), session = ui.Session.new(size)
   session.send_keys(keys)
   session.render((edit provider) => with ui.View = edit provider { show(edit contest) }).text()
 }
@@ -85,7 +87,7 @@ test "at any height, what a student needs most is the last to go" (
 ) {
   keys = wrong_keys.first_bytes(count)
   var contest = Contest.new("", "the quick brown fox jumps at")
-  for key in "the quick brown fox jumps a{keys}".chars { contest.guess(key) }
+  expect type_keys(edit contest, "the quick brown fox jumps a{keys}") == 0
   for rows in 4..=26 {
     var session = ui.Session.new((columns, rows))
     screen =
