@@ -1,4 +1,4 @@
-import random
+import ./samples { random_letters }
 
 fn first_guesses(guesser: Guesser, count: u32) -> Text {
   var text = ""
@@ -33,18 +33,8 @@ test "what comes later doesn't change a rank" (start: Text, ending: Text) {
   expect to_ranks("a cat", start + ending)[..ranks.size] == ranks
 }
 
-// Random characters from 'a' on. The early ones are the commonest, as some letters are in English.
-fn babble(seed: u64, size: Size, letter_count: Int) -> Text {
-  var rng = random.new(seed), text = ""
-  for _ in 0..size {
-    text.push_char(to_char(u32('a' + rng.below(1 + rng.below(letter_count)))))
-  }
-
-  text
-}
-
 test "no character is guessed twice at one position" {
-  guesser = Guesser.trained_on(babble(1, 3000, each(2, 26, 200)))
+  guesser = Guesser.trained_on(random_letters(1, 3000, each(2, 26, 200)))
   guesses = first_guesses(guesser, 400).char_list()
   expect Set.of(guesses).size == 400
   for at, char in guesses { expect guesser.rank_of(char) == at + 1 }
@@ -109,7 +99,7 @@ fn PlainGuesser.reveal(edit self, code: Int) {
 }
 
 test "the guesser matches a plain version" {
-  passage = babble(2, 1500, each(2, 5, 26, 200))
+  passage = random_letters(2, 1500, each(2, 5, 26, 200))
   var plain = PlainGuesser {}, expected = List<Rank>()
   for char in passage.chars {
     expected.push(u32(plain.rank_of(Int(char))))

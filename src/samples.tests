@@ -1,4 +1,4 @@
-// Texts on which the fast code is compared with guesser.stet.
+// Texts on which the guessers are compared.
 import random
 import ./alphabet { to_char }
 
@@ -8,8 +8,22 @@ pub fn english() -> Str {
   english_bytes.utf8() else panic("the built-in training text is UTF-8")
 }
 
-// Random characters, some of them beyond ASCII. The early ones are the commonest, and stretches are
-// repeated, as words are.
+// The early letters are the commonest, as some are in English.
+fn pick_letter(edit rng: random.Rng, letter_count: Int) -> Int {
+  rng.below(1 + rng.below(letter_count))
+}
+
+// Characters from 'a' on, with no pattern for a context to learn.
+pub fn random_letters(seed: u64, size: Size, letter_count: Int) -> Text {
+  var rng = random.new(seed), text = ""
+  for _ in 0..size {
+    text.push_char(to_char(u32('a' + pick_letter(edit rng, letter_count))))
+  }
+
+  text
+}
+
+// Characters from far beyond ASCII too, in which stretches are repeated, as words are.
 pub fn babble(seed: u64, size: Size, letter_count: Int) -> Text {
   var rng = random.new(seed), chars = List<Char>()
   while chars.size < size {
@@ -17,7 +31,7 @@ pub fn babble(seed: u64, size: Size, letter_count: Int) -> Text {
       back = 1 + rng.below(1 + rng.below(chars.size))
       for _ in 0..rng.below(20) { chars.push(chars[chars.size - back]) }
     } else {
-      letter = rng.below(1 + rng.below(letter_count))
+      letter = pick_letter(edit rng, letter_count)
       chars.push(to_char(u32(if letter % 3 == 2 { 120 + 250 * letter } else { letter })))
     }
   }
