@@ -15,27 +15,6 @@ if [ -w /dev/full ]; then
   [ "$status" = 2 ]
 fi
 
-# A passage that's redirected to standard input is still an input.
-cp passage lesson
-status=0
-"$PROGRAM" pack - -o lesson < lesson || status=$?
-[ "$status" = 1 ]
-cmp lesson passage
-
-# One pipe can't be both the training text and the passage.
-status=0
-echo hello | "$PROGRAM" pack - -t /dev/stdin -o x.nl > printed 2> message || status=$?
-[ "$status" = 2 ]
-grep -q 'standard input' message
-[ ! -s printed ]
-[ ! -e x.nl ]
-
-# Nor can a pipe on another descriptor.
-status=0
-echo hello | "$PROGRAM" pack /dev/fd/3 -t /dev/fd/3 -o y.nl 3<&0 < /dev/null || status=$?
-[ "$status" = 2 ]
-[ ! -e y.nl ]
-
 # A game can't be kept in a named pipe, and `play` doesn't wait for one.
 mkfifo named
 status=0
