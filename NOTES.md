@@ -8,13 +8,13 @@ None.
 2. The program doesn't peek. Its guesses depend only on its training text and the letters already revealed.
 3. The program never guesses the same character twice at one position.
 4. A whole novel packs and unpacks in a moment.
-5. A packed file or a saved game is refused and left untouched if it's damaged, isn't that kind of file, or needs another training text. So is another passage's game. The check is CRC-32, which only guards against accidents.
+5. A packed file or a saved game is refused if it's damaged, isn't that kind of file, or needs another training text. So is another passage's game, and a refused file is left untouched. The check is CRC-32, which only guards against accidents.
 6. `pack` never replaces a passage or a saved game.
 7. The contest is fair. Both sides are counted by the same rules, and giving up never wins a letter.
 8. Beyond the opening that I was given, I'm never shown a letter that's in play before I've guessed it or given up on it. My saved game holds no hidden letter or its rank, and the class's report never shows a letter that none of its games has revealed.
 9. A game that I didn't finish never has a winner or a place.
 10. A given letter counts for neither side, and one that any finished game was given changes nobody's place. The program's count for each played letter is what it would be with no words given.
-11. Stopping and carrying on changes nothing: the same keys give the same report, in one sitting or many. That includes games that were saved before there were openings.
+11. Stopping and carrying on changes nothing: the same keys give the same report, in one sitting or many. Games that were saved before there were openings still open, and give the same reports.
 12. My saved game is replaced whole or not at all. It has what the screen has shown me after a signal that can be caught, or a closed terminal.
 13. My figures in the class's report agree with my own report.
 
