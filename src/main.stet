@@ -6,10 +6,11 @@ import terminal
 import ./commands/class { Games, print_class }
 import ./commands/common { BadInput, read_training }
 import ./commands/game_file { GameFile }
+import ./commands/given { WholeNumber }
 import ./commands/pack { print_unpacked, save_packed }
 import ./commands/pack_output { PackOutput }
 import ./commands/pipes { SharedPipe }
-import ./commands/play { NotSaved, WholeNumber, play }
+import ./commands/play { NotSaved, play }
 import ./commands/ranks { print_ranks }
 import ./commands/rebuild { print_rebuilt }
 import ./guesser { Guesser }

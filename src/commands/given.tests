@@ -1,4 +1,3 @@
-// `play --given`.
 import server/scenarios { CommandResult, read_file_bytes, run_command, write_file }
 import ./lesson { Rebuilt, Report, abes_keys, passage, stormy_rebuilt, story, totals }
 import ./tool { open_screen, output_of, refused, screen_of, with_tool }

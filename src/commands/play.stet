@@ -4,15 +4,11 @@ import terminal
 import ../contest { Contest }
 import ../report
 import ../saved_game { Lesson }
-import ./common { bad_input, decode_game, print, read_passage }
+import ./common { decode_game, print, read_passage }
 import ./game_file { GameFile }
+import ./given { WholeNumber, find_opening }
 import ./keyboard { show_screen, take_keys }
 import ./saving { Ending, take_keys_and_save }
-
-// It's kept as text, since it may be too large for an Int.
-pub type WholeNumber = Text
-  where not it.is_empty() and it.bytes.all(byte => byte.is_digit()),
-    "has to be a whole number from 0 up"
 
 pub data NotSaved { cause: io.Error }
 
@@ -68,14 +64,4 @@ fn play_and_save(training: Str, passage: Str, opening: Size?, path: Path) -> (Co
 
   ending = take_keys_and_save(edit contest, file)
   (contest, ending)
-}
-
-// Returns how many characters to give.
-fn find_opening(path: Path, passage: Str, given: WholeNumber) -> Size {
-  if given.to_int() is some(words)
-      and contest.opening_size(passage.char_list(), words) is some(size) {
-    return size
-  }
-
-  fail bad_input(path, "--given {given} leaves nothing to guess")
 }
